@@ -1,0 +1,111 @@
+// Reads and writes lengths of time.
+import scan
+import ./words
+
+pub const minutes_per_day = 24 * 60
+
+// What one line of a weekly report can record.
+pub type Minutes = Int where 0 <= it <= 7 * minutes_per_day
+
+// What a number with no unit counts.
+pub table Unit | minutes: Int | names: [Str] {
+  hour         | 60           | ["h", "st", "std", "stdn", "stunde", "stunden"]
+  minute       | 1            | ["m", "min", "minute", "minuten"]
+}
+
+const digits = ascii_set("0123456789")
+const letters = ascii_set_where(byte => byte is 'a'..='z')
+
+// Reads a cell such as "7,5", "7:30", "1½ Std.", "2 h 15 min" or "7:00–12:00". Returns none if it
+// isn't certain what's meant.
+pub fn parse(cell: Str, unit: Unit = :hour) -> Minutes? {
+  text = words.fold(cell).replace("¼", " 1/4").replace("½", " 1/2").replace("¾", " 3/4")
+  (start, end) = text.trim().cut('-')
+  Minutes.of(try if end is some(finish) { between(start, finish) } else { length(start, unit) })
+}
+
+// Without "Uhr" or minutes, "2-3" may be an estimate and not two times of day.
+fn between(start: Str, end: Str) -> Int? {
+  if not (end.ends_with("uhr") or end.has(':') or end.has('.')) { return none }
+  (try time_of_day(end)) - (try time_of_day(start))
+}
+
+fn time_of_day(text: Str) -> Int? {
+  (hour, minute) = match words.tokens(text.trim().trim_suffix("uhr")) {
+    [whole] => (try number(whole), 0)
+    [whole, ":" | ".", part] if part.size == 2 => (try number(whole), try number(part))
+    else => return none
+  }
+
+  if hour > 24 or minute > 59 { none } else { hour * 60 + minute }
+}
+
+fn length(text: Str, default_unit: Unit) -> Int? {
+  var scanner = scan.new(text)
+  if text.has(':') {
+    whole = try number(scanner.eat_while(digits))
+    if not scanner.eat(":") { return none }
+    part = scanner.eat_while(digits)
+    minutes = try number(part)
+    if part.size != 2 or minutes > 59 or eat_unit(edit scanner) == :minute { return none }
+    return if scanner.is_at_end() { whole * 60 + minutes } else { none }
+  }
+
+  (numerator, denominator) = try eat_amount(edit scanner)
+  named_unit = eat_unit(edit scanner)
+  total = (numerator * (named_unit else default_unit).minutes + denominator / 2) / denominator
+  if scanner.is_at_end() { return total }
+  if named_unit != :hour or denominator != 1 { return none }
+
+  minutes = try number(scanner.eat_while(digits))
+  if minutes > 59 or eat_unit(edit scanner) == :hour { return none }
+  if scanner.is_at_end() { total + minutes } else { none }
+}
+
+// Reads "2", "2,5", "1/2" or "2 1/2", as a numerator and a denominator.
+fn eat_amount(edit scanner: scan.Scanner) -> (Int, Int)? {
+  whole = try number(scanner.eat_while(digits))
+  if scanner.eat(",") or scanner.eat(".") {
+    decimals = scanner.eat_while(digits)
+
+    // People write 7.30 for half past seven, so it's as likely to be 450 minutes as 438.
+    if decimals is "15" | "30" | "45" { return none }
+    part = try number(decimals)
+    scale = Int(10).pow(decimals.size)
+    return (whole * scale + part, scale)
+  }
+
+  if whole == 1 and scanner.eat("/2") { return (1, 2) }
+  if whole is 1 | 3 and scanner.eat("/4") { return (whole, 4) }
+  scanner.skip_while(" ")
+  for quarters, fraction in ["1/4", "1/2", "3/4"] {
+    if scanner.eat(fraction) { return (whole * 4 + quarters + 1, 4) }
+  }
+
+  (whole, 1)
+}
+
+// Leaves the scanner at a word that isn't a unit.
+fn eat_unit(edit scanner: scan.Scanner) -> Unit? {
+  scanner.skip_while(" ")
+  var ahead = copy scanner
+  name = ahead.eat_while(letters)
+  unit = try Unit.all.first_where(each_unit => each_unit.names.has(name))
+  _ = ahead.eat(".")
+  ahead.skip_while(" ")
+  scanner = ahead
+  unit
+}
+
+// Five digits hold all the minutes of a week.
+fn number(text: Str) -> Int? {
+  if text.size > 5 { return none }
+  Int(try u32.of(try text.parse_digits(10)))
+}
+
+// Writes 450 minutes as "7:30".
+pub fn show(minutes: Int) -> Text {
+  require minutes >= 0
+
+  "{minutes / 60}:{(minutes % 60).zero_pad(2)}"
+}
