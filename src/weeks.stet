@@ -1,0 +1,43 @@
+// Calendar weeks, which run from Monday to Sunday and are numbered by ISO 8601, as in Germany.
+import time { Date }
+
+pub table Weekday | label: Str | names: [Str] {
+  monday          | "Mon"      | ["montag", "mo"]
+  tuesday         | "Tue"      | ["dienstag", "di"]
+  wednesday       | "Wed"      | ["mittwoch", "mi"]
+  thursday        | "Thu"      | ["donnerstag", "do"]
+  friday          | "Fri"      | ["freitag", "fr"]
+  saturday        | "Sat"      | ["samstag", "sonnabend", "sa"]
+  sunday          | "Sun"      | ["sonntag", "so"]
+}
+
+pub fn Weekday.of(date: Date) -> Weekday { Weekday.all[date.weekday() - 1] }
+
+// Returns the day that a folded German word names.
+pub fn Weekday.named(word: Str) -> Weekday? { Weekday.all.first_where(day => day.names.has(word)) }
+
+pub type Week { pub readonly monday: Date }
+
+pub fn Week.of(date: Date) -> Week { Week { monday: date.monday() } }
+
+// Returns none if the year has no such week.
+pub fn Week.numbered(year: Int, number: Int) -> Week? {
+  if not (1 <= number <= 53) { return none }
+
+  // The fourth of January is always in the first week.
+  date = try (try Date.of(year, 1, 4)).plus_days((number - 1) * 7)
+  if date.iso_week() == (year, number) { Week.of(date) } else { none }
+}
+
+pub fn Week.number(self) -> Int { @monday.iso_week().1 }
+
+pub fn Week.dates(self) -> List<Date> {
+  [0, 1, 2, 3, 4, 5, 6].filter_map(n => @monday.plus_days(n))
+}
+
+pub Week is Shown {
+  fn text(self) -> Text {
+    (year, number) = @monday.iso_week()
+    "{year}-W{number.zero_pad(2)}"
+  }
+}
