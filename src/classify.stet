@@ -1,0 +1,115 @@
+// Decides where an activity's time belongs.
+import ./phrases { Hit }
+import ./plan { Plan }
+
+// A skill is named by its place in the plan.
+pub type Verdict = skill(Size) | school | leave | unmatched | undecided
+
+type Mention = absent | somewhere | opening
+
+// `scores` has, for each skill, how many of its phrases the activity has.
+data Evidence { scores: List<Size>, school: Mention, leave: Mention }
+
+spec fn beats_the_rest(scores: [Size], skill: Int) -> Bool {
+  0 <= skill < scores.size
+    and scores[skill] > 0
+    and every other in 0..scores.size { other == skill or scores[other] < scores[skill] }
+}
+
+// Returns the skill that has more phrases than any other.
+fn best_skill(scores: [Size]) -> Verdict {
+  claim result is :skill(_) | :unmatched | :undecided
+  claim if result is :skill(skill) { beats_the_rest(scores, skill) }
+  claim every skill in 0..scores.size {
+    if beats_the_rest(scores, skill) { result == :skill(skill) }
+  }
+
+  claim (result is :unmatched) == scores.all(score => score == 0)
+
+  best = scores.find_max_by(score => score) else return :unmatched
+  if scores[best] == 0 { return :unmatched }
+  for other, score in scores {
+    if other != best and score == scores[best] { return :undecided }
+  }
+
+  :skill(best)
+}
+
+// "Berufsschule: Zinken" is school, but "Regal für die Berufsschule gezinkt" is for the master.
+fn decide(evidence: Evidence) -> Verdict {
+  // A skill only gets an activity that matches it better than every other skill, and that doesn't
+  // speak of school or leave. It gets every such activity.
+  claim if result is :skill(skill) {
+    beats_the_rest(evidence.scores, skill)
+      and evidence.school is :absent
+      and evidence.leave is :absent
+  }
+
+  claim every skill in 0..evidence.scores.size {
+    if beats_the_rest(evidence.scores, skill)
+        and evidence.school is :absent
+        and evidence.leave is :absent {
+      result == :skill(skill)
+    }
+  }
+
+  // Work that matches a skill isn't written off as school or leave for a word in passing.
+  claim if result is :school and evidence.scores.any(score => score > 0) {
+    evidence.school is :opening
+  }
+
+  claim if result is :leave and evidence.scores.any(score => score > 0) {
+    evidence.leave is :opening
+  }
+
+  by_skill = best_skill(evidence.scores)
+  match (evidence.school, evidence.leave, by_skill) {
+    (:absent, :absent, _) => by_skill
+    (:opening, :absent, _) | (:somewhere, :absent, :unmatched) => :school
+    (:absent, :opening, _) | (:absent, :somewhere, :unmatched) => :leave
+    else => :undecided
+  }
+}
+
+fn mention(hits: [Hit], owner: Int) -> Mention {
+  if hits.any(hit => hit.owner == owner and hit.opens) { return :opening }
+  if hits.any(hit => hit.owner == owner) { :somewhere } else { :absent }
+}
+
+fn gather(plan: Plan, activity: Str) -> Evidence {
+  claim result.scores.size == plan.skills.size
+
+  skills = plan.skills.size
+  hits = phrases.find(activity, plan.skills.map(skill => skill.phrases) + [plan.school, plan.leave])
+  Evidence {
+    scores: List.filled_by(skills, skill => hits.count(hit => hit.owner == skill)),
+    school: mention(hits, skills),
+    leave: mention(hits, skills + 1),
+  }
+}
+
+// `heading` is what the activity stands under, such as a line that only says "Berufsschule".
+pub fn verdict(plan: Plan, heading: Str, activity: Str) -> Verdict {
+  claim if result is :skill(skill) { skill < plan.skills.size }
+
+  own = decide(gather(plan, activity))
+  if heading.is_empty() or own is :leave { return own }
+  above = gather(plan, heading)
+  if decide(above) is :school { return :school }
+  if own is :skill(_) and (above.school != :absent or above.leave != :absent) { return :undecided }
+  own
+}
+
+// Names all that an undecided activity matched, for the master to choose from.
+pub fn candidates(plan: Plan, heading: Str, activity: Str) -> List<Text> {
+  own = gather(plan, activity)
+  above = gather(plan, heading)
+  var names = List<Text>()
+  for skill, score in own.scores {
+    if score > 0 and score == own.scores.max() { names.push(plan.skills[skill].name) }
+  }
+
+  if own.school != :absent or above.school != :absent { names.push("school") }
+  if own.leave != :absent or above.leave != :absent { names.push("leave") }
+  names
+}
