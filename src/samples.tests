@@ -14,3 +14,19 @@ pub const plan_text = """
 pub fn sample_plan() -> Plan {
   plan.parse(plan_text) catch _ { panic("the sample plan is valid") }
 }
+
+// Wraps XML in a flat OpenDocument file.
+pub fn fodt(body: Str, page: Str = "") -> Text {
+  var namespaces = ""
+  for name in ["office", "style", "table", "text", "drawing"] {
+    namespaces.add(" xmlns:{name}='urn:oasis:names:tc:opendocument:xmlns:{name}:1.0'")
+  }
+
+  """
+    <?xml version="1.0" encoding="UTF-8"?>
+    <office:document{namespaces}>
+    <office:master-styles><style:master-page>{page}</style:master-page></office:master-styles>
+    <office:body><office:text>{body}</office:text></office:body>
+    </office:document>
+    """
+}

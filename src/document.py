@@ -1,0 +1,161 @@
+"""The Python side of document.stet."""
+import xml.etree.ElementTree as ElementTree
+
+from stet import Block, Cell, Row, Unreadable
+
+OFFICE = "{urn:oasis:names:tc:opendocument:xmlns:office:1.0}"
+STYLE = "{urn:oasis:names:tc:opendocument:xmlns:style:1.0}"
+TABLE = "{urn:oasis:names:tc:opendocument:xmlns:table:1.0}"
+TEXT = "{urn:oasis:names:tc:opendocument:xmlns:text:1.0}"
+SVG = "{urn:oasis:names:tc:opendocument:xmlns:svg-compatible:1.0}"
+
+PARAGRAPHS = {TEXT + "p", TEXT + "h"}
+ROW_GROUPS = {TABLE + "table-header-rows", TABLE + "table-rows", TABLE + "table-row-group"}
+LEFT_OUT = {
+    OFFICE + "annotation",
+    OFFICE + "binary-data",
+    OFFICE + "forms",
+    SVG + "desc",
+    SVG + "title",
+    TEXT + "note",
+    TEXT + "number",
+    TEXT + "tracked-changes",
+}
+
+# A few bytes can ask for a cell to be repeated a billion times. This many cells and characters may
+# come from repeating and merging, which is far more than any report needs.
+MAX_COPIED = 1_000_000
+
+
+class BuilderWithoutDoctype(ElementTree.TreeBuilder):
+    """OpenDocument has no DOCTYPE, and the entities in one could make a small file enormous."""
+
+    def doctype(self, name, public_id, system_id):
+        raise Unreadable("it has a DOCTYPE, which OpenDocument doesn't use")
+
+
+def read(data):
+    if data.startswith(b"PK"):
+        raise Unreadable("it's a zipped document, so save it as Flat XML (.fodt)")
+    try:
+        root = ElementTree.fromstring(data, ElementTree.XMLParser(target=BuilderWithoutDoctype()))
+    except (ElementTree.ParseError, LookupError, ValueError) as error:  # The last two are for encodings.
+        raise Unreadable(f"it isn't valid XML ({error})")
+
+    body = root.find(f"{OFFICE}body/{OFFICE}text")
+    if body is None:
+        raise Unreadable("it isn't a flat OpenDocument text")
+
+    headers = [
+        header
+        for header in root.iterfind(f"{OFFICE}master-styles/{STYLE}master-page/*")
+        if header.tag.startswith(STYLE + "header") and header.get(STYLE + "display") != "false"
+    ]
+    reader = Reader()
+    try:
+        return [block for part in [*headers, body] for block in reader.blocks(part)]
+    except RecursionError:
+        raise Unreadable("it's nested too deeply")
+
+
+def contents(element):
+    """Yields the lines of text and the table elements below an element, in order."""
+    for child in element:
+        if child.tag == TABLE + "table":
+            yield child
+        elif child.tag in PARAGRAPHS:
+            pieces, frames = [], []
+            add_inline(child, pieces, frames)
+            yield from filter(None, (" ".join(line.split()) for line in "".join(pieces).split("\0")))
+            for frame in frames:
+                yield from contents(frame)
+        elif child.tag not in LEFT_OUT:
+            yield from contents(child)
+
+
+def add_inline(element, pieces, frames):
+    """A line break becomes a zero, which XML can't hold. A newline in the source is only a space."""
+    pieces.append(element.text or "")
+    for child in element:
+        if child.tag == TEXT + "line-break":
+            pieces.append("\0")
+        elif child.tag in (TEXT + "s", TEXT + "tab"):
+            pieces.append(" ")
+        elif child.tag in LEFT_OUT:
+            pass
+        elif child.tag.startswith(TEXT):
+            add_inline(child, pieces, frames)
+        else:
+            frames.append(child)
+        pieces.append(child.tail or "")
+
+
+def row_elements(table):
+    for child in table:
+        if child.tag == TABLE + "table-row":
+            yield child
+        elif child.tag in ROW_GROUPS:
+            yield from row_elements(child)
+
+
+def count(element, attribute):
+    text = element.get(TABLE + attribute, "1")
+    if not (text.isdecimal() and len(text) <= 9 and int(text) > 0):
+        raise Unreadable(f"a table has an invalid {attribute}")
+    return int(text)
+
+
+class Reader:
+    def __init__(self):
+        self.copied = 0
+
+    def charge(self, size):
+        self.copied += size
+        if self.copied > MAX_COPIED:
+            raise Unreadable("its tables repeat or merge too many cells")
+
+    def blocks(self, element):
+        for item in contents(element):
+            if isinstance(item, str):
+                yield Block.paragraph(item)
+            else:
+                yield from self.tables(item)
+
+    def tables(self, table):
+        rows, inner_tables = [], []
+        merged = {}  # For a column, the cell that's merged downward and the row that it ends before.
+        for element in row_elements(table):
+            repeats = count(element, "number-rows-repeated")
+            if repeats > 1:
+                self.charge((repeats - 1) * len(ElementTree.tostring(element)))
+            for _ in range(repeats):
+                rows.append(self.row(element, len(rows), merged, inner_tables))
+
+        yield Block.table(rows)
+        for inner in inner_tables:
+            yield from self.tables(inner)
+
+    def row(self, element, index, merged, inner_tables):
+        cells, column = [], 0
+        for child in element:
+            if child.tag not in (TABLE + "table-cell", TABLE + "covered-table-cell"):
+                continue
+            items = list(contents(child))
+            lines = [item for item in items if isinstance(item, str)]
+            repeats = count(child, "number-columns-repeated")
+            self.charge((repeats - 1) * (1 + sum(map(len, lines))))
+
+            for _ in range(repeats):
+                if child.tag == TABLE + "table-cell":
+                    cell = Cell(column, count(child, "number-columns-spanned"), lines, False)
+                    merged[column] = (cell, index + count(child, "number-rows-spanned"))
+                    cells.append(cell)
+                elif column in merged and index < merged[column][1]:
+                    above = merged[column][0]
+                    self.charge(sum(map(len, above.lines)))
+                    cells.append(Cell(column, above.width, above.lines, True))
+                column += 1
+
+            if child.tag == TABLE + "table-cell":
+                inner_tables.extend(item for item in items if not isinstance(item, str))
+        return Row(cells)

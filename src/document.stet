@@ -1,0 +1,22 @@
+// Reads the text and tables of a flat OpenDocument file. document.py answers the port, with
+// xml.etree.ElementTree. It knows nothing of reports: what the cells mean is decided in Stet.
+
+// A cell covers `width` columns of the table's grid. One that's merged down over several rows is in
+// each of them, and `is_continued` in all but the first. No line is blank.
+pub data Cell { column: u32, width: u32, lines: List<Text>, is_continued: Bool }
+
+pub data Row { cells: List<Cell> }
+
+pub type Block = paragraph(Text) | table(List<Row>)
+
+pub data Unreadable { reason: Text }
+
+pub port Documents {
+  // Returns the page headers, and then the body. A table inside another follows the outer one.
+  // Comments, footnotes and deleted text are left out.
+  read(bytes: [u8]) readonly -> List<Block> fails Unreadable
+}
+
+pub fn Cell.text(self) -> Text { @lines.join(" ") }
+
+pub fn Row.text(self) -> Text { @cells.flat_map(cell => cell.lines).join(" ") }

@@ -1,0 +1,88 @@
+// These tests call the real Python.
+import ./samples { fodt }
+
+fn sketch_cell(cell: Cell) -> Text {
+  mark = if cell.is_continued { "^" } else { "" }
+  "{cell.column}+{cell.width}{mark}:{cell.lines.join("/")}"
+}
+
+fn sketch(body: Str, page: Str = "") -> List<Text> {
+  Documents.read(fodt(body, page)).flat_map(block => match block {
+    :paragraph(text) => [text]
+    :table(rows) => rows.map(row => row.cells.map(cell => sketch_cell(cell)).join(" "))
+  })
+}
+
+fn cell(text: Str, attributes: Str = "") -> Text {
+  "<table:table-cell {attributes}><text:p>{text}</text:p></table:table-cell>"
+}
+
+fn row(cells: Str, attributes: Str = "") -> Text {
+  "<table:table-row {attributes}>{cells}</table:table-row>"
+}
+
+fn grid(rows: Str) -> Text { "<table:table>{rows}</table:table>" }
+
+const covered = "<table:covered-table-cell/>"
+
+test "formatting doesn't split a word, and only a line break splits a line" {
+  expect sketch("""
+    <text:h>T<text:span>ü</text:span>r<text:s text:c="3"/>und
+       Tor<text:line-break/>a<text:tab/>&amp;</text:h><text:p/>
+    <text:list><text:list-item><text:number>1.</text:number><text:p>b</text:p></text:list-item></text:list>
+    """)
+    == ["Tür und Tor", "a &", "b"]
+}
+
+test "comments, footnotes, pictures and deleted text aren't the apprentice's words" {
+  name = each("office:annotation", "text:note", "office:binary-data", "text:tracked-changes")
+  hidden = "<{name}><text:p>Urlaub</text:p></{name}>"
+  expect sketch("{hidden}<text:p>Zin{hidden}ken</text:p>") == ["Zinken"]
+}
+
+test "page headers and text boxes are read" {
+  expect sketch(
+    "<text:p>b<drawing:frame><drawing:text-box><text:p>c</text:p></drawing:text-box></drawing:frame></text:p>",
+    page: "<style:header><text:p>a</text:p></style:header><style:footer><text:p>z</text:p></style:footer>",
+  ) == ["a", "b", "c"]
+}
+
+test "merged cells keep their place in the grid" {
+  corner = cell("a", "table:number-columns-spanned='2' table:number-rows-spanned='2'")
+  first = "<table:table-header-rows>{row(corner + covered + cell("b"))}</table:table-header-rows>"
+  expect sketch(grid(first + row("{covered}{covered}{cell("c")}") + row(cell("d") + covered)))
+    == ["0+2:a 2+1:b", "0+2^:a 2+1:c", "0+1:d"]
+}
+
+test "repeated cells and rows are written out" {
+  cells = cell("a", "table:number-columns-repeated='2'") + cell("")
+  expect sketch(grid(row(cells, "table:number-rows-repeated='2'")))
+    == ["0+1:a 1+1:a 2+1:", "0+1:a 1+1:a 2+1:"]
+}
+
+test "a table inside another is read once" {
+  outer = "<table:table-cell><text:p>a</text:p>{grid(row(cell("b")))}</table:table-cell>"
+  expect sketch(grid(row(outer))) == ["0+1:a", "0+1:b"]
+}
+
+test "a damaged or hostile file is refused with a reason" {
+  (file, reason) = each<(Text, Text)>(
+    ("", "valid XML"),
+    (fodt("<text:p>"), "valid XML"),
+    (fodt("").replace("UTF-8", "runes"), "valid XML"),
+    (fodt("").replace("UTF-8", "Shift_JIS"), "valid XML"),
+    ("PK\x03\x04", "zipped"),
+    ("<html/>", "isn't a flat OpenDocument"),
+    ("<!DOCTYPE a [<!ENTITY b SYSTEM 'secret'>]><a>&b;</a>", "DOCTYPE"),
+    (fodt("<a>".repeat(100_000) + "</a>".repeat(100_000)), "too deeply"),
+    (fodt(grid(row("", "table:number-rows-repeated='999999999'"))), "too many"),
+    (fodt(grid(row(cell("", "table:number-columns-repeated='999999999'")))), "too many"),
+    (fodt(grid(row(cell("", "table:number-columns-spanned='-1'")))), "invalid"),
+  )
+  _ = Documents.read(file) catch unreadable {
+    expect unreadable.reason.contains(reason)
+    return
+  }
+
+  panic("it was read")
+}
