@@ -1,0 +1,93 @@
+// Reads what a row is labeled with: one or more days, or a word such as "Summe".
+import ./dates { Written }
+import ./weeks { Week, Weekday }
+import ./words
+
+// `remark` is whatever follows the days, as in "Montag (Berufsschule)".
+pub data Label {
+  weekdays: List<Weekday> = [],
+  dates: List<Written> = [],
+  is_range: Bool = false,
+  remark: Text = "",
+}
+
+const joining_words: [Str] = ["bis", "und", "den", "der"]
+
+// A label that doesn't begin with a day is all remark.
+pub fn Label.parse(text: Str) -> Label {
+  tokens = words.tokens(text)
+  var label = Label {}, rest = tokens[..]
+  while rest is [token, ..] {
+    if dates.read(rest) is some((date, after)) {
+      label.dates.push(date)
+      rest = after
+      continue
+    }
+
+    if weekday_at(rest) is some(weekday) {
+      label.weekdays.push(weekday)
+    } else if token is "-" | "bis" {
+      label.is_range = true
+    } else if words.is_word(token) and not joining_words.has(token) {
+      break
+    }
+
+    rest = rest[1..]
+  }
+
+  if label.weekdays.is_empty() and label.dates.all(date => date.month is none) {
+    return Label { remark: text }
+  }
+
+  Label { ..label, remark: rest.filter(token => words.is_word(token)).join(" ") }
+}
+
+// A short name that's followed by a word is something else, as in "Fr. Holm" or "So war es".
+fn weekday_at(tokens: [Text]) -> Weekday? {
+  name = try tokens.first()
+  next = tokens[1..].first_where(token => token != ".") else ""
+  is_followed = words.is_word(next) and not joining_words.has(next)
+  if name.size == 2 and is_followed { none } else { Weekday.named(name) }
+}
+
+pub fn Label.has_day(self) -> Bool { not (@weekdays.is_empty() and @dates.is_empty()) }
+
+pub fn Label.is_in(self, week: Week) -> Bool {
+  @dates.all(written => week.dates().any(date => written.fits(date)))
+}
+
+// Returns no days if a date is outside the week, or isn't the weekday that's beside it.
+pub fn Label.days(self, week: Week) -> List<Weekday> {
+  dated = @dates.filter_map(
+    written => week.dates().first_where(date => written.fits(date)).map(date => Weekday.of(date))
+  )
+  if not @is_in(week) { return [] }
+  if not dated.is_empty() and not @weekdays.is_empty() and dated != @weekdays { return [] }
+  named = if dated.is_empty() { @weekdays } else { dated }
+  if @is_range and named is [first, last] {
+    return Weekday.all.filter(day => Int(first) <= Int(day) <= Int(last))
+  }
+
+  Weekday.all.filter(day => named.has(day))
+}
+
+const total_words: [Str] = [
+  "gesamt", "insgesamt", "total", "gesamtstunden", "gesamtstundenzahl", "gesamtzeit",
+  "wochenstunden", "tagesstunden", "wochenarbeitszeit", "uebertrag",
+]
+
+const words_beside_total: [Str] = [
+  "stunden", "std", "h", "zeit", "arbeitszeit", "arbeitsstunden", "woche", "tag", "kw", "der",
+  "pro", "in", "diese", "dieser",
+]
+
+fn is_total_word(word: Str) -> Bool { total_words.has(word) or word.ends_with("summe") }
+
+// Returns true for "Summe Montag" or "Stunden gesamt", but not for "Werkstatt gesamt gefegt".
+pub fn is_total(text: Str) -> Bool {
+  names = words.split(text).filter(word => words.is_word(word))
+  names.any(word => is_total_word(word))
+    and names.all(
+      word => is_total_word(word) or words_beside_total.has(word) or Weekday.named(word) is not none
+    )
+}
