@@ -1,4 +1,5 @@
 // What several modules' tests share.
+import ./document { Cell, Row }
 import ./plan { Plan }
 
 pub const plan_text = """
@@ -29,4 +30,20 @@ pub fn fodt(body: Str, page: Str = "") -> Text {
     <office:body><office:text>{body}</office:text></office:body>
     </office:document>
     """
+}
+
+// Builds a row from text with "|" between its cells, and "//" between a cell's lines. A cell that
+// begins with "^" is merged with the one above, and each ">" widens a cell by one column.
+pub fn row_of(sketch: Str) -> Row {
+  var cells = List<Cell>(), column = u32(0)
+  for cell in sketch.split('|') {
+    width = u32(1 + cell.count(">"))
+    text = cell.replace(">", "").replace("^", "")
+    lines: List<Text> =
+      text.split_text("//").filter(line => not line.is_blank()).map(line => "{line.trim()}")
+    cells.push(Cell { column, width, lines, is_continued: cell.contains("^") })
+    column += width
+  }
+
+  Row { cells }
 }

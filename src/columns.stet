@@ -1,0 +1,169 @@
+// Finds a table's day, activity and hours columns, by their headings or else by what they hold.
+import ./document { Cell, Row }
+import ./hours { Unit }
+import ./labels { Label }
+import ./words
+
+// `total` is the column in which the chambers' forms repeat each day's sum. Nothing has said yet
+// what an `unknown` column is.
+pub type Role = day | activity | hours | total | other | unknown
+
+data Column { start: Int, end: Int, role: Role }
+
+pub type Layout { columns: List<Column>, pub readonly unit: Unit }
+
+const day_headings: [Str] = ["tag", "tage", "wochentag", "arbeitstag", "datum"]
+
+const hours_headings: [Str] = [
+  "stunden", "std", "h", "zeit", "dauer", "arbeitszeit", "arbeitsstunden", "stundenzahl",
+  "stundenanzahl", "zeitaufwand", "einzel", "einzelstunden", "min", "minuten",
+]
+
+// These hold numbers or prose, and so could be mistaken for the hours or the activity.
+const other_headings: [Str] = [
+  "nr", "lfd", "pos", "lf", "lernfeld", "note", "pause", "beginn", "ende", "von", "bis",
+  "abteilung", "ausbildungsabteilung", "bemerkung", "bemerkungen", "ort", "unterschrift",
+]
+
+const activity_stems: [Str] = [
+  "taetigkeit", "arbeiten", "beschreibung", "inhalt", "aufgabe", "unterricht", "themen", "gemacht",
+]
+
+fn role_of(heading: Str) -> Role {
+  names = words.split(heading).filter(word => word is not "anzahl" | "der" | "geleistete")
+  first = names.first() else return :unknown
+  if labels.is_total(heading) or first == "ges" { return :total }
+  if day_headings.has(first) { return :day }
+  if hours_headings.has(first) { return :hours }
+  if other_headings.has(first) { return :other }
+  if names.any(word => activity_stems.any(stem => word.contains(stem))) {
+    :activity
+  } else {
+    :unknown
+  }
+}
+
+// A line such as "7.5" could also be read as a date.
+pub fn is_hours(cell: Cell) -> Bool {
+  not cell.lines.is_empty() and cell.lines.all(line => hours.parse(line, :minute) is not none)
+}
+
+pub fn is_day(cell: Cell) -> Bool { not is_hours(cell) and Label.parse(cell.text()).has_day() }
+
+// A row of headings names at least two of the columns that matter, and records no time itself.
+pub fn is_heading(row: Row) -> Bool {
+  roles = row.cells.map(cell => role_of(cell.text()))
+  [Role.day, :activity, :hours, :total].count(role => roles.has(role)) >= 2
+    and not row.cells.any(cell => is_hours(cell))
+    and not (roles.has(:day) and row.cells.any(cell => is_day(cell)))
+}
+
+fn column_of(cell: Cell, role: Role) -> Column {
+  Column { start: cell.column, end: Int(cell.column) + cell.width, role }
+}
+
+// Returns none if it's unclear which column has the activities or the hours.
+pub fn Layout.under(heading: Row, rows: [Row]) -> Layout? {
+  columns = heading.cells.map(cell => column_of(cell, role_of(cell.text())))
+  counts_minutes = heading.cells.any(cell => {
+    names = words.split(cell.text())
+    role_of(cell.text()) == :hours
+      and names.any(word => word is "min" | "minuten")
+      and not names.any(word => word is "h" | "std" | "stunden")
+  })
+
+  Layout { columns, unit: if counts_minutes { :minute } else { :hour } }.completed(rows)
+}
+
+// Finds the columns of rows that have no heading.
+pub fn Layout.guess(rows: [Row]) -> Layout? {
+  fullest = try rows.max_by(row => (row.cells.any(cell => is_day(cell)), row.cells.size))
+  Layout { columns: fullest.cells.map(cell => column_of(cell, :unknown)), unit: :hour }.completed(
+    rows
+  )
+}
+
+fn Layout.has(self, role: Role) -> Bool { @columns.any(column => column.role == role) }
+
+fn Layout.with_role(self, role: Role) -> List<Int> {
+  var found = List<Int>()
+  for index, column in @columns {
+    if column.role == role { found.push(index) }
+  }
+
+  found
+}
+
+// Gives each role that no heading names to the unknown column whose cells look like it.
+fn Layout.completed(take self, rows: [Row]) -> Layout? {
+  var filled = List.filled(@columns.size, List<Cell>())
+  for row in rows {
+    for index, cell in row.cells {
+      if not cell.lines.is_empty() and @place_of(row, index) is some(place) {
+        filled[place].push(cell)
+      }
+    }
+  }
+
+  for place in @with_role(:unknown) {
+    days = filled[place].count(cell => is_day(cell))
+    if days * 2 > filled[place].size or days >= 2 and not @has(:day) { @columns[place].role = :day }
+  }
+
+  numeric = @with_role(:unknown).filter(place => {
+    filled[place].count(cell => is_hours(cell)) * 2 > filled[place].size
+  })
+
+  if not @has(:hours) {
+    candidates = if numeric.is_empty() { @with_role(:total) } else { numeric }
+    if candidates.size > 1 { return none }
+    if candidates is [place] { @columns[place].role = :hours }
+  }
+
+  if not @has(:activity) {
+    prose = @with_role(:unknown).filter(place => not numeric.has(place))
+    place = try prose.max_by(place => filled[place].sum(cell => cell.text().size))
+    @columns[place].role = :activity
+  }
+
+  self
+}
+
+// Dragging a border in one row shifts its cells in the grid, so a row that has a cell for each
+// column is read in order. In any other, a cell belongs to the column that it covers most of, and
+// one that covers all of an activity column belongs to that.
+fn Layout.place_of(self, row: Row, index: Int) -> Int? {
+  if row.cells.size == @columns.size { return index }
+  cell = column_of(row.cells[index], :unknown)
+  place = try @columns.find_max_by(
+    column => (
+      column.role == :activity and cell.start <= column.start and column.end <= cell.end,
+      overlap(cell, column),
+    )
+  )
+
+  if overlap(cell, @columns[place]) > 0 { place } else { none }
+}
+
+fn overlap(a: Column, b: Column) -> Int { min(a.end, b.end) - max(a.start, b.start) }
+
+// Returns the cells of `row` that have this role and aren't empty.
+pub fn Layout.cells(self, row: Row, role: Role) -> List<Cell> {
+  var found = List<Cell>()
+  for index, cell in row.cells {
+    if not cell.lines.is_empty()
+        and @place_of(row, index) is some(place)
+        and @columns[place].role == role {
+      found.push(cell)
+    }
+  }
+
+  found
+}
+
+// Returns true if `rows` look like more of the same table, as after a page break.
+pub fn Layout.goes_on_in(self, rows: [Row]) -> Bool {
+  rows.any(
+    row => row.cells.size == @columns.size and @cells(row, :hours).any(cell => is_hours(cell))
+  )
+}

@@ -1,0 +1,51 @@
+import ./samples { row_of }
+
+fn layout_of(sketch: [Str]) -> Layout? {
+  rows = sketch.map(line => row_of(line))
+  if is_heading(rows[0]) { Layout.under(rows[0], rows[1..]) } else { Layout.guess(rows) }
+}
+
+fn roles(sketch: [Str]) -> Text? {
+  (try layout_of(sketch)).columns.map(column => "{column.role.name}").join(" ")
+}
+
+test "headings are found in any order and wording" {
+  expect roles(["Tag | Tätigkeit | Stunden"]) == "day activity hours"
+  expect roles(["Std. | Was habe ich gemacht? | Nr. | Datum"]) == "hours activity other day"
+  expect roles([
+    "Tag | Datum | Ausgeführte Arbeiten, Unterricht usw. | Einzel-stunden | Gesamt-stunden",
+  ]) == "day day activity hours total"
+  expect roles(["Tag | Tätigkeit | Gesamtstunden"]) == "day activity hours"
+  expect layout_of(["Tag | Tätigkeit | Dauer (Min.)"])?.unit == :minute
+  expect layout_of(["Tag | Tätigkeit | Dauer (Std./Min.)"])?.unit == :hour
+}
+
+test "a column with no known heading is found by what it holds" {
+  expect roles([" | Tätigkeit | Stunden", "Montag | Zinken | 8"]) == "day activity hours"
+  expect roles(["Tag | Nr. | Aufwand | Tätigkeit", "Mo | 1 | 8 | Zinken"])
+    == "day other hours activity"
+  expect roles(["7.5 | Halle | Zinken gesägt | Mo", "8 | Halle | Lack | Di"])
+    == "hours unknown activity day"
+}
+
+test "two columns that could be the hours aren't guessed between" {
+  expect roles(["Mo | 1 | Zinken | 8", "Di | 2 | Zinken | 8"]) is none
+}
+
+expect not is_heading(
+  row_of(
+    each(
+      "Datum | Unterschrift",
+      " | Arbeiten am Dach | 2 h",
+      "Montag | Arbeiten am Dach | Tag und Nacht",
+    )
+  )
+)
+
+test "cells are matched to columns when a row's borders differ from the heading's" {
+  layout = layout_of(["Tag | Tätigkeit >> | Stunden"]) else panic("it has headings")
+  row = row_of(each("Mo >> | Zinken | 8", "Mo | Zinken | > | 8", "Mo | Zinken >> | 8 | 9"))
+  expect layout.cells(row, :activity).map(cell => cell.text()) == ["Zinken"]
+  expect layout.cells(row, :hours).map(cell => cell.text()) == ["8"]
+  expect layout.cells(row_of("Mo | Urlaub >>>"), :activity).size == 1
+}
