@@ -83,7 +83,7 @@ pub fn Layout.guess(rows: [Row]) -> Layout? {
   )
 }
 
-fn Layout.has(self, role: Role) -> Bool { @columns.any(column => column.role == role) }
+pub fn Layout.has(self, role: Role) -> Bool { @columns.any(column => column.role == role) }
 
 fn Layout.with_role(self, role: Role) -> List<Int> {
   var found = List<Int>()
@@ -159,6 +159,15 @@ pub fn Layout.cells(self, row: Row, role: Role) -> List<Cell> {
   }
 
   found
+}
+
+// Returns true even if the cell is empty.
+pub fn Layout.has_cell(self, row: Row, role: Role) -> Bool {
+  for index in 0..row.cells.size {
+    if @place_of(row, index) is some(place) and @columns[place].role == role { return true }
+  }
+
+  false
 }
 
 // Returns true if `rows` look like more of the same table, as after a page break.

@@ -1,5 +1,5 @@
 // What several modules' tests share.
-import ./document { Cell, Row }
+import ./document { Block, Cell, Row }
 import ./plan { Plan }
 
 pub const plan_text = """
@@ -46,4 +46,20 @@ pub fn row_of(sketch: Str) -> Row {
   }
 
   Row { cells }
+}
+
+// Lines with a "|" are the rows of a table, and others are paragraphs. A blank line ends a table.
+pub fn blocks_of(sketch: Str) -> List<Block> {
+  var blocks = List<Block>(), rows = List<Row>()
+  for line in sketch.lines() + [""] {
+    if line.has('|') or line.has('>') {
+      rows.push(row_of(line))
+      continue
+    }
+
+    if not rows.is_empty() { blocks.push(:table(replace(edit rows, []))) }
+    if not line.is_blank() { blocks.push(:paragraph(line)) }
+  }
+
+  blocks
 }

@@ -1,0 +1,140 @@
+// Turns a document's paragraphs and tables, whatever their layout, into one list of lines.
+import ./columns { Layout }
+import ./document { Block, Cell, Row }
+import ./hours { Unit }
+import ./labels { Label }
+import ./words
+
+// `label` is the day column's text. A paragraph is all label, since it may be a day's title.
+pub data Line {
+  text: Text,
+  label: Text = "",
+  activity: List<Text> = [],
+  hours: List<Text> = [],
+  total: List<Text> = [],
+  unit: Unit = :hour,
+  shares_hours: Bool = false,  // Its hours cell is merged with the one above.
+  is_skipped: Bool = false,    // It may hold hours, but its table's columns weren't found.
+}
+
+// Some rows of a table, and the row of headings that they're under.
+data Section { heading: Row?, rows: List<Row> }
+
+type Reader { lines: List<Line> = [], layout: Layout? = none, first_title: Text? = none }
+
+pub fn of(blocks: [Block]) -> List<Line> {
+  var reader = Reader {}
+  for block in blocks {
+    match block {
+      :paragraph(text) => reader.lines.push(Line { text, label: text })
+      :table(rows) => for section in sections(rows) { reader.add(section) }
+    }
+  }
+
+  reader.lines.filter(line => not line.text.is_empty())
+}
+
+fn sections(rows: [Row]) -> List<Section> {
+  var found: List<Section> = [Section { heading: none, rows: [] }]
+  for row in rows {
+    if columns.is_heading(row) {
+      found.push(Section { heading: row, rows: [] })
+    } else {
+      found[found.size - 1].rows.push(row)
+    }
+  }
+
+  found
+}
+
+fn Reader.add(edit self, section: Section) {
+  rows = section.rows
+  if section.heading is some(heading) {
+    layout = Layout.under(heading, rows) else return @skip(rows, may_hold_time: true)
+    @add_heading(layout, heading)
+    return @add_rows(layout, rows)
+  }
+
+  if @layout is some(previous) and previous.goes_on_in(rows) { return @add_rows(previous, rows) }
+  start = first_day(rows) else return @skip(rows, may_hold_time: @layout is not none)
+  @skip(rows[..start], may_hold_time: @layout is not none)
+  layout = Layout.guess(rows[start..]) else return @skip(rows[start..], may_hold_time: true)
+  @add_rows(layout, rows[start..])
+}
+
+// The table at the top of a form has dates and numbers too, but they follow their captions.
+fn first_day(rows: [Row]) -> Int? {
+  if rows.count(row => begins_with_day(row)) >= 2 {
+    return rows.find_where(row => begins_with_day(row))
+  }
+
+  rows.find_where(row => row.cells.size > 1 and row.cells.any(cell => names_weekday(cell)))
+}
+
+fn begins_with_day(row: Row) -> Bool { row.cells is [first, _, ..] and columns.is_day(first) }
+
+fn names_weekday(cell: Cell) -> Bool { not Label.parse(cell.text()).weekdays.is_empty() }
+
+// A heading can name its table's day, or title a table of another kind, such as
+// "Berufsschulthemen". One that's only repeated, as after a page break, says nothing.
+fn Reader.add_heading(edit self, layout: Layout, heading: Row) {
+  title = lines_of(layout.cells(heading, :activity)).join(" ")
+  if heading.cells.first_where(cell => columns.is_day(cell)) is some(day) {
+    @lines.push(Line { text: day.text(), label: day.text() })
+  } else if @first_title is some(first) and first != title {
+    @lines.push(Line { text: title, label: title })
+  }
+
+  if @first_title is none { @first_title = title }
+}
+
+fn Reader.skip(edit self, rows: [Row], may_hold_time: Bool) {
+  for row in rows {
+    text = row.text()
+    is_skipped =
+      may_hold_time and not labels.is_total(text) and row.cells.any(cell => columns.is_hours(cell))
+    @lines.push(Line { text, label: text, is_skipped })
+  }
+}
+
+fn Reader.add_rows(edit self, take layout: Layout, rows: [Row]) {
+  @lines.append(rows.map(row => line_of(layout, row)))
+  @layout = layout
+}
+
+fn lines_of(cells: [Cell]) -> List<Text> { cells.flat_map(cell => cell.lines) }
+
+// A dash stands for no hours. If a cell was split in two, they may be hours and minutes or two
+// numbers of hours, so they're joined into something that can't be read.
+fn amounts(cells: [Cell]) -> List<Text> {
+  own = cells.filter(cell => not cell.is_continued)
+  written = lines_of(own).filter(line => words.fold(line).trim_chars("-") != "")
+  if own.size > 1 and written.size > 1 { [written.join(" | ")] } else { written }
+}
+
+fn line_of(layout: Layout, row: Row) -> Line {
+  shares_hours = layout.cells(row, :hours).any(cell => cell.is_continued)
+  activity = layout.cells(row, :activity).filter(cell => not (shares_hours and cell.is_continued))
+  line = Line {
+    text: row.text(),
+    label: lines_of(layout.cells(row, :day)).join(" "),
+    activity: lines_of(activity),
+    hours: amounts(layout.cells(row, :hours)),
+    total: amounts(layout.cells(row, :total)),
+    unit: layout.unit,
+    shares_hours,
+  }
+
+  // A cell that's merged over the day column is a day's title or a footer.
+  is_title = if layout.has(:day) {
+    not layout.has_cell(row, :day)
+  } else {
+    line.hours.is_empty() and activity.any(cell => columns.is_day(cell))
+  }
+
+  if is_title {
+    Line { ..line, label: line.activity.join(" "), activity: [] }
+  } else {
+    line
+  }
+}

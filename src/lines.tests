@@ -1,0 +1,54 @@
+import ./samples { blocks_of }
+
+fn read(sketch: Str) -> List<Text> {
+  of(blocks_of(sketch)).map(line => {
+    mark = if line.is_skipped { "skipped " } else { "" }
+    "{mark}{line.label};{line.activity.join("/")};{line.hours.join("/")}"
+  })
+}
+
+test "a form's top and bottom aren't taken for entries" {
+  expect read("""
+    Nr. | 12 | Woche vom | 5.10.2026
+
+    Tag | Tätigkeit | Stunden
+    Mo | Zinken // Lack | 3 // 5
+    Di | Urlaub | –
+    Bemerkungen >>
+
+    9.10.2026 | Anna | Holm
+    """)
+    == [
+      "Nr. 12 Woche vom 5.10.2026;;",
+      "Mo;Zinken/Lack;3/5",
+      "Di;Urlaub;",
+      "Bemerkungen;;",
+      "9.10.2026 Anna Holm;;",
+    ]
+}
+
+test "a table goes on after a page break, with or without its headings" {
+  page_break = each("", "Stunden | Tätigkeit | Tag")
+  expect read("Stunden | Tätigkeit | Tag\n3 | Zinken | Mo\n{page_break}\n5 | Lack | ")
+    == ["Mo;Zinken;3", ";Lack;5"]
+}
+
+test "a day can be a title" {
+  expect read(
+    each(
+      "Montag\nTätigkeit | Stunden\nZinken | 8",
+      "Montag >\nTätigkeit | Stunden\nZinken | 8",
+      "Tätigkeit | Stunden\nMontag | \nZinken | 8",
+      "Montag | Tätigkeit | Stunden\n | Zinken | 8",
+    )
+  ) == ["Montag;;", ";Zinken;8"]
+}
+
+expect read("Jahr | | 2\nMo | Zinken | 8") == ["Jahr 2;;", "Mo;Zinken;8"]
+expect read("Tag | Tätigkeit | Stunden >\nMo | Zinken | 7 | 15") == ["Mo;Zinken;7 | 15"]
+
+test "numbers whose columns weren't found are marked" {
+  expect read("Mo | 1 | Zinken | 8") == ["skipped Mo 1 Zinken 8;;"]
+  expect read("Mo | Zinken | 8\n\nNachtrag | 2\nSumme | 10")
+    == ["Mo;Zinken;8", "skipped Nachtrag 2;;", "Summe 10;;"]
+}
