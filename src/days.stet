@@ -1,0 +1,93 @@
+// Groups a report's lines by day, and works out which week they're for.
+import ./dates { Clue }
+import ./document { Unreadable }
+import ./labels { Label }
+import ./lines { Line }
+import ./weeks { Week }
+import ./words
+
+// The lines under one label, which usually names a day. `totals` are the sums that follow them.
+pub data Day { title: Text, label: Label, lines: List<Line> = [], totals: List<Line> = [] }
+
+fn Day.titled(title: Str) -> Day { Day { title, label: Label.parse(title) } }
+
+pub fn group(lines: [Line]) -> List<Day> {
+  var days: List<Day> = [Day.titled("")]
+  for line in lines {
+    edit day = days[days.size - 1]
+    is_new_label = not line.label.is_empty() and line.label != day.title
+    if labels.is_total("{line.label} {line.activity.join(" ")}") {
+      day.totals.push(line)
+    } else if line.shares_hours and not day.lines.is_empty() {
+      // Hours that are merged over several rows count once, for all of their activities and days.
+      day.lines[day.lines.size - 1].activity.extend(line.activity)
+      if is_new_label {
+        day.title = "{day.title}, {line.label}"
+        day.label = Label.parse(day.title)
+      }
+    } else if is_new_label or not day.totals.is_empty() {
+      days.push(Day { ..Day.titled(line.label), lines: [line] })
+    } else {
+      day.lines.push(line)
+    }
+  }
+
+  days
+}
+
+pub fn Day.records_time(self) -> Bool {
+  @lines.any(
+    line => (line.hours + line.total).any(amount => words.has_digit(amount) or amount.contains("½"))
+  )
+}
+
+// What's written about a day's work may mention other weeks, so only its label counts.
+fn Day.caption(self) -> Text {
+  if @label.has_day() or @records_time() { @title } else { @lines.map(line => line.text).join(" ") }
+}
+
+fn Day.clues(self) -> List<Clue> {
+  @label.dates.filter_map(written => written.date()).map(date => Clue.week(Week.of(date)))
+}
+
+fn clues_in(captioned: [Day], dated: [Day]) -> List<Clue> {
+  dates.clues(captioned.map(day => day.caption()).join(" ")) + dated.flat_map(day => day.clues())
+}
+
+fn first_week(clues: [Clue]) -> Week? {
+  for clue in clues {
+    if clue is :week(week) { return week }
+  }
+
+  none
+}
+
+// A report that was copied and only partly updated names two weeks, and is refused. What follows
+// the last hours, such as a signature's date or a request for leave, is only a last resort.
+pub fn week_of(days: [Day]) -> Week {
+  timed = days.filter(day => day.records_time())
+  last = days.find_last_where(day => day.records_time()) else days.size
+  var clues = clues_in(days[..last], timed)
+  if first_week(clues) is none {
+    clues = clues_in(days, days.filter(day => day.lines.any(line => not line.activity.is_empty())))
+  }
+
+  week = first_week(clues)
+    else fail Unreadable { reason: "it doesn't say which week and year it's for" }
+  for clue in clues {
+    match clue {
+      :week(other) => if other != week {
+        fail Unreadable { reason: "it names both {week} and {other}" }
+      }
+      :number(other) => if other != week.number() {
+        fail Unreadable { reason: "it names both {week} and week {other}" }
+      }
+    }
+  }
+
+  if timed.first_where(day => not day.label.is_in(week)) is some(day) {
+    fail Unreadable { reason: "it's for {week}, but has hours for \"{day.title}\"" }
+  }
+
+  week
+}

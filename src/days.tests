@@ -1,0 +1,51 @@
+import ./samples { blocks_of }
+
+fn days_in(top: Str, rows: Str) -> List<Day> {
+  group(lines.of(blocks_of("{top}\nTag | Tätigkeit | Stunden\n{rows}")))
+}
+
+fn week(top: Str, rows: Str) -> Text {
+  "{week_of(days_in(top, rows))}" catch e { e.reason }
+}
+
+test "a line belongs to the day above it, until a total ends that" {
+  days =
+    days_in("", "Mo | a | 1\n | b | 1\nMo | c | 1\nDi | d | 1\n | Summe | 4\n | Unterschrift | ")
+  expect days[1..].map(day => "{day.title} {day.lines.size} {day.totals.size}")
+    == ["Mo 3 0", "Di 1 1", " 1 0"]
+}
+
+test "hours that are merged over several rows are one line" {
+  [_, day] =
+    days_in("", "Mo | Zinken | 16\n^Mo | Lack | ^16\nDi | ^Lack | ^16") else panic("it's one day")
+  expect day.label.weekdays == [:monday, :tuesday]
+  expect day.lines.map(line => line.activity + line.hours) == [["Zinken", "Lack", "16"]]
+}
+
+test "the week comes from the heading or from the days" {
+  expect week("KW 41/2026", "Mo | Zinken | 8") == "2026-W41"
+  expect week("vom | 5.10.2026 | bis | 9.10.2026", "Mo 5.10. | Zinken | 8") == "2026-W41"
+  expect week("KW 41", "6.10.2026 | Zinken | 8") == "2026-W41"
+  expect week("", "6.10.2026 | Urlaub | ") == "2026-W41"
+  expect week("", "Mo | Zinken | 8\nWoche vom 5.10.2026") == "2026-W41"
+}
+
+test "dates in the work, the remarks or the signature don't change the week" {
+  expect week(
+    "KW 41/2026",
+    each(
+      "Mo | Auftrag für KW 43/2026 | \nDi | Auftrag für KW 44/2026 | 8",
+      "Mo | Zinken | 8\nUrlaub vom 12.10. bis 16.10.2026 beantragt",
+      "Mo | Zinken | 8\n12.10.2026 | Anna | Holm",
+    ),
+  ) == "2026-W41"
+}
+
+test "a report with no week, or with two, is refused" {
+  expect week("KW 41", "Mo | Zinken | 8") == "it doesn't say which week and year it's for"
+  expect week("KW 42/2026", "5.10.2026 | Zinken | 8") == "it names both 2026-W42 and 2026-W41"
+  expect week("KW 42", "5.10.2026 | Zinken | 8") == "it names both 2026-W41 and week 42"
+  expect week("KW 42/2026", "5.10. | Zinken | 8") == `it's for 2026-W42, but has hours for "5.10."`
+  expect week("KW 41/2026", "Mo | Zinken | 8\nKW 42/2026\nMo | Lack | 8")
+    == "it names both 2026-W41 and 2026-W42"
+}
