@@ -5,6 +5,9 @@ import ./hours { Unit }
 import ./labels { Label }
 import ./words
 
+// An `unclear_row` may hold hours, but its table's columns weren't found.
+pub type Source = prose | report_row | unclear_row
+
 // `label` is the day column's text. A paragraph is all label, since it may be a day's title.
 pub data Line {
   text: Text,
@@ -14,7 +17,7 @@ pub data Line {
   total: List<Text> = [],
   unit: Unit = :hour,
   shares_hours: Bool = false,  // Its hours cell is merged with the one above.
-  is_skipped: Bool = false,    // It may hold hours, but its table's columns weren't found.
+  source: Source = :prose,
 }
 
 // Some rows of a table, and the row of headings that they're under.
@@ -91,9 +94,9 @@ fn Reader.add_heading(edit self, layout: Layout, heading: Row) {
 fn Reader.skip(edit self, rows: [Row], may_hold_time: Bool) {
   for row in rows {
     text = row.text()
-    is_skipped =
+    is_unclear =
       may_hold_time and not labels.is_total(text) and row.cells.any(cell => columns.is_hours(cell))
-    @lines.push(Line { text, label: text, is_skipped })
+    @lines.push(Line { text, label: text, source: if is_unclear { :unclear_row } else { :prose } })
   }
 }
 
@@ -123,6 +126,7 @@ fn line_of(layout: Layout, row: Row) -> Line {
     total: amounts(layout.cells(row, :total)),
     unit: layout.unit,
     shares_hours,
+    source: :report_row,
   }
 
   // A cell that's merged over the day column is a day's title or a footer.

@@ -2,7 +2,7 @@ import ./samples { blocks_of }
 
 fn read(sketch: Str) -> List<Text> {
   of(blocks_of(sketch)).map(line => {
-    mark = if line.is_skipped { "skipped " } else { "" }
+    mark = if line.source is :unclear_row { "skipped " } else { "" }
     "{mark}{line.label};{line.activity.join("/")};{line.hours.join("/")}"
   })
 }

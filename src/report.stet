@@ -1,0 +1,149 @@
+// One weekly report: its week, its entries, and whatever in it couldn't be understood.
+import ./days { Day }
+import ./document { Block, Unreadable }
+import ./hours { Minutes, Unit }
+import ./lines { Line }
+import ./weeks { Week, Weekday }
+
+// `days` is empty if it's unclear which day is meant. `heading` is what stands above the activity
+// with no hours of its own, such as "Berufsschule".
+pub data Entry { days: List<Weekday>, activity: Text, minutes: Minutes?, heading: Text = "" }
+
+pub data Report { week: Week, entries: List<Entry> = [], notes: List<Text> = [] }
+
+pub fn Entry.time(self) -> Minutes { @minutes else 0 }
+
+pub fn of(blocks: [Block]) -> Report {
+  all_lines = lines.of(blocks)
+  all_days = days.group(all_lines)
+  if not all_lines.any(line => line.source is :report_row) {
+    fail Unreadable { reason: "no table with day, activity and hours columns was found" }
+  }
+
+  var report = Report { week: days.week_of(all_days) }
+  for day in all_days { report.add_day(day) }
+  for line in all_lines {
+    if line.source is :unclear_row {
+      report.notes.push("\"{line.text}\" isn't counted, as its columns are unclear")
+    }
+  }
+
+  report
+}
+
+// An activity with the amounts that were written for it, which add up to its time.
+data Task { activity: Text, amounts: List<Text>, unit: Unit }
+
+fn Task.minutes(self) -> Int? {
+  var sum = 0
+  for amount in @amounts { sum += try hours.parse(amount, @unit) }
+  if @amounts.is_empty() { none } else { sum }
+}
+
+// The lines of a cell are separate tasks if each has its own hours.
+fn tasks_in(line: Line, amounts: [Text]) -> List<Task> {
+  unit = line.unit
+  if line.activity.size != amounts.size {
+    return [Task { activity: line.activity.join("; "), amounts, unit }]
+  }
+
+  List.filled_by(amounts.size, at => Task {
+    activity: line.activity[at],
+    amounts: [amounts[at]],
+    unit,
+  })
+}
+
+// If a day gives its hours only once, they're for all that was done that day.
+fn tasks_of(day: Day) -> List<Task> {
+  has_hours = day.lines.any(line => not line.hours.is_empty())
+  tasks =
+    day.lines.flat_map(line => tasks_in(line, if has_hours { line.hours } else { line.total }))
+  [timed] = tasks.filter(task => not task.amounts.is_empty()) else return tasks
+  activities = tasks.map(task => task.activity).filter(activity => not activity.is_empty())
+  [Task { ..timed, activity: activities.join("; ") }]
+}
+
+fn Report.time(self) -> Int { @entries.sum(entry => Int(entry.time())) }
+
+fn Report.add_day(edit self, day: Day) {
+  before = @time()
+  if day.label.has_day() or day.records_time() { @add_entries(day) }
+  @check_totals(day, @time() - before)
+}
+
+fn Report.add_entries(edit self, day: Day) {
+  var tasks = tasks_of(day), heading = copy day.label.remark
+  if tasks.is_empty() and not heading.is_empty() {
+    tasks.push(Task { activity: "", amounts: [], unit: :hour })
+  }
+
+  if ends_with_bare_total(tasks, @time()) { _ = tasks.pop() }
+  weekdays = day.label.days(@week)
+  if weekdays.is_empty() and not tasks.is_empty() {
+    @notes.push("it's unclear which day \"{day.lines[0].text}\" is for")
+  }
+
+  for task in tasks {
+    activity = if task.activity.is_empty() { day.label.remark } else { task.activity }
+    minutes = @minutes_for(task, max(weekdays.size, 1))
+    @entries.push(Entry { days: weekdays, activity, minutes, heading })
+    if task.amounts.is_empty() { heading.add(" {task.activity}") }
+  }
+}
+
+// A last row that has only a number is a total if it's the sum of several rows above it.
+fn ends_with_bare_total(tasks: [Task], earlier_days: Int) -> Bool {
+  last = tasks.last() else return false
+  minutes = last.minutes() else return false
+  above = tasks[..tasks.size - 1].filter_map(task => task.minutes())
+  last.activity.is_empty()
+    and not above.is_empty()
+    and (above.size > 1 and minutes == above.sum()
+      or earlier_days > 0 and minutes == earlier_days + above.sum())
+}
+
+fn Report.minutes_for(edit self, task: Task, day_count: Int) -> Minutes? {
+  if task.amounts.is_empty() { return none }
+  if task.minutes() is some(sum) and sum <= day_count * hours.minutes_per_day {
+    return Minutes.of(sum)
+  }
+
+  written = task.amounts.join(" + ")
+  @notes.push("the hours \"{written}\" for \"{task.activity}\" are unclear, and aren't counted")
+  none
+}
+
+// A total is never counted, but one that's neither the day's sum nor the week's may mean that some
+// hours were missed.
+fn Report.check_totals(edit self, day: Day, day_minutes: Int) {
+  var stated = List<Task>()
+  if day.lines.any(line => not line.hours.is_empty()) {
+    amounts = day.lines.flat_map(line => line.total)
+    if not amounts.is_empty() {
+      stated.push(Task { activity: day.title, amounts, unit: :hour })
+    }
+  }
+
+  for line in day.totals {
+    stated.append(line.hours.map(amount => Task {
+      activity: line.text,
+      amounts: [amount],
+      unit: line.unit,
+    }))
+
+    stated.append(line.total.map(amount => Task {
+      activity: line.text,
+      amounts: [amount],
+      unit: :hour,
+    }))
+  }
+
+  for total in stated {
+    if total.minutes() != day_minutes and total.minutes() != @time() {
+      @notes.push(
+        "the total \"{total.amounts.join(" + ")}\" at \"{total.activity}\" isn't the sum of the hours above it"
+      )
+    }
+  }
+}

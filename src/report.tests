@@ -1,0 +1,112 @@
+import ./samples { blocks_of }
+
+// Returns a line for each entry, and then the notes.
+fn read(rows: Str, headings: Str = "Tag | Tätigkeit | Stunden") -> List<Text> {
+  report = of(blocks_of("KW 41/2026\n{headings}\n{rows}"))
+  report.entries.map(entry => {
+    time = entry.minutes.map(minutes => hours.show(minutes)) else "-"
+    "{entry.days.map(day => day.label).join("+")} {entry.activity} {time}"
+  }) + report.notes
+}
+
+const chamber_form = " | Ausgeführte Arbeiten | Einzelstunden | Gesamtstunden"
+
+expect of(blocks_of("KW 41/2026\nName | Anna")) fails Unreadable { .. }
+expect read("Mo | | \nDi | | ").is_empty()
+
+test "each activity gets the hours beside it" {
+  expect read(each("Mo | Zinken | 3\n | Lack | 4,5", "Mo | Zinken // Lack | 3 // 4,5"))
+    == ["Mon Zinken 3:00", "Mon Lack 4:30"]
+}
+
+test "hours that can't be paired with activities are for all of them" {
+  expect read(
+    each(
+      "Mo | Zinken // Lack | 8",
+      "Mo | Zinken | \n | Lack | 8",
+      "Mo | Zinken // Lack | 1 // 2 // 5",
+      "Mo | Zinken | 8\n^Mo | Lack | ^8",
+    )
+  ) == ["Mon Zinken; Lack 8:00"]
+  expect read("Mo | Zinken | | \n | Lack | | 8", chamber_form) == ["Mon Zinken; Lack 8:00"]
+}
+
+test "totals aren't counted again" {
+  expect read(
+    each(
+      "Mo | a | 3\n | b | 5\n | Tagessumme | 8\nDi | c | 8\nWochenstunden > | 16",
+      "Mo | a | 3\n | b | 5\n | | 8\nDi | c | 8\n | | 16",
+    )
+  ) == ["Mon a 3:00", "Mon b 5:00", "Tue c 8:00"]
+  expect read(
+    "Mo | a | 3 | 8\n^Mo | b | 5 | ^8\nDi | c | 8 | 8\n | Wochenstunden | | 16",
+    chamber_form,
+  ) == ["Mon a 3:00", "Mon b 5:00", "Tue c 8:00"]
+  expect read("Mo | a | 4\n | | 4") == ["Mon a 4:00", "Mon  4:00"]
+}
+
+test "a total that doesn't add up is noted" {
+  expect read("Mo | a | 3\nSumme | | 8")
+    == ["Mon a 3:00", `the total "8" at "Summe 8" isn't the sum of the hours above it`]
+  expect read("Mo | a | 3 | 8", chamber_form)
+    == ["Mon a 3:00", `the total "8" at "Mo" isn't the sum of the hours above it`]
+}
+
+test "unclear hours are noted" {
+  written = each("acht", "7.30", "80")
+  expect read("Mo | a | {written}")
+    == ["Mon a -", "the hours \"{written}\" for \"a\" are unclear, and aren't counted"]
+}
+
+test "hours on an unclear day still count" {
+  day = each("Mitwoch", "Mi 8.10.")
+  expect read("{day} | a | 8") == [" a 8:00", "it's unclear which day \"{day} a 8\" is for"]
+}
+
+expect read("Mo-Mi | Urlaub | 25") == ["Mon+Tue+Wed Urlaub 25:00"]
+expect read(each("Mo (Urlaub) | | ", "Montag: Urlaub >>")) == ["Mon urlaub -"]
+expect read("Mo | a | 90", "Tag | Tätigkeit | Minuten") == ["Mon a 1:30"]
+
+expect read("Mo | a | 8\n\nNachtrag | 2")[1]
+  == `"Nachtrag 2" isn't counted, as its columns are unclear`
+
+test "an entry keeps what stands above it" {
+  rows = each(
+    "Mo (Berufsschule) | Zinken | 4",
+    "Mo | Berufsschule | \n | Mathe | 4\n | Zinken | 4",
+    "Mo | Lack | 4\n\nThemen der Berufsschule | Stunden\nZinken | 4",
+  )
+  entries = of(blocks_of("KW 41/2026\nTag | Tätigkeit | Stunden\n{rows}")).entries
+  expect entries[entries.size - 1].heading.lower_ascii().contains("berufsschule")
+}
+
+type Quarters = Int where 1 <= it <= 32
+type Order = Int where 0 <= it <= 5
+
+data Work { day: Weekday, quarters: Quarters }
+
+test "every minute is found, whatever the layout" (
+  work: List<Work>,
+  order: Order,
+  has_headings: Bool,
+  repeats_days: Bool,
+  has_total: Bool,
+) {
+  if work.is_empty() { return }
+  places = [[0, 1, 2], [0, 2, 1], [1, 0, 2], [1, 2, 0], [2, 0, 1], [2, 1, 0]][order]
+  var rows: List<[Text; 3]> = [], expected = List<Entry>(), sum = 0
+  if has_headings { rows.push(["Wochentag", "Tätigkeiten", "Std."]) }
+  for at, one in work {
+    is_same_day = at > 0 and work[at - 1].day == one.day
+    day = if is_same_day and not repeats_days { "" } else { one.day.names[0] }
+    rows.push([day, "Werkstück {at}", "{one.quarters / 4},{one.quarters % 4 * 25}"])
+    expected.push(Entry { days: [one.day], activity: "Werkstück {at}", minutes: one.quarters * 15 })
+    sum += one.quarters * 15
+  }
+
+  if has_total { rows.push(["", "Summe", "{sum} min"]) }
+  sketch = rows.map(row => places.map(place => row[place]).join("|")).join("\n")
+  report = of(blocks_of("KW 41/2026\n{sketch}"))
+  expect report.entries == expected
+  expect report.notes.is_empty() or sum > 7 * 24 * 60
+}
