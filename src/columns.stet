@@ -115,7 +115,8 @@ fn Layout.completed(take self, rows: [Row]) -> Layout? {
   })
 
   if not @has(:hours) {
-    candidates = if numeric.is_empty() { @with_role(:total) } else { numeric }
+    totals = @with_role(:total)
+    candidates = if numeric.is_empty() { totals[..] } else { numeric[..] }
     if candidates.size > 1 { return none }
     if candidates is [place] { @columns[place].role = :hours }
   }

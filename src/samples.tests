@@ -1,6 +1,8 @@
 // What several modules' tests share.
+import ./book { File }
 import ./document { Block, Cell, Row }
 import ./plan { Plan }
+import ./report
 
 pub const plan_text = """
   apprentice Anna: 5.10.2026 to 31.7.2029
@@ -62,4 +64,10 @@ pub fn blocks_of(sketch: Str) -> List<Block> {
   }
 
   blocks
+}
+
+// A report for a week of 2026, whose rows have a day, an activity and hours.
+pub fn file_of(name: Str, week: Int, rows: Str) -> File {
+  blocks = blocks_of("KW {week}/2026\nTag | Tätigkeit | Stunden\n{rows}")
+  File { name, report: report.of(blocks) catch e { panic("{e.reason}") } }
 }
