@@ -1,0 +1,91 @@
+// Adds up a record book's minutes by where they belong.
+import ./book { Book }
+import ./classify { Verdict }
+import ./plan { Plan }
+import ./report { Entry }
+import ./weeks { Week }
+
+pub data Booking { week: Week, entry: Entry, verdict: Verdict }
+
+// Gives each entry of each counted report its verdict.
+pub fn bookings(plan: Plan, book: Book) -> List<Booking> {
+  // No minute is lost or repeated.
+  claim time_of(result)
+    == book.counted.sum(file => file.report.entries.sum(entry => minutes_of(entry)))
+  claim every booking in result {
+    booking.verdict == classify.verdict(plan, booking.entry.heading, booking.entry.activity)
+  }
+
+  claim every booking in result { is_in_plan(booking, plan.skills.size) }
+
+  var all = List<Booking>()
+  for file in book.counted {
+    for entry in file.report.entries {
+      verdict = classify.verdict(plan, entry.heading, entry.activity)
+      all.push(Booking { week: file.report.week, entry, verdict })
+    }
+  }
+
+  all
+}
+
+spec fn is_in_plan(booking: Booking, skill_count: Int) -> Bool {
+  if booking.verdict is :skill(skill) { skill < skill_count } else { true }
+}
+
+spec fn minutes_of(entry: Entry) -> Int {
+  if entry.minutes is some(minutes) { minutes } else { 0 }
+}
+
+spec fn time_of(bookings: [Booking]) -> Int { bookings.sum(booking => minutes_of(booking.entry)) }
+
+spec fn time_for(bookings: [Booking], verdict: Verdict) -> Int {
+  bookings.sum(booking => if booking.verdict == verdict { minutes_of(booking.entry) } else { 0 })
+}
+
+// `skills` has the minutes of each skill in the plan.
+pub data Tally {
+  skills: List<Int>,
+  school: Int = 0,
+  leave: Int = 0,
+  unclassified: List<Booking> = [],
+}
+
+pub fn Tally.of(bookings: [Booking], skill_count: Size) -> Tally {
+  proved require every booking in bookings { is_in_plan(booking, skill_count) }
+
+  // Every minute goes to exactly one place.
+  claim result.skills.sum() + result.school + result.leave + time_of(result.unclassified)
+    == time_of(bookings)
+
+  // That's the place that its verdict names.
+  claim result.skills.size == skill_count
+  claim every skill in 0..skill_count { result.skills[skill] == time_for(bookings, :skill(skill)) }
+  claim result.school == time_for(bookings, :school) and result.leave == time_for(bookings, :leave)
+  claim result.unclassified
+    == bookings.filter(booking => booking.verdict is :unmatched | :undecided)
+
+  var tally = Tally { skills: List.filled(skill_count, 0) }
+  for at, booking in bookings {
+    invariant tally.unclassified
+      == bookings[..at].filter(done => done.verdict is :unmatched | :undecided)
+
+    match booking.verdict {
+      :skill(skill) => tally.skills[skill] += booking.entry.time()
+      :school => tally.school += booking.entry.time()
+      :leave => tally.leave += booking.entry.time()
+      :unmatched | :undecided => tally.unclassified.push(booking)
+    }
+  }
+
+  tally
+}
+
+// Returns the minutes that the workshop still owes. Extra time in one skill doesn't make up for
+// another.
+pub fn still_to_teach(planned_hours: u32, recorded: Int) -> Int {
+  require recorded >= 0
+  claim result >= 0 and recorded + result == max(planned_hours * 60, recorded)
+
+  max(Int(planned_hours) * 60 - recorded, 0)
+}
