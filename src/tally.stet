@@ -10,8 +10,7 @@ pub data Booking { week: Week, entry: Entry, verdict: Verdict }
 // Gives each entry of each counted report its verdict.
 pub fn bookings(plan: Plan, book: Book) -> List<Booking> {
   // No minute is lost or repeated.
-  claim time_of(result)
-    == book.counted.sum(file => file.report.entries.sum(entry => minutes_of(entry)))
+  claim time_of(result) == time_in(book)
   claim every booking in result {
     booking.verdict == classify.verdict(plan, booking.entry.heading, booking.entry.activity)
   }
@@ -37,7 +36,13 @@ spec fn minutes_of(entry: Entry) -> Int {
   if entry.minutes is some(minutes) { minutes } else { 0 }
 }
 
-spec fn time_of(bookings: [Booking]) -> Int { bookings.sum(booking => minutes_of(booking.entry)) }
+pub spec fn time_in(book: Book) -> Int {
+  book.counted.sum(file => file.report.entries.sum(entry => minutes_of(entry)))
+}
+
+pub spec fn time_of(bookings: [Booking]) -> Int {
+  bookings.sum(booking => minutes_of(booking.entry))
+}
 
 spec fn time_for(bookings: [Booking], verdict: Verdict) -> Int {
   bookings.sum(booking => if booking.verdict == verdict { minutes_of(booking.entry) } else { 0 })
