@@ -58,6 +58,8 @@ pub fn is_heading(row: Row) -> Bool {
     and not (roles.has(:day) and row.cells.any(cell => is_day(cell)))
 }
 
+pub fn mentions_hours(row: Row) -> Bool { row.cells.any(cell => role_of(cell.text()) == :hours) }
+
 fn column_of(cell: Cell, role: Role) -> Column {
   Column { start: cell.column, end: Int(cell.column) + cell.width, role }
 }

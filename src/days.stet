@@ -1,6 +1,7 @@
 // Groups a report's lines by day, and works out which week they're for.
 import ./dates { Clue }
 import ./document { Unreadable }
+import ./hours
 import ./labels { Label }
 import ./lines { Line }
 import ./weeks { Week }
@@ -35,10 +36,11 @@ pub fn group(lines: [Line]) -> List<Day> {
   days
 }
 
+// A signature in the hours column isn't time, but a number that can't be read is.
 pub fn Day.records_time(self) -> Bool {
-  @lines.any(
-    line => (line.hours + line.total).any(amount => words.has_digit(amount) or amount.contains("½"))
-  )
+  @lines.any(line => (line.hours + line.total).any(amount => {
+    words.has_digit(amount) or hours.parse(amount) is not none
+  }))
 }
 
 // What's written about a day's work may mention other weeks, so only its label counts.

@@ -59,9 +59,10 @@ fn Reader.add(edit self, section: Section) {
   }
 
   if @layout is some(previous) and previous.goes_on_in(rows) { return @add_rows(previous, rows) }
-  start = first_day(rows) else return @skip(rows, may_hold_time: @layout is not none)
-  @skip(rows[..start], may_hold_time: @layout is not none)
-  layout = Layout.guess(rows[start..]) else return @skip(rows[start..], may_hold_time: true)
+  may_hold_time = @layout is not none or rows.any(row => columns.mentions_hours(row))
+  start = first_day(rows) else return @skip(rows, may_hold_time)
+  layout = Layout.guess(rows[start..]) else return @skip(rows, may_hold_time: true)
+  @skip(rows[..start], may_hold_time or layout.goes_on_in(rows[..start]))
   @add_rows(layout, rows[start..])
 }
 

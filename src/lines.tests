@@ -44,11 +44,17 @@ test "a day can be a title" {
   ) == ["Montag;;", ";Zinken;8"]
 }
 
-expect read("Jahr | | 2\nMo | Zinken | 8") == ["Jahr 2;;", "Mo;Zinken;8"]
+expect read("Jahr | 2\nMo | Zinken | 8") == ["Jahr 2;;", "Mo;Zinken;8"]
 expect read("Tag | Tätigkeit | Stunden >\nMo | Zinken | 7 | 15") == ["Mo;Zinken;7 | 15"]
 
 test "numbers whose columns weren't found are marked" {
   expect read("Mo | 1 | Zinken | 8") == ["skipped Mo 1 Zinken 8;;"]
   expect read("Mo | Zinken | 8\n\nNachtrag | 2\nSumme | 10")
     == ["Mo;Zinken;8", "skipped Nachtrag 2;;", "Summe 10;;"]
+}
+
+test "hours above the first day aren't passed over" {
+  expect read("Mntag | Lack | 8\nDi | Zinken | 8") == ["skipped Mntag Lack 8;;", "Di;Zinken;8"]
+  expect read("Jahr | | 2\nMo | Zinken | 8") == ["skipped Jahr 2;;", "Mo;Zinken;8"]
+  expect read("Schule | Stunden\nMathe | 4\n\nMo | Zinken | 8")[1] == "skipped Mathe 4;;"
 }

@@ -110,3 +110,5 @@ test "every minute is found, whatever the layout" (
   expect report.entries == expected
   expect report.notes.is_empty() or sum > 7 * 24 * 60
 }
+
+expect read("Nachtrag | a | ¾")[0] == " a 0:45"
