@@ -16,7 +16,7 @@ const day_headings: [Str] = ["tag", "tage", "wochentag", "arbeitstag", "datum"]
 
 const hours_headings: [Str] = [
   "stunden", "std", "h", "zeit", "dauer", "arbeitszeit", "arbeitsstunden", "stundenzahl",
-  "stundenanzahl", "zeitaufwand", "einzel", "einzelstunden", "min", "minuten",
+  "stundenanzahl", "zeitaufwand", "uhrzeit", "einzel", "einzelstunden", "min", "minuten",
 ]
 
 // These hold numbers or prose, and so could be mistaken for the hours or the activity.
@@ -64,9 +64,18 @@ fn column_of(cell: Cell, role: Role) -> Column {
   Column { start: cell.column, end: Int(cell.column) + cell.width, role }
 }
 
+fn may_be_clock(heading: Cell) -> Bool {
+  words.split(heading.text()).first() is some("zeit" | "arbeitszeit" | "uhrzeit")
+}
+
 // Returns none if it's unclear which column has the activities or the hours.
 pub fn Layout.under(heading: Row, rows: [Row]) -> Layout? {
-  columns = heading.cells.map(cell => column_of(cell, role_of(cell.text())))
+  // Beside a column of hours, "Zeit" has the times of day.
+  has_lengths = heading.cells.any(cell => role_of(cell.text()) == :hours and not may_be_clock(cell))
+  columns = heading.cells.map(cell => {
+    column_of(cell, if has_lengths and may_be_clock(cell) { :other } else { role_of(cell.text()) })
+  })
+
   counts_minutes = heading.cells.any(cell => {
     names = words.split(cell.text())
     role_of(cell.text()) == :hours

@@ -49,3 +49,12 @@ test "cells are matched to columns when a row's borders differ from the heading'
   expect layout.cells(row, :hours).map(cell => cell.text()) == ["8"]
   expect layout.cells(row_of("Mo | Urlaub >>>"), :activity).size == 1
 }
+
+test "times of day are only used if there's no column of hours" {
+  expect roles(["Tag | Zeit | Tätigkeit | Stunden"]) == "day other activity hours"
+  expect roles(["Tag | Uhrzeit | Tätigkeit"]) == "day hours activity"
+}
+
+test "the lower of two rows of headings splits the hours from their total" {
+  expect roles(["^Tag | ^Tätigkeit | Einzel | Gesamt"]) == "day activity hours total"
+}
