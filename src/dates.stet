@@ -84,12 +84,20 @@ pub fn clues(text: Str) -> List<Clue> {
   tokens = words.tokens(text)
   var found = List<Clue>(), rest = tokens[..]
   while rest is [token, ..] {
-    if read(rest) is some((start, after)) {
+    if rest is [_, ".", "kw" | "kalenderwoche", ..]
+        and week_after_caption(rest[3..]) is none
+        and numbered_week(token, rest[3..]) is some(clue) {
+      found.push(clue)
+      rest = rest[3..]
+    } else if read(rest) is some((start, after)) {
       if week_from(start, after) is some(week) { found.push(:week(week)) }
       rest = after
     } else {
       rest = rest[1..]
-      if token is "kw" | "kalenderwoche" and numbered_week(rest) is some(clue) { found.push(clue) }
+      if token is "kw" | "kalenderwoche" and week_after_caption(rest) is some(clue) {
+        found.push(clue)
+      }
+
       if token.ends_with("woche") and dated_week(rest) is some(week) { found.push(:week(week)) }
     }
   }
@@ -116,16 +124,19 @@ fn dated_week(tokens: [Text]) -> Week? {
   Week.of(try start.date())
 }
 
-fn numbered_week(tokens: [Text]) -> Clue? {
+// In "Kalenderwoche 5.10. bis 9.10.", the 5 is a day.
+fn week_after_caption(tokens: [Text]) -> Clue? {
   rest = skip(tokens, [":", ".", "nr"])
-  number = try short_number(try rest.first())
-  if rest[1..] is [".", month, ..] and month.size != 4 and month_of(month) is not none {
-    return none
-  }
+  if read(rest) is some((date, _)) and date.month is not none { return none }
+  numbered_week(try rest.first(), rest[1..])
+}
 
-  if skip(rest[1..], ["/", ",", "-", ".", ":", "jahr"]) is [year, ..]
-      and year.size == 4
-      and Week.numbered(year.to_int() else return :number(number), number) is some(week) {
+fn numbered_week(digits: Str, after: [Text]) -> Clue? {
+  number = try short_number(digits)
+  [token, ..] = skip(after, ["/", ",", "-", ".", ":", "jahr"]) else return :number(number)
+  if token.size == 4
+      and token.to_int() is some(year)
+      and Week.numbered(year, number) is some(week) {
     return :week(week)
   }
 

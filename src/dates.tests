@@ -24,12 +24,14 @@ test "the usual ways to name a week" {
       "05.10.2026 - 12.10.2026",
       "Woche ab 5.10.2026",
       "KW41/2026",
+      "41. KW 2026",
       "Kalenderwoche: 41 Jahr: 2026",
       "Kalenderwoche 05.10.2026 - 09.10.2026",
     )
   ) == ["2026-W41"]
 }
 
+expect named("Nr. 7. KW 41/2026") == ["2026-W41"]
 expect named("28.12. bis 01.01.2027") == ["2026-W53"]
 expect named("KW 41 Name Anna") == ["number 41"] and named("KW 53/2027") == ["number 53"]
 expect named("KW 42/2026, 5.10. - 9.10.2026") == ["2026-W42", "2026-W41"]
