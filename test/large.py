@@ -1,0 +1,87 @@
+#!/usr/bin/env python3
+"""Runs the built program on a large shop's three years of reports, and checks each sheet's hours."""
+import datetime
+import os
+import random
+import subprocess
+import time
+
+APPRENTICES = 20
+WEEKS = 156
+FIRST_MONDAY = datetime.date(2026, 8, 3)
+DAYS = ["Montag", "Dienstag", "Mittwoch", "Donnerstag", "Freitag"]
+
+# Each activity, and the row of the sheet that its time belongs in.
+ACTIVITIES = {
+    "Schwalbenschwanzzinken": "Joints",
+    "Türlackierung": "Surfaces",
+    "Berufsschule: Zinken": "School",
+    "Erholungsurlaub": "Leave",
+    "Zinken lackiert": "Unclassified",
+    "Werkstatt gefegt": "Unclassified",
+}
+
+NAMESPACES = " ".join(
+    f'xmlns:{name}="urn:oasis:names:tc:opendocument:xmlns:{name}:1.0"' for name in ["office", "style", "table", "text"]
+)
+
+# Most of a real file is styles.
+STYLES = '<style:style style:name="P1" style:family="paragraph"><style:text-properties/></style:style>' * 300
+
+rng = random.Random(1)
+
+
+def document(monday, rows):
+    order = rng.sample(range(3), 3)
+    table = "".join(
+        "<table:table-row>"
+        + "".join(f"<table:table-cell><text:p>{row[column]}</text:p></table:table-cell>" for column in order)
+        + "</table:table-row>"
+        for row in [("Tag", "Tätigkeit", "Stunden"), *rows]
+    )
+    return (
+        f"<office:document {NAMESPACES}><office:styles>{STYLES}</office:styles><office:body><office:text>"
+        f"<text:p>Woche ab {monday:%d.%m.%Y}</text:p><table:table>{table}</table:table>"
+        "</office:text></office:body></office:document>"
+    )
+
+
+def write_book(name):
+    """Leaves out the tenth week, and saves the twentieth twice. Returns the minutes for each row."""
+    os.makedirs(f"books/{name}")
+    expected = dict.fromkeys(ACTIVITIES.values(), 0)
+    for week in range(WEEKS):
+        if week == 9:
+            continue
+        rows = []
+        for day in DAYS:
+            for label in [day, "", ""]:
+                activity, minutes = rng.choice(list(ACTIVITIES)), 15 * rng.randint(1, 12)
+                detail = " ".join("".join(rng.choices("bdfgmpst", k=6)) for _ in range(6))
+                rows.append((label, f"{activity} {detail}", f"{minutes / 60}".replace(".", ",")))
+                expected[ACTIVITIES[activity]] += minutes
+        for suffix in ["", " Kopie"] if week == 19 else [""]:
+            with open(f"books/{name}/{week}{suffix}.fodt", "w", encoding="utf-8") as file:
+                file.write(document(FIRST_MONDAY + datetime.timedelta(weeks=week), rows))
+    return {**expected, "Total": sum(expected.values())}
+
+
+books = {f"Lehrling {number}": write_book(f"Lehrling {number}") for number in range(APPRENTICES)}
+last_day = FIRST_MONDAY + datetime.timedelta(weeks=WEEKS, days=-1)
+with open("plan.txt", "w", encoding="utf-8") as plan:
+    plan.write("skill Joints, 300 h: zinken\nskill Surfaces, 300 h: lack\nschool: berufsschule\nleave: urlaub\n")
+    plan.write("skill Others, 1 h: " + ", ".join(f"wort{number}" for number in range(500)) + "\n")
+    plan.writelines(f"apprentice {name}: {FIRST_MONDAY} to {last_day}\n" for name in books)
+
+started = time.monotonic()
+command = [os.environ["PROGRAM"], "plan.txt", "books", "--as-of", "2030-01-01"]
+sheets = subprocess.run(command, check=True, stdout=subprocess.PIPE, encoding="utf-8").stdout.split("\n\n\n")
+print(f"{APPRENTICES * WEEKS} reports took {time.monotonic() - started:.1f} s")
+
+for sheet, (name, expected) in zip(sheets, books.items(), strict=True):
+    assert sheet.startswith(f"{name}\n"), name
+    shown = dict(line.split()[:2] for line in sheet.split("\n\n")[1].splitlines()[1:])
+    for row, minutes in expected.items():
+        assert shown[row] == f"{minutes // 60}:{minutes % 60:02}", (name, row, shown[row], minutes)
+    assert "Missing weeks\n  2026-W41  from 2026-10-05\n\nUnexplained days: none\n" in sheet, name
+    assert "Nearly identical weeks: none" in sheet and "Notes on the files" not in sheet, name
