@@ -92,6 +92,13 @@ fn gather(plan: Plan, activity: Str) -> Evidence {
 pub fn verdict(plan: Plan, heading: Str, activity: Str) -> Verdict {
   claim if result is :skill(skill) { skill < plan.skills.size }
 
+  // A heading can keep an activity from a skill, but can't settle a tie or choose another skill.
+  claim if result is :skill(_) { result == decide(gather(plan, activity)) }
+  claim if heading.is_empty() { result == decide(gather(plan, activity)) }
+  claim if result is :skill(_) and not heading.is_empty() {
+    gather(plan, heading).school is :absent and gather(plan, heading).leave is :absent
+  }
+
   own = decide(gather(plan, activity))
   if heading.is_empty() or own is :leave { return own }
   above = gather(plan, heading)
