@@ -4,6 +4,7 @@
 - When does an activity match two skills "equally"? Here, when it has as many phrases of one as of the other.
 - Which of two different files for one week is right? Here neither counts until the master removes one.
 - Should a week be compared with other apprentices' weeks? Here it isn't, since apprentices who work together honestly report the same work.
+- Do the apprentices use the chambers' weekly form, which has no days, or a table with the days across the top? The spec speaks of a day column, so those aren't understood: the sheet shows their days as unexplained or the file as not read.
 - Should the sheets be in German? The reports are read as German, and the sheets are in English, like the spec.
 
 ## Rules that must always hold
@@ -14,3 +15,18 @@
 5. Time at school or on leave never passes for something that my workshop has taught.
 6. A file or a number of hours that can't be read is shown to me, and never silently dropped.
 7. The apprentices' files are never changed.
+
+## Other rules
+- Working days are Monday to Friday. Public holidays aren't built in: list them as `closed`, or have them written as leave. Weekend work counts too.
+- A report is due once its week is over. One for a week that hasn't begun, or is wholly outside the training, is listed and not counted.
+- Files with the same entries for a week count once. A week whose files differ isn't called missing, but one whose only file can't be read is.
+- A report that names no week and year, or more than one week, isn't read. Dates after its last hours, such as a signature's, only matter if nothing else gives the week.
+- School or leave explains a day even without hours, and then adds none. Work needs words and more than zero hours, however few.
+- If a day or a cell gives its hours once for several activities, they're judged as one activity. So are a cell's activities if it has a different number of hours.
+- Lines under a school heading, such as "Montag (Berufsschule)" or a line "Berufsschule" with no hours, are school.
+- Totals are never counted, and one that doesn't add up is noted. A day's total only stands in if the day has no other hours.
+- Unclear hours are noted and not counted. That includes more than 24 for one activity on one day, and 7.15, 7.30 or 7.45, which may be decimals or minutes. Other decimals are rounded to the minute.
+- Hours whose day is unclear still count, but explain no day.
+- Two weeks are nearly identical if they share 80% of their words, leaving out numbers, school and leave. Each is shown with its closest earlier week. A copied entry is one of eight words or more that's word for word in another week.
+- Comments, footnotes and deleted text aren't read. A file is refused if it has a DOCTYPE, is nested about a thousand deep, or repeats cells to more than a million characters.
+- Subfolders are read, and links aren't. Hidden files are passed over, as are any but .fodt, .odt, .doc, .docx and .rtf. The last four are listed as not read.
