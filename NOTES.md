@@ -4,7 +4,7 @@
 - When does an activity match two skills "equally"? Here, when it has as many phrases of one as of the other.
 - Which of two different files for one week is right? Here neither counts until the master removes one.
 - Should a week be compared with other apprentices' weeks? Here it isn't, since apprentices who work together honestly report the same work.
-- Do the apprentices use the chambers' weekly form, which has no days, or a table with the days across the top? The spec speaks of a day column, so those aren't understood: the sheet shows their days as unexplained or the file as not read.
+- Do any apprentices use the chambers' weekly form, which has no days? The spec speaks of a day column, so such a week's days are shown as unexplained, and more than 24 hours on one line as unclear.
 - Should the sheets be in German? The reports are read as German, and the sheets are in English, like the spec.
 
 ## Rules that must always hold

@@ -182,6 +182,12 @@ pub fn Layout.has_cell(self, row: Row, role: Role) -> Bool {
   false
 }
 
+// Returns true if `row` has no hours where they belong, but a number that no heading accounts for.
+pub fn Layout.has_stray_hours(self, row: Row) -> Bool {
+  known = [Role.hours, :total, :other].flat_map(role => @cells(row, role))
+  @cells(row, :hours).is_empty() and row.cells.any(cell => is_hours(cell) and not known.has(cell))
+}
+
 // Returns true if `rows` look like more of the same table, as after a page break.
 pub fn Layout.goes_on_in(self, rows: [Row]) -> Bool {
   rows.any(

@@ -30,11 +30,28 @@ pub fn of(blocks: [Block]) -> List<Line> {
   for block in blocks {
     match block {
       :paragraph(text) => reader.lines.push(Line { text, label: text })
-      :table(rows) => for section in sections(rows) { reader.add(section) }
+      :table(rows) => for section in sections(upright(rows)) { reader.add(section) }
     }
   }
 
   reader.lines.filter(line => not line.text.is_empty())
+}
+
+// Turns a table that has the days across it, so that they run down. That takes a plain grid.
+fn upright(rows: [Row]) -> List<Row> {
+  days =
+    rows.first_where(row => row.cells.count(cell => names_weekday(cell)) >= 3) else return copy rows
+  is_grid = rows.all(
+    row => row.cells.size == days.cells.size and not row.cells.any(cell => cell.is_continued)
+  )
+  if not is_grid { return copy rows }
+  List.filled_by(days.cells.size, across => Row {
+    cells: List.filled_by(rows.size, down => Cell {
+      ..rows[down].cells[across],
+      column: u32(down),
+      width: 1,
+    }),
+  })
 }
 
 fn sections(rows: [Row]) -> List<Section> {
@@ -127,7 +144,7 @@ fn line_of(layout: Layout, row: Row) -> Line {
     total: amounts(layout.cells(row, :total)),
     unit: layout.unit,
     shares_hours,
-    source: :report_row,
+    source: if layout.has_stray_hours(row) { :unclear_row } else { :report_row },
   }
 
   // A cell that's merged over the day column is a day's title or a footer.

@@ -58,3 +58,15 @@ test "hours above the first day aren't passed over" {
   expect read("Jahr | | 2\nMo | Zinken | 8") == ["skipped Jahr 2;;", "Mo;Zinken;8"]
   expect read("Schule | Stunden\nMathe | 4\n\nMo | Zinken | 8")[1] == "skipped Mathe 4;;"
 }
+
+test "the days can run across a table" {
+  expect read(" | Mo | Di | Mi\nTätigkeit | a | b | c\nStunden | 8 | 7 | 6")
+    == ["Mo;a;8", "Di;b;7", "Mi;c;6"]
+}
+
+test "if it has merged cells too, its hours are marked" {
+  expect read(" | Mo | Di | Mi\nTätigkeit | a > | c\nStunden | 8 | 7 | 6")
+      .last()
+      ?.starts_with("skipped")
+    == true
+}

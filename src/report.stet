@@ -81,7 +81,8 @@ fn Report.add_entries(edit self, day: Day) {
   if ends_with_bare_total(tasks, @time()) { _ = tasks.pop() }
   weekdays = day.label.days(@week)
   if weekdays.is_empty() and not tasks.is_empty() {
-    @notes.push("it's unclear which day \"{day.lines[0].text}\" is for")
+    line = day.lines.first_where(one => not one.hours.is_empty()) else day.lines[0]
+    @notes.push("it's unclear which day \"{line.text}\" is for")
   }
 
   for task in tasks {

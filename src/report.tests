@@ -112,3 +112,14 @@ test "every minute is found, whatever the layout" (
 }
 
 expect read("Nachtrag | a | ¾")[0] == " a 0:45"
+
+test "a number in the wrong column is noted" {
+  expect read("Mo | a | 8\nDi | 7 | ").last() == `"Di 7" isn't counted, as its columns are unclear`
+  expect read("Mo | a | | 7", "Tag | Tätigkeit | Stunden | Baustelle") fails Unreadable { .. }
+  expect read("Mo | a | | 7\nDi | b | 8 | ", "Tag | Tätigkeit | Stunden | Baustelle").last()
+    == `"Mo a 7" isn't counted, as its columns are unclear`
+  expect read("Mo | Urlaub | | 7", "Tag | Tätigkeit | Stunden | Nr.") == ["Mon Urlaub -"]
+}
+
+expect read("Zinken | 20", "Tätigkeit | Stunden")
+  == [" Zinken 20:00", `it's unclear which day "Zinken 20" is for`]
