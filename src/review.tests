@@ -1,0 +1,83 @@
+// These tests follow school and leave from a report's tables to the sheet.
+import ./dates
+import ./report
+import ./samples { blocks_of }
+import ./sheet
+
+const plan_text = """
+  apprentice Anna: 5.10.2026 to 31.7.2029
+  skill Verbindungen, 300 h: zinken
+  skill Oberflächen, 240 h: lack
+  skill Montage, 400 h: montage
+  school: berufsschule, unterricht, "schule"
+  leave: urlaub, "krank"
+  """
+
+fn shop_plan() -> Plan {
+  plan.parse(plan_text) catch _ { panic("the plan is valid") }
+}
+
+// Each sketch is a file for the same week, which is over.
+fn review_of(sketches: [Str]) -> Review {
+  shop = shop_plan()
+  files = sketches.map(sketch => {
+    blocks = blocks_of("Woche vom 05.10. bis 09.10.2026\n{sketch}")
+    File { name: "file", report: report.of(blocks) catch e { panic("{e.reason}") } }
+  })
+
+  today = dates.parse("12.10.2026") else panic("that's a date")
+  Review.of(shop, shop.apprentices[0], Folder { files }, today)
+}
+
+// Returns the sheet's hours that aren't zero, and then the rows of its findings.
+fn findings(sketch: Str) -> List<Text> {
+  text = sheet.of(shop_plan(), review_of([sketch]))
+  recorded = text.cut_text("\n  Total").0.cut_text("Still to teach\n").1 else panic("it has hours")
+  rest = text.cut_text("Missing weeks").1 else panic("it has findings")
+  sums = recorded.lines().map(line => line.words().list()[..2].join(" "))
+  sums.filter(sum => not sum.ends_with(" 0:00"))
+    + rest.lines().filter(line => line.starts_with(" ")).map(line => line.words().list().join(" "))
+}
+
+test "a school mark in a side cell makes its row school" {
+  expect findings("""
+    Tag | {each("Lernort", "Ort", "Abteilung")} | Tätigkeit | Stunden
+    Montag | Berufsschule | Zinken geübt | 4
+    | | Lackarten | 3,5
+    Dienstag | | Zinken | 8
+    Mittwoch | Berufsschule | Zinken geübt | 4
+    | Betrieb | Tür lackiert | 3
+    Donnerstag | Berufsschule | krank | 8
+    Freitag | Betrieb | Türmontage | 6
+    """)
+    == ["Verbindungen 8:00", "Oberflächen 3:00", "Montage 6:00", "School 11:30", "Leave 8:00"]
+}
+
+test "a leave mark explains a day, and other talk of school or leave is for the master" {
+  expect findings("""
+    Tag | Tätigkeit | Stunden | Bemerkung
+    Montag | | | Urlaub
+    Dienstag | Türmontage | 8 | Schule Nord
+    Mittwoch | Tür lackiert | 4 | ab 12 Uhr krank
+    Donnerstag | | 8 | Urlaub
+    Freitag | Zinken | 6 | Eiche
+    """)
+    == [
+      "Verbindungen 6:00",
+      "Leave 8:00",
+      "Unclassified 12:00",
+      "8:00 2026-W41 Tue Türmontage [Montage or school]",
+      "4:00 2026-W41 Wed Tür lackiert [Oberflächen or leave]",
+    ]
+}
+
+const with_place = "Tag | Lernort | Tätigkeit | Stunden"
+
+test "files that differ in which rows are school are files that differ" {
+  rest = "Di-Fr | Betrieb | Türmontage | 32"
+  book = review_of([
+    "{with_place}\nMontag | Berufsschule | Zinken geübt | 8\n{rest}",
+    "{with_place}\nMontag | Betrieb | Zinken geübt | 8\n{rest}",
+  ]).book
+  expect book.counted.is_empty() and book.disputed.size == 2
+}
