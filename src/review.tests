@@ -81,3 +81,69 @@ test "files that differ in which rows are school are files that differ" {
   ]).book
   expect book.counted.is_empty() and book.disputed.size == 2
 }
+
+type Hours = Int where 1 <= it <= 4
+
+// Every activity in the drawn reports matches the first skill, so only a mark keeps it from there.
+data Stint { is_school: Bool, hours: Hours }
+
+fn expect_hours(sketch: Str, stints: [Stint], leave: Int = 0) -> Review {
+  review = review_of([sketch])
+  school = stints.filter(stint => stint.is_school).sum(stint => stint.hours * 60)
+  taught = stints.filter(stint => not stint.is_school).sum(stint => stint.hours * 60)
+  expect review.tally == Tally { skills: [taught, 0, 0], school, leave }
+  review
+}
+
+// How a row says what the one above it said.
+type Ditto = written | merged | left_empty
+type Workday = leave(Hours?) | stints(Stint, more: List<(Stint, Ditto)>)
+
+table SideHeading | text: Str {
+  place           | "Lernort"
+  department      | "Abteilung"
+  remark          | "Bemerkung"
+  blank           | ""
+}
+
+type SidePlace = Int where 0 <= it <= 3
+
+test "the workshop gets just its own hours, however a side column says where they were spent" (
+  week: [Workday; 5],
+  heading: SideHeading,
+  side_place: SidePlace,
+  repeats_days: Bool,
+) {
+  var rows: List<(Text, List<Text>)> = [(heading.text, ["Tag", "Tätigkeit", "Stunden"])]
+  var stints = List<Stint>(), leave = 0
+  for at, workday in week {
+    day = ["Mo", "Di", "Mi", "Do", "Fr"][at]
+    match workday {
+      :leave(hours) => {
+        rows.push(("Urlaub", [day, "", hours.map(number => "{number}") else ""]))
+        leave += (hours else 0) * 60
+      }
+      :stints(first, more) => {
+        rows.push((if first.is_school { "Schule" } else { "" }, [day, "Zinken", "{first.hours}"]))
+        stints.push(first)
+        for (stint, ditto) in more {
+          place = if stint.is_school { "Berufsschule" } else { "Betrieb" }
+          side = match (stint.is_school == stints[stints.size - 1].is_school, ditto) {
+            (true, :merged) => "^{rows[rows.size - 1].0}"
+            (true, :left_empty) => ""
+            else => "{place}"
+          }
+
+          rows.push((side, [if repeats_days { day } else { "" }, "Zinken", "{stint.hours}"]))
+          stints.push(stint)
+        }
+      }
+    }
+  }
+
+  sketch = rows.map(((side, cells)) => {
+    (cells[..side_place] + [side] + cells[side_place..]).join("|")
+  })
+
+  expect expect_hours(sketch.join("\n"), stints, leave).unexplained_days.is_empty()
+}
