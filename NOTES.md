@@ -5,6 +5,8 @@
 - Which of two different files for one week is right? Here neither counts until the master removes one.
 - Should a week be compared with other apprentices' weeks? Here it isn't, since apprentices who work together honestly report the same work.
 - Do any apprentices use the chambers' weekly form, which has no days? The spec speaks of a day column, so such a week's days are shown as unexplained, and more than 24 hours on one line as unclear.
+- Is a number one of a mark's words? Here it is, so "Schule 12" and "Berufsschule 5.10." aren't marks.
+- Is a day's last row with only a mark and a number a total, if that number is the sum of the rows above it? Here it is, as it would be without the mark, since a mark never adds hours. So 4 hours of Urlaub under Bemerkung aren't counted after 2 and 2 hours of work.
 - Should the sheets be in German? The reports are read as German, and the sheets are in English, like the spec.
 
 ## Rules that must always hold
@@ -12,18 +14,20 @@
 2. An activity that matches two skills equally is left for me, the master, and never guessed.
 3. Two files for the same week are never added together.
 4. I'm shown every week that's missing and every working day that's unexplained, and none that was handed in or explained.
-5. Time at school or on leave never passes for something that my workshop has taught.
+5. Time at school or on leave never passes for something that my workshop has taught, and a mark never adds hours or loses any.
 6. A file or a number of hours that can't be read is shown to me, and never silently dropped.
 7. The apprentices' files are never changed.
 
 ## Other rules
 - Working days are Monday to Friday. Public holidays aren't built in: list them as `closed`, or have them written as leave. Weekend work counts too.
 - A report is due once its week is over. One for a week that hasn't begun, or is wholly outside the training, is listed and not counted.
-- Files with the same entries for a week count once. A week whose files differ isn't called missing, but one whose only file can't be read is.
+- Files with the same entries for a week count once, unless their marks change where an entry goes or what the master has to choose from. A week whose files differ isn't called missing, but one whose only file can't be read is.
 - A report that names no week and year, or more than one week, isn't read. Dates after its last hours, such as a signature's, only matter if nothing else gives the week.
 - School or leave explains a day even without hours, and then adds none. Work needs words and more than zero hours, however few.
 - If a day or a cell gives its hours once for several activities, they're judged as one activity. So are a cell's activities if it has a different number of hours.
 - Lines under a school heading, such as "Montag (Berufsschule)" or a line "Berufsschule" with no hours, are school.
+- A row that's only a school mark explains its day. One with no activity that's marked as both school and leave is leave. A dash is no activity.
+- Hours that are given once for several rows are school only if all the rows with an activity are. If just some are marked, what would go to a skill is left for the master.
 - Totals are never counted, and one that doesn't add up is noted. A day's total only stands in if the day has no other hours.
 - Unclear hours are noted and not counted. That includes more than 24 for one activity on one day, and 7.15, 7.30 or 7.45, which may be decimals or minutes. Other decimals are rounded to the minute.
 - Hours whose day is unclear still count, but explain no day.

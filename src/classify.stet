@@ -1,4 +1,5 @@
 // Decides where an activity's time belongs.
+import ./marks { Standing }
 import ./phrases { Hit }
 import ./plan { Plan }
 
@@ -89,26 +90,53 @@ fn gather(plan: Plan, activity: Str) -> Evidence {
 }
 
 // `heading` is what the activity stands under, such as a line that only says "Berufsschule".
-pub fn verdict(plan: Plan, heading: Str, activity: Str) -> Verdict {
+pub fn verdict(plan: Plan, heading: Str, activity: Str, standing: Standing) -> Verdict {
   claim if result is :skill(skill) { skill < plan.skills.size }
+
+  // Time that a report marks as school or leave never passes for something that was taught.
+  claim if result is :skill(_) { standing is :unmarked }
+
+  // A school mark makes any activity school, except one that's leave by itself.
+  claim if decide(gather(plan, activity)) is :leave { result is :leave }
+  claim if standing is :school and decide(gather(plan, activity)) is not :leave {
+    result is :school
+  }
+
+  claim if standing is :leave { result is :leave }
 
   // A heading can keep an activity from a skill, but can't settle a tie or choose another skill.
   claim if result is :skill(_) { result == decide(gather(plan, activity)) }
-  claim if heading.is_empty() { result == decide(gather(plan, activity)) }
+  claim if heading.is_empty() and standing is :unmarked { result == decide(gather(plan, activity)) }
   claim if result is :skill(_) and not heading.is_empty() {
     gather(plan, heading).school is :absent and gather(plan, heading).leave is :absent
   }
 
   own = decide(gather(plan, activity))
-  if heading.is_empty() or own is :leave { return own }
+  if own is :leave or standing is :leave { return :leave }
+  if standing is :school { return :school }
+  unheaded = if own is :skill(_) and standing is not :unmarked { Verdict.undecided } else { own }
+  if heading.is_empty() { return unheaded }
   above = gather(plan, heading)
   if decide(above) is :school { return :school }
   if own is :skill(_) and (above.school != :absent or above.leave != :absent) { return :undecided }
-  own
+  unheaded
+}
+
+// Drops a standing that changes nothing, so that it doesn't make two files for a week differ.
+pub fn where_it_matters(plan: Plan, heading: Str, activity: Str, standing: Standing) -> Standing {
+  claim verdict(plan, heading, activity, result) == verdict(plan, heading, activity, standing)
+
+  if standing is :unmarked { return standing }
+  marked = verdict(plan, heading, activity, standing)
+  if marked is :undecided or marked != verdict(plan, heading, activity, :unmarked) {
+    standing
+  } else {
+    :unmarked
+  }
 }
 
 // Names all that an undecided activity matched, for the master to choose from.
-pub fn candidates(plan: Plan, heading: Str, activity: Str) -> List<Text> {
+pub fn candidates(plan: Plan, heading: Str, activity: Str, standing: Standing) -> List<Text> {
   own = gather(plan, activity)
   above = gather(plan, heading)
   var names = List<Text>()
@@ -116,7 +144,13 @@ pub fn candidates(plan: Plan, heading: Str, activity: Str) -> List<Text> {
     if score > 0 and score == own.scores.max() { names.push(plan.skills[skill].name) }
   }
 
-  if own.school != :absent or above.school != :absent { names.push("school") }
-  if own.leave != :absent or above.leave != :absent { names.push("leave") }
+  if own.school != :absent or above.school != :absent or standing is :doubted(true, _) {
+    names.push("school")
+  }
+
+  if own.leave != :absent or above.leave != :absent or standing is :doubted(_, true) {
+    names.push("leave")
+  }
+
   names
 }

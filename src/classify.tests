@@ -1,6 +1,8 @@
 import ./samples { sample_plan }
 
-fn judge(activity: Str, heading: Str = "") -> Verdict { verdict(sample_plan(), heading, activity) }
+fn judge(activity: Str, heading: Str = "") -> Verdict {
+  verdict(sample_plan(), heading, activity, :unmarked)
+}
 
 expect judge("Schwalbenschwanzzinken geübt") == :skill(0)
 expect judge("Zapfen geschliffen und lackiert") == :skill(1)
@@ -9,7 +11,7 @@ expect judge(each("", "Werkstatt gefegt")) == :unmatched
 test "an equal match is left for the master, whatever the order or the phrases' lengths" {
   activity = each("Zinken lackiert", "lackierte Zinken", "Zinken, Zinken, Zinken und Lack")
   expect judge(activity) == :undecided
-  expect candidates(sample_plan(), "", activity) == ["Joints", "Surfaces"]
+  expect candidates(sample_plan(), "", activity, :unmarked) == ["Joints", "Surfaces"]
 }
 
 test "school and leave are never a skill" {
@@ -25,5 +27,5 @@ test "a heading says where the lines under it were spent" {
   expect judge("krank", heading: "Berufsschule") == :leave
   expect judge("Zinken", heading: "Baustelle Lackner") == :skill(0)
   expect judge("Zinken", heading: "Urlaub") == :undecided
-  expect candidates(sample_plan(), "Urlaub", "Zinken") == ["Joints", "leave"]
+  expect candidates(sample_plan(), "Urlaub", "Zinken", :unmarked) == ["Joints", "leave"]
 }

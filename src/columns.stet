@@ -8,7 +8,7 @@ import ./words
 // what an `unknown` column is.
 pub type Role = day | activity | hours | total | other | unknown
 
-data Column { start: Int, end: Int, role: Role }
+data Column { start: Int, end: Int, role: Role, heading: Text = "" }
 
 pub type Layout { columns: List<Column>, pub readonly unit: Unit }
 
@@ -73,7 +73,8 @@ pub fn Layout.under(heading: Row, rows: [Row]) -> Layout? {
   // Beside a column of hours, "Zeit" has the times of day.
   has_lengths = heading.cells.any(cell => role_of(cell.text()) == :hours and not may_be_clock(cell))
   columns = heading.cells.map(cell => {
-    column_of(cell, if has_lengths and may_be_clock(cell) { :other } else { role_of(cell.text()) })
+    role = if has_lengths and may_be_clock(cell) { Role.other } else { role_of(cell.text()) }
+    Column { ..column_of(cell, role), heading: cell.text() }
   })
 
   counts_minutes = heading.cells.any(cell => {
@@ -95,6 +96,8 @@ pub fn Layout.guess(rows: [Row]) -> Layout? {
 }
 
 pub fn Layout.has(self, role: Role) -> Bool { @columns.any(column => column.role == role) }
+
+pub fn Layout.headings(self) -> List<Text> { @columns.map(column => column.heading) }
 
 fn Layout.with_role(self, role: Role) -> List<Int> {
   var found = List<Int>()
@@ -167,6 +170,21 @@ pub fn Layout.cells(self, row: Row, role: Role) -> List<Cell> {
         and @place_of(row, index) is some(place)
         and @columns[place].role == role {
       found.push(cell)
+    }
+  }
+
+  found
+}
+
+// Returns the cells of `row` that aren't empty and aren't its day, activity, hours or total, each
+// with its column. Those beyond the last column share one more.
+pub fn Layout.side_cells(self, row: Row) -> List<(Int, Cell)> {
+  var found = List<(Int, Cell)>()
+  for index, cell in row.cells {
+    if cell.lines.is_empty() { continue }
+    place = @place_of(row, index) else @columns.size
+    if place == @columns.size or @columns[place].role is :other | :unknown {
+      found.push((place, cell))
     }
   }
 

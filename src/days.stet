@@ -4,7 +4,8 @@ import ./document { Unreadable }
 import ./hours
 import ./labels { Label }
 import ./lines { Line }
-import ./weeks { Week }
+import ./marks { Setting, Side, Sign }
+import ./weeks { Week, Weekday }
 import ./words
 
 // The lines under one label, which usually names a day. `totals` are the sums that follow them.
@@ -21,7 +22,9 @@ pub fn group(lines: [Line]) -> List<Day> {
       day.totals.push(line)
     } else if line.shares_hours and not day.lines.is_empty() {
       // Hours that are merged over several rows count once, for all of their activities and days.
-      day.lines[day.lines.size - 1].activity.extend(line.activity)
+      edit above = day.lines[day.lines.size - 1]
+      above.activity.extend(line.activity)
+      above.settings.extend(line.settings)
       if is_new_label {
         day.title = "{day.title}, {line.label}"
         day.label = Label.parse(day.title)
@@ -34,6 +37,48 @@ pub fn group(lines: [Line]) -> List<Day> {
   }
 
   days
+}
+
+pub fn Day.settings(self) -> List<Setting> { @lines.flat_map(line => line.settings) }
+
+// The last side cell in each column that speaks of school or leave, in one day's rows so far.
+type Held { weekdays: List<Weekday> = [], form: Int = 0, sides: List<Side> = [] }
+
+fn Held.turn_to(edit self, take weekdays: List<Weekday>) {
+  if weekdays.is_empty() or weekdays != @weekdays { @sides.clear() }
+  @weekdays = weekdays
+}
+
+// Returns the signs that hold for `row` from the rows above it.
+fn Held.pass(edit self, row: Setting) -> List<Sign> {
+  if row.form != @form { @sides.clear() }
+  @form = row.form
+  @sides.retain(above => not row.sides.any(side => side.column == above.column))
+  signs = Sign.all.filter(sign => @sides.any(side => side.signs.has(sign)))
+  @sides.append(row.sides.filter(side => not side.signs.is_empty()))
+  signs
+}
+
+// A side cell holds for the same day's next rows while they leave its column empty. It takes the
+// week to tell that "Montag" and "5.10." below it are the same day.
+pub fn hold_side_cells(edit days: [Day], week: Week) {
+  var held = Held {}
+  for edit day in days {
+    held.turn_to(day.label.days(week))
+    for edit line in day.lines {
+      for edit row in line.settings {
+        if not row.label.is_empty() and row.label != day.title {
+          held.turn_to(Label.parse(row.label).days(week))
+        }
+
+        row.held = held.pass(row)
+      }
+    }
+  }
+}
+
+fn Day.has_entry(self) -> Bool {
+  @lines.any(line => not line.activity.is_empty()) or @settings().any(row => row.is_bare_mark())
 }
 
 // A signature in the hours column isn't time, but a number that can't be read is.
@@ -70,9 +115,7 @@ pub fn week_of(days: [Day]) -> Week {
   timed = days.filter(day => day.records_time())
   last = days.find_last_where(day => day.records_time()) else days.size
   var clues = clues_in(days[..last], timed)
-  if first_week(clues) is none {
-    clues = clues_in(days, days.filter(day => day.lines.any(line => not line.activity.is_empty())))
-  }
+  if first_week(clues) is none { clues = clues_in(days, days.filter(day => day.has_entry())) }
 
   week = first_week(clues)
     else fail Unreadable { reason: "it doesn't say which week and year it's for" }

@@ -3,6 +3,8 @@ import ./columns { Layout }
 import ./document { Block, Cell, Row }
 import ./hours { Unit }
 import ./labels { Label }
+import ./marks { Setting, Side }
+import ./plan { Plan }
 import ./words
 
 // An `unclear_row` may hold hours, but its table's columns weren't found.
@@ -18,15 +20,23 @@ pub data Line {
   unit: Unit = :hour,
   shares_hours: Bool = false,  // Its hours cell is merged with the one above.
   source: Source = :prose,
+  settings: List<Setting> = [],  // It has one for each of the report's rows that it's made of.
 }
 
 // Some rows of a table, and the row of headings that they're under.
 data Section { heading: Row?, rows: List<Row> }
 
-type Reader { lines: List<Line> = [], layout: Layout? = none, first_title: Text? = none }
+// `form` goes up whenever the columns change.
+type Reader {
+  plan: read Plan,
+  lines: List<Line> = [],
+  layout: Layout? = none,
+  form: Int = 0,
+  first_title: Text? = none,
+}
 
-pub fn of(blocks: [Block]) -> List<Line> {
-  var reader = Reader {}
+pub fn of(plan: Plan, blocks: [Block]) -> List<Line> {
+  var reader = Reader { plan }
   for block in blocks {
     match block {
       :paragraph(text) => reader.lines.push(Line { text, label: text })
@@ -119,9 +129,32 @@ fn Reader.skip(edit self, rows: [Row], may_hold_time: Bool) {
 }
 
 fn Reader.add_rows(edit self, take layout: Layout, rows: [Row]) {
-  @lines.append(rows.map(row => line_of(layout, row)))
+  if @layout?.headings() != layout.headings() { @form += 1 }
+  for row in rows {
+    line = line_of(layout, row)
+
+    // An activity that's merged down along with its hours is only in the first of its lines.
+    activity = if line.shares_hours {
+      lines_of(layout.cells(row, :activity))
+    } else {
+      line.activity
+    }
+
+    setting = Setting {
+      label: line.label,
+      form: @form,
+      has_activity: has_text(activity),
+      sides: layout.side_cells(row)
+        .map(((column, cell)) => Side { column, signs: marks.signs_in(@plan, cell.text()) }),
+    }
+
+    @lines.push(Line { ..line, settings: [setting] })
+  }
+
   @layout = layout
 }
+
+fn has_text(lines: [Text]) -> Bool { lines.any(line => not words.is_dash(line)) }
 
 fn lines_of(cells: [Cell]) -> List<Text> { cells.flat_map(cell => cell.lines) }
 
@@ -129,7 +162,7 @@ fn lines_of(cells: [Cell]) -> List<Text> { cells.flat_map(cell => cell.lines) }
 // numbers of hours, so they're joined into something that can't be read.
 fn amounts(cells: [Cell]) -> List<Text> {
   own = cells.filter(cell => not cell.is_continued)
-  written = lines_of(own).filter(line => words.fold(line).trim_chars("-") != "")
+  written = lines_of(own).filter(line => not words.is_dash(line))
   if own.size > 1 and written.size > 1 { [written.join(" | ")] } else { written }
 }
 

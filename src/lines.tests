@@ -1,7 +1,7 @@
-import ./samples { blocks_of }
+import ./samples { blocks_of, sample_plan }
 
 fn read(sketch: Str) -> List<Text> {
-  of(blocks_of(sketch)).map(line => {
+  of(sample_plan(), blocks_of(sketch)).map(line => {
     mark = if line.source is :unclear_row { "skipped " } else { "" }
     "{mark}{line.label};{line.activity.join("/")};{line.hours.join("/")}"
   })

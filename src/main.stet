@@ -56,7 +56,7 @@ fn run(options: Options) -> u8 {
   training_plan = read_plan(options.plan)
   apprentices = chosen(training_plan.apprentices, options.apprentice)
   today = options.as_of else local_date()
-  books = shelf.read(options.books.path(), apprentices) catch e {
+  books = shelf.read(options.books.path(), training_plan, apprentices) catch e {
     fail Failure { message: e.unquoted() }
   }
 

@@ -21,17 +21,40 @@ data Place { start: Size, end: Size, hit: Hit }
 // Returns each phrase that `activity` has, once. A phrase doesn't count where it's only part of a
 // longer one, so "fensterbank" in one list hides "fenster" in all of them.
 pub fn find(activity: Str, lists: [List<Phrase>]) -> List<Hit> {
-  var places = places_in(words.split(activity).join(" "), lists)
-  places.sort_by(place => (place.start, -place.end))
-
-  var hits = List<Hit>(), widest = (0, 0)
-  for place in places {
-    if place.end > widest.1 { widest = (place.start, place.end) }
+  var hits = List<Hit>()
+  for place in unhidden_places(words.split(activity).join(" "), lists) {
     is_new = not hits.any(hit => hit.owner == place.hit.owner and hit.phrase == place.hit.phrase)
-    if (place.start, place.end) == widest and is_new { hits.push(place.hit) }
+    if is_new { hits.push(place.hit) }
   }
 
   hits
+}
+
+// Returns the words of `text` that neither hold a phrase of `owner` nor are part of one. Returns
+// none if it has no such phrase.
+pub fn words_besides(text: Str, lists: [List<Phrase>], owner: Int) -> List<Text>? {
+  all = words.split(text)
+  places = unhidden_places(all.join(" "), lists).filter(place => place.hit.owner == owner)
+  if places.is_empty() { return none }
+
+  var others = List<Text>(), start = 0
+  for word in all {
+    end = start + word.size
+    if not places.any(place => place.start < end and start < place.end) { others.push(word) }
+    start = end + 1
+  }
+
+  others
+}
+
+fn unhidden_places(text: [u8], lists: [List<Phrase>]) -> List<Place> {
+  var unhidden = List<Place>(), widest = (0, 0)
+  for place in places_in(text, lists).sorted_by(place => (place.start, -place.end)) {
+    if place.end > widest.1 { widest = (place.start, place.end) }
+    if (place.start, place.end) == widest { unhidden.push(place) }
+  }
+
+  unhidden
 }
 
 fn places_in(text: [u8], lists: [List<Phrase>]) -> List<Place> {

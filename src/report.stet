@@ -1,27 +1,37 @@
 // One weekly report: its week, its entries, and whatever in it couldn't be understood.
+import ./classify
 import ./days { Day }
 import ./document { Block, Unreadable }
 import ./hours { Minutes, Unit }
 import ./lines { Line }
+import ./marks { Setting, Standing }
+import ./plan { Plan }
 import ./weeks { Week, Weekday }
 
 // `days` is empty if it's unclear which day is meant. `heading` is what stands above the activity
 // with no hours of its own, such as "Berufsschule".
-pub data Entry { days: List<Weekday>, activity: Text, minutes: Minutes?, heading: Text = "" }
+pub data Entry {
+  days: List<Weekday>,
+  activity: Text,
+  minutes: Minutes?,
+  heading: Text = "",
+  standing: Standing = :unmarked,
+}
 
 pub data Report { week: Week, entries: List<Entry> = [], notes: List<Text> = [] }
 
 pub fn Entry.time(self) -> Minutes { @minutes else 0 }
 
-pub fn of(blocks: [Block]) -> Report {
-  all_lines = lines.of(blocks)
-  all_days = days.group(all_lines)
+pub fn of(plan: Plan, blocks: [Block]) -> Report {
+  all_lines = lines.of(plan, blocks)
+  var all_days = days.group(all_lines)
   if not all_lines.any(line => line.source is :report_row) {
     fail Unreadable { reason: "no table with day, activity and hours columns was found" }
   }
 
   var report = Report { week: days.week_of(all_days) }
-  for day in all_days { report.add_day(day) }
+  days.hold_side_cells(edit all_days, report.week)
+  for day in all_days { report.add_day(plan, day) }
   for line in all_lines {
     if line.source is :unclear_row {
       report.notes.push("\"{line.text}\" isn't counted, as its columns are unclear")
@@ -32,7 +42,7 @@ pub fn of(blocks: [Block]) -> Report {
 }
 
 // An activity with the amounts that were written for it, which add up to its time.
-data Task { activity: Text, amounts: List<Text>, unit: Unit }
+data Task { activity: Text, amounts: List<Text>, unit: Unit, rows: List<Setting> = [] }
 
 fn Task.minutes(self) -> Int? {
   var sum = 0
@@ -43,14 +53,16 @@ fn Task.minutes(self) -> Int? {
 // The lines of a cell are separate tasks if each has its own hours.
 fn tasks_in(line: Line, amounts: [Text]) -> List<Task> {
   unit = line.unit
+  rows = line.settings
   if line.activity.size != amounts.size {
-    return [Task { activity: line.activity.join("; "), amounts, unit }]
+    return [Task { activity: line.activity.join("; "), amounts, unit, rows }]
   }
 
   List.filled_by(amounts.size, at => Task {
     activity: line.activity[at],
     amounts: [amounts[at]],
     unit,
+    rows,
   })
 }
 
@@ -61,24 +73,32 @@ fn tasks_of(day: Day) -> List<Task> {
     day.lines.flat_map(line => tasks_in(line, if has_hours { line.hours } else { line.total }))
   [timed] = tasks.filter(task => not task.amounts.is_empty()) else return tasks
   activities = tasks.map(task => task.activity).filter(activity => not activity.is_empty())
-  [Task { ..timed, activity: activities.join("; ") }]
+  [Task { ..timed, activity: activities.join("; "), rows: day.settings() }]
 }
 
 fn Report.time(self) -> Int { @entries.sum(entry => Int(entry.time())) }
 
-fn Report.add_day(edit self, day: Day) {
+fn Report.add_day(edit self, plan: Plan, day: Day) {
   before = @time()
-  if day.label.has_day() or day.records_time() { @add_entries(day) }
+  if day.label.has_day() or day.records_time() { @add_entries(plan, day) }
   @check_totals(day, @time() - before)
 }
 
-fn Report.add_entries(edit self, day: Day) {
+fn Report.add_entries(edit self, plan: Plan, day: Day) {
   var tasks = tasks_of(day), heading = copy day.label.remark
-  if tasks.is_empty() and not heading.is_empty() {
-    tasks.push(Task { activity: "", amounts: [], unit: :hour })
+  if ends_with_bare_total(tasks, @time()) { _ = tasks.pop() }
+
+  // These come after the hours are settled, so that a mark can't add or lose any.
+  for row in day.settings() {
+    if row.is_bare_mark() and not tasks.any(task => Standing.of(task.rows) == Standing.of([row])) {
+      tasks.push(Task { activity: "", amounts: [], unit: :hour, rows: [row] })
+    }
   }
 
-  if ends_with_bare_total(tasks, @time()) { _ = tasks.pop() }
+  if tasks.is_empty() and not heading.is_empty() {
+    tasks.push(Task { activity: "", amounts: [], unit: :hour, rows: day.settings() })
+  }
+
   weekdays = day.label.days(@week)
   if weekdays.is_empty() and not tasks.is_empty() {
     line = day.lines.first_where(one => not one.hours.is_empty()) else day.lines[0]
@@ -88,7 +108,8 @@ fn Report.add_entries(edit self, day: Day) {
   for task in tasks {
     activity = if task.activity.is_empty() { day.label.remark } else { task.activity }
     minutes = @minutes_for(task, max(weekdays.size, 1))
-    @entries.push(Entry { days: weekdays, activity, minutes, heading })
+    standing = classify.where_it_matters(plan, heading, activity, Standing.of(task.rows))
+    @entries.push(Entry { days: weekdays, activity, minutes, heading, standing })
     if task.amounts.is_empty() { heading.add(" {task.activity}") }
   }
 }

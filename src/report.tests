@@ -1,8 +1,8 @@
-import ./samples { blocks_of }
+import ./samples { blocks_of, sample_plan }
 
 // Returns a line for each entry, and then the notes.
 fn read(rows: Str, headings: Str = "Tag | Tätigkeit | Stunden") -> List<Text> {
-  report = of(blocks_of("KW 41/2026\n{headings}\n{rows}"))
+  report = of(sample_plan(), blocks_of("KW 41/2026\n{headings}\n{rows}"))
   report.entries.map(entry => {
     time = entry.minutes.map(minutes => hours.show(minutes)) else "-"
     "{entry.days.map(day => day.label).join("+")} {entry.activity} {time}"
@@ -11,7 +11,7 @@ fn read(rows: Str, headings: Str = "Tag | Tätigkeit | Stunden") -> List<Text> {
 
 const chamber_form = " | Ausgeführte Arbeiten | Einzelstunden | Gesamtstunden"
 
-expect of(blocks_of("KW 41/2026\nName | Anna")) fails Unreadable { .. }
+expect of(sample_plan(), blocks_of("KW 41/2026\nName | Anna")) fails Unreadable { .. }
 expect read("Mo | | \nDi | | ").is_empty()
 
 test "each activity gets the hours beside it" {
@@ -76,7 +76,7 @@ test "an entry keeps what stands above it" {
     "Mo | Berufsschule | \n | Mathe | 4\n | Zinken | 4",
     "Mo | Lack | 4\n\nThemen der Berufsschule | Stunden\nZinken | 4",
   )
-  entries = of(blocks_of("KW 41/2026\nTag | Tätigkeit | Stunden\n{rows}")).entries
+  entries = of(sample_plan(), blocks_of("KW 41/2026\nTag | Tätigkeit | Stunden\n{rows}")).entries
   expect entries[entries.size - 1].heading.lower_ascii().contains("berufsschule")
 }
 
@@ -106,7 +106,7 @@ test "every minute is found, whatever the layout" (
 
   if has_total { rows.push(["", "Summe", "{sum} min"]) }
   sketch = rows.map(row => places.map(place => row[place]).join("|")).join("\n")
-  report = of(blocks_of("KW 41/2026\n{sketch}"))
+  report = of(sample_plan(), blocks_of("KW 41/2026\n{sketch}"))
   expect report.entries == expected
   expect report.notes.is_empty() or sum > 7 * 24 * 60
 }

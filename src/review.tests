@@ -22,7 +22,7 @@ fn review_of(sketches: [Str]) -> Review {
   shop = shop_plan()
   files = sketches.map(sketch => {
     blocks = blocks_of("Woche vom 05.10. bis 09.10.2026\n{sketch}")
-    File { name: "file", report: report.of(blocks) catch e { panic("{e.reason}") } }
+    File { name: "file", report: report.of(shop, blocks) catch e { panic("{e.reason}") } }
   })
 
   today = dates.parse("12.10.2026") else panic("that's a date")
@@ -80,6 +80,92 @@ test "files that differ in which rows are school are files that differ" {
     "{with_place}\nMontag | Betrieb | Zinken geübt | 8\n{rest}",
   ]).book
   expect book.counted.is_empty() and book.disputed.size == 2
+}
+
+test "files that only say the same in other ways count once" {
+  (one, other) = each(
+    ("Mo | Berufsschule | Zinken | 8", "Mo | Schule | Zinken | 8\n | | | "),
+    ("Mo | Berufsschule | Zinken | 8", "Mo | Schule | | \n | | Zinken | 8"),
+    ("Mo | Berufsschule | krank | 8", "Mo | | krank | 8"),
+    ("Mo | Halle | Zinken | 8", "Mo | Betrieb | Zinken | 8"),
+  )
+  book = review_of(["{with_place}\n{one}", "{with_place}\n{other}"]).book
+  expect book.counted.size == 1 and book.spares.size == 1
+}
+
+// Returns the findings for rows about Monday and Tuesday.
+fn two_days(rows: Str, top: Str = with_place) -> List<Text> {
+  findings("{top}\n{rows}").filter(row => not ["Wed", "Thu", "Fri"].has(row.cut(' ').0))
+}
+
+test "a side cell holds for the rest of its day, however the day is written" {
+  next = each("Mo | |", "5.10. | |", "\n{with_place}\n | |", " | Zinken > | 1\n | |")
+  hours = if next.has('>') { 3 } else { 4 }
+  expect two_days("Montag | Schule | Zinken | 4\n{next} Lack | {hours}\nDi | | Zinken | 6")
+    == ["Verbindungen 6:00", "School 8:00"]
+}
+
+test "a side cell holds only in its own column" {
+  expect two_days(
+    "Mo | Schule | Zinken | 4 | \n | | Lack | 4 | Eiche\nDi | | | | krank",
+    top: "{with_place} | Bemerkung",
+  ) == ["School 8:00"]
+  expect two_days("Mo | Schule | Zinken | 4\n\nTag | Tätigkeit | Stunden\nMo-Di | Lack | 9")
+    == ["Oberflächen 9:00", "School 4:00"]
+}
+
+test "a side cell holds for the days that it's merged over" {
+  expect two_days("Mo | Schule | Zinken | 8\nDi | ^Schule | Lack | 8") == ["School 16:00"]
+  expect two_days("Mo | Urlaub | | \nDi | ^Urlaub | | ").is_empty()
+}
+
+test "a leave mark only makes leave of a row with no activity" {
+  expect two_days("Mo | Urlaub | – | 8\nDi | Urlaub | Zinken | 4\n | | gefegt | 2") == [
+    "Leave 8:00",
+    "Unclassified 6:00",
+    "4:00 2026-W41 Tue Zinken [Verbindungen or leave]",
+    "2:00 2026-W41 Tue gefegt",
+  ]
+  expect two_days("Mo-Di | Schule | | 16 | krank", top: "{with_place} | Bemerkung")
+    == ["Leave 16:00"]
+}
+
+test "a mark explains a day by itself, but a mention doesn't" {
+  expect two_days("Mo | Schule | | \nDi | Urlaub beantragt | | ")
+    == ["Tue 2026-10-06 nothing recorded"]
+}
+
+test "a date that's only marked as leave gives the week" {
+  found = report.of(shop_plan(), blocks_of("{with_place}\n6.10.2026 | Urlaub | | "))
+  expect "{found.week}" == "2026-W41"
+}
+
+test "hours that school and the workshop share are left for the master" {
+  rows = each(
+    "Mo | Schule | Mathe | \n | Betrieb | Zinken | 8",
+    "Mo | Betrieb | Zinken | 8\n | Schule | Mathe | ^8",
+    "Mo | Schule | | 8\n | Betrieb | Zinken | ",
+    "Mo | Betrieb | Zinken | 8\n | Schule | | ",
+    "Mo | Schule | Zinken | 8\n | Betrieb | ^Zinken | ^8",
+  )
+  [sum, entry] = two_days("{rows}\nDi | Urlaub | | ") else panic("there's one entry")
+  expect sum == "Unclassified 8:00" and entry.ends_with(" [Verbindungen or school]")
+}
+
+test "a mark doesn't hold for the next day that shares its hours" {
+  expect two_days("Mo | Schule | Mathe | 16\nDi | | Zinken | ^16")
+    == ["Unclassified 16:00", "16:00 2026-W41 Mon+Tue Mathe; Zinken [Verbindungen or school]"]
+}
+
+test "a total stays a total beside a mark" {
+  total = each(
+    " | | | 8",
+    " | ^Schule | | 8",
+    " | Schule | | 8",
+    " | Schule | Summe | 8",
+    " | Urlaub | | 8",
+  )
+  expect two_days("Mo-Di | Schule | Zinken | 3\n | | Lack | 5\n{total}") == ["School 8:00"]
 }
 
 type Hours = Int where 1 <= it <= 4

@@ -69,5 +69,5 @@ pub fn blocks_of(sketch: Str) -> List<Block> {
 // A report for a week of 2026, whose rows have a day, an activity and hours.
 pub fn file_of(name: Str, week: Int, rows: Str) -> File {
   blocks = blocks_of("KW {week}/2026\nTag | Tätigkeit | Stunden\n{rows}")
-  File { name, report: report.of(blocks) catch e { panic("{e.reason}") } }
+  File { name, report: report.of(sample_plan(), blocks) catch e { panic("{e.reason}") } }
 }

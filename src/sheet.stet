@@ -122,7 +122,7 @@ fn unclassified_rows(plan: Plan, review: Review, verdict: classify.Verdict) -> R
     entry = booking.entry
     if booking.verdict != verdict or entry.minutes is none { continue }
     choices = if verdict is :undecided {
-      classify.candidates(plan, entry.heading, entry.activity)
+      classify.candidates(plan, entry.heading, entry.activity, entry.standing)
     } else {
       []
     }

@@ -2,7 +2,7 @@
 import io
 import ./book { File }
 import ./document { Documents, Unreadable }
-import ./plan { Apprentice }
+import ./plan { Apprentice, Plan }
 import ./report { Report }
 import ./review { Folder, Unread }
 
@@ -27,7 +27,7 @@ fn owner_of(name: Str, apprentices: [Apprentice]) -> Int? {
   apprentices.find_where(apprentice => plan.is_same_name(apprentice.name, name.cut('/').0))
 }
 
-pub fn read(top: Path, apprentices: [Apprentice]) -> Shelf {
+pub fn read(top: Path, training_plan: Plan, apprentices: [Apprentice]) -> Shelf {
   var shelf = Shelf { folders: List.filled(apprentices.size, Folder {}) }
   entries = io.walk(
     top,
@@ -44,7 +44,7 @@ pub fn read(top: Path, apprentices: [Apprentice]) -> Shelf {
     }
 
     if entry.stat.kind is :folder { continue }
-    found = read_report(entry) catch e {
+    found = read_report(training_plan, entry) catch e {
       shelf.add_unread(owner, name, e.reason)
       continue
     }
@@ -60,12 +60,12 @@ fn Shelf.add_unread(edit self, owner: Int?, name: Str, reason: Str) {
   unread.push(Unread { name, reason })
 }
 
-fn read_report(entry: io.WalkEntry) -> Report {
+fn read_report(training_plan: Plan, entry: io.WalkEntry) -> Report {
   if entry.stat.kind is not :file { fail Unreadable { reason: "it's a link or a special file" } }
   if not is_flat(entry.name) {
     fail Unreadable { reason: "it has to be saved as Flat XML (.fodt)" }
   }
 
   bytes = io.read(entry.path) catch e { fail Unreadable { reason: e.unquoted() } }
-  report.of(Documents.read(bytes))
+  report.of(training_plan, Documents.read(bytes))
 }

@@ -12,7 +12,9 @@ pub fn bookings(plan: Plan, book: Book) -> List<Booking> {
   // No minute is lost or repeated.
   claim time_of(result) == time_in(book)
   claim every booking in result {
-    booking.verdict == classify.verdict(plan, booking.entry.heading, booking.entry.activity)
+    booking.verdict == classify.verdict(
+      plan, booking.entry.heading, booking.entry.activity, booking.entry.standing,
+    )
   }
 
   claim every booking in result { is_in_plan(booking, plan.skills.size) }
@@ -20,7 +22,7 @@ pub fn bookings(plan: Plan, book: Book) -> List<Booking> {
   var all = List<Booking>()
   for file in book.counted {
     for entry in file.report.entries {
-      verdict = classify.verdict(plan, entry.heading, entry.activity)
+      verdict = classify.verdict(plan, entry.heading, entry.activity, entry.standing)
       all.push(Booking { week: file.report.week, entry, verdict })
     }
   }

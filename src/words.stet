@@ -48,6 +48,9 @@ pub fn is_word(token: Str) -> Bool { token.chars.any(char => kind_of(char) == :l
 
 pub fn has_digit(text: Str) -> Bool { text.bytes.any(byte => byte.is_digit()) }
 
+// A dash in a cell stands for nothing.
+pub fn is_dash(text: Str) -> Bool { fold(text).trim_chars("-") == "" }
+
 // Returns the folded words and numbers of `text`, without its punctuation.
 pub fn split(text: Str) -> List<Text> {
   tokens(text).filter(token => is_word(token) or has_digit(token))

@@ -1,0 +1,77 @@
+// Reads what a report says of school and leave outside an activity's own words.
+import ./phrases
+import ./plan { Plan }
+
+// A mark says "school" or "leave" and nothing else. A mention speaks of it in any way at all.
+pub type Sign = school_mark | leave_mark | school_mention | leave_mention
+
+const fillers: [Str] = ["thema", "themen", "der", "des", "in"]
+
+pub fn signs_in(plan: Plan, text: Str) -> List<Sign> {
+  var signs = List<Sign>()
+  if phrases.find(text, [plan.school, plan.leave]).is_empty() { return signs }
+
+  // A skill's longer phrase hides one of school or leave here, as it does in an activity.
+  lists = [plan.school, plan.leave] + plan.skills.map(skill => skill.phrases)
+  kinds: [(Sign, Sign)] = [(:school_mention, :school_mark), (:leave_mention, :leave_mark)]
+  for owner, (mention, mark) in kinds {
+    others = phrases.words_besides(text, lists, owner) else continue
+    signs.push(mention)
+    if others.all(word => fillers.has(word)) { signs.push(mark) }
+  }
+
+  signs
+}
+
+// A cell with text that isn't its row's day, activity, hours or total.
+pub data Side { column: Int, signs: List<Sign> }
+
+// What surrounds one row's activity. Rows with the same `form` have the same columns. `held` has
+// the signs that still hold from the day's earlier rows.
+pub data Setting {
+  label: Text = "",
+  form: Int = 0,
+  has_activity: Bool = false,
+  sides: List<Side> = [],
+  held: List<Sign> = [],
+}
+
+fn Setting.writes(self, sign: Sign) -> Bool { @sides.any(side => side.signs.has(sign)) }
+
+fn Setting.has(self, sign: Sign) -> Bool { @writes(sign) or @held.has(sign) }
+
+fn Setting.is_school(self) -> Bool { @has(:school_mark) }
+
+// A row that's only a mark is an entry, even with no hours.
+pub fn Setting.is_bare_mark(self) -> Bool {
+  not @has_activity and (@writes(:school_mark) or @writes(:leave_mark))
+}
+
+// What the rows of an entry come to. A `doubted` one goes by its words, but not to a skill.
+pub type Standing = unmarked | school | leave | doubted(school: Bool, leave: Bool)
+
+// An entry has several rows if they give their hours once.
+pub fn Standing.of(rows: [Setting]) -> Standing {
+  // No row's word of school or leave is lost among the others.
+  claim (result is :unmarked) == every row in rows {
+    every sign: Sign { not row.has(sign) }
+  }
+
+  // Work isn't written off as school or leave for another row's mark.
+  claim if result is :school {
+    every row in rows { row.is_school() or not row.has_activity }
+  }
+
+  claim if result is :leave {
+    every row in rows { not row.has_activity }
+  }
+
+  worked = rows.filter(row => row.has_activity)
+  has_school = rows.any(row => row.is_school())
+  has_leave = rows.any(row => row.has(:leave_mark))
+  if has_leave and worked.is_empty() { return :leave }
+  if has_school and worked.all(row => row.is_school()) { return :school }
+  school = has_school or rows.any(row => row.has(:school_mention))
+  leave = has_leave or rows.any(row => row.has(:leave_mention))
+  if school or leave { :doubted(school, leave) } else { :unmarked }
+}
