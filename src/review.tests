@@ -233,3 +233,39 @@ test "the workshop gets just its own hours, however a side column says where the
 
   expect expect_hours(sketch.join("\n"), stints, leave).unexplained_days.is_empty()
 }
+
+const plain = "Tag | Tätigkeit | Stunden"
+
+test "a title that's a school mark makes its table school" {
+  rows =
+    ["Montag", "Dienstag", "Mittwoch", "Donnerstag", "Freitag"].map(day => "{day} | Zinken | 8")
+  expect findings("Berufsschule (Blockunterricht)\n\n{plain}\n{rows.join("\n")}")
+    == ["School 40:00"]
+}
+
+test "a merged row that's a school mark holds until the next one" {
+  expect findings("""
+    {plain}
+    Montag | Tür lackiert | 8
+    Dienstag | Türmontage | 8
+    Berufsschule >>
+    Mittwoch | Zinken | 7
+    Donnerstag | Lackarten | 7
+    Betrieb >>
+    Freitag | Zinken | 6
+    """)
+    == ["Verbindungen 6:00", "Oberflächen 8:00", "Montage 8:00", "School 14:00"]
+}
+
+test "a title or a column heading that isn't a mark makes nothing school" {
+  expect findings("""
+    Berufsschule: BBS Nord
+    Tag | Ausgeführte Arbeiten, Unterricht usw. | Stunden
+    Montag | Zinken | 8
+    Dienstag | Berufsschule: Zinken | 6
+    Mittwoch | Tür lackiert | 8
+    Donnerstag | Türmontage | 8
+    Freitag | Türmontage | 6
+    """)
+    == ["Verbindungen 8:00", "Oberflächen 8:00", "Montage 14:00", "School 6:00"]
+}
