@@ -269,3 +269,41 @@ test "a title or a column heading that isn't a mark makes nothing school" {
     """)
     == ["Verbindungen 8:00", "Oberflächen 8:00", "Montage 14:00", "School 6:00"]
 }
+
+// What's between two rows of work. Only the last two say anything new about the rows below.
+type Break = nothing | merged_day | merged_blank | headings | merged_title | new_table
+
+test "the workshop gets just its own hours, however titles divide the week" (
+  parts: List<(Break, Stint)>,
+  begins_at_school: Bool,
+  is_title_merged: Bool,
+) {
+  top = if is_title_merged { "Berufsschule >>" } else { "Berufsschule" }
+  var rows: List<Text> = [if begins_at_school { top } else { "" }, plain, "Mo | Zinken | 1"]
+  var stints: List<Stint> = [Stint { is_school: begins_at_school, hours: 1 }]
+  for at, (break_kind, stint) in parts {
+    day = ["Mo", "Di", "Mi", "Do", "Fr"][at / 2 % 5]
+    rows.push(match (break_kind, stint.is_school) {
+      (:nothing, _) => "{day} | | "
+      (:merged_day, _) => "{day} >>"
+      (:merged_blank, _) => ">>"
+      (:headings, _) => plain
+      (:merged_title, true) => "Unterricht in der Schule >>"
+      (:merged_title, false) => "Werkstatt >>"
+      (:new_table, true) => "Blockunterricht\n{plain}"
+      (:new_table, false) => "\n{plain}"
+    })
+
+    rows.push("{day} | Zinken | {stint.hours}")
+    above = stints[stints.size - 1]
+    stints.push(
+      if break_kind is :merged_title | :new_table {
+        stint
+      } else {
+        Stint { ..stint, is_school: above.is_school }
+      }
+    )
+  }
+
+  _ = expect_hours(rows.join("\n"), stints)
+}
