@@ -27,6 +27,7 @@
 - If a day or a cell gives its hours once for several activities, they're judged as one activity. So are a cell's activities if it has a different number of hours.
 - Lines under a school heading, such as "Montag (Berufsschule)" or a line "Berufsschule" with no hours, are school.
 - A row that's only a school mark explains its day. One with no activity that's marked as both school and leave is leave. A dash is no activity.
+- A day with nothing written under a school title is still unexplained. Each line of a paragraph with line breaks counts as a paragraph, and a merged row names a day if it begins with one.
 - Hours that are given once for several rows are school only if all the rows with an activity are. If just some are marked, what would go to a skill is left for the master.
 - Totals are never counted, and one that doesn't add up is noted. A day's total only stands in if the day has no other hours.
 - Unclear hours are noted and not counted. That includes more than 24 for one activity on one day, and 7.15, 7.30 or 7.45, which may be decimals or minutes. Other decimals are rounded to the minute.

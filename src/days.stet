@@ -88,6 +88,20 @@ pub fn Day.records_time(self) -> Bool {
   }))
 }
 
+// With no day column, a title is read as one of a day's activities. A title of school is left out
+// if it's for the next days, or if another ends it, so that it can't reach the day's other hours.
+pub fn Day.work_lines(self) -> List<Line> {
+  last_title = @lines.find_last_where(line => line.is_table_title) else return copy @lines
+  if not @records_time() { return copy @lines }
+  var kept = List<Line>()
+  for at, line in @lines {
+    is_school_title = line.is_table_title and line.settings[0].is_under_school
+    if not (is_school_title and (at < last_title or at == @lines.size - 1)) { kept.push(line) }
+  }
+
+  kept
+}
+
 // What's written about a day's work may mention other weeks, so only its label counts.
 fn Day.caption(self) -> Text {
   if @label.has_day() or @records_time() { @title } else { @lines.map(line => line.text).join(" ") }

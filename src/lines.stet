@@ -20,6 +20,7 @@ pub data Line {
   unit: Unit = :hour,
   shares_hours: Bool = false,  // Its hours cell is merged with the one above.
   source: Source = :prose,
+  is_table_title: Bool = false,
   settings: List<Setting> = [],  // It has one for each of the report's rows that it's made of.
 }
 
@@ -33,14 +34,19 @@ type Reader {
   layout: Layout? = none,
   form: Int = 0,
   first_title: Text? = none,
+  has_school_title: Bool = false,  // The last title in or just above this table is a school mark.
 }
 
 pub fn of(plan: Plan, blocks: [Block]) -> List<Line> {
   var reader = Reader { plan }
-  for block in blocks {
+  for at, block in blocks {
     match block {
       :paragraph(text) => reader.lines.push(Line { text, label: text })
-      :table(rows) => for section in sections(upright(rows)) { reader.add(section) }
+      :table(rows) => {
+        reader.has_school_title =
+          blocks[..at] is [.., :paragraph(title)] and marks.is_school(plan, title)
+        for section in sections(upright(rows)) { reader.add(section) }
+      }
     }
   }
 
@@ -119,8 +125,18 @@ fn Reader.add_heading(edit self, layout: Layout, heading: Row) {
   if @first_title is none { @first_title = title }
 }
 
+// A row that's merged across the table is the title of those below it, unless it names a day.
+fn is_table_title(row: Row) -> Bool {
+  row.cells is [cell] and not cell.lines.is_empty() and not columns.is_day(cell)
+}
+
+fn Reader.follow_title(edit self, row: Row) {
+  if is_table_title(row) { @has_school_title = marks.is_school(@plan, row.text()) }
+}
+
 fn Reader.skip(edit self, rows: [Row], may_hold_time: Bool) {
   for row in rows {
+    @follow_title(row)
     text = row.text()
     is_unclear =
       may_hold_time and not labels.is_total(text) and row.cells.any(cell => columns.is_hours(cell))
@@ -131,6 +147,8 @@ fn Reader.skip(edit self, rows: [Row], may_hold_time: Bool) {
 fn Reader.add_rows(edit self, take layout: Layout, rows: [Row]) {
   if @layout?.headings() != layout.headings() { @form += 1 }
   for row in rows {
+    @follow_title(row)
+    is_title = is_table_title(row)
     line = line_of(layout, row)
 
     // An activity that's merged down along with its hours is only in the first of its lines.
@@ -143,12 +161,13 @@ fn Reader.add_rows(edit self, take layout: Layout, rows: [Row]) {
     setting = Setting {
       label: line.label,
       form: @form,
-      has_activity: has_text(activity),
+      has_activity: not is_title and has_text(activity),
+      is_under_school: @has_school_title,
       sides: layout.side_cells(row)
         .map(((column, cell)) => Side { column, signs: marks.signs_in(@plan, cell.text()) }),
     }
 
-    @lines.push(Line { ..line, settings: [setting] })
+    @lines.push(Line { ..line, is_table_title: is_title, settings: [setting] })
   }
 
   @layout = layout

@@ -23,6 +23,8 @@ pub fn signs_in(plan: Plan, text: Str) -> List<Sign> {
   signs
 }
 
+pub fn is_school(plan: Plan, text: Str) -> Bool { signs_in(plan, text).has(:school_mark) }
+
 // A cell with text that isn't its row's day, activity, hours or total.
 pub data Side { column: Int, signs: List<Sign> }
 
@@ -32,6 +34,7 @@ pub data Setting {
   label: Text = "",
   form: Int = 0,
   has_activity: Bool = false,
+  is_under_school: Bool = false,  // Its title is a school mark.
   sides: List<Side> = [],
   held: List<Sign> = [],
 }
@@ -40,9 +43,9 @@ fn Setting.writes(self, sign: Sign) -> Bool { @sides.any(side => side.signs.has(
 
 fn Setting.has(self, sign: Sign) -> Bool { @writes(sign) or @held.has(sign) }
 
-fn Setting.is_school(self) -> Bool { @has(:school_mark) }
+fn Setting.is_school(self) -> Bool { @is_under_school or @has(:school_mark) }
 
-// A row that's only a mark is an entry, even with no hours.
+// A row that's only a mark is an entry, even with no hours. An empty row under a title isn't.
 pub fn Setting.is_bare_mark(self) -> Bool {
   not @has_activity and (@writes(:school_mark) or @writes(:leave_mark))
 }
@@ -54,7 +57,7 @@ pub type Standing = unmarked | school | leave | doubted(school: Bool, leave: Boo
 pub fn Standing.of(rows: [Setting]) -> Standing {
   // No row's word of school or leave is lost among the others.
   claim (result is :unmarked) == every row in rows {
-    every sign: Sign { not row.has(sign) }
+    not row.is_under_school and every sign: Sign { not row.has(sign) }
   }
 
   // Work isn't written off as school or leave for another row's mark.

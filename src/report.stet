@@ -68,12 +68,12 @@ fn tasks_in(line: Line, amounts: [Text]) -> List<Task> {
 
 // If a day gives its hours only once, they're for all that was done that day.
 fn tasks_of(day: Day) -> List<Task> {
-  has_hours = day.lines.any(line => not line.hours.is_empty())
-  tasks =
-    day.lines.flat_map(line => tasks_in(line, if has_hours { line.hours } else { line.total }))
+  own = day.work_lines()
+  has_hours = own.any(line => not line.hours.is_empty())
+  tasks = own.flat_map(line => tasks_in(line, if has_hours { line.hours } else { line.total }))
   [timed] = tasks.filter(task => not task.amounts.is_empty()) else return tasks
   activities = tasks.map(task => task.activity).filter(activity => not activity.is_empty())
-  [Task { ..timed, activity: activities.join("; "), rows: day.settings() }]
+  [Task { ..timed, activity: activities.join("; "), rows: own.flat_map(line => line.settings) }]
 }
 
 fn Report.time(self) -> Int { @entries.sum(entry => Int(entry.time())) }

@@ -270,6 +270,49 @@ test "a title or a column heading that isn't a mark makes nothing school" {
     == ["Verbindungen 8:00", "Oberflächen 8:00", "Montage 14:00", "School 6:00"]
 }
 
+test "only the last paragraph before a table is its title" {
+  expect two_days("Mo-Di | Zinken | 8", top: "Berufsschule\nName: Anna\n{plain}")
+    == ["Verbindungen 8:00"]
+}
+
+test "under a title, leave stays leave, and an empty day is still unexplained" {
+  top = "Berufsschule\n{plain} | Bemerkung"
+  expect two_days("Mo | krank | 8 | \nDi | | 6 | krank", top) == ["Leave 14:00"]
+  expect two_days("Mo | | 8 | \nDi | | | ", top)
+    == ["School 8:00", "Tue 2026-10-06 nothing recorded"]
+}
+
+test "a title holds in a table with no headings, or with the days across it" {
+  expect two_days("Mo | Zinken | 8\nDi | Lack | 8", top: each("Berufsschule", "Berufsschule >>"))
+    == ["School 16:00"]
+  expect two_days(
+    "Tätigkeit | Zinken | Lack | Lack\nStunden | 8 | 7 | 6",
+    top: "Schule\n | Mo | Di | Mi",
+  ) == ["School 21:00"]
+}
+
+test "a title doesn't take the day above it, in a table with no day column" {
+  expect two_days(
+    """
+      Montag >
+      Lack | 8
+      Berufsschule >
+      Dienstag >
+      Zinken | 7
+      Betrieb >
+      Mittwoch >
+      Zinken | 6
+      """,
+    top: "Tätigkeit | Stunden",
+  ) == ["Verbindungen 6:00", "Oberflächen 8:00", "School 7:00"]
+}
+
+test "a title can end within a day" {
+  rows = "Mo-Di >\nBerufsschule >\nZinken | 4\nBetrieb >\nLack | 3"
+  expect two_days(rows, top: "Tätigkeit | Stunden")
+    == ["Oberflächen 3:00", "School 4:00", "2026-W41 Mon+Tue Betrieb"]
+}
+
 // What's between two rows of work. Only the last two say anything new about the rows below.
 type Break = nothing | merged_day | merged_blank | headings | merged_title | new_table
 
