@@ -350,3 +350,31 @@ test "the workshop gets just its own hours, however titles divide the week" (
 
   _ = expect_hours(rows.join("\n"), stints)
 }
+
+const with_topics = "Tag | Betriebliche Tätigkeiten | Themen des Berufsschulunterrichts | Stunden"
+
+test "a column of school can stand beside the workshop's" {
+  expect findings("""
+    {with_topics}
+    Montag | | Zinken | 8
+    Dienstag | Zinken | | 8
+    Mittwoch | Tür lackiert | | 8
+    Donnerstag | | Mathe | 6
+    Freitag | Türmontage | | 6
+    """)
+    == ["Verbindungen 8:00", "Oberflächen 8:00", "Montage 6:00", "School 14:00"]
+}
+
+test "a column of school can have a table of its own" {
+  expect findings("""
+    Tag | Themen der Berufsschule | Stunden
+    Montag | Zinken | 8
+
+    {plain}
+    Dienstag | Zinken | 7
+    Mittwoch | Tür lackiert | 8
+    Donnerstag | Türmontage | 8
+    Freitag | Türmontage | 6
+    """)
+    == ["Verbindungen 7:00", "Oberflächen 8:00", "Montage 14:00", "School 8:00"]
+}
