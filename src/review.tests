@@ -378,3 +378,42 @@ test "a column of school can have a table of its own" {
     """)
     == ["Verbindungen 7:00", "Oberflächen 8:00", "Montage 14:00", "School 8:00"]
 }
+
+table SchoolHeading | text: Str {
+  topics            | "Themen des Berufsschulunterrichts"
+  lessons           | "Unterricht"
+  school            | "Berufsschule"
+  topic             | "Thema in der Schule"
+}
+
+type Arrangement = school_left | school_right | school_above | school_below
+
+test "the workshop gets just its own hours, wherever a column of school stands" (
+  first: Stint,
+  more: List<Stint>,
+  heading: SchoolHeading,
+  arrangement: Arrangement,
+) {
+  stints = [first] + more
+  var beside: List<(Text, Text, Text, Text)> = [("Tag", "Tätigkeit", heading.text, "Stunden")]
+  var school = "Tag | {heading.text} | Stunden\n", work = "{plain}\n"
+  for at, stint in stints {
+    day = ["Mo", "Di", "Mi", "Do", "Fr"][at / 3 % 5]
+    if stint.is_school {
+      beside.push((day, "", "Zinken", "{stint.hours}"))
+      school.add("{day} | Zinken | {stint.hours}\n")
+    } else {
+      beside.push((day, "Zinken", "", "{stint.hours}"))
+      work.add("{day} | Zinken | {stint.hours}\n")
+    }
+  }
+
+  sketch = match arrangement {
+    :school_left => beside.map(row => "{row.0} | {row.2} | {row.1} | {row.3}").join("\n")
+    :school_right => beside.map(row => "{row.0} | {row.1} | {row.2} | {row.3}").join("\n")
+    :school_above => "{school}\n{work}"
+    :school_below => "{work}\n{school}"
+  }
+
+  _ = expect_hours(sketch, stints)
+}
