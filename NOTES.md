@@ -7,6 +7,7 @@
 - Do any apprentices use the chambers' weekly form, which has no days? The spec speaks of a day column, so such a week's days are shown as unexplained, and more than 24 hours on one line as unclear.
 - Is a number one of a mark's words? Here it is, so "Schule 12" and "Berufsschule 5.10." aren't marks.
 - Is a day's last row with only a mark and a number a total, if that number is the sum of the rows above it? Here it is, as it would be without the mark, since a mark never adds hours. So 4 hours of Urlaub under Bemerkung aren't counted after 2 and 2 hours of work.
+- Is a row left for the master if the workshop's column only says "Berufsschule" and the school's has the topic? Here it is, like any row with text in both.
 - Should the sheets be in German? The reports are read as German, and the sheets are in English, like the spec.
 
 ## Rules that must always hold
@@ -28,6 +29,7 @@
 - Lines under a school heading, such as "Montag (Berufsschule)" or a line "Berufsschule" with no hours, are school.
 - A row that's only a school mark explains its day. One with no activity that's marked as both school and leave is leave. A dash is no activity.
 - A day with nothing written under a school title is still unexplained. Each line of a paragraph with line breaks counts as a paragraph, and a merged row names a day if it begins with one.
+- Words under a school column heading are an activity, whatever else the heading says. A row with text there and in the workshop's column, or merged over both, is left for the master even if a title or a side cell makes it school. The heading still holds where its table goes on without headings.
 - Hours that are given once for several rows are school only if all the rows with an activity are. If just some are marked, what would go to a skill is left for the master.
 - Totals are never counted, and one that doesn't add up is noted. A day's total only stands in if the day has no other hours.
 - Unclear hours are noted and not counted. That includes more than 24 for one activity on one day, and 7.15, 7.30 or 7.45, which may be decimals or minutes. Other decimals are rounded to the minute.

@@ -104,6 +104,13 @@ pub fn verdict(plan: Plan, heading: Str, activity: Str, standing: Standing) -> V
 
   claim if standing is :leave { result is :leave }
 
+  // A row with both the workshop's words and the school's is left for the master.
+  claim if standing is :split
+      and heading.is_empty()
+      and decide(gather(plan, activity)) is not :leave {
+    result is :undecided
+  }
+
   // A heading can keep an activity from a skill, but can't settle a tie or choose another skill.
   claim if result is :skill(_) { result == decide(gather(plan, activity)) }
   claim if heading.is_empty() and standing is :unmarked { result == decide(gather(plan, activity)) }
@@ -114,7 +121,8 @@ pub fn verdict(plan: Plan, heading: Str, activity: Str, standing: Standing) -> V
   own = decide(gather(plan, activity))
   if own is :leave or standing is :leave { return :leave }
   if standing is :school { return :school }
-  unheaded = if own is :skill(_) and standing is not :unmarked { Verdict.undecided } else { own }
+  is_in_doubt = standing is :split or own is :skill(_) and standing is :doubted(_, _)
+  unheaded = if is_in_doubt { Verdict.undecided } else { own }
   if heading.is_empty() { return unheaded }
   above = gather(plan, heading)
   if decide(above) is :school { return :school }
@@ -144,7 +152,7 @@ pub fn candidates(plan: Plan, heading: Str, activity: Str, standing: Standing) -
     if score > 0 and score == own.scores.max() { names.push(plan.skills[skill].name) }
   }
 
-  if own.school != :absent or above.school != :absent or standing is :doubted(true, _) {
+  if own.school != :absent or above.school != :absent or standing is :split | :doubted(true, _) {
     names.push("school")
   }
 

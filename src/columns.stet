@@ -68,13 +68,21 @@ fn may_be_clock(heading: Cell) -> Bool {
   words.split(heading.text()).first() is some("zeit" | "arbeitszeit" | "uhrzeit")
 }
 
-// Returns none if it's unclear which column has the activities or the hours.
-pub fn Layout.under(heading: Row, rows: [Row]) -> Layout? {
+// Returns none if it's unclear which column has the activities or the hours. `upper` is a row of
+// headings just above `heading`, which still heads the columns that the lower one leaves empty.
+pub fn Layout.under(heading: Row, rows: [Row], upper: Row? = none) -> Layout? {
   // Beside a column of hours, "Zeit" has the times of day.
   has_lengths = heading.cells.any(cell => role_of(cell.text()) == :hours and not may_be_clock(cell))
   columns = heading.cells.map(cell => {
     role = if has_lengths and may_be_clock(cell) { Role.other } else { role_of(cell.text()) }
-    Column { ..column_of(cell, role), heading: cell.text() }
+    column = column_of(cell, role)
+    if cell.lines.is_empty()
+        and upper is some(top)
+        and top.cells.first_where(one => covers(column_of(one, role), column)) is some(above) {
+      return Column { ..column, heading: above.text() }
+    }
+
+    Column { ..column, heading: cell.text() }
   })
 
   counts_minutes = heading.cells.any(cell => {
@@ -99,7 +107,7 @@ pub fn Layout.has(self, role: Role) -> Bool { @columns.any(column => column.role
 
 pub fn Layout.headings(self) -> List<Text> { @columns.map(column => column.heading) }
 
-fn Layout.with_role(self, role: Role) -> List<Int> {
+pub fn Layout.with_role(self, role: Role) -> List<Int> {
   var found = List<Int>()
   for index, column in @columns {
     if column.role == role { found.push(index) }
@@ -151,14 +159,13 @@ fn Layout.place_of(self, row: Row, index: Int) -> Int? {
   if row.cells.size == @columns.size { return index }
   cell = column_of(row.cells[index], :unknown)
   place = try @columns.find_max_by(
-    column => (
-      column.role == :activity and cell.start <= column.start and column.end <= cell.end,
-      overlap(cell, column),
-    )
+    column => (column.role == :activity and covers(cell, column), overlap(cell, column))
   )
 
   if overlap(cell, @columns[place]) > 0 { place } else { none }
 }
+
+fn covers(a: Column, b: Column) -> Bool { a.start <= b.start and b.end <= a.end }
 
 fn overlap(a: Column, b: Column) -> Int { min(a.end, b.end) - max(a.start, b.start) }
 
@@ -185,6 +192,23 @@ pub fn Layout.side_cells(self, row: Row) -> List<(Int, Cell)> {
     place = @place_of(row, index) else @columns.size
     if place == @columns.size or @columns[place].role is :other | :unknown {
       found.push((place, cell))
+    }
+  }
+
+  found
+}
+
+// Returns the cells of `row` that are in one of the columns at `places`. An activity that's merged
+// over several columns is in each of them.
+pub fn Layout.cells_in(self, row: Row, places: [Int]) -> List<Cell> {
+  var found = List<Cell>()
+  for index, cell in row.cells {
+    own = @place_of(row, index) else continue
+    may_span = row.cells.size != @columns.size and @columns[own].role == :activity
+    if places.any(
+      place => place == own or may_span and covers(column_of(cell, :unknown), @columns[place])
+    ) {
+      found.push(cell)
     }
   }
 

@@ -18,7 +18,7 @@ pub fn group(lines: [Line]) -> List<Day> {
   for line in lines {
     edit day = days[days.size - 1]
     is_new_label = not line.label.is_empty() and line.label != day.title
-    if labels.is_total("{line.label} {line.activity.join(" ")}") {
+    if line.is_total() {
       day.totals.push(line)
     } else if line.shares_hours and not day.lines.is_empty() {
       // Hours that are merged over several rows count once, for all of their activities and days.

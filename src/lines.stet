@@ -24,8 +24,11 @@ pub data Line {
   settings: List<Setting> = [],  // It has one for each of the report's rows that it's made of.
 }
 
-// Some rows of a table, and the row of headings that they're under.
-data Section { heading: Row?, rows: List<Row> }
+pub fn Line.is_total(self) -> Bool { labels.is_total("{@label} {@activity.join(" ")}") }
+
+// Some rows of a table, and the row of headings that they're under. `upper` is another just above
+// it.
+data Section { heading: Row?, rows: List<Row>, upper: Row? = none }
 
 // `form` goes up whenever the columns change.
 type Reader {
@@ -74,7 +77,12 @@ fn sections(rows: [Row]) -> List<Section> {
   var found: List<Section> = [Section { heading: none, rows: [] }]
   for row in rows {
     if columns.is_heading(row) {
-      found.push(Section { heading: row, rows: [] })
+      above = found[found.size - 1]
+      found.push(Section {
+        heading: row,
+        rows: [],
+        upper: if above.rows.is_empty() { above.heading } else { none },
+      })
     } else {
       found[found.size - 1].rows.push(row)
     }
@@ -86,7 +94,7 @@ fn sections(rows: [Row]) -> List<Section> {
 fn Reader.add(edit self, section: Section) {
   rows = section.rows
   if section.heading is some(heading) {
-    layout = Layout.under(heading, rows) else return @skip(rows, may_hold_time: true)
+    layout = Layout.under(heading, rows, section.upper) else return @skip(rows, may_hold_time: true)
     @add_heading(layout, heading)
     return @add_rows(layout, rows)
   }
@@ -144,33 +152,66 @@ fn Reader.skip(edit self, rows: [Row], may_hold_time: Bool) {
   }
 }
 
+// The columns whose heading is a school mark, and the activity columns whose heading isn't.
+data Subjects { school: List<Int>, workshop: List<Int> }
+
+fn Subjects.of(plan: Plan, layout: Layout) -> Subjects {
+  var school = List<Int>()
+  for place, heading in layout.headings() {
+    if marks.is_school(plan, heading) { school.push(place) }
+  }
+
+  Subjects { school, workshop: layout.with_role(:activity).filter(place => not school.has(place)) }
+}
+
 fn Reader.add_rows(edit self, take layout: Layout, rows: [Row]) {
   if @layout?.headings() != layout.headings() { @form += 1 }
+  subjects = Subjects.of(@plan, layout)
   for row in rows {
     @follow_title(row)
-    is_title = is_table_title(row)
-    line = line_of(layout, row)
-
-    // An activity that's merged down along with its hours is only in the first of its lines.
-    activity = if line.shares_hours {
-      lines_of(layout.cells(row, :activity))
-    } else {
-      line.activity
-    }
-
-    setting = Setting {
-      label: line.label,
-      form: @form,
-      has_activity: not is_title and has_text(activity),
-      is_under_school: @has_school_title,
-      sides: layout.side_cells(row)
-        .map(((column, cell)) => Side { column, signs: marks.signs_in(@plan, cell.text()) }),
-    }
-
-    @lines.push(Line { ..line, is_table_title: is_title, settings: [setting] })
+    @lines.push(@marked_line(layout, subjects, row))
   }
 
   @layout = layout
+}
+
+fn Reader.marked_line(self, layout: Layout, subjects: Subjects, row: Row) -> Line {
+  var line = line_of(layout, row)
+  is_title = line.is_table_title or is_label(layout, row)
+  work = layout.cells_in(row, subjects.workshop).filter(cell => has_text(cell.lines))
+  var school = layout.cells_in(row, subjects.school).filter(cell => has_text(cell.lines))
+
+  // A title isn't written under a school heading just because it reaches that column.
+  if is_title and not subjects.workshop.is_empty() {
+    school.retain(cell => not work.has(cell) and not columns.is_day(cell))
+  }
+
+  // Words under a school heading are an activity, even if nothing else said that the column has
+  // any.
+  var activity = layout.cells(row, :activity), sides = List<Side>()
+  for (column, cell) in layout.side_cells(row) {
+    if not subjects.school.has(column) {
+      sides.push(Side { column, signs: marks.signs_in(@plan, cell.text()) })
+    } else if words.is_word(cell.text()) and not is_title and not line.is_total() {
+      activity.push(cell)
+    }
+  }
+
+  if not is_title {
+    line.activity =
+      lines_of(own_cells(activity.sorted_by(cell => cell.column), layout.cells(row, :hours)))
+  }
+
+  line.settings.push(Setting {
+    label: line.label,
+    form: @form,
+    has_activity: not is_title and has_text(lines_of(activity)),
+    is_under_school: @has_school_title or not school.is_empty(),
+    is_split: not is_title and not school.is_empty() and not work.is_empty(),
+    sides,
+  })
+
+  line
 }
 
 fn has_text(lines: [Text]) -> Bool { lines.any(line => not words.is_dash(line)) }
@@ -185,28 +226,35 @@ fn amounts(cells: [Cell]) -> List<Text> {
   if own.size > 1 and written.size > 1 { [written.join(" | ")] } else { written }
 }
 
+// An activity that's merged down along with its hours is only read in its first row.
+fn own_cells(activity: [Cell], hours: [Cell]) -> List<Cell> {
+  shares_hours = hours.any(cell => cell.is_continued)
+  activity.filter(cell => not (shares_hours and cell.is_continued))
+}
+
+// A cell that's merged over the day column is a day's title or a footer.
+fn is_label(layout: Layout, row: Row) -> Bool {
+  if layout.has(:day) { return not layout.has_cell(row, :day) }
+  hours = layout.cells(row, :hours)
+  amounts(hours).is_empty()
+    and own_cells(layout.cells(row, :activity), hours).any(cell => columns.is_day(cell))
+}
+
 fn line_of(layout: Layout, row: Row) -> Line {
-  shares_hours = layout.cells(row, :hours).any(cell => cell.is_continued)
-  activity = layout.cells(row, :activity).filter(cell => not (shares_hours and cell.is_continued))
+  hours = layout.cells(row, :hours)
   line = Line {
     text: row.text(),
     label: lines_of(layout.cells(row, :day)).join(" "),
-    activity: lines_of(activity),
-    hours: amounts(layout.cells(row, :hours)),
+    activity: lines_of(own_cells(layout.cells(row, :activity), hours)),
+    hours: amounts(hours),
     total: amounts(layout.cells(row, :total)),
     unit: layout.unit,
-    shares_hours,
+    shares_hours: hours.any(cell => cell.is_continued),
+    is_table_title: is_table_title(row),
     source: if layout.has_stray_hours(row) { :unclear_row } else { :report_row },
   }
 
-  // A cell that's merged over the day column is a day's title or a footer.
-  is_title = if layout.has(:day) {
-    not layout.has_cell(row, :day)
-  } else {
-    line.hours.is_empty() and activity.any(cell => columns.is_day(cell))
-  }
-
-  if is_title {
+  if is_label(layout, row) {
     Line { ..line, label: line.activity.join(" "), activity: [] }
   } else {
     line

@@ -34,7 +34,8 @@ pub data Setting {
   label: Text = "",
   form: Int = 0,
   has_activity: Bool = false,
-  is_under_school: Bool = false,  // Its title is a school mark.
+  is_under_school: Bool = false,  // A school mark is its title, or heads a column that it fills.
+  is_split: Bool = false,         // It fills such a column, and the workshop's too.
   sides: List<Side> = [],
   held: List<Sign> = [],
 }
@@ -51,18 +52,21 @@ pub fn Setting.is_bare_mark(self) -> Bool {
 }
 
 // What the rows of an entry come to. A `doubted` one goes by its words, but not to a skill.
-pub type Standing = unmarked | school | leave | doubted(school: Bool, leave: Bool)
+// A `split` one is for the master, whatever it matches.
+pub type Standing = unmarked | school | leave | split | doubted(school: Bool, leave: Bool)
 
 // An entry has several rows if they give their hours once.
 pub fn Standing.of(rows: [Setting]) -> Standing {
   // No row's word of school or leave is lost among the others.
   claim (result is :unmarked) == every row in rows {
-    not row.is_under_school and every sign: Sign { not row.has(sign) }
+    not row.is_under_school and not row.is_split and every sign: Sign { not row.has(sign) }
   }
 
   // Work isn't written off as school or leave for another row's mark.
   claim if result is :school {
-    every row in rows { row.is_school() or not row.has_activity }
+    every row in rows {
+      not row.is_split and (row.is_school() or not row.has_activity)
+    }
   }
 
   claim if result is :leave {
@@ -73,6 +77,7 @@ pub fn Standing.of(rows: [Setting]) -> Standing {
   has_school = rows.any(row => row.is_school())
   has_leave = rows.any(row => row.has(:leave_mark))
   if has_leave and worked.is_empty() { return :leave }
+  if rows.any(row => row.is_split) { return :split }
   if has_school and worked.all(row => row.is_school()) { return :school }
   school = has_school or rows.any(row => row.has(:school_mention))
   leave = has_leave or rows.any(row => row.has(:leave_mention))

@@ -379,6 +379,64 @@ test "a column of school can have a table of its own" {
     == ["Verbindungen 7:00", "Oberflächen 8:00", "Montage 14:00", "School 8:00"]
 }
 
+// The first is known as the heading of an activity column, and the second isn't.
+fn both_columns() -> Text {
+  "Tag | Tätigkeit | {each("Themen der Schule", "Berufsschule")} | Stunden"
+}
+
+test "a row with text for both the workshop and school is left for the master" {
+  expect two_days("Mo | Zinken | Mathe | 8\nDi | gefegt | Unterricht | 6", top: both_columns()) == [
+    "Unclassified 14:00",
+    "8:00 2026-W41 Mon Zinken; Mathe [Verbindungen or school]",
+    "6:00 2026-W41 Tue gefegt; Unterricht [school]",
+  ]
+  expect two_days("Mo-Di | Zinken > | 8", top: both_columns())
+    == ["Unclassified 8:00", "8:00 2026-W41 Mon+Tue Zinken [Verbindungen or school]"]
+}
+
+test "a dash in the other column is nothing" {
+  expect two_days("Mo | Zinken | – | 8\nDi | - | Lack | 6", top: both_columns())
+    == ["Verbindungen 8:00", "School 6:00"]
+}
+
+test "under a school heading, leave stays leave" {
+  expect two_days("Mo | | krank | 8\nDi | krank | Zinken | 6", top: both_columns())
+    == ["Leave 14:00"]
+}
+
+test "the school headings that an activity can have still work beside a column of school" {
+  rows =
+    each("Mo-Di (Berufsschule) | Lack | Zinken | 8", "Mo-Di | Berufsschule | | \n | | Zinken | 8")
+  expect two_days(rows, top: both_columns()) == ["School 8:00"]
+}
+
+test "a day that's merged over a column of school isn't written under it" {
+  expect two_days("Montag >>>\n | Zinken | | 8\nDienstag > | Lack | 6", top: both_columns())
+    == ["Verbindungen 8:00", "School 6:00"]
+}
+
+test "a column of school changes no total, and its last entry isn't taken for one" {
+  expect two_days(
+    "Mo-Di | | Mathe | 2\n | | Lack | 2\n | | Zinken | 4\n | | Summe | 8",
+    top: both_columns(),
+  ) == ["School 8:00"]
+}
+
+test "a total stays a total beside a column that only its school mark makes an activity's" {
+  top = "Tag | Tätigkeit | Berufsschule | Stunden"
+  total = each("Summe | | Mathe | 8", " | | – | 8")
+  expect two_days("Mo-Di | | Mathe | 3\n | | Lack | 5\n{total}", top) == ["School 8:00"]
+}
+
+test "a column of school goes on after a page break, and under a second row of headings" {
+  expect two_days("Mo | Zinken | | 8\n\nDi | | Lack | 6", top: both_columns())
+    == ["Verbindungen 8:00", "School 6:00"]
+  expect two_days(
+    " | | | Einzel | Gesamt\nMo | Zinken | | 8 | 8\nDi | | Lack | 6 | 6",
+    top: "{both_columns()} >",
+  ) == ["Verbindungen 8:00", "School 6:00"]
+}
+
 table SchoolHeading | text: Str {
   topics            | "Themen des Berufsschulunterrichts"
   lessons           | "Unterricht"
