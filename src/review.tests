@@ -475,3 +475,36 @@ test "the workshop gets just its own hours, wherever a column of school stands" 
 
   _ = expect_hours(sketch, stints)
 }
+
+// These are the cells of a drawn report. A "^" merges one with the cell above.
+const some_days: [Str] = ["", "Mo", "Di", "5.10.", "Summe", "Mi (Berufsschule)"]
+const some_sides: [Str] = ["", "Betrieb", "Berufsschule", "^Berufsschule", "Urlaub", "Schule Nord"]
+const some_activities: [Str] = ["", "Zinken", "^Zinken", "Zinken // Lack", "krank", "Summe"]
+const some_hours: [Str] = ["", "2", "4", "^4", "2 // 2", "acht"]
+const some_titles: [Str] = ["Berufsschule", "Betrieb", "Dienstag", "", "Urlaub", "Summe"]
+
+type Pick = Int where 0 <= it <= 5
+type AnyRow = title(Pick) | cells(day: Pick, side: Pick, work: Pick, school: Pick, hours: Pick)
+
+test "a mark never adds hours or loses any" (title: Pick, rows: List<AnyRow>) {
+  drawn = rows.map(row => match row {
+    :title(text) => "{some_titles[text]} >>>>"
+    :cells(day, side, work, school, hours) => [
+      some_days[day],
+      some_sides[side],
+      some_activities[work],
+      some_activities[school],
+      some_hours[hours],
+    ].join("|")
+  })
+
+  // To a plan with no phrases of school or leave, nothing is a mark.
+  headings = "Tag | Lernort | Tätigkeit | Unterricht | Stunden"
+  blocks =
+    blocks_of("KW 41/2026\n{some_titles[title]}\n{headings}\nFr | | Lack | | 1\n{drawn.join("\n")}")
+  minutes = [shop_plan(), Plan {}].map(one => {
+    report.of(one, blocks).entries.filter_map(entry => entry.minutes).sum()
+  })
+
+  expect minutes[0] == minutes[1]
+}

@@ -31,17 +31,17 @@ STYLES = '<style:style style:name="P1" style:family="paragraph"><style:text-prop
 rng = random.Random(1)
 
 
-def document(monday, rows):
-    order = rng.sample(range(3), 3)
+def document(monday, title, rows):
+    order = rng.sample(range(5), 5)
     table = "".join(
         "<table:table-row>"
         + "".join(f"<table:table-cell><text:p>{row[column]}</text:p></table:table-cell>" for column in order)
         + "</table:table-row>"
-        for row in [("Tag", "Tätigkeit", "Stunden"), *rows]
+        for row in [("Tag", "Lernort", "Tätigkeit", "Themen des Unterrichts", "Stunden"), *rows]
     )
     return (
         f"<office:document {NAMESPACES}><office:styles>{STYLES}</office:styles><office:body><office:text>"
-        f"<text:p>Woche ab {monday:%d.%m.%Y}</text:p><table:table>{table}</table:table>"
+        f"<text:p>Woche ab {monday:%d.%m.%Y}</text:p><text:p>{title}</text:p><table:table>{table}</table:table>"
         "</office:text></office:body></office:document>"
     )
 
@@ -53,23 +53,30 @@ def write_book(name):
     for week in range(WEEKS):
         if week == 9:
             continue
+        is_block_school = week % 13 == 12
+        title = "Berufsschule (Blockunterricht)" if is_block_school else "Wochenbericht"
         rows = []
         for day in DAYS:
+            place = rng.choice(["Betrieb", "Betrieb", "Betrieb", "Berufsschule"])
             for label in [day, "", ""]:
                 activity, minutes = rng.choice(list(ACTIVITIES)), 15 * rng.randint(1, 12)
                 detail = " ".join("".join(rng.choices("bdfgmpst", k=6)) for _ in range(6))
-                rows.append((label, f"{activity} {detail}", f"{minutes / 60}".replace(".", ",")))
-                expected[ACTIVITIES[activity]] += minutes
+                is_topic = rng.random() < 0.1
+                texts = ("", f"{activity} {detail}") if is_topic else (f"{activity} {detail}", "")
+                rows.append((label, place if label else "", *texts, f"{minutes / 60}".replace(".", ",")))
+                is_marked = is_block_school or place == "Berufsschule" or is_topic
+                row = ACTIVITIES[activity]
+                expected["School" if is_marked and row != "Leave" else row] += minutes
         for suffix in ["", " Kopie"] if week == 19 else [""]:
             with open(f"books/{name}/{week}{suffix}.fodt", "w", encoding="utf-8") as file:
-                file.write(document(FIRST_MONDAY + datetime.timedelta(weeks=week), rows))
+                file.write(document(FIRST_MONDAY + datetime.timedelta(weeks=week), title, rows))
     return {**expected, "Total": sum(expected.values())}
 
 
 books = {f"Lehrling {number}": write_book(f"Lehrling {number}") for number in range(APPRENTICES)}
 last_day = FIRST_MONDAY + datetime.timedelta(weeks=WEEKS, days=-1)
 with open("plan.txt", "w", encoding="utf-8") as plan:
-    plan.write("skill Joints, 300 h: zinken\nskill Surfaces, 300 h: lack\nschool: berufsschule\nleave: urlaub\n")
+    plan.write("skill Joints, 300 h: zinken\nskill Surfaces, 300 h: lack\nschool: berufsschule, unterricht\nleave: urlaub\n")
     plan.write("skill Others, 1 h: " + ", ".join(f"wort{number}" for number in range(500)) + "\n")
     plan.writelines(f"apprentice {name}: {FIRST_MONDAY} to {last_day}\n" for name in books)
 
