@@ -1,7 +1,10 @@
 // Finds the weeks that have no report, and the working days that a report doesn't explain.
 import time { Date }
+import unicode
 import ./book { Book }
+import ./classify { Verdict }
 import ./plan { Period }
+import ./report { Entry }
 import ./tally { Booking }
 import ./weeks { Week, Weekday }
 import ./words
@@ -65,13 +68,25 @@ fn is_explanation(booking: Booking) -> Bool {
     or booking.entry.time() > 0 and words.is_word(booking.entry.activity)
 }
 
+// An entry explains the weekdays that it names, if it's school, leave, or work that has both
+// letters and time.
+pub spec fn explains(entry: Entry, verdict: Verdict, date: Date) -> Bool {
+  (any day in entry.days { Int(day) + 1 == time.weekday_of(date) }) and match verdict {
+    :school | :leave => true
+    :skill(_) | :unmatched | :undecided => entry.minutes is some(minutes)
+      and minutes >= 1
+      and any char in entry.activity.chars { unicode.is_letter(char) and not char.is_digit() }
+  }
+}
+
 // The days of a week that's missing or disputed aren't listed one by one.
 pub fn unexplained_days(book: Book, bookings: [Booking], due: [Date]) -> List<Date> {
   claim every date in result { due.has(date) }
   claim every date in due {
     result.has(date)
-      == (book.counts(Week.of(date))
-        and every booking in bookings { not (is_on(booking, date) and is_explanation(booking)) })
+      == ((any file in book.counted { file.report.week.has(date) }) and every booking in bookings {
+        not (booking.week.has(date) and explains(booking.entry, booking.verdict, date))
+      })
   }
 
   due.filter(date => {

@@ -11,14 +11,28 @@ pub table Weekday | label: Str | names: [Str] {
   sunday          | "Sun"      | ["sonntag", "so"]
 }
 
-pub fn Weekday.of(date: Date) -> Weekday { Weekday.all[date.weekday() - 1] }
+pub fn Weekday.of(date: Date) -> Weekday {
+  claim Int(result) + 1 == time.weekday_of(date)
+
+  Weekday.all[date.weekday() - 1]
+}
 
 // Returns the day that a folded German word names.
 pub fn Weekday.named(word: Str) -> Weekday? { Weekday.all.first_where(day => day.names.has(word)) }
 
 pub type Week { pub readonly monday: Date }
+  claim @monday == @monday.monday()
 
-pub fn Week.of(date: Date) -> Week { Week { monday: date.monday() } }
+// The days of a week all follow the same Sunday.
+pub spec fn Week.has(self, date: Date) -> Bool { sunday_before(date) == sunday_before(@monday) }
+
+spec fn sunday_before(date: Date) -> Int { time.epoch_day(date) - time.weekday_of(date) }
+
+pub fn Week.of(date: Date) -> Week {
+  claim every week: Week { week.has(date) == (week == result) }
+
+  Week { monday: date.monday() }
+}
 
 // Returns none if the year has no such week.
 pub fn Week.numbered(year: Int, number: Int) -> Week? {
@@ -32,7 +46,11 @@ pub fn Week.numbered(year: Int, number: Int) -> Week? {
 pub fn Week.number(self) -> Int { @monday.iso_week().1 }
 
 pub fn Week.dates(self) -> List<Date> {
-  [0, 1, 2, 3, 4, 5, 6].filter_map(n => @monday.plus_days(n))
+  claim every date: Date { result.has(date) == @has(date) }
+
+  // The calendar begins and ends in the middle of a week.
+  sunday = @monday.plus_days(7 - @monday.weekday()) else Date { year: 9999, month: 12, day: 31 }
+  @monday.through(sunday)
 }
 
 pub Week is Shown {

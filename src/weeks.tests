@@ -14,3 +14,9 @@ test "every date is in the week that has its number" (date: Date) {
   expect Week.numbered(year, number) == Week.of(date)
   expect Week.of(date).dates().has(date)
 }
+
+test "the calendar's first and last weeks are short" {
+  expect Week.of(Date { year: 0, month: 1, day: 1 }).dates().map(date => date.day) == [1, 2]
+  expect Week.of(Date { year: 9999, month: 12, day: 31 }).dates().map(date => date.day)
+    == [27, 28, 29, 30, 31]
+}
