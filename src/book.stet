@@ -16,7 +16,7 @@ pub type Book {
     @counted.count(other => other.report.week == file.report.week) == 1
   }
 
-spec fn all_agree_with(files: [File], file: File) -> Bool {
+pub spec fn all_agree_with(files: [File], file: File) -> Bool {
   every other in files {
     other.report.week != file.report.week or other.report.entries == file.report.entries
   }
@@ -29,10 +29,16 @@ pub fn Book.of(files: [File]) -> Book {
   // Then it or its twin does count, and otherwise the master is shown it.
   claim every file in files {
     if all_agree_with(files, file) {
-      result.counts(file.report.week)
+      any twin in result.counted { twin.report.week == file.report.week }
     } else {
       result.disputed.has(file)
     }
+  }
+
+  claim every file in result.disputed { files.has(file) and not all_agree_with(files, file) }
+  claim every file in result.spares { files.has(file) and all_agree_with(files, file) }
+  claim every file in files {
+    result.counted.has(file) or result.spares.has(file) or result.disputed.has(file)
   }
 
   claim result.counted.size + result.spares.size + result.disputed.size == files.size

@@ -25,7 +25,7 @@ pub fn days_due(training: Period, closed: [Period], today: Date) -> List<Date> {
   })
 }
 
-spec fn is_due(date: Date, training: Period, closed: [Period], today: Date) -> Bool {
+pub spec fn is_due(date: Date, training: Period, closed: [Period], today: Date) -> Bool {
   training.first <= date <= training.last
     and date < today.monday()
     and date.weekday() is not 6 | 7
@@ -53,7 +53,7 @@ pub fn missing_weeks(book: Book, due: [Date]) -> List<Week> {
   missing
 }
 
-spec fn is_handed_in(book: Book, week: Week) -> Bool {
+pub spec fn is_handed_in(book: Book, week: Week) -> Bool {
   (any file in book.counted { file.report.week == week })
     or (any file in book.disputed { file.report.week == week })
 }

@@ -19,6 +19,20 @@ pub fn bookings(plan: Plan, book: Book) -> List<Booking> {
 
   claim every booking in result { is_in_plan(booking, plan.skills.size) }
 
+  // They're the entries of the counted files, in order, each with its own file's week.
+  claim result.map(booking => (booking.week, booking.entry)) == entries_in(book)
+  claim every booking in result {
+    any file in book.counted {
+      file.report.week == booking.week and file.report.entries.has(booking.entry)
+    }
+  }
+
+  claim every file in book.counted {
+    every entry in file.report.entries {
+      any booking in result { booking.week == file.report.week and booking.entry == entry }
+    }
+  }
+
   var all = List<Booking>()
   for file in book.counted {
     for entry in file.report.entries {
@@ -28,6 +42,10 @@ pub fn bookings(plan: Plan, book: Book) -> List<Booking> {
   }
 
   all
+}
+
+pub spec fn entries_in(book: Book) -> [(Week, Entry)] {
+  book.counted.flat_map(file => file.report.entries.map(entry => (file.report.week, entry)))
 }
 
 spec fn is_in_plan(booking: Booking, skill_count: Int) -> Bool {
@@ -46,7 +64,7 @@ pub spec fn time_of(bookings: [Booking]) -> Int {
   bookings.sum(booking => minutes_of(booking.entry))
 }
 
-spec fn time_for(bookings: [Booking], verdict: Verdict) -> Int {
+pub spec fn time_for(bookings: [Booking], verdict: Verdict) -> Int {
   bookings.sum(booking => if booking.verdict == verdict { minutes_of(booking.entry) } else { 0 })
 }
 
