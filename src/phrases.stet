@@ -6,7 +6,7 @@ pub type Phrase { text: Text, is_whole: Bool } where not text.is_empty()
 
 // A phrase in quotes only matches whole words. Returns none if there's no word in it.
 pub fn Phrase.parse(written: Str) -> Phrase? {
-  text = words.split(written).join(" ")
+  text = words.plain(written)
   if text.is_empty() { return none }
   Phrase { text, is_whole: written.trim().chars.first() is some('"' | '„' | '“') }
 }
@@ -18,11 +18,65 @@ pub data Hit { owner: Size, phrase: Text, opens: Bool }
 
 data Place { start: Size, end: Size, hit: Hit }
 
+// These say what it is for a text of folded words to have a phrase.
+spec fn is_written_at(text: [u8], phrase: Phrase, start: Int) -> Bool {
+  end = start + phrase.text.size
+  appears_at(text, phrase.text, start)
+    and (not phrase.is_whole
+      or (start == 0 or text[start - 1] == ' ') and (end == text.size or text[end] == ' '))
+}
+
+spec fn is_inside_longer(text: [u8], lists: [List<Phrase>], start: Int, end: Int) -> Bool {
+  any list in lists {
+    any longer in list {
+      any from in 0..=start {
+        is_written_at(text, longer, from)
+          and end <= from + longer.text.size
+          and longer.text.size > end - start
+      }
+    }
+  }
+}
+
+pub spec fn has(text: [u8], phrase: Phrase, lists: [List<Phrase>]) -> Bool {
+  any start in 0..text.size {
+    is_written_at(text, phrase, start)
+      and not is_inside_longer(text, lists, start, start + phrase.text.size)
+  }
+}
+
+pub spec fn is_opening(text: [u8], phrase: [u8]) -> Bool {
+  any start in 0..text.size {
+    appears_at(text, phrase, start)
+      and not text[..start].has(' ')
+      and (start + phrase.size == text.size or text[start + phrase.size] == ' ')
+  }
+}
+
 // Returns each phrase that `activity` has, once. A phrase doesn't count where it's only part of a
 // longer one, so "fensterbank" in one list hides "fenster" in all of them.
 pub fn find(activity: Str, lists: [List<Phrase>]) -> List<Hit> {
+  claim every hit in result {
+    hit.owner < lists.size and any phrase in lists[hit.owner] {
+      phrase.text == hit.phrase and has(words.plain(activity), phrase, lists)
+    }
+  }
+
+  claim every owner, list in lists {
+    every phrase in list {
+      if has(words.plain(activity), phrase, lists) {
+        any hit in result { hit.owner == owner and hit.phrase == phrase.text }
+      }
+    }
+  }
+
+  claim result.all_distinct(hit => (hit.owner, hit.phrase))
+  claim every hit in result {
+    if hit.opens { is_opening(words.plain(activity), hit.phrase) }
+  }
+
   var hits = List<Hit>()
-  for place in unhidden_places(words.split(activity).join(" "), lists) {
+  for place in unhidden_places(words.plain(activity), lists) {
     is_new = not hits.any(hit => hit.owner == place.hit.owner and hit.phrase == place.hit.phrase)
     if is_new { hits.push(place.hit) }
   }
@@ -47,9 +101,80 @@ pub fn words_besides(text: Str, lists: [List<Phrase>], owner: Int) -> List<Text>
   others
 }
 
+spec fn is_real(place: Place, text: [u8], lists: [List<Phrase>]) -> Bool {
+  place.hit.owner < lists.size
+    and place.end == place.start + place.hit.phrase.size
+    and (not place.hit.opens or is_opening(text, place.hit.phrase))
+    and any phrase in lists[place.hit.owner] {
+      phrase.text == place.hit.phrase and is_written_at(text, phrase, place.start)
+    }
+}
+
+spec fn has_place(places: [Place], owner: Int, phrase: Phrase, start: Int) -> Bool {
+  any place in places {
+    place.hit.owner == owner and place.hit.phrase == phrase.text and place.start == start
+  }
+}
+
 fn unhidden_places(text: [u8], lists: [List<Phrase>]) -> List<Place> {
+  claim every place in result {
+    is_real(place, text, lists) and not is_inside_longer(text, lists, place.start, place.end)
+  }
+
+  claim every owner, list in lists {
+    every phrase in list {
+      every start in 0..text.size {
+        if is_written_at(text, phrase, start)
+            and not is_inside_longer(text, lists, start, start + phrase.text.size) {
+          has_place(result, owner, phrase, start)
+        }
+      }
+    }
+  }
+
+  places = places_in(text, lists)
+  prove every place in places {
+    is_inside_longer(text, lists, place.start, place.end)
+      == any other in places { hides(other, place) }
+  }
+
+  outermost(places)
+}
+
+spec fn hides(outer: Place, inner: Place) -> Bool {
+  outer.start <= inner.start
+    and inner.end <= outer.end
+    and outer.end - outer.start > inner.end - inner.start
+}
+
+// Returns the places that aren't inside a longer one, from left to right.
+fn outermost(places: [Place]) -> List<Place> {
+  proved require every place in places { place.start < place.end }
+  claim every place in result {
+    places.has(place) and every other in places { not hides(other, place) }
+  }
+
+  claim every place in places {
+    result.has(place) or any other in places { hides(other, place) }
+  }
+
+  sorted = places.sorted_by(place => (place.start, -place.end))
   var unhidden = List<Place>(), widest = (0, 0)
-  for place in places_in(text, lists).sorted_by(place => (place.start, -place.end)) {
+  for at, place in sorted {
+    invariant every done in sorted[..at] {
+      done.end <= widest.1 and (done.end < widest.1 or widest.0 <= done.start)
+    }
+
+    invariant at == 0 and widest == (0, 0)
+      or any done in sorted[..at] { done.start == widest.0 and done.end == widest.1 }
+    invariant every kept in unhidden {
+      sorted.has(kept) and every other in sorted { not hides(other, kept) }
+    }
+
+    invariant every done in sorted[..at] {
+      unhidden.has(done) or any other in sorted { hides(other, done) }
+    }
+
     if place.end > widest.1 { widest = (place.start, place.end) }
     if (place.start, place.end) == widest { unhidden.push(place) }
   }
@@ -58,25 +183,60 @@ fn unhidden_places(text: [u8], lists: [List<Phrase>]) -> List<Place> {
 }
 
 fn places_in(text: [u8], lists: [List<Phrase>]) -> List<Place> {
-  var places = List<Place>()
-  first_word_end = text.find_or_end(' ')
-  for owner, list in lists {
-    for phrase in list {
-      var from = 0
-      while text[from..].find_bytes(phrase.text) is some(offset) {
-        start = from + offset
-        end = start + phrase.text.size
-        starts_word = start == 0 or text[start - 1] == ' '
-        ends_word = end == text.size or text[end] == ' '
-        if not phrase.is_whole or starts_word and ends_word {
-          opens = start < first_word_end and ends_word
-          places.push(Place { start, end, hit: Hit { owner, phrase: phrase.text, opens } })
-        }
-
-        from = start + 1
+  claim every place in result { is_real(place, text, lists) }
+  claim every owner, list in lists {
+    every phrase in list {
+      every start in 0..text.size {
+        if is_written_at(text, phrase, start) { has_place(result, owner, phrase, start) }
       }
     }
   }
 
+  var places = List<Place>()
+  first_word_end = text.find_or_end(' ')
+  for owner, list in lists {
+    for phrase in list { add_places(edit places, text, first_word_end, owner, phrase) }
+  }
+
   places
+}
+
+fn add_places(
+  edit places: List<Place>,
+  text: [u8],
+  first_word_end: Int,
+  owner: Size,
+  phrase: Phrase,
+) {
+  proved require first_word_end == text.find_or_end(' ')
+  claim (old places).is_prefix_of(places)
+  claim every at in (old places).size..places.size {
+    places[at].hit.owner == owner
+      and places[at].hit.phrase == phrase.text
+      and places[at].end == places[at].start + phrase.text.size
+      and is_written_at(text, phrase, places[at].start)
+      and (not places[at].hit.opens or is_opening(text, phrase.text))
+  }
+
+  claim every start in 0..text.size {
+    if is_written_at(text, phrase, start) { has_place(places, owner, phrase, start) }
+  }
+
+  var from = 0
+  while text[from..].find_bytes(phrase.text) is some(offset) {
+    invariant every start in 0..from {
+      if is_written_at(text, phrase, start) { has_place(places, owner, phrase, start) }
+    }
+
+    start = from + offset
+    end = start + phrase.text.size
+    starts_word = start == 0 or text[start - 1] == ' '
+    ends_word = end == text.size or text[end] == ' '
+    if not phrase.is_whole or starts_word and ends_word {
+      opens = start < first_word_end and ends_word
+      places.push(Place { start, end, hit: Hit { owner, phrase: phrase.text, opens } })
+    }
+
+    from = start + 1
+  }
 }

@@ -55,3 +55,6 @@ pub fn is_dash(text: Str) -> Bool { fold(text).trim_chars("-") == "" }
 pub fn split(text: Str) -> List<Text> {
   tokens(text).filter(token => is_word(token) or has_digit(token))
 }
+
+// Returns those words with one space between them.
+pub fn plain(text: Str) -> Text { split(text).join(" ") }
