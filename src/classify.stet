@@ -1,7 +1,8 @@
 // Decides where an activity's time belongs.
 import ./marks { Standing }
-import ./phrases { Hit }
+import ./phrases { Hit, Phrase }
 import ./plan { Plan }
+import ./words
 
 // A skill is named by its place in the plan.
 pub type Verdict = skill(Size) | school | leave | unmatched | undecided
@@ -77,8 +78,33 @@ fn mention(hits: [Hit], owner: Int) -> Mention {
   if hits.any(hit => hit.owner == owner) { :somewhere } else { :absent }
 }
 
+// How many of the phrases in `list` the activity has, where any phrase of the plan may hide one.
+spec fn matches(plan: Plan, activity: [u8], list: [Phrase]) -> Int {
+  phrases.count(activity, list, plan.skills.map(skill => skill.phrases) + [plan.school, plan.leave])
+}
+
+spec fn is_only_work(plan: Plan, activity: [u8]) -> Bool {
+  matches(plan, activity, plan.school) == 0 and matches(plan, activity, plan.leave) == 0
+}
+
+spec fn is_best_match(plan: Plan, activity: [u8], skill: Int) -> Bool {
+  0 <= skill < plan.skills.size
+    and matches(plan, activity, plan.skills[skill].phrases) > 0
+    and every other in 0..plan.skills.size {
+      other == skill
+        or matches(plan, activity, plan.skills[other].phrases)
+          < matches(plan, activity, plan.skills[skill].phrases)
+    }
+}
+
 fn gather(plan: Plan, activity: Str) -> Evidence {
   claim result.scores.size == plan.skills.size
+  claim every at, skill in plan.skills {
+    result.scores[at] == matches(plan, words.plain(activity), skill.phrases)
+  }
+
+  claim (result.school is :absent) == (matches(plan, words.plain(activity), plan.school) == 0)
+  claim (result.leave is :absent) == (matches(plan, words.plain(activity), plan.leave) == 0)
 
   skills = plan.skills.size
   hits = phrases.find(activity, plan.skills.map(skill => skill.phrases) + [plan.school, plan.leave])
@@ -92,6 +118,29 @@ fn gather(plan: Plan, activity: Str) -> Evidence {
 // `heading` is what the activity stands under, such as a line that only says "Berufsschule".
 pub fn verdict(plan: Plan, heading: Str, activity: Str, standing: Standing) -> Verdict {
   claim if result is :skill(skill) { skill < plan.skills.size }
+
+  // A skill only gets an activity that has more of its phrases than of any other skill, and none of
+  // school or leave. It gets every such activity that's neither marked nor under a heading.
+  claim if result is :skill(skill) {
+    is_best_match(plan, words.plain(activity), skill) and is_only_work(plan, words.plain(activity))
+  }
+
+  claim if heading.is_empty()
+      and standing is :unmarked
+      and is_only_work(plan, words.plain(activity)) {
+    every skill in 0..plan.skills.size {
+      if is_best_match(plan, words.plain(activity), skill) { result == :skill(skill) }
+    }
+  }
+
+  // Any other such activity, as when it matches two skills equally, is left for the master.
+  claim if heading.is_empty()
+      and standing is :unmarked
+      and is_only_work(plan, words.plain(activity)) {
+    result is :skill(_) | :unmatched | :undecided
+      and (result is :unmatched)
+        == every skill in plan.skills { matches(plan, words.plain(activity), skill.phrases) == 0 }
+  }
 
   // Time that a report marks as school or leave never passes for something that was taught.
   claim if result is :skill(_) { standing is :unmarked }

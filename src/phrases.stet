@@ -45,6 +45,17 @@ pub spec fn has(text: [u8], phrase: Phrase, lists: [List<Phrase>]) -> Bool {
   }
 }
 
+// How many phrases of `list` the text has. Those with the same words are one.
+pub spec fn count(text: [u8], list: [Phrase], lists: [List<Phrase>]) -> Int {
+  claim result >= 0
+  claim (result > 0) == any phrase in list { has(text, phrase, lists) }
+
+  last = list.last() else return 0
+  earlier = list[..list.size - 1]
+  is_repeat = any phrase in earlier { phrase.text == last.text and has(text, phrase, lists) }
+  count(text, earlier, lists) + if has(text, last, lists) and not is_repeat { 1 } else { 0 }
+}
+
 pub spec fn is_opening(text: [u8], phrase: [u8]) -> Bool {
   any start in 0..text.size {
     appears_at(text, phrase, start)
@@ -70,18 +81,66 @@ pub fn find(activity: Str, lists: [List<Phrase>]) -> List<Hit> {
     }
   }
 
-  claim result.all_distinct(hit => (hit.owner, hit.phrase))
+  claim every owner, list in lists {
+    result.count(hit => hit.owner == owner) == count(words.plain(activity), list, lists)
+  }
+
   claim every hit in result {
     if hit.opens { is_opening(words.plain(activity), hit.phrase) }
   }
 
+  text = words.plain(activity)
   var hits = List<Hit>()
-  for place in unhidden_places(words.plain(activity), lists) {
+  for place in unhidden_places(text, lists) {
+    invariant hits.all_distinct(hit => (hit.owner, hit.phrase))
+
     is_new = not hits.any(hit => hit.owner == place.hit.owner and hit.phrase == place.hit.phrase)
     if is_new { hits.push(place.hit) }
   }
 
+  prove every owner, list in lists {
+    hits.count(hit => hit.owner == owner) == count(text, list, lists)
+  } by {
+    hits_are_counted(hits, owner, text, list, lists)
+  }
+
   hits
+}
+
+spec fn is_found(words_found: [u8], text: [u8], list: [Phrase], lists: [List<Phrase>]) -> Bool {
+  any phrase in list { phrase.text == words_found and has(text, phrase, lists) }
+}
+
+proof fn hits_are_counted(
+  hits: [Hit],
+  owner: Int,
+  text: [u8],
+  list: [Phrase],
+  lists: [List<Phrase>],
+) {
+  require hits.all_distinct(hit => (hit.owner, hit.phrase))
+  require every phrase in list {
+    if has(text, phrase, lists) {
+      any hit in hits { hit.owner == owner and hit.phrase == phrase.text }
+    }
+  }
+
+  claim hits.count(hit => hit.owner == owner and is_found(hit.phrase, text, list, lists))
+    == count(text, list, lists)
+
+  last = list.last() else return
+  earlier = list[..list.size - 1]
+  hits_are_counted(hits, owner, text, earlier, lists)
+  if has(text, last, lists) and not is_found(last.text, text, earlier, lists) {
+    prove hits.count(hit => hit.owner == owner and hit.phrase == last.text) == 1
+    prove hits.count(hit => hit.owner == owner and is_found(hit.phrase, text, list, lists))
+      == hits.count(hit => hit.owner == owner and is_found(hit.phrase, text, earlier, lists))
+        + hits.count(hit => hit.owner == owner and hit.phrase == last.text)
+  } else {
+    prove every hit in hits {
+      is_found(hit.phrase, text, list, lists) == is_found(hit.phrase, text, earlier, lists)
+    }
+  }
 }
 
 // Returns the words of `text` that neither hold a phrase of `owner` nor are part of one. Returns
