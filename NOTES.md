@@ -33,6 +33,7 @@
 - Hours that are given once for several rows are school only if all the rows with an activity are. If just some are marked, what would go to a skill is left for the master.
 - Totals are never counted, and one that doesn't add up is noted. A day's total only stands in if the day has no other hours.
 - Unclear hours are noted and not counted. That includes more than 24 for one activity on one day, and 7.15, 7.30 or 7.45, which may be decimals or minutes. Other decimals are rounded to the minute.
+- Whatever looks like a time, such as "acht" or "ca. 2-3 h", is noted even under no day, in the wrong column or in a table whose columns are unclear. Other words there, such as a signature, aren't.
 - Hours whose day is unclear still count, but explain no day.
 - Two weeks are nearly identical if they share 80% of their words, leaving out numbers, school and leave. Each is shown with its closest earlier week. A copied entry is one of eight words or more that's word for word in another week.
 - Comments, footnotes and deleted text aren't read. A file is refused if it has a DOCTYPE, is nested about a thousand deep, or repeats cells to more than a million characters.

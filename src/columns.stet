@@ -48,14 +48,25 @@ pub fn is_hours(cell: Cell) -> Bool {
   not cell.lines.is_empty() and cell.lines.all(line => hours.parse(line, :minute) is not none)
 }
 
-pub fn is_day(cell: Cell) -> Bool { not is_hours(cell) and Label.parse(cell.text()).has_day() }
+// Returns true for hours that can't be read too. Without a month, "7.30" is no date.
+pub fn may_be_hours(cell: Cell) -> Bool {
+  claim if is_hours(cell) { result }
+
+  is_hours(cell)
+    or hours.looks_like_time(cell.text())
+      and not Label.parse(cell.text()).dates.any(date => date.month is some(1..=12))
+}
+
+pub fn is_day(cell: Cell) -> Bool {
+  Label.parse(cell.text()).has_day() and not may_be_hours(cell)
+}
 
 // A row of headings names at least two of the columns that matter, and records no time itself.
 pub fn is_heading(row: Row) -> Bool {
   roles = row.cells.map(cell => role_of(cell.text()))
   [Role.day, :activity, :hours, :total].count(role => roles.has(role)) >= 2
     and not row.cells.any(cell => is_hours(cell))
-    and not (roles.has(:day) and row.cells.any(cell => is_day(cell)))
+    and not row.cells.any(cell => if roles.has(:day) { is_day(cell) } else { may_be_hours(cell) })
 }
 
 pub fn mentions_hours(row: Row) -> Bool { row.cells.any(cell => role_of(cell.text()) == :hours) }
@@ -227,12 +238,13 @@ pub fn Layout.has_cell(self, row: Row, role: Role) -> Bool {
 // Returns true if `row` has no hours where they belong, but a number that no heading accounts for.
 pub fn Layout.has_stray_hours(self, row: Row) -> Bool {
   known = [Role.hours, :total, :other].flat_map(role => @cells(row, role))
-  @cells(row, :hours).is_empty() and row.cells.any(cell => is_hours(cell) and not known.has(cell))
+  @cells(row, :hours).all(cell => words.is_dash(cell.text()))
+    and row.cells.any(cell => may_be_hours(cell) and not known.has(cell))
 }
 
 // Returns true if `rows` look like more of the same table, as after a page break.
 pub fn Layout.goes_on_in(self, rows: [Row]) -> Bool {
   rows.any(
-    row => row.cells.size == @columns.size and @cells(row, :hours).any(cell => is_hours(cell))
+    row => row.cells.size == @columns.size and @cells(row, :hours).any(cell => may_be_hours(cell))
   )
 }

@@ -84,7 +84,7 @@ fn Day.has_entry(self) -> Bool {
 // A signature in the hours column isn't time, but a number that can't be read is.
 pub fn Day.records_time(self) -> Bool {
   @lines.any(line => (line.hours + line.total).any(amount => {
-    words.has_digit(amount) or hours.parse(amount) is not none
+    words.has_digit(amount) or hours.looks_like_time(amount)
   }))
 }
 

@@ -24,6 +24,31 @@ pub fn parse(cell: Str, unit: Unit = :hour) -> Minutes? {
   Minutes.of(try if end is some(finish) { between(start, finish) } else { length(start, unit) })
 }
 
+const number_words: [Str] = [
+  "ein", "eine", "eins", "zwei", "drei", "vier", "fuenf", "sechs", "sieben", "acht", "neun", "zehn",
+  "elf", "zwoelf", "halb", "halbe", "anderthalb", "viertel", "dreiviertel", "ganztags", "halbtags",
+]
+
+const words_beside_number: [Str] = ["ca", "circa", "etwa", "von", "bis", "und", "uhr"]
+
+fn is_number(token: Str) -> Bool {
+  words.has_digit(token)
+    or token is "¼" | "½" | "¾"
+    or number_words.has(token)
+    or token.ends_with("einhalb")
+}
+
+// Returns true for whatever `parse` reads, and for "7.30", "ca. 2-3 h" or "acht", which it doesn't.
+pub fn looks_like_time(cell: Str) -> Bool {
+  tokens = words.tokens(cell)
+  tokens.any(token => is_number(token)) and tokens.all(token => {
+    is_number(token)
+      or not words.is_word(token)
+      or words_beside_number.has(token)
+      or Unit.all.any(unit => unit.names.has(token))
+  })
+}
+
 // Without "Uhr" or minutes, "2-3" may be an estimate and not two times of day.
 fn between(start: Str, end: Str) -> Int? {
   if not (end.ends_with("uhr") or end.has(':') or end.has('.')) { return none }

@@ -52,6 +52,9 @@ test "what's unclear is refused, and not guessed" {
   ) is none
 }
 
+expect looks_like_time(each("7.30", "ca. 2-3 h", "acht", "Siebeneinhalb Std.", "½", "8?", "Std. 7"))
+expect not looks_like_time(each("", "–", "Std.", "Holm", "Seite 2", "Achtung", "ein Regal"))
+
 test "what's shown reads back the same" (minutes: Minutes) {
   expect parse(show(minutes)) == minutes
 }
@@ -71,6 +74,6 @@ table Piece | text: Str {
 
 test "no cell makes it panic, and a stray word is never ignored" (pieces: List<Piece>) {
   cell = pieces.map(piece => piece.text).join("")
-  _ = parse(cell)
+  expect parse(cell) is none or looks_like_time(cell)
   expect parse("{cell} etwa") is none
 }

@@ -146,8 +146,9 @@ fn Reader.skip(edit self, rows: [Row], may_hold_time: Bool) {
   for row in rows {
     @follow_title(row)
     text = row.text()
-    is_unclear =
-      may_hold_time and not labels.is_total(text) and row.cells.any(cell => columns.is_hours(cell))
+    is_unclear = may_hold_time
+      and not labels.is_total(text)
+      and row.cells.any(cell => columns.may_be_hours(cell))
     @lines.push(Line { text, label: text, source: if is_unclear { :unclear_row } else { :prose } })
   }
 }

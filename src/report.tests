@@ -123,3 +123,33 @@ test "a number in the wrong column is noted" {
 
 expect read("Zinken | 20", "Tätigkeit | Stunden")
   == [" Zinken 20:00", `it's unclear which day "Zinken 20" is for`]
+
+test "hours that can't be read are noted wherever they stand" {
+  written = each("7.30", "acht", "ca. 2-3 h", "2 // acht")
+  row = each(
+    "\n | b | {written}",
+    "\nDi | b | {written}",
+    "\nNachtrag | {written}",
+    "Mitwoch | b | {written}",
+    " | Summe | 8\n | b | {written}",
+    "Di | Aufräumarbeiten | Std. {written}",
+  )
+  [entry, ..] = read("Mo | a | 8\n{row}") else panic("Monday is read")
+  expect entry == "Mon a 8:00"
+  expect read("Mo | a | 8\n{row}").any(line => line.has('"') and line.contains(written.cut(' ').0))
+}
+
+test "a number in the wrong column is noted, even if it can't be read or follows a dash" {
+  cells = each(" | 7.30", " | acht", "– | 7")
+  expect read("Mo | a | 8 | \nDi | Urlaub | {cells}", "Tag | Tätigkeit | Stunden | Baustelle")[1..]
+    == [
+      "Tue Urlaub -",
+      "\"Di Urlaub {cells.replace("| ", "").trim()}\" isn't counted, as its columns are unclear",
+    ]
+}
+
+test "a signature and its date aren't taken for hours" {
+  footer =
+    each("Unterschrift | Anna | Holm", "\n12.10.2026 | Anna | 13.10.2026", "\nSeite 2 | 12.10.")
+  expect read("Mo | a | 8\n{footer}").filter(line => line.contains("counted")).is_empty()
+}
