@@ -8,9 +8,9 @@ import ./words
 // what an `unknown` column is.
 pub type Role = day | activity | hours | total | other | unknown
 
-data Column { start: Int, end: Int, role: Role, heading: Text = "" }
+data Column { start: Int, end: Int, role: Role, heading: Text = "", unit: Unit = :hour }
 
-pub type Layout { columns: List<Column>, pub readonly unit: Unit }
+pub type Layout { columns: List<Column> }
 
 const day_headings: [Str] = ["tag", "tage", "wochentag", "arbeitstag", "datum"]
 
@@ -79,12 +79,19 @@ fn may_be_clock(heading: Cell) -> Bool {
   words.split(heading.text()).first() is some("zeit" | "arbeitszeit" | "uhrzeit")
 }
 
+fn unit_named(heading: Str) -> Unit? {
+  names = words.split(heading)
+  if names.any(word => word is "h" | "std" | "stunden") { return :hour }
+  if names.any(word => word is "min" | "minuten") { return :minute }
+  if names.any(word => word.contains("stunden")) { :hour } else { none }
+}
+
 // Returns none if it's unclear which column has the activities or the hours. `upper` is a row of
 // headings just above `heading`, which still heads the columns that the lower one leaves empty.
 pub fn Layout.under(heading: Row, rows: [Row], upper: Row? = none) -> Layout? {
   // Beside a column of hours, "Zeit" has the times of day.
   has_lengths = heading.cells.any(cell => role_of(cell.text()) == :hours and not may_be_clock(cell))
-  columns = heading.cells.map(cell => {
+  var columns = heading.cells.map(cell => {
     role = if has_lengths and may_be_clock(cell) { Role.other } else { role_of(cell.text()) }
     column = column_of(cell, role)
     if cell.lines.is_empty()
@@ -96,22 +103,20 @@ pub fn Layout.under(heading: Row, rows: [Row], upper: Row? = none) -> Layout? {
     Column { ..column, heading: cell.text() }
   })
 
-  counts_minutes = heading.cells.any(cell => {
-    names = words.split(cell.text())
-    role_of(cell.text()) == :hours
-      and names.any(word => word is "min" | "minuten")
-      and not names.any(word => word is "h" | "std" | "stunden")
-  })
+  // A column whose heading names no unit follows one that counts minutes.
+  counts_minutes =
+    columns.any(column => column.role == :hours and unit_named(column.heading) == :minute)
+  for edit column in columns {
+    column.unit = unit_named(column.heading) else if counts_minutes { :minute } else { :hour }
+  }
 
-  Layout { columns, unit: if counts_minutes { :minute } else { :hour } }.completed(rows)
+  Layout { columns }.completed(rows)
 }
 
 // Finds the columns of rows that have no heading.
 pub fn Layout.guess(rows: [Row]) -> Layout? {
   fullest = try rows.max_by(row => (row.cells.any(cell => is_day(cell)), row.cells.size))
-  Layout { columns: fullest.cells.map(cell => column_of(cell, :unknown)), unit: :hour }.completed(
-    rows
-  )
+  Layout { columns: fullest.cells.map(cell => column_of(cell, :unknown)) }.completed(rows)
 }
 
 pub fn Layout.has(self, role: Role) -> Bool { @columns.any(column => column.role == role) }
@@ -192,6 +197,20 @@ pub fn Layout.cells(self, row: Row, role: Role) -> List<Cell> {
   }
 
   found
+}
+
+// Returns the unit of the column in which `row` writes its own hours or total.
+pub fn Layout.unit(self, row: Row, role: Role) -> Unit {
+  for index, cell in row.cells {
+    if not cell.is_continued
+        and @place_of(row, index) is some(place)
+        and @columns[place].role == role
+        and not cell.lines.all(line => words.is_dash(line)) {
+      return @columns[place].unit
+    }
+  }
+
+  :hour
 }
 
 // Returns the cells of `row` that aren't empty and aren't its day, activity, hours or total, each

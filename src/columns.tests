@@ -16,8 +16,10 @@ test "headings are found in any order and wording" {
     "Tag | Datum | Ausgeführte Arbeiten, Unterricht usw. | Einzel-stunden | Gesamt-stunden",
   ]) == "day day activity hours total"
   expect roles(["Tag | Tätigkeit | Gesamtstunden"]) == "day activity hours"
-  expect layout_of(["Tag | Tätigkeit | Dauer (Min.)"])?.unit == :minute
-  expect layout_of(["Tag | Tätigkeit | Dauer (Std./Min.)"])?.unit == :hour
+  expect layout_of(["Tag | Tätigkeit | Dauer (Min.)"])?.unit(row_of("Mo | a | 8"), :hours)
+    == :minute
+  expect layout_of(["Tag | Tätigkeit | Dauer (Std./Min.)"])?.unit(row_of("Mo | a | 8"), :hours)
+    == :hour
 }
 
 test "a column with no known heading is found by what it holds" {

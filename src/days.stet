@@ -1,12 +1,10 @@
 // Groups a report's lines by day, and works out which week they're for.
 import ./dates { Clue }
 import ./document { Unreadable }
-import ./hours
 import ./labels { Label }
 import ./lines { Line }
 import ./marks { Setting, Side, Sign }
 import ./weeks { Week, Weekday }
-import ./words
 
 // The lines under one label, which usually names a day. `totals` are the sums that follow them.
 pub data Day { title: Text, label: Label, lines: List<Line> = [], totals: List<Line> = [] }
@@ -81,12 +79,7 @@ fn Day.has_entry(self) -> Bool {
   @lines.any(line => not line.activity.is_empty()) or @settings().any(row => row.is_bare_mark())
 }
 
-// A signature in the hours column isn't time, but a number that can't be read is.
-pub fn Day.records_time(self) -> Bool {
-  @lines.any(line => (line.hours + line.total).any(amount => {
-    words.has_digit(amount) or hours.looks_like_time(amount)
-  }))
-}
+pub fn Day.records_time(self) -> Bool { @lines.any(line => line.has_number()) }
 
 // With no day column, a title is read as one of a day's activities. A title of school is left out
 // if it's for the next days, or if another ends it, so that it can't reach the day's other hours.

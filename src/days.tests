@@ -19,7 +19,8 @@ test "hours that are merged over several rows are one line" {
   [_, day] =
     days_in("", "Mo | Zinken | 16\n^Mo | Lack | ^16\nDi | ^Lack | ^16") else panic("it's one day")
   expect day.label.weekdays == [:monday, :tuesday]
-  expect day.lines.map(line => line.activity + line.hours) == [["Zinken", "Lack", "16"]]
+  expect day.lines.map(line => line.activity + line.hours.map(amount => amount.text))
+    == [["Zinken", "Lack", "16"]]
 }
 
 test "the week comes from the heading or from the days" {

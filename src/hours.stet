@@ -31,7 +31,7 @@ const number_words: [Str] = [
 
 const words_beside_number: [Str] = ["ca", "circa", "etwa", "von", "bis", "und", "uhr"]
 
-fn is_number(token: Str) -> Bool {
+fn is_numeral(token: Str) -> Bool {
   words.has_digit(token)
     or token is "¼" | "½" | "¾"
     or number_words.has(token)
@@ -41,12 +41,30 @@ fn is_number(token: Str) -> Bool {
 // Returns true for whatever `parse` reads, and for "7.30", "ca. 2-3 h" or "acht", which it doesn't.
 pub fn looks_like_time(cell: Str) -> Bool {
   tokens = words.tokens(cell)
-  tokens.any(token => is_number(token)) and tokens.all(token => {
-    is_number(token)
+  tokens.any(token => is_numeral(token)) and tokens.all(token => {
+    is_numeral(token)
       or not words.is_word(token)
       or words_beside_number.has(token)
       or Unit.all.any(unit => unit.names.has(token))
   })
+}
+
+// What's written where hours belong. `minutes` is none if that can't be read. A signature in the
+// hours column isn't a number, but "7.30" is.
+pub type Amount {
+  pub readonly text: Text,
+  pub readonly minutes: Minutes?,
+  pub readonly is_number: Bool,
+}
+  claim @minutes is none or @is_number
+
+pub fn Amount.new(take text: Text, unit: Unit) -> Amount {
+  claim result.text == old text and result.minutes == parse(old text, unit)
+  claim if (old text).bytes.any(byte => '0' <= byte <= '9') { result.is_number }
+
+  minutes = parse(text, unit)
+  is_number = minutes is not none or words.has_digit(text) or looks_like_time(text)
+  Amount { text, minutes, is_number }
 }
 
 // Without "Uhr" or minutes, "2-3" may be an estimate and not two times of day.

@@ -1,7 +1,7 @@
 // Turns a document's paragraphs and tables, whatever their layout, into one list of lines.
-import ./columns { Layout }
+import ./columns { Layout, Role }
 import ./document { Block, Cell, Row }
-import ./hours { Unit }
+import ./hours { Amount }
 import ./labels { Label }
 import ./marks { Setting, Side }
 import ./plan { Plan }
@@ -15,9 +15,8 @@ pub data Line {
   text: Text,
   label: Text = "",
   activity: List<Text> = [],
-  hours: List<Text> = [],
-  total: List<Text> = [],
-  unit: Unit = :hour,
+  hours: List<Amount> = [],
+  total: List<Amount> = [],
   shares_hours: Bool = false,  // Its hours cell is merged with the one above.
   source: Source = :prose,
   is_table_title: Bool = false,
@@ -25,6 +24,10 @@ pub data Line {
 }
 
 pub fn Line.is_total(self) -> Bool { labels.is_total("{@label} {@activity.join(" ")}") }
+
+pub fn Line.has_number(self) -> Bool {
+  @hours.any(amount => amount.is_number) or @total.any(amount => amount.is_number)
+}
 
 // Some rows of a table, and the row of headings that they're under. `upper` is another just above
 // it.
@@ -221,10 +224,14 @@ fn lines_of(cells: [Cell]) -> List<Text> { cells.flat_map(cell => cell.lines) }
 
 // A dash stands for no hours. If a cell was split in two, they may be hours and minutes or two
 // numbers of hours, so they're joined into something that can't be read.
-fn amounts(cells: [Cell]) -> List<Text> {
+fn written_in(cells: [Cell]) -> List<Text> {
   own = cells.filter(cell => not cell.is_continued)
   written = lines_of(own).filter(line => not words.is_dash(line))
   if own.size > 1 and written.size > 1 { [written.join(" | ")] } else { written }
+}
+
+fn amounts(layout: Layout, row: Row, role: Role) -> List<Amount> {
+  written_in(layout.cells(row, role)).map(text => Amount(text, layout.unit(row, role)))
 }
 
 // An activity that's merged down along with its hours is only read in its first row.
@@ -237,7 +244,7 @@ fn own_cells(activity: [Cell], hours: [Cell]) -> List<Cell> {
 fn is_label(layout: Layout, row: Row) -> Bool {
   if layout.has(:day) { return not layout.has_cell(row, :day) }
   hours = layout.cells(row, :hours)
-  amounts(hours).is_empty()
+  written_in(hours).is_empty()
     and own_cells(layout.cells(row, :activity), hours).any(cell => columns.is_day(cell))
 }
 
@@ -247,9 +254,8 @@ fn line_of(layout: Layout, row: Row) -> Line {
     text: row.text(),
     label: lines_of(layout.cells(row, :day)).join(" "),
     activity: lines_of(own_cells(layout.cells(row, :activity), hours)),
-    hours: amounts(hours),
-    total: amounts(layout.cells(row, :total)),
-    unit: layout.unit,
+    hours: amounts(layout, row, :hours),
+    total: amounts(layout, row, :total),
     shares_hours: hours.any(cell => cell.is_continued),
     is_table_title: is_table_title(row),
     source: if layout.has_stray_hours(row) { :unclear_row } else { :report_row },

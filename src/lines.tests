@@ -3,7 +3,7 @@ import ./samples { blocks_of, sample_plan }
 fn read(sketch: Str) -> List<Text> {
   of(sample_plan(), blocks_of(sketch)).map(line => {
     mark = if line.source is :unclear_row { "skipped " } else { "" }
-    "{mark}{line.label};{line.activity.join("/")};{line.hours.join("/")}"
+    "{mark}{line.label};{line.activity.join("/")};{line.hours.map(amount => amount.text).join("/")}"
   })
 }
 

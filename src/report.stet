@@ -2,7 +2,7 @@
 import ./classify
 import ./days { Day }
 import ./document { Block, Unreadable }
-import ./hours { Minutes, Unit }
+import ./hours { Amount, Minutes }
 import ./lines { Line }
 import ./marks { Setting, Standing }
 import ./plan { Plan }
@@ -42,26 +42,26 @@ pub fn of(plan: Plan, blocks: [Block]) -> Report {
 }
 
 // An activity with the amounts that were written for it, which add up to its time.
-data Task { activity: Text, amounts: List<Text>, unit: Unit, rows: List<Setting> = [] }
+data Task { activity: Text, amounts: List<Amount>, rows: List<Setting> = [] }
 
 fn Task.minutes(self) -> Int? {
   var sum = 0
-  for amount in @amounts { sum += try hours.parse(amount, @unit) }
+  for amount in @amounts { sum += try amount.minutes }
   if @amounts.is_empty() { none } else { sum }
 }
 
+fn Task.written(self) -> Text { @amounts.map(amount => amount.text).join(" + ") }
+
 // The lines of a cell are separate tasks if each has its own hours.
-fn tasks_in(line: Line, amounts: [Text]) -> List<Task> {
-  unit = line.unit
+fn tasks_in(line: Line, amounts: [Amount]) -> List<Task> {
   rows = line.settings
   if line.activity.size != amounts.size {
-    return [Task { activity: line.activity.join("; "), amounts, unit, rows }]
+    return [Task { activity: line.activity.join("; "), amounts, rows }]
   }
 
   List.filled_by(amounts.size, at => Task {
     activity: line.activity[at],
     amounts: [amounts[at]],
-    unit,
     rows,
   })
 }
@@ -91,12 +91,12 @@ fn Report.add_entries(edit self, plan: Plan, day: Day) {
   // These come after the hours are settled, so that a mark can't add or lose any.
   for row in day.settings() {
     if row.is_bare_mark() and not tasks.any(task => Standing.of(task.rows) == Standing.of([row])) {
-      tasks.push(Task { activity: "", amounts: [], unit: :hour, rows: [row] })
+      tasks.push(Task { activity: "", amounts: [], rows: [row] })
     }
   }
 
   if tasks.is_empty() and not heading.is_empty() {
-    tasks.push(Task { activity: "", amounts: [], unit: :hour, rows: day.settings() })
+    tasks.push(Task { activity: "", amounts: [], rows: day.settings() })
   }
 
   weekdays = day.label.days(@week)
@@ -131,8 +131,9 @@ fn Report.minutes_for(edit self, task: Task, day_count: Int) -> Minutes? {
     return Minutes.of(sum)
   }
 
-  written = task.amounts.join(" + ")
-  @notes.push("the hours \"{written}\" for \"{task.activity}\" are unclear, and aren't counted")
+  @notes.push(
+    "the hours \"{task.written()}\" for \"{task.activity}\" are unclear, and aren't counted"
+  )
   none
 }
 
@@ -142,29 +143,19 @@ fn Report.check_totals(edit self, day: Day, day_minutes: Int) {
   var stated = List<Task>()
   if day.lines.any(line => not line.hours.is_empty()) {
     amounts = day.lines.flat_map(line => line.total)
-    if not amounts.is_empty() {
-      stated.push(Task { activity: day.title, amounts, unit: :hour })
-    }
+    if not amounts.is_empty() { stated.push(Task { activity: day.title, amounts }) }
   }
 
   for line in day.totals {
-    stated.append(line.hours.map(amount => Task {
-      activity: line.text,
-      amounts: [amount],
-      unit: line.unit,
-    }))
-
-    stated.append(line.total.map(amount => Task {
-      activity: line.text,
-      amounts: [amount],
-      unit: :hour,
-    }))
+    for amount in line.hours + line.total {
+      stated.push(Task { activity: line.text, amounts: [amount] })
+    }
   }
 
   for total in stated {
     if total.minutes() != day_minutes and total.minutes() != @time() {
       @notes.push(
-        "the total \"{total.amounts.join(" + ")}\" at \"{total.activity}\" isn't the sum of the hours above it"
+        "the total \"{total.written()}\" at \"{total.activity}\" isn't the sum of the hours above it"
       )
     }
   }

@@ -153,3 +153,16 @@ test "a signature and its date aren't taken for hours" {
     each("Unterschrift | Anna | Holm", "\n12.10.2026 | Anna | 13.10.2026", "\nSeite 2 | 12.10.")
   expect read("Mo | a | 8\n{footer}").filter(line => line.contains("counted")).is_empty()
 }
+
+test "each column counts in the unit that its own heading names" {
+  expect read("Mo | a | 8 | \nDi | b | – | 30", "Tag | Tätigkeit | Stunden | Minuten")
+    == ["Mon a 8:00", "Tue b 0:30"]
+  expect read("Mo | a | | 8\nDi | b | 90 | 1,5", "Tag | Tätigkeit | Minuten | Gesamtstunden")
+    == ["Mon a 8:00", "Tue b 1:30"]
+  expect read("Mo | a | | 480\nDi | b | 90 | 90", "Tag | Tätigkeit | Minuten | Gesamt")
+    == ["Mon a 8:00", "Tue b 1:30"]
+  expect read(
+    "Mo | a | 20",
+    "Tag | Tätigkeit | {each("Aufwand in Minuten", "Einzelstunden (Min.)")}",
+  ) == ["Mon a 0:20"]
+}
