@@ -18,10 +18,11 @@ pub fn group(lines: [Line]) -> List<Day> {
     is_new_label = not line.label.is_empty() and line.label != day.title
     if line.is_total() {
       day.totals.push(line)
-    } else if line.shares_hours and not day.lines.is_empty() {
+    } else if line.shares_hours and line.hours.is_empty() and not day.lines.is_empty() {
       // Hours that are merged over several rows count once, for all of their activities and days.
       edit above = day.lines[day.lines.size - 1]
       above.activity.extend(line.activity)
+      above.total.extend(line.total)
       above.settings.extend(line.settings)
       if is_new_label {
         day.title = "{day.title}, {line.label}"

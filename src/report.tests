@@ -166,3 +166,12 @@ test "each column counts in the unit that its own heading names" {
     "Tag | Tätigkeit | {each("Aufwand in Minuten", "Einzelstunden (Min.)")}",
   ) == ["Mon a 0:20"]
 }
+
+test "a row that shares the hours above it keeps its own numbers" {
+  expect read("Mo | a | 4 | \n | b | ^4 | 30", "Tag | Tätigkeit | Stunden | Minuten")
+    == ["Mon a 4:00", "Mon b 0:30"]
+  expect read("Mo | a | 4 | \n | b | ^4 | 4", chamber_form) == ["Mon a; b 4:00"]
+  total = each("8", "7.30")
+  expect read("Mo | a | 4 | \n | b | ^4 | {total}", chamber_form)
+    == ["Mon a; b 4:00", "the total \"{total}\" at \"Mo\" isn't the sum of the hours above it"]
+}
