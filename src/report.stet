@@ -119,7 +119,7 @@ fn ends_with_bare_total(tasks: [Task], earlier_days: Int) -> Bool {
   last = tasks.last() else return false
   minutes = last.minutes() else return false
   above = tasks[..tasks.size - 1].filter_map(task => task.minutes())
-  last.activity.is_empty()
+  not last.rows.any(row => row.has_activity)
     and not above.is_empty()
     and (above.size > 1 and minutes == above.sum()
       or earlier_days > 0 and minutes == earlier_days + above.sum())

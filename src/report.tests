@@ -36,6 +36,7 @@ test "totals aren't counted again" {
     each(
       "Mo | a | 3\n | b | 5\n | Tagessumme | 8\nDi | c | 8\nWochenstunden > | 16",
       "Mo | a | 3\n | b | 5\n | | 8\nDi | c | 8\n | | 16",
+      "Mo | a | 3\n | b | 5\n | – | 8\nDi | c | 8\n | - | 16",
     )
   ) == ["Mon a 3:00", "Mon b 5:00", "Tue c 8:00"]
   expect read(
