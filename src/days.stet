@@ -76,6 +76,31 @@ pub fn hold_side_cells(edit days: [Day], week: Week) {
   }
 }
 
+// "Montag" and then "5.10." below it are one day, or its total could count as more hours. A date
+// with no number beside it stays apart, since it may be a signature's.
+fn Day.goes_on_in(self, next: Day, week: Week) -> Bool {
+  weekdays = @label.days(week)
+  @totals.is_empty()
+    and next.records_time()
+    and not weekdays.is_empty()
+    and next.label.days(week) == weekdays
+    and next.label.remark == @label.remark
+}
+
+pub fn joined(take days: List<Day>, week: Week) -> List<Day> {
+  var whole = List<Day>()
+  for day in take days {
+    if edit whole.last() is some(above) and above.goes_on_in(day, week) {
+      above.lines.append(take day.lines)
+      above.totals.append(take day.totals)
+    } else {
+      whole.push(day)
+    }
+  }
+
+  whole
+}
+
 fn Day.has_entry(self) -> Bool {
   @lines.any(line => not line.activity.is_empty()) or @settings().any(row => row.is_bare_mark())
 }

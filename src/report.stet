@@ -31,7 +31,7 @@ pub fn of(plan: Plan, blocks: [Block]) -> Report {
 
   var report = Report { week: days.week_of(all_days) }
   days.hold_side_cells(edit all_days, report.week)
-  for day in all_days { report.add_day(plan, day) }
+  for day in days.joined(all_days, report.week) { report.add_day(plan, day) }
   for line in all_lines {
     if line.source is :unclear_row {
       report.notes.push("\"{line.text}\" isn't counted, as its columns are unclear")

@@ -176,3 +176,18 @@ test "a row that shares the hours above it keeps its own numbers" {
   expect read("Mo | a | 4 | \n | b | ^4 | {total}", chamber_form)
     == ["Mon a; b 4:00", "the total \"{total}\" at \"Mo\" isn't the sum of the hours above it"]
 }
+
+test "a day that's named again in another way is still one day" {
+  expect read("Montag | a | 3 | \n | b | 5 | \n5.10. | | | 8", chamber_form)
+    == ["Mon a 3:00", "Mon b 5:00"]
+  expect read("Montag | | | 8\n5.10. | a | 3 | \n | b | 5 | ", chamber_form)
+    == ["Mon a 3:00", "Mon b 5:00"]
+  expect read("Mo | c | 7\nDienstag | a | 3\n6.10. | b | 5\n | | 8")
+    == ["Mon c 7:00", "Tue a 3:00", "Tue b 5:00"]
+  expect read("Montag | Zinken | \n5.10. | Lack | 8") == ["Mon Zinken; Lack 8:00"]
+}
+
+test "a signature's date or another remark doesn't go on with the day above" {
+  expect read("Fr | a | 8\n9.10.2026 | Anna | ") == ["Fri a 8:00", "Fri Anna -"]
+  expect read("Mo (Berufsschule) | a | \nMo (Betrieb) | b | 4") == ["Mon a -", "Mon b 4:00"]
+}
