@@ -18,7 +18,29 @@ pub data Entry {
   standing: Standing = :unmarked,
 }
 
-pub data Report { week: Week, entries: List<Entry> = [], notes: List<Text> = [] }
+// Something that the master should look at. A row is named by its text.
+pub type Note =
+  | unclear_row(Text)
+  | unclear_day(Text)
+  | unclear_hours(activity: Text, amounts: List<Amount>)
+  | wrong_total(place: Text, amounts: List<Amount>)
+
+pub Note is Shown {
+  fn text(self) -> Text {
+    match self {
+      :unclear_row(row) => "\"{row}\" isn't counted, as its columns are unclear"
+      :unclear_day(row) => "it's unclear which day \"{row}\" is for"
+      :unclear_hours(activity, amounts) =>
+        "the hours \"{quoted(amounts)}\" for \"{activity}\" are unclear, and aren't counted"
+      :wrong_total(place, amounts) =>
+        "the total \"{quoted(amounts)}\" at \"{place}\" isn't the sum of the hours above it"
+    }
+  }
+}
+
+fn quoted(amounts: [Amount]) -> Text { amounts.map(amount => amount.text).join(" + ") }
+
+pub data Report { week: Week, entries: List<Entry> = [], notes: List<Note> = [] }
 
 pub fn Entry.time(self) -> Minutes { @minutes else 0 }
 
@@ -33,9 +55,7 @@ pub fn of(plan: Plan, blocks: [Block]) -> Report {
   days.hold_side_cells(edit all_days, report.week)
   for day in days.joined(all_days, report.week) { report.add_day(plan, day) }
   for line in all_lines {
-    if line.source is :unclear_row {
-      report.notes.push("\"{line.text}\" isn't counted, as its columns are unclear")
-    }
+    if line.source is :unclear_row { report.notes.push(:unclear_row(line.text)) }
   }
 
   report
@@ -49,8 +69,6 @@ fn Task.minutes(self) -> Int? {
   for amount in @amounts { sum += try amount.minutes }
   if @amounts.is_empty() { none } else { sum }
 }
-
-fn Task.written(self) -> Text { @amounts.map(amount => amount.text).join(" + ") }
 
 // The lines of a cell are separate tasks if each has its own hours.
 fn tasks_in(line: Line, amounts: [Amount]) -> List<Task> {
@@ -102,7 +120,7 @@ fn Report.add_entries(edit self, plan: Plan, day: Day) {
   weekdays = day.label.days(@week)
   if weekdays.is_empty() and not tasks.is_empty() {
     line = day.lines.first_where(one => not one.hours.is_empty()) else day.lines[0]
-    @notes.push("it's unclear which day \"{line.text}\" is for")
+    @notes.push(:unclear_day(line.text))
   }
 
   for task in tasks {
@@ -131,9 +149,7 @@ fn Report.minutes_for(edit self, task: Task, day_count: Int) -> Minutes? {
     return Minutes.of(sum)
   }
 
-  @notes.push(
-    "the hours \"{task.written()}\" for \"{task.activity}\" are unclear, and aren't counted"
-  )
+  @notes.push(:unclear_hours(task.activity, task.amounts))
   none
 }
 
@@ -154,9 +170,7 @@ fn Report.check_totals(edit self, day: Day, day_minutes: Int) {
 
   for total in stated {
     if total.minutes() != day_minutes and total.minutes() != @time() {
-      @notes.push(
-        "the total \"{total.written()}\" at \"{total.activity}\" isn't the sum of the hours above it"
-      )
+      @notes.push(:wrong_total(total.activity, total.amounts))
     }
   }
 }

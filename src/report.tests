@@ -6,7 +6,7 @@ fn read(rows: Str, headings: Str = "Tag | Tätigkeit | Stunden") -> List<Text> {
   report.entries.map(entry => {
     time = entry.minutes.map(minutes => hours.show(minutes)) else "-"
     "{entry.days.map(day => day.label).join("+")} {entry.activity} {time}"
-  }) + report.notes
+  }) + report.notes.map(note => "{note}")
 }
 
 const chamber_form = " | Ausgeführte Arbeiten | Einzelstunden | Gesamtstunden"

@@ -165,6 +165,6 @@ fn uncounted_rows(review: Review) -> Rows {
 fn note_rows(review: Review) -> Rows {
   (review.book.counted + review.book.spares).flat_map(file => file.report.notes.map(note => [
     file.name,
-    note,
+    "{note}",
   ]))
 }
