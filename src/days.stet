@@ -2,7 +2,7 @@
 import ./dates { Clue }
 import ./document { Unreadable }
 import ./labels { Label }
-import ./lines { Line }
+import ./lines { Line, Measure }
 import ./marks { Setting, Side, Sign }
 import ./weeks { Week, Weekday }
 
@@ -11,19 +11,77 @@ pub data Day { title: Text, label: Label, lines: List<Line> = [], totals: List<L
 
 fn Day.titled(title: Str) -> Day { Day { title, label: Label.parse(title) } }
 
-pub fn group(lines: [Line]) -> List<Day> {
+pub spec fn in_lines(days: [Day], measure: Measure) -> Int {
+  days.sum(day => lines.sum_of(day.lines, measure))
+}
+
+pub spec fn in_totals(days: [Day], measure: Measure) -> Int {
+  days.sum(day => lines.sum_of(day.totals, measure))
+}
+
+// Merging rows can put hours beside an activity or under a mark, and never takes them from there.
+spec fn is_kept(measure: Measure, before: Int, after: Int) -> Bool {
+  match measure {
+    :written_time | :copies(_) => after == before
+    :activity_time => after >= before
+    :unmarked_time | :unmarked_activity => after <= before
+  }
+}
+
+// No number is lost or repeated, and no total is among the days' lines.
+pub spec fn are_made_of(days: [Day], all: [Line], measure: Measure) -> Bool {
+  is_kept(measure, lines.sum_without_totals(all, measure), in_lines(days, measure))
+    and in_totals(days, measure)
+      == lines.sum_of(all, measure) - lines.sum_without_totals(all, measure)
+}
+
+spec fn measure_the_same(a: [Day], b: [Day], measure: Measure) -> Bool {
+  in_lines(a, measure) == in_lines(b, measure) and in_totals(a, measure) == in_totals(b, measure)
+}
+
+// Returns the week that the lines are for, and their days.
+pub fn of(all: [Line]) -> (Week, List<Day>) {
+  claim if succeeds {
+    every measure: Measure { are_made_of(result.1, all, measure) }
+  }
+
+  var days = group(all)
+  week = week_of(days)
+  hold_side_cells(edit days, week)
+  (week, joined(days, week))
+}
+
+// Hours that are merged over several rows count once, for all of their activities and days.
+fn Day.share_last_hours(edit self, line: Line) {
+  proved require not @lines.is_empty() and line.hours.is_empty()
+  claim @totals == old @totals
+  claim every measure: Measure {
+    is_kept(
+      measure,
+      lines.sum_of(old @lines, measure) + line.measure(measure),
+      lines.sum_of(@lines, measure),
+    )
+  }
+
+  edit above = @lines[@lines.size - 1]
+  above.activity.extend(line.activity)
+  above.total.extend(line.total)
+  above.settings.extend(line.settings)
+}
+
+fn group(all: [Line]) -> List<Day> {
+  claim every measure: Measure { are_made_of(result, all, measure) }
+
   var days: List<Day> = [Day.titled("")]
-  for line in lines {
+  for at, line in all {
+    invariant every measure: Measure { are_made_of(days, all[..at], measure) }
+
     edit day = days[days.size - 1]
     is_new_label = not line.label.is_empty() and line.label != day.title
     if line.is_total() {
       day.totals.push(line)
     } else if line.shares_hours and line.hours.is_empty() and not day.lines.is_empty() {
-      // Hours that are merged over several rows count once, for all of their activities and days.
-      edit above = day.lines[day.lines.size - 1]
-      above.activity.extend(line.activity)
-      above.total.extend(line.total)
-      above.settings.extend(line.settings)
+      day.share_last_hours(line)
       if is_new_label {
         day.title = "{day.title}, {line.label}"
         day.label = Label.parse(day.title)
@@ -60,19 +118,25 @@ fn Held.pass(edit self, row: Setting) -> List<Sign> {
 
 // A side cell holds for the same day's next rows while they leave its column empty. It takes the
 // week to tell that "Montag" and "5.10." below it are the same day.
-pub fn hold_side_cells(edit days: [Day], week: Week) {
+fn hold_side_cells(edit days: [Day], week: Week) {
+  claim every measure: Measure { measure_the_same(days, old days, measure) }
+
   var held = Held {}
   for edit day in days {
     held.turn_to(day.label.days(week))
-    for edit line in day.lines {
-      for edit row in line.settings {
-        if not row.label.is_empty() and row.label != day.title {
-          held.turn_to(Label.parse(row.label).days(week))
-        }
+    for edit line in day.lines { held.pass_line(edit line, day.title, week) }
+  }
+}
 
-        row.held = held.pass(row)
-      }
+fn Held.pass_line(edit self, edit line: Line, title: Str, week: Week) {
+  claim every measure: Measure { line.measure(measure) == (old line).measure(measure) }
+
+  for edit row in line.settings {
+    if not row.label.is_empty() and row.label != title {
+      @turn_to(Label.parse(row.label).days(week))
     }
+
+    row.held = @pass(row)
   }
 }
 
@@ -87,7 +151,9 @@ fn Day.goes_on_in(self, next: Day, week: Week) -> Bool {
     and next.label.remark == @label.remark
 }
 
-pub fn joined(take days: List<Day>, week: Week) -> List<Day> {
+fn joined(take days: List<Day>, week: Week) -> List<Day> {
+  claim every measure: Measure { measure_the_same(result, old days, measure) }
+
   var whole = List<Day>()
   for day in take days {
     if edit whole.last() is some(above) and above.goes_on_in(day, week) {
@@ -144,7 +210,7 @@ fn first_week(clues: [Clue]) -> Week? {
 
 // A report that was copied and only partly updated names two weeks, and is refused. What follows
 // the last hours, such as a signature's date or a request for leave, is only a last resort.
-pub fn week_of(days: [Day]) -> Week {
+fn week_of(days: [Day]) -> Week {
   timed = days.filter(day => day.records_time())
   last = days.find_last_where(day => day.records_time()) else days.size
   var clues = clues_in(days[..last], timed)

@@ -67,6 +67,13 @@ pub fn Amount.new(take text: Text, unit: Unit) -> Amount {
   Amount { text, minutes, is_number }
 }
 
+// The minutes of those that can be read.
+pub spec fn time_in(amounts: [Amount]) -> Int {
+  claim result >= 0
+
+  amounts.sum(amount => amount.minutes else 0)
+}
+
 // Without "Uhr" or minutes, "2-3" may be an estimate and not two times of day.
 fn between(start: Str, end: Str) -> Int? {
   if not (end.ends_with("uhr") or end.has(':') or end.has('.')) { return none }

@@ -29,6 +29,35 @@ pub fn Line.has_number(self) -> Bool {
   @hours.any(amount => amount.is_number) or @total.any(amount => amount.is_number)
 }
 
+// What the claims add up, to follow it from the lines to the entries.
+pub type Measure =
+  | written_time       // The minutes of the hours and the total.
+  | activity_time      // The minutes of hours that stand beside an activity.
+  | unmarked_time      // The written time, if the rows say nothing of school or leave.
+  | unmarked_activity  // The number of activities, in that case.
+  | copies(Amount)     // How often this amount is written.
+
+pub spec fn Line.measure(self, measure: Measure) -> Int {
+  claim result >= 0
+
+  written = hours.time_in(@hours) + hours.time_in(@total)
+  match measure {
+    :written_time => written
+    :activity_time => if marks.have_activity(@settings) { hours.time_in(@hours) } else { 0 }
+    :unmarked_time => if marks.write_nothing(@settings) { written } else { 0 }
+    :unmarked_activity => if marks.write_nothing(@settings) { @activity.size } else { 0 }
+    :copies(amount) => @hours.count_of(amount) + @total.count_of(amount)
+  }
+}
+
+pub spec fn sum_of(lines: [Line], measure: Measure) -> Int {
+  lines.sum(line => line.measure(measure))
+}
+
+pub spec fn sum_without_totals(lines: [Line], measure: Measure) -> Int {
+  lines.sum(line => if line.is_total() { 0 } else { line.measure(measure) })
+}
+
 // Some rows of a table, and the row of headings that they're under. `upper` is another just above
 // it.
 data Section { heading: Row?, rows: List<Row>, upper: Row? = none }

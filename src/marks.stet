@@ -51,6 +51,19 @@ pub fn Setting.is_bare_mark(self) -> Bool {
   not @has_activity and (@writes(:school_mark) or @writes(:leave_mark))
 }
 
+// None of the rows says anything of school or leave, leaving aside what's held from those above.
+pub spec fn write_nothing(rows: [Setting]) -> Bool {
+  every row in rows {
+    not row.is_under_school
+      and not row.is_split
+      and every side in row.sides { side.signs.size == 0 }
+  }
+}
+
+pub spec fn have_activity(rows: [Setting]) -> Bool {
+  any row in rows { row.has_activity }
+}
+
 // What the rows of an entry come to. A `doubted` one goes by its words, but not to a skill.
 // A `split` one is for the master, whatever it matches.
 pub type Standing = unmarked | school | leave | split | doubted(school: Bool, leave: Bool)
@@ -61,6 +74,8 @@ pub fn Standing.of(rows: [Setting]) -> Standing {
   claim (result is :unmarked) == every row in rows {
     not row.is_under_school and not row.is_split and every sign: Sign { not row.has(sign) }
   }
+
+  claim if result is :unmarked { write_nothing(rows) }
 
   // Work isn't written off as school or leave for another row's mark.
   claim if result is :school {

@@ -46,14 +46,13 @@ pub fn Entry.time(self) -> Minutes { @minutes else 0 }
 
 pub fn of(plan: Plan, blocks: [Block]) -> Report {
   all_lines = lines.of(plan, blocks)
-  var all_days = days.group(all_lines)
   if not all_lines.any(line => line.source is :report_row) {
     fail Unreadable { reason: "no table with day, activity and hours columns was found" }
   }
 
-  var report = Report { week: days.week_of(all_days) }
-  days.hold_side_cells(edit all_days, report.week)
-  for day in days.joined(all_days, report.week) { report.add_day(plan, day) }
+  (week, all_days) = days.of(all_lines)
+  var report = Report { week }
+  for day in all_days { report.add_day(plan, day) }
   for line in all_lines {
     if line.source is :unclear_row { report.notes.push(:unclear_row(line.text)) }
   }
