@@ -175,16 +175,19 @@ pub fn Day.records_time(self) -> Bool { @lines.any(line => line.has_number()) }
 
 // With no day column, a title is read as one of a day's activities. A title of school is left out
 // if it's for the next days, or if another ends it, so that it can't reach the day's other hours.
-pub fn Day.work_lines(self) -> List<Line> {
-  last_title = @lines.find_last_where(line => line.is_table_title) else return copy @lines
-  if not @records_time() { return copy @lines }
-  var kept = List<Line>()
-  for at, line in @lines {
-    is_school_title = line.is_table_title and line.settings[0].is_under_school
-    if not (is_school_title and (at < last_title or at == @lines.size - 1)) { kept.push(line) }
-  }
+pub fn Day.is_work(self, at: Int) -> Bool {
+  proved require 0 <= at < @lines.size
+  claim result
+    or @lines[at].is_table_title and @lines[at].hours.is_empty() and @lines[at].total.is_empty()
 
-  kept
+  line = @lines[at]
+  is_school_title = line.is_table_title
+    and line.settings[0].is_under_school
+    and line.hours.is_empty()
+    and line.total.is_empty()
+  not (is_school_title
+    and @records_time()
+    and (at == @lines.size - 1 or @lines[at + 1..].any(below => below.is_table_title)))
 }
 
 // What's written about a day's work may mention other weeks, so only its label counts.

@@ -3,10 +3,11 @@ import ./classify
 import ./days { Day }
 import ./document { Block, Unreadable }
 import ./hours { Amount, Minutes }
-import ./lines { Line }
-import ./marks { Setting, Standing }
+import ./lines
+import ./marks { Standing }
 import ./plan { Plan }
 import ./weeks { Week, Weekday }
+import ./work { Task }
 
 // `days` is empty if it's unclear which day is meant. `heading` is what stands above the activity
 // with no hours of its own, such as "Berufsschule".
@@ -60,39 +61,6 @@ pub fn of(plan: Plan, blocks: [Block]) -> Report {
   report
 }
 
-// An activity with the amounts that were written for it, which add up to its time.
-data Task { activity: Text, amounts: List<Amount>, rows: List<Setting> = [] }
-
-fn Task.minutes(self) -> Int? {
-  var sum = 0
-  for amount in @amounts { sum += try amount.minutes }
-  if @amounts.is_empty() { none } else { sum }
-}
-
-// The lines of a cell are separate tasks if each has its own hours.
-fn tasks_in(line: Line, amounts: [Amount]) -> List<Task> {
-  rows = line.settings
-  if line.activity.size != amounts.size {
-    return [Task { activity: line.activity.join("; "), amounts, rows }]
-  }
-
-  List.filled_by(amounts.size, at => Task {
-    activity: line.activity[at],
-    amounts: [amounts[at]],
-    rows,
-  })
-}
-
-// If a day gives its hours only once, they're for all that was done that day.
-fn tasks_of(day: Day) -> List<Task> {
-  own = day.work_lines()
-  has_hours = own.any(line => not line.hours.is_empty())
-  tasks = own.flat_map(line => tasks_in(line, if has_hours { line.hours } else { line.total }))
-  [timed] = tasks.filter(task => not task.amounts.is_empty()) else return tasks
-  activities = tasks.map(task => task.activity).filter(activity => not activity.is_empty())
-  [Task { ..timed, activity: activities.join("; "), rows: own.flat_map(line => line.settings) }]
-}
-
 fn Report.time(self) -> Int { @entries.sum(entry => Int(entry.time())) }
 
 fn Report.add_day(edit self, plan: Plan, day: Day) {
@@ -102,26 +70,14 @@ fn Report.add_day(edit self, plan: Plan, day: Day) {
 }
 
 fn Report.add_entries(edit self, plan: Plan, day: Day) {
-  var tasks = tasks_of(day), heading = copy day.label.remark
-  if ends_with_bare_total(tasks, @time()) { _ = tasks.pop() }
-
-  // These come after the hours are settled, so that a mark can't add or lose any.
-  for row in day.settings() {
-    if row.is_bare_mark() and not tasks.any(task => Standing.of(task.rows) == Standing.of([row])) {
-      tasks.push(Task { activity: "", amounts: [], rows: [row] })
-    }
-  }
-
-  if tasks.is_empty() and not heading.is_empty() {
-    tasks.push(Task { activity: "", amounts: [], rows: day.settings() })
-  }
-
+  tasks = work.of(day, @time())
   weekdays = day.label.days(@week)
   if weekdays.is_empty() and not tasks.is_empty() {
     line = day.lines.first_where(one => not one.hours.is_empty()) else day.lines[0]
     @notes.push(:unclear_day(line.text))
   }
 
+  var heading = copy day.label.remark
   for task in tasks {
     activity = if task.activity.is_empty() { day.label.remark } else { task.activity }
     minutes = @minutes_for(task, max(weekdays.size, 1))
@@ -129,17 +85,6 @@ fn Report.add_entries(edit self, plan: Plan, day: Day) {
     @entries.push(Entry { days: weekdays, activity, minutes, heading, standing })
     if task.amounts.is_empty() { heading.add(" {task.activity}") }
   }
-}
-
-// A last row that has only a number is a total if it's the sum of several rows above it.
-fn ends_with_bare_total(tasks: [Task], earlier_days: Int) -> Bool {
-  last = tasks.last() else return false
-  minutes = last.minutes() else return false
-  above = tasks[..tasks.size - 1].filter_map(task => task.minutes())
-  not last.rows.any(row => row.has_activity)
-    and not above.is_empty()
-    and (above.size > 1 and minutes == above.sum()
-      or earlier_days > 0 and minutes == earlier_days + above.sum())
 }
 
 fn Report.minutes_for(edit self, task: Task, day_count: Int) -> Minutes? {

@@ -1,0 +1,196 @@
+// Pairs a day's activities with their hours.
+import ./days { Day }
+import ./hours { Amount }
+import ./lines { Line }
+import ./marks { Setting, Standing }
+
+// An activity with the amounts that were written for it, which add up to its time.
+pub data Task { activity: Text, amounts: List<Amount>, rows: List<Setting> = [] }
+
+pub spec fn Task.is_readable(self) -> Bool {
+  every amount in @amounts { amount.minutes is not none }
+}
+
+pub fn Task.minutes(self) -> Int? {
+  claim (result is not none) == (@amounts.size > 0 and @is_readable())
+  claim if result is some(minutes) { minutes == hours.time_in(@amounts) }
+
+  var sum = 0
+  for amount in @amounts { sum += try amount.minutes }
+  if @amounts.is_empty() { none } else { sum }
+}
+
+pub spec fn time_of(tasks: [Task]) -> Int { tasks.sum(task => hours.time_in(task.amounts)) }
+
+spec fn activity_time(tasks: [Task]) -> Int {
+  tasks.sum(task => if marks.have_activity(task.rows) { hours.time_in(task.amounts) } else { 0 })
+}
+
+pub spec fn unmarked_time(tasks: [Task]) -> Int {
+  tasks.sum(task => if marks.write_nothing(task.rows) { hours.time_in(task.amounts) } else { 0 })
+}
+
+spec fn readable_time(tasks: [Task]) -> Int {
+  tasks.sum(task => if task.is_readable() { hours.time_in(task.amounts) } else { 0 })
+}
+
+// A day's totals only stand in if it has no other hours.
+pub spec fn amounts_of(line: Line, day: Day) -> [Amount] {
+  if every other in day.lines { other.hours.size == 0 } { line.total } else { line.hours }
+}
+
+pub spec fn time_on(day: Day) -> Int { day.lines.sum(line => hours.time_in(amounts_of(line, day))) }
+
+// The task is a whole line, or one of its activities with the hours beside that.
+spec fn is_from(task: Task, line: Line, amounts: [Amount]) -> Bool {
+  task.rows == line.settings
+    and (task.amounts == amounts or any at, activity in line.activity {
+      task.activity == activity and at < amounts.size and task.amounts == [amounts[at]]
+    })
+}
+
+// The task has the rows of its own line, or else of all the day's work.
+pub spec fn has_own_rows(task: Task, day: Day) -> Bool {
+  (any line in day.lines { is_from(task, line, amounts_of(line, day)) })
+    or every line in day.lines {
+      line.is_table_title or every row in line.settings { task.rows.has(row) }
+    }
+}
+
+// The lines of a cell are separate tasks if each has its own hours.
+fn tasks_in(line: Line, amounts: [Amount]) -> List<Task> {
+  claim time_of(result) == hours.time_in(amounts)
+  claim activity_time(result)
+    == if marks.have_activity(line.settings) { time_of(result) } else { 0 }
+  claim unmarked_time(result)
+    == if marks.write_nothing(line.settings) { time_of(result) } else { 0 }
+  claim every task in result { is_from(task, line, amounts) }
+  claim every amount in amounts {
+    any task in result { task.amounts.has(amount) }
+  }
+
+  rows = line.settings
+  if line.activity.size != amounts.size {
+    return [Task { activity: line.activity.join("; "), amounts, rows }]
+  }
+
+  var tasks = List<Task>()
+  for at, amount in amounts {
+    tasks.push(Task { activity: line.activity[at], amounts: [amount], rows })
+  }
+
+  tasks
+}
+
+spec fn are_all_of(tasks: [Task], day: Day) -> Bool {
+  time_of(tasks) == time_on(day)
+    and activity_time(tasks) >= lines.sum_of(day.lines, :activity_time)
+    and unmarked_time(tasks) <= lines.sum_of(day.lines, :unmarked_time)
+    and (every task in tasks { has_own_rows(task, day) })
+    and every line in day.lines {
+      every amount in amounts_of(line, day) {
+        any task in tasks { task.amounts.has(amount) }
+      }
+    }
+}
+
+// If a day gives its hours only once, they're for all that was done that day.
+fn tasks_of(day: Day) -> List<Task> {
+  claim are_all_of(result, day)
+
+  has_hours = day.lines.any(line => not line.hours.is_empty())
+  var tasks = List<Task>(), rows = List<Setting>()
+  for at, line in day.lines {
+    invariant time_of(tasks) == day.lines[..at].sum(done => hours.time_in(amounts_of(done, day)))
+    invariant activity_time(tasks) >= lines.sum_of(day.lines[..at], :activity_time)
+    invariant unmarked_time(tasks) <= lines.sum_of(day.lines[..at], :unmarked_time)
+    invariant every task in tasks {
+      any done in day.lines { is_from(task, done, amounts_of(done, day)) }
+    }
+
+    invariant every task in tasks {
+      every row in task.rows { rows.has(row) }
+    }
+
+    invariant every done in day.lines[..at] {
+      done.is_table_title or every row in done.settings { rows.has(row) }
+    }
+
+    invariant every done in day.lines[..at] {
+      every amount in amounts_of(done, day) {
+        any task in tasks { task.amounts.has(amount) }
+      }
+    }
+
+    if day.is_work(at) {
+      tasks.append(tasks_in(line, if has_hours { line.hours } else { line.total }))
+      rows.extend(line.settings)
+    }
+  }
+
+  [timed] = tasks.filter(task => not task.amounts.is_empty()) else return tasks
+  prove tasks.has(timed) and every task in tasks { task == timed or task.amounts.size == 0 }
+  prove time_of(tasks) == time_of([timed])
+  prove activity_time(tasks) == activity_time([timed])
+  prove unmarked_time(tasks) == unmarked_time([timed])
+  activities = tasks.map(task => task.activity).filter(activity => not activity.is_empty())
+  [Task { ..timed, activity: activities.join("; "), rows }]
+}
+
+// A last row that has only a number is a total if it's the sum of several rows above it.
+fn ends_with_bare_total(tasks: [Task], earlier_days: Int) -> Bool {
+  claim if result {
+    tasks.last() is some(last)
+      and last.is_readable()
+      and not marks.have_activity(last.rows)
+      and is_sum(hours.time_in(last.amounts), tasks[..tasks.size - 1], earlier_days)
+  }
+
+  last = tasks.last() else return false
+  minutes = last.minutes() else return false
+  above = tasks[..tasks.size - 1].filter_map(task => task.minutes())
+  not last.rows.any(row => row.has_activity)
+    and not above.is_empty()
+    and (above.size > 1 and minutes == above.sum()
+      or earlier_days > 0 and minutes == earlier_days + above.sum())
+}
+
+spec fn is_sum(minutes: Int, above: [Task], earlier_days: Int) -> Bool {
+  minutes == readable_time(above) or minutes == earlier_days + readable_time(above)
+}
+
+// `earlier_days` has the minutes that the week's days above this one came to.
+pub fn of(day: Day, earlier_days: Int) -> List<Task> {
+  // The tasks have all of the day's time, once. What's left out is the sum of the rest, and stands
+  // beside no activity.
+  claim time_of(result) == time_on(day)
+    or is_sum(time_on(day) - time_of(result), result, earlier_days)
+  claim lines.sum_of(day.lines, :activity_time) <= time_of(result) <= time_on(day)
+  claim every line in day.lines {
+    every amount in amounts_of(line, day) {
+      if amount.minutes is none {
+        any task in result { task.amounts.has(amount) }
+      }
+    }
+  }
+
+  // No hours are parted from their rows' marks.
+  claim every task in result { task.amounts.size == 0 or has_own_rows(task, day) }
+  claim unmarked_time(result) <= lines.sum_of(day.lines, :unmarked_time)
+
+  var tasks = tasks_of(day)
+  if ends_with_bare_total(tasks, earlier_days) { _ = tasks.pop() }
+
+  // These come after the hours are settled, so that a mark can't add or lose any.
+  for row in day.settings() {
+    if row.is_bare_mark() and not tasks.any(task => Standing.of(task.rows) == Standing.of([row])) {
+      tasks.push(Task { activity: "", amounts: [], rows: [row] })
+    }
+  }
+
+  if tasks.is_empty() and not day.label.remark.is_empty() {
+    tasks.push(Task { activity: "", amounts: [], rows: day.settings() })
+  }
+
+  tasks
+}
