@@ -182,6 +182,7 @@ pub fn verdict(plan: Plan, heading: Str, activity: Str, standing: Standing) -> V
 // Drops a standing that changes nothing, so that it doesn't make two files for a week differ.
 pub fn where_it_matters(plan: Plan, heading: Str, activity: Str, standing: Standing) -> Standing {
   claim verdict(plan, heading, activity, result) == verdict(plan, heading, activity, standing)
+  claim result == standing or result is :unmarked
 
   if standing is :unmarked { return standing }
   marked = verdict(plan, heading, activity, standing)

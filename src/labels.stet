@@ -58,6 +58,8 @@ pub fn Label.is_in(self, week: Week) -> Bool {
 
 // Returns no days if a date is outside the week, or isn't the weekday that's beside it.
 pub fn Label.days(self, week: Week) -> List<Weekday> {
+  claim result.size <= 7
+
   dated = @dates.filter_map(
     written => week.dates().first_where(date => written.fits(date)).map(date => Weekday.of(date))
   )

@@ -45,15 +45,91 @@ pub data Report { week: Week, entries: List<Entry> = [], notes: List<Note> = [] 
 
 pub fn Entry.time(self) -> Minutes { @minutes else 0 }
 
+spec fn Report.counted_time(self) -> Int { @entries.sum(entry => entry.minutes else 0) }
+
+// The time that's either counted, or noted as not counted.
+spec fn Report.shown_time(self) -> Int {
+  @counted_time() + @notes.sum(note => if note is :unclear_hours(_, amounts) {
+    hours.time_in(amounts)
+  } else {
+    0
+  })
+}
+
+spec fn Report.taught_time(self, plan: Plan) -> Int {
+  @entries.sum(
+    entry => if classify.verdict(plan, entry.heading, entry.activity, entry.standing) is :skill(_) {
+      entry.minutes else 0
+    } else {
+      0
+    }
+  )
+}
+
+spec fn Report.quotes(self, amount: Amount) -> Bool {
+  any note in @notes {
+    note is :unclear_hours(_, amounts) | :wrong_total(_, amounts) and amounts.has(amount)
+  }
+}
+
+spec fn Report.quotes_unreadable(self, amounts: [Amount]) -> Bool {
+  every amount in amounts {
+    amount.minutes is not none or not amount.is_number or @quotes(amount)
+  }
+}
+
+// Hours are only called unclear if some can't be read, or they're more than a day has.
+spec fn Report.notes_are_fair(self) -> Bool {
+  every note in @notes {
+    if note is :unclear_hours(_, amounts) {
+      hours.time_in(amounts) > 24 * 60 or any amount in amounts { amount.minutes is none }
+    }
+  }
+}
+
 pub fn of(plan: Plan, blocks: [Block]) -> Report {
+  spec all = lines.of(plan, blocks)
+
+  // Hours beside an activity are counted or noted. None count twice, and no line of totals does.
+  claim if succeeds {
+    lines.sum_without_totals(all, :activity_time)
+        <= result.shown_time()
+        <= lines.sum_without_totals(all, :written_time)
+      and result.notes_are_fair()
+  }
+
+  // The skills get no more time than is written in rows that say nothing of school or leave.
+  claim if succeeds {
+    result.taught_time(plan) <= lines.sum_without_totals(all, :unmarked_time)
+  }
+
+  // The master is shown each number that can't be read, and each row whose columns are unclear.
+  claim if succeeds {
+    every line in all {
+      result.quotes_unreadable(line.hours)
+        and result.quotes_unreadable(line.total)
+        and (line.source is not :unclear_row or result.notes.has(:unclear_row(line.text)))
+    }
+  }
+
   all_lines = lines.of(plan, blocks)
   if not all_lines.any(line => line.source is :report_row) {
     fail Unreadable { reason: "no table with day, activity and hours columns was found" }
   }
 
   (week, all_days) = days.of(all_lines)
-  var report = Report { week }
-  for day in all_days { report.add_day(plan, day) }
+  var report = Report.of_days(plan, week, all_days)
+  prove days.are_made_of(all_days, all_lines, :activity_time)
+  prove days.are_made_of(all_days, all_lines, :written_time)
+  prove days.are_made_of(all_days, all_lines, :unmarked_time)
+  prove every line in all_lines {
+    every amount in line.hours + line.total {
+      amount.minutes is not none or not amount.is_number or report.quotes(amount)
+    }
+  } by {
+    days.amount_is_kept(all_days, all_lines, line, amount)
+  }
+
   for line in all_lines {
     if line.source is :unclear_row { report.notes.push(:unclear_row(line.text)) }
   }
@@ -61,16 +137,97 @@ pub fn of(plan: Plan, blocks: [Block]) -> Report {
   report
 }
 
-fn Report.time(self) -> Int { @entries.sum(entry => Int(entry.time())) }
+spec fn Report.quotes_unreadable_on(self, day: Day) -> Bool {
+  (every line in day.lines {
+    @quotes_unreadable(line.hours) and @quotes_unreadable(line.total)
+  })
+    and every line in day.totals {
+      @quotes_unreadable(line.hours) and @quotes_unreadable(line.total)
+    }
+}
+
+fn Report.of_days(plan: Plan, week: Week, all: [Day]) -> Report {
+  claim days.in_lines(all, :activity_time)
+    <= result.shown_time()
+    <= days.in_lines(all, :written_time)
+  claim result.notes_are_fair()
+  claim result.taught_time(plan) <= days.in_lines(all, :unmarked_time)
+  claim every day in all { result.quotes_unreadable_on(day) }
+
+  var report = Report { week }
+  for at, day in all {
+    invariant days.in_lines(all[..at], :activity_time)
+      <= report.shown_time()
+      <= days.in_lines(all[..at], :written_time)
+    invariant report.notes_are_fair()
+    invariant report.taught_time(plan) <= days.in_lines(all[..at], :unmarked_time)
+    invariant every done in all[..at] { report.quotes_unreadable_on(done) }
+
+    report.add_day(plan, day)
+  }
+
+  report
+}
+
+fn Report.time(self) -> Int {
+  claim result == @counted_time()
+
+  @entries.sum(entry => Int(entry.time()))
+}
+
+// Nothing that was in `before` is changed, and no hours have been called unclear without cause.
+spec fn Report.goes_on_from(self, before: Report) -> Bool {
+  @week == before.week
+    and before.entries.is_prefix_of(@entries)
+    and before.notes.is_prefix_of(@notes)
+    and (@notes_are_fair() or not before.notes_are_fair())
+}
 
 fn Report.add_day(edit self, plan: Plan, day: Day) {
+  claim @goes_on_from(old self)
+  claim lines.sum_of(day.lines, :activity_time)
+    <= @shown_time() - (old self).shown_time()
+    <= work.time_on(day)
+    <= lines.sum_of(day.lines, :written_time)
+  claim @taught_time(plan) - (old self).taught_time(plan) <= lines.sum_of(day.lines, :unmarked_time)
+  claim @quotes_unreadable_on(day)
+
   before = @time()
-  if day.label.has_day() or day.records_time() { @add_entries(plan, day) }
+  if day.label.has_day() or day.records_time() {
+    @add_entries(plan, day, work.of(day, before))
+  } else {
+    prove every line in day.lines {
+      hours.time_in(line.hours) == 0 and hours.time_in(line.total) == 0
+    }
+  }
+
   @check_totals(day, @time() - before)
 }
 
-fn Report.add_entries(edit self, plan: Plan, day: Day) {
-  tasks = work.of(day, @time())
+// The entry has the task's time, and goes where the task's own rows send it.
+spec fn is_entry_for(entry: Entry, task: Task, plan: Plan, weekdays: [Weekday]) -> Bool {
+  time = hours.time_in(task.amounts)
+  is_clear =
+    task.amounts.size > 0 and task.is_readable() and time <= 24 * 60 * max(weekdays.size, 1)
+  entry.days == weekdays
+    and (entry.activity == task.activity or task.activity.size == 0)
+    and (if entry.minutes is some(minutes) { is_clear and minutes == time } else { not is_clear })
+    and (entry.standing is :unmarked or entry.standing == Standing.of(task.rows))
+    and classify.verdict(plan, entry.heading, entry.activity, entry.standing)
+      == classify.verdict(plan, entry.heading, entry.activity, Standing.of(task.rows))
+}
+
+fn Report.add_entries(edit self, plan: Plan, day: Day, tasks: [Task]) {
+  claim @goes_on_from(old self)
+  claim @entries.size == (old @entries).size + tasks.size
+  claim every at, task in tasks {
+    is_entry_for(@entries[(old @entries).size + at], task, plan, day.label.days(@week))
+  }
+
+  claim @shown_time() == (old self).shown_time() + work.time_of(tasks)
+  claim @taught_time(plan) <= (old self).taught_time(plan) + work.unmarked_time(tasks)
+  claim every task in tasks { @quotes_unreadable(task.amounts) }
+
   weekdays = day.label.days(@week)
   if weekdays.is_empty() and not tasks.is_empty() {
     line = day.lines.first_where(one => not one.hours.is_empty()) else day.lines[0]
@@ -78,43 +235,96 @@ fn Report.add_entries(edit self, plan: Plan, day: Day) {
   }
 
   var heading = copy day.label.remark
-  for task in tasks {
-    activity = if task.activity.is_empty() { day.label.remark } else { task.activity }
-    minutes = @minutes_for(task, max(weekdays.size, 1))
-    standing = classify.where_it_matters(plan, heading, activity, Standing.of(task.rows))
-    @entries.push(Entry { days: weekdays, activity, minutes, heading, standing })
+  for at, task in tasks {
+    invariant @goes_on_from(old self) and @entries.size == (old @entries).size + at
+    invariant every done in 0..at {
+      is_entry_for(@entries[(old @entries).size + done], tasks[done], plan, weekdays)
+    }
+
+    invariant @shown_time() == (old self).shown_time() + work.time_of(tasks[..at])
+    invariant @taught_time(plan) <= (old self).taught_time(plan) + work.unmarked_time(tasks[..at])
+    invariant every done in tasks[..at] { @quotes_unreadable(done.amounts) }
+
+    @add_entry(plan, task, weekdays, heading, day.label.remark)
     if task.amounts.is_empty() { heading.add(" {task.activity}") }
   }
 }
 
-fn Report.minutes_for(edit self, task: Task, day_count: Int) -> Minutes? {
-  if task.amounts.is_empty() { return none }
-  if task.minutes() is some(sum) and sum <= day_count * hours.minutes_per_day {
-    return Minutes.of(sum)
+fn Report.add_entry(
+  edit self,
+  plan: Plan,
+  task: Task,
+  weekdays: [Weekday],
+  heading: Str,
+  remark: Str,
+) {
+  proved require weekdays.size <= 7
+  claim @goes_on_from(old self) and @entries.size == (old @entries).size + 1
+  claim is_entry_for(@entries[@entries.size - 1], task, plan, weekdays)
+  claim @shown_time() == (old self).shown_time() + hours.time_in(task.amounts)
+  claim @taught_time(plan) <= (old self).taught_time(plan) + work.unmarked_time([task])
+  claim @quotes_unreadable(task.amounts)
+
+  activity = if task.activity.is_empty() { remark } else { task.activity }
+  minutes = clear_minutes(task, max(weekdays.size, 1))
+  if minutes is none and not task.amounts.is_empty() {
+    @notes.push(:unclear_hours(task.activity, task.amounts))
   }
 
-  @notes.push(:unclear_hours(task.activity, task.amounts))
-  none
+  standing = classify.where_it_matters(plan, heading, activity, Standing.of(task.rows))
+  @entries.push(Entry { days: weekdays, activity, minutes, heading, standing })
+}
+
+fn clear_minutes(task: Task, day_count: Int) -> Minutes? {
+  sum = try task.minutes()
+  if sum <= day_count * hours.minutes_per_day { Minutes.of(sum) } else { none }
 }
 
 // A total is never counted, but one that's neither the day's sum nor the week's may mean that some
 // hours were missed.
 fn Report.check_totals(edit self, day: Day, day_minutes: Int) {
-  var stated = List<Task>()
-  if day.lines.any(line => not line.hours.is_empty()) {
-    amounts = day.lines.flat_map(line => line.total)
-    if not amounts.is_empty() { stated.push(Task { activity: day.title, amounts }) }
+  claim @goes_on_from(old self)
+    and @entries == old @entries
+    and @shown_time() == (old self).shown_time()
+  claim every line in day.totals {
+    @quotes_unreadable(line.hours) and @quotes_unreadable(line.total)
   }
 
-  for line in day.totals {
-    for amount in line.hours + line.total {
-      stated.push(Task { activity: line.text, amounts: [amount] })
-    }
+  claim if any line in day.lines { line.hours.size > 0 } {
+    every line in day.lines { @quotes_unreadable(line.total) }
   }
 
-  for total in stated {
+  stated = stated_totals(day)
+  for at, total in stated {
+    invariant every done in stated[..at] { @quotes_unreadable(done.amounts) }
+
     if total.minutes() != day_minutes and total.minutes() != @time() {
       @notes.push(:wrong_total(total.activity, total.amounts))
     }
   }
+}
+
+spec fn are_among(amounts: [Amount], tasks: [Task]) -> Bool {
+  every amount in amounts {
+    any task in tasks { task.amounts.has(amount) }
+  }
+}
+
+fn stated_totals(day: Day) -> List<Task> {
+  claim every line in day.totals {
+    are_among(line.hours, result) and are_among(line.total, result)
+  }
+
+  claim if any line in day.lines { line.hours.size > 0 } {
+    every line in day.lines { are_among(line.total, result) }
+  }
+
+  apart = day.totals.flat_map(line => (line.hours + line.total).map(amount => Task {
+    activity: line.text,
+    amounts: [amount],
+  }))
+
+  beside = day.lines.flat_map(line => line.total)
+  if beside.is_empty() or day.lines.all(line => line.hours.is_empty()) { return apart }
+  [Task { activity: day.title, amounts: beside }] + apart
 }
