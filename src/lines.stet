@@ -7,8 +7,9 @@ import ./marks { Setting, Side }
 import ./plan { Plan }
 import ./words
 
-// An `unclear_row` may hold hours, but its table's columns weren't found.
-pub type Source = prose | report_row | unclear_row
+// An `unclear_row` may hold hours, but its table's columns weren't found. An `other_row` is in such
+// a table too, but doesn't seem to. `prose` is a paragraph or a heading.
+pub type Source = prose | report_row | unclear_row | other_row
 
 // `label` is the day column's text. A paragraph is all label, since it may be a day's title.
 pub data Line {
@@ -72,20 +73,45 @@ type Reader {
   has_school_title: Bool = false,  // The last title in or just above this table is a school mark.
 }
 
+spec fn rows_among(all: [Line]) -> [Text] {
+  all.filter(line => line.source is not :prose).map(line => line.text)
+}
+
+spec fn texts_of(rows: [Row]) -> [Text] { rows.map(row => row.text()) }
+
 pub fn of(plan: Plan, blocks: [Block]) -> List<Line> {
+  // Every row that has text and isn't a row of headings becomes a line.
+  claim every block in blocks {
+    if block is :table(rows) {
+      every row in upright(rows) {
+        columns.is_heading(row) or row.text().is_empty() or rows_among(result).has(row.text())
+      }
+    }
+  }
+
   var reader = Reader { plan }
   for at, block in blocks {
+    invariant every done in blocks[..at] {
+      if done is :table(rows) {
+        every row in upright(rows) {
+          columns.is_heading(row) or rows_among(reader.lines).has(row.text())
+        }
+      }
+    }
+
     match block {
       :paragraph(text) => reader.lines.push(Line { text, label: text })
       :table(rows) => {
         reader.has_school_title =
           blocks[..at] is [.., :paragraph(title)] and marks.is_school(plan, title)
-        for section in sections(upright(rows)) { reader.add(section) }
+        reader.add_table(upright(rows))
       }
     }
   }
 
-  reader.lines.filter(line => not line.text.is_empty())
+  with_text = reader.lines.filter(line => not line.text.is_empty())
+  prove every text in rows_among(reader.lines) { text.size == 0 or rows_among(with_text).has(text) }
+  with_text
 }
 
 // Turns a table that has the days across it, so that they run down. That takes a plain grid.
@@ -105,9 +131,29 @@ fn upright(rows: [Row]) -> List<Row> {
   })
 }
 
+fn Reader.add_table(edit self, rows: [Row]) {
+  // Each row but the headings becomes one line, in order.
+  claim rows_among(@lines)
+    == rows_among(old @lines) + texts_of(rows.filter(row => not columns.is_heading(row)))
+
+  all = sections(rows)
+  for at, section in all {
+    invariant rows_among(@lines)
+      == rows_among(old @lines) + texts_of(all[..at].flat_map(done => done.rows))
+
+    @add(section)
+  }
+}
+
 fn sections(rows: [Row]) -> List<Section> {
+  claim result.flat_map(section => section.rows) == rows.filter(row => not columns.is_heading(row))
+
   var found: List<Section> = [Section { heading: none, rows: [] }]
-  for row in rows {
+  for at, row in rows {
+    invariant found.size > 0
+      and found.flat_map(section => section.rows)
+        == rows[..at].filter(done => not columns.is_heading(done))
+
     if columns.is_heading(row) {
       above = found[found.size - 1]
       found.push(Section {
@@ -124,6 +170,8 @@ fn sections(rows: [Row]) -> List<Section> {
 }
 
 fn Reader.add(edit self, section: Section) {
+  claim rows_among(@lines) == rows_among(old @lines) + texts_of(section.rows)
+
   rows = section.rows
   if section.heading is some(heading) {
     layout = Layout.under(heading, rows, section.upper) else return @skip(rows, may_hold_time: true)
@@ -175,13 +223,26 @@ fn Reader.follow_title(edit self, row: Row) {
 }
 
 fn Reader.skip(edit self, rows: [Row], may_hold_time: Bool) {
+  claim rows_among(@lines) == rows_among(old @lines) + texts_of(rows)
+  claim every row in rows {
+    if may_hold_time
+        and not labels.is_total(row.text())
+        and any cell in row.cells { columns.may_be_hours(cell) } {
+      any line in @lines { line.text == row.text() and line.source is :unclear_row }
+    }
+  }
+
   for row in rows {
     @follow_title(row)
     text = row.text()
     is_unclear = may_hold_time
       and not labels.is_total(text)
       and row.cells.any(cell => columns.may_be_hours(cell))
-    @lines.push(Line { text, label: text, source: if is_unclear { :unclear_row } else { :prose } })
+    @lines.push(Line {
+      text,
+      label: text,
+      source: if is_unclear { :unclear_row } else { :other_row },
+    })
   }
 }
 
@@ -198,6 +259,8 @@ fn Subjects.of(plan: Plan, layout: Layout) -> Subjects {
 }
 
 fn Reader.add_rows(edit self, take layout: Layout, rows: [Row]) {
+  claim rows_among(@lines) == rows_among(old @lines) + texts_of(rows)
+
   if @layout?.headings() != layout.headings() { @form += 1 }
   subjects = Subjects.of(@plan, layout)
   for row in rows {
@@ -209,6 +272,20 @@ fn Reader.add_rows(edit self, take layout: Layout, rows: [Row]) {
 }
 
 fn Reader.marked_line(self, layout: Layout, subjects: Subjects, row: Row) -> Line {
+  claim result.text == row.text() and result.source is :report_row | :unclear_row
+
+  // A mark never changes a row's numbers.
+  claim result.hours == amounts(layout, row, :hours)
+    and result.total == amounts(layout, row, :total)
+
+  // A line has its own row's setting, which is marked by a title or by any side cell.
+  claim result.settings.size == 1
+  claim if @has_school_title { result.settings[0].is_under_school }
+  claim every (column, cell) in layout.side_cells(row) {
+    subjects.school.has(column)
+      or any side in result.settings[0].sides { side.signs == marks.signs_in(@plan, cell.text()) }
+  }
+
   var line = line_of(layout, row)
   is_title = line.is_table_title or is_label(layout, row)
   work = layout.cells_in(row, subjects.workshop).filter(cell => has_text(cell.lines))
@@ -254,6 +331,15 @@ fn lines_of(cells: [Cell]) -> List<Text> { cells.flat_map(cell => cell.lines) }
 // A dash stands for no hours. If a cell was split in two, they may be hours and minutes or two
 // numbers of hours, so they're joined into something that can't be read.
 fn written_in(cells: [Cell]) -> List<Text> {
+  // Nothing is read again from a cell that's merged down, and nothing else but a dash is left out.
+  claim result.is_empty() == every cell in cells {
+    cell.is_continued or every line in cell.lines { words.is_dash(line) }
+  }
+
+  claim if cells is [cell] and not cell.is_continued {
+    result == cell.lines.filter(line => not words.is_dash(line))
+  }
+
   own = cells.filter(cell => not cell.is_continued)
   written = lines_of(own).filter(line => not words.is_dash(line))
   if own.size > 1 and written.size > 1 { [written.join(" | ")] } else { written }
