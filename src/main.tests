@@ -1,4 +1,5 @@
 // These tests run the real main, and the real Python, on a simulated machine.
+import file_details
 import server/scenarios { CommandResult, run_command, start_command, write_file }
 import ./samples { fodt, plan_text }
 
@@ -74,6 +75,21 @@ test "what can't be read is named, and the rest is still reviewed" with scenario
       record-book: Ben wasn't read: it isn't the folder of an apprentice in the plan
 
       """
+  })
+}
+
+test "a file or a folder that can't be opened is named, and its week is missing" with scenarios {
+  with_books(() => {
+    name = each("Anna/Herbst", "Anna/Herbst/2.FODT")
+    scenarios.main_host().run_function(() => {
+      file_details.chmod(system.any_path("books/{name}"), 0) catch e { panic("{e}") }
+    })
+
+    result = run_command(command)
+    expect result.exit_code == 1 and result.stderr.starts_with("record-book: {name} wasn't read: ")
+    expect result.stdout.contains("1 week counted")
+      and result.stdout.contains("Missing weeks\n  2026-W42  from 2026-10-12\n\nUnexplained")
+      and result.stdout.contains("Files not counted\n  {name}  ")
   })
 }
 

@@ -191,3 +191,48 @@ test "a signature's date or another remark doesn't go on with the day above" {
   expect read("Fr | a | 8\n9.10.2026 | Anna | ") == ["Fri a 8:00", "Fri Anna -"]
   expect read("Mo (Berufsschule) | a | \nMo (Betrieb) | b | 4") == ["Mon a -", "Mon b 4:00"]
 }
+
+// What stands above a row of work, and how that row is labeled.
+type Above = nothing | page_break | headings | title | narrow_table
+type Labeled = weekday | date | empty | misspelled
+
+data Step { above: Above, labeled: Labeled, day: Weekday, is_readable: Bool }
+
+type Steps = List<Step> where it.size <= 10
+
+// Each row has another power of two, so that a sum tells which rows are in it.
+test "each row's hours are either counted once or quoted in a note" (steps: Steps, order: Order) {
+  places = [[0, 1, 2], [0, 2, 1], [1, 0, 2], [1, 2, 0], [2, 0, 1], [2, 1, 0]][order]
+  headings = places.map(place => ["Tag", "Tätigkeit", "Stunden"][place]).join("|")
+  var rows: List<Text> = [places.map(place => ["Mo", "gefegt", "0"][place]).join("|")]
+  var written = List<Text>()
+  for at, step in steps {
+    written.push("{if step.is_readable { "" } else { "ca. " }}{(1 << at).zero_pad(4)} min")
+    label = match step.labeled {
+      :weekday => "{step.day.names[0]}"
+      :date => "{5 + Int(step.day)}.10."
+      :empty => ""
+      :misspelled => "Mntag"
+    }
+
+    row = places.map(place => [label[..], "Werkstück gehobelt", written[at][..]][place]).join("|")
+    rows.push(match step.above {
+      :nothing => row
+      :page_break => "\n{row}"
+      :headings => "{headings}\n{row}"
+      :title => "Berufsschule >>\n{row}"
+      :narrow_table => "\nNachtrag | {written[at]}\n\n{headings}"
+    })
+  }
+
+  report = of(sample_plan(), blocks_of("KW 41/2026\n{headings}\n{rows.join("\n")}"))
+  var expected = 0
+  for at, step in steps {
+    is_quoted =
+      report.notes.any(note => note is not :unclear_day(_) and "{note}".contains(written[at]))
+    expect is_quoted == (not step.is_readable or step.above is :narrow_table)
+    if not is_quoted { expected += 1 << at }
+  }
+
+  expect report.time() == expected
+}
