@@ -1,6 +1,7 @@
 // Reads what a report says of school and leave outside an activity's own words.
 import ./phrases
 import ./plan { Plan }
+import ./words
 
 // A mark says "school" or "leave" and nothing else. A mention speaks of it in any way at all.
 pub type Sign = school_mark | leave_mark | school_mention | leave_mention
@@ -8,6 +9,13 @@ pub type Sign = school_mark | leave_mark | school_mention | leave_mention
 const fillers: [Str] = ["thema", "themen", "der", "des", "in"]
 
 pub fn signs_in(plan: Plan, text: Str) -> List<Sign> {
+  // No phrase of school or leave is passed over, and nothing is a mark without one.
+  spec all = [plan.school, plan.leave] + plan.skills.map(skill => skill.phrases)
+  claim result.has(:school_mention) == (phrases.count(words.plain(text), plan.school, all) > 0)
+  claim result.has(:leave_mention) == (phrases.count(words.plain(text), plan.leave, all) > 0)
+  claim if result.has(:school_mark) { result.has(:school_mention) }
+  claim if result.has(:leave_mark) { result.has(:leave_mention) }
+
   var signs = List<Sign>()
   if phrases.find(text, [plan.school, plan.leave]).is_empty() { return signs }
 

@@ -146,6 +146,10 @@ proof fn hits_are_counted(
 // Returns the words of `text` that neither hold a phrase of `owner` nor are part of one. Returns
 // none if it has no such phrase.
 pub fn words_besides(text: Str, lists: [List<Phrase>], owner: Int) -> List<Text>? {
+  claim if 0 <= owner < lists.size {
+    (result is none) == (count(words.plain(text), lists[owner], lists) == 0)
+  }
+
   all = words.split(text)
   places = unhidden_places(all.join(" "), lists).filter(place => place.hit.owner == owner)
   if places.is_empty() { return none }
