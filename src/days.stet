@@ -36,7 +36,7 @@ pub spec fn are_made_of(days: [Day], all: [Line], measure: Measure) -> Bool {
       == lines.sum_of(all, measure) - lines.sum_without_totals(all, measure)
 }
 
-pub spec fn hold(days: [Day], amount: Amount) -> Bool {
+pub spec fn have_amount(days: [Day], amount: Amount) -> Bool {
   any day in days {
     (any line in day.lines { line.hours.has(amount) or line.total.has(amount) })
       or any line in day.totals { line.hours.has(amount) or line.total.has(amount) }
@@ -47,13 +47,9 @@ pub proof fn amount_is_kept(days: [Day], all: [Line], line: Line, amount: Amount
   require are_made_of(days, all, :copies(amount)),
     all.has(line),
     (line.hours + line.total).has(amount)
-  claim hold(days, amount)
+  claim have_amount(days, amount)
 
   prove line.measure(:copies(amount)) > 0
-  prove lines.sum_of(all, :copies(amount)) > 0
-  prove any day in days {
-    lines.sum_of(day.lines, :copies(amount)) > 0 or lines.sum_of(day.totals, :copies(amount)) > 0
-  }
 }
 
 spec fn measure_the_same(a: [Day], b: [Day], measure: Measure) -> Bool {

@@ -101,6 +101,16 @@ pub fn find(activity: Str, lists: [List<Phrase>]) -> List<Hit> {
   prove every owner, list in lists {
     hits.count(hit => hit.owner == owner) == count(text, list, lists)
   } by {
+    // All of this owner's hits are phrases of its list, so the lemma counts them all.
+    prove every hit in hits {
+      hit.owner != owner or is_found(hit.phrase, text, list, lists)
+    }
+
+    count_same(
+      hits,
+      hit => hit.owner == owner,
+      hit => hit.owner == owner and is_found(hit.phrase, text, list, lists),
+    )
     hits_are_counted(hits, owner, text, list, lists)
   }
 
@@ -132,6 +142,7 @@ proof fn hits_are_counted(
   earlier = list[..list.size - 1]
   hits_are_counted(hits, owner, text, earlier, lists)
   if has(text, last, lists) and not is_found(last.text, text, earlier, lists) {
+    // A phrase that's new has exactly one hit.
     prove hits.count(hit => hit.owner == owner and hit.phrase == last.text) == 1
     prove hits.count(hit => hit.owner == owner and is_found(hit.phrase, text, list, lists))
       == hits.count(hit => hit.owner == owner and is_found(hit.phrase, text, earlier, lists))
@@ -196,6 +207,8 @@ fn unhidden_places(text: [u8], lists: [List<Phrase>]) -> List<Place> {
   }
 
   places = places_in(text, lists)
+
+  // Every longer phrase in the text is itself one of the places.
   prove every place in places {
     is_inside_longer(text, lists, place.start, place.end)
       == any other in places { hides(other, place) }
@@ -230,9 +243,6 @@ fn outermost(places: [Place]) -> List<Place> {
 
     invariant at == 0 and widest == (0, 0)
       or any done in sorted[..at] { done.start == widest.0 and done.end == widest.1 }
-    invariant every kept in unhidden {
-      sorted.has(kept) and every other in sorted { not hides(other, kept) }
-    }
 
     invariant every done in sorted[..at] {
       unhidden.has(done) or any other in sorted { hides(other, done) }

@@ -56,6 +56,7 @@ spec fn Report.shown_time(self) -> Int {
   })
 }
 
+// The time that goes to a skill.
 spec fn Report.taught_time(self, plan: Plan) -> Int {
   @entries.sum(
     entry => if classify.verdict(plan, entry.heading, entry.activity, entry.standing) is :skill(_) {
@@ -119,9 +120,8 @@ pub fn of(plan: Plan, blocks: [Block]) -> Report {
 
   (week, all_days) = days.of(all_lines)
   var report = Report.of_days(plan, week, all_days)
-  prove days.are_made_of(all_days, all_lines, :activity_time)
-  prove days.are_made_of(all_days, all_lines, :written_time)
-  prove days.are_made_of(all_days, all_lines, :unmarked_time)
+
+  // Each number of a line is still in some day, which has noted it if it can't be read.
   prove every line in all_lines {
     every amount in line.hours + line.total {
       amount.minutes is not none or not amount.is_number or report.quotes(amount)
@@ -159,7 +159,6 @@ fn Report.of_days(plan: Plan, week: Week, all: [Day]) -> Report {
     invariant days.in_lines(all[..at], :activity_time)
       <= report.shown_time()
       <= days.in_lines(all[..at], :written_time)
-    invariant report.notes_are_fair()
     invariant report.taught_time(plan) <= days.in_lines(all[..at], :unmarked_time)
     invariant every done in all[..at] { report.quotes_unreadable_on(done) }
 
@@ -185,6 +184,8 @@ spec fn Report.goes_on_from(self, before: Report) -> Bool {
 
 fn Report.add_day(edit self, plan: Plan, day: Day) {
   claim @goes_on_from(old self)
+
+  // The day adds its hours or else its totals, and never both.
   claim lines.sum_of(day.lines, :activity_time)
     <= @shown_time() - (old self).shown_time()
     <= work.time_on(day)

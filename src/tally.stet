@@ -92,6 +92,9 @@ pub fn Tally.of(bookings: [Booking], skill_count: Size) -> Tally {
 
   var tally = Tally { skills: List.filled(skill_count, 0) }
   for at, booking in bookings {
+    // The prover can find this by itself, but only by a long search.
+    invariant tally.skills.sum() + tally.school + tally.leave + time_of(tally.unclassified)
+      == time_of(bookings[..at])
     invariant tally.unclassified
       == bookings[..at].filter(done => done.verdict is :unmatched | :undecided)
 
