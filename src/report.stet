@@ -99,6 +99,15 @@ pub fn of(plan: Plan, blocks: [Block]) -> Report {
       and result.notes_are_fair()
   }
 
+  // Each entry that has time goes where the marks of its own rows send it.
+  claim if succeeds {
+    if days.of(all) returns found {
+      result.week == found.0 and every entry in result.entries {
+        entry.minutes is none or any day in found.1 { is_entry_on(entry, day, plan, result.week) }
+      }
+    }
+  }
+
   // The skills get no more time than is written in rows that say nothing of school or leave.
   claim if succeeds {
     result.taught_time(plan) <= lines.sum_without_totals(all, :unmarked_time)
@@ -150,7 +159,11 @@ fn Report.of_days(plan: Plan, week: Week, all: [Day]) -> Report {
   claim days.in_lines(all, :activity_time)
     <= result.shown_time()
     <= days.in_lines(all, :written_time)
-  claim result.notes_are_fair()
+  claim result.notes_are_fair() and result.week == week
+  claim every entry in result.entries {
+    entry.minutes is none or any day in all { is_entry_on(entry, day, plan, week) }
+  }
+
   claim result.taught_time(plan) <= days.in_lines(all, :unmarked_time)
   claim every day in all { result.quotes_unreadable_on(day) }
 
@@ -160,6 +173,10 @@ fn Report.of_days(plan: Plan, week: Week, all: [Day]) -> Report {
       <= report.shown_time()
       <= days.in_lines(all[..at], :written_time)
     invariant report.taught_time(plan) <= days.in_lines(all[..at], :unmarked_time)
+    invariant report.week == week and every entry in report.entries {
+      entry.minutes is none or any done in all { is_entry_on(entry, done, plan, week) }
+    }
+
     invariant every done in all[..at] { report.quotes_unreadable_on(done) }
 
     report.add_day(plan, day)
@@ -191,11 +208,20 @@ fn Report.add_day(edit self, plan: Plan, day: Day) {
     <= work.time_on(day)
     <= lines.sum_of(day.lines, :written_time)
   claim @taught_time(plan) - (old self).taught_time(plan) <= lines.sum_of(day.lines, :unmarked_time)
+  claim @shown_time() - (old self).shown_time() == work.time_on(day) or work.has_bare_number(day)
   claim @quotes_unreadable_on(day)
+  claim every at in (old @entries).size..@entries.size {
+    @entries[at].minutes is none or is_entry_on(@entries[at], day, plan, @week)
+  }
 
   before = @time()
   if day.label.has_day() or day.records_time() {
-    @add_entries(plan, day, work.of(day, before))
+    tasks = work.of(day, before)
+    spec first = @entries.size
+    @add_entries(plan, day, tasks)
+    prove every at in first..@entries.size {
+      is_entry_for(@entries[at], tasks[at - first], plan, day.label.days(@week))
+    }
   } else {
     prove every line in day.lines {
       hours.time_in(line.hours) == 0 and hours.time_in(line.total) == 0
@@ -216,6 +242,12 @@ spec fn is_entry_for(entry: Entry, task: Task, plan: Plan, weekdays: [Weekday]) 
     and (entry.standing is :unmarked or entry.standing == Standing.of(task.rows))
     and classify.verdict(plan, entry.heading, entry.activity, entry.standing)
       == classify.verdict(plan, entry.heading, entry.activity, Standing.of(task.rows))
+}
+
+spec fn is_entry_on(entry: Entry, day: Day, plan: Plan, week: Week) -> Bool {
+  any task: Task {
+    work.has_own_rows(task, day) and is_entry_for(entry, task, plan, day.label.days(week))
+  }
 }
 
 fn Report.add_entries(edit self, plan: Plan, day: Day, tasks: [Task]) {

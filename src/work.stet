@@ -41,12 +41,19 @@ pub spec fn amounts_of(line: Line, day: Day) -> [Amount] {
 
 pub spec fn time_on(day: Day) -> Int { day.lines.sum(line => hours.time_in(amounts_of(line, day))) }
 
+pub spec fn has_bare_number(day: Day) -> Bool {
+  any line in day.lines {
+    amounts_of(line, day).size > 0 and not marks.have_activity(line.settings)
+  }
+}
+
 // The task is a whole line, or one of its activities with the hours beside that.
 spec fn is_from(task: Task, line: Line, amounts: [Amount]) -> Bool {
   task.rows == line.settings
-    and (task.amounts == amounts or any at, activity in line.activity {
-      task.activity == activity and at < amounts.size and task.amounts == [amounts[at]]
-    })
+    and (task.amounts == amounts and task.activity == line.activity.join("; ")
+      or any at, activity in line.activity {
+        task.activity == activity and at < amounts.size and task.amounts == [amounts[at]]
+      })
 }
 
 // The task has the rows of its own line, or else of all the day's work.
@@ -97,6 +104,9 @@ spec fn are_all_of(tasks: [Task], day: Day) -> Bool {
 // If a day gives its hours only once, they're for all that was done that day.
 fn tasks_of(day: Day) -> List<Task> {
   claim are_all_of(result, day)
+  claim result.size <= 1 or every task in result {
+    any line in day.lines { is_from(task, line, amounts_of(line, day)) }
+  }
 
   has_hours = day.lines.any(line => not line.hours.is_empty())
   var tasks = List<Task>(), rows = List<Setting>()
@@ -140,7 +150,8 @@ fn tasks_of(day: Day) -> List<Task> {
 // A last row that has only a number is a total if it's the sum of several rows above it.
 fn ends_with_bare_total(tasks: [Task], earlier_days: Int) -> Bool {
   claim if result {
-    tasks.last() is some(last)
+    tasks.size > 1
+      and tasks.last() is some(last)
       and last.is_readable()
       and not marks.have_activity(last.rows)
       and is_sum(hours.time_in(last.amounts), tasks[..tasks.size - 1], earlier_days)
@@ -174,8 +185,13 @@ pub fn of(day: Day, earlier_days: Int) -> List<Task> {
     }
   }
 
-  // No hours are parted from their rows' marks.
-  claim every task in result { task.amounts.size == 0 or has_own_rows(task, day) }
+  claim time_of(result) == time_on(day) or has_bare_number(day)
+
+  // No activity and no hours are parted from their rows' marks.
+  claim every task in result {
+    task.amounts.size == 0 and task.activity.size == 0 or has_own_rows(task, day)
+  }
+
   claim unmarked_time(result) <= lines.sum_of(day.lines, :unmarked_time)
 
   var tasks = tasks_of(day)
