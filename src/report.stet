@@ -173,9 +173,6 @@ fn Report.of_days(plan: Plan, week: Week, all: [Day]) -> Report {
       <= report.shown_time()
       <= days.in_lines(all[..at], :written_time)
     invariant report.taught_time(plan) <= days.in_lines(all[..at], :unmarked_time)
-    invariant report.week == week and every entry in report.entries {
-      entry.minutes is none or any done in all { is_entry_on(entry, done, plan, week) }
-    }
 
     invariant every done in all[..at] { report.quotes_unreadable_on(done) }
 

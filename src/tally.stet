@@ -95,8 +95,6 @@ pub fn Tally.of(bookings: [Booking], skill_count: Size) -> Tally {
     // The prover can find this by itself, but only by a long search.
     invariant tally.skills.sum() + tally.school + tally.leave + time_of(tally.unclassified)
       == time_of(bookings[..at])
-    invariant tally.unclassified
-      == bookings[..at].filter(done => done.verdict is :unmatched | :undecided)
 
     match booking.verdict {
       :skill(skill) => tally.skills[skill] += booking.entry.time()
