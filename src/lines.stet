@@ -258,12 +258,40 @@ fn Subjects.of(plan: Plan, layout: Layout) -> Subjects {
   Subjects { school, workshop: layout.with_role(:activity).filter(place => not school.has(place)) }
 }
 
+// The line has the row's numbers, whatever its marks, and the signs of all its side cells.
+spec fn is_line_for(line: Line, row: Row, layout: Layout, subjects: Subjects, plan: Plan) -> Bool {
+  line.hours == amounts(layout, row, :hours)
+    and line.total == amounts(layout, row, :total)
+    and line.settings.size == 1
+    and every (column, cell) in layout.side_cells(row) {
+      subjects.school.has(column)
+        or any side in line.settings[0].sides { side.signs == marks.signs_in(plan, cell.text()) }
+    }
+}
+
 fn Reader.add_rows(edit self, take layout: Layout, rows: [Row]) {
   claim rows_among(@lines) == rows_among(old @lines) + texts_of(rows)
 
+  // Each line is made from its own row, and the earlier ones stay as they were.
+  claim (old @lines).is_prefix_of(@lines) and @lines.size == (old @lines).size + rows.size
+  claim every at, row in rows {
+    is_line_for(
+      @lines[(old @lines).size + at],
+      row,
+      old layout,
+      Subjects.of(old @plan, old layout),
+      old @plan,
+    )
+  }
+
   if @layout?.headings() != layout.headings() { @form += 1 }
   subjects = Subjects.of(@plan, layout)
-  for row in rows {
+  for at, row in rows {
+    invariant @lines.size == (old @lines).size + at and @plan == old @plan
+    invariant every done in 0..at {
+      is_line_for(@lines[(old @lines).size + done], rows[done], layout, subjects, @plan)
+    }
+
     @follow_title(row)
     @lines.push(@marked_line(layout, subjects, row))
   }
@@ -274,17 +302,8 @@ fn Reader.add_rows(edit self, take layout: Layout, rows: [Row]) {
 fn Reader.marked_line(self, layout: Layout, subjects: Subjects, row: Row) -> Line {
   claim result.text == row.text() and result.source is :report_row | :unclear_row
 
-  // A mark never changes a row's numbers.
-  claim result.hours == amounts(layout, row, :hours)
-    and result.total == amounts(layout, row, :total)
-
-  // A line has its own row's setting, which is marked by a title or by any side cell.
-  claim result.settings.size == 1
+  claim is_line_for(result, row, layout, subjects, @plan)
   claim if @has_school_title { result.settings[0].is_under_school }
-  claim every (column, cell) in layout.side_cells(row) {
-    subjects.school.has(column)
-      or any side in result.settings[0].sides { side.signs == marks.signs_in(@plan, cell.text()) }
-  }
 
   var line = line_of(layout, row)
   is_title = line.is_table_title or is_label(layout, row)
@@ -305,6 +324,12 @@ fn Reader.marked_line(self, layout: Layout, subjects: Subjects, row: Row) -> Lin
     } else if words.is_word(cell.text()) and not is_title and not line.is_total() {
       activity.push(cell)
     }
+  }
+
+  // Stating this here spares the prover a long search.
+  prove every (column, cell) in layout.side_cells(row) {
+    subjects.school.has(column)
+      or any side in sides { side.signs == marks.signs_in(@plan, cell.text()) }
   }
 
   if not is_title {
@@ -346,6 +371,8 @@ fn written_in(cells: [Cell]) -> List<Text> {
 }
 
 fn amounts(layout: Layout, row: Row, role: Role) -> List<Amount> {
+  claim result.map(amount => amount.text) == written_in(layout.cells(row, role))
+
   written_in(layout.cells(row, role)).map(text => Amount(text, layout.unit(row, role)))
 }
 
@@ -364,6 +391,10 @@ fn is_label(layout: Layout, row: Row) -> Bool {
 }
 
 fn line_of(layout: Layout, row: Row) -> Line {
+  claim result.hours == amounts(layout, row, :hours)
+    and result.total == amounts(layout, row, :total)
+  claim result.settings.is_empty()
+
   hours = layout.cells(row, :hours)
   line = Line {
     text: row.text(),

@@ -39,6 +39,8 @@ spec fn is_inside_longer(text: [u8], lists: [List<Phrase>], start: Int, end: Int
 }
 
 pub spec fn has(text: [u8], phrase: Phrase, lists: [List<Phrase>]) -> Bool {
+  opaque
+
   any start in 0..text.size {
     is_written_at(text, phrase, start)
       and not is_inside_longer(text, lists, start, start + phrase.text.size)
@@ -101,17 +103,7 @@ pub fn find(activity: Str, lists: [List<Phrase>]) -> List<Hit> {
   prove every owner, list in lists {
     hits.count(hit => hit.owner == owner) == count(text, list, lists)
   } by {
-    // All of this owner's hits are phrases of its list, so the lemma counts them all.
-    prove every hit in hits {
-      hit.owner != owner or is_found(hit.phrase, text, list, lists)
-    }
-
-    count_same(
-      hits,
-      hit => hit.owner == owner,
-      hit => hit.owner == owner and is_found(hit.phrase, text, list, lists),
-    )
-    hits_are_counted(hits, owner, text, list, lists)
+    all_hits_are_counted(hits, owner, text, list, lists)
   }
 
   hits
@@ -121,6 +113,30 @@ spec fn is_found(words_found: [u8], text: [u8], list: [Phrase], lists: [List<Phr
   any phrase in list { phrase.text == words_found and has(text, phrase, lists) }
 }
 
+proof fn all_hits_are_counted(
+  hits: [Hit],
+  owner: Int,
+  text: [u8],
+  list: [Phrase],
+  lists: [List<Phrase>],
+) {
+  require hits.all_distinct(hit => (hit.owner, hit.phrase))
+  require every hit in hits {
+    hit.owner != owner or is_found(hit.phrase, text, list, lists)
+  }
+
+  require every phrase in list {
+    if has(text, phrase, lists) {
+      any hit in hits { hit.owner == owner and hit.phrase == phrase.text }
+    }
+  }
+
+  claim hits.count(hit => hit.owner == owner) == count(text, list, lists)
+
+  hits_are_counted(hits, owner, text, list, lists)
+}
+
+// The induction is on the list, so this only counts the hits that are in it.
 proof fn hits_are_counted(
   hits: [Hit],
   owner: Int,
