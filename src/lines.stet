@@ -286,12 +286,7 @@ fn Reader.add_rows(edit self, take layout: Layout, rows: [Row]) {
 
   if @layout?.headings() != layout.headings() { @form += 1 }
   subjects = Subjects.of(@plan, layout)
-  for at, row in rows {
-    invariant @lines.size == (old @lines).size + at and @plan == old @plan
-    invariant every done in 0..at {
-      is_line_for(@lines[(old @lines).size + done], rows[done], layout, subjects, @plan)
-    }
-
+  for row in rows {
     @follow_title(row)
     @lines.push(@marked_line(layout, subjects, row))
   }

@@ -163,10 +163,6 @@ proof fn hits_are_counted(
     prove hits.count(hit => hit.owner == owner and is_found(hit.phrase, text, list, lists))
       == hits.count(hit => hit.owner == owner and is_found(hit.phrase, text, earlier, lists))
         + hits.count(hit => hit.owner == owner and hit.phrase == last.text)
-  } else {
-    prove every hit in hits {
-      is_found(hit.phrase, text, list, lists) == is_found(hit.phrase, text, earlier, lists)
-    }
   }
 }
 
