@@ -236,3 +236,16 @@ test "each row's hours are either counted once or quoted in a note" (steps: Step
 
   expect report.time() == expected
 }
+
+test "a total isn't work, whatever it's called and whatever stands beside it" {
+  rows = each(
+    "Mo | a | 3\n | b | 5\nStunden > | 8",
+    "Mo | a | 3\n | b | 5\n | Stunden | 8",
+    "Mo | a | 3\n | b | 5\n | Gesamtarbeitszeit | 8",
+    "Montag, 5. Oktober | a | 3\n | b | 5\n^Montag, 5. Oktober | Summe | 8",
+    "Mo (Berufsschule) | a | 3\n | b | 5\n^Mo (Berufsschule) | Summe | 8",
+  )
+  expect read(rows) == ["Mon a 3:00", "Mon b 5:00"]
+}
+
+expect read("Mo | | a | 8\n | Summe | | 8", "Tag | Ort | Tätigkeit | Stunden") == ["Mon a 8:00"]
