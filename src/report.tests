@@ -249,3 +249,53 @@ test "a total isn't work, whatever it's called and whatever stands beside it" {
 }
 
 expect read("Mo | | a | 8\n | Summe | | 8", "Tag | Ort | Tätigkeit | Stunden") == ["Mon a 8:00"]
+
+type Hours = Int where 1 <= it <= 4
+type DayStyle = short | with_month | with_den | with_remark
+type TotalPlace = activity | beside_merged_day | day_column | merged_across | side_column
+
+table Caption | text: Str {
+  sum         | "Summe"
+  all_hours   | "Summe aller Stunden"
+  workshop    | "Summe Betrieb"
+  day         | "Tagesarbeitszeit"
+  whole       | "Gesamtarbeitszeit:"
+  short       | "Gesamtstd."
+  shorter     | "Ges."
+  together    | "Zusammen"
+  sign        | "Σ"
+  hours       | "Stunden"
+  time        | "Arbeitszeit (Std.)"
+}
+
+data Summed { style: DayStyle, hours: (Hours, Hours), total: (Caption, TotalPlace)? }
+
+test "rows of totals change nothing, however they're named and placed" (week: [Summed; 3]) {
+  var plain = "", summed = ""
+  for at, day in week {
+    name = ["Montag", "Dienstag", "Mittwoch"][at]
+    label = match day.style {
+      :short => "{name[..2]}"
+      :with_month => "{name}, {5 + at}. Oktober"
+      :with_den => "{name}, den {5 + at}.10."
+      :with_remark => "{name} (Berufsschule)"
+    }
+
+    rows = "{label} | | Zinken | {day.hours.0}\n | | Lack | {day.hours.1}\n"
+    plain.add(rows)
+    summed.add(rows)
+    (caption, place) = day.total else continue
+    summed.add(match place {
+      :activity => " | | {caption.text}"
+      :beside_merged_day => "^{label} | | {caption.text}"
+      :day_column => "{caption.text} | | "
+      :merged_across => "{caption.text} >>"
+      :side_column => " | {caption.text} | "
+    })
+
+    summed.add(" | {day.hours.0 + day.hours.1}\n")
+  }
+
+  headings = "Tag | Ort | Tätigkeit | Stunden"
+  expect read(summed, headings) == read(plain, headings)
+}
