@@ -73,23 +73,43 @@ pub fn Label.days(self, week: Week) -> List<Weekday> {
   Weekday.all.filter(day => named.has(day))
 }
 
-const total_words: [Str] = [
-  "gesamt", "insgesamt", "total", "gesamtstunden", "gesamtstundenzahl", "gesamtzeit",
-  "wochenstunden", "tagesstunden", "wochenarbeitszeit", "uebertrag",
+const total_words: [Str] = ["gesamt", "ges", "insgesamt", "zusammen", "total", "uebertrag", "σ"]
+
+const time_words: [Str] = [
+  "stunden", "std", "h", "zeit", "dauer", "arbeitszeit", "arbeitsstunden", "stundenzahl",
 ]
 
 const words_beside_total: [Str] = [
-  "stunden", "std", "h", "zeit", "arbeitszeit", "arbeitsstunden", "woche", "tag", "kw", "der",
-  "pro", "in", "diese", "dieser",
+  "woche", "tag", "kw", "der", "aller", "pro", "in", "diese", "dieser",
 ]
 
-fn is_total_word(word: Str) -> Bool { total_words.has(word) or word.ends_with("summe") }
+// A word for time is a total's too if it begins with one of these, as "Wochenstunden" does.
+const total_prefixes: [Str] = ["gesamt", "wochen", "tages"]
 
-// Returns true for "Summe Montag" or "Stunden gesamt", but not for "Werkstatt gesamt gefegt".
-pub fn is_total(text: Str) -> Bool {
-  names = words.split(text).filter(word => words.is_word(word))
-  names.any(word => is_total_word(word))
-    and names.all(
-      word => is_total_word(word) or words_beside_total.has(word) or Weekday.named(word) is not none
+fn is_total_word(word: Str) -> Bool {
+  total_words.has(word)
+    or word.ends_with("summe")
+    or total_prefixes.any(
+      prefix => word.strip_prefix(prefix) is some(rest) and time_words.has(rest)
     )
+}
+
+fn goes_with_total(word: Str) -> Bool { time_words.has(word) or words_beside_total.has(word) }
+
+fn words_in(text: Str) -> List<Text> { words.split(text).filter(word => words.is_word(word)) }
+
+// Returns true for "Summe Betrieb" or "Stunden gesamt", but not for "Werkstatt gesamt gefegt".
+pub fn is_total(text: Str) -> Bool {
+  names = words_in(text)
+  names is ["summe", _]
+    or names.any(word => is_total_word(word))
+      and names.all(
+        word => is_total_word(word) or goes_with_total(word) or Weekday.named(word) is not none
+      )
+}
+
+// Returns true for "Stunden" or "Arbeitszeit diese Woche", which name neither a day nor any work.
+pub fn names_only_time(text: Str) -> Bool {
+  names = words_in(text)
+  names.any(word => time_words.has(word)) and names.all(word => goes_with_total(word))
 }

@@ -26,3 +26,5 @@ expect is_total(
 )
 
 expect not is_total(each("", "Stunden", "Montag", "Werkstatt gesamt gefegt"))
+
+expect not is_total(each("Zusammen gebaut", "Tageslicht", "Auftragssumme ermittelt"))

@@ -18,13 +18,21 @@ pub data Line {
   activity: List<Text> = [],
   hours: List<Amount> = [],
   total: List<Amount> = [],
-  shares_hours: Bool = false,  // Its hours cell is merged with the one above.
+  repeats_label: Bool = false,  // The last label above it is the same.
+  shares_hours: Bool = false,   // Its hours cell is merged with the one above.
   source: Source = :prose,
   is_table_title: Bool = false,
   settings: List<Setting> = [],  // It has one for each of the report's rows that it's made of.
 }
 
-pub fn Line.is_total(self) -> Bool { labels.is_total("{@label} {@activity.join(" ")}") }
+// A day's label doesn't keep a total beside it from being one, unless it has something new to say.
+pub fn Line.is_total(self) -> Bool {
+  activity = @activity.join(" ")
+  labels.is_total(@text)
+    or labels.is_total("{@label} {activity}")
+    or labels.is_total(activity) and (@repeats_label or Label.parse(@label).remark.is_empty())
+    or @has_number() and not has_text(@activity) and labels.names_only_time(@label)
+}
 
 pub fn Line.has_number(self) -> Bool {
   @hours.any(amount => amount.is_number) or @total.any(amount => amount.is_number)
@@ -301,6 +309,7 @@ fn Reader.marked_line(self, layout: Layout, subjects: Subjects, row: Row) -> Lin
   claim if @has_school_title { result.settings[0].is_under_school }
 
   var line = line_of(layout, row)
+  line.repeats_label = @lines.last_where(above => not above.label.is_empty())?.label == line.label
   is_title = line.is_table_title or is_label(layout, row)
   work = layout.cells_in(row, subjects.workshop).filter(cell => has_text(cell.lines))
   var school = layout.cells_in(row, subjects.school).filter(cell => has_text(cell.lines))
@@ -335,7 +344,7 @@ fn Reader.marked_line(self, layout: Layout, subjects: Subjects, row: Row) -> Lin
   line.settings.push(Setting {
     label: line.label,
     form: @form,
-    has_activity: not is_title and has_text(lines_of(activity)),
+    has_activity: not is_title and names_work(lines_of(activity)),
     is_under_school: @has_school_title or not school.is_empty(),
     is_split: not is_title and not school.is_empty() and not work.is_empty(),
     sides,
@@ -345,6 +354,10 @@ fn Reader.marked_line(self, layout: Layout, subjects: Subjects, row: Row) -> Lin
 }
 
 fn has_text(lines: [Text]) -> Bool { lines.any(line => not words.is_dash(line)) }
+
+fn names_work(lines: [Text]) -> Bool {
+  has_text(lines) and not labels.names_only_time(lines.join(" "))
+}
 
 fn lines_of(cells: [Cell]) -> List<Text> { cells.flat_map(cell => cell.lines) }
 

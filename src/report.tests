@@ -299,3 +299,7 @@ test "rows of totals change nothing, however they're named and placed" (week: [S
   headings = "Tag | Ort | Tätigkeit | Stunden"
   expect read(summed, headings) == read(plain, headings)
 }
+
+test "a number beside \"Stunden\" that's no sum is still the day's hours" {
+  expect read("Mo | Zinken | \n | Stunden | 8") == ["Mon Zinken; Stunden 8:00"]
+}
