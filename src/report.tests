@@ -303,3 +303,15 @@ test "rows of totals change nothing, however they're named and placed" (week: [S
 test "a number beside \"Stunden\" that's no sum is still the day's hours" {
   expect read("Mo | Zinken | \n | Stunden | 8") == ["Mon Zinken; Stunden 8:00"]
 }
+
+test "a total with no name is one even if the week's total or a signature follows it" {
+  expect read("Mo | a | 8\nDi | b | 3\n | c | 4\n | | 7\n | | 15")
+    == ["Mon a 8:00", "Tue b 3:00", "Tue c 4:00"]
+  expect read("Mo | a | 3\n | b | 4\n | | 7\n | Unterschrift | ")
+    == ["Mon a 3:00", "Mon b 4:00", "Mon Unterschrift -"]
+}
+
+test "the week's total doesn't give the last day's hours to just one of its activities" {
+  expect read("Mo | a | 8\nDi | Zinken | \n | Lack | 7\n | | 15")
+    == ["Mon a 8:00", "Tue Zinken; Lack 7:00"]
+}
