@@ -315,3 +315,29 @@ test "the week's total doesn't give the last day's hours to just one of its acti
   expect read("Mo | a | 8\nDi | Zinken | \n | Lack | 7\n | | 15")
     == ["Mon a 8:00", "Tue Zinken; Lack 7:00"]
 }
+
+// A day has two or more numbers, which it may add up, or else gives its hours once.
+type Timing = apart(Hours, Hours, third: Hours?, is_summed: Bool) | once(Hours, is_first: Bool)
+
+test "totals with no name change nothing" (week: [Timing; 3], sums_week: Bool, is_signed: Bool) {
+  var plain = "", summed = "", week_sum = 0
+  for at, timing in week {
+    day = ["Mo", "Di", "Mi"][at]
+    cells: List<Hours?> = match timing {
+      :apart(first, second, third, _) => [first, second, third]
+      :once(number, true) => [number, none]
+      :once(number, false) => [none, number]
+    }
+
+    rows = cells.map(cell => "{day} | Zinken | {cell.map(number => "{number}") else ""}\n").join("")
+    day_sum = cells.sum(cell => Int(cell else 0))
+    plain.add(rows)
+    summed.add(rows)
+    if timing is :apart(_, _, _, true) { summed.add(" | | {day_sum}\n") }
+    week_sum += day_sum
+  }
+
+  if sums_week { summed.add(" | | {week_sum}\n") }
+  footer = if is_signed { " | Unterschrift | " } else { "" }
+  expect read(summed + footer) == read(plain + footer)
+}
