@@ -89,23 +89,30 @@ fn tasks_in(line: Line, amounts: [Amount]) -> List<Task> {
   tasks
 }
 
-spec fn are_all_of(tasks: [Task], day: Day) -> Bool {
-  time_of(tasks) == time_on(day)
-    and activity_time(tasks) >= lines.sum_of(day.lines, :activity_time)
-    and unmarked_time(tasks) <= lines.sum_of(day.lines, :unmarked_time)
-    and (every task in tasks { has_own_rows(task, day) })
-    and every line in day.lines {
-      every amount in amounts_of(line, day) {
-        any task in tasks { task.amounts.has(amount) }
-      }
-    }
+spec fn is_from_a_line(task: Task, day: Day) -> Bool {
+  any line in day.lines { is_from(task, line, amounts_of(line, day)) }
 }
 
-// If a day gives its hours only once, they're for all that was done that day.
-fn tasks_of(day: Day) -> List<Task> {
-  claim are_all_of(result, day)
-  claim result.size <= 1 or every task in result {
-    any line in day.lines { is_from(task, line, amounts_of(line, day)) }
+spec fn has_amount(tasks: [Task], amount: Amount) -> Bool {
+  any task in tasks { task.amounts.has(amount) }
+}
+
+// Returns the tasks of the day's lines, and all the rows of its work.
+fn tasks_of(day: Day) -> (List<Task>, List<Setting>) {
+  claim time_of(result.0) == time_on(day)
+  claim activity_time(result.0) >= lines.sum_of(day.lines, :activity_time)
+  claim unmarked_time(result.0) <= lines.sum_of(day.lines, :unmarked_time)
+  claim every task in result.0 { is_from_a_line(task, day) }
+  claim every task in result.0 {
+    every row in task.rows { result.1.has(row) }
+  }
+
+  claim every line in day.lines {
+    line.is_table_title or every row in line.settings { result.1.has(row) }
+  }
+
+  claim every line in day.lines {
+    every amount in amounts_of(line, day) { has_amount(result.0, amount) }
   }
 
   has_hours = day.lines.any(line => not line.hours.is_empty())
@@ -138,44 +145,94 @@ fn tasks_of(day: Day) -> List<Task> {
     }
   }
 
-  [timed] = tasks.filter(task => not task.amounts.is_empty()) else return tasks
+  (tasks, rows)
+}
+
+// Returns the last task that has a number, with those above and below it.
+fn cut_at_last_number(tasks: [Task]) -> (List<Task>, Task, List<Task>)? {
+  claim if result is some((above, last, below)) {
+    tasks == above + [last] + below and last.amounts.size > 0 and readable_time(below) == 0
+  }
+
+  at = try tasks.find_last_where(task => not task.amounts.is_empty())
+  (copy tasks[..at], tasks[at], copy tasks[at + 1..])
+}
+
+// A row that has only a number is a total if it's the sum of several rows above it.
+fn is_bare_total(task: Task, above: [Task], earlier_days: Int) -> Bool {
+  claim if result {
+    task.is_readable()
+      and not marks.have_activity(task.rows)
+      and is_sum(hours.time_in(task.amounts), readable_time(above), earlier_days)
+  }
+
+  minutes = task.minutes() else return false
+  times = above.filter_map(other => other.minutes())
+  not task.rows.any(row => row.has_activity)
+    and not times.is_empty()
+    and (times.size > 1 and minutes == times.sum()
+      or earlier_days > 0 and minutes == earlier_days + times.sum())
+}
+
+spec fn is_sum(minutes: Int, day: Int, earlier_days: Int) -> Bool {
+  minutes == day or minutes == earlier_days + day
+}
+
+// That's no total, the day's or the week's, or the day's and then another.
+spec fn are_totals(minutes: Int, day: Int, earlier_days: Int) -> Bool {
+  minutes == 0 or is_sum(minutes, day, earlier_days) or is_sum(minutes - day, day, earlier_days)
+}
+
+// A day's numbers may end with its own total, the week's or both.
+fn without_bare_totals(tasks: [Task], earlier_days: Int) -> List<Task> {
+  claim are_totals(time_of(tasks) - time_of(result), readable_time(result), earlier_days)
+  claim time_of(result) <= time_of(tasks) and unmarked_time(result) <= unmarked_time(tasks)
+  claim activity_time(result) == activity_time(tasks)
+  claim every task in result { tasks.has(task) }
+  claim every task in tasks {
+    result.has(task) or task.is_readable() and not marks.have_activity(task.rows)
+  }
+
+  claim time_of(result) == time_of(tasks)
+    or any task in tasks { task.amounts.size > 0 and not marks.have_activity(task.rows) }
+
+  (above, last, below) = cut_at_last_number(tasks) else return copy tasks
+  if cut_at_last_number(above) is some((further_up, before, between))
+      and is_bare_total(before, further_up, 0)
+      and is_bare_total(last, further_up, earlier_days) {
+    return further_up + between + below
+  }
+
+  if is_bare_total(last, above, earlier_days) { above + below } else { copy tasks }
+}
+
+// If a day gives its hours only once, they're for all that was done that day, in all its `rows`.
+fn sharing_hours(tasks: [Task], rows: [Setting]) -> List<Task> {
+  proved require every task in tasks {
+    every row in task.rows { rows.has(row) }
+  }
+
+  claim time_of(result) == time_of(tasks) and readable_time(result) == readable_time(tasks)
+  claim unmarked_time(result) <= unmarked_time(tasks)
+  claim every task in result { tasks.has(task) or task.rows == rows }
+  claim every task in tasks {
+    every amount in task.amounts { has_amount(result, amount) }
+  }
+
+  [timed] = tasks.filter(task => not task.amounts.is_empty()) else return copy tasks
   prove tasks.has(timed) and every task in tasks { task == timed or task.amounts.size == 0 }
   prove time_of(tasks) == time_of([timed])
-  prove activity_time(tasks) == activity_time([timed])
+  prove readable_time(tasks) == readable_time([timed])
   prove unmarked_time(tasks) == unmarked_time([timed])
   activities = tasks.map(task => task.activity).filter(activity => not activity.is_empty())
   [Task { ..timed, activity: activities.join("; "), rows }]
 }
 
-// A last row that has only a number is a total if it's the sum of several rows above it.
-fn ends_with_bare_total(tasks: [Task], earlier_days: Int) -> Bool {
-  claim if result {
-    tasks.size > 1
-      and tasks.last() is some(last)
-      and last.is_readable()
-      and not marks.have_activity(last.rows)
-      and is_sum(hours.time_in(last.amounts), tasks[..tasks.size - 1], earlier_days)
-  }
-
-  last = tasks.last() else return false
-  minutes = last.minutes() else return false
-  above = tasks[..tasks.size - 1].filter_map(task => task.minutes())
-  not last.rows.any(row => row.has_activity)
-    and not above.is_empty()
-    and (above.size > 1 and minutes == above.sum()
-      or earlier_days > 0 and minutes == earlier_days + above.sum())
-}
-
-spec fn is_sum(minutes: Int, above: [Task], earlier_days: Int) -> Bool {
-  minutes == readable_time(above) or minutes == earlier_days + readable_time(above)
-}
-
 // `earlier_days` has the minutes that the week's days above this one came to.
 pub fn of(day: Day, earlier_days: Int) -> List<Task> {
-  // The tasks have all of the day's time, once. What's left out is the sum of the rest, and stands
+  // The tasks have all of the day's time, once. What's left out are sums of the rest, and stands
   // beside no activity.
-  claim time_of(result) == time_on(day)
-    or is_sum(time_on(day) - time_of(result), result, earlier_days)
+  claim are_totals(time_on(day) - time_of(result), readable_time(result), earlier_days)
   claim lines.sum_of(day.lines, :activity_time) <= time_of(result) <= time_on(day)
   claim every line in day.lines {
     every amount in amounts_of(line, day) {
@@ -194,8 +251,8 @@ pub fn of(day: Day, earlier_days: Int) -> List<Task> {
 
   claim unmarked_time(result) <= lines.sum_of(day.lines, :unmarked_time)
 
-  var tasks = tasks_of(day)
-  if ends_with_bare_total(tasks, earlier_days) { _ = tasks.pop() }
+  (written, rows) = tasks_of(day)
+  var tasks = sharing_hours(without_bare_totals(written, earlier_days), rows)
 
   // These come after the hours are settled, so that a mark can't add or lose any.
   for row in day.settings() {
