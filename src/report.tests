@@ -341,3 +341,10 @@ test "totals with no name change nothing" (week: [Timing; 3], sums_week: Bool, i
   footer = if is_signed { " | Unterschrift | " } else { "" }
   expect read(summed + footer) == read(plain + footer)
 }
+
+test "time that's merged over two days is for both" {
+  expect read("Mo | Zinken | | 16\nDi | Lack | | ^16", chamber_form)
+    == ["Mon+Tue Zinken; Lack 16:00"]
+}
+
+expect read("Mo (Halle) | a | 16\nDi (Halle) | b | ^16") == ["Mon+Tue a; b 16:00"]
