@@ -254,6 +254,16 @@ type Hours = Int where 1 <= it <= 4
 type DayStyle = short | with_month | with_den | with_remark
 type TotalPlace = activity | beside_merged_day | day_column | merged_across | side_column
 
+fn DayStyle.label(self, day: Weekday) -> Text {
+  name = day.names[0]
+  match self {
+    :short => "{name[..2]}"
+    :with_month => "{name}, {5 + Int(day)}. Oktober"
+    :with_den => "{name}, den {5 + Int(day)}.10."
+    :with_remark => "{name} (Berufsschule)"
+  }
+}
+
 table Caption | text: Str {
   sum         | "Summe"
   all_hours   | "Summe aller Stunden"
@@ -273,14 +283,7 @@ data Summed { style: DayStyle, hours: (Hours, Hours), total: (Caption, TotalPlac
 test "rows of totals change nothing, however they're named and placed" (week: [Summed; 3]) {
   var plain = "", summed = ""
   for at, day in week {
-    name = ["Montag", "Dienstag", "Mittwoch"][at]
-    label = match day.style {
-      :short => "{name[..2]}"
-      :with_month => "{name}, {5 + at}. Oktober"
-      :with_den => "{name}, den {5 + at}.10."
-      :with_remark => "{name} (Berufsschule)"
-    }
-
+    label = day.style.label(Weekday.all[at])
     rows = "{label} | | Zinken | {day.hours.0}\n | | Lack | {day.hours.1}\n"
     plain.add(rows)
     summed.add(rows)
@@ -348,3 +351,26 @@ test "time that's merged over two days is for both" {
 }
 
 expect read("Mo (Halle) | a | 16\nDi (Halle) | b | ^16") == ["Mon+Tue a; b 16:00"]
+
+// Days in a row that give their time once.
+type Length = Int where 1 <= it <= 2
+
+data Run { length: Length, hours: Hours, is_in_totals: Bool }
+
+test "a merged number is for just the days that it covers" (runs: [Run; 3], style: DayStyle) {
+  var rows = "", expected = List<Text>(), first = 0
+  for run in runs {
+    covered = Weekday.all[first..first + run.length]
+    for at, day in covered {
+      time = "{if at > 0 { "^" } else { "" }}{run.hours}"
+      cells = if run.is_in_totals { " | {time}" } else { "{time} | " }
+      rows.add("{style.label(day)} | a | {cells}\n")
+    }
+
+    names = covered.map(day => day.label).join("+")
+    expected.push("{names} {covered.map(_ => "a").join("; ")} {run.hours}:00")
+    first += run.length
+  }
+
+  expect read(rows, chamber_form) == expected
+}
