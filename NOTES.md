@@ -26,6 +26,7 @@
 - A report that names no week and year, or more than one week, isn't read. Dates after its last hours, such as a signature's, only matter if nothing else gives the week.
 - School or leave explains a day even without hours, and then adds none. Work needs words and more than zero hours, however few.
 - If a day or a cell gives its hours once for several activities, they're judged as one activity. So are a cell's activities if it has a different number of hours.
+- Hours that are merged over several days are for all of them. So is a merged total, if those days have no other hours.
 - A day that's named again just below in another way, as "Montag" and then "5.10.", is one day, if it has a number there and the same remark.
 - Lines under a school heading, such as "Montag (Berufsschule)" or a line "Berufsschule" with no hours, are school.
 - A row that's only a school mark explains its day. One with no activity that's marked as both school and leave is leave. A dash is no activity, but one in a side column ends the mark above it.

@@ -8,9 +8,25 @@ import ./marks { Setting, Side, Sign }
 import ./weeks { Week, Weekday }
 
 // The lines under one label, which usually names a day. `totals` are the sums that follow them.
-pub data Day { title: Text, label: Label, lines: List<Line> = [], totals: List<Line> = [] }
+pub data Day {
+  title: Text,
+  label: Label,
+  lines: List<Line> = [],
+  totals: List<Line> = [],
+  has_wider_total: Bool = false,  // Its total is merged down to a day that has hours of its own.
+}
+
+// What's in the column of totals only stands in for hours that aren't given.
+pub fn Day.is_timed_by_totals(self) -> Bool {
+  not @has_wider_total and @lines.all(line => line.hours.is_empty())
+}
 
 fn Day.titled(title: Str) -> Day { Day { title, label: Label.parse(title) } }
+
+fn Day.add_title(edit self, title: Str) {
+  @title.add(", {title}")
+  @label.add(Label.parse(title))
+}
 
 pub spec fn in_lines(days: [Day], measure: Measure) -> Int {
   days.sum(day => lines.sum_of(day.lines, measure))
@@ -65,6 +81,7 @@ pub fn of(all: [Line]) -> (Week, List<Day>) {
   var days = group(all)
   week = week_of(days)
   hold_side_cells(edit days, week)
+  mark_wider_totals(edit days)
   (week, joined(days, week))
 }
 
@@ -99,10 +116,7 @@ fn group(all: [Line]) -> List<Day> {
       day.totals.push(line)
     } else if line.shares_hours and line.hours.is_empty() and not day.lines.is_empty() {
       day.share_last_hours(line)
-      if is_new_label {
-        day.title = "{day.title}, {line.label}"
-        day.label = Label.parse(day.title)
-      }
+      if is_new_label { day.add_title(line.label) }
     } else if is_new_label or not day.totals.is_empty() {
       days.push(Day { ..Day.titled(line.label), lines: [line] })
     } else {
@@ -168,12 +182,32 @@ fn Day.goes_on_in(self, next: Day, week: Week) -> Bool {
     and next.label.remark == @label.remark
 }
 
+fn Day.shares_total_above(self) -> Bool { @lines is [first, ..] and first.shares_total }
+
+fn mark_wider_totals(edit days: [Day]) {
+  claim every measure: Measure { measure_the_same(days, old days, measure) }
+
+  var is_wider = false
+  for edit day in reverse days {
+    day.has_wider_total = is_wider
+    is_wider = day.shares_total_above() and not day.is_timed_by_totals()
+  }
+}
+
+// A total that stands in for the hours of several days is for all of them.
+fn Day.is_timed_with(self, next: Day) -> Bool {
+  @totals.is_empty() and @records_time() and next.shares_total_above() and @is_timed_by_totals()
+}
+
 fn joined(take days: List<Day>, week: Week) -> List<Day> {
   claim every measure: Measure { measure_the_same(result, old days, measure) }
 
   var whole = List<Day>()
   for day in take days {
-    if edit whole.last() is some(above) and above.goes_on_in(day, week) {
+    if edit whole.last() is some(above)
+        and (above.goes_on_in(day, week) or above.is_timed_with(day)) {
+      if not above.goes_on_in(day, week) { above.add_title(day.title) }
+      above.has_wider_total = day.has_wider_total
       above.lines.append(take day.lines)
       above.totals.append(take day.totals)
     } else {

@@ -52,6 +52,13 @@ fn weekday_at(tokens: [Text]) -> Weekday? {
 
 pub fn Label.has_day(self) -> Bool { not (@weekdays.is_empty() and @dates.is_empty()) }
 
+pub fn Label.add(edit self, other: Label) {
+  @weekdays.extend(other.weekdays)
+  @dates.extend(other.dates)
+  @is_range = @is_range or other.is_range
+  if not @remark.contains(other.remark) { @remark = "{@remark} {other.remark}".trim() }
+}
+
 pub fn Label.is_in(self, week: Week) -> Bool {
   @dates.all(written => week.dates().any(date => written.fits(date)))
 }

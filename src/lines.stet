@@ -20,6 +20,7 @@ pub data Line {
   total: List<Amount> = [],
   repeats_label: Bool = false,  // The last label above it is the same.
   shares_hours: Bool = false,   // Its hours cell is merged with the one above.
+  shares_total: Bool = false,   // So is its total.
   source: Source = :prose,
   is_table_title: Bool = false,
   settings: List<Setting> = [],  // It has one for each of the report's rows that it's made of.
@@ -411,6 +412,7 @@ fn line_of(layout: Layout, row: Row) -> Line {
     hours: amounts(layout, row, :hours),
     total: amounts(layout, row, :total),
     shares_hours: hours.any(cell => cell.is_continued),
+    shares_total: layout.cells(row, :total).any(cell => cell.is_continued),
     is_table_title: is_table_title(row),
     source: if layout.has_stray_hours(row) { :unclear_row } else { :report_row },
   }

@@ -320,7 +320,7 @@ fn Report.check_totals(edit self, day: Day, day_minutes: Int) {
     @quotes_unreadable(line.hours) and @quotes_unreadable(line.total)
   }
 
-  claim if any line in day.lines { line.hours.size > 0 } {
+  claim if day.has_wider_total or any line in day.lines { line.hours.size > 0 } {
     every line in day.lines { @quotes_unreadable(line.total) }
   }
 
@@ -345,7 +345,7 @@ fn stated_totals(day: Day) -> List<Task> {
     are_among(line.hours, result) and are_among(line.total, result)
   }
 
-  claim if any line in day.lines { line.hours.size > 0 } {
+  claim if day.has_wider_total or any line in day.lines { line.hours.size > 0 } {
     every line in day.lines { are_among(line.total, result) }
   }
 
@@ -355,6 +355,6 @@ fn stated_totals(day: Day) -> List<Task> {
   }))
 
   beside = day.lines.flat_map(line => line.total)
-  if beside.is_empty() or day.lines.all(line => line.hours.is_empty()) { return apart }
+  if beside.is_empty() or day.is_timed_by_totals() { return apart }
   [Task { activity: day.title, amounts: beside }] + apart
 }

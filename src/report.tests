@@ -374,3 +374,22 @@ test "a merged number is for just the days that it covers" (runs: [Run; 3], styl
 
   expect read(rows, chamber_form) == expected
 }
+
+test "a total that's merged over days with their own hours isn't the hours of the others" {
+  expect read(
+    "Mo | Urlaub | | 16\nDi | a | | ^16\nMi | b | 8 | ^16\nDo | c | 8 | ^16",
+    chamber_form,
+  )
+    == [
+      "Mon Urlaub -",
+      "Tue a -",
+      "Wed b 8:00",
+      "Thu c 8:00",
+      `the total "16" at "Mo" isn't the sum of the hours above it`,
+    ]
+}
+
+test "days without hours stay apart under the merged total of a day that has some" {
+  expect read("Mo | a | 8 | 8\nDi | Urlaub | | ^8\nMi | b | | ^8", chamber_form)
+    == ["Mon a 8:00", "Tue Urlaub -", "Wed b -"]
+}

@@ -34,9 +34,13 @@ spec fn readable_time(tasks: [Task]) -> Int {
   tasks.sum(task => if task.is_readable() { hours.time_in(task.amounts) } else { 0 })
 }
 
-// A day's totals only stand in if it has no other hours.
+// A day's totals only stand in if it has no other hours, and they don't cover a day that has.
 pub spec fn amounts_of(line: Line, day: Day) -> [Amount] {
-  if every other in day.lines { other.hours.size == 0 } { line.total } else { line.hours }
+  if not day.has_wider_total and every other in day.lines { other.hours.size == 0 } {
+    line.total
+  } else {
+    line.hours
+  }
 }
 
 pub spec fn time_on(day: Day) -> Int { day.lines.sum(line => hours.time_in(amounts_of(line, day))) }
@@ -115,7 +119,7 @@ fn tasks_of(day: Day) -> (List<Task>, List<Setting>) {
     every amount in amounts_of(line, day) { has_amount(result.0, amount) }
   }
 
-  has_hours = day.lines.any(line => not line.hours.is_empty())
+  uses_totals = day.is_timed_by_totals()
   var tasks = List<Task>(), rows = List<Setting>()
   for at, line in day.lines {
     invariant time_of(tasks) == day.lines[..at].sum(done => hours.time_in(amounts_of(done, day)))
@@ -140,7 +144,7 @@ fn tasks_of(day: Day) -> (List<Task>, List<Setting>) {
     }
 
     if day.is_work(at) {
-      tasks.append(tasks_in(line, if has_hours { line.hours } else { line.total }))
+      tasks.append(tasks_in(line, if uses_totals { line.total } else { line.hours }))
       rows.extend(line.settings)
     }
   }
