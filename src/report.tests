@@ -393,3 +393,8 @@ test "days without hours stay apart under the merged total of a day that has som
   expect read("Mo | a | 8 | 8\nDi | Urlaub | | ^8\nMi | b | | ^8", chamber_form)
     == ["Mon a 8:00", "Tue Urlaub -", "Wed b -"]
 }
+
+test "the time at which work began isn't its length" {
+  expect read("Mo | 7:00 | Zinken", "Tag | {each("Uhrzeit", "Arbeitsbeginn")} | Tätigkeit")
+    == ["Mon Zinken -", `the hours "7:00" for "Zinken" are unclear, and aren't counted`]
+}
