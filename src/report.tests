@@ -398,3 +398,27 @@ test "the time at which work began isn't its length" {
   expect read("Mo | 7:00 | Zinken", "Tag | {each("Uhrzeit", "Arbeitsbeginn")} | Tätigkeit")
     == ["Mon Zinken -", `the hours "7:00" for "Zinken" are unclear, and aren't counted`]
 }
+
+type Hour = Int where 0 <= it <= 19
+
+table ClockHeading | text: Str {
+  clock            | "Uhrzeit"
+  span             | "Zeit (von - bis)"
+  from             | "Zeit ab"
+  start            | "Startzeit"
+  begin            | "Arbeitsbeginn"
+  finish           | "Arbeitsende"
+}
+
+test "under a heading for times of day, only a span or a length with its unit is counted" (
+  heading: ClockHeading,
+  start: Hour,
+  length: Hours,
+) {
+  headings = "Tag | {heading.text} | Tätigkeit"
+  moment = each("{start}", "{start}:30", "{start}.00", "{start}:30 h")
+  expect read("Mo | {moment} | a", headings)
+    == ["Mon a -", "the hours \"{moment}\" for \"a\" are unclear, and aren't counted"]
+  span = each("{start}:30 - {start + length}:30", "{start}-{start + length} Uhr", "{length} Std.")
+  expect read("Mo | {span} | a", headings) == ["Mon a {length}:00"]
+}
