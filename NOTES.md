@@ -35,7 +35,7 @@
 - Hours that are given once for several rows are school only if all the rows with an activity are. If just some are marked, what would go to a skill is left for the master.
 - Totals are never counted, and one that doesn't add up is noted. A day's total only stands in if the day has no other hours. A day's last number is a total if it has no activity and is the sum of several rows above it, of that day or of the week. The day's own total may stand just before that one.
 - A total is named by a word such as Summe, Gesamt, Zusammen or Wochenstunden, in any column, or by just "Stunden" or "Arbeitszeit" in place of the day. In place of the activity, those two count as no activity.
-- A bare number is in the unit that its column's heading names. If that names none, it's hours, unless a column of time beside it counts minutes.
+- A bare number is in the unit that its column's heading names. If that names none, it's hours, unless a column of time beside it counts minutes. Under a heading for times of day, such as Uhrzeit or Arbeitsbeginn, "7" and "7:00" are unclear, but "7:00–9:00" and "2 Std." count.
 - Unclear hours are noted and not counted. That includes more than 24 for one activity on one day, and 7.15, 7.30 or 7.45, which may be decimals or minutes. Other decimals are rounded to the minute.
 - Whatever looks like a time, such as "acht" or "ca. 2-3 h", is noted even under no day, in the wrong column or in a table whose columns are unclear. Other words there, such as a signature, aren't.
 - Hours whose day is unclear still count, but explain no day.

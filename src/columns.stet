@@ -8,7 +8,8 @@ import ./words
 // what an `unknown` column is.
 pub type Role = day | activity | hours | total | other | unknown
 
-data Column { start: Int, end: Int, role: Role, heading: Text = "", unit: Unit = :hour }
+// A column of times of day has no `unit`.
+data Column { start: Int, end: Int, role: Role, heading: Text = "", unit: Unit? = :hour }
 
 pub type Layout { columns: List<Column> }
 
@@ -79,6 +80,14 @@ fn may_be_clock(heading: Cell) -> Bool {
   words.split(heading.text()).first() is some("zeit" | "arbeitszeit" | "uhrzeit")
 }
 
+const clock_words: [Str] = ["uhr", "uhrzeit", "von", "ab", "bis", "ende", "arbeitsende", "endzeit"]
+const clock_stems: [Str] = ["beginn", "anfang", "start"]
+
+fn names_clock(heading: Str) -> Bool {
+  words.split(heading)
+    .any(word => clock_words.has(word) or clock_stems.any(stem => word.contains(stem)))
+}
+
 fn unit_named(heading: Str) -> Unit? {
   names = words.split(heading)
   if names.any(word => word is "h" | "std" | "stunden") { return :hour }
@@ -107,7 +116,10 @@ pub fn Layout.under(heading: Row, rows: [Row], upper: Row? = none) -> Layout? {
   counts_minutes =
     columns.any(column => column.role == :hours and unit_named(column.heading) == :minute)
   for edit column in columns {
-    column.unit = unit_named(column.heading) else if counts_minutes { :minute } else { :hour }
+    column.unit = unit_named(column.heading)
+    if column.unit is none and not names_clock(column.heading) {
+      column.unit = if counts_minutes { :minute } else { :hour }
+    }
   }
 
   Layout { columns }.completed(rows)
@@ -200,7 +212,7 @@ pub fn Layout.cells(self, row: Row, role: Role) -> List<Cell> {
 }
 
 // Returns the unit of the column in which `row` writes its own hours or total.
-pub fn Layout.unit(self, row: Row, role: Role) -> Unit {
+pub fn Layout.unit(self, row: Row, role: Role) -> Unit? {
   for index, cell in row.cells {
     if not cell.is_continued
         and @place_of(row, index) is some(place)

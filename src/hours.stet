@@ -7,7 +7,7 @@ pub const minutes_per_day = 24 * 60
 // What one line of a weekly report can record.
 pub type Minutes = Int where 0 <= it <= 7 * minutes_per_day
 
-// What a number with no unit counts.
+// A unit of time, with the ways in which it's written.
 pub table Unit | minutes: Int | names: [Str] {
   hour         | 60           | ["h", "st", "std", "stdn", "stunde", "stunden"]
   minute       | 1            | ["m", "min", "minute", "minuten"]
@@ -17,8 +17,8 @@ const digits = ascii_set("0123456789")
 const letters = ascii_set_where(byte => byte is 'a'..='z')
 
 // Reads a cell such as "7,5", "7:30", "1½ Std.", "2 h 15 min" or "7:00–12:00". Returns none if it
-// isn't certain what's meant.
-pub fn parse(cell: Str, unit: Unit = :hour) -> Minutes? {
+// isn't certain what's meant. `unit` is what a bare number counts, or none if it's a time of day.
+pub fn parse(cell: Str, unit: Unit? = :hour) -> Minutes? {
   text = words.fold(cell).replace("¼", " 1/4").replace("½", " 1/2").replace("¾", " 3/4")
   (start, end) = text.trim().cut('-')
   Minutes.of(try if end is some(finish) { between(start, finish) } else { length(start, unit) })
@@ -58,7 +58,7 @@ pub type Amount {
 }
   claim @minutes is none or @is_number
 
-pub fn Amount.new(take text: Text, unit: Unit) -> Amount {
+pub fn Amount.new(take text: Text, unit: Unit?) -> Amount {
   claim result.text == old text and result.minutes == parse(old text, unit)
   claim if (old text).bytes.any(byte => '0' <= byte <= '9') { result.is_number }
 
@@ -90,9 +90,10 @@ fn time_of_day(text: Str) -> Int? {
   if hour > 24 or minute > 59 { none } else { hour * 60 + minute }
 }
 
-fn length(text: Str, default_unit: Unit) -> Int? {
+fn length(text: Str, default_unit: Unit?) -> Int? {
   var scanner = scan.new(text)
   if text.has(':') {
+    if default_unit is none { return none }
     whole = try number(scanner.eat_while(digits))
     if not scanner.eat(":") { return none }
     part = scanner.eat_while(digits)
@@ -103,7 +104,8 @@ fn length(text: Str, default_unit: Unit) -> Int? {
 
   (numerator, denominator) = try eat_amount(edit scanner)
   named_unit = eat_unit(edit scanner)
-  total = (numerator * (named_unit else default_unit).minutes + denominator / 2) / denominator
+  unit = try (named_unit else default_unit)
+  total = (numerator * unit.minutes + denominator / 2) / denominator
   if scanner.is_at_end() { return total }
   if named_unit != :hour or denominator != 1 { return none }
 
