@@ -422,3 +422,18 @@ test "under a heading for times of day, only a span or a length with its unit is
   span = each("{start}:30 - {start + length}:30", "{start}-{start + length} Uhr", "{length} Std.")
   expect read("Mo | {span} | a", headings) == ["Mon a {length}:00"]
 }
+
+test "a unit holds in either of two rows of headings" {
+  expect read(
+    "Mo | a | 20 | 20",
+    "Tag | Tätigkeit | Minuten >\n^Tag | ^Tätigkeit | Einzel | Gesamt",
+  ) == ["Mon a 0:20"]
+  expect read("Mo | a | 20", "Tag | Tätigkeit | Dauer\n | | (Minuten)") == ["Mon a 0:20"]
+}
+
+test "the upper of two rows of headings still names the activities' column" {
+  expect read(
+    "Mo | Halle | a | 8 | 8",
+    "Tag | Lernort | Tätigkeit | Stunden >\n | | | Einzel | Gesamt",
+  ) == ["Mon a 8:00"]
+}

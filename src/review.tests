@@ -508,3 +508,8 @@ test "a mark never adds hours or loses any" (title: Pick, rows: List<AnyRow>) {
 
   expect minutes[0] == minutes[1]
 }
+
+test "a school mark in the upper of two rows of headings heads its column" {
+  top = "Tag | Betrieb | Berufsschule | Stunden\n^Tag | Tätigkeiten | Themen | ^Stunden"
+  expect two_days("Mo | Zinken | | 8\nDi | | Lack | 6", top) == ["Verbindungen 8:00", "School 6:00"]
+}
