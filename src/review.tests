@@ -513,3 +513,45 @@ test "a school mark in the upper of two rows of headings heads its column" {
   top = "Tag | Betrieb | Berufsschule | Stunden\n^Tag | Tätigkeiten | Themen | ^Stunden"
   expect two_days("Mo | Zinken | | 8\nDi | | Lack | 6", top) == ["Verbindungen 8:00", "School 6:00"]
 }
+
+// How a column's heading is spread over two rows.
+type Spread = above | merged | both
+
+table TimeHeadings | upper: Str              | lower: Str {
+  unit_above       | "Dauer in Minuten >"    | "Einzel | Gesamt"
+  unit_below       | "Einzel | Gesamt"       | "Min. | Min."
+  unit_beside      | "Dauer (Min.) | Gesamt" | " | "
+}
+
+test "headings in two rows say what they would in one" (
+  spreads: [Spread; 4],
+  time: TimeHeadings,
+  first: Stint,
+  more: [Stint; 3],
+) {
+  // What each column can have above and below. The first of those is enough by itself.
+  headings = [
+    ("Tag", "Datum"),
+    ("Lernort", "Ort"),
+    ("Tätigkeit", "Betrieb"),
+    ("Berufsschule", "Themen"),
+  ]
+  lower = List.filled_by(4, at => match spreads[at] {
+    :above => ""
+    :merged => "^{headings[at].0}"
+    :both => "{headings[at].1}"
+  })
+
+  var rows: List<Text> = [
+    "{headings.map(heading => heading.0).join("|")}|{time.upper}",
+    "{lower.join("|")}|{time.lower}",
+  ]
+
+  stints = [first] + more.map(stint => stint)
+  for at, stint in stints {
+    texts = if stint.is_school { " | Zinken und ihre Arten" } else { "Zinken | " }
+    rows.push("{5 + at}.10. | Halle am Bahnhof | {texts} | {stint.hours * 60} | {stint.hours * 60}")
+  }
+
+  _ = expect_hours(rows.join("\n"), stints)
+}
