@@ -8,8 +8,17 @@ import ./words
 // what an `unknown` column is.
 pub type Role = day | activity | hours | total | other | unknown
 
+// What heads a column. `upper` is empty unless there are two rows of headings.
+pub data Headings { lower: Text = "", upper: Text = "" }
+
 // A column of times of day has no `unit`.
-data Column { start: Int, end: Int, role: Role, heading: Text = "", unit: Unit? = :hour }
+data Column {
+  start: Int,
+  end: Int,
+  role: Role,
+  headings: Headings = Headings {},
+  unit: Unit? = :hour,
+}
 
 pub type Layout { columns: List<Column> }
 
@@ -76,8 +85,8 @@ fn column_of(cell: Cell, role: Role) -> Column {
   Column { start: cell.column, end: Int(cell.column) + cell.width, role }
 }
 
-fn may_be_clock(heading: Cell) -> Bool {
-  words.split(heading.text()).first() is some("zeit" | "arbeitszeit" | "uhrzeit")
+fn may_be_clock(heading: Str) -> Bool {
+  words.split(heading).first() is some("zeit" | "arbeitszeit" | "uhrzeit")
 }
 
 const clock_words: [Str] = ["uhr", "uhrzeit", "von", "ab", "bis", "ende", "arbeitsende", "endzeit"]
@@ -95,29 +104,81 @@ fn unit_named(heading: Str) -> Unit? {
   if names.any(word => word.contains("stunden")) { :hour } else { none }
 }
 
+// A row such as " | | (Minuten)" is too bare to be a row of headings, except just under one.
+pub fn adds_minutes(heading: Row, row: Row) -> Bool {
+  row.cells.size >= heading.cells.size
+    and row.cells.any(cell => words.plain(cell.text()).trim_prefix("in ") is "min" | "minuten")
+    and not row.cells.any(cell => is_day(cell) or may_be_hours(cell))
+}
+
+fn cell_above(upper: Row, lower: Row, index: Int) -> Cell? {
+  if upper.cells.size == lower.cells.size { return upper.cells[index] }
+  column = column_of(lower.cells[index], :unknown)
+  upper.cells.first_where(cell => covers(column_of(cell, :unknown), column))
+}
+
+// A row that writes one of the upper headings out again starts afresh, wherever it has text.
+fn headings_of(lower: Row, upper: Row?) -> List<Headings> {
+  above = List.filled_by(lower.cells.size, index => {
+    if upper is some(row) and cell_above(row, lower, index) is some(cell) {
+      cell.text()
+    } else {
+      ""
+    }
+  })
+
+  starts_afresh = lower.cells.any(cell => {
+    not cell.is_continued and not cell.lines.is_empty() and above.has(cell.text())
+  })
+
+  List.filled_by(lower.cells.size, index => {
+    text = lower.cells[index].text()
+    Headings {
+      lower: text,
+      upper: if starts_afresh and not text.is_empty() { "" } else { above[index] },
+    }
+  })
+}
+
+// Returns the heading that says what the column is. "Std." under "Gesamt" is a total, and "Betrieb"
+// under "Tätigkeit" is the activity unless a heading beside it is.
+fn Headings.main(self, all: [Headings]) -> Str {
+  upper_role = role_of(@upper)
+  is_upper = match role_of(@lower) {
+    :unknown => not all.any(other => other.upper == @upper and role_of(other.lower) == upper_role)
+    :hours => upper_role is :total | :other
+    else => false
+  }
+
+  if is_upper or @lower.is_empty() { @upper } else { @lower }
+}
+
+fn Headings.unit(self) -> Unit? { unit_named(@lower) else unit_named(@upper) }
+
 // Returns none if it's unclear which column has the activities or the hours. `upper` is a row of
-// headings just above `heading`, which still heads the columns that the lower one leaves empty.
+// headings just above `heading`.
 pub fn Layout.under(heading: Row, rows: [Row], upper: Row? = none) -> Layout? {
+  all = headings_of(heading, upper)
+  mains: List<Text> = all.map(headings => "{headings.main(all)}")
+
   // Beside a column of hours, "Zeit" has the times of day.
-  has_lengths = heading.cells.any(cell => role_of(cell.text()) == :hours and not may_be_clock(cell))
-  var columns = heading.cells.map(cell => {
-    role = if has_lengths and may_be_clock(cell) { Role.other } else { role_of(cell.text()) }
-    column = column_of(cell, role)
-    if cell.lines.is_empty()
-        and upper is some(top)
-        and top.cells.first_where(one => covers(column_of(one, role), column)) is some(above) {
-      return Column { ..column, heading: above.text() }
+  has_lengths = mains.any(text => role_of(text) == :hours and not may_be_clock(text))
+  var columns = List.filled_by(all.size, index => {
+    role = if has_lengths and may_be_clock(mains[index]) {
+      Role.other
+    } else {
+      role_of(mains[index])
     }
 
-    Column { ..column, heading: cell.text() }
+    Column { ..column_of(heading.cells[index], role), headings: all[index] }
   })
 
   // A column whose heading names no unit follows one that counts minutes.
   counts_minutes =
-    columns.any(column => column.role == :hours and unit_named(column.heading) == :minute)
-  for edit column in columns {
-    column.unit = unit_named(column.heading)
-    if column.unit is none and not names_clock(column.heading) {
+    columns.any(column => column.role == :hours and column.headings.unit() == :minute)
+  for index, edit column in columns {
+    column.unit = column.headings.unit()
+    if column.unit is none and not names_clock(mains[index]) {
       column.unit = if counts_minutes { :minute } else { :hour }
     }
   }
@@ -133,7 +194,7 @@ pub fn Layout.guess(rows: [Row]) -> Layout? {
 
 pub fn Layout.has(self, role: Role) -> Bool { @columns.any(column => column.role == role) }
 
-pub fn Layout.headings(self) -> List<Text> { @columns.map(column => column.heading) }
+pub fn Layout.headings(self) -> List<Headings> { @columns.map(column => column.headings) }
 
 pub fn Layout.with_role(self, role: Role) -> List<Int> {
   var found = List<Int>()

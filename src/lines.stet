@@ -178,12 +178,20 @@ fn sections(rows: [Row]) -> List<Section> {
   found
 }
 
+fn Section.layout_under(self, heading: Row) -> Layout? {
+  if @upper is none and @rows is [first, ..] and columns.adds_minutes(heading, first) {
+    return Layout.under(first, @rows[1..], upper: heading)
+  }
+
+  Layout.under(heading, @rows, @upper)
+}
+
 fn Reader.add(edit self, section: Section) {
   claim rows_among(@lines) == rows_among(old @lines) + texts_of(section.rows)
 
   rows = section.rows
   if section.heading is some(heading) {
-    layout = Layout.under(heading, rows, section.upper) else return @skip(rows, may_hold_time: true)
+    layout = section.layout_under(heading) else return @skip(rows, may_hold_time: true)
     @add_heading(layout, heading)
     return @add_rows(layout, rows)
   }
@@ -260,8 +268,10 @@ data Subjects { school: List<Int>, workshop: List<Int> }
 
 fn Subjects.of(plan: Plan, layout: Layout) -> Subjects {
   var school = List<Int>()
-  for place, heading in layout.headings() {
-    if marks.is_school(plan, heading) { school.push(place) }
+  for place, headings in layout.headings() {
+    if marks.is_school(plan, headings.lower) or marks.is_school(plan, headings.upper) {
+      school.push(place)
+    }
   }
 
   Subjects { school, workshop: layout.with_role(:activity).filter(place => not school.has(place)) }

@@ -437,3 +437,10 @@ test "the upper of two rows of headings still names the activities' column" {
     "Tag | Lernort | Tätigkeit | Stunden >\n | | | Einzel | Gesamt",
   ) == ["Mon a 8:00"]
 }
+
+test "a heading over several columns doesn't make each of them the activities'" {
+  expect read(
+    "Mo | Lackner | a | 8",
+    "Tag | Tätigkeit > | Stunden\n^Tag | Kunde | Beschreibung | ^Stunden",
+  ) == ["Mon a 8:00"]
+}

@@ -555,3 +555,8 @@ test "headings in two rows say what they would in one" (
 
   _ = expect_hours(rows.join("\n"), stints)
 }
+
+test "headings of school with no rows under them don't head the next ones" {
+  expect two_days("Mo-Di | Zinken | 8", top: "Tag | Unterricht | Stunden\n{plain}")
+    == ["Verbindungen 8:00"]
+}
