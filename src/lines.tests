@@ -70,3 +70,9 @@ test "if it has merged cells too, its hours are marked" {
       ?.starts_with("skipped")
     == true
 }
+
+test "days that run across can go on in a second table" {
+  first = " | Mo | Di | Mi\nTätigkeit | a | b | c\nStunden | 8 | 7 | 6"
+  expect read("{first}\n\n | Do | Fr\nTätigkeit | d | e\nStunden | 5 | 4")[3..]
+    == ["Do;d;5", "Fr;e;4"]
+}

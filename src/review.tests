@@ -560,3 +560,10 @@ test "headings of school with no rows under them don't head the next ones" {
   expect two_days("Mo-Di | Zinken | 8", top: "Tag | Unterricht | Stunden\n{plain}")
     == ["Verbindungen 8:00"]
 }
+
+test "a column of school goes on after a page break, though no row there has its own hours" {
+  top = "Tag | Tätigkeit | Berufsschule | Einzelstunden | Gesamtstunden"
+  expect two_days("Mo | Zinken | | | 8\n\nDi | | Zinken | | 6", top)
+    == ["Verbindungen 8:00", "School 6:00"]
+  expect two_days("Mo | Zinken | | | 8\n\nDi | | Mathe | | ", top) == ["Verbindungen 8:00"]
+}
