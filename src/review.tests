@@ -567,3 +567,33 @@ test "a column of school goes on after a page break, though no row there has its
     == ["Verbindungen 8:00", "School 6:00"]
   expect two_days("Mo | Zinken | | | 8\n\nDi | | Mathe | | ", top) == ["Verbindungen 8:00"]
 }
+
+type Given = as_hours | as_total | not_at_all
+type DaysAbove = Int where 1 <= it <= 4
+
+test "a table says the same wherever it's split" (week: [(Stint, Given); 5], above: DaysAbove) {
+  headings: List<Text> = ["Tag", "Tätigkeit", "Berufsschule", "Einzelstunden", "Gesamtstunden"]
+  rows = List.filled_by(5, at => {
+    (stint, given) = week[at]
+    cells: List<Text> = [
+      ["Mo", "Di", "Mi", "Do", "Fr"][at],
+      if stint.is_school { "" } else { "Zinken" },
+      if stint.is_school { "Zinken" } else { "" },
+      if given is :as_hours { "{stint.hours}" } else { "" },
+      if given is :as_total { "{stint.hours}" } else { "" },
+    ]
+
+    cells
+  })
+
+  whole = findings(down([headings] + rows))
+  expect findings("{down([headings] + rows[..above])}\n\n{down(rows[above..])}") == whole
+  expect findings("{across([headings] + rows[..above])}\n\n{across([headings] + rows[above..])}")
+    == whole
+}
+
+fn down(rows: [List<Text>]) -> Text { rows.map(row => row.join("|")).join("\n") }
+
+fn across(rows: [List<Text>]) -> Text {
+  down(List.filled_by(rows[0].size, column => rows.map(row => row[column])))
+}
