@@ -71,6 +71,8 @@ pub fn is_day(cell: Cell) -> Bool {
   Label.parse(cell.text()).has_day() and not may_be_hours(cell)
 }
 
+pub fn names_weekday(cell: Cell) -> Bool { not Label.parse(cell.text()).weekdays.is_empty() }
+
 // A row of headings names at least two of the columns that matter, and records no time itself.
 pub fn is_heading(row: Row) -> Bool {
   roles = row.cells.map(cell => role_of(cell.text()))
@@ -334,9 +336,18 @@ pub fn Layout.has_stray_hours(self, row: Row) -> Bool {
     and row.cells.any(cell => may_be_hours(cell) and not known.has(cell))
 }
 
-// Returns true if `rows` look like more of the same table, as after a page break.
+// Returns true if `rows` look like more of the same table, as after a page break. They have a
+// number where it belongs, or else no number at all and a weekday where that belongs.
 pub fn Layout.goes_on_in(self, rows: [Row]) -> Bool {
-  rows.any(
-    row => row.cells.size == @columns.size and @cells(row, :hours).any(cell => may_be_hours(cell))
-  )
+  has_numbers = rows.any(row => row.cells.any(cell => may_be_hours(cell)))
+  rows.any(row => {
+    if row.cells.size != @columns.size { return false }
+    own = @cells(row, :hours)
+    if not own.all(cell => words.is_dash(cell.text())) {
+      return own.any(cell => may_be_hours(cell))
+    }
+
+    @cells(row, :total).any(cell => may_be_hours(cell))
+      or not has_numbers and @cells(row, :day).any(cell => names_weekday(cell))
+  })
 }

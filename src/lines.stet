@@ -123,21 +123,32 @@ pub fn of(plan: Plan, blocks: [Block]) -> List<Line> {
   with_text
 }
 
-// Turns a table that has the days across it, so that they run down. That takes a plain grid.
+// Turns a table that has the days across it, so that they run down. That takes a plain grid. One or
+// two days only count if the first column has the headings.
 fn upright(rows: [Row]) -> List<Row> {
-  days =
-    rows.first_where(row => row.cells.count(cell => names_weekday(cell)) >= 3) else return copy rows
+  first = rows.first() else return []
   is_grid = rows.all(
-    row => row.cells.size == days.cells.size and not row.cells.any(cell => cell.is_continued)
+    row => row.cells.size == first.cells.size and not row.cells.any(cell => cell.is_continued)
   )
   if not is_grid { return copy rows }
-  List.filled_by(days.cells.size, across => Row {
+  turned = List.filled_by(first.cells.size, across => Row {
     cells: List.filled_by(rows.size, down => Cell {
       ..rows[down].cells[across],
       column: u32(down),
       width: 1,
     }),
   })
+
+  has_days_across = rows.any(row => {
+    days = row.cells.count(cell => columns.names_weekday(cell))
+    days >= 3
+      or days > 0
+        and row.cells[1..].all(cell => columns.names_weekday(cell))
+        and columns.is_heading(turned[0])
+        and columns.mentions_hours(turned[0])
+  })
+
+  if has_days_across { turned } else { copy rows }
 }
 
 fn Reader.add_table(edit self, rows: [Row]) {
@@ -210,12 +221,10 @@ fn first_day(rows: [Row]) -> Int? {
     return rows.find_where(row => begins_with_day(row))
   }
 
-  rows.find_where(row => row.cells.size > 1 and row.cells.any(cell => names_weekday(cell)))
+  rows.find_where(row => row.cells.size > 1 and row.cells.any(cell => columns.names_weekday(cell)))
 }
 
 fn begins_with_day(row: Row) -> Bool { row.cells is [first, _, ..] and columns.is_day(first) }
-
-fn names_weekday(cell: Cell) -> Bool { not Label.parse(cell.text()).weekdays.is_empty() }
 
 // A heading can name its table's day, or title a table of another kind, such as
 // "Berufsschulthemen". One that's only repeated, as after a page break, says nothing.

@@ -76,3 +76,11 @@ test "days that run across can go on in a second table" {
   expect read("{first}\n\n | Do | Fr\nTätigkeit | d | e\nStunden | 5 | 4")[3..]
     == ["Do;d;5", "Fr;e;4"]
 }
+
+test "a table whose days run down isn't turned for the words in its first column" {
+  expect read("Tätigkeit | Tag | Stunden\nZinken | Mo | 8\nStunden | | 8")[0] == "Mo;Zinken;8"
+}
+
+test "a second table with its hours elsewhere isn't read by the first one's headings" {
+  expect read("Tag | Tätigkeit | Stunden\nMo | a | 8\n\nDi | 7 | b")[1] == "Di;b;7"
+}
