@@ -50,3 +50,17 @@ test "a report with no week, or with two, is refused" {
   expect week("KW 41/2026", "Mo | Zinken | 8\nKW 42/2026\nMo | Lack | 8")
     == "it names both 2026-W41 and 2026-W42"
 }
+
+test "a week's dates may have their weekdays" {
+  top = each("Woche vom Montag, 5.10.2026 bis Freitag, 9.10.2026", "Woche ab Mo., den 5.10.2026")
+  expect week(top, "Mo | Zinken | 8") == "2026-W41"
+}
+
+test "a signature's date in the column of hours doesn't change the week" {
+  expect week("KW 41/2026", "Mo | Zinken | 8\n12.10.2026 | Anna | 13.10.2026") == "2026-W41"
+}
+
+test "a second week is noticed even if it has no hours" {
+  expect week("KW 41/2026", "Mo | Zinken | 8\nKW 42/2026\nMo-Fr | Urlaub | ")
+    == "it names both 2026-W41 and 2026-W42"
+}
