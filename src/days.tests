@@ -64,3 +64,42 @@ test "a second week is noticed even if it has no hours" {
   expect week("KW 41/2026", "Mo | Zinken | 8\nKW 42/2026\nMo-Fr | Urlaub | ")
     == "it names both 2026-W41 and 2026-W42"
 }
+
+type Number = Int where 1 <= it <= 52
+
+// Each way for a report to name the week that begins on `monday`.
+fn some_title(named: Week) -> Text {
+  [monday, _, _, _, friday, ..] = named.dates().map(date => "{date.day}.{date.month}.{date.year}")
+    else panic("a week has seven days")
+  each<Text>(
+    "KW {named.number()}/2026",
+    "Woche vom {monday} bis {friday}",
+    "Montag, {monday} bis Freitag, den {friday}",
+    "Mo. {monday} – Fr. {friday}",
+    "Woche ab Montag, dem {monday}",
+  )
+}
+
+fn numbered(number: Int) -> Week { Week.numbered(2026, number) else panic("2026 has 53 weeks") }
+
+const some_entries: [Str] = ["Mo | Zinken | 8", "Mo | Zinken | acht", "Mo-Fr | Urlaub | "]
+
+test "a report is for the week of its entries, whatever follows them" (number: Number) {
+  later = numbered(number + 1).monday
+  date = "{later.day}.{later.month}.{later.year}"
+  footer = each<Text>(
+    "",
+    "{date} | Anna | Holm",
+    "{date} | Anna | {date}",
+    "Urlaub in KW {number + 1}/2026 beantragt",
+  )
+
+  entry = some_entries[each(0..3)]
+  expect week(some_title(numbered(number)), "{entry}\n{footer}") == "{numbered(number)}"
+}
+
+test "a report with entries for two weeks is refused" (number: Number) {
+  (first, second) = (some_entries[each(0..3)], some_entries[each(0..3)])
+  rows = "{first}\n{some_title(numbered(number + 1))}\nTag | Tätigkeit | Stunden\n{second}"
+  expect week("KW {number}/2026", rows).starts_with("it names both")
+}
