@@ -23,7 +23,7 @@
 - Working days are Monday to Friday. Public holidays aren't built in: list them as `closed`, or have them written as leave. Weekend work counts too.
 - A report is due once its week is over. One for a week that hasn't begun, or is wholly outside the training, is listed and not counted.
 - Files with the same entries for a week count once, unless their marks change where an entry goes or what the master has to choose from. A week whose files differ isn't called missing, but one whose only file can't be read is.
-- A report that names no week and year, or more than one week, isn't read. Dates after its last hours, such as a signature's, only matter if nothing else gives the week.
+- A report that names no week and year, or more than one week, isn't read. Dates after its last hours and its last entry for a bare weekday, such as a signature's, only matter if nothing else gives the week.
 - School or leave explains a day even without hours, and then adds none. Work needs words and more than zero hours, however few.
 - If a day or a cell gives its hours once for several activities, they're judged as one activity. So are a cell's activities if it has a different number of hours.
 - Hours that are merged over several days are for all of them. So is a merged total, if those days have no other hours.

@@ -58,13 +58,12 @@ pub fn is_hours(cell: Cell) -> Bool {
   not cell.lines.is_empty() and cell.lines.all(line => hours.parse(line, :minute) is not none)
 }
 
-// Returns true for hours that can't be read too. Without a month, "7.30" is no date.
+// Returns true for hours that can't be read too.
 pub fn may_be_hours(cell: Cell) -> Bool {
   claim if is_hours(cell) { result }
 
   is_hours(cell)
-    or hours.looks_like_time(cell.text())
-      and not Label.parse(cell.text()).dates.any(date => date.month is some(1..=12))
+    or hours.looks_like_time(cell.text()) and not Label.parse(cell.text()).has_real_date()
 }
 
 pub fn is_day(cell: Cell) -> Bool {

@@ -1,6 +1,6 @@
 // Finds German dates, and the weeks that a heading names, among the tokens of `words.tokens`.
 import time { Date }
-import ./weeks { Week }
+import ./weeks { Week, Weekday }
 import ./words
 
 // A date as it was written, which may leave out parts, as in "5. bis 9.10.2026", or not exist.
@@ -107,10 +107,24 @@ pub fn clues(text: Str) -> List<Clue> {
 
 const range_words: [Str] = ["-", "bis", "zum", ":"]
 
+// Skips what leads up to the date in "Freitag, den 9.10.".
+fn after_weekday(tokens: [Text]) -> [Text] {
+  if tokens is [name, ..] and Weekday.named(name) is not none {
+    skip(tokens[1..], [".", ",", "den", "dem", "der"])
+  } else {
+    tokens
+  }
+}
+
+// Reads the date that ends a range. Without "bis" or a dash, a weekday begins something else.
+fn range_end(after: [Text]) -> Written? {
+  rest = skip(after, range_words)
+  (try read(if rest.size < after.size { after_weekday(rest) } else { rest })).0
+}
+
 // The middle of the range decides, since some people write Sunday to Saturday or Monday to Monday.
 fn week_from(start: Written, after: [Text]) -> Week? {
-  (written_end, _) = try read(skip(after, range_words))
-  end = try written_end.date()
+  end = try (try range_end(after)).date()
   for length in 0..=7 {
     if start.fits(try end.plus_days(-length)) { return Week.of(try end.plus_days(-(length / 2))) }
   }
@@ -119,8 +133,8 @@ fn week_from(start: Written, after: [Text]) -> Week? {
 }
 
 fn dated_week(tokens: [Text]) -> Week? {
-  (start, after) = try read(skip(tokens, ["vom", "von", "ab", ":"]))
-  if read(skip(after, range_words)) is not none { return none }
+  (start, after) = try read(after_weekday(skip(tokens, ["vom", "von", "ab", ":"])))
+  if range_end(after) is not none { return none }
   Week.of(try start.date())
 }
 

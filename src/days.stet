@@ -262,11 +262,23 @@ fn first_week(clues: [Clue]) -> Week? {
   none
 }
 
+// A date in the column of hours is a signature's.
+fn Day.has_hours(self) -> Bool {
+  @lines.flat_map(line => line.hours + line.total).any(amount => {
+    amount.minutes is not none or amount.is_number and not Label.parse(amount.text).has_real_date()
+  })
+}
+
+// "Mo | Urlaub" would be taken for a day of any week.
+fn Day.has_undated_entry(self) -> Bool {
+  @label.has_day() and @label.dates.is_empty() and (@has_entry() or not @label.remark.is_empty())
+}
+
 // A report that was copied and only partly updated names two weeks, and is refused. What follows
-// the last hours, such as a signature's date or a request for leave, is only a last resort.
+// its last day, such as a signature's date or a request for leave, is only a last resort.
 fn week_of(days: [Day]) -> Week {
-  timed = days.filter(day => day.records_time())
-  last = days.find_last_where(day => day.records_time()) else days.size
+  timed = days.filter(day => day.has_hours())
+  last = days.find_last_where(day => day.has_hours() or day.has_undated_entry()) else days.size
   var clues = clues_in(days[..last], timed)
   if first_week(clues) is none { clues = clues_in(days, days.filter(day => day.has_entry())) }
 

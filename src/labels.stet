@@ -59,6 +59,9 @@ pub fn Label.add(edit self, other: Label) {
   if not @remark.contains(other.remark) { @remark = "{@remark} {other.remark}".trim() }
 }
 
+// Without a month, "7.30" is no date.
+pub fn Label.has_real_date(self) -> Bool { @dates.any(date => date.month is some(1..=12)) }
+
 pub fn Label.is_in(self, week: Week) -> Bool {
   @dates.all(written => week.dates().any(date => written.fits(date)))
 }
