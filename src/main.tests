@@ -1,16 +1,13 @@
 // These tests run the real main, and the real Python, on a simulated machine.
 import file_details
 import server/scenarios { CommandResult, run_command, start_command, write_file }
-import ./samples { fodt, plan_text }
+import ./samples { fodt, plan_text, xml_table }
 
 // A report whose one row is for the whole week.
 fn report_for(week: Int, activity: Str) -> Text {
-  rows = [["Tag", "Tätigkeit", "Stunden"], ["Mo-Fr", activity, "40"]].map(row => {
-    cells = row.map(text => "<table:table-cell><text:p>{text}</text:p></table:table-cell>")
-    "<table:table-row>{cells.join("")}</table:table-row>"
-  })
-
-  fodt("<text:h>KW {week}/2026</text:h><table:table>{rows.join("")}</table:table>")
+  fodt(
+    "<text:h>KW {week}/2026</text:h>{xml_table(["Tag|Tätigkeit|Stunden", "Mo-Fr|{activity}|40"])}"
+  )
 }
 
 fn with_books(scene: fn()) {

@@ -1,7 +1,8 @@
 // These tests follow school and leave from a report's tables to the sheet.
 import ./dates
+import ./document { Documents }
 import ./report
-import ./samples { blocks_of }
+import ./samples { blocks_of, fodt, xml_table }
 import ./sheet
 
 const plan_text = """
@@ -596,4 +597,23 @@ fn down(rows: [List<Text>]) -> Text { rows.map(row => row.join("|")).join("\n") 
 
 fn across(rows: [List<Text>]) -> Text {
   down(List.filled_by(rows[0].size, column => rows.map(row => row[column])))
+}
+
+// Returns each timed entry's days, hours and verdict. This calls the real Python.
+fn read_xml(body: Str) -> List<Text> {
+  found = report.of(shop_plan(), Documents.read(fodt("<text:p>KW 41/2026</text:p>{body}")))
+  found.entries.filter(entry => entry.minutes is not none).map(entry => {
+    verdict = classify.verdict(shop_plan(), entry.heading, entry.activity, entry.standing)
+    "{entry.days.map(day => day.label).join("+")} {entry.time() / 60} {verdict}"
+  })
+}
+
+test "a table inside a row is for that row's day" {
+  inner = xml_table(["Tätigkeit|Stunden", "Zinken|8"])
+  expect read_xml(xml_table(["Montag|{inner}", "Dienstag|"])) == ["Mon 8 skill(0)"]
+}
+
+test "a title in a cell holds for the table below it" {
+  inner = xml_table([plain, "Mo|Zinken|8"])
+  expect read_xml(xml_table(["<text:p>Berufsschule</text:p>{inner}"])) == ["Mon 8 school"]
 }

@@ -34,6 +34,20 @@ pub fn fodt(body: Str, page: Str = "") -> Text {
     """
 }
 
+// Each row has "|" between its cells. A cell that begins with "<" is XML already.
+pub fn xml_table(rows: [Str]) -> Text {
+  written = rows.map(row => {
+    cells = row.split('|').map(text => {
+      content = if text.starts_with("<") { "{text}" } else { "<text:p>{text}</text:p>" }
+      "<table:table-cell>{content}</table:table-cell>"
+    })
+
+    "<table:table-row>{cells.join("")}</table:table-row>"
+  })
+
+  "<table:table>{written.join("")}</table:table>"
+}
+
 // Builds a row from text with "|" between its cells, and "//" between a cell's lines. A cell that
 // begins with "^" is merged with the one above, and each ">" widens a cell by one column.
 pub fn row_of(sketch: Str) -> Row {
