@@ -4,6 +4,7 @@ import ./document { Documents }
 import ./report
 import ./samples { blocks_of, fodt, xml_table }
 import ./sheet
+import ./weeks { Weekday }
 
 const plan_text = """
   apprentice Anna: 5.10.2026 to 31.7.2029
@@ -616,4 +617,25 @@ test "a table inside a row is for that row's day" {
 test "a title in a cell holds for the table below it" {
   inner = xml_table([plain, "Mo|Zinken|8"])
   expect read_xml(xml_table(["<text:p>Berufsschule</text:p>{inner}"])) == ["Mon 8 school"]
+}
+
+// Where a day's name stands, with its table of work in a cell of the week's table.
+type Nesting = beside | row_above | same_cell
+
+test "each table inside another keeps its own day and title" (week: [(Stint, Nesting); 4]) {
+  var rows = List<Text>(), expected = List<Text>()
+  for at, (stint, nesting) in week {
+    day = Weekday.all[at]
+    title = if stint.is_school { "<text:p>Berufsschule</text:p>" } else { "" }
+    inner = xml_table(["Tätigkeit|Stunden", "Zinken|{stint.hours}"])
+    match nesting {
+      :beside => rows.push("{day.names[0]}|{title}{inner}")
+      :row_above => rows.append(["{day.names[0]}|{title}", "|{inner}"])
+      :same_cell => rows.push("|<text:p>{day.names[0]}</text:p>{title}{inner}")
+    }
+
+    expected.push("{day.label} {stint.hours} {if stint.is_school { "school" } else { "skill(0)" }}")
+  }
+
+  expect read_xml(xml_table(rows)) == expected
 }
