@@ -34,6 +34,7 @@
 - Words under a school column heading are an activity, whatever else the heading says. A row with text there and in the workshop's column, or merged over both, is left for the master even if a title or a side cell makes it school. The heading still holds where its table goes on without headings.
 - Two rows of headings both head a column, unless the lower writes one of the upper's out again. Then the upper only heads the columns that the lower leaves empty.
 - Hours that are given once for several rows are school only if all the rows with an activity are. If just some are marked, what would go to a skill is left for the master.
+- A table inside another is for the day that its row names, or the row above if its own has no text. A school mark just above it in its cell, or at the end of another cell of that row, is its title.
 - Totals are never counted, and one that doesn't add up is noted. A day's total only stands in if the day has no other hours. A day's last number is a total if it has no activity and is the sum of several rows above it, of that day or of the week. The day's own total may stand just before that one.
 - A total is named by a word such as Summe, Gesamt, Zusammen or Wochenstunden, in any column, or by just "Stunden" or "Arbeitszeit" in place of the day. In place of the activity, those two count as no activity.
 - A bare number is in the unit that its column's heading names. If that names none, it's hours, unless a column of time beside it counts minutes. Under a heading for times of day, such as Uhrzeit or Arbeitsbeginn, "7" and "7:00" are unclear, but "7:00–9:00" and "2 Std." count.

@@ -105,6 +105,23 @@ def count(element, attribute):
     return int(text)
 
 
+def text_size(row):
+    return sum(len(line) for cell in row.cells for line in cell.lines)
+
+
+def tables_with_lead(items):
+    """Yields each of a cell's tables, with the last run of lines above it."""
+    lead, is_closed = [], False
+    for item in items:
+        if not isinstance(item, str):
+            is_closed = True
+            yield item, lead
+        elif is_closed:
+            lead, is_closed = [item], False
+        else:
+            lead.append(item)
+
+
 class Reader:
     def __init__(self):
         self.copied = 0
@@ -122,21 +139,30 @@ class Reader:
                 yield from self.tables(item)
 
     def tables(self, table):
-        rows, inner_tables = [], []
+        rows, inner_tables, last_with_text = [], [], None
         merged = {}  # For a column, the cell that's merged downward and the row that it ends before.
         for element in row_elements(table):
             repeats = count(element, "number-rows-repeated")
             if repeats > 1:
                 self.charge((repeats - 1) * len(ElementTree.tostring(element)))
             for _ in range(repeats):
-                rows.append(self.row(element, len(rows), merged, inner_tables))
+                row, found = self.row(element, len(rows), merged)
+                for inner, place in found:
+                    inner_tables.append((inner, place if text_size(place) else last_with_text))
+                rows.append(row)
+                if text_size(row):
+                    last_with_text = row
 
         yield Block.table(rows)
-        for inner in inner_tables:
+        for inner, place in inner_tables:
+            if place is not None:
+                self.charge(len(place.cells) + text_size(place))
+                yield Block.inside(place)
             yield from self.tables(inner)
 
-    def row(self, element, index, merged, inner_tables):
-        cells, column = [], 0
+    def row(self, element, index, merged):
+        """Returns the row, and each table in it with the row as it leads up to that table."""
+        cells, column, inner_tables = [], 0, []
         for child in element:
             if child.tag not in (TABLE + "table-cell", TABLE + "covered-table-cell"):
                 continue
@@ -157,5 +183,11 @@ class Reader:
                 column += 1
 
             if child.tag == TABLE + "table-cell":
-                inner_tables.extend(item for item in items if not isinstance(item, str))
-        return Row(cells)
+                inner_tables.extend((inner, len(cells) - 1, lead) for inner, lead in tables_with_lead(items))
+
+        found = []
+        for inner, at, lead in inner_tables:
+            self.charge(len(cells) + len(lead))
+            own = Cell(cells[at].column, cells[at].width, lead, False)
+            found.append((inner, Row([*cells[:at], own, *cells[at + 1:]])))
+        return Row(cells), found

@@ -7,7 +7,9 @@ pub data Cell { column: u32, width: u32, lines: List<Text>, is_continued: Bool }
 
 pub data Row { cells: List<Cell> }
 
-pub type Block = paragraph(Text) | table(List<Row>)
+// `inside` says where the next table stood in another. It's that row, with just the text that leads
+// up to the table in its own cell, or if that leaves none, the last row above it that has text.
+pub type Block = paragraph(Text) | table(List<Row>) | inside(Row)
 
 pub data Unreadable { reason: Text }
 

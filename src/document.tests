@@ -9,6 +9,7 @@ fn sketch_cell(cell: Cell) -> Text {
 fn sketch(body: Str, page: Str = "") -> List<Text> {
   Documents.read(fodt(body, page)).flat_map(block => match block {
     :paragraph(text) => [text]
+    :inside(place) => ["in {place.text()}"]
     :table(rows) => rows.map(row => row.cells.map(cell => sketch_cell(cell)).join(" "))
   })
 }
@@ -62,7 +63,15 @@ test "repeated cells and rows are written out" {
 
 test "a table inside another is read once" {
   outer = "<table:table-cell><text:p>a</text:p>{grid(row(cell("b")))}</table:table-cell>"
-  expect sketch(grid(row(outer))) == ["0+1:a", "0+1:b"]
+  expect sketch(grid(row(outer))) == ["0+1:a", "in a", "0+1:b"]
+}
+
+test "each table in a cell has the text that leads up to it" {
+  inner = grid(row(cell("x")))
+  both = "<text:p>a</text:p>{inner}{inner}<text:p>b</text:p>{inner}<text:p>c</text:p>"
+  expect sketch(grid(row("<table:table-cell>{both}</table:table-cell>{cell("d")}")))
+      .filter(line => line.starts_with("in "))
+    == ["in a d", "in a d", "in b d"]
 }
 
 test "a damaged or hostile file is refused with a reason" {

@@ -110,9 +110,9 @@ pub fn of(plan: Plan, blocks: [Block]) -> List<Line> {
 
     match block {
       :paragraph(text) => reader.lines.push(Line { text, label: text })
+      :inside(row) => reader.lines.push(Line { text: label_in(row), label: label_in(row) })
       :table(rows) => {
-        reader.has_school_title =
-          blocks[..at] is [.., :paragraph(title)] and marks.is_school(plan, title)
+        reader.has_school_title = blocks[..at] is [.., above] and is_school_title(plan, above)
         reader.add_table(upright(rows))
       }
     }
@@ -121,6 +121,20 @@ pub fn of(plan: Plan, blocks: [Block]) -> List<Line> {
   with_text = reader.lines.filter(line => not line.text.is_empty())
   prove every text in rows_among(reader.lines) { text.size == 0 or rows_among(with_text).has(text) }
   with_text
+}
+
+// A table inside a row is for that row's day, and not for the outer table's last.
+fn label_in(row: Row) -> Text {
+  if row.cells.first_where(cell => columns.is_day(cell)) is some(day) { return day.text() }
+  lines_of(row.cells).last() else ""
+}
+
+fn is_school_title(plan: Plan, block: Block) -> Bool {
+  match block {
+    :paragraph(title) => marks.is_school(plan, title)
+    :inside(row) => row.cells.any(cell => cell.lines is [.., last] and marks.is_school(plan, last))
+    :table(_) => false
+  }
 }
 
 // Turns a table that has the days across it, so that they run down. That takes a plain grid. One or
