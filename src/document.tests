@@ -86,6 +86,7 @@ test "a damaged or hostile file is refused with a reason" {
     (fodt("<a>".repeat(100_000) + "</a>".repeat(100_000)), "too deeply"),
     (fodt(grid(row("", "table:number-rows-repeated='999999999'"))), "too many"),
     (fodt(grid(row(cell("", "table:number-columns-repeated='999999999'")))), "too many"),
+    (fodt(grid(row(cell("", "table:number-columns-repeated='100000'")))), "too many"),
     (fodt(grid(row(cell("", "table:number-columns-spanned='-1'")))), "invalid"),
   )
   _ = Documents.read(file) catch unreadable {
