@@ -26,6 +26,9 @@ LEFT_OUT = {
 # come from repeating and merging, which is far more than any report needs.
 MAX_COPIED = 1_000_000
 
+# Each of a row's cells is compared with each column. A page has room for far fewer.
+MAX_CELLS_IN_ROW = 100
+
 
 class BuilderWithoutDoctype(ElementTree.TreeBuilder):
     """OpenDocument has no DOCTYPE, and the entities in one could make a small file enormous."""
@@ -181,6 +184,8 @@ class Reader:
                     self.charge(sum(map(len, above.lines)))
                     cells.append(Cell(column, above.width, above.lines, True))
                 column += 1
+                if len(cells) > MAX_CELLS_IN_ROW:
+                    raise Unreadable("a row of a table has too many cells")
 
             if child.tag == TABLE + "table-cell":
                 inner_tables.extend((inner, len(cells) - 1, lead) for inner, lead in tables_with_lead(items))

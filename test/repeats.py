@@ -6,7 +6,7 @@ import subprocess
 
 # Each takes a second or two at most, and the rest is for slow machines.
 SECONDS = 20
-COUNTS = [1, 30, 250, 4_000, 400_000]
+COUNTS = [1, 30, 90, 250, 1_200, 4_000, 400_000]
 
 NAMESPACES = " ".join(
     f'xmlns:{name}="urn:oasis:names:tc:opendocument:xmlns:{name}:1.0"' for name in ["office", "table", "text"]
