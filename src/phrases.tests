@@ -29,3 +29,5 @@ test "a phrase opens an activity if it ends the first word" {
   expect search(each("Urlaub", "- Erholungsurlaub: Ostsee"), ["urlaub"])[0].opens
   expect not search(each("Urlaubsvertretung", "vor dem Urlaub"), ["urlaub"])[0].opens
 }
+
+expect found("Hölzer sortiert", ["'öl'"]) == ""
