@@ -31,3 +31,9 @@ test "a phrase opens an activity if it ends the first word" {
 }
 
 expect found("Hölzer sortiert", ["'öl'"]) == ""
+
+test "any quotes that an editor may put around a phrase make it a whole word" {
+  marks = "\"'„“”‚‘’»«›‹".char_list()
+  phrase = "{marks[each(0..12)]}öl{marks[each(0..12)]}"
+  expect found("Hölzer sortiert", [phrase]) == "" and found("mit Öl", [phrase]) == "0:oel"
+}
