@@ -8,7 +8,11 @@ pub type Phrase { text: Text, is_whole: Bool } where not text.is_empty()
 pub fn Phrase.parse(written: Str) -> Phrase? {
   text = words.plain(written)
   if text.is_empty() { return none }
-  Phrase { text, is_whole: written.trim().chars.first() is some('"' | '„' | '“') }
+  Phrase { text, is_whole: written.trim().chars.first() is some(first) and is_quote(first) }
+}
+
+fn is_quote(char: Char) -> Bool {
+  char is '"' | '\'' | '‘'..='\u{201f}' | '«' | '»' | '‹' | '›'
 }
 
 // A phrase that an activity has. `owner` and `phrase` are its place in the lists that were
