@@ -87,6 +87,10 @@ spec fn is_only_work(plan: Plan, activity: [u8]) -> Bool {
   matches(plan, activity, plan.school) == 0 and matches(plan, activity, plan.leave) == 0
 }
 
+spec fn is_neutral(plan: Plan, heading: Str) -> Bool {
+  heading.is_empty() or is_only_work(plan, words.plain(heading))
+}
+
 spec fn is_best_match(plan: Plan, activity: [u8], skill: Int) -> Bool {
   0 <= skill < plan.skills.size
     and matches(plan, activity, plan.skills[skill].phrases) > 0
@@ -120,12 +124,12 @@ pub fn verdict(plan: Plan, heading: Str, activity: Str, standing: Standing) -> V
   claim if result is :skill(skill) { skill < plan.skills.size }
 
   // A skill only gets an activity that has more of its phrases than of any other skill, and none of
-  // school or leave. It gets every such activity that's neither marked nor under a heading.
+  // school or leave. It gets every such activity unless a mark or a heading speaks of either.
   claim if result is :skill(skill) {
     is_best_match(plan, words.plain(activity), skill) and is_only_work(plan, words.plain(activity))
   }
 
-  claim if heading.is_empty()
+  claim if is_neutral(plan, heading)
       and standing is :unmarked
       and is_only_work(plan, words.plain(activity)) {
     every skill in 0..plan.skills.size {
@@ -134,12 +138,23 @@ pub fn verdict(plan: Plan, heading: Str, activity: Str, standing: Standing) -> V
   }
 
   // Any other such activity, as when it matches two skills equally, is left for the master.
-  claim if heading.is_empty()
+  claim if is_neutral(plan, heading)
       and standing is :unmarked
       and is_only_work(plan, words.plain(activity)) {
     result is :skill(_) | :unmatched | :undecided
       and (result is :unmatched)
         == every skill in plan.skills { matches(plan, words.plain(activity), skill.phrases) == 0 }
+  }
+
+  // Nothing is written off as leave unless its own words or its mark say so.
+  claim if result is :leave and standing is not :leave {
+    matches(plan, words.plain(activity), plan.leave) > 0
+  }
+
+  // Nor as school, unless they or its heading do.
+  claim if result is :school and standing is not :school {
+    matches(plan, words.plain(activity), plan.school) > 0
+      or matches(plan, words.plain(heading), plan.school) > 0
   }
 
   // Time that a report marks as school or leave never passes for something that was taught.

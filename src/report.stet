@@ -91,6 +91,11 @@ spec fn Report.notes_are_fair(self) -> Bool {
 pub fn of(plan: Plan, blocks: [Block]) -> Report {
   spec all = lines.of(plan, blocks)
 
+  // It's only refused if it has no row of a report, or its week is unclear.
+  claim if any line in all { line.source is :report_row } {
+    if days.of(all) returns _ { succeeds }
+  }
+
   // Hours beside an activity are counted or noted. None count twice, and no line of totals does.
   claim if succeeds {
     lines.sum_without_totals(all, :activity_time)
