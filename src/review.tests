@@ -639,3 +639,8 @@ test "each table inside another keeps its own day and title" (week: [(Stint, Nes
 
   expect read_xml(xml_table(rows)) == expected
 }
+
+test "a day whose hours are only the form's \"Std.\" isn't a row of headings" {
+  expect two_days("Mo | Berufsschulunterricht | Std.\nDi | Zinken | 8 Std.", top: plain)[0]
+    == "Verbindungen 8:00"
+}
