@@ -444,3 +444,20 @@ test "a heading over several columns doesn't make each of them the activities'" 
     "Tag | Tätigkeit > | Stunden\n^Tag | Kunde | Beschreibung | ^Stunden",
   ) == ["Mon a 8:00"]
 }
+
+const heading_like: [Str] = ["Schleifarbeiten", "Unterricht", "Aufgaben erledigt", "Tätigkeit"]
+const time_like: [Str] = ["Std.", "h", "Zeit vergessen", "Std. 3", "8 Std.", ""]
+
+type Four = Int where 0 <= it <= 3
+
+test "under a heading for days, each day's row is an entry, whatever its words" (
+  week: [(Four, Order); 5],
+) {
+  rows = List.filled_by(5, at => {
+    "{Weekday.all[at].names[0]} | {heading_like[week[at].0]} | {time_like[week[at].1]}"
+  })
+
+  report = of(sample_plan(), blocks_of("KW 41/2026\nTag | Tätigkeit | Stunden\n{rows.join("\n")}"))
+  expect report.entries.map(entry => "{entry.days} {entry.activity}")
+    == List.filled_by(5, at => "{[Weekday.all[at]]} {heading_like[week[at].0]}")
+}
