@@ -80,6 +80,16 @@ pub fn is_heading(row: Row) -> Bool {
     and not row.cells.any(cell => if roles.has(:day) { is_day(cell) } else { may_be_hours(cell) })
 }
 
+// "Montag | Tätigkeit | Std." heads a day's table, but is an entry in one that has a column of
+// days.
+pub fn is_table_heading(row: Row, has_days: Bool) -> Bool {
+  is_heading(row) and not (has_days and row.cells.any(cell => is_day(cell)))
+}
+
+pub fn has_day_column(rows: [Row]) -> Bool {
+  rows.any(row => row.cells.any(cell => role_of(cell.text()) == :day) and is_heading(row))
+}
+
 pub fn mentions_hours(row: Row) -> Bool { row.cells.any(cell => role_of(cell.text()) == :hours) }
 
 fn column_of(cell: Cell, role: Role) -> Column {

@@ -88,12 +88,18 @@ spec fn rows_among(all: [Line]) -> [Text] {
 
 spec fn texts_of(rows: [Row]) -> [Text] { rows.map(row => row.text()) }
 
+spec fn is_heading_in(rows: [Row], row: Row) -> Bool {
+  columns.is_table_heading(row, columns.has_day_column(rows))
+}
+
 pub fn of(plan: Plan, blocks: [Block]) -> List<Line> {
   // Every row that has text and isn't a row of headings becomes a line.
   claim every block in blocks {
     if block is :table(rows) {
       every row in upright(rows) {
-        columns.is_heading(row) or row.text().is_empty() or rows_among(result).has(row.text())
+        is_heading_in(upright(rows), row)
+          or row.text().is_empty()
+          or rows_among(result).has(row.text())
       }
     }
   }
@@ -103,7 +109,7 @@ pub fn of(plan: Plan, blocks: [Block]) -> List<Line> {
     invariant every done in blocks[..at] {
       if done is :table(rows) {
         every row in upright(rows) {
-          columns.is_heading(row) or rows_among(reader.lines).has(row.text())
+          is_heading_in(upright(rows), row) or rows_among(reader.lines).has(row.text())
         }
       }
     }
@@ -168,7 +174,7 @@ fn upright(rows: [Row]) -> List<Row> {
 fn Reader.add_table(edit self, rows: [Row]) {
   // Each row but the headings becomes one line, in order.
   claim rows_among(@lines)
-    == rows_among(old @lines) + texts_of(rows.filter(row => not columns.is_heading(row)))
+    == rows_among(old @lines) + texts_of(rows.filter(row => not is_heading_in(rows, row)))
 
   all = sections(rows)
   for at, section in all {
@@ -180,15 +186,16 @@ fn Reader.add_table(edit self, rows: [Row]) {
 }
 
 fn sections(rows: [Row]) -> List<Section> {
-  claim result.flat_map(section => section.rows) == rows.filter(row => not columns.is_heading(row))
+  claim result.flat_map(section => section.rows) == rows.filter(row => not is_heading_in(rows, row))
 
+  has_days = columns.has_day_column(rows)
   var found: List<Section> = [Section { heading: none, rows: [] }]
   for at, row in rows {
     invariant found.size > 0
       and found.flat_map(section => section.rows)
-        == rows[..at].filter(done => not columns.is_heading(done))
+        == rows[..at].filter(done => not is_heading_in(rows, done))
 
-    if columns.is_heading(row) {
+    if columns.is_table_heading(row, has_days) {
       above = found[found.size - 1]
       found.push(Section {
         heading: row,

@@ -281,7 +281,7 @@ fn Report.add_entries(edit self, plan: Plan, day: Day, tasks: [Task]) {
     invariant every done in tasks[..at] { @quotes_unreadable(done.amounts) }
 
     @add_entry(plan, task, weekdays, heading, day.label.remark)
-    if task.amounts.is_empty() { heading.add(" {task.activity}") }
+    if not task.amounts.any(amount => amount.is_number) { heading.add(" {task.activity}") }
   }
 }
 

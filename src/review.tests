@@ -644,3 +644,8 @@ test "a day whose hours are only the form's \"Std.\" isn't a row of headings" {
   expect two_days("Mo | Berufsschulunterricht | Std.\nDi | Zinken | 8 Std.", top: plain)[0]
     == "Verbindungen 8:00"
 }
+
+test "such a row of school still heads the rest of its own day" {
+  expect two_days("Mo | Unterricht | Std.\n | Lack | 6\nDi | Zinken | 8", top: plain)[..2]
+    == ["Verbindungen 8:00", "School 6:00"]
+}
