@@ -8,6 +8,15 @@
 - Is a number one of a mark's words? Here it is, so "Schule 12" and "Berufsschule 5.10." aren't marks.
 - Is a day's last row with only a mark and a number a total, if that number is the sum of the rows above it? Here it is, as it would be without the mark, since a mark never adds hours. So 4 hours of Urlaub under Bemerkung aren't counted after 2 and 2 hours of work.
 - Is a row left for the master if the workshop's column only says "Berufsschule" and the school's has the topic? Here it is, like any row with text in both.
+- Is a number with no activity a total if it repeats the day's only entry, or stands under a day that has no hours? Here it isn't, since it may be more work or that day's hours. So "Zinken 8" and then "8" make 16 hours, 8 of them unclassified, and a week's unnamed total of up to 24 hours goes to a last day that has none.
+- Should a row "Summe 8" give its hours to a day that has no others? Here it doesn't, since it may be the week's. Only a column of totals does, and the day is shown as unexplained.
+- Should breaks be taken off? Here they aren't: "7:00–16:00" is 9 hours whatever a column Pause says, and a row "Mittagspause" is unclassified.
+- Should a day of more than 24 hours be noted? Here only one activity's are. So start times under a heading "Zeit", or under none, count as lengths, and a summary that repeats the week's work counts again.
+- Should a line "Betrieb" with no hours end a line "Berufsschule" above it? Here it doesn't, and the rest of the day is school. Likewise "Urlaub" with no hours and then "Zinken 4" are one activity, which is leave.
+- Is "Mo Berufsschule", with no comma or bracket, a Monday? Here it isn't, as "Fr. Holm" is no Friday. Its hours count, with a note, and the day is shown as unexplained.
+- Is "KW 41/26" a week of 2026? Here the year needs four digits, since "KW 25/26" may be two weeks. With no other date, such a report isn't read.
+- Should text that's formatted as hidden be read? Here it is, so it can add hours that you don't see on the page.
+- Should a copied line be found if its day gives its hours once for several lines? Here the lines are one entry, which only counts as copied if all of it is.
 - Should the sheets be in German? The reports are read as German, and the sheets are in English, like the spec.
 
 ## Rules that must always hold
