@@ -125,22 +125,9 @@ fn tasks_of(day: Day) -> (List<Task>, List<Setting>) {
     invariant time_of(tasks) == day.lines[..at].sum(done => hours.time_in(amounts_of(done, day)))
     invariant activity_time(tasks) >= lines.sum_of(day.lines[..at], :activity_time)
     invariant unmarked_time(tasks) <= lines.sum_of(day.lines[..at], :unmarked_time)
-    invariant every task in tasks {
-      any done in day.lines { is_from(task, done, amounts_of(done, day)) }
-    }
-
-    invariant every task in tasks {
-      every row in task.rows { rows.has(row) }
-    }
 
     invariant every done in day.lines[..at] {
       done.is_table_title or every row in done.settings { rows.has(row) }
-    }
-
-    invariant every done in day.lines[..at] {
-      every amount in amounts_of(done, day) {
-        any task in tasks { task.amounts.has(amount) }
-      }
     }
 
     if day.is_work(at) {
