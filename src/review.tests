@@ -1,4 +1,4 @@
-// These tests follow school and leave from a report's tables to the sheet.
+// These tests follow hours, school and leave from a report's tables to the sheet.
 import ./dates
 import ./document { Documents }
 import ./report
@@ -648,4 +648,16 @@ test "a day whose hours are only the form's \"Std.\" isn't a row of headings" {
 test "such a row of school still heads the rest of its own day" {
   expect two_days("Mo | Unterricht | Std.\n | Lack | 6\nDi | Zinken | 8", top: plain)[..2]
     == ["Verbindungen 8:00", "School 6:00"]
+}
+
+test "a break is taken off a span of clock times" {
+  expect findings("""
+    Tag | Tätigkeit | Arbeitszeit | Pause
+    Montag | Zinken | 7:00–16:00 | 1:00
+    Dienstag | Tür lackiert | 7:00–15:30 | 0,5
+    Mittwoch | Tür lackiert | 7:00–16:00 | 45
+    Donnerstag | Montage | 8 | 1:00
+    Freitag | Montage | 7:00–12:00 | -
+    """)
+    == ["Verbindungen 8:00", "Oberflächen 16:15", "Montage 13:00"]
 }
