@@ -461,3 +461,52 @@ test "under a heading for days, each day's row is an entry, whatever its words" 
   expect report.entries.map(entry => "{entry.days} {entry.activity}")
     == List.filled_by(5, at => "{[Weekday.all[at]]} {heading_like[week[at].0]}")
 }
+
+table BreakHeading | text: Str       | small_unit: Int | large_unit: Int {
+  no_unit          | "Pause"         | 60              | 1
+  hours            | "Pause (Std.)"  | 60              | 60
+  minutes          | "Pause in Min." | 1               | 1
+}
+
+type Halves = Int where 0 <= it <= 12
+type Rest = empty | dash | merged | unreadable | bare(Halves) | minutes(Halves) | clock(Halves)
+
+data Shift { length: Hours, is_span: Bool, rest: Rest }
+
+test "a break only shortens its own row's span, once" (
+  shifts: [Shift; 4],
+  heading: BreakHeading,
+  is_break_first: Bool,
+) {
+  var rows: List<(Text, Text)> = [("Tag | Tätigkeit | Arbeitszeit", heading.text)]
+  var expected = List<Minutes?>()
+  for at, shift in shifts {
+    (cell, rest): (Text, Int?) = match shift.rest {
+      :empty => ("", 0)
+      :dash => ("–", 0)
+      :merged => ("^{rows[at].1}", 0)
+      :unreadable => ("kurz", none)
+      :bare(halves) => (
+        "{halves / 2},{halves % 2 * 5}",
+        (halves * (if halves < 10 { heading.small_unit } else { heading.large_unit })).ceil_div(2),
+      )
+      :minutes(halves) => ("{halves * 30} min", halves * 30)
+      :clock(halves) => ("9:00–{hours.show(9 * 60 + halves * 30)}", halves * 30)
+    }
+
+    written = if shift.is_span { "7:00–{7 + shift.length}:00" } else { "{shift.length}:00" }
+    rows.push(("{["Mo", "", "Di", ""][at]} | a | {written}", cell))
+    whole = shift.length * 60
+    expected.push(match (shift.is_span, rest) {
+      (false, _) => Minutes.of(whole)
+      (true, some(minutes)) if minutes < whole => Minutes.of(whole - minutes)
+      else => none
+    })
+  }
+
+  sketch = rows.map(row => if is_break_first { "{row.1}|{row.0}" } else { "{row.0}|{row.1}" })
+  report = of(sample_plan(), blocks_of("KW 41/2026\n{sketch.join("\n")}"))
+  expect report.entries.map(entry => entry.minutes) == expected
+  expect report.notes.count(note => note is :unclear_hours(_, _))
+    == expected.count(minutes => minutes is none)
+}
