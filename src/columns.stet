@@ -18,6 +18,7 @@ data Column {
   role: Role,
   headings: Headings = Headings {},
   unit: Unit? = :hour,
+  holds_breaks: Bool = false,
 }
 
 pub type Layout { columns: List<Column> }
@@ -181,7 +182,12 @@ pub fn Layout.under(heading: Row, rows: [Row], upper: Row? = none) -> Layout? {
       role_of(mains[index])
     }
 
-    Column { ..column_of(heading.cells[index], role), headings: all[index] }
+    headings = all[index]
+    Column {
+      ..column_of(heading.cells[index], role),
+      headings,
+      holds_breaks: role is :other and (names_break(headings.lower) or names_break(headings.upper)),
+    }
   })
 
   // A column whose heading names no unit follows one that counts minutes.
@@ -295,6 +301,23 @@ pub fn Layout.unit(self, row: Row, role: Role) -> Unit? {
   }
 
   :hour
+}
+
+fn names_break(heading: Str) -> Bool { words.split(heading).first() is some("pause") }
+
+// Returns the lines that `row` itself writes under Pause, each with the unit that its heading
+// names.
+pub fn Layout.breaks(self, row: Row) -> List<(Text, Unit?)> {
+  var found = List<(Text, Unit?)>()
+  for index, cell in row.cells {
+    place = @place_of(row, index) else continue
+    if cell.is_continued or not @columns[place].holds_breaks { continue }
+    for line in cell.lines {
+      if not words.is_dash(line) { found.push((line, @columns[place].headings.unit())) }
+    }
+  }
+
+  found
 }
 
 // Returns the cells of `row` that aren't empty and aren't its day, activity, hours or total, each

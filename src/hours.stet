@@ -67,6 +67,22 @@ pub fn Amount.new(take text: Text, unit: Unit?) -> Amount {
   Amount { text, minutes, is_number }
 }
 
+// Nothing else that can be read has a dash.
+pub fn Amount.is_span(self) -> Bool { @minutes is not none and words.fold(@text).has('-') }
+
+// Only a span of clock times includes a break. `rest` is none if the break can't be read.
+pub fn Amount.without_break(self, rest: Minutes?) -> Amount {
+  span = @minutes else return self
+  if not @is_span() { return self }
+  Amount { ..self, minutes: if rest is some(taken) and taken < span { span - taken } else { none } }
+}
+
+// `unit` is the one that the break's heading names. With none, "30" is minutes and "1" is hours.
+pub fn parse_break(cell: Str, unit: Unit?) -> Minutes? {
+  is_large = words.tokens(cell).first()?.to_int() is some(whole) and whole >= 5
+  parse(cell, unit else if is_large { Unit.minute } else { Unit.hour })
+}
+
 // The minutes of those that can be read.
 pub spec fn time_in(amounts: [Amount]) -> Int {
   claim result >= 0

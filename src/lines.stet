@@ -1,7 +1,7 @@
 // Turns a document's paragraphs and tables, whatever their layout, into one list of lines.
 import ./columns { Layout, Role }
 import ./document { Block, Cell, Row }
-import ./hours { Amount }
+import ./hours { Amount, Minutes }
 import ./labels { Label }
 import ./marks { Setting, Side }
 import ./plan { Plan }
@@ -309,7 +309,7 @@ fn Subjects.of(plan: Plan, layout: Layout) -> Subjects {
 
 // The line has the row's numbers, whatever its marks, and the signs of all its side cells.
 spec fn is_line_for(line: Line, row: Row, layout: Layout, subjects: Subjects, plan: Plan) -> Bool {
-  line.hours == amounts(layout, row, :hours)
+  line.hours == hours_worked(layout, row)
     and line.total == amounts(layout, row, :total)
     and line.settings.size == 1
     and every (column, cell) in layout.side_cells(row) {
@@ -425,6 +425,17 @@ fn amounts(layout: Layout, row: Row, role: Role) -> List<Amount> {
   written_in(layout.cells(row, role)).map(text => Amount(text, layout.unit(row, role)))
 }
 
+// A row that gives several breaks is as unclear as one whose break can't be read.
+fn hours_worked(layout: Layout, row: Row) -> List<Amount> {
+  written = amounts(layout, row, :hours)
+  [only] = written else return written
+  match layout.breaks(row) {
+    [] => written
+    [(text, unit)] => [only.without_break(hours.parse_break(text, unit))]
+    else => [only.without_break(none)]
+  }
+}
+
 // An activity that's merged down along with its hours is only read in its first row.
 fn own_cells(activity: [Cell], hours: [Cell]) -> List<Cell> {
   shares_hours = hours.any(cell => cell.is_continued)
@@ -440,8 +451,7 @@ fn is_label(layout: Layout, row: Row) -> Bool {
 }
 
 fn line_of(layout: Layout, row: Row) -> Line {
-  claim result.hours == amounts(layout, row, :hours)
-    and result.total == amounts(layout, row, :total)
+  claim result.hours == hours_worked(layout, row) and result.total == amounts(layout, row, :total)
   claim result.settings.is_empty()
 
   hours = layout.cells(row, :hours)
@@ -449,7 +459,7 @@ fn line_of(layout: Layout, row: Row) -> Line {
     text: row.text(),
     label: lines_of(layout.cells(row, :day)).join(" "),
     activity: lines_of(own_cells(layout.cells(row, :activity), hours)),
-    hours: amounts(layout, row, :hours),
+    hours: hours_worked(layout, row),
     total: amounts(layout, row, :total),
     shares_hours: hours.any(cell => cell.is_continued),
     shares_total: layout.cells(row, :total).any(cell => cell.is_continued),

@@ -510,3 +510,29 @@ test "a break only shortens its own row's span, once" (
   expect report.notes.count(note => note is :unclear_hours(_, _))
     == expected.count(minutes => minutes is none)
 }
+
+const with_breaks = "Tag | Tätigkeit | Arbeitszeit | Pause"
+
+test "a bare break is in minutes from 5 up" {
+  (rest, left) = each(("4,999", "4:00"), ("5", "8:55"), ("180", "6:00"), ("½", "8:30"))
+  expect read("Mo | a | 7-16 Uhr | {rest}", with_breaks) == ["Mon a {left}"]
+}
+
+test "a span is unclear if its break is" {
+  expect read("Mo | a | 7:00–16:00 | {each("0,30", "-1", "9:00", "15 // 30")}", with_breaks)
+    == ["Mon a -", `the hours "7:00–16:00" for "a" are unclear, and aren't counted`]
+}
+
+test "a merged span loses one break, and two spans in a cell lose none" {
+  expect read("Mo | a | 7:00–16:00 | 1\n | b | ^7:00–16:00 | {each("^1", "1")}", with_breaks)
+    == ["Mon a; b 8:00"]
+  expect read("Mo | a | 7:00–12:00 // 13:00–16:00 | 1", with_breaks) == ["Mon a 8:00"]
+}
+
+test "either of two rows of headings can name the breaks" {
+  rest = each("Arbeitszeit >\n^Tag | ^Tätigkeit | Uhrzeit | Pause", "Zeit | Pause\n | | | (Min.)")
+  expect read("Mo | a | 7:00–16:00 | 30", "Tag | Tätigkeit | {rest}") == ["Mon a 8:30"]
+}
+
+expect read("Mo | a | 7:00–16:00 | 1 | 8", "{with_breaks} | {each("Stunden", "Gesamt")}")
+  == ["Mon a 8:00"]
