@@ -661,3 +661,23 @@ test "a break is taken off a span of clock times" {
     """)
     == ["Verbindungen 8:00", "Oberflächen 16:15", "Montage 13:00"]
 }
+
+test "a day of more than 12 hours is counted, and noted" {
+  expect findings("""
+    Tag | Zeit | Tätigkeit
+    Montag | 7:00 | Zinken
+    | 9:30 | Tür lackiert
+    | 13:00 | Montage
+    Dienstag | 12:00 | Montage
+    Mittwoch | 12:01 | Zinken
+    Donnerstag | 8:00 | Montage
+    Freitag | 8:00 | Montage
+    """)
+    == [
+      "Verbindungen 19:01",
+      "Oberflächen 9:30",
+      "Montage 41:00",
+      "file Mon adds up to 29:30, so check its hours",
+      "file Wed adds up to 12:01, so check its hours",
+    ]
+}
