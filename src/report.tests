@@ -536,3 +536,40 @@ test "either of two rows of headings can name the breaks" {
 
 expect read("Mo | a | 7:00–16:00 | 1 | 8", "{with_breaks} | {each("Stunden", "Gesamt")}")
   == ["Mon a 8:00"]
+
+type Named = weekday | date | with_next | misspelled
+type ManyHours = Int where 0 <= it <= 14
+
+data Spell { day: Four, named: Named, activity: Four, hours: ManyHours }
+
+test "just the days whose own entries exceed 12 hours are noted, last and in order" (
+  spells: List<Spell>,
+) {
+  var rows = "So | Zinken | acht\n", own = [0; 4]
+  for spell in spells {
+    label = match spell.named {
+      :weekday => "{Weekday.all[spell.day].names[0]}"
+      :date => "{5 + spell.day}.10."
+      :with_next => "{5 + spell.day}.-{6 + spell.day}.10."
+      :misspelled => "Mntag"
+    }
+
+    activity = ["Zinken", "Berufsschule", "Urlaub", "gefegt"][spell.activity]
+    rows.add("{label} | {activity} | {spell.hours}\n")
+    if spell.named is :weekday | :date { own[spell.day] += spell.hours }
+  }
+
+  var expected: List<Text> = [`"Nachtrag 2" isn't counted, as its columns are unclear`]
+  for at, sum in own {
+    if sum > 12 {
+      expected.push("{Weekday.all[at].label} adds up to {sum}:00, so check its hours")
+    }
+  }
+
+  sketch = "KW 41/2026\nTag | Tätigkeit | Stunden\n{rows}\nNachtrag | 2"
+  report = of(sample_plan(), blocks_of(sketch))
+  notes = report.notes.map(note => "{note}")
+  expect notes.last_items(expected.size) == expected
+  expect notes.count(note => note.contains("adds up to")) == expected.size - 1
+  expect report.time() == spells.sum(spell => spell.hours * 60)
+}
