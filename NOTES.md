@@ -10,7 +10,6 @@
 - Is a row left for the master if the workshop's column only says "Berufsschule" and the school's has the topic? Here it is, like any row with text in both.
 - Is a number with no activity a total if it repeats the day's only entry, or stands under a day that has no hours? Here it isn't, since it may be more work or that day's hours. So "Zinken 8" and then "8" make 16 hours, 8 of them unclassified, and a week's unnamed total of up to 24 hours goes to a last day that has none.
 - Should a row "Summe 8" give its hours to a day that has no others? Here it doesn't, since it may be the week's. Only a column of totals does, and the day is shown as unexplained.
-- Should a day of more than 24 hours be noted? Here only one activity's are. So start times under a heading "Zeit", or under none, count as lengths, and a summary that repeats the week's work counts again.
 - Should a line "Betrieb" with no hours end a line "Berufsschule" above it? Here it doesn't, and the rest of the day is school. Likewise "Urlaub" with no hours and then "Zinken 4" are one activity, which is leave.
 - Is "Mo Berufsschule", with no comma or bracket, a Monday? Here it isn't, as "Fr. Holm" is no Friday. Its hours count, with a note, and the day is shown as unexplained.
 - Is "KW 41/26" a week of 2026? Here the year needs four digits, since "KW 25/26" may be two weeks. With no other date, such a report isn't read.
@@ -27,6 +26,7 @@
 6. A file or a number of hours that can't be read is shown to me, and never silently dropped.
 7. The apprentices' files are never changed.
 8. A break only ever shortens its own row's span, once.
+9. I'm shown every day whose own entries exceed 12 hours, and that changes no figure.
 
 ## Other rules
 - Working days are Monday to Friday. Public holidays aren't built in: list them as `closed`, or have them written as leave. Weekend work counts too.

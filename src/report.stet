@@ -25,6 +25,7 @@ pub type Note =
   | unclear_day(Text)
   | unclear_hours(activity: Text, amounts: List<Amount>)
   | wrong_total(place: Text, amounts: List<Amount>)
+  | long_day(day: Weekday, minutes: Int)
 
 pub Note is Shown {
   fn text(self) -> Text {
@@ -35,6 +36,7 @@ pub Note is Shown {
         "the hours \"{quoted(amounts)}\" for \"{activity}\" are unclear, and aren't counted"
       :wrong_total(place, amounts) =>
         "the total \"{quoted(amounts)}\" at \"{place}\" isn't the sum of the hours above it"
+      :long_day(day, minutes) => "{day.label} adds up to {hours.show(minutes)}, so check its hours"
     }
   }
 }
@@ -148,7 +150,20 @@ pub fn of(plan: Plan, blocks: [Block]) -> Report {
     if line.source is :unclear_row { report.notes.push(:unclear_row(line.text)) }
   }
 
+  report.notes.append(long_days(report.entries))
   report
+}
+
+const longest_likely_day = 12 * 60
+
+fn long_days(entries: [Entry]) -> List<Note> {
+  var notes = List<Note>()
+  for day in Weekday.all {
+    minutes = entries.filter(entry => entry.days == [day]).sum(entry => Int(entry.time()))
+    if minutes > longest_likely_day { notes.push(:long_day(day, minutes)) }
+  }
+
+  notes
 }
 
 spec fn Report.quotes_unreadable_on(self, day: Day) -> Bool {

@@ -109,7 +109,7 @@ test "every minute is found, whatever the layout" (
   sketch = rows.map(row => places.map(place => row[place]).join("|")).join("\n")
   report = of(sample_plan(), blocks_of("KW 41/2026\n{sketch}"))
   expect report.entries == expected
-  expect report.notes.is_empty() or sum > 7 * 24 * 60
+  expect report.notes.all(note => note is :long_day(_, _)) or sum > 7 * 24 * 60
 }
 
 expect read("Nachtrag | a | ¾")[0] == " a 0:45"
