@@ -681,3 +681,15 @@ test "a day of more than 12 hours is counted, and noted" {
       "file Wed adds up to 12:01, so check its hours",
     ]
 }
+
+test "a job's number isn't its hours" {
+  expect findings("""
+    Tag | Auftrag | Tätigkeit | Gesamtstunden
+    Montag | 12 | Tür lackiert | 8
+    Dienstag | 12 | Tür lackiert | 8
+    Mittwoch | 14 | Zinken | 8
+    Donnerstag | 2614 | Montage | 8
+    Freitag | 3 | Montage | 6
+    """)
+    == ["Verbindungen 8:00", "Oberflächen 16:00", "Montage 14:00"]
+}
