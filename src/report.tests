@@ -573,3 +573,39 @@ test "just the days whose own entries exceed 12 hours are noted, last and in ord
   expect notes.count(note => note.contains("adds up to")) == expected.size - 1
   expect report.time() == spells.sum(spell => spell.hours * 60)
 }
+
+table JobHeading | text: Str {
+  job            | "Auftrag"
+  short          | "Auftragsnr."
+  long           | "AUFTRAGSNUMMER"
+  commission     | "Kommission / Kunde"
+  project        | "Projekt-Nr."
+}
+
+type Job = Int where 1 <= it <= 3000
+
+test "a column of job numbers changes no entry and no note" (
+  first: Hours,
+  week: [(Job, Hours?); 4],
+  heading: JobHeading,
+  place: Four,
+  is_split: Bool,
+) {
+  (time, gap) =
+    each(("Gesamtstunden", ""), ("Stunden", ""), ("Aufwand", ""), ("Einzel | Gesamt", "|"))
+  var rows: List<(Text, List<Text>)> = [(heading.text, ["Tag", "Tätigkeit", time])]
+  rows.push(("7", ["Mo", "Zinken", "{gap}{first}"]))
+  for at, (job, length) in week {
+    written = length.map(number => "{number}") else ""
+    rows.push(("{job}", [["", "Di", "", "Mi"][at], "Lack", "{gap}{written}"]))
+  }
+
+  var plain = rows.map(((_, cells)) => cells.join("|"))
+  var with_jobs = rows.map(((job, cells)) => (cells[..place] + [job] + cells[place..]).join("|"))
+  if is_split {
+    plain.insert(5, "")
+    with_jobs.insert(5, "")
+  }
+
+  expect read(with_jobs[1..].join("\n"), with_jobs[0]) == read(plain[1..].join("\n"), plain[0])
+}
