@@ -49,7 +49,7 @@
 - A total is named by a word such as Summe, Gesamt, Zusammen or Wochenstunden, in any column, or by just "Stunden" or "Arbeitszeit" in place of the day. In place of the activity, those two count as no activity.
 - A bare number is in the unit that its column's heading names. If that names none, it's hours, unless a column of time beside it counts minutes. Under a heading for times of day, such as Uhrzeit or Arbeitsbeginn, "7" and "7:00" are unclear, but "7:00–9:00" and "2 Std." count.
 - Unclear hours are noted and not counted. That includes more than 24 for one activity on one day, and 7.15, 7.30 or 7.45, which may be decimals or minutes. Other decimals are rounded to the minute.
-- Whatever looks like a time, such as "acht" or "ca. 2-3 h", is noted even under no day, in the wrong column or in a table whose columns are unclear. Other words there, such as a signature, aren't.
+- Whatever looks like a time, such as "acht" or "ca. 2-3 h", is noted even under no day, in the wrong column or in a table whose columns are unclear. Other words there, such as a signature, aren't. Nor is a job number, which is only digits, dashes and slashes under a heading for jobs.
 - Hours whose day is unclear still count, but explain no day.
 - Two weeks are nearly identical if they share 80% of their words, leaving out numbers, school and leave. Each is shown with its closest earlier week. A copied entry is one of eight words or more that's word for word in another week.
 - Comments, footnotes and deleted text aren't read. A file is refused if it has a DOCTYPE, is nested about a thousand deep, has more than 100 cells in a row, or repeats cells to more than a million characters.

@@ -54,6 +54,15 @@ fn role_of(heading: Str) -> Role {
   }
 }
 
+const job_headings: [Str] = ["auftrag", "auftragsnr", "auftragsnummer", "kommission", "projekt"]
+
+fn names_job(heading: Str) -> Bool { job_headings.has(words.split(heading).first() else "") }
+
+// Such a column stays unknown, since it may describe the work, but it never has the hours.
+fn Column.holds_jobs(self) -> Bool {
+  @role is :unknown and (names_job(@headings.lower) or names_job(@headings.upper))
+}
+
 // A line such as "7.5" could also be read as a date.
 pub fn is_hours(cell: Cell) -> Bool {
   not cell.lines.is_empty() and cell.lines.all(line => hours.parse(line, :minute) is not none)
@@ -157,6 +166,7 @@ fn headings_of(lower: Row, upper: Row?) -> List<Headings> {
 fn Headings.main(self, all: [Headings]) -> Str {
   upper_role = role_of(@upper)
   is_upper = match role_of(@lower) {
+    :unknown if upper_role is :hours | :total and names_job(@lower) => false
     :unknown => not all.any(other => other.upper == @upper and role_of(other.lower) == upper_role)
     :hours => upper_role is :total | :other
     else => false
@@ -244,7 +254,8 @@ fn Layout.completed(take self, rows: [Row]) -> Layout? {
 
   if not @has(:hours) {
     totals = @with_role(:total)
-    candidates = if numeric.is_empty() { totals[..] } else { numeric[..] }
+    unnamed = numeric.filter(place => not @columns[place].holds_jobs())
+    candidates = if unnamed.is_empty() { totals[..] } else { unnamed[..] }
     if candidates.size > 1 { return none }
     if candidates is [place] { @columns[place].role = :hours }
   }
@@ -361,17 +372,33 @@ pub fn Layout.has_cell(self, row: Row, role: Role) -> Bool {
   false
 }
 
+const job_number_chars = ascii_set("0123456789-/")
+
+// Returns the cells of `row` that may be hours. Under Auftrag, "7,5" may be, but "12" isn't.
+fn Layout.numbers(self, row: Row) -> List<Cell> {
+  var found = List<Cell>()
+  for index, cell in row.cells {
+    if not may_be_hours(cell) { continue }
+    is_job = @place_of(row, index) is some(place)
+      and @columns[place].holds_jobs()
+      and cell.lines.all(line => line.trim_chars(job_number_chars).is_empty())
+    if not is_job { found.push(cell) }
+  }
+
+  found
+}
+
 // Returns true if `row` has no hours where they belong, but a number that no heading accounts for.
 pub fn Layout.has_stray_hours(self, row: Row) -> Bool {
   known = [Role.hours, :total, :other].flat_map(role => @cells(row, role))
   @cells(row, :hours).all(cell => words.is_dash(cell.text()))
-    and row.cells.any(cell => may_be_hours(cell) and not known.has(cell))
+    and @numbers(row).any(cell => not known.has(cell))
 }
 
 // Returns true if `rows` look like more of the same table, as after a page break. They have a
 // number where it belongs, or else no number at all and a weekday where that belongs.
 pub fn Layout.goes_on_in(self, rows: [Row]) -> Bool {
-  has_numbers = rows.any(row => row.cells.any(cell => may_be_hours(cell)))
+  has_numbers = rows.any(row => not @numbers(row).is_empty())
   rows.any(row => {
     if row.cells.size != @columns.size { return false }
     own = @cells(row, :hours)

@@ -60,3 +60,8 @@ test "times of day are only used if there's no column of hours" {
 test "the lower of two rows of headings splits the hours from their total" {
   expect roles(["^Tag | ^Tätigkeit | Einzel | Gesamt"]) == "day activity hours total"
 }
+
+test "a heading for jobs may head the activity, but not the hours" {
+  expect roles(["Tag | Projekt | Gesamtstunden", "Mo | Tür lackiert | 8"]) == "day activity hours"
+  expect roles(["Tag | Auftrag | Tätigkeit", "Mo | 12 | Zinken"]) == "day unknown activity"
+}

@@ -609,3 +609,14 @@ test "a column of job numbers changes no entry and no note" (
 
   expect read(with_jobs[1..].join("\n"), with_jobs[0]) == read(plain[1..].join("\n"), plain[0])
 }
+
+test "either of two rows of headings can name the jobs" {
+  (upper, lower) = each(("Auftrag | Zeit", "Nummer | Gesamt"), ("Stunden >", "Auftrag | Gesamt"))
+  expect read("Mo | a | 12 | 8", "Tag | Tätigkeit | {upper}\n^Tag | ^Tätigkeit | {lower}")
+    == ["Mon a 8:00"]
+}
+
+test "hours that slipped into a column of jobs are still noted" {
+  expect read("Mo | 12 | a | 8\nDi | 7,5 | b | ", "Tag | Auftrag | Tätigkeit | Stunden").last()
+    == `"Di 7,5 b" isn't counted, as its columns are unclear`
+}
