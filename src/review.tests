@@ -693,3 +693,27 @@ test "a job's number isn't its hours" {
     """)
     == ["Verbindungen 8:00", "Oberflächen 16:00", "Montage 14:00"]
 }
+
+test "a bare number may repeat the day's only hours, but a new mark makes it an entry" {
+  expect findings("""
+    {plain} | Bemerkung
+    Montag | Zinken | 8 |
+    | | 8 |
+    Dienstag | Zinken | 4 |
+    | | 4 |
+    Mittwoch | Tür lackiert | 2 |
+    | Zinken | 2 |
+    | | 4 | Urlaub
+    Donnerstag | Montage | 8 |
+    Freitag | Montage | 5 |
+    | | 5 |
+    """)
+    == [
+      "Verbindungen 14:00",
+      "Oberflächen 2:00",
+      "Montage 13:00",
+      "Leave 4:00",
+      "Unclassified 4:00",
+      "4:00 2026-W41 Tue (no activity)",
+    ]
+}
