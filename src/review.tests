@@ -717,3 +717,30 @@ test "a bare number may repeat the day's only hours, but a new mark makes it an 
       "4:00 2026-W41 Tue (no activity)",
     ]
 }
+
+type Length = Int where 1 <= it <= 6
+
+table Remark | text: Str {
+  nothing    | ""
+  wood       | "Eiche"
+  mention    | "Urlaub beantragt"
+  school     | "Berufsschule"
+  leave      | "Urlaub"
+}
+
+test "a day's last bare number is left out just if it's a total" (
+  first: (Length, Remark),
+  second: (Length, Remark)?,
+  remark: Remark,
+  is_sum: Bool,
+) {
+  work: List<(Length, Remark)> = if second is some(row) { [first, row] } else { [first] }
+  sum = work.sum(row => Int(row.0))
+  last = if is_sum { sum } else { sum + 1 }
+  rows = work.map(row => "Mo | {row.1.text} | Zinken | {row.0}\n").join("")
+  bookings = review_of(["{with_place}\n{rows} | {remark.text} | | {last}"]).bookings
+  is_new_mark = remark is :school | :leave and work.all(row => row.1 != remark)
+  is_total = is_sum and (work.size > 1 or sum >= 5) and not is_new_mark
+  expect bookings.filter_map(booking => booking.entry.minutes).sum()
+    == (if is_total { sum } else { sum + last }) * 60
+}
