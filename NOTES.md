@@ -6,9 +6,7 @@
 - Should a week be compared with other apprentices' weeks? Here it isn't, since apprentices who work together honestly report the same work.
 - Do any apprentices use the chambers' weekly form, which has no days? The spec speaks of a day column, so such a week's days are shown as unexplained, and more than 24 hours on one line as unclear.
 - Is a number one of a mark's words? Here it is, so "Schule 12" and "Berufsschule 5.10." aren't marks.
-- Is a day's last row with only a mark and a number a total, if that number is the sum of the rows above it? Here it is, as it would be without the mark, since a mark never adds hours. So 4 hours of Urlaub under Bemerkung aren't counted after 2 and 2 hours of work.
 - Is a row left for the master if the workshop's column only says "Berufsschule" and the school's has the topic? Here it is, like any row with text in both.
-- Is a number with no activity a total if it repeats the day's only entry, or stands under a day that has no hours? Here it isn't, since it may be more work or that day's hours. So "Zinken 8" and then "8" make 16 hours, 8 of them unclassified, and a week's unnamed total of up to 24 hours goes to a last day that has none.
 - Should a row "Summe 8" give its hours to a day that has no others? Here it doesn't, since it may be the week's. Only a column of totals does, and the day is shown as unexplained.
 - Should a line "Betrieb" with no hours end a line "Berufsschule" above it? Here it doesn't, and the rest of the day is school. Likewise "Urlaub" with no hours and then "Zinken 4" are one activity, which is leave.
 - Is "Mo Berufsschule", with no comma or bracket, a Monday? Here it isn't, as "Fr. Holm" is no Friday. Its hours count, with a note, and the day is shown as unexplained.
@@ -22,7 +20,7 @@
 2. An activity that matches two skills equally is left for me, the master, and never guessed.
 3. Two files for the same week are never added together.
 4. I'm shown every week that's missing and every working day that's unexplained, and none that was handed in or explained.
-5. Time at school or on leave never passes for something that my workshop has taught, and a mark never adds hours or loses any.
+5. Time at school or on leave never passes for something that my workshop has taught, and a mark never adds hours or loses any. The one exception is that a row whose own side cell has a mark that the day's rows above it lack is never a total with no name.
 6. A file or a number of hours that can't be read is shown to me, and never silently dropped.
 7. The apprentices' files are never changed.
 8. A break only ever shortens its own row's span, once.
@@ -45,7 +43,7 @@
 - Two rows of headings both head a column, unless the lower writes one of the upper's out again. Then the upper only heads the columns that the lower leaves empty.
 - Hours that are given once for several rows are school only if all the rows with an activity are. If just some are marked, what would go to a skill is left for the master.
 - A table inside another is for the day that its row names, or the row above if its own has no text. A school mark just above it in its cell, or at the end of another cell of that row, is its title.
-- Totals are never counted, and one that doesn't add up is noted. A day's total only stands in if the day has no other hours. A day's last number is a total if it has no activity and is the sum of several rows above it, of that day or of the week. The day's own total may stand just before that one.
+- Totals are never counted, and one that doesn't add up is noted. A day's total only stands in if the day has no other hours. A day's last number is a total if it has no activity and is the sum of several rows above it, of that day or of the week. The day's own total may stand just before that one. A number under a day that has no hours is that day's hours, so a week's unnamed total of up to 24 hours goes to a last day that has none.
 - A total is named by a word such as Summe, Gesamt, Zusammen or Wochenstunden, in any column, or by just "Stunden" or "Arbeitszeit" in place of the day. In place of the activity, those two count as no activity.
 - A bare number is in the unit that its column's heading names. If that names none, it's hours, unless a column of time beside it counts minutes. Under a heading for times of day, such as Uhrzeit or Arbeitsbeginn, "7" and "7:00" are unclear, but "7:00–9:00" and "2 Std." count.
 - Unclear hours are noted and not counted. That includes more than 24 for one activity on one day, and 7.15, 7.30 or 7.45, which may be decimals or minutes. Other decimals are rounded to the minute.

@@ -48,11 +48,15 @@ pub data Setting {
   held: List<Sign> = [],
 }
 
-fn Setting.writes(self, sign: Sign) -> Bool { @sides.any(side => side.signs.has(sign)) }
+pub fn Setting.writes(self, sign: Sign) -> Bool { @sides.any(side => side.signs.has(sign)) }
 
 fn Setting.has(self, sign: Sign) -> Bool { @writes(sign) or @held.has(sign) }
 
 fn Setting.is_school(self) -> Bool { @is_under_school or @has(:school_mark) }
+
+pub fn Setting.is_marked(self, mark: Sign) -> Bool {
+  if mark is :school_mark { @is_school() } else { @has(mark) }
+}
 
 // A row that's only a mark is an entry, even with no hours. An empty row under a title isn't.
 pub fn Setting.is_bare_mark(self) -> Bool {

@@ -233,7 +233,7 @@ fn Report.add_day(edit self, plan: Plan, day: Day) {
 
   before = @time()
   if day.label.has_day() or day.records_time() {
-    tasks = work.of(day, before)
+    tasks = work.of(plan, day, before)
     spec first = @entries.size
     @add_entries(plan, day, tasks)
     prove every at in first..@entries.size {

@@ -620,3 +620,10 @@ test "hours that slipped into a column of jobs are still noted" {
   expect read("Mo | 12 | a | 8\nDi | 7,5 | b | ", "Tag | Auftrag | Tätigkeit | Stunden").last()
     == `"Di 7,5 b" isn't counted, as its columns are unclear`
 }
+
+test "a number that repeats the day's only hours is their total from five hours up" {
+  expect read("Mo | a | 5\n | | 5\nDi | b | 8\n | | 8\n | | 13") == ["Mon a 5:00", "Tue b 8:00"]
+  expect read("Mo | a | 4:59\n | | 4:59") == ["Mon a 4:59", "Mon  4:59"]
+  expect read("Mo | a | 5\n | b | \n | | 5") == ["Mon a; b 5:00"]
+  expect read("Mo | a | 5\n | b | fünf\n | | 5")[..3] == ["Mon a 5:00", "Mon b -", "Mon  5:00"]
+}

@@ -1,6 +1,9 @@
 // These tests follow hours, school and leave from a report's tables to the sheet.
 import ./dates
+import ./days { Day }
 import ./document { Documents }
+import ./lines
+import ./marks { Setting, Sign }
 import ./report
 import ./samples { blocks_of, fodt, xml_table }
 import ./sheet
@@ -165,9 +168,11 @@ test "a total stays a total beside a mark" {
     " | ^Schule | | 8",
     " | Schule | | 8",
     " | Schule | Summe | 8",
-    " | Urlaub | | 8",
+    " | Urlaub | Summe | 8",
   )
-  expect two_days("Mo-Di | Schule | Zinken | 3\n | | Lack | 5\n{total}") == ["School 8:00"]
+  rows = "Mo-Di | Schule | Zinken | 3\n | | Lack | 5"
+  expect two_days("{rows}\n{total}") == ["School 8:00"]
+  expect two_days("{rows}\n | Urlaub | | 8") == ["School 8:00", "Leave 8:00"]
 }
 
 type Hours = Int where 1 <= it <= 4
@@ -488,7 +493,26 @@ const some_titles: [Str] = ["Berufsschule", "Betrieb", "Dienstag", "", "Urlaub",
 type Pick = Int where 0 <= it <= 5
 type AnyRow = title(Pick) | cells(day: Pick, side: Pick, work: Pick, school: Pick, hours: Pick)
 
-test "a mark never adds hours or loses any" (title: Pick, rows: List<AnyRow>) {
+// Returns true if a number with no activity has its day's first side cell with some mark.
+fn has_newly_marked_number(day: Day) -> Bool {
+  var above = List<Setting>()
+  for line in day.lines {
+    is_new = [Sign.school_mark, :leave_mark].any(mark => {
+      line.settings.any(row => row.writes(mark)) and not above.any(row => row.writes(mark))
+    })
+
+    is_bare = line.has_number() and not line.settings.any(row => row.has_activity)
+    if is_new and is_bare and not above.is_empty() { return true }
+    above.extend(line.settings)
+  }
+
+  false
+}
+
+test "a mark never adds hours or loses any, unless it's new beside a bare number" (
+  title: Pick,
+  rows: List<AnyRow>,
+) {
   drawn = rows.map(row => match row {
     :title(text) => "{some_titles[text]} >>>>"
     :cells(day, side, work, school, hours) => [
@@ -504,6 +528,7 @@ test "a mark never adds hours or loses any" (title: Pick, rows: List<AnyRow>) {
   headings = "Tag | Lernort | Tätigkeit | Unterricht | Stunden"
   blocks =
     blocks_of("KW 41/2026\n{some_titles[title]}\n{headings}\nFr | | Lack | | 1\n{drawn.join("\n")}")
+  if days.of(lines.of(shop_plan(), blocks)).1.any(day => has_newly_marked_number(day)) { return }
   minutes = [shop_plan(), Plan {}].map(one => {
     report.of(one, blocks).entries.filter_map(entry => entry.minutes).sum()
   })
@@ -743,4 +768,21 @@ test "a day's last bare number is left out just if it's a total" (
   is_total = is_sum and (work.size > 1 or sum >= 5) and not is_new_mark
   expect bookings.filter_map(booking => booking.entry.minutes).sum()
     == (if is_total { sum } else { sum + last }) * 60
+}
+
+test "a total's mark isn't new if the rows above have it in another way" {
+  (title, first) = each(
+    ("Berufsschule", "Mo-Di | | Zinken"),
+    ("", "Mo-Di (Berufsschule) | | Zinken"),
+    ("", "Mo-Di | | Berufsschule"),
+  )
+  expect two_days("{first} | 8\n | Schule | | 8", top: "{title}\n{with_place}") == ["School 8:00"]
+  expect two_days("Mo-Di | | Urlaub | 8\n | Urlaub | | 8") == ["Leave 8:00"]
+}
+
+test "a number with a new mark is neither the week's total nor the day's before that" {
+  monday = "Mo | | Zinken | 4\nDi | | Lack | 1\n | | Lack | 1"
+  expect two_days("{monday}\n | Urlaub | | 6").last() == "Leave 6:00"
+  expect two_days("{monday}\n | Urlaub | | 2\n | | | 8").last() == "Leave 2:00"
+  expect two_days("{monday}\n | Urlaub | | 2\n | Betrieb | | 6").has("Leave 2:00")
 }

@@ -2,7 +2,8 @@
 import ./days { Day }
 import ./hours { Amount }
 import ./lines { Line }
-import ./marks { Setting, Standing }
+import ./marks { Setting, Sign, Standing }
+import ./plan { Plan }
 
 // An activity with the amounts that were written for it, which add up to its time.
 pub data Task { activity: Text, amounts: List<Amount>, rows: List<Setting> = [] }
@@ -149,7 +150,11 @@ fn cut_at_last_number(tasks: [Task]) -> (List<Task>, Task, List<Task>)? {
   (copy tasks[..at], tasks[at], copy tasks[at + 1..])
 }
 
-// A row that has only a number is a total if it's the sum of several rows above it.
+// Two shorter numbers that are equal may well be the halves of a day.
+const shortest_whole_day = 5 * 60
+
+// A row that has only a number is a total if it's the sum of several rows above it, or repeats a
+// whole day's only hours.
 fn is_bare_total(task: Task, above: [Task], earlier_days: Int) -> Bool {
   claim if result {
     task.is_readable()
@@ -159,10 +164,24 @@ fn is_bare_total(task: Task, above: [Task], earlier_days: Int) -> Bool {
 
   minutes = task.minutes() else return false
   times = above.filter_map(other => other.minutes())
+  is_whole_day = minutes >= shortest_whole_day and above.count(other => other.has_number()) == 1
   not task.rows.any(row => row.has_activity)
     and not times.is_empty()
-    and (times.size > 1 and minutes == times.sum()
+    and ((times.size > 1 or is_whole_day) and minutes == times.sum()
       or earlier_days > 0 and minutes == earlier_days + times.sum())
+}
+
+fn Task.has_number(self) -> Bool { @amounts.any(amount => amount.is_number) }
+
+// Returns true if a side cell of the task's own has a mark that's nowhere in the rows above it.
+// `remark` is what their day's label says.
+fn Task.has_new_mark(self, plan: Plan, remark: Str, above: [Task]) -> Bool {
+  [Sign.school_mark, :leave_mark].any(mark => {
+    @rows.any(row => row.writes(mark))
+      and not above.any(other => other.rows.any(row => row.is_marked(mark)))
+      and not above.any(other => marks.signs_in(plan, other.activity).has(mark))
+      and not marks.signs_in(plan, remark).has(mark)
+  })
 }
 
 spec fn is_sum(minutes: Int, day: Int, earlier_days: Int) -> Bool {
@@ -175,7 +194,7 @@ spec fn are_totals(minutes: Int, day: Int, earlier_days: Int) -> Bool {
 }
 
 // A day's numbers may end with its own total, the week's or both.
-fn without_bare_totals(tasks: [Task], earlier_days: Int) -> List<Task> {
+fn without_bare_totals(plan: Plan, remark: Str, tasks: [Task], earlier_days: Int) -> List<Task> {
   claim are_totals(time_of(tasks) - time_of(result), readable_time(result), earlier_days)
   claim time_of(result) <= time_of(tasks) and unmarked_time(result) <= unmarked_time(tasks)
   claim activity_time(result) == activity_time(tasks)
@@ -188,7 +207,9 @@ fn without_bare_totals(tasks: [Task], earlier_days: Int) -> List<Task> {
     or any task in tasks { task.amounts.size > 0 and not marks.have_activity(task.rows) }
 
   (above, last, below) = cut_at_last_number(tasks) else return copy tasks
+  if last.has_new_mark(plan, remark, above) { return copy tasks }
   if cut_at_last_number(above) is some((further_up, before, between))
+      and not before.has_new_mark(plan, remark, further_up)
       and is_bare_total(before, further_up, 0)
       and is_bare_total(last, further_up, earlier_days) {
     return further_up + between + below
@@ -220,7 +241,7 @@ fn sharing_hours(tasks: [Task], rows: [Setting]) -> List<Task> {
 }
 
 // `earlier_days` has the minutes that the week's days above this one came to.
-pub fn of(day: Day, earlier_days: Int) -> List<Task> {
+pub fn of(plan: Plan, day: Day, earlier_days: Int) -> List<Task> {
   // The tasks have all of the day's time, once. What's left out are sums of the rest, and stands
   // beside no activity.
   claim are_totals(time_on(day) - time_of(result), readable_time(result), earlier_days)
@@ -243,7 +264,8 @@ pub fn of(day: Day, earlier_days: Int) -> List<Task> {
   claim unmarked_time(result) <= lines.sum_of(day.lines, :unmarked_time)
 
   (written, rows) = tasks_of(day)
-  var tasks = sharing_hours(without_bare_totals(written, earlier_days), rows)
+  var tasks =
+    sharing_hours(without_bare_totals(plan, day.label.remark, written, earlier_days), rows)
 
   // These come after the hours are settled, so that a mark can't add or lose any.
   for row in day.settings() {
