@@ -786,3 +786,21 @@ test "a number with a new mark is neither the week's total nor the day's before 
   expect two_days("{monday}\n | Urlaub | | 2\n | | | 8").last() == "Leave 2:00"
   expect two_days("{monday}\n | Urlaub | | 2\n | Betrieb | | 6").has("Leave 2:00")
 }
+
+test "a table's last part is read even if it has only an activity" {
+  expect findings("""
+    {plain}
+    Montag | Montage | 8
+    Dienstag | Montage | 8
+    Mittwoch | Montage | 8
+    Donnerstag | Montage | 8
+    Freitag | Zinken | 8
+
+    | Tür lackiert |
+    """)
+    == [
+      "Montage 32:00",
+      "Unclassified 8:00",
+      "8:00 2026-W41 Fri Zinken; Tür lackiert [Verbindungen or Oberflächen]",
+    ]
+}
