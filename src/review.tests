@@ -804,3 +804,26 @@ test "a table's last part is read even if it has only an activity" {
       "8:00 2026-W41 Fri Zinken; Tür lackiert [Verbindungen or Oberflächen]",
     ]
 }
+
+type Topic = workshop | school
+type Cuts = List<(Topic, Bool)> where it.size <= 4
+
+test "a day's further activities say the same, wherever their table is split" (
+  more: Cuts,
+  heading: SchoolHeading,
+  place: SidePlace,
+  has_title: Bool,
+) {
+  top: List<List<Text>> = [["Tag", "Tätigkeit", heading.text, "Stunden"], ["Fr", "Zinken", "", "8"]]
+  var whole = down(top.map(cells => cells[place..] + cells[..place]))
+  var split = copy whole
+  for (topic, is_cut) in more {
+    cells: List<Text> = if topic is :school { ["", "", "Mathe", ""] } else { ["", "Lack", "", ""] }
+    row = (cells[place..] + cells[..place]).join("|")
+    whole.add("\n{row}")
+    split.add(if is_cut { "\n\n{row}" } else { "\n{row}" })
+  }
+
+  title = if has_title { "Berufsschule" } else { "" }
+  expect findings("{title}\n{split}") == findings("{title}\n{whole}")
+}
