@@ -39,6 +39,7 @@
 - A row that's only a school mark explains its day. One with no activity that's marked as both school and leave is leave. A dash is no activity, but one in a side column ends the mark above it.
 - A day with nothing written under a school title is still unexplained. Each line of a paragraph with line breaks counts as a paragraph, and a merged row names a day if it begins with one.
 - Words under a school column heading are an activity, whatever else the heading says. A row with text there and in the workshop's column, or merged over both, is left for the master even if a title or a side cell makes it school. The heading still holds where its table goes on without headings.
+- A table's further part that has only activities stays under that table's school title. A table whose days run across has no such part.
 - In a table with a heading for its days, a row that names a day is never a row of headings.
 - Two rows of headings both head a column, unless the lower writes one of the upper's out again. Then the upper only heads the columns that the lower leaves empty.
 - Hours that are given once for several rows are school only if all the rows with an activity are. If just some are marked, what would go to a skill is left for the master.

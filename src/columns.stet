@@ -363,6 +363,16 @@ pub fn Layout.cells_in(self, row: Row, places: [Int]) -> List<Cell> {
   found
 }
 
+// Returns true if `row` has a cell for each column, and nothing outside the columns at `places`.
+pub fn Layout.has_text_only_in(self, row: Row, places: [Int]) -> Bool {
+  if row.cells.size != @columns.size { return false }
+  for place, cell in row.cells {
+    if not places.has(place) and not words.is_dash(cell.text()) { return false }
+  }
+
+  true
+}
+
 // Returns true even if the cell is empty.
 pub fn Layout.has_cell(self, row: Row, role: Role) -> Bool {
   for index in 0..row.cells.size {

@@ -80,6 +80,7 @@ type Reader {
   form: Int = 0,
   first_title: Text? = none,
   has_school_title: Bool = false,  // The last title in or just above this table is a school mark.
+  is_open: Bool = false,           // The last thing read is a table that runs down in `layout`.
 }
 
 spec fn rows_among(all: [Line]) -> [Text] {
@@ -115,11 +116,16 @@ pub fn of(plan: Plan, blocks: [Block]) -> List<Line> {
     }
 
     match block {
-      :paragraph(text) => reader.lines.push(Line { text, label: text })
-      :inside(row) => reader.lines.push(Line { text: label_in(row), label: label_in(row) })
+      :paragraph(text) => reader.add_prose(text)
+      :inside(row) => if not reader.is_between_parts(blocks, at) { reader.add_prose(label_in(row)) }
       :table(rows) => {
-        reader.has_school_title = blocks[..at] is [.., above] and is_school_title(plan, above)
-        reader.add_table(upright(rows))
+        if not reader.is_next_part(rows) {
+          reader.has_school_title = blocks[..at] is [.., above] and is_school_title(plan, above)
+        }
+
+        running_down = upright(rows)
+        reader.add_table(running_down)
+        if running_down != rows { reader.is_open = false }
       }
     }
   }
@@ -127,6 +133,28 @@ pub fn of(plan: Plan, blocks: [Block]) -> List<Line> {
   with_text = reader.lines.filter(line => not line.text.is_empty())
   prove every text in rows_among(reader.lines) { text.size == 0 or rows_among(with_text).has(text) }
   with_text
+}
+
+fn Reader.add_prose(edit self, text: Str) {
+  @lines.push(Line { text, label: text })
+  @is_open = false
+}
+
+// Rows that have only activities can't show by themselves which table they belong to.
+fn Reader.is_next_part(self, rows: [Row]) -> Bool {
+  layout = @layout else return false
+  if not @is_open { return false }
+  subjects = Subjects.of(@plan, layout)
+  places = subjects.workshop + subjects.school
+  rows.all(row => layout.has_text_only_in(row, places))
+}
+
+// Tables that follow each other in a cell each come after the same `inside`.
+fn Reader.is_between_parts(self, blocks: [Block], at: Int) -> Bool {
+  blocks[..at] is [.., earlier, _]
+    and blocks[at..] is [place, :table(rows), ..]
+    and place == earlier
+    and @is_next_part(rows)
 }
 
 // A table inside a row is for that row's day, and not for the outer table's last.
@@ -176,12 +204,13 @@ fn Reader.add_table(edit self, rows: [Row]) {
   claim rows_among(@lines)
     == rows_among(old @lines) + texts_of(rows.filter(row => not is_heading_in(rows, row)))
 
+  is_next_part = @is_next_part(rows)
   all = sections(rows)
   for at, section in all {
     invariant rows_among(@lines)
       == rows_among(old @lines) + texts_of(all[..at].flat_map(done => done.rows))
 
-    @add(section)
+    @add(section, is_next_part)
   }
 }
 
@@ -218,7 +247,7 @@ fn Section.layout_under(self, heading: Row) -> Layout? {
   Layout.under(heading, @rows, @upper)
 }
 
-fn Reader.add(edit self, section: Section) {
+fn Reader.add(edit self, section: Section, is_next_part: Bool) {
   claim rows_among(@lines) == rows_among(old @lines) + texts_of(section.rows)
 
   rows = section.rows
@@ -228,7 +257,10 @@ fn Reader.add(edit self, section: Section) {
     return @add_rows(layout, rows)
   }
 
-  if @layout is some(previous) and previous.goes_on_in(rows) { return @add_rows(previous, rows) }
+  if @layout is some(previous) and (is_next_part or previous.goes_on_in(rows)) {
+    return @add_rows(previous, rows)
+  }
+
   may_hold_time = @layout is not none or rows.any(row => columns.mentions_hours(row))
   start = first_day(rows) else return @skip(rows, may_hold_time)
   layout = Layout.guess(rows[start..]) else return @skip(rows, may_hold_time: true)
@@ -279,6 +311,7 @@ fn Reader.skip(edit self, rows: [Row], may_hold_time: Bool) {
     }
   }
 
+  @is_open = false
   for row in rows {
     @follow_title(row)
     text = row.text()
@@ -341,6 +374,7 @@ fn Reader.add_rows(edit self, take layout: Layout, rows: [Row]) {
   }
 
   @layout = layout
+  @is_open = true
 }
 
 fn Reader.marked_line(self, layout: Layout, subjects: Subjects, row: Row) -> Line {

@@ -827,3 +827,8 @@ test "a day's further activities say the same, wherever their table is split" (
   title = if has_title { "Berufsschule" } else { "" }
   expect findings("{title}\n{split}") == findings("{title}\n{whole}")
 }
+
+test "a table can be split inside another's cell" {
+  parts = xml_table([plain, "Fr|Zinken|8"]) + xml_table(["|Tür lackiert|"])
+  expect read_xml(xml_table(["<text:p>Bericht</text:p>{parts}"])) == ["Fri 8 undecided"]
+}
