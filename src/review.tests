@@ -626,8 +626,11 @@ fn across(rows: [List<Text>]) -> Text {
 }
 
 // Returns each timed entry's days, hours and verdict. This calls the real Python.
-fn read_xml(body: Str) -> List<Text> {
-  found = report.of(shop_plan(), Documents.read(fodt("<text:p>KW 41/2026</text:p>{body}")))
+fn read_xml(body: Str, styles: Str = "") -> List<Text> {
+  found = report.of(
+    shop_plan(),
+    Documents.read(fodt("<text:p>KW 41/2026</text:p>{body}", styles: styles)),
+  )
   found.entries.filter(entry => entry.minutes is not none).map(entry => {
     verdict = classify.verdict(shop_plan(), entry.heading, entry.activity, entry.standing)
     "{entry.days.map(day => day.label).join("+")} {entry.time() / 60} {verdict}"
@@ -831,4 +834,27 @@ test "a day's further activities say the same, wherever their table is split" (
 test "a table can be split inside another's cell" {
   parts = xml_table([plain, "Fr|Zinken|8"]) + xml_table(["|Tür lackiert|"])
   expect read_xml(xml_table(["<text:p>Bericht</text:p>{parts}"])) == ["Fri 8 undecided"]
+}
+
+test "hidden text adds no hours and no activity" {
+  hides = "<style:text-properties text:display='none'/>"
+  styles = """
+    <office:styles>
+    <style:style style:name='Hinweis' style:family='paragraph'>{hides}</style:style>
+    </office:styles><office:automatic-styles>
+    <style:style style:name='T1' style:family='text'>{hides}</style:style>
+    <style:style style:name='P1' style:family='paragraph' style:parent-style-name='Hinweis'/>
+    </office:automatic-styles>
+    """
+  (span, end) = ("<text:p><text:span text:style-name='T1'>", "</text:span></text:p>")
+  hint = "<text:p text:style-name='P1'>"
+  section = "<text:section text:display='none'><text:p>Tür lackiert</text:p></text:section>"
+  rows: List<Text> = [
+    plain,
+    "Montag|Zinken|8",
+    "|{span}Montage{end}|{span}3{end}",
+    "Dienstag|<text:p>Tür lackiert</text:p>{hint}Zinken</text:p>|<text:p>8</text:p>{hint}2</text:p>",
+    "Mittwoch|<text:p>Zinken</text:p>{section}|8",
+  ]
+  expect read_xml(xml_table(rows), styles) == ["Mon 8 skill(0)", "Tue 8 skill(1)", "Wed 8 skill(0)"]
 }

@@ -19,7 +19,7 @@ pub fn sample_plan() -> Plan {
 }
 
 // Wraps XML in a flat OpenDocument file.
-pub fn fodt(body: Str, page: Str = "") -> Text {
+pub fn fodt(body: Str, page: Str = "", styles: Str = "") -> Text {
   var namespaces = ""
   for name in ["office", "style", "table", "text", "drawing"] {
     namespaces.add(" xmlns:{name}='urn:oasis:names:tc:opendocument:xmlns:{name}:1.0'")
@@ -27,7 +27,7 @@ pub fn fodt(body: Str, page: Str = "") -> Text {
 
   """
     <?xml version="1.0" encoding="UTF-8"?>
-    <office:document{namespaces}>
+    <office:document{namespaces}>{styles}
     <office:master-styles><style:master-page>{page}</style:master-page></office:master-styles>
     <office:body><office:text>{body}</office:text></office:body>
     </office:document>
