@@ -6,8 +6,8 @@ fn sketch_cell(cell: Cell) -> Text {
   "{cell.column}+{cell.width}{mark}:{cell.lines.join("/")}"
 }
 
-fn sketch(body: Str, page: Str = "") -> List<Text> {
-  Documents.read(fodt(body, page)).flat_map(block => match block {
+fn sketch(body: Str, page: Str = "", styles: Str = "") -> List<Text> {
+  Documents.read(fodt(body, page, styles)).flat_map(block => match block {
     :paragraph(text) => [text]
     :inside(place) => ["in {place.text()}"]
     :table(rows) => rows.map(row => row.cells.map(cell => sketch_cell(cell)).join(" "))
@@ -95,4 +95,59 @@ test "a damaged or hostile file is refused with a reason" {
   }
 
   panic("it was read")
+}
+
+table Display | attribute: Str {
+  unset       | ""
+  shown       | "text:display='true'"
+  hidden      | "text:display='none'"
+  sometimes   | "text:display='condition' text:condition='ooow:Entwurf'"
+}
+
+// Each style is the parent of the next, and the last is named "2".
+fn family_of(family: Str, displays: [Display; 3]) -> Text {
+  List
+    .filled_by(3, at => """
+      <style:style style:name='{at}' style:family='{family}' style:parent-style-name='{at - 1}'>
+      <style:text-properties {displays[at].attribute}/></style:style>
+      """)
+    .join("")
+}
+
+// The nearest style that says anything decides.
+fn are_hiding(displays: [Display]) -> Bool {
+  displays.last_where(display => display is not :unset) == :hidden
+}
+
+type Place = body | header | table_cell
+
+test "a document reads as if just its hidden text had been deleted" (
+  of_paragraph: [Display; 3],
+  of_span: [Display; 3],
+  of_sections: [Display; 2],
+  place: Place,
+) {
+  styles = family_of("paragraph", of_paragraph) + family_of("text", of_span)
+  var written = """
+    <text:p text:style-name='2'>a<text:span text:style-name='2'>b<text:a>c</text:a></text:span>d</text:p>
+    """
+  for display in of_sections {
+    written = "<text:section {display.attribute}>{written}</text:section>"
+  }
+
+  inner = if are_hiding(of_paragraph[..] + of_span[..]) { "" } else { "bc" }
+  line = if are_hiding(of_paragraph) { "{inner}" } else { "a{inner}d" }
+  visible = if of_sections.has(:hidden) { "" } else { "<text:p>{line}</text:p>" }
+  found = [written, visible].map(xml => {
+    content = "{xml}<text:p>e</text:p>"
+    (body, page): (Text, Text) = match place {
+      :body => (content, "")
+      :header => ("", "<style:header>{content}</style:header>")
+      :table_cell => (grid(row("<table:table-cell>{content}</table:table-cell>")), "")
+    }
+
+    sketch(body, page, "<office:styles>{styles}</office:styles>")
+  })
+
+  expect found[0] == found[1]
 }
