@@ -11,7 +11,6 @@
 - Should a line "Betrieb" with no hours end a line "Berufsschule" above it? Here it doesn't, and the rest of the day is school. Likewise "Urlaub" with no hours and then "Zinken 4" are one activity, which is leave.
 - Is "Mo Berufsschule", with no comma or bracket, a Monday? Here it isn't, as "Fr. Holm" is no Friday. Its hours count, with a note, and the day is shown as unexplained.
 - Is "KW 41/26" a week of 2026? Here the year needs four digits, since "KW 25/26" may be two weeks. With no other date, such a report isn't read.
-- Should text that's formatted as hidden be read? Here it is, so it can add hours that you don't see on the page.
 - Should a copied line be found if its day gives its hours once for several lines? Here the lines are one entry, which only counts as copied if all of it is.
 - Should the sheets be in German? The reports are read as German, and the sheets are in English, like the spec.
 
@@ -51,5 +50,6 @@
 - Whatever looks like a time, such as "acht" or "ca. 2-3 h", is noted even under no day, in the wrong column or in a table whose columns are unclear. Other words there, such as a signature, aren't. Nor is a job number, which is only digits, dashes and slashes under a heading for jobs.
 - Hours whose day is unclear still count, but explain no day.
 - Two weeks are nearly identical if they share 80% of their words, leaving out numbers, school and leave. Each is shown with its closest earlier week. A copied entry is one of eight words or more that's word for word in another week.
+- The nearest style that says whether text is shown decides, so a span can be shown in a hidden paragraph, but not in a hidden section. A text box is hidden with the text that it's anchored in.
 - Comments, footnotes and deleted text aren't read. A file is refused if it has a DOCTYPE, is nested about a thousand deep, has more than 100 cells in a row, or repeats cells to more than a million characters.
 - Subfolders are read, and links aren't. Hidden files are passed over, as are any but .fodt, .odt, .doc, .docx and .rtf. The last four are listed as not read.

@@ -54,43 +54,82 @@ def read(data):
         for header in root.iterfind(f"{OFFICE}master-styles/{STYLE}master-page/*")
         if header.tag.startswith(STYLE + "header") and header.get(STYLE + "display") != "false"
     ]
-    reader = Reader()
+    reader = Reader(Styles(root))
     try:
         return [block for part in [*headers, body] for block in reader.blocks(part)]
     except RecursionError:
         raise Unreadable("it's nested too deeply")
 
 
-def contents(element):
+def by_name(styles):
+    return {(style.get(STYLE + "family"), style.get(STYLE + "name")): style for style in styles}
+
+
+def own_display(style):
+    properties = None if style is None else style.find(STYLE + "text-properties")
+    return None if properties is None else properties.get(TEXT + "display")
+
+
+class Styles:
+    """Finds the text:display of styled text. That's "none" if it's always hidden, and None if no style says."""
+
+    def __init__(self, root):
+        common = by_name(root.iterfind(f"{OFFICE}styles/{STYLE}style"))
+        automatic = by_name(root.iterfind(f"{OFFICE}automatic-styles/{STYLE}style"))
+
+        # The two kinds may share a name, and a parent is meant to be a common style.
+        self.named = common | automatic
+        self.parents = automatic | common
+        self.default = own_display(root.find(f"{OFFICE}styles/{STYLE}default-style[@{STYLE}family='paragraph']"))
+        self.known = {None: None}
+
+    def display(self, element, family):
+        style, heirs = self.named.get((family, element.get(TEXT + "style-name"))), []
+        while style not in self.known:  # This also ends a circle of parents.
+            self.known[style] = own_display(style)
+            if self.known[style] is None:
+                heirs.append(style)
+                style = self.parents.get((family, style.get(STYLE + "parent-style-name")))
+        self.known.update(dict.fromkeys(heirs, self.known[style]))
+        return self.known[style]
+
+
+def is_hidden_section(element):
+    return element.tag == TEXT + "section" and element.get(TEXT + "display") == "none"
+
+
+def contents(element, styles):
     """Yields the lines of text and the table elements below an element, in order."""
     for child in element:
         if child.tag == TABLE + "table":
             yield child
         elif child.tag in PARAGRAPHS:
             pieces, frames = [], []
-            add_inline(child, pieces, frames)
+            add_inline(child, styles, styles.display(child, "paragraph") or styles.default, pieces, frames)
             yield from filter(None, (" ".join(line.split()) for line in "".join(pieces).split("\0")))
             for frame in frames:
-                yield from contents(frame)
-        elif child.tag not in LEFT_OUT:
-            yield from contents(child)
+                yield from contents(frame, styles)
+        elif child.tag not in LEFT_OUT and not is_hidden_section(child):
+            yield from contents(child, styles)
 
 
-def add_inline(element, pieces, frames):
+def add_inline(element, styles, display, pieces, frames):
     """A line break becomes a zero, which XML can't hold. A newline in the source is only a space."""
-    pieces.append(element.text or "")
+    # What's hidden is thrown away, but a span inside it may be shown again.
+    own_pieces, own_frames = ([], []) if display == "none" else (pieces, frames)
+    own_pieces.append(element.text or "")
     for child in element:
         if child.tag == TEXT + "line-break":
-            pieces.append("\0")
+            own_pieces.append("\0")
         elif child.tag in (TEXT + "s", TEXT + "tab"):
-            pieces.append(" ")
+            own_pieces.append(" ")
         elif child.tag in LEFT_OUT:
             pass
         elif child.tag.startswith(TEXT):
-            add_inline(child, pieces, frames)
+            add_inline(child, styles, styles.display(child, "text") or display, pieces, frames)
         else:
-            frames.append(child)
-        pieces.append(child.tail or "")
+            own_frames.append(child)
+        own_pieces.append(child.tail or "")
 
 
 def row_elements(table):
@@ -126,7 +165,8 @@ def tables_with_lead(items):
 
 
 class Reader:
-    def __init__(self):
+    def __init__(self, styles):
+        self.styles = styles
         self.copied = 0
 
     def charge(self, size):
@@ -135,7 +175,7 @@ class Reader:
             raise Unreadable("its tables repeat or merge too many cells")
 
     def blocks(self, element):
-        for item in contents(element):
+        for item in contents(element, self.styles):
             if isinstance(item, str):
                 yield Block.paragraph(item)
             else:
@@ -169,7 +209,7 @@ class Reader:
         for child in element:
             if child.tag not in (TABLE + "table-cell", TABLE + "covered-table-cell"):
                 continue
-            items = list(contents(child))
+            items = list(contents(child, self.styles))
             lines = [item for item in items if isinstance(item, str)]
             repeats = count(child, "number-columns-repeated")
             self.charge((repeats - 1) * (1 + sum(map(len, lines))))

@@ -104,14 +104,16 @@ table Display | attribute: Str {
   sometimes   | "text:display='condition' text:condition='ooow:Entwurf'"
 }
 
+fn style(name: Str, family: Str, display: Display, parent: Str = "") -> Text {
+  """
+    <style:style style:name='{name}' style:family='{family}' style:parent-style-name='{parent}'>
+    <style:text-properties {display.attribute}/></style:style>
+    """
+}
+
 // Each style is the parent of the next, and the last is named "2".
 fn family_of(family: Str, displays: [Display; 3]) -> Text {
-  List
-    .filled_by(3, at => """
-      <style:style style:name='{at}' style:family='{family}' style:parent-style-name='{at - 1}'>
-      <style:text-properties {displays[at].attribute}/></style:style>
-      """)
-    .join("")
+  List.filled_by(3, at => style("{at}", family, displays[at], parent: "{at - 1}")).join("")
 }
 
 // The nearest style that says anything decides.
@@ -150,4 +152,30 @@ test "a document reads as if just its hidden text had been deleted" (
   })
 
   expect found[0] == found[1]
+}
+
+test "a line break, a text box or a table is hidden along with its text" {
+  box = "<drawing:frame><drawing:text-box><text:p>x</text:p></drawing:text-box></drawing:frame>"
+  expect sketch(
+    """
+      <text:p>a<text:span text:style-name='T'><text:line-break/><text:s/>{box}</text:span>b</text:p>
+      <text:section text:display='none'>{grid(row(cell("x")))}</text:section>
+      """,
+    styles: "<office:styles>{style("T", "text", :hidden)}</office:styles>",
+  ) == ["ab"]
+}
+
+test "styles may share a name, go round in a circle, be missing or follow the default" {
+  common = style("A", "paragraph", :unset, parent: "B")
+    + style("B", "paragraph", :unset, parent: "A")
+    + style("C", "paragraph", :hidden)
+  automatic = style("C", "paragraph", :shown) + style("D", "paragraph", :unset, parent: "C")
+  body = ["A", "B", "C", "D", "E"].map(name => "<text:h text:style-name='{name}'>{name}</text:h>")
+  (display, seen) = each((Display.unset, "A B C E"), (:hidden, "C"))
+  styles = """
+    <office:styles><style:default-style style:family='paragraph'>
+    <style:text-properties {display.attribute}/></style:default-style>{common}</office:styles>
+    <office:automatic-styles>{automatic}</office:automatic-styles>
+    """
+  expect sketch(body.join(""), styles: styles).join(" ") == seen
 }
