@@ -858,3 +858,8 @@ test "hidden text adds no hours and no activity" {
   ]
   expect read_xml(xml_table(rows), styles) == ["Mon 8 skill(0)", "Tue 8 skill(1)", "Wed 8 skill(0)"]
 }
+
+test "a line \"Betrieb\" ends a line of school" {
+  rows = "Mo-Di | Berufsschule | \n | Zinken | 4\n | Betrieb | \n | Tür lackiert | 4"
+  expect two_days(rows, top: plain) == ["Oberflächen 4:00", "School 4:00"]
+}
