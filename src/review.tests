@@ -863,3 +863,54 @@ test "a line \"Betrieb\" ends a line of school" {
   rows = "Mo-Di | Berufsschule | \n | Zinken | 4\n | Betrieb | \n | Tür lackiert | 4"
   expect two_days(rows, top: plain) == ["Oberflächen 4:00", "School 4:00"]
 }
+
+type DayLine = school | workshop | leave | topic | work(Hours)
+
+// What else may make a whole day school.
+type Cause = nothing | label | side_cell | title
+
+test "the workshop gets just its own hours, however lines without hours divide a day" (
+  day: List<DayLine>,
+  cause: Cause,
+) {
+  title = if cause is :title { "Berufsschule" } else { "" }
+  label = if cause is :label { "Mo (Berufsschule)" } else { "Mo" }
+  side = if cause is :side_cell { "Berufsschule" } else { "" }
+
+  // With two numbers, the day never gives its hours just once.
+  var rows = "{title}\n{with_place}\n{label} | {side} | Zinken | 0\n | | Zinken | 0\n"
+  var is_at_school = false, is_after_leave = false, listed = 0, taught = 0, school = 0
+  for line in day {
+    match line {
+      :school => {
+        rows.add(" | | Berufsschule | \n")
+        is_at_school = true
+      }
+      :workshop => {
+        rows.add(" | | Betrieb | \n")
+        if not is_at_school { listed += 1 }
+        is_at_school = false
+      }
+      :leave => {
+        rows.add(" | | Urlaub | \n")
+        is_after_leave = true
+      }
+      :topic => rows.add(" | | Betrieb besichtigt | \n")
+      :work(hours) => {
+        rows.add(" | | Zinken | {hours}\n")
+        if is_at_school or cause is not :nothing {
+          school += hours * 60
+        } else if not is_after_leave {
+          taught += hours * 60
+        }
+      }
+    }
+  }
+
+  review = review_of([rows])
+  expect review.tally.skills == [taught, 0, 0]
+  expect review.bookings.count(booking => booking.entry.activity == "Betrieb") == listed
+
+  // Lines of both school and leave are for the master.
+  if not is_after_leave { expect review.tally.school == school }
+}
