@@ -8,7 +8,6 @@
 - Is a number one of a mark's words? Here it is, so "Schule 12" and "Berufsschule 5.10." aren't marks.
 - Is a row left for the master if the workshop's column only says "Berufsschule" and the school's has the topic? Here it is, like any row with text in both.
 - Should a row "Summe 8" give its hours to a day that has no others? Here it doesn't, since it may be the week's. Only a column of totals does, and the day is shown as unexplained.
-- Should a line "Betrieb" with no hours end a line "Berufsschule" above it? Here it doesn't, and the rest of the day is school. Likewise "Urlaub" with no hours and then "Zinken 4" are one activity, which is leave.
 - Is "Mo Berufsschule", with no comma or bracket, a Monday? Here it isn't, as "Fr. Holm" is no Friday. Its hours count, with a note, and the day is shown as unexplained.
 - Is "KW 41/26" a week of 2026? Here the year needs four digits, since "KW 25/26" may be two weeks. With no other date, such a report isn't read.
 - Should a copied line be found if its day gives its hours once for several lines? Here the lines are one entry, which only counts as copied if all of it is.
@@ -34,7 +33,7 @@
 - If a day or a cell gives its hours once for several activities, they're judged as one activity. So are a cell's activities if it has a different number of hours.
 - Hours that are merged over several days are for all of them. So is a merged total, if those days have no other hours.
 - A day that's named again just below in another way, as "Montag" and then "5.10.", is one day, if it has a number there and the same remark.
-- Lines under a school heading, such as "Montag (Berufsschule)" or a line "Berufsschule" with no hours, are school.
+- Lines under a school heading, such as "Montag (Berufsschule)" or a line "Berufsschule" with no hours, are school. A line "Betrieb" ends any such line that's school by its own words. "Urlaub" with no hours and then "Zinken 4" are one activity, which is leave.
 - A row that's only a school mark explains its day. One with no activity that's marked as both school and leave is leave. A dash is no activity, but one in a side column ends the mark above it.
 - A day with nothing written under a school title is still unexplained. Each line of a paragraph with line breaks counts as a paragraph, and a merged row names a day if it begins with one.
 - Words under a school column heading are an activity, whatever else the heading says. A row with text there and in the workshop's column, or merged over both, is left for the master even if a title or a side cell makes it school. The heading still holds where its table goes on without headings.

@@ -284,7 +284,6 @@ fn Report.add_entries(edit self, plan: Plan, day: Day, tasks: [Task]) {
     @notes.push(:unclear_day(line.text))
   }
 
-  var heading = copy day.label.remark
   for at, task in tasks {
     invariant @goes_on_from(old self) and @entries.size == (old @entries).size + at
     invariant every done in 0..at {
@@ -295,19 +294,11 @@ fn Report.add_entries(edit self, plan: Plan, day: Day, tasks: [Task]) {
     invariant @taught_time(plan) <= (old self).taught_time(plan) + work.unmarked_time(tasks[..at])
     invariant every done in tasks[..at] { @quotes_unreadable(done.amounts) }
 
-    @add_entry(plan, task, weekdays, heading, day.label.remark)
-    if not task.amounts.any(amount => amount.is_number) { heading.add(" {task.activity}") }
+    @add_entry(plan, task, weekdays, day.label.remark)
   }
 }
 
-fn Report.add_entry(
-  edit self,
-  plan: Plan,
-  task: Task,
-  weekdays: [Weekday],
-  heading: Str,
-  remark: Str,
-) {
+fn Report.add_entry(edit self, plan: Plan, task: Task, weekdays: [Weekday], remark: Str) {
   proved require weekdays.size <= 7
   claim @goes_on_from(old self) and @entries.size == (old @entries).size + 1
   claim is_entry_for(@entries[@entries.size - 1], task, plan, weekdays)
@@ -321,8 +312,8 @@ fn Report.add_entry(
     @notes.push(:unclear_hours(task.activity, task.amounts))
   }
 
-  standing = classify.where_it_matters(plan, heading, activity, Standing.of(task.rows))
-  @entries.push(Entry { days: weekdays, activity, minutes, heading, standing })
+  standing = classify.where_it_matters(plan, task.heading, activity, Standing.of(task.rows))
+  @entries.push(Entry { days: weekdays, activity, minutes, heading: task.heading, standing })
 }
 
 fn clear_minutes(task: Task, day_count: Int) -> Minutes? {

@@ -914,3 +914,19 @@ test "the workshop gets just its own hours, however lines without hours divide a
   // Lines of both school and leave are for the master.
   if not is_after_leave { expect review.tally.school == school }
 }
+
+test "\"Betrieb\" ends nothing if it has hours, or if the day gives its hours once" {
+  rest = each(
+    " | Zinken | 4\n | Betrieb | 1\n | Lack | 3",
+    " | Zinken | \n | Betrieb | \n | Lack | 8",
+    " | Zinken | \n | Betrieb | \n | Lack | 8\n | | 8",
+  )
+  expect two_days("Mo-Di | Berufsschule | \n{rest}", top: plain) == ["School 8:00"]
+}
+
+test "\"Betrieb\" ends any line that's school by itself, and no other mention of school" {
+  rest = " | Zinken | 4\n | Betrieb: | \n | Lack | 3"
+  expect two_days("Mo-Di | Berufsschule: BBS Nord | \n{rest}", top: plain)
+    == ["Oberflächen 3:00", "School 4:00"]
+  expect two_days("Mo-Di | Montage in der Schule | \n{rest}", top: plain)[0] == "Unclassified 7:00"
+}

@@ -1,12 +1,20 @@
 // Pairs a day's activities with their hours.
+import ./classify
 import ./days { Day }
 import ./hours { Amount }
 import ./lines { Line }
 import ./marks { Setting, Sign, Standing }
 import ./plan { Plan }
+import ./words
 
-// An activity with the amounts that were written for it, which add up to its time.
-pub data Task { activity: Text, amounts: List<Amount>, rows: List<Setting> = [] }
+// An activity with the amounts that were written for it, which add up to its time. `heading` is
+// what stands above it with no hours of its own.
+pub data Task {
+  activity: Text,
+  amounts: List<Amount>,
+  rows: List<Setting> = [],
+  heading: Text = "",
+}
 
 pub spec fn Task.is_readable(self) -> Bool {
   every amount in @amounts { amount.minutes is not none }
@@ -240,6 +248,42 @@ fn sharing_hours(tasks: [Task], rows: [Setting]) -> List<Task> {
   [Task { ..timed, activity: activities.join("; "), rows }]
 }
 
+fn Task.is_only_workshop(self) -> Bool {
+  @amounts.is_empty() and words.plain(@activity) == "betrieb"
+}
+
+// The day's `remark` and its lines with no hours head the tasks below them. A line "Betrieb" ends
+// those lines that are school, and is then left out.
+fn under_headings(plan: Plan, remark: Str, tasks: [Task]) -> List<Task> {
+  claim time_of(result) == time_of(tasks) and readable_time(result) == readable_time(tasks)
+  claim unmarked_time(result) == unmarked_time(tasks)
+  claim every task in result {
+    any written in tasks { task == Task { ..written, heading: task.heading } }
+  }
+
+  claim every written in tasks {
+    written.is_only_workshop()
+      or any task in result { task == Task { ..written, heading: task.heading } }
+  }
+
+  var headed = List<Task>(), heading: Text = remark, without_school: Text = remark
+  for task in tasks {
+    if heading != without_school and task.is_only_workshop() {
+      heading = without_school
+      continue
+    }
+
+    headed.push(Task { ..task, heading })
+    if task.has_number() { continue }
+    heading.add(" {task.activity}")
+    if classify.verdict(plan, "", task.activity, :unmarked) is not :school {
+      without_school.add(" {task.activity}")
+    }
+  }
+
+  headed
+}
+
 // `earlier_days` has the minutes that the week's days above this one came to.
 pub fn of(plan: Plan, day: Day, earlier_days: Int) -> List<Task> {
   // The tasks have all of the day's time, once. What's left out are sums of the rest, and stands
@@ -278,5 +322,5 @@ pub fn of(plan: Plan, day: Day, earlier_days: Int) -> List<Task> {
     tasks.push(Task { activity: "", amounts: [], rows: day.settings() })
   }
 
-  tasks
+  under_headings(plan, day.label.remark, tasks)
 }
