@@ -930,3 +930,18 @@ test "\"Betrieb\" ends any line that's school by itself, and no other mention of
     == ["Oberflächen 3:00", "School 4:00"]
   expect two_days("Mo-Di | Montage in der Schule | \n{rest}", top: plain)[0] == "Unclassified 7:00"
 }
+
+test "a short weekday needs no comma before a mark" {
+  expect findings("""
+    {plain}
+    Mo | Berufsschule |
+    | Zinken | 4
+    | Betrieb |
+    | Tür lackiert | 4
+    Di Berufsschule | Zinken | 8
+    Mi // Urlaub | |
+    Do | Montage | 8
+    Fr | Montage | 8
+    """)
+    == ["Oberflächen 4:00", "Montage 16:00", "School 12:00"]
+}
