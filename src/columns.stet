@@ -2,6 +2,7 @@
 import ./document { Cell, Row }
 import ./hours { Unit }
 import ./labels { Label }
+import ./plan { Plan }
 import ./words
 
 // `total` is the column in which the chambers' forms repeat each day's sum. Nothing has said yet
@@ -72,32 +73,37 @@ pub fn is_hours(cell: Cell) -> Bool {
 pub fn may_be_hours(cell: Cell) -> Bool {
   claim if is_hours(cell) { result }
 
-  is_hours(cell)
-    or hours.looks_like_time(cell.text()) and not Label.parse(cell.text()).has_real_date()
+  is_hours(cell) or hours.looks_like_time(cell.text()) and not labels.has_real_date(cell.text())
 }
 
-pub fn is_day(cell: Cell) -> Bool {
-  Label.parse(cell.text()).has_day() and not may_be_hours(cell)
+pub fn is_day(plan: Plan, cell: Cell) -> Bool {
+  Label.parse(plan, cell.text()).has_day() and not may_be_hours(cell)
 }
 
-pub fn names_weekday(cell: Cell) -> Bool { not Label.parse(cell.text()).weekdays.is_empty() }
+pub fn names_weekday(plan: Plan, cell: Cell) -> Bool {
+  not Label.parse(plan, cell.text()).weekdays.is_empty()
+}
 
 // A row of headings names at least two of the columns that matter, and records no time itself.
-pub fn is_heading(row: Row) -> Bool {
+pub fn is_heading(plan: Plan, row: Row) -> Bool {
   roles = row.cells.map(cell => role_of(cell.text()))
   [Role.day, :activity, :hours, :total].count(role => roles.has(role)) >= 2
     and not row.cells.any(cell => is_hours(cell))
-    and not row.cells.any(cell => if roles.has(:day) { is_day(cell) } else { may_be_hours(cell) })
+    and not row.cells.any(cell => if roles.has(:day) {
+      is_day(plan, cell)
+    } else {
+      may_be_hours(cell)
+    })
 }
 
 // "Montag | Tätigkeit | Std." heads a day's table, but is an entry in one that has a column of
 // days.
-pub fn is_table_heading(row: Row, has_days: Bool) -> Bool {
-  is_heading(row) and not (has_days and row.cells.any(cell => is_day(cell)))
+pub fn is_table_heading(plan: Plan, row: Row, has_days: Bool) -> Bool {
+  is_heading(plan, row) and not (has_days and row.cells.any(cell => is_day(plan, cell)))
 }
 
-pub fn has_day_column(rows: [Row]) -> Bool {
-  rows.any(row => row.cells.any(cell => role_of(cell.text()) == :day) and is_heading(row))
+pub fn has_day_column(plan: Plan, rows: [Row]) -> Bool {
+  rows.any(row => row.cells.any(cell => role_of(cell.text()) == :day) and is_heading(plan, row))
 }
 
 pub fn mentions_hours(row: Row) -> Bool { row.cells.any(cell => role_of(cell.text()) == :hours) }
@@ -126,10 +132,10 @@ fn unit_named(heading: Str) -> Unit? {
 }
 
 // A row such as " | | (Minuten)" is too bare to be a row of headings, except just under one.
-pub fn adds_minutes(heading: Row, row: Row) -> Bool {
+pub fn adds_minutes(plan: Plan, heading: Row, row: Row) -> Bool {
   row.cells.size >= heading.cells.size
     and row.cells.any(cell => words.plain(cell.text()).trim_prefix("in ") is "min" | "minuten")
-    and not row.cells.any(cell => is_day(cell) or may_be_hours(cell))
+    and not row.cells.any(cell => is_day(plan, cell) or may_be_hours(cell))
 }
 
 fn cell_above(upper: Row, lower: Row, index: Int) -> Cell? {
@@ -179,7 +185,7 @@ fn Headings.unit(self) -> Unit? { unit_named(@lower) else unit_named(@upper) }
 
 // Returns none if it's unclear which column has the activities or the hours. `upper` is a row of
 // headings just above `heading`.
-pub fn Layout.under(heading: Row, rows: [Row], upper: Row? = none) -> Layout? {
+pub fn Layout.under(plan: Plan, heading: Row, rows: [Row], upper: Row? = none) -> Layout? {
   all = headings_of(heading, upper)
   mains: List<Text> = all.map(headings => "{headings.main(all)}")
 
@@ -210,13 +216,13 @@ pub fn Layout.under(heading: Row, rows: [Row], upper: Row? = none) -> Layout? {
     }
   }
 
-  Layout { columns }.completed(rows)
+  Layout { columns }.completed(plan, rows)
 }
 
 // Finds the columns of rows that have no heading.
-pub fn Layout.guess(rows: [Row]) -> Layout? {
-  fullest = try rows.max_by(row => (row.cells.any(cell => is_day(cell)), row.cells.size))
-  Layout { columns: fullest.cells.map(cell => column_of(cell, :unknown)) }.completed(rows)
+pub fn Layout.guess(plan: Plan, rows: [Row]) -> Layout? {
+  fullest = try rows.max_by(row => (row.cells.any(cell => is_day(plan, cell)), row.cells.size))
+  Layout { columns: fullest.cells.map(cell => column_of(cell, :unknown)) }.completed(plan, rows)
 }
 
 pub fn Layout.has(self, role: Role) -> Bool { @columns.any(column => column.role == role) }
@@ -233,7 +239,7 @@ pub fn Layout.with_role(self, role: Role) -> List<Int> {
 }
 
 // Gives each role that no heading names to the unknown column whose cells look like it.
-fn Layout.completed(take self, rows: [Row]) -> Layout? {
+fn Layout.completed(take self, plan: Plan, rows: [Row]) -> Layout? {
   var filled = List.filled(@columns.size, List<Cell>())
   for row in rows {
     for index, cell in row.cells {
@@ -244,7 +250,7 @@ fn Layout.completed(take self, rows: [Row]) -> Layout? {
   }
 
   for place in @with_role(:unknown) {
-    days = filled[place].count(cell => is_day(cell))
+    days = filled[place].count(cell => is_day(plan, cell))
     if days * 2 > filled[place].size or days >= 2 and not @has(:day) { @columns[place].role = :day }
   }
 
@@ -407,7 +413,7 @@ pub fn Layout.has_stray_hours(self, row: Row) -> Bool {
 
 // Returns true if `rows` look like more of the same table, as after a page break. They have a
 // number where it belongs, or else no number at all and a weekday where that belongs.
-pub fn Layout.goes_on_in(self, rows: [Row]) -> Bool {
+pub fn Layout.goes_on_in(self, plan: Plan, rows: [Row]) -> Bool {
   has_numbers = rows.any(row => not @numbers(row).is_empty())
   rows.any(row => {
     if row.cells.size != @columns.size { return false }
@@ -417,6 +423,6 @@ pub fn Layout.goes_on_in(self, rows: [Row]) -> Bool {
     }
 
     @cells(row, :total).any(cell => may_be_hours(cell))
-      or not has_numbers and @cells(row, :day).any(cell => names_weekday(cell))
+      or not has_numbers and @cells(row, :day).any(cell => names_weekday(plan, cell))
   })
 }

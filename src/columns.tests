@@ -1,8 +1,12 @@
-import ./samples { row_of }
+import ./samples { row_of, sample_plan }
 
 fn layout_of(sketch: [Str]) -> Layout? {
   rows = sketch.map(line => row_of(line))
-  if is_heading(rows[0]) { Layout.under(rows[0], rows[1..]) } else { Layout.guess(rows) }
+  if is_heading(sample_plan(), rows[0]) {
+    Layout.under(sample_plan(), rows[0], rows[1..])
+  } else {
+    Layout.guess(sample_plan(), rows)
+  }
 }
 
 fn roles(sketch: [Str]) -> Text? {
@@ -35,13 +39,14 @@ test "two columns that could be the hours aren't guessed between" {
 }
 
 expect not is_heading(
+  sample_plan(),
   row_of(
     each(
       "Datum | Unterschrift",
       " | Arbeiten am Dach | 2 h",
       "Montag | Arbeiten am Dach | Tag und Nacht",
     )
-  )
+  ),
 )
 
 test "cells are matched to columns when a row's borders differ from the heading's" {

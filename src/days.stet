@@ -5,6 +5,7 @@ import ./hours { Amount }
 import ./labels { Label }
 import ./lines { Line, Measure }
 import ./marks { Setting, Side, Sign }
+import ./plan { Plan }
 import ./weeks { Week, Weekday }
 
 // The lines under one label, which usually names a day. `totals` are the sums that follow them.
@@ -21,11 +22,11 @@ pub fn Day.is_timed_by_totals(self) -> Bool {
   not @has_wider_total and @lines.all(line => line.hours.is_empty())
 }
 
-fn Day.titled(title: Str) -> Day { Day { title, label: Label.parse(title) } }
+fn Day.titled(plan: Plan, title: Str) -> Day { Day { title, label: Label.parse(plan, title) } }
 
-fn Day.add_title(edit self, title: Str) {
+fn Day.add_title(edit self, plan: Plan, title: Str) {
   @title.add(", {title}")
-  @label.add(Label.parse(title))
+  @label.add(Label.parse(plan, title))
 }
 
 pub spec fn in_lines(days: [Day], measure: Measure) -> Int {
@@ -73,16 +74,16 @@ spec fn measure_the_same(a: [Day], b: [Day], measure: Measure) -> Bool {
 }
 
 // Returns the week that the lines are for, and their days.
-pub fn of(all: [Line]) -> (Week, List<Day>) {
+pub fn of(plan: Plan, all: [Line]) -> (Week, List<Day>) {
   claim if succeeds {
     every measure: Measure { are_made_of(result.1, all, measure) }
   }
 
-  var days = group(all)
+  var days = group(plan, all)
   week = week_of(days)
-  hold_side_cells(edit days, week)
+  hold_side_cells(plan, edit days, week)
   mark_wider_totals(edit days)
-  (week, joined(days, week))
+  (week, joined(plan, days, week))
 }
 
 // Hours that are merged over several rows count once, for all of their activities and days.
@@ -103,10 +104,10 @@ fn Day.share_last_hours(edit self, line: Line) {
   above.settings.extend(line.settings)
 }
 
-fn group(all: [Line]) -> List<Day> {
+fn group(plan: Plan, all: [Line]) -> List<Day> {
   claim every measure: Measure { are_made_of(result, all, measure) }
 
-  var days: List<Day> = [Day.titled("")]
+  var days: List<Day> = [Day.titled(plan, "")]
   for at, line in all {
     invariant every measure: Measure { are_made_of(days, all[..at], measure) }
 
@@ -116,9 +117,9 @@ fn group(all: [Line]) -> List<Day> {
       day.totals.push(line)
     } else if line.shares_hours and line.hours.is_empty() and not day.lines.is_empty() {
       day.share_last_hours(line)
-      if is_new_label { day.add_title(line.label) }
+      if is_new_label { day.add_title(plan, line.label) }
     } else if is_new_label or not day.totals.is_empty() {
-      days.push(Day { ..Day.titled(line.label), lines: [line] })
+      days.push(Day { ..Day.titled(plan, line.label), lines: [line] })
     } else {
       day.lines.push(line)
     }
@@ -149,22 +150,22 @@ fn Held.pass(edit self, row: Setting) -> List<Sign> {
 
 // A side cell holds for the same day's next rows while they leave its column empty. It takes the
 // week to tell that "Montag" and "5.10." below it are the same day.
-fn hold_side_cells(edit days: [Day], week: Week) {
+fn hold_side_cells(plan: Plan, edit days: [Day], week: Week) {
   claim every measure: Measure { measure_the_same(days, old days, measure) }
 
   var held = Held {}
   for edit day in days {
     held.turn_to(day.label.days(week))
-    for edit line in day.lines { held.pass_line(edit line, day.title, week) }
+    for edit line in day.lines { held.pass_line(plan, edit line, day.title, week) }
   }
 }
 
-fn Held.pass_line(edit self, edit line: Line, title: Str, week: Week) {
+fn Held.pass_line(edit self, plan: Plan, edit line: Line, title: Str, week: Week) {
   claim every measure: Measure { line.measure(measure) == (old line).measure(measure) }
 
   for edit row in line.settings {
     if not row.label.is_empty() and row.label != title {
-      @turn_to(Label.parse(row.label).days(week))
+      @turn_to(Label.parse(plan, row.label).days(week))
     }
 
     row.held = @pass(row)
@@ -199,14 +200,14 @@ fn Day.is_timed_with(self, next: Day) -> Bool {
   @totals.is_empty() and @records_time() and next.shares_total_above() and @is_timed_by_totals()
 }
 
-fn joined(take days: List<Day>, week: Week) -> List<Day> {
+fn joined(plan: Plan, take days: List<Day>, week: Week) -> List<Day> {
   claim every measure: Measure { measure_the_same(result, old days, measure) }
 
   var whole = List<Day>()
   for day in take days {
     if edit whole.last() is some(above)
         and (above.goes_on_in(day, week) or above.is_timed_with(day)) {
-      if not above.goes_on_in(day, week) { above.add_title(day.title) }
+      if not above.goes_on_in(day, week) { above.add_title(plan, day.title) }
       above.has_wider_total = day.has_wider_total
       above.lines.append(take day.lines)
       above.totals.append(take day.totals)
@@ -265,7 +266,7 @@ fn first_week(clues: [Clue]) -> Week? {
 // A date in the column of hours is a signature's.
 fn Day.has_hours(self) -> Bool {
   @lines.flat_map(line => line.hours + line.total).any(amount => {
-    amount.minutes is not none or amount.is_number and not Label.parse(amount.text).has_real_date()
+    amount.minutes is not none or amount.is_number and not labels.has_real_date(amount.text)
   })
 }
 

@@ -1,7 +1,10 @@
 import ./samples { blocks_of, sample_plan }
 
 fn days_in(top: Str, rows: Str) -> List<Day> {
-  group(lines.of(sample_plan(), blocks_of("{top}\nTag | Tätigkeit | Stunden\n{rows}")))
+  group(
+    sample_plan(),
+    lines.of(sample_plan(), blocks_of("{top}\nTag | Tätigkeit | Stunden\n{rows}")),
+  )
 }
 
 fn week(top: Str, rows: Str) -> Text {

@@ -1,5 +1,7 @@
 // Reads what a row is labeled with: one or more days, or a word such as "Summe".
 import ./dates { Written }
+import ./marks
+import ./plan { Plan }
 import ./weeks { Week, Weekday }
 import ./words
 
@@ -14,7 +16,7 @@ pub data Label {
 const joining_words: [Str] = ["bis", "und", "den", "der"]
 
 // A label that doesn't begin with a day is all remark.
-pub fn Label.parse(text: Str) -> Label {
+pub fn Label.parse(plan: Plan, text: Str) -> Label {
   tokens = words.tokens(text)
   var label = Label {}, rest = tokens[..]
   while rest is [token, ..] {
@@ -24,7 +26,7 @@ pub fn Label.parse(text: Str) -> Label {
       continue
     }
 
-    if weekday_at(rest) is some(weekday) {
+    if weekday_at(plan, rest) is some(weekday) {
       label.weekdays.push(weekday)
     } else if token is "-" | "bis" {
       label.is_range = true
@@ -42,12 +44,18 @@ pub fn Label.parse(text: Str) -> Label {
   Label { ..label, remark: rest.filter(token => words.is_word(token)).join(" ") }
 }
 
-// A short name that's followed by a word is something else, as in "Fr. Holm" or "So war es".
-fn weekday_at(tokens: [Text]) -> Weekday? {
+// A short name that's followed by a word is something else, as in "Fr. Holm" or "So war es", unless
+// all that follows is a mark.
+fn weekday_at(plan: Plan, tokens: [Text]) -> Weekday? {
   name = try tokens.first()
+  weekday = try Weekday.named(name)
   next = tokens[1..].first_where(token => token != ".") else ""
   is_followed = words.is_word(next) and not joining_words.has(next)
-  if name.size == 2 and is_followed { none } else { Weekday.named(name) }
+  if name.size > 2 or not is_followed or marks.is_mark(plan, tokens[1..].join(" ")) {
+    weekday
+  } else {
+    none
+  }
 }
 
 pub fn Label.has_day(self) -> Bool { not (@weekdays.is_empty() and @dates.is_empty()) }
@@ -59,8 +67,13 @@ pub fn Label.add(edit self, other: Label) {
   if not @remark.contains(other.remark) { @remark = "{@remark} {other.remark}".trim() }
 }
 
-// Without a month, "7.30" is no date.
-pub fn Label.has_real_date(self) -> Bool { @dates.any(date => date.month is some(1..=12)) }
+// A mark is part of the remark, whether or not the weekday before it is read, so these two need no
+// plan. Without a month, "7.30" is no date.
+pub fn has_real_date(text: Str) -> Bool {
+  Label.parse(Plan {}, text).dates.any(date => date.month is some(1..=12))
+}
+
+pub fn has_remark(text: Str) -> Bool { not Label.parse(Plan {}, text).remark.is_empty() }
 
 pub fn Label.is_in(self, week: Week) -> Bool {
   @dates.all(written => week.dates().any(date => written.fits(date)))

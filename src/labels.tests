@@ -1,5 +1,7 @@
+import ./samples { sample_plan }
+
 fn days_of(text: Str) -> List<Weekday> {
-  Label.parse(text).days(Week.numbered(2026, 41) else panic("2026 has a week 41"))
+  Label.parse(sample_plan(), text).days(Week.numbered(2026, 41) else panic("2026 has a week 41"))
 }
 
 test "the usual ways to name a day" {
@@ -14,8 +16,13 @@ test "several days" {
   expect days_of("Montag und Mittwoch") == [:monday, :wednesday]
 }
 
-expect not Label.parse(each("", "Mitwoch", "Montage", "Fr. Holm", "So war es", "1.", "8")).has_day()
-expect Label.parse("Mo (Berufsschule)") == Label { weekdays: [:monday], remark: "berufsschule" }
+expect not Label.parse(
+  sample_plan(),
+  each("", "Mitwoch", "Montage", "Fr. Holm", "So war es", "1.", "8"),
+).has_day()
+
+expect Label.parse(sample_plan(), "Mo (Berufsschule)")
+  == Label { weekdays: [:monday], remark: "berufsschule" }
 
 test "a label that contradicts itself or its week names no day" {
   expect days_of(each("Montag, 6.10.", "12.10.2026", "5.10.2025", "Fr-Mo")).is_empty()
@@ -28,3 +35,9 @@ expect is_total(
 expect not is_total(each("", "Stunden", "Montag", "Werkstatt gesamt gefegt"))
 
 expect not is_total(each("Zusammen gebaut", "Tageslicht", "Auftragssumme ermittelt"))
+
+test "a short weekday is only one before a word if all that follows is a mark" {
+  expect days_of(each("Fr Urlaub", "Fr. Berufsschule")) == [:friday]
+  expect days_of(each("Fr. Holm", "Fr. Holm krank", "Fr Berufsschule Nord", "Fr. Krankel"))
+    .is_empty()
+}

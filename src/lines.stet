@@ -2,7 +2,7 @@
 import ./columns { Layout, Role }
 import ./document { Block, Cell, Row }
 import ./hours { Amount, Minutes }
-import ./labels { Label }
+import ./labels
 import ./marks { Setting, Side }
 import ./plan { Plan }
 import ./words
@@ -31,7 +31,7 @@ pub fn Line.is_total(self) -> Bool {
   activity = @activity.join(" ")
   labels.is_total(@text)
     or labels.is_total("{@label} {activity}")
-    or labels.is_total(activity) and (@repeats_label or Label.parse(@label).remark.is_empty())
+    or labels.is_total(activity) and (@repeats_label or not labels.has_remark(@label))
     or @has_number() and not has_text(@activity) and labels.names_only_time(@label)
 }
 
@@ -89,16 +89,16 @@ spec fn rows_among(all: [Line]) -> [Text] {
 
 spec fn texts_of(rows: [Row]) -> [Text] { rows.map(row => row.text()) }
 
-spec fn is_heading_in(rows: [Row], row: Row) -> Bool {
-  columns.is_table_heading(row, columns.has_day_column(rows))
+spec fn is_heading_in(plan: Plan, rows: [Row], row: Row) -> Bool {
+  columns.is_table_heading(plan, row, columns.has_day_column(plan, rows))
 }
 
 pub fn of(plan: Plan, blocks: [Block]) -> List<Line> {
   // Every row that has text and isn't a row of headings becomes a line.
   claim every block in blocks {
     if block is :table(rows) {
-      every row in upright(rows) {
-        is_heading_in(upright(rows), row)
+      every row in upright(plan, rows) {
+        is_heading_in(plan, upright(plan, rows), row)
           or row.text().is_empty()
           or rows_among(result).has(row.text())
       }
@@ -109,21 +109,23 @@ pub fn of(plan: Plan, blocks: [Block]) -> List<Line> {
   for at, block in blocks {
     invariant every done in blocks[..at] {
       if done is :table(rows) {
-        every row in upright(rows) {
-          is_heading_in(upright(rows), row) or rows_among(reader.lines).has(row.text())
+        every row in upright(plan, rows) {
+          is_heading_in(plan, upright(plan, rows), row) or rows_among(reader.lines).has(row.text())
         }
       }
     }
 
     match block {
       :paragraph(text) => reader.add_prose(text)
-      :inside(row) => if not reader.is_between_parts(blocks, at) { reader.add_prose(label_in(row)) }
+      :inside(row) => if not reader.is_between_parts(blocks, at) {
+        reader.add_prose(label_in(plan, row))
+      }
       :table(rows) => {
         if not reader.is_next_part(rows) {
           reader.has_school_title = blocks[..at] is [.., above] and is_school_title(plan, above)
         }
 
-        running_down = upright(rows)
+        running_down = upright(plan, rows)
         reader.add_table(running_down)
         if running_down != rows { reader.is_open = false }
       }
@@ -158,8 +160,8 @@ fn Reader.is_between_parts(self, blocks: [Block], at: Int) -> Bool {
 }
 
 // A table inside a row is for that row's day, and not for the outer table's last.
-fn label_in(row: Row) -> Text {
-  if row.cells.first_where(cell => columns.is_day(cell)) is some(day) { return day.text() }
+fn label_in(plan: Plan, row: Row) -> Text {
+  if row.cells.first_where(cell => columns.is_day(plan, cell)) is some(day) { return day.text() }
   lines_of(row.cells).last() else ""
 }
 
@@ -173,7 +175,7 @@ fn is_school_title(plan: Plan, block: Block) -> Bool {
 
 // Turns a table that has the days across it, so that they run down. That takes a plain grid. One or
 // two days only count if the first column has the headings.
-fn upright(rows: [Row]) -> List<Row> {
+fn upright(plan: Plan, rows: [Row]) -> List<Row> {
   first = rows.first() else return []
   is_grid = rows.all(
     row => row.cells.size == first.cells.size and not row.cells.any(cell => cell.is_continued)
@@ -188,11 +190,11 @@ fn upright(rows: [Row]) -> List<Row> {
   })
 
   has_days_across = rows.any(row => {
-    days = row.cells.count(cell => columns.names_weekday(cell))
+    days = row.cells.count(cell => columns.names_weekday(plan, cell))
     days >= 3
       or days > 0
-        and row.cells[1..].all(cell => columns.names_weekday(cell))
-        and columns.is_heading(turned[0])
+        and row.cells[1..].all(cell => columns.names_weekday(plan, cell))
+        and columns.is_heading(plan, turned[0])
         and columns.mentions_hours(turned[0])
   })
 
@@ -202,10 +204,10 @@ fn upright(rows: [Row]) -> List<Row> {
 fn Reader.add_table(edit self, rows: [Row]) {
   // Each row but the headings becomes one line, in order.
   claim rows_among(@lines)
-    == rows_among(old @lines) + texts_of(rows.filter(row => not is_heading_in(rows, row)))
+    == rows_among(old @lines) + texts_of(rows.filter(row => not is_heading_in(@plan, rows, row)))
 
   is_next_part = @is_next_part(rows)
-  all = sections(rows)
+  all = sections(@plan, rows)
   for at, section in all {
     invariant rows_among(@lines)
       == rows_among(old @lines) + texts_of(all[..at].flat_map(done => done.rows))
@@ -214,17 +216,18 @@ fn Reader.add_table(edit self, rows: [Row]) {
   }
 }
 
-fn sections(rows: [Row]) -> List<Section> {
-  claim result.flat_map(section => section.rows) == rows.filter(row => not is_heading_in(rows, row))
+fn sections(plan: Plan, rows: [Row]) -> List<Section> {
+  claim result.flat_map(section => section.rows)
+    == rows.filter(row => not is_heading_in(plan, rows, row))
 
-  has_days = columns.has_day_column(rows)
+  has_days = columns.has_day_column(plan, rows)
   var found: List<Section> = [Section { heading: none, rows: [] }]
   for at, row in rows {
     invariant found.size > 0
       and found.flat_map(section => section.rows)
-        == rows[..at].filter(done => not is_heading_in(rows, done))
+        == rows[..at].filter(done => not is_heading_in(plan, rows, done))
 
-    if columns.is_table_heading(row, has_days) {
+    if columns.is_table_heading(plan, row, has_days) {
       above = found[found.size - 1]
       found.push(Section {
         heading: row,
@@ -239,12 +242,12 @@ fn sections(rows: [Row]) -> List<Section> {
   found
 }
 
-fn Section.layout_under(self, heading: Row) -> Layout? {
-  if @upper is none and @rows is [first, ..] and columns.adds_minutes(heading, first) {
-    return Layout.under(first, @rows[1..], upper: heading)
+fn Section.layout_under(self, plan: Plan, heading: Row) -> Layout? {
+  if @upper is none and @rows is [first, ..] and columns.adds_minutes(plan, heading, first) {
+    return Layout.under(plan, first, @rows[1..], upper: heading)
   }
 
-  Layout.under(heading, @rows, @upper)
+  Layout.under(plan, heading, @rows, @upper)
 }
 
 fn Reader.add(edit self, section: Section, is_next_part: Bool) {
@@ -252,38 +255,42 @@ fn Reader.add(edit self, section: Section, is_next_part: Bool) {
 
   rows = section.rows
   if section.heading is some(heading) {
-    layout = section.layout_under(heading) else return @skip(rows, may_hold_time: true)
+    layout = section.layout_under(@plan, heading) else return @skip(rows, may_hold_time: true)
     @add_heading(layout, heading)
     return @add_rows(layout, rows)
   }
 
-  if @layout is some(previous) and (is_next_part or previous.goes_on_in(rows)) {
+  if @layout is some(previous) and (is_next_part or previous.goes_on_in(@plan, rows)) {
     return @add_rows(previous, rows)
   }
 
   may_hold_time = @layout is not none or rows.any(row => columns.mentions_hours(row))
-  start = first_day(rows) else return @skip(rows, may_hold_time)
-  layout = Layout.guess(rows[start..]) else return @skip(rows, may_hold_time: true)
-  @skip(rows[..start], may_hold_time or layout.goes_on_in(rows[..start]))
+  start = first_day(@plan, rows) else return @skip(rows, may_hold_time)
+  layout = Layout.guess(@plan, rows[start..]) else return @skip(rows, may_hold_time: true)
+  @skip(rows[..start], may_hold_time or layout.goes_on_in(@plan, rows[..start]))
   @add_rows(layout, rows[start..])
 }
 
 // The table at the top of a form has dates and numbers too, but they follow their captions.
-fn first_day(rows: [Row]) -> Int? {
-  if rows.count(row => begins_with_day(row)) >= 2 {
-    return rows.find_where(row => begins_with_day(row))
+fn first_day(plan: Plan, rows: [Row]) -> Int? {
+  if rows.count(row => begins_with_day(plan, row)) >= 2 {
+    return rows.find_where(row => begins_with_day(plan, row))
   }
 
-  rows.find_where(row => row.cells.size > 1 and row.cells.any(cell => columns.names_weekday(cell)))
+  rows.find_where(
+    row => row.cells.size > 1 and row.cells.any(cell => columns.names_weekday(plan, cell))
+  )
 }
 
-fn begins_with_day(row: Row) -> Bool { row.cells is [first, _, ..] and columns.is_day(first) }
+fn begins_with_day(plan: Plan, row: Row) -> Bool {
+  row.cells is [first, _, ..] and columns.is_day(plan, first)
+}
 
 // A heading can name its table's day, or title a table of another kind, such as
 // "Berufsschulthemen". One that's only repeated, as after a page break, says nothing.
 fn Reader.add_heading(edit self, layout: Layout, heading: Row) {
   title = lines_of(layout.cells(heading, :activity)).join(" ")
-  if heading.cells.first_where(cell => columns.is_day(cell)) is some(day) {
+  if heading.cells.first_where(cell => columns.is_day(@plan, cell)) is some(day) {
     @lines.push(Line { text: day.text(), label: day.text() })
   } else if @first_title is some(first) and first != title {
     @lines.push(Line { text: title, label: title })
@@ -293,12 +300,12 @@ fn Reader.add_heading(edit self, layout: Layout, heading: Row) {
 }
 
 // A row that's merged across the table is the title of those below it, unless it names a day.
-fn is_table_title(row: Row) -> Bool {
-  row.cells is [cell] and not cell.lines.is_empty() and not columns.is_day(cell)
+fn is_table_title(plan: Plan, row: Row) -> Bool {
+  row.cells is [cell] and not cell.lines.is_empty() and not columns.is_day(plan, cell)
 }
 
 fn Reader.follow_title(edit self, row: Row) {
-  if is_table_title(row) { @has_school_title = marks.is_school(@plan, row.text()) }
+  if is_table_title(@plan, row) { @has_school_title = marks.is_school(@plan, row.text()) }
 }
 
 fn Reader.skip(edit self, rows: [Row], may_hold_time: Bool) {
@@ -383,15 +390,15 @@ fn Reader.marked_line(self, layout: Layout, subjects: Subjects, row: Row) -> Lin
   claim is_line_for(result, row, layout, subjects, @plan)
   claim if @has_school_title { result.settings[0].is_under_school }
 
-  var line = line_of(layout, row)
+  var line = line_of(@plan, layout, row)
   line.repeats_label = @lines.last_where(above => not above.label.is_empty())?.label == line.label
-  is_title = line.is_table_title or is_label(layout, row)
+  is_title = line.is_table_title or is_label(@plan, layout, row)
   work = layout.cells_in(row, subjects.workshop).filter(cell => has_text(cell.lines))
   var school = layout.cells_in(row, subjects.school).filter(cell => has_text(cell.lines))
 
   // A title isn't written under a school heading just because it reaches that column.
   if is_title and not subjects.workshop.is_empty() {
-    school.retain(cell => not work.has(cell) and not columns.is_day(cell))
+    school.retain(cell => not work.has(cell) and not columns.is_day(@plan, cell))
   }
 
   // Words under a school heading are an activity, even if nothing else said that the column has
@@ -477,14 +484,14 @@ fn own_cells(activity: [Cell], hours: [Cell]) -> List<Cell> {
 }
 
 // A cell that's merged over the day column is a day's title or a footer.
-fn is_label(layout: Layout, row: Row) -> Bool {
+fn is_label(plan: Plan, layout: Layout, row: Row) -> Bool {
   if layout.has(:day) { return not layout.has_cell(row, :day) }
   hours = layout.cells(row, :hours)
   written_in(hours).is_empty()
-    and own_cells(layout.cells(row, :activity), hours).any(cell => columns.is_day(cell))
+    and own_cells(layout.cells(row, :activity), hours).any(cell => columns.is_day(plan, cell))
 }
 
-fn line_of(layout: Layout, row: Row) -> Line {
+fn line_of(plan: Plan, layout: Layout, row: Row) -> Line {
   claim result.hours == hours_worked(layout, row) and result.total == amounts(layout, row, :total)
   claim result.settings.is_empty()
 
@@ -497,11 +504,11 @@ fn line_of(layout: Layout, row: Row) -> Line {
     total: amounts(layout, row, :total),
     shares_hours: hours.any(cell => cell.is_continued),
     shares_total: layout.cells(row, :total).any(cell => cell.is_continued),
-    is_table_title: is_table_title(row),
+    is_table_title: is_table_title(plan, row),
     source: if layout.has_stray_hours(row) { :unclear_row } else { :report_row },
   }
 
-  if is_label(layout, row) {
+  if is_label(plan, layout, row) {
     Line { ..line, label: line.activity.join(" "), activity: [] }
   } else {
     line

@@ -33,6 +33,10 @@ pub fn signs_in(plan: Plan, text: Str) -> List<Sign> {
 
 pub fn is_school(plan: Plan, text: Str) -> Bool { signs_in(plan, text).has(:school_mark) }
 
+pub fn is_mark(plan: Plan, text: Str) -> Bool {
+  signs_in(plan, text).any(sign => sign is :school_mark | :leave_mark)
+}
+
 // A cell with text that isn't its row's day, activity, hours or total.
 pub data Side { column: Int, signs: List<Sign> }
 

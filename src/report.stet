@@ -95,7 +95,7 @@ pub fn of(plan: Plan, blocks: [Block]) -> Report {
 
   // It's only refused if it has no row of a report, or its week is unclear.
   claim if any line in all { line.source is :report_row } {
-    if days.of(all) returns _ { succeeds }
+    if days.of(plan, all) returns _ { succeeds }
   }
 
   // Hours beside an activity are counted or noted. None count twice, and no line of totals does.
@@ -108,7 +108,7 @@ pub fn of(plan: Plan, blocks: [Block]) -> Report {
 
   // Each entry that has time goes where the marks of its own rows send it.
   claim if succeeds {
-    if days.of(all) returns found {
+    if days.of(plan, all) returns found {
       result.week == found.0 and every entry in result.entries {
         entry.minutes is none or any day in found.1 { is_entry_on(entry, day, plan, result.week) }
       }
@@ -134,7 +134,7 @@ pub fn of(plan: Plan, blocks: [Block]) -> Report {
     fail Unreadable { reason: "no table with day, activity and hours columns was found" }
   }
 
-  (week, all_days) = days.of(all_lines)
+  (week, all_days) = days.of(plan, all_lines)
   var report = Report.of_days(plan, week, all_days)
 
   // Each number of a line is still in some day, which has noted it if it can't be read.

@@ -528,7 +528,11 @@ test "a mark never adds hours or loses any, unless it's new beside a bare number
   headings = "Tag | Lernort | Tätigkeit | Unterricht | Stunden"
   blocks =
     blocks_of("KW 41/2026\n{some_titles[title]}\n{headings}\nFr | | Lack | | 1\n{drawn.join("\n")}")
-  if days.of(lines.of(shop_plan(), blocks)).1.any(day => has_newly_marked_number(day)) { return }
+  if days.of(shop_plan(), lines.of(shop_plan(), blocks)).1
+      .any(day => has_newly_marked_number(day)) {
+    return
+  }
+
   minutes = [shop_plan(), Plan {}].map(one => {
     report.of(one, blocks).entries.filter_map(entry => entry.minutes).sum()
   })
