@@ -982,3 +982,20 @@ test "a mark after a short weekday reads as if it had a comma, wherever days are
   found = findings(form.replace("DAY", "{named} {mark}"))
   expect found == findings(form.replace("DAY", "{named}, {mark}"))
 }
+
+test "a school mark in the workshop's column makes the school's topic school" {
+  expect findings("""
+    Tag | Tätigkeit | Themen des Unterrichts | Stunden
+    Montag | Berufsschule | Zinken | 8
+    Dienstag | Werkstatt gefegt | Zinken | 8
+    Mittwoch | Montage | | 8
+    Donnerstag | Montage | | 8
+    Freitag | Montage | | 8
+    """)
+    == [
+      "Montage 24:00",
+      "School 8:00",
+      "Unclassified 8:00",
+      "8:00 2026-W41 Tue Werkstatt gefegt; Zinken [Verbindungen or school]",
+    ]
+}
