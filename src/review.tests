@@ -999,3 +999,27 @@ test "a school mark in the workshop's column makes the school's topic school" {
       "8:00 2026-W41 Tue Werkstatt gefegt; Zinken [Verbindungen or school]",
     ]
 }
+
+table WorkshopText | text: Str                     | is_mark: Bool {
+  mark             | "Berufsschule"                | true
+  in_two_lines     | "Unterricht // in der Schule" | true
+  mention          | "Berufsschule Nord"           | false
+  mark_and_work    | "Berufsschule // Zinken"      | false
+  work             | "Zinken"                      | false
+}
+
+test "a row that fills both columns is school just if the workshop's text is a school mark" (
+  workshop: WorkshopText,
+  heading: SchoolHeading,
+  place: SidePlace,
+  hours: Hours,
+) {
+  topic = each("Zinken", "Mathe", "Zinken // Lack")
+  rows: List<List<Text>> = [
+    ["Tag", "Tätigkeit", heading.text, "Stunden"],
+    ["Mo", workshop.text, topic, "{hours}"],
+  ]
+  review = review_of([down(rows.map(cells => cells[place..] + cells[..place]))])
+  expect review.bookings.map(booking => booking.verdict)
+    == [if workshop.is_mark { :school } else { :undecided }]
+}
