@@ -6,7 +6,6 @@
 - Should a week be compared with other apprentices' weeks? Here it isn't, since apprentices who work together honestly report the same work.
 - Do any apprentices use the chambers' weekly form, which has no days? The spec speaks of a day column, so such a week's days are shown as unexplained, and more than 24 hours on one line as unclear.
 - Is a number one of a mark's words? Here it is, so "Schule 12" and "Berufsschule 5.10." aren't marks.
-- Is a row left for the master if the workshop's column only says "Berufsschule" and the school's has the topic? Here it is, like any row with text in both.
 - Should a row "Summe 8" give its hours to a day that has no others? Here it doesn't, since it may be the week's. Only a column of totals does, and the day is shown as unexplained.
 - Is "KW 41/26" a week of 2026? Here the year needs four digits, since "KW 25/26" may be two weeks. With no other date, such a report isn't read.
 - Should a copied line be found if its day gives its hours once for several lines? Here the lines are one entry, which only counts as copied if all of it is.
@@ -35,7 +34,7 @@
 - Lines under a school heading, such as "Montag (Berufsschule)" or a line "Berufsschule" with no hours, are school. A line "Betrieb" ends any such line that's school by its own words. "Urlaub" with no hours and then "Zinken 4" are one activity, which is leave.
 - A row that's only a school mark explains its day. One with no activity that's marked as both school and leave is leave. A dash is no activity, but one in a side column ends the mark above it.
 - A day with nothing written under a school title is still unexplained. Each line of a paragraph with line breaks counts as a paragraph, and a merged row names a day if it begins with one.
-- Words under a school column heading are an activity, whatever else the heading says. A row with text there and in the workshop's column, or merged over both, is left for the master even if a title or a side cell makes it school. The heading still holds where its table goes on without headings.
+- Words under a school column heading are an activity, whatever else the heading says. A row with text there and in the workshop's column, or merged over both, is left for the master even if a title or a side cell makes it school, unless the workshop's text is a school mark. The heading still holds where its table goes on without headings.
 - A table's further part that has only activities stays under that table's school title. A table whose days run across has no such part.
 - In a table with a heading for its days, a row that names a day is never a row of headings.
 - Two rows of headings both head a column, unless the lower writes one of the upper's out again. Then the upper only heads the columns that the lower leaves empty.

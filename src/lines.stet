@@ -428,7 +428,10 @@ fn Reader.marked_line(self, layout: Layout, subjects: Subjects, row: Row) -> Lin
     form: @form,
     has_activity: not is_title and names_work(lines_of(activity)),
     is_under_school: @has_school_title or not school.is_empty(),
-    is_split: not is_title and not school.is_empty() and not work.is_empty(),
+    is_split: not is_title
+      and not school.is_empty()
+      and not work.is_empty()
+      and not marks.is_school(@plan, lines_of(work).join(" ")),
     sides,
   })
 

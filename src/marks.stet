@@ -47,7 +47,7 @@ pub data Setting {
   form: Int = 0,
   has_activity: Bool = false,
   is_under_school: Bool = false,  // A school mark is its title, or heads a column that it fills.
-  is_split: Bool = false,         // It fills such a column, and the workshop's too.
+  is_split: Bool = false,         // It fills such a column, and has work in the workshop's too.
   sides: List<Side> = [],
   held: List<Sign> = [],
 }
