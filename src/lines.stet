@@ -107,6 +107,7 @@ pub fn of(plan: Plan, blocks: [Block]) -> List<Line> {
 
   var reader = Reader { plan }
   for at, block in blocks {
+    invariant reader.plan == plan
     invariant every done in blocks[..at] {
       if done is :table(rows) {
         every row in upright(plan, rows) {
@@ -138,6 +139,8 @@ pub fn of(plan: Plan, blocks: [Block]) -> List<Line> {
 }
 
 fn Reader.add_prose(edit self, text: Str) {
+  claim rows_among(@lines) == rows_among(old @lines) and @plan == old @plan
+
   @lines.push(Line { text, label: text })
   @is_open = false
 }
@@ -205,6 +208,7 @@ fn Reader.add_table(edit self, rows: [Row]) {
   // Each row but the headings becomes one line, in order.
   claim rows_among(@lines)
     == rows_among(old @lines) + texts_of(rows.filter(row => not is_heading_in(@plan, rows, row)))
+  claim @plan == old @plan
 
   is_next_part = @is_next_part(rows)
   all = sections(@plan, rows)

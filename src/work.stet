@@ -266,6 +266,10 @@ fn under_headings(plan: Plan, remark: Str, tasks: [Task]) -> List<Task> {
       or any task in result { task == Task { ..written, heading: task.heading } }
   }
 
+  claim every task in tasks {
+    every amount in task.amounts { has_amount(result, amount) }
+  }
+
   var headed = List<Task>(), heading: Text = remark, without_school: Text = remark
   for task in tasks {
     if heading != without_school and task.is_only_workshop() {
@@ -320,6 +324,17 @@ pub fn of(plan: Plan, day: Day, earlier_days: Int) -> List<Task> {
 
   if tasks.is_empty() and not day.label.remark.is_empty() {
     tasks.push(Task { activity: "", amounts: [], rows: day.settings() })
+  }
+
+  prove time_of(tasks) == time_on(day) or has_bare_number(day)
+  prove every task in tasks {
+    task.amounts.size == 0 and task.activity.size == 0 or has_own_rows(task, day)
+  }
+
+  prove every line in day.lines {
+    every amount in amounts_of(line, day) {
+      amount.minutes is not none or has_amount(tasks, amount)
+    }
   }
 
   under_headings(plan, day.label.remark, tasks)
