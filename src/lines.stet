@@ -475,6 +475,23 @@ fn amounts(layout: Layout, row: Row, role: Role) -> List<Amount> {
 
 // A row that gives several breaks is as unclear as one whose break can't be read.
 fn hours_worked(layout: Layout, row: Row) -> List<Amount> {
+  // Only a row's one span changes, and only for a break of its own. It's then shorter by just that
+  // break, or else unclear.
+  spec gross = amounts(layout, row, :hours)
+  spec rest = if layout.breaks(row) is [(cell, unit)] {
+    hours.parse_break(cell, unit)
+  } else {
+    none
+  }
+
+  claim if gross is [span] and span.is_span() and not layout.breaks(row).is_empty() {
+    whole = span.minutes else 0
+    left = if rest is some(taken) and taken < whole { Minutes.of(whole - taken) } else { none }
+    result is [net] and net.text == span.text and net.is_number and net.minutes == left
+  } else {
+    result == gross
+  }
+
   written = amounts(layout, row, :hours)
   [only] = written else return written
   match layout.breaks(row) {

@@ -129,6 +129,14 @@ pub fn of(plan: Plan, blocks: [Block]) -> Report {
     }
   }
 
+  // The master is shown each day whose own entries exceed 12 hours.
+  claim if succeeds {
+    every day: Weekday {
+      own = own_time(result.entries, day)
+      own <= 12 * 60 or result.notes.has(:long_day(day, own))
+    }
+  }
+
   all_lines = lines.of(plan, blocks)
   if not all_lines.any(line => line.source is :report_row) {
     fail Unreadable { reason: "no table with day, activity and hours columns was found" }
@@ -156,9 +164,22 @@ pub fn of(plan: Plan, blocks: [Block]) -> Report {
 
 const longest_likely_day = 12 * 60
 
+spec fn own_time(entries: [Entry], day: Weekday) -> Int {
+  entries.sum(entry => if entry.days == [day] { entry.minutes else 0 } else { 0 })
+}
+
 fn long_days(entries: [Entry]) -> List<Note> {
+  claim every note in result { note is :long_day(_, _) }
+  claim every day: Weekday {
+    own_time(entries, day) <= 12 * 60 or result.has(:long_day(day, own_time(entries, day)))
+  }
+
   var notes = List<Note>()
-  for day in Weekday.all {
+  for at, day in Weekday.all {
+    invariant every done in Weekday.all[..at] {
+      own_time(entries, done) <= 12 * 60 or notes.has(:long_day(done, own_time(entries, done)))
+    }
+
     minutes = entries.filter(entry => entry.days == [day]).sum(entry => Int(entry.time()))
     if minutes > longest_likely_day { notes.push(:long_day(day, minutes)) }
   }
