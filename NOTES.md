@@ -1,15 +1,7 @@
 # Notes
 
 ## Open questions
-- When does an activity match two skills "equally"? Here, when it has as many phrases of one as of the other.
-- Which of two different files for one week is right? Here neither counts until the master removes one.
-- Should a week be compared with other apprentices' weeks? Here it isn't, since apprentices who work together honestly report the same work.
-- Do any apprentices use the chambers' weekly form, which has no days? The spec speaks of a day column, so such a week's days are shown as unexplained, and more than 24 hours on one line as unclear.
-- Is a number one of a mark's words? Here it is, so "Schule 12" and "Berufsschule 5.10." aren't marks.
-- Should a row "Summe 8" give its hours to a day that has no others? Here it doesn't, since it may be the week's. Only a column of totals does, and the day is shown as unexplained.
-- Is "KW 41/26" a week of 2026? Here the year needs four digits, since "KW 25/26" may be two weeks. With no other date, such a report isn't read.
-- Should a copied line be found if its day gives its hours once for several lines? Here the lines are one entry, which only counts as copied if all of it is.
-- Should the sheets be in German? The reports are read as German, and the sheets are in English, like the spec.
+- Should a school title also hold for a further part of its table that has hours or weekdays? Here it doesn't, since a title ends with its table, and such a part may as well be the workshop's. So if a week of block school is split, its second part needs the title again, or it counts as taught.
 
 ## Rules that must always hold
 1. Every minute of a counted report goes to exactly one place: a skill, school, leave or the unclassified list.
@@ -25,8 +17,13 @@
 ## Other rules
 - Working days are Monday to Friday. Public holidays aren't built in: list them as `closed`, or have them written as leave. Weekend work counts too.
 - A report is due once its week is over. One for a week that hasn't begun, or is wholly outside the training, is listed and not counted.
+- An activity matches two skills equally when it has as many phrases of one as of the other.
+- Of two different files for one week, neither counts until the master removes one, and their notes aren't shown until then.
 - Files with the same entries for a week count once, unless their marks change where an entry goes or what the master has to choose from. A week whose files differ isn't called missing, but one whose only file can't be read is.
 - A report that names no week and year, or more than one week, isn't read. Dates after its last hours and its last entry for a bare weekday, such as a signature's, only matter if nothing else gives the week.
+- A week's year needs four digits, since "KW 25/26" may be two weeks. With no other date, a report for "KW 41/26" isn't read.
+- A weekly form that has no days leaves its week's days unexplained, and more than 24 hours on one of its lines are unclear.
+- A number is one of a mark's words, so "Schule 12" and "Berufsschule 5.10." aren't marks.
 - School or leave explains a day even without hours, and then adds none. Work needs words and more than zero hours, however few.
 - If a day or a cell gives its hours once for several activities, they're judged as one activity. So are a cell's activities if it has a different number of hours.
 - Hours that are merged over several days are for all of them. So is a merged total, if those days have no other hours.
@@ -40,13 +37,14 @@
 - Two rows of headings both head a column, unless the lower writes one of the upper's out again. Then the upper only heads the columns that the lower leaves empty.
 - Hours that are given once for several rows are school only if all the rows with an activity are. If just some are marked, what would go to a skill is left for the master.
 - A table inside another is for the day that its row names, or the row above if its own has no text. A school mark just above it in its cell, or at the end of another cell of that row, is its title.
-- Totals are never counted, and one that doesn't add up is noted. A day's total only stands in if the day has no other hours. A day's last number is a total if it has no activity and is the sum of several rows above it, of that day or of the week. The day's own total may stand just before that one. A number under a day that has no hours is that day's hours, so a week's unnamed total of up to 24 hours goes to a last day that has none.
+- Totals are never counted, and one that doesn't add up is noted. A day's total only stands in if it's in a column of totals and the day has no other hours. A row "Summe 8" never does, since it may be the week's, and such a day is unexplained. A day's last number is a total if it has no activity and is the sum of several rows above it, of that day or of the week. The day's own total may stand just before that one. A number under a day that has no hours is that day's hours, so a week's unnamed total of up to 24 hours goes to a last day that has none.
 - A total is named by a word such as Summe, Gesamt, Zusammen or Wochenstunden, in any column, or by just "Stunden" or "Arbeitszeit" in place of the day. In place of the activity, those two count as no activity.
 - A bare number is in the unit that its column's heading names. If that names none, it's hours, unless a column of time beside it counts minutes. Under a heading for times of day, such as Uhrzeit or Arbeitsbeginn, "7" and "7:00" are unclear, but "7:00–9:00" and "2 Std." count.
 - Unclear hours are noted and not counted. That includes more than 24 for one activity on one day, and 7.15, 7.30 or 7.45, which may be decimals or minutes. Other decimals are rounded to the minute.
 - Whatever looks like a time, such as "acht" or "ca. 2-3 h", is noted even under no day, in the wrong column or in a table whose columns are unclear. Other words there, such as a signature, aren't. Nor is a job number, which is only digits, dashes and slashes under a heading for jobs.
 - Hours whose day is unclear still count, but explain no day.
-- Two weeks are nearly identical if they share 80% of their words, leaving out numbers, school and leave. Each is shown with its closest earlier week. A copied entry is one of eight words or more that's word for word in another week.
+- Two weeks are nearly identical if they share 80% of their words, leaving out numbers, school and leave. Each is shown with its closest earlier week. A copied entry is one of eight words or more that's word for word in another week. Lines whose day gives its hours once are one entry, which is only copied if all of it is. Weeks are never compared with another apprentice's.
 - The nearest style that says whether text is shown decides, so a span can be shown in a hidden paragraph, but not in a hidden section. A text box is hidden with the text that it's anchored in.
 - Comments, footnotes and deleted text aren't read. A file is refused if it has a DOCTYPE, is nested about a thousand deep, has more than 100 cells in a row, or repeats cells to more than a million characters.
 - Subfolders are read, and links aren't. Hidden files are passed over, as are any but .fodt, .odt, .doc, .docx and .rtf. The last four are listed as not read.
+- The reports are read as German, and the sheets are in English.
