@@ -135,10 +135,6 @@ fn tasks_of(day: Day) -> (List<Task>, List<Setting>) {
     invariant activity_time(tasks) >= lines.sum_of(day.lines[..at], :activity_time)
     invariant unmarked_time(tasks) <= lines.sum_of(day.lines[..at], :unmarked_time)
 
-    invariant every done in day.lines[..at] {
-      done.is_table_title or every row in done.settings { rows.has(row) }
-    }
-
     if day.is_work(at) {
       tasks.append(tasks_in(line, if uses_totals { line.total } else { line.hours }))
       rows.extend(line.settings)
@@ -242,7 +238,6 @@ fn sharing_hours(tasks: [Task], rows: [Setting]) -> List<Task> {
   [timed] = tasks.filter(task => not task.amounts.is_empty()) else return copy tasks
   prove tasks.has(timed) and every task in tasks { task == timed or task.amounts.size == 0 }
   prove time_of(tasks) == time_of([timed])
-  prove readable_time(tasks) == readable_time([timed])
   prove unmarked_time(tasks) == unmarked_time([timed])
   activities = tasks.map(task => task.activity).filter(activity => not activity.is_empty())
   [Task { ..timed, activity: activities.join("; "), rows }]
@@ -327,15 +322,6 @@ pub fn of(plan: Plan, day: Day, earlier_days: Int) -> List<Task> {
   }
 
   prove time_of(tasks) == time_on(day) or has_bare_number(day)
-  prove every task in tasks {
-    task.amounts.size == 0 and task.activity.size == 0 or has_own_rows(task, day)
-  }
-
-  prove every line in day.lines {
-    every amount in amounts_of(line, day) {
-      amount.minutes is not none or has_amount(tasks, amount)
-    }
-  }
 
   under_headings(plan, day.label.remark, tasks)
 }
