@@ -9,6 +9,7 @@ TABLE = "{urn:oasis:names:tc:opendocument:xmlns:table:1.0}"
 TEXT = "{urn:oasis:names:tc:opendocument:xmlns:text:1.0}"
 SVG = "{urn:oasis:names:tc:opendocument:xmlns:svg-compatible:1.0}"
 
+DISPLAY = TEXT + "display"
 PARAGRAPHS = {TEXT + "p", TEXT + "h"}
 ROW_GROUPS = {TABLE + "table-header-rows", TABLE + "table-rows", TABLE + "table-row-group"}
 LEFT_OUT = {
@@ -67,13 +68,19 @@ def by_name(styles):
 
 def own_display(style):
     properties = None if style is None else style.find(STYLE + "text-properties")
-    return None if properties is None else properties.get(TEXT + "display")
+    return None if properties is None else properties.get(DISPLAY)
 
 
 class Styles:
     """Finds the text:display of styled text. That's "none" if it's always hidden, and None if no style says."""
 
     def __init__(self, root):
+        # Most files have hundreds of styles, and none that hides anything.
+        self.can_hide = any(found.get(DISPLAY) == "none" for found in root.iter(STYLE + "text-properties"))
+        self.default = None
+        if not self.can_hide:
+            return
+
         common = by_name(root.iterfind(f"{OFFICE}styles/{STYLE}style"))
         automatic = by_name(root.iterfind(f"{OFFICE}automatic-styles/{STYLE}style"))
 
@@ -84,6 +91,8 @@ class Styles:
         self.known = {None: None}
 
     def display(self, element, family):
+        if not self.can_hide:
+            return None
         style, heirs = self.named.get((family, element.get(TEXT + "style-name"))), []
         while style not in self.known:  # This also ends a circle of parents.
             self.known[style] = own_display(style)
@@ -95,7 +104,7 @@ class Styles:
 
 
 def is_hidden_section(element):
-    return element.tag == TEXT + "section" and element.get(TEXT + "display") == "none"
+    return element.tag == TEXT + "section" and element.get(DISPLAY) == "none"
 
 
 def contents(element, styles):
