@@ -1,11 +1,12 @@
 # Notes
 
 ## Open questions
-- Should a school title also hold for a further part of its table that has hours or weekdays? Here it doesn't, since a title ends with its table, and such a part may as well be the workshop's. So if a week of block school is split, its second part needs the title again, or it counts as taught.
+- Should a school title also hold for a table that follows with no text between them, but has its own row of headings? Here it doesn't, since only a table with no headings continues another. So if a week of block school is split and its headings are typed again, the second part needs the title again, or it counts as taught.
+- Should `--to-decide` leave out entries whose decision no longer adds up? Here it prints their line, since they're still unclassified. That line has to replace the old one: beside it, it's a second line for the same entries.
 
 ## Rules that must always hold
 1. Every minute of a counted report goes to exactly one place: a skill, school, leave or the unclassified list.
-2. An activity that matches two skills equally is left for me, the master, and never guessed.
+2. An activity that matches two skills equally is left for me, the master, until I decide it, and never guessed.
 3. Two files for the same week are never added together.
 4. I'm shown every week that's missing and every working day that's unexplained, and none that was handed in or explained.
 5. Time at school or on leave never passes for something that my workshop has taught, and a mark never adds hours or loses any. The one exception is that a row whose own side cell has a mark that the day's rows above it lack is never a total with no name.
@@ -13,12 +14,14 @@
 7. The apprentices' files are never changed.
 8. A break only ever shortens its own row's span, once.
 9. I'm shown every day whose own entries exceed 12 hours, and that changes no figure.
+10. A decision moves all of its entries' minutes or none, and never adds or loses any.
+11. Each decision is either applied or shown to me.
 
 ## Other rules
 - Working days are Monday to Friday. Public holidays aren't built in: list them as `closed`, or have them written as leave. Weekend work counts too.
 - A report is due once its week is over. One for a week that hasn't begun, or is wholly outside the training, is listed and not counted.
 - An activity matches two skills equally when it has as many phrases of one as of the other.
-- Of two different files for one week, neither counts until the master removes one, and their notes aren't shown until then.
+- Of two different files for one week, neither counts until the master keeps or removes one, and their notes aren't shown until then.
 - Files with the same entries for a week count once, unless their marks change where an entry goes or what the master has to choose from. A week whose files differ isn't called missing, but one whose only file can't be read is.
 - A report that names no week and year, or more than one week, isn't read. Dates after its last hours and its last entry for a bare weekday, such as a signature's, only matter if nothing else gives the week.
 - A week's year needs four digits, since "KW 25/26" may be two weeks. With no other date, a report for "KW 41/26" isn't read.
@@ -32,7 +35,7 @@
 - A row that's only a school mark explains its day. One with no activity that's marked as both school and leave is leave. A dash is no activity, but one in a side column ends the mark above it.
 - A day with nothing written under a school title is still unexplained. Each line of a paragraph with line breaks counts as a paragraph, and a merged row names a day if it begins with one.
 - Words under a school column heading are an activity, whatever else the heading says. A row with text there and in the workshop's column, or merged over both, is left for the master even if a title or a side cell makes it school, unless the workshop's text is a school mark. The heading still holds where its table goes on without headings.
-- A table's further part that has only activities stays under that table's school title. A table whose days run across has no such part.
+- A school title holds for every part that continues its table with no text between them. A table with no text at all isn't text between them. A table whose days run across has no part with only activities.
 - In a table with a heading for its days, a row that names a day is never a row of headings.
 - Two rows of headings both head a column, unless the lower writes one of the upper's out again. Then the upper only heads the columns that the lower leaves empty.
 - Hours that are given once for several rows are school only if all the rows with an activity are. If just some are marked, what would go to a skill is left for the master.
@@ -45,6 +48,14 @@
 - Hours whose day is unclear still count, but explain no day.
 - Two weeks are nearly identical if they share 80% of their words, leaving out numbers, school and leave. Each is shown with its closest earlier week. A copied entry is one of eight words or more that's word for word in another week. Lines whose day gives its hours once are one entry, which is only copied if all of it is. Weeks are never compared with another apprentice's.
 - The nearest style that says whether text is shown decides, so a span can be shown in a hidden paragraph, but not in a hidden section. A text box is hidden with the text that it's anchored in.
+- A `decide` line covers the counted entries that have time, exactly its days and exactly its words, except those that are school or leave. Their time goes to its parts if those add up to exactly that, and otherwise nothing moves. Decided entries explain their days, and are compared for copies as if undecided.
+- An entry with no hours, unclear hours or zero hours has no time. No decision names it, even if it's school or leave, and `--to-decide` leaves it out.
+- A decision's week and days are written exactly as the sheet prints them, so `2026-W5` and `Tue+Mon` are mistakes. Its words are compared with the activity as the sheet prints it.
+- A part `school` or `leave` may be in any case. If a skill has that name too, the word in lower case never means the skill.
+- A `keep` line makes its file count for its week, before anything is decided. If several files of one week are kept, the week is read as if none were.
+- A kept file's path is compared as names are, but a file with exactly that spelling comes first. A path that still fits several files names none.
+- A line that begins with `decide` or `keep` and has a colon is a decision even if it's indented. A list only goes on below a decision if it ended in a comma above it.
+- Mistakes in the plan's other lines are reported before those in its decisions.
 - Comments, footnotes and deleted text aren't read. A file is refused if it has a DOCTYPE, is nested about a thousand deep, has more than 100 cells in a row, or repeats cells to more than a million characters.
 - Subfolders are read, and links aren't. Hidden files are passed over, as are any but .fodt, .odt, .doc, .docx and .rtf. The last four are listed as not read.
 - The reports are read as German, and the sheets are in English.
