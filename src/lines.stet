@@ -81,6 +81,7 @@ type Reader {
   first_title: Text? = none,
   has_school_title: Bool = false,  // The last title in or just above this table is a school mark.
   is_open: Bool = false,           // The last thing read is a table that runs down in `layout`.
+  is_unbroken: Bool = false,       // No text has come since the last rows in `layout`.
 }
 
 spec fn rows_among(all: [Line]) -> [Text] {
@@ -117,16 +118,21 @@ pub fn of(plan: Plan, blocks: [Block]) -> List<Line> {
     }
 
     match block {
-      :paragraph(text) => reader.add_prose(text)
-      :inside(row) => if not reader.is_between_parts(blocks, at) {
-        reader.add_prose(label_in(plan, row))
+      :paragraph(text) => {
+        reader.add_prose(text)
+        reader.is_unbroken = false
+      }
+      :inside(row) => {
+        if not reader.is_between_parts(blocks, at) { reader.add_prose(label_in(plan, row)) }
+        if not repeats_place(blocks, at) { reader.is_unbroken = false }
       }
       :table(rows) => {
+        running_down = upright(plan, rows)
         if not reader.is_next_part(rows) {
-          reader.has_school_title = blocks[..at] is [.., above] and is_school_title(plan, above)
+          reader.has_school_title = reader.carries_title_to(running_down)
+            or blocks[..at] is [.., above] and is_school_title(plan, above)
         }
 
-        running_down = upright(plan, rows)
         reader.add_table(running_down)
         if running_down != rows { reader.is_open = false }
       }
@@ -154,12 +160,21 @@ fn Reader.is_next_part(self, rows: [Row]) -> Bool {
   rows.all(row => layout.has_text_only_in(row, places))
 }
 
+// A school title holds for each part that continues its table with no text between them.
+fn Reader.carries_title_to(self, rows: [Row]) -> Bool {
+  layout = @layout else return false
+  @has_school_title
+    and @is_unbroken
+    and (are_blank(rows) or layout.goes_on_in(@plan, sections(@plan, rows)[0].rows))
+}
+
+fn are_blank(rows: [Row]) -> Bool { rows.all(row => row.text().is_empty()) }
+
 // Tables that follow each other in a cell each come after the same `inside`.
+fn repeats_place(blocks: [Block], at: Int) -> Bool { at >= 2 and blocks[at - 2] == blocks[at] }
+
 fn Reader.is_between_parts(self, blocks: [Block], at: Int) -> Bool {
-  blocks[..at] is [.., earlier, _]
-    and blocks[at..] is [place, :table(rows), ..]
-    and place == earlier
-    and @is_next_part(rows)
+  repeats_place(blocks, at) and blocks[at..] is [_, :table(rows), ..] and @is_next_part(rows)
 }
 
 // A table inside a row is for that row's day, and not for the outer table's last.
@@ -323,6 +338,7 @@ fn Reader.skip(edit self, rows: [Row], may_hold_time: Bool) {
   }
 
   @is_open = false
+  if not are_blank(rows) { @is_unbroken = false }
   for row in rows {
     @follow_title(row)
     text = row.text()
@@ -386,6 +402,7 @@ fn Reader.add_rows(edit self, take layout: Layout, rows: [Row]) {
 
   @layout = layout
   @is_open = true
+  @is_unbroken = true
 }
 
 fn Reader.marked_line(self, layout: Layout, subjects: Subjects, row: Row) -> Line {

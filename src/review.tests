@@ -1023,3 +1023,72 @@ test "a row that fills both columns is school just if the workshop's text is a s
   expect review.bookings.map(booking => booking.verdict)
     == [if workshop.is_mark { :school } else { :undecided }]
 }
+
+test "a school title holds for a part that continues its table, until text comes between" {
+  expect findings("""
+    Berufsschule
+    {plain}
+    Montag | Zinken | 8
+    Dienstag | Zinken | 8
+
+    Mittwoch | Lackarten | 8
+    Betrieb
+    Donnerstag | Zinken | 8
+    Freitag | Montage | 8
+    """)
+    == ["Verbindungen 8:00", "Montage 8:00", "School 24:00"]
+}
+
+table Gap     | sketch: Str                | ends_title: Bool {
+  nothing     | ""                         | false
+  cut         | "\n"                       | false
+  blank_part  | "\n | | \n\n"              | false
+  blank_table | "\n | \n\n"                | false
+  paragraph   | "Seite 2\n"                | true
+  other_table | "\nName | Anna\n\n"        | true
+  merged_row  | "\nBetrieb >>\n"           | true
+  headings    | "\nTag | Arbeiten | Std\n" | true
+}
+
+test "the workshop gets just its own hours, however a table of school is split" (
+  parts: [(Gap, Hours); 4],
+  is_title_merged: Bool,
+) {
+  var sketch = if is_title_merged { "{plain}\nSchule >>\n" } else { "Schule\n{plain}\n" }
+  sketch.add("Mo | Zinken | 1\n")
+  var stints: List<Stint> = [Stint { is_school: true, hours: 1 }]
+  for at, (gap, hours) in parts {
+    sketch.add("{gap.sketch}{["Di", "Mi", "Do", "Fr"][at]} | Zinken | {hours}\n")
+    stints.push(Stint { is_school: stints[at].is_school and not gap.ends_title, hours })
+  }
+
+  _ = expect_hours(sketch, stints)
+}
+
+test "a title holds for a part with only a weekday, and below headings with no rows" {
+  top = "Berufsschule\n{plain}"
+  expect two_days("Mo | Zinken | 8\n\nDi | Lack | ", top) == ["School 8:00"]
+  expect two_days("\nMo-Di | Zinken | 8", top) == ["School 8:00"]
+}
+
+test "a title doesn't reach a table with other columns, or a part of an earlier table" {
+  expect two_days("Mo | Zinken | 8\n\nDi | 6 | Lack", top: "Berufsschule\n{plain}")
+    == ["Oberflächen 6:00", "School 8:00"]
+  expect two_days("Mo | Zinken | 8\nBerufsschule\nKlasse | TI\n\nDi | Lack | 6", top: plain)
+    == ["Verbindungen 8:00", "Oberflächen 6:00"]
+}
+
+test "a title holds for the next part of a table whose days run across" {
+  first = " | Mo | Di\nTätigkeit | Zinken | Lack\nStunden | 8 | 8"
+  expect findings("Schule\n{first}\n\nMi | Do | Fr\nLack | Lack | Lack\n8 | 8 | 8")
+    == ["School 40:00"]
+}
+
+test "a merged title holds for the next part in its own cell, and not in another" {
+  first = xml_table([plain, "Berufsschule", "Mo|Zinken|8"])
+  second = xml_table(["Di|Zinken|6"])
+  expect read_xml(xml_table(["<text:p>Bericht</text:p>{first}{second}"]))
+    == ["Mon 8 school", "Tue 6 school"]
+  expect read_xml(xml_table(["Bericht|{first}", "Nachtrag|{second}"]))
+    == ["Mon 8 school", "Tue 6 skill(0)"]
+}
