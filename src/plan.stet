@@ -1,7 +1,9 @@
-// The master's training plan: the skills and their phrases, the apprentices and the closed days.
+// The master's training plan: the skills and their phrases, the apprentices, the closed days and
+// the master's decisions.
 import time { Date }
 import unicode
 import ./dates
+import ./decisions { Keep }
 import ./phrases { Phrase }
 
 pub data Skill { name: Text, planned_hours: u32, phrases: List<Phrase> }
@@ -11,7 +13,7 @@ pub data Period { first: Date, last: Date } where first <= last
 
 pub fn Period.has(self, date: Date) -> Bool { @first <= date <= @last }
 
-pub data Apprentice { name: Text, training: Period }
+pub data Apprentice { name: Text, training: Period, keeps: List<Keep> = [] }
 
 pub data Plan {
   skills: List<Skill> = [],
@@ -23,16 +25,24 @@ pub data Plan {
 
 pub data Mistake { line_number: Int, message: Text }
 
-type Invalid { message: Text }
+pub data Invalid { message: Text }
 
 // Macs and Linux spell an umlaut in a folder's name differently, so names aren't compared by bytes.
 pub fn is_same_name(a: Str, b: Str) -> Bool { unicode.name_key(a) == unicode.name_key(b) }
 
 pub fn parse(text: Str) -> Plan {
-  var plan = Plan {}, heading = ""
+  var plan = Plan {}, heading = "", is_list_open = false
+  var decision_lines = List<(Int, Str)>()
   for index, line in text.trim_prefix("\u{feff}").lines() {
     content = unicode.trim(line)
     if content.is_empty() or content.starts_with("#") { continue }
+    if decisions.is_decision(content) {
+      decision_lines.push((index + 1, content))
+      if not is_list_open { heading = "" }
+      continue
+    }
+
+    is_list_open = content.ends_with(",")
     {
       if line.starts_with(content) {
         (before, some(items)) = content.cut(':') else fail Invalid { message: "expected a colon" }
@@ -43,6 +53,13 @@ pub fn parse(text: Str) -> Plan {
       }
     } catch invalid {
       fail Mistake { line_number: index + 1, message: invalid.message }
+    }
+  }
+
+  // These come last, since one may stand above the apprentice or the skill that it names.
+  for (line_number, content) in decision_lines {
+    decisions.add(edit plan, line_number, content) catch invalid {
+      fail Mistake { line_number, message: invalid.message }
     }
   }
 
@@ -97,7 +114,7 @@ fn Plan.add_items(edit self, heading: Str, text: Str) {
     ("leave", none) => @leave.append(parse_phrases(items))
     ("closed", none) => @closed.append(items.map(item => parse_period(item)))
     else => fail Invalid {
-      message: "expected skill, school, leave, apprentice or closed at the start of the line",
+      message: "expected skill, school, leave, apprentice, closed or keep at the start of the line",
     }
   }
 }

@@ -3,7 +3,9 @@ import time { Date }
 import ./book { Book, File }
 import ./classify
 import ./copies { CopiedEntry, Likeness }
+import ./decisions { Refusal }
 import ./gaps
+import ./keeping
 import ./plan { Apprentice, Plan }
 import ./tally { Booking, Tally }
 import ./weeks { Week }
@@ -23,8 +25,10 @@ pub data Review {
   unexplained_days: List<Date>,
   similar_weeks: List<Likeness>,
   copied_entries: List<CopiedEntry>,
+  passed_over: List<File>,  // The master kept another file for their week.
   out_of_time: List<File>,
   unread: List<Unread>,
+  refusals: List<Refusal>,
 }
 
 // A report for a week that hasn't begun, or that's outside the training, probably has a wrong date.
@@ -145,7 +149,8 @@ pub fn Review.of(plan: Plan, apprentice: Apprentice, folder: Folder, today: Date
     == tally.time_in(result.book)
 
   (in_time, out_of_time) = split_by_time(folder.files, apprentice, today)
-  record_book = Book.of(in_time)
+  (kept, refused_keeps) = keeping.choose(apprentice.keeps, folder, in_time)
+  record_book = Book.of(in_time.filter(file => not keeping.has_rival(file, kept)))
   prove every file in in_time {
     book.all_agree_with(in_time, file) == book.all_agree_with(folder.files, file)
   }
@@ -176,7 +181,9 @@ pub fn Review.of(plan: Plan, apprentice: Apprentice, folder: Folder, today: Date
     unexplained_days: gaps.unexplained_days(record_book, bookings, due),
     similar_weeks: copies.similar_weeks(bookings),
     copied_entries: copies.copied_entries(bookings),
+    passed_over: in_time.filter(file => keeping.has_rival(file, kept)),
     out_of_time,
     unread: folder.unread,
+    refusals: refused_keeps,
   }
 }

@@ -1,8 +1,10 @@
 // What several modules' tests share.
 import ./book { File }
+import ./dates
 import ./document { Block, Cell, Row }
 import ./plan { Plan }
 import ./report
+import ./review { Folder, Review }
 
 pub const plan_text = """
   apprentice Anna: 5.10.2026 to 31.7.2029
@@ -84,4 +86,16 @@ pub fn blocks_of(sketch: Str) -> List<Block> {
 pub fn file_of(name: Str, week: Int, rows: Str) -> File {
   blocks = blocks_of("KW {week}/2026\nTag | Tätigkeit | Stunden\n{rows}")
   File { name, report: report.of(sample_plan(), blocks) catch e { panic("{e.reason}") } }
+}
+
+// The sample plan, with `decisions` from its eighth line on.
+pub fn plan_with(decisions: Str) -> Plan {
+  plan.parse("{plan_text}\n{decisions}") catch e { panic("{e.message}") }
+}
+
+// Anna's review when weeks 41 and 42 are over.
+pub fn review_with(decisions: Str, folder: Folder) -> Review {
+  shop = plan_with(decisions)
+  today = dates.parse("19.10.2026") else panic("that's a date")
+  Review.of(shop, shop.apprentices[0], folder, today)
 }

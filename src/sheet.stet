@@ -36,6 +36,7 @@ pub fn of(plan: Plan, review: Review) -> Text {
     section("Activities without hours", untimed_rows(review)),
     section("Files not counted", uncounted_rows(review)),
     section("Notes on the files", note_rows(review)),
+    section("Decisions not applied", refused_rows(review)),
   ].join("")
 }
 
@@ -154,6 +155,7 @@ fn uncounted_rows(review: Review) -> Rows {
       file.name,
       "another file says the same for {file.report.week}",
     ])
+    + review.passed_over.map(file => [file.name, "you kept another file for {file.report.week}"])
     + review.out_of_time.map(file => [
       file.name,
       "{file.report.week} is outside the training so far",
@@ -167,4 +169,8 @@ fn note_rows(review: Review) -> Rows {
     file.name,
     "{note}",
   ]))
+}
+
+fn refused_rows(review: Review) -> Rows {
+  review.refusals.map(refusal => ["line {refusal.line_number}", "{refusal.reason}"])
 }

@@ -1,6 +1,6 @@
 import ./dates
 import ./review { Folder, Unread }
-import ./samples { file_of, sample_plan }
+import ./samples { file_of, review_with, sample_plan }
 
 fn sheet_of(folder: Folder, today: Str) -> Text {
   plan = sample_plan()
@@ -101,4 +101,23 @@ test "a report can't send control characters to the terminal" {
   sheet =
     sheet_of(Folder { files: [file_of("a\x1b[2J", 41, "Mo | b\u{9b}2J | acht")] }, "7.10.2026")
   expect not sheet.contains("\x1b") and not sheet.contains("\u{9b}")
+}
+
+test "only a kept file's notes are shown, and the lines that don't apply come last" {
+  files: List<File> = [
+    file_of("Anna/alt", 41, "Mo-Fr | Zinken | 40\nSa | Lack | 18"),
+    file_of("Anna/neu", 41, "Mo-Fr | Zinken | 40\nSa | Lack | 13"),
+  ]
+  review = review_with("keep Anna: neu\nkeep Anna: a\nkeep Anna: b", Folder { files })
+  expect of(sample_plan(), review).cut_text("Files not counted\n").1 == """
+      Anna/alt  you kept another file for 2026-W41
+
+    Notes on the files
+      Anna/neu  Sat adds up to 13:00, so check its hours
+
+    Decisions not applied
+      line 9   no such file can count
+      line 10  no such file can count
+
+    """
 }
