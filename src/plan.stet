@@ -3,7 +3,7 @@
 import time { Date }
 import unicode
 import ./dates
-import ./decisions { Keep }
+import ./decisions { Decisions, Keep }
 import ./phrases { Phrase }
 
 pub data Skill { name: Text, planned_hours: u32, phrases: List<Phrase> }
@@ -13,7 +13,12 @@ pub data Period { first: Date, last: Date } where first <= last
 
 pub fn Period.has(self, date: Date) -> Bool { @first <= date <= @last }
 
-pub data Apprentice { name: Text, training: Period, keeps: List<Keep> = [] }
+pub data Apprentice {
+  name: Text,
+  training: Period,
+  keeps: List<Keep> = [],
+  decisions: Decisions = Decisions.new(),
+}
 
 pub data Plan {
   skills: List<Skill> = [],
@@ -114,7 +119,7 @@ fn Plan.add_items(edit self, heading: Str, text: Str) {
     ("leave", none) => @leave.append(parse_phrases(items))
     ("closed", none) => @closed.append(items.map(item => parse_period(item)))
     else => fail Invalid {
-      message: "expected skill, school, leave, apprentice, closed or keep at the start of the line",
+      message: "expected skill, school, leave, apprentice, closed, decide or keep at the start of the line",
     }
   }
 }

@@ -110,7 +110,7 @@ fn copied_rows(review: Review) -> Rows {
 }
 
 fn when(booking: Booking) -> Text {
-  ["{booking.week}", booking.entry.days.map(day => day.label).join("+")]
+  ["{booking.week}", weeks.show_days(booking.entry.days)]
     .filter(part => not part.is_empty())
     .join(" ")
 }

@@ -20,6 +20,8 @@ pub fn Weekday.of(date: Date) -> Weekday {
 // Returns the day that a folded German word names.
 pub fn Weekday.named(word: Str) -> Weekday? { Weekday.all.first_where(day => day.names.has(word)) }
 
+pub fn show_days(days: [Weekday]) -> Text { days.map(day => day.label).join("+") }
+
 pub type Week { pub readonly monday: Date }
   claim @monday == @monday.monday()
 
@@ -41,6 +43,13 @@ pub fn Week.numbered(year: Int, number: Int) -> Week? {
   // The fourth of January is always in the first week.
   date = try (try Date.of(year, 1, 4)).plus_days((number - 1) * 7)
   if date.iso_week() == (year, number) { Week.of(date) } else { none }
+}
+
+// Reads a week just as it's printed, such as "2026-W41".
+pub fn Week.parse(text: Str) -> Week? {
+  (year, number) = text.cut_text("-W")
+  week = try Week.numbered(try year.parse_digits(10), try (try number).parse_digits(10))
+  if "{week}" == text { week } else { none }
 }
 
 pub fn Week.number(self) -> Int { @monday.iso_week().1 }
