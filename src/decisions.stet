@@ -1,6 +1,6 @@
 // The decisions that the master writes in the plan, and the reasons why one may not apply.
 import unicode
-import ./classify { Verdict }
+import ./hours
 import ./plan { Invalid, Plan }
 import ./weeks { Week, Weekday }
 import ./words
@@ -18,8 +18,10 @@ pub fn as_printed(activity: Str) -> Text {
 
 pub fn words_of(activity: Str) -> Text { words.plain(as_printed(activity)) }
 
-pub data Part { place: Verdict, minutes: Int }
-  where place is :skill(_) | :school | :leave and minutes > 0
+// A skill is named by its place in the plan.
+pub type Target = skill(Size) | school | leave
+
+pub data Part { target: Target, minutes: Int } where minutes > 0
 
 pub data Decision { line_number: Int, subject: Subject, parts: List<Part> }
 
@@ -40,11 +42,14 @@ fn Decisions.add(edit self, take decision: Decision) {
   @all.push(decision)
 }
 
-pub type Reason = no_file | other_file
+pub type Reason = no_entry | school_or_leave | other_time(Int) | no_file | other_file
 
 pub Reason is Shown {
   fn text(self) -> Text {
     match self {
+      :no_entry => "no such entry counts"
+      :school_or_leave => "it's school or leave"
+      :other_time(minutes) => "the report has {hours.show(minutes)}"
       :no_file => "no such file can count"
       :other_file => "another file is kept for its week"
     }
@@ -140,19 +145,19 @@ fn parse_parts(training_plan: Plan, text: Str) -> List<Part> {
       fail Invalid { message: "a part needs more than 0:00 hours" }
     }
 
-    parts.push(Part { place: place_named(training_plan, name.trim()), minutes })
+    parts.push(Part { target: target_named(training_plan, name.trim()), minutes })
     rest = more else return parts
   }
 }
 
 // Several entries may come to more than a line of a report can, so this isn't `hours.parse`.
 fn parse_minutes(whole: Str, fraction: Str) -> Int? {
-  hours = try u32.of(try whole.parse_digits(10))
+  whole_hours = try u32.of(try whole.parse_digits(10))
   minutes = try fraction.parse_digits(10)
-  if fraction.size == 2 and minutes < 60 { Int(hours) * 60 + minutes } else { none }
+  if fraction.size == 2 and minutes < 60 { Int(whole_hours) * 60 + minutes } else { none }
 }
 
-fn place_named(training_plan: Plan, name: Str) -> Verdict {
+fn target_named(training_plan: Plan, name: Str) -> Target {
   skill = training_plan.skills.find_where(one => plan.is_same_name(one.name, name))
   if skill is some(at) and name is not "school" | "leave" { return :skill(at) }
   if plan.is_same_name(name, "school") { return :school }

@@ -38,7 +38,7 @@ fn decided(lines: Str) -> List<Text> {
   plan.parse("{lines}\n{shop}").apprentices.flat_map(apprentice => {
     apprentice.decisions.all.map(decision => {
       Subject { week, days, words } = decision.subject
-      parts = decision.parts.map(part => "{part.place} {part.minutes}").join("|")
+      parts = decision.parts.map(part => "{part.target} {part.minutes}").join("|")
       "{apprentice.name}|{week}|{weeks.show_days(days)}|{words}|{parts}"
     })
   })

@@ -3,6 +3,7 @@ import time { Date }
 import unicode
 import ./book { Book }
 import ./classify { Verdict }
+import ./decisions { Decision }
 import ./plan { Period }
 import ./report { Entry }
 import ./tally { Booking }
@@ -79,8 +80,18 @@ pub spec fn explains(entry: Entry, verdict: Verdict, date: Date) -> Bool {
   }
 }
 
+fn is_decided(date: Date, applied: [Decision]) -> Bool {
+  (week, day) = (Week.of(date), Weekday.of(date))
+  applied.any(decision => decision.subject.week == week and decision.subject.days.has(day))
+}
+
 // The days of a week that's missing or disputed aren't listed one by one.
-pub fn unexplained_days(book: Book, bookings: [Booking], due: [Date]) -> List<Date> {
+pub fn unexplained_days(
+  book: Book,
+  bookings: [Booking],
+  applied: [Decision],
+  due: [Date],
+) -> List<Date> {
   claim every date in result { due.has(date) }
   claim every date in due {
     result.has(date)
@@ -92,5 +103,6 @@ pub fn unexplained_days(book: Book, bookings: [Booking], due: [Date]) -> List<Da
   due.filter(date => {
     book.counts(Week.of(date))
       and not bookings.any(booking => is_on(booking, date) and is_explanation(booking))
+      and not is_decided(date, applied)
   })
 }

@@ -28,7 +28,7 @@ test "a week is missing if it has a working day and no file" {
 fn unexplained(rows: Str) -> List<Int> {
   book = Book.of([file_of("a", 41, rows)])
   bookings = tally.bookings(sample_plan(), book)
-  unexplained_days(book, bookings, due("5.10.2026", "31.7.2029", today: "1.11.2026"))
+  unexplained_days(book, bookings, [], due("5.10.2026", "31.7.2029", today: "1.11.2026"))
     .map(one => one.day)
 }
 

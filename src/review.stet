@@ -3,6 +3,7 @@ import time { Date }
 import ./book { Book, File }
 import ./classify
 import ./copies { CopiedEntry, Likeness }
+import ./deciding
 import ./decisions { Refusal }
 import ./gaps
 import ./keeping
@@ -164,6 +165,7 @@ pub fn Review.of(plan: Plan, apprentice: Apprentice, folder: Folder, today: Date
     }
   }
 
+  outcome = deciding.apply(apprentice.decisions, bookings)
   due = gaps.days_due(apprentice.training, plan.closed, today)
   prove every date in due { has_begun(Week.of(date), apprentice, today) }
   prove every date in due {
@@ -176,14 +178,14 @@ pub fn Review.of(plan: Plan, apprentice: Apprentice, folder: Folder, today: Date
     today,
     book: record_book,
     bookings,
-    tally: Tally.of(bookings, plan.skills.size),
+    tally: Tally.of(outcome.rest, outcome.parts(), plan.skills.size),
     missing_weeks: gaps.missing_weeks(record_book, due),
-    unexplained_days: gaps.unexplained_days(record_book, bookings, due),
+    unexplained_days: gaps.unexplained_days(record_book, bookings, outcome.applied, due),
     similar_weeks: copies.similar_weeks(bookings),
     copied_entries: copies.copied_entries(bookings),
     passed_over: in_time.filter(file => keeping.has_rival(file, kept)),
     out_of_time,
     unread: folder.unread,
-    refusals: refused_keeps,
+    refusals: (refused_keeps + outcome.refusals).sorted_by(refusal => refusal.line_number),
   }
 }

@@ -1,6 +1,7 @@
 // Adds up a record book's minutes by where they belong.
 import ./book { Book }
 import ./classify { Verdict }
+import ./decisions { Part }
 import ./plan { Plan }
 import ./report { Entry }
 import ./weeks { Week }
@@ -76,7 +77,8 @@ pub data Tally {
   unclassified: List<Booking> = [],
 }
 
-pub fn Tally.of(bookings: [Booking], skill_count: Size) -> Tally {
+// `parts` are those of the master's decisions, and stand in for the bookings that they cover.
+pub fn Tally.of(bookings: [Booking], parts: [Part], skill_count: Size) -> Tally {
   proved require every booking in bookings { is_in_plan(booking, skill_count) }
 
   // Every minute goes to exactly one place.
@@ -101,6 +103,14 @@ pub fn Tally.of(bookings: [Booking], skill_count: Size) -> Tally {
       :school => tally.school += booking.entry.time()
       :leave => tally.leave += booking.entry.time()
       :unmatched | :undecided => tally.unclassified.push(booking)
+    }
+  }
+
+  for part in parts {
+    match part.target {
+      :skill(skill) => tally.skills[skill] += part.minutes
+      :school => tally.school += part.minutes
+      :leave => tally.leave += part.minutes
     }
   }
 

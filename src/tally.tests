@@ -11,7 +11,7 @@ test "each entry's time goes to one place, and only counted files have any" {
     file_of("c", 43, "Mo | montiert | 8"),
     file_of("d", 43, "Mo | montiert | 4"),
   ])
-  tally = Tally.of(bookings(sample_plan(), book), sample_plan().skills.size)
+  tally = Tally.of(bookings(sample_plan(), book), [], sample_plan().skills.size)
   expect tally.skills == [210, 300, 0] and tally.school == 360 and tally.leave == 420
   expect tally.unclassified.map(booking => booking.entry.activity) == ["Zinken lackiert", "gefegt"]
 }
