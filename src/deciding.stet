@@ -46,3 +46,25 @@ pub fn apply(written: Decisions, bookings: [Booking]) -> Outcome {
 
   outcome
 }
+
+// What a decision would have to say. `first` is the first unclassified booking that it would cover.
+pub data Question { first: Booking, subject: Subject, minutes: Int }
+
+fn subject_of(booking: Booking) -> Subject {
+  entry = booking.entry
+  Subject { week: booking.week, days: entry.days, words: decisions.words_of(entry.activity) }
+}
+
+// Returns the decisions that would cover all of `unclassified` that has time. They also cover any
+// of the other `bookings` that went to a skill with the same words on the same days.
+pub fn questions(unclassified: [Booking], bookings: [Booking]) -> List<Question> {
+  var found = List<Question>()
+  for booking in unclassified {
+    if booking.entry.time() == 0 { continue }
+    subject = subject_of(booking)
+    if found.any(question => question.subject == subject) { continue }
+    found.push(Question { first: booking, subject, minutes: covered_time(subject, bookings) })
+  }
+
+  found
+}

@@ -1,4 +1,4 @@
-// record-book [--as-of DATE] [--apprentice NAME] PLAN BOOKS
+// record-book [--as-of DATE] [--apprentice NAME] [--to-decide] PLAN BOOKS
 //
 // Reads the training plan and the apprentices' weekly reports, and prints a sheet for each
 // apprentice.
@@ -18,10 +18,15 @@ data Options {
   books: cli.File,    // a folder with a folder of .fodt reports for each apprentice
   as_of: Date?,       // review as on this day (YYYY-MM-DD), and not today
   apprentice: Text?,  // print only this apprentice's sheet
+  to_decide: Bool,    // print a line to fill in for all that's unclassified, and no sheets
 }
 
 Options is cli.Cli {
-  plan as "PLAN", books as "BOOKS", as_of as "--as-of DATE", apprentice as "--apprentice NAME"
+  plan as "PLAN",
+  books as "BOOKS",
+  as_of as "--as-of DATE",
+  apprentice as "--apprentice NAME",
+  to_decide as "--to-decide"
 }
 
 type Failure { exit_code: u8 = 2, message: Text }
@@ -60,11 +65,12 @@ fn run(options: Options) -> u8 {
     fail Failure { message: e.unquoted() }
   }
 
-  sheets = List.filled_by(apprentices.size, at => {
-    sheet.of(training_plan, Review.of(training_plan, apprentices[at], books.folders[at], today))
+  texts = List.filled_by(apprentices.size, at => {
+    found = Review.of(training_plan, apprentices[at], books.folders[at], today)
+    if options.to_decide { sheet.to_decide(found) } else { sheet.of(training_plan, found) }
   })
 
-  io.with_stdout(print => print(sheets.join("\n\n"))) catch e {
+  io.with_stdout(print => print(texts.join(if options.to_decide { "" } else { "\n\n" }))) catch e {
     fail Failure { exit_code: 3, message: "the output is incomplete: {e.text()}" }
   }
 

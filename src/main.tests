@@ -119,3 +119,52 @@ test "a reader that goes away ends the tool with 141" with scenarios {
     expect process.wait_for_exit(1m) == 141
   })
 }
+
+test "--to-decide prints lines that apply once they're filled in" with scenarios {
+  with_books(() => {
+    expect run_command("{command} --to-decide") == CommandResult {}
+    write_file("books/Anna/1.fodt", report_for(41, "gefegt"))
+    write_file("books/Jörg/1.fodt", report_for(42, "Zinken lackiert"))
+    anna = `decide Anna, 2026-W41 Mon+Tue+Wed+Thu+Fri, "gefegt": ? 40:00` + "\n"
+    joerg = `decide Jörg, 2026-W42 Mon+Tue+Wed+Thu+Fri, "Zinken lackiert": ? 40:00` + "\n"
+    expect run_command("{command} --to-decide") == CommandResult { stdout: anna + joerg }
+    expect run_command("{command} --to-decide --apprentice jörg").stdout == joerg
+
+    answers = (anna + joerg).replace("?", "Fitting")
+    write_file("plan", "{answers}{plan_text}\napprentice Jörg: 12.10.2026 to 31.7.2029")
+    expect run_command("{command} --to-decide") == CommandResult {}
+    expect run_command(command).stdout.count("Fitting          40:00") == 2
+  })
+}
+
+test "--to-decide still names what can't be read" with scenarios {
+  with_books(() => {
+    write_file("books/Anna/3.odt", "")
+    expect run_command("{command} --to-decide") == CommandResult {
+      exit_code: 1,
+      stderr: "record-book: Anna/3.odt wasn't read: it has to be saved as Flat XML (.fodt)\n",
+    }
+  })
+}
+
+test "a line that doesn't apply is only on its own sheet, and isn't a failure" with scenarios {
+  with_books(() => {
+    write_file("books/Anna/Herbst/neu.fodt", report_for(42, "Urlaub"))
+    write_file(
+      "plan",
+      """
+        keep Jörg: Herbst/neu.fodt
+        keep Anna: Herbst/neu.fodt
+        decide Jörg, 2026-W41 Mon+Tue+Wed+Thu+Fri, "Zinken": school 40:00
+        apprentice Jörg: 12.10.2026 to 31.7.2029
+        {plan_text}
+        """,
+    )
+    result = run_command(command)
+    expect result.exit_code == 0 and result.stderr == ""
+    (joerg, some(anna)) = result.stdout.cut_text("\n\nAnna\n") else panic("there are two sheets")
+    expect joerg.ends_with("  line 1  no such file can count\n  line 3  no such entry counts\n")
+    expect anna.contains("Joints           40:00") and anna.contains("Leave            40:00")
+    expect anna.ends_with("  Anna/Herbst/2.FODT  you kept another file for 2026-W42\n")
+  })
+}

@@ -4,6 +4,8 @@ import time { Date }
 import unicode { Align }
 import ./book { File }
 import ./classify
+import ./deciding
+import ./decisions
 import ./gaps
 import ./hours
 import ./plan { Plan }
@@ -38,6 +40,17 @@ pub fn of(plan: Plan, review: Review) -> Text {
     section("Notes on the files", note_rows(review)),
     section("Decisions not applied", refused_rows(review)),
   ].join("")
+}
+
+// Returns lines for the master to fill in and put in the plan.
+pub fn to_decide(review: Review) -> Text {
+  deciding.questions(review.tally.unclassified, review.bookings)
+    .map(question => {
+      activity = decisions.as_printed(question.first.entry.activity).replace("\"", "'")
+      time = hours.show(question.minutes)
+      "decide {review.apprentice.name}, {when(question.first)}, \"{activity}\": ? {time}\n"
+    })
+    .join("")
 }
 
 // The table replaces any control characters, so that a report can't tamper with the terminal.

@@ -121,3 +121,49 @@ test "only a kept file's notes are shown, and the lines that don't apply come la
 
     """
 }
+
+test "what's left to decide goes by week, and then by its first entry" {
+  files: List<File> = [
+    file_of("a", 42, "Mo | | 8\nDi-Mi | Zinken lackiert | 16\nirgendwann | – | 1"),
+    file_of("b", 41, """
+      Mo | Werkstatt gefegt | 1
+      | Zinken lackiert | 6
+      | werkstatt gefegt. | 0,5
+      Di | Regal "Oslo": verleimt // Holz geholt | 8
+      Mi | Zinken lackiert | 8
+      Do | Holz geholt |
+      Fr | gefegt | 0
+      | montiert | 8
+      """),
+  ]
+  decision = `decide Anna, 2026-W41 Wed, "Zinken lackiert": Joints 8:00`
+  expect to_decide(review_with(decision, Folder { files })) == """
+    decide Anna, 2026-W41 Mon, "Werkstatt gefegt": ? 1:30
+    decide Anna, 2026-W41 Mon, "Zinken lackiert": ? 6:00
+    decide Anna, 2026-W41 Tue, "Regal 'Oslo': verleimt; Holz geholt": ? 8:00
+    decide Anna, 2026-W42 Mon, "": ? 8:00
+    decide Anna, 2026-W42 Tue+Wed, "Zinken lackiert": ? 16:00
+    decide Anna, 2026-W42, "–": ? 1:00
+
+    """
+}
+
+// Returns what's printed for one entry, after checking that it applies when it's filled in.
+fn asked_about(activity: Str) -> Text {
+  var file = file_of("a", 41, "Mo | gefegt | 8")
+  file.report.entries[0].activity = activity
+  folder = Folder { files: [file] }
+  line = to_decide(review_with("", folder))
+  review = review_with(line.replace(": ? 8:00\n", ": Joints 8:00"), folder)
+  expect review.refusals.is_empty() and review.tally.unclassified.is_empty()
+  line
+}
+
+test "a line to decide has no control characters, and still applies" {
+  (hidden, shown) = each(("\u{9b}", "\u{fffd}"), ("\u{202e}", "\u{fffd}"), ("\u{200e}", ""))
+  expect asked_about("ge{hidden}fegt") == "decide Anna, 2026-W41 Mon, \"ge{shown}fegt\": ? 8:00\n"
+}
+
+test "a line to decide applies, whatever the activity" (activity: Text) {
+  _ = asked_about(activity)
+}
