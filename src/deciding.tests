@@ -2,6 +2,7 @@ import ./review { Folder, Review }
 import ./samples { blocks_of, file_of, review_with, sample_plan }
 import ./book { File }
 import ./report
+import ./sheet
 
 fn decided(rows: Str, lines: [Str]) -> Review {
   text = lines.map(line => "decide Anna, 2026-W41{line}").join("\n")
@@ -114,4 +115,86 @@ test "deciding hides no copy and no note" {
   review = review_with("decide Anna, 2026-W42 Mon, \"{long}\": school 13:00", folder)
   expect review.tally.school == 780 and review.book == review_with("", folder).book
   expect review.similar_weeks.size == 1 and review.copied_entries.size == 1
+}
+
+table Days | written: Str | printed: Str {
+  monday   | "Mo"         | "Mon"
+  both     | "Mo-Di"      | "Mon+Tue"
+}
+
+// `place` is where `minutes` lists the activity's time, if nothing marks or decides it.
+table Activity | written: Str      | respelled: Str    | place: Int {
+  joints       | "Tür gezinkt"     | "tuer, GEZINKT!"  | 0
+  tied         | "Zinken lackiert" | "zinken-lackiert" | 5
+  leave        | "Urlaub"          | "(urlaub)"        | 4
+}
+
+type Hours = Int where 0 <= it <= 3
+type Place = Int where 0 <= it <= 4
+type Side = workshop | school | doubtful
+
+data Row { days: Days, activity: Activity, side: Side, hours: Hours }
+data Answer { days: Days, activity: Activity, first: Place, second: Place, is_right: Bool }
+
+fn Row.place(self) -> Int {
+  if @activity is :leave { return 4 }
+  match @side {
+    :workshop => @activity.place
+    :school => 3
+    :doubtful => 5
+  }
+}
+
+fn folder_of(rows: [Row]) -> Folder {
+  var sketch = "KW 41/2026\nTag | Lernort | Tätigkeit | Stunden\nFr | | montiert | 0\n"
+  for row in rows {
+    side = ["Betrieb", "Berufsschule", "nach der Berufsschule"][Int(row.side)]
+    sketch.add("{row.days.written} | {side} | {row.activity.written} | {row.hours}\n")
+  }
+
+  found = report.of(sample_plan(), blocks_of(sketch)) catch e { panic("{e.reason}") }
+  Folder { files: [File { name: "a", report: found }] }
+}
+
+test "decisions match a plain model" (rows: List<Row>, answers: List<Answer>) {
+  var expected = List.filled(6, 0), refused = List<Text>(), lines = List<Text>()
+  for row in rows { expected[row.place()] += row.hours * 60 }
+  for at, answer in answers {
+    subject = (answer.days, answer.activity)
+    if answers[..at].any(other => (other.days, other.activity) == subject) { continue }
+    named = rows.filter(row => (row.days, row.activity) == subject and row.hours > 0)
+    covered = named.filter(row => row.place() is not 3 | 4)
+    hours = covered.sum(row => Int(row.hours))
+    given = if answer.is_right and hours > 0 { hours } else { hours + 1 }
+    targets = ["Joints", "Surfaces", "Fitting", "school", "leave"]
+    parts = "{targets[answer.first]} {given - 1}:45 + {targets[answer.second]} 0:15"
+    line_number = 8 + lines.size
+    lines.push(
+      "decide Anna, 2026-W41 {answer.days.printed}, \"{answer.activity.respelled}\": {parts}"
+    )
+
+    if named.is_empty() {
+      refused.push("{line_number} no such entry counts")
+    } else if covered.is_empty() {
+      refused.push("{line_number} it's school or leave")
+    } else if given != hours {
+      refused.push("{line_number} the report has {hours}:00")
+    } else {
+      for row in covered { expected[row.place()] -= row.hours * 60 }
+      expected[answer.first] += hours * 60 - 15
+      expected[answer.second] += 15
+    }
+  }
+
+  review = review_with(lines.join("\n"), folder_of(rows))
+  expect minutes(review) == expected and reasons(review) == refused
+}
+
+test "the lines to decide all apply, and leave no time unclassified" (rows: List<Row>) {
+  folder = folder_of(rows)
+  before = review_with("", folder)
+  after = review_with(sheet.to_decide(before).replace("?", "Fitting"), folder)
+  expect after.refusals.is_empty() and sheet.to_decide(after) == "" and minutes(after)[5] == 0
+  expect minutes(after).sum() == minutes(before).sum()
+  expect minutes(after)[3..5] == minutes(before)[3..5]
 }

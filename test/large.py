@@ -1,5 +1,6 @@
 #!/usr/bin/env python3
-"""Runs the built program on a large shop's three years of reports, and checks each sheet's hours."""
+"""Runs the built program on a large shop's three years of reports, and checks each sheet's hours,
+before and after all that's unclassified is decided."""
 import datetime
 import os
 import random
@@ -80,15 +81,33 @@ with open("plan.txt", "w", encoding="utf-8") as plan:
     plan.write("skill Others, 1 h: " + ", ".join(f"wort{number}" for number in range(500)) + "\n")
     plan.writelines(f"apprentice {name}: {FIRST_MONDAY} to {last_day}\n" for name in books)
 
-started = time.monotonic()
-command = [os.environ["PROGRAM"], "plan.txt", "books", "--as-of", "2030-01-01"]
-sheets = subprocess.run(command, check=True, stdout=subprocess.PIPE, encoding="utf-8").stdout.split("\n\n\n")
-print(f"{APPRENTICES * WEEKS} reports took {time.monotonic() - started:.1f} s")
 
-for sheet, (name, expected) in zip(sheets, books.items(), strict=True):
+def run(*options):
+    started = time.monotonic()
+    command = [os.environ["PROGRAM"], "plan.txt", "books", "--as-of", "2030-01-01", *options]
+    output = subprocess.run(command, check=True, stdout=subprocess.PIPE, encoding="utf-8").stdout
+    print(f"{APPRENTICES * WEEKS} reports took {time.monotonic() - started:.1f} s", *options)
+    return output
+
+
+def check(sheet, name, expected):
     assert sheet.startswith(f"{name}\n"), name
     shown = dict(line.split()[:2] for line in sheet.split("\n\n")[1].splitlines()[1:])
     for row, minutes in expected.items():
         assert shown[row] == f"{minutes // 60}:{minutes % 60:02}", (name, row, shown[row], minutes)
     assert "Missing weeks\n  2026-W41  from 2026-10-05\n\nUnexplained days: none\n" in sheet, name
     assert "Nearly identical weeks: none" in sheet and "Notes on the files" not in sheet, name
+
+
+for sheet, (name, expected) in zip(run().split("\n\n\n"), books.items(), strict=True):
+    check(sheet, name, expected)
+
+questions = run("--to-decide")
+print(f"{len(questions.splitlines())} lines to decide")
+with open("plan.txt", "a", encoding="utf-8") as plan:
+    plan.write(questions.replace(": ? ", ": Others "))
+    plan.writelines(f"keep {name}: {week}.fodt\n" for name in books for week in range(WEEKS) if week != 9)
+
+for sheet, (name, expected) in zip(run().split("\n\n\n"), books.items(), strict=True):
+    check(sheet, name, {**expected, "Others": expected["Unclassified"], "Unclassified": 0})
+    assert sheet.rstrip().endswith(f"Files not counted\n  {name}/19 Kopie.fodt  you kept another file for 2026-W51"), name
