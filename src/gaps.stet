@@ -80,7 +80,14 @@ pub spec fn explains(entry: Entry, verdict: Verdict, date: Date) -> Bool {
   }
 }
 
+pub spec fn is_for(decision: Decision, date: Date) -> Bool {
+  decision.subject.week.has(date)
+    and any day in decision.subject.days { Int(day) + 1 == time.weekday_of(date) }
+}
+
 fn is_decided(date: Date, applied: [Decision]) -> Bool {
+  claim result == any decision in applied { is_for(decision, date) }
+
   (week, day) = (Week.of(date), Weekday.of(date))
   applied.any(decision => decision.subject.week == week and decision.subject.days.has(day))
 }
@@ -95,9 +102,11 @@ pub fn unexplained_days(
   claim every date in result { due.has(date) }
   claim every date in due {
     result.has(date)
-      == ((any file in book.counted { file.report.week.has(date) }) and every booking in bookings {
-        not (booking.week.has(date) and explains(booking.entry, booking.verdict, date))
-      })
+      == ((any file in book.counted { file.report.week.has(date) })
+        and every booking in bookings {
+          not (booking.week.has(date) and explains(booking.entry, booking.verdict, date))
+        }
+        and every decision in applied { not is_for(decision, date) })
   }
 
   due.filter(date => {

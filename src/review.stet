@@ -4,7 +4,7 @@ import ./book { Book, File }
 import ./classify
 import ./copies { CopiedEntry, Likeness }
 import ./deciding
-import ./decisions { Refusal }
+import ./decisions { Decision, Refusal }
 import ./gaps
 import ./keeping
 import ./plan { Apprentice, Plan }
@@ -70,18 +70,30 @@ fn split_by_time(files: [File], apprentice: Apprentice, today: Date) -> (List<Fi
   (in_time, out_of_time)
 }
 
+fn in_plan_order(a: [Refusal], b: [Refusal]) -> List<Refusal> {
+  claim result.size == a.size + b.size
+  claim every refusal in a { result.has(refusal) }
+  claim every refusal in b { result.has(refusal) }
+
+  (a + b).sorted_by(refusal => refusal.line_number)
+}
+
 pub fn Review.of(plan: Plan, apprentice: Apprentice, folder: Folder, today: Date) -> Review {
   // Only the folder's own files count, and only if they're in time and undisputed.
   claim every file in result.book.counted {
     folder.files.has(file)
       and has_begun(file.report.week, apprentice, today)
-      and book.all_agree_with(folder.files, file)
+      and keeping.is_undisputed(file, apprentice.keeps, folder)
   }
 
   // Every such file counts, or its twin does. The master is shown each file that doesn't count.
   claim every file in folder.files {
     if not has_begun(file.report.week, apprentice, today) {
       result.out_of_time.has(file)
+    } else if keeping.is_kept(file, apprentice.keeps, folder) {
+      result.book.counted.has(file)
+    } else if keeping.is_passed_over(file, apprentice.keeps, folder) {
+      result.passed_over.has(file)
     } else if not book.all_agree_with(folder.files, file) {
       result.book.disputed.has(file)
     } else {
@@ -95,6 +107,7 @@ pub fn Review.of(plan: Plan, apprentice: Apprentice, folder: Folder, today: Date
   claim result.book.counted.size
       + result.book.spares.size
       + result.book.disputed.size
+      + result.passed_over.size
       + result.out_of_time.size
     == folder.files.size
   claim result.unread == folder.unread
@@ -107,23 +120,28 @@ pub fn Review.of(plan: Plan, apprentice: Apprentice, folder: Folder, today: Date
       }) and every file in folder.files { file.report.week != week })
   }
 
-  // A day is unexplained if it's due, and has an undisputed file in which no entry explains it.
+  // A day is unexplained if it's due, and has an undisputed file in which no entry explains it
+  // or is decided.
   claim every date: Date {
     result.unexplained_days.has(date)
-      == (gaps.is_due(date, apprentice.training, plan.closed, today) and any file in folder.files {
-        file.report.week.has(date)
-          and book.all_agree_with(folder.files, file)
-          and every entry in file.report.entries {
-            not gaps.explains(
-              entry,
-              classify.verdict(plan, entry.heading, entry.activity, entry.standing),
-              date,
-            )
-          }
-      })
+      == (gaps.is_due(date, apprentice.training, plan.closed, today)
+        and any file in folder.files {
+          file.report.week.has(date)
+            and keeping.is_undisputed(file, apprentice.keeps, folder)
+            and every entry in file.report.entries {
+              not gaps.explains(
+                entry,
+                classify.verdict(plan, entry.heading, entry.activity, entry.standing),
+                date,
+              )
+            }
+        }
+        and every decision in apprentice.decisions.all {
+          not (deciding.applies(decision, result.bookings) and gaps.is_for(decision, date))
+        })
   }
 
-  // Each entry of a counted file is booked once, and its minutes go where its verdict says.
+  // Each entry of a counted file is booked once.
   claim result.bookings.map(booking => (booking.week, booking.entry))
     == tally.entries_in(result.book)
   claim every booking in result.bookings {
@@ -132,15 +150,42 @@ pub fn Review.of(plan: Plan, apprentice: Apprentice, folder: Folder, today: Date
     )
   }
 
+  // Its minutes go where its verdict says, unless a decision that applies has them in its parts.
+  spec applied = deciding.applied_among(apprentice.decisions, result.bookings)
+  spec rest = deciding.left_by(applied, result.bookings)
+  spec parts = deciding.parts_of(applied)
   claim result.tally.skills.size == plan.skills.size
   claim every skill, minutes in result.tally.skills {
-    minutes == tally.time_for(result.bookings, :skill(skill))
+    minutes == tally.time_for(rest, :skill(skill)) + tally.decided_for(parts, :skill(skill))
   }
 
-  claim result.tally.school == tally.time_for(result.bookings, :school)
-  claim result.tally.leave == tally.time_for(result.bookings, :leave)
   claim result.tally.unclassified
-    == result.bookings.filter(booking => booking.verdict is :unmatched | :undecided)
+    == rest.filter(booking => booking.verdict is :unmatched | :undecided)
+
+  // No decision takes any time from school or leave.
+  claim result.tally.school
+    == tally.time_for(result.bookings, :school) + tally.decided_for(parts, :school)
+  claim result.tally.leave
+    == tally.time_for(result.bookings, :leave) + tally.decided_for(parts, :leave)
+
+  // Each of the master's lines is either applied or shown, with a reason that's true.
+  claim every decision in apprentice.decisions.all {
+    applied.has(decision) or deciding.is_shown(decision, result.refusals, result.bookings)
+  }
+
+  claim every keep in apprentice.keeps {
+    line_number = keep.line_number
+    if keeping.file_for(keep, folder) is some(file)
+        and has_begun(file.report.week, apprentice, today) {
+      if keeping.is_kept(file, apprentice.keeps, folder) {
+        result.book.counted.has(file)
+      } else {
+        result.refusals.has(Refusal { line_number, reason: :other_file })
+      }
+    } else {
+      result.refusals.has(Refusal { line_number, reason: :no_file })
+    }
+  }
 
   // So the sheet's hours are those of the reports that count.
   claim result.tally.skills.sum()
@@ -150,15 +195,15 @@ pub fn Review.of(plan: Plan, apprentice: Apprentice, folder: Folder, today: Date
     == tally.time_in(result.book)
 
   (in_time, out_of_time) = split_by_time(folder.files, apprentice, today)
-  (kept, refused_keeps) = keeping.choose(apprentice.keeps, folder, in_time)
-  record_book = Book.of(in_time.filter(file => not keeping.has_rival(file, kept)))
-  prove every file in in_time {
-    book.all_agree_with(in_time, file) == book.all_agree_with(folder.files, file)
+  prove every file in folder.files {
+    in_time.has(file) == has_begun(file.report.week, apprentice, today)
   }
 
+  choice = keeping.apply(apprentice.keeps, folder, in_time)
+  record_book = choice.book
   bookings = tally.bookings(plan, record_book)
   prove every file in in_time {
-    if book.all_agree_with(in_time, file) {
+    if keeping.is_undisputed(file, apprentice.keeps, folder) {
       every entry in file.report.entries {
         any booking in bookings { booking.week == file.report.week and booking.entry == entry }
       }
@@ -166,6 +211,12 @@ pub fn Review.of(plan: Plan, apprentice: Apprentice, folder: Folder, today: Date
   }
 
   outcome = deciding.apply(apprentice.decisions, bookings)
+  prove every decision: Decision {
+    outcome.applied.has(decision)
+      == (apprentice.decisions.all.has(decision) and deciding.applies(decision, bookings))
+  }
+
+  refusals = in_plan_order(choice.refusals, outcome.refusals)
   due = gaps.days_due(apprentice.training, plan.closed, today)
   prove every date in due { has_begun(Week.of(date), apprentice, today) }
   prove every date in due {
@@ -183,9 +234,9 @@ pub fn Review.of(plan: Plan, apprentice: Apprentice, folder: Folder, today: Date
     unexplained_days: gaps.unexplained_days(record_book, bookings, outcome.applied, due),
     similar_weeks: copies.similar_weeks(bookings),
     copied_entries: copies.copied_entries(bookings),
-    passed_over: in_time.filter(file => keeping.has_rival(file, kept)),
+    passed_over: choice.passed_over,
     out_of_time,
     unread: folder.unread,
-    refusals: (refused_keeps + outcome.refusals).sorted_by(refusal => refusal.line_number),
+    refusals,
   }
 }

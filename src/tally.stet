@@ -1,7 +1,7 @@
 // Adds up a record book's minutes by where they belong.
 import ./book { Book }
 import ./classify { Verdict }
-import ./decisions { Part }
+import ./decisions { Part, Target }
 import ./plan { Plan }
 import ./report { Entry }
 import ./weeks { Week }
@@ -69,6 +69,12 @@ pub spec fn time_for(bookings: [Booking], verdict: Verdict) -> Int {
   bookings.sum(booking => if booking.verdict == verdict { minutes_of(booking.entry) } else { 0 })
 }
 
+pub spec fn decided_time(parts: [Part]) -> Int { parts.sum(part => part.minutes) }
+
+pub spec fn decided_for(parts: [Part], target: Target) -> Int {
+  parts.sum(part => if part.target == target { part.minutes } else { 0 })
+}
+
 // `skills` has the minutes of each skill in the plan.
 pub data Tally {
   skills: List<Int>,
@@ -83,12 +89,16 @@ pub fn Tally.of(bookings: [Booking], parts: [Part], skill_count: Size) -> Tally 
 
   // Every minute goes to exactly one place.
   claim result.skills.sum() + result.school + result.leave + time_of(result.unclassified)
-    == time_of(bookings)
+    == time_of(bookings) + decided_time(parts)
 
-  // That's the place that its verdict names.
+  // That's the place that its verdict or its part names.
   claim result.skills.size == skill_count
-  claim every skill in 0..skill_count { result.skills[skill] == time_for(bookings, :skill(skill)) }
-  claim result.school == time_for(bookings, :school) and result.leave == time_for(bookings, :leave)
+  claim every skill in 0..skill_count {
+    result.skills[skill] == time_for(bookings, :skill(skill)) + decided_for(parts, :skill(skill))
+  }
+
+  claim result.school == time_for(bookings, :school) + decided_for(parts, :school)
+  claim result.leave == time_for(bookings, :leave) + decided_for(parts, :leave)
   claim result.unclassified
     == bookings.filter(booking => booking.verdict is :unmatched | :undecided)
 
@@ -106,7 +116,12 @@ pub fn Tally.of(bookings: [Booking], parts: [Part], skill_count: Size) -> Tally 
     }
   }
 
-  for part in parts {
+  for at, part in parts {
+    invariant every skill in 0..skill_count {
+      tally.skills[skill]
+        == time_for(bookings, :skill(skill)) + decided_for(parts[..at], :skill(skill))
+    }
+
     match part.target {
       :skill(skill) => tally.skills[skill] += part.minutes
       :school => tally.school += part.minutes
