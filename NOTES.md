@@ -52,7 +52,7 @@
 - An entry with no hours, unclear hours or zero hours has no time. No decision names it, even if it's school or leave, and `--to-decide` leaves it out.
 - A decision's week and days are written exactly as the sheet prints them, so `2026-W5` and `Tue+Mon` are mistakes. Its words are compared with the activity as the sheet prints it.
 - A part `school` or `leave` may be in any case. If a skill has that name too, the word in lower case never means the skill.
-- A `keep` line makes its file count for its week, before anything is decided. If several files of one week are kept, the week is read as if none were.
+- A `keep` line makes its file count for its week, before anything is decided. The week's other files are listed, without their notes, even if they have the same entries. If several files of one week are kept, the week is read as if none were.
 - A kept file's path is compared as names are, but a file with exactly that spelling comes first. A path that still fits several files names none.
 - A line that begins with `decide` or `keep` and has a colon is a decision even if it's indented. A list only goes on below a decision if it ended in a comma above it.
 - Mistakes in the plan's other lines are reported before those in its decisions.
