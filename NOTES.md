@@ -1,8 +1,8 @@
 # Notes
 
 ## Open questions
-- Should a school title also hold for a table that follows with no text between them, but has its own row of headings? Here it doesn't, since only a table with no headings continues another. So if a week of block school is split and its headings are typed again, the second part needs the title again, or it counts as taught.
-- Should `--to-decide` leave out entries whose decision no longer adds up? Here it prints their line, since they're still unclassified. That line has to replace the old one: beside it, it's a second line for the same entries.
+- Where do the hours of a ditto go that repeats a topic of school, but has no mark of its own, as `"` on Tuesday below "Montag (Berufsschule) | Zinken"? By its words it would count as taught, though it may well be a second day of school. Rule 5 comes first, so here it's left for the master, unless the report says that the apprentice is back in the workshop.
+- Should a ditto mark in a side cell repeat the "Berufsschule" above it? Here it only keeps a ditto in its row from going to a skill. Beside an activity that's written out it's any other text, since such a report has to read as before, so that row counts as taught.
 
 ## Rules that must always hold
 1. Every minute of a counted report goes to exactly one place: a skill, school, leave or the unclassified list.
@@ -16,6 +16,8 @@
 9. I'm shown every day whose own entries exceed 12 hours, and that changes no figure.
 10. A decision moves all of its entries' minutes or none, and never adds or loses any.
 11. Each decision is either applied or shown to me.
+12. A ditto keeps its own days and hours, and never reaches into another file.
+13. Only a ditto is ever given another entry's words.
 
 ## Other rules
 - Working days are Monday to Friday. Public holidays aren't built in: list them as `closed`, or have them written as leave. Weekend work counts too.
@@ -35,7 +37,7 @@
 - A row that's only a school mark explains its day. One with no activity that's marked as both school and leave is leave. A dash is no activity, but one in a side column ends the mark above it.
 - A day with nothing written under a school title is still unexplained. Each line of a paragraph with line breaks counts as a paragraph, and a merged row names a day if it begins with one.
 - Words under a school column heading are an activity, whatever else the heading says. A row with text there and in the workshop's column, or merged over both, is left for the master even if a title or a side cell makes it school, unless the workshop's text is a school mark. The heading still holds where its table goes on without headings.
-- A school title holds for every part that continues its table with no text between them. A table with no text at all isn't text between them. A table whose days run across has no part with only activities.
+- A school title holds for every part that continues its table with no text between them. A table with its own headings needs its own title. A table with no text at all isn't text between them. A table whose days run across has no part with only activities.
 - In a table with a heading for its days, a row that names a day is never a row of headings.
 - Two rows of headings both head a column, unless the lower writes one of the upper's out again. Then the upper only heads the columns that the lower leaves empty.
 - Hours that are given once for several rows are school only if all the rows with an activity are. If just some are marked, what would go to a skill is left for the master.
@@ -46,10 +48,15 @@
 - Unclear hours are noted and not counted. That includes more than 24 for one activity on one day, and 7.15, 7.30 or 7.45, which may be decimals or minutes. Other decimals are rounded to the minute.
 - Whatever looks like a time, such as "acht" or "ca. 2-3 h", is noted even under no day, in the wrong column or in a table whose columns are unclear. Other words there, such as a signature, aren't. Nor is a job number, which is only digits, dashes and slashes under a heading for jobs.
 - Hours whose day is unclear still count, but explain no day.
+- A ditto stands for the whole activity of the nearest earlier entry in its file that has words and isn't a ditto, even one with no hours. Words need a letter, so an activity "4711" is passed over. "Dienstag: dito" with no activity is a ditto, but "so" isn't.
+- A ditto has its own row's marks, and one with no hours heads the lines below it as its words would. A file with dittos says the same as one that writes them out, unless one is left for the master as possible school or leave.
+- A ditto never goes to a skill if a mark, a side cell or a heading of the entry that it repeats speaks of school, or if a side cell of its own has a ditto mark below talk of school or leave. That holds for the dittos after it too, until the report names the workshop.
+- A note that quotes a whole row quotes its ditto as written. The entries of a table inside another come after all of the outer table's.
 - Two weeks are nearly identical if they share 80% of their words, leaving out numbers, school and leave. Each is shown with its closest earlier week. A copied entry is one of eight words or more that's word for word in another week. Lines whose day gives its hours once are one entry, which is only copied if all of it is. Weeks are never compared with another apprentice's.
 - The nearest style that says whether text is shown decides, so a span can be shown in a hidden paragraph, but not in a hidden section. A text box is hidden with the text that it's anchored in.
 - A `decide` line covers the counted entries that have time, exactly its days and exactly its words, except those that are school or leave. Their time goes to its parts if those add up to exactly that, and otherwise nothing moves. Decided entries explain their days, and are compared for copies as if undecided.
 - An entry with no hours, unclear hours or zero hours has no time. No decision names it, even if it's school or leave, and `--to-decide` leaves it out.
+- `--to-decide` still prints a line for entries whose decision no longer adds up. It has to replace the old line, since beside it, it's a second line for the same entries.
 - A decision's week and days are written exactly as the sheet prints them, so `2026-W5` and `Tue+Mon` are mistakes. Its words are compared with the activity as the sheet prints it.
 - A part `school` or `leave` may be in any case. If a skill has that name too, the word in lower case never means the skill.
 - A `keep` line makes its file count for its week, before anything is decided. The week's other files are listed, without their notes, even if they have the same entries. If several files of one week are kept, the week is read as if none were.
