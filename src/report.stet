@@ -1,6 +1,7 @@
 // One weekly report: its week, its entries, and whatever in it couldn't be understood.
 import ./classify
 import ./days { Day }
+import ./ditto { Original }
 import ./document { Block, Unreadable }
 import ./hours { Amount, Minutes }
 import ./lines
@@ -208,7 +209,7 @@ fn Report.of_days(plan: Plan, week: Week, all: [Day]) -> Report {
   claim result.taught_time(plan) <= days.in_lines(all, :unmarked_time)
   claim every day in all { result.quotes_unreadable_on(day) }
 
-  var report = Report { week }
+  var report = Report { week }, original: Original? = none
   for at, day in all {
     invariant days.in_lines(all[..at], :activity_time)
       <= report.shown_time()
@@ -217,7 +218,7 @@ fn Report.of_days(plan: Plan, week: Week, all: [Day]) -> Report {
 
     invariant every done in all[..at] { report.quotes_unreadable_on(done) }
 
-    report.add_day(plan, day)
+    report.add_day(plan, day, edit original)
   }
 
   report
@@ -237,7 +238,7 @@ spec fn Report.goes_on_from(self, before: Report) -> Bool {
     and (@notes_are_fair() or not before.notes_are_fair())
 }
 
-fn Report.add_day(edit self, plan: Plan, day: Day) {
+fn Report.add_day(edit self, plan: Plan, day: Day, edit original: Original?) {
   claim @goes_on_from(old self)
 
   // The day adds its hours or else its totals, and never both.
@@ -254,7 +255,7 @@ fn Report.add_day(edit self, plan: Plan, day: Day) {
 
   before = @time()
   if day.label.has_day() or day.records_time() {
-    tasks = work.of(plan, day, before)
+    tasks = work.of(plan, day, before, edit original)
     spec first = @entries.size
     @add_entries(plan, day, tasks)
     prove every at in first..@entries.size {
@@ -327,10 +328,10 @@ fn Report.add_entry(edit self, plan: Plan, task: Task, weekdays: [Weekday], rema
   claim @taught_time(plan) <= (old self).taught_time(plan) + work.unmarked_time([task])
   claim @quotes_unreadable(task.amounts)
 
-  activity = if task.activity.is_empty() { remark } else { task.activity }
+  activity = task.wording_or(remark)
   minutes = clear_minutes(task, max(weekdays.size, 1))
   if minutes is none and not task.amounts.is_empty() {
-    @notes.push(:unclear_hours(task.activity, task.amounts))
+    @notes.push(:unclear_hours(task.wording(), task.amounts))
   }
 
   standing = classify.where_it_matters(plan, task.heading, activity, Standing.of(task.rows))

@@ -1,7 +1,9 @@
 // Pairs a day's activities with their hours.
 import ./classify
 import ./days { Day }
+import ./ditto { Original }
 import ./hours { Amount }
+import ./labels { Label }
 import ./lines { Line }
 import ./marks { Setting, Sign, Standing }
 import ./plan { Plan }
@@ -14,6 +16,17 @@ pub data Task {
   amounts: List<Amount>,
   rows: List<Setting> = [],
   heading: Text = "",
+  repeats: Original? = none,  // What it stands for, if it's a ditto.
+}
+
+// Returns the activity, with any ditto written out.
+pub fn Task.wording(self) -> Str {
+  if @repeats is some(original) { original.activity } else { @activity }
+}
+
+// A task with no activity has the `remark` of its day's label for one.
+pub fn Task.wording_or(self, remark: Str) -> Str {
+  if @wording().is_empty() { remark } else { @wording() }
 }
 
 pub spec fn Task.is_readable(self) -> Bool {
@@ -247,44 +260,65 @@ fn Task.is_only_workshop(self) -> Bool {
   @amounts.is_empty() and words.plain(@activity) == "betrieb"
 }
 
-// The day's `remark` and its lines with no hours head the tasks below them. A line "Betrieb" ends
-// those lines that are school, and is then left out.
-fn under_headings(plan: Plan, remark: Str, tasks: [Task]) -> List<Task> {
+// "Dienstag: dito" is a ditto, but a ditto mark in place of the day isn't.
+pub fn Task.is_ditto(self, label: Label) -> Bool {
+  ditto.is_ditto(if @activity.is_empty() and label.has_day() { label.remark } else { @activity })
+}
+
+// A ditto is given the `original`, and any other task with words is the next original.
+fn Task.follow(edit self, label: Label, edit original: Original?) {
+  if @is_ditto(label) {
+    @repeats = original
+  } else if ditto.can_be_repeated(@wording_or(label.remark)) {
+    original = Original { activity: @wording_or(label.remark) }
+  }
+}
+
+// The day's remark and its lines with no hours head the tasks below them. A line "Betrieb" ends
+// those lines that are school, and is then left out. Dittos are read here, since they can be such
+// lines too.
+fn under_headings(plan: Plan, label: Label, tasks: [Task], edit original: Original?) -> List<Task> {
   claim time_of(result) == time_of(tasks) and readable_time(result) == readable_time(tasks)
   claim unmarked_time(result) == unmarked_time(tasks)
   claim every task in result {
-    any written in tasks { task == Task { ..written, heading: task.heading } }
+    any written in tasks {
+      task == Task { ..written, heading: task.heading, repeats: task.repeats }
+    }
   }
 
   claim every written in tasks {
-    written.is_only_workshop()
-      or any task in result { task == Task { ..written, heading: task.heading } }
+    written.is_only_workshop() or any task in result {
+      task == Task { ..written, heading: task.heading, repeats: task.repeats }
+    }
   }
 
   claim every task in tasks {
     every amount in task.amounts { has_amount(result, amount) }
   }
 
-  var headed = List<Task>(), heading: Text = remark, without_school: Text = remark
-  for task in tasks {
-    if heading != without_school and task.is_only_workshop() {
+  var headed = List<Task>(), heading = label.remark, without_school = label.remark
+  for written in tasks {
+    if heading != without_school and written.is_only_workshop() {
       heading = without_school
       continue
     }
 
-    headed.push(Task { ..task, heading })
+    var task = Task { ..written, heading }
+    task.follow(label, edit original)
+    headed.push(task)
     if task.has_number() { continue }
-    heading.add(" {task.activity}")
-    if classify.verdict(plan, "", task.activity, :unmarked) is not :school {
-      without_school.add(" {task.activity}")
+    heading.add(" {task.wording()}")
+    if classify.verdict(plan, "", task.wording(), :unmarked) is not :school {
+      without_school.add(" {task.wording()}")
     }
   }
 
   headed
 }
 
-// `earlier_days` has the minutes that the week's days above this one came to.
-pub fn of(plan: Plan, day: Day, earlier_days: Int) -> List<Task> {
+// `earlier_days` has the minutes that the week's days above this one came to, and `original`
+// what a ditto would stand for after them.
+pub fn of(plan: Plan, day: Day, earlier_days: Int, edit original: Original?) -> List<Task> {
   // The tasks have all of the day's time, once. What's left out are sums of the rest, and stands
   // beside no activity.
   claim are_totals(time_on(day) - time_of(result), readable_time(result), earlier_days)
@@ -323,5 +357,5 @@ pub fn of(plan: Plan, day: Day, earlier_days: Int) -> List<Task> {
 
   prove time_of(tasks) == time_on(day) or has_bare_number(day)
 
-  under_headings(plan, day.label.remark, tasks)
+  under_headings(plan, day.label, tasks, edit original)
 }
