@@ -168,3 +168,241 @@ test "a line that doesn't apply is only on its own sheet, and isn't a failure" w
     expect anna.ends_with("  Anna/Herbst/2.FODT  you kept another file for 2026-W42\n")
   })
 }
+
+const shop = """
+  apprentice Anna: 5.10.2026 to 31.7.2029
+  skill Verbindungen, 300 h: zinken
+  skill Oberflächen, 240 h: lack
+  skill Montage, 400 h: montage
+  school: berufsschule, unterricht, "schule"
+  leave: urlaub, "krank"
+  """
+
+fn table_of(rows: [Str]) -> Text { xml_table(["Tag|Tätigkeit|Stunden"] + rows) }
+
+// Returns what's printed for Anna's reports, from week 41 on, once they're all over.
+fn printed_for(bodies: [Text], decisions: Str = "", options: Str = "") -> Text {
+  write_file("plan", "{shop}\n{decisions}")
+  for at, body in bodies {
+    write_file("books/Anna/{41 + at}.fodt", fodt("<text:p>KW {41 + at}/2026</text:p>{body}"))
+  }
+
+  result = run_command("plan books --as-of 2026-10-{5 + 7 * bodies.size}{options}")
+  expect result.exit_code == 0 and result.stderr == ""
+  result.stdout
+}
+
+test "a ditto's hours go where the words above it do, and explain its day" with scenarios {
+  week = table_of([
+    "Montag|Zinken|8",
+    `Dienstag|"|8`,
+    `Mittwoch|- " -|7,5`,
+    "Donnerstag|Tür lackiert|8",
+    "Freitag|\u{3003}|5",
+  ])
+  scenarios.run(main, autostart: false, () => {
+    expect printed_for([week]) == """
+      Anna
+      ====
+      Training from 2026-10-05 to 2029-07-31. 1 week counted as of 2026-10-12.
+
+      Hours
+        Skill         Recorded  Planned  Still to teach
+        Verbindungen     23:30   300:00          276:30
+        Oberflächen      13:00   240:00          227:00
+        Montage           0:00   400:00          400:00
+        School            0:00
+        Leave             0:00
+        Unclassified      0:00
+        Total            36:30
+
+      Skills not taught at all yet
+        Montage
+
+      Missing weeks: none
+
+      Unexplained days: none
+
+      Nearly identical weeks: none
+
+      """
+  })
+}
+
+test "a ditto repeats the nearest entry, even in an earlier table" with scenarios {
+  first = table_of([
+    "Montag|Zinken|5", "|Tür lackiert|3", "Dienstag|Dito.|8", "Mittwoch|s.o.|2", "|Montage|6",
+  ])
+  second = table_of(["Donnerstag|siehe oben|8", "Freitag|DTO|4"])
+  scenarios.run(main, autostart: false, () => {
+    expect printed_for(["{first}<text:p>Seite 2</text:p>{second}"]) == """
+      Anna
+      ====
+      Training from 2026-10-05 to 2029-07-31. 1 week counted as of 2026-10-12.
+
+      Hours
+        Skill         Recorded  Planned  Still to teach
+        Verbindungen      5:00   300:00          295:00
+        Oberflächen      13:00   240:00          227:00
+        Montage          18:00   400:00          382:00
+        School            0:00
+        Leave             0:00
+        Unclassified      0:00
+        Total            36:00
+
+      Skills not taught at all yet: none
+
+      Missing weeks: none
+
+      Unexplained days: none
+
+      Nearly identical weeks: none
+
+      """
+  })
+}
+
+test "a ditto never reaches into another file, and has no more words" with scenarios {
+  first = table_of(["Mo-Fr|Montage|40"])
+  second = table_of([
+    "Montag|dito|8",
+    "Dienstag|dito|8",
+    "Mittwoch|Zinken|8",
+    "Donnerstag|„|8",
+    "Freitag|dito lackiert|8",
+  ])
+  scenarios.run(main, autostart: false, () => {
+    expect printed_for([first, second]) == """
+      Anna
+      ====
+      Training from 2026-10-05 to 2029-07-31. 2 weeks counted as of 2026-10-19.
+
+      Hours
+        Skill         Recorded  Planned  Still to teach
+        Verbindungen     16:00   300:00          284:00
+        Oberflächen       8:00   240:00          232:00
+        Montage          40:00   400:00          360:00
+        School            0:00
+        Leave             0:00
+        Unclassified     16:00
+        Total            80:00
+
+      Skills not taught at all yet: none
+
+      Missing weeks: none
+
+      Unexplained days: none
+
+      Nearly identical weeks: none
+
+      Unclassified: no phrase matches
+        16:00  2026-W42 Mon and 1 more  dito
+
+      """
+  })
+}
+
+fn unclassified_week() -> Text {
+  table_of([
+    "Montag|<text:p>Zinken</text:p><text:p>Tür lackiert</text:p>|8",
+    "Dienstag|”|7",
+    "Mittwoch|Holz gestapelt|8",
+    "Donnerstag|wie oben|6",
+    "Freitag|Montage|5",
+  ])
+}
+
+test "a ditto is listed with the whole activity that it repeats" with scenarios {
+  scenarios.run(main, autostart: false, () => {
+    expect printed_for([unclassified_week()]) == """
+      Anna
+      ====
+      Training from 2026-10-05 to 2029-07-31. 1 week counted as of 2026-10-12.
+
+      Hours
+        Skill         Recorded  Planned  Still to teach
+        Verbindungen      0:00   300:00          300:00
+        Oberflächen       0:00   240:00          240:00
+        Montage           5:00   400:00          395:00
+        School            0:00
+        Leave             0:00
+        Unclassified     29:00
+        Total            34:00
+
+      Skills not taught at all yet
+        Verbindungen
+        Oberflächen
+
+      Missing weeks: none
+
+      Unexplained days: none
+
+      Nearly identical weeks: none
+
+      Unclassified: for you to decide
+        15:00  2026-W41 Mon and 1 more  Zinken; Tür lackiert [Verbindungen or Oberflächen]
+
+      Unclassified: no phrase matches
+        14:00  2026-W41 Wed and 1 more  Holz gestapelt
+
+      """
+  })
+}
+
+test "--to-decide and a decision have a ditto's repeated words" with scenarios {
+  decisions = """
+    decide Anna, 2026-W41 Tue, "Zinken; Tür lackiert": Verbindungen 4:00 + Oberflächen 3:00
+    """
+  scenarios.run(main, autostart: false, () => {
+    expect printed_for([unclassified_week()], decisions, " --to-decide") == """
+      decide Anna, 2026-W41 Mon, "Zinken; Tür lackiert": ? 8:00
+      decide Anna, 2026-W41 Wed, "Holz gestapelt": ? 8:00
+      decide Anna, 2026-W41 Thu, "Holz gestapelt": ? 6:00
+
+      """
+  })
+}
+
+test "a decision can't name a ditto by its mark" with scenarios {
+  week = table_of([
+    "Montag|Zinken|8", "Dienstag||3", "Mittwoch|s. o.|8", "Donnerstag|“|", "Freitag|dito|6",
+  ])
+  decisions = """
+    decide Anna, 2026-W41 Tue, "": Montage 3:00
+    decide Anna, 2026-W41 Fri, "dito": Montage 6:00
+    """
+  scenarios.run(main, autostart: false, () => {
+    expect printed_for([week], decisions) == """
+      Anna
+      ====
+      Training from 2026-10-05 to 2029-07-31. 1 week counted as of 2026-10-12.
+
+      Hours
+        Skill         Recorded  Planned  Still to teach
+        Verbindungen     22:00   300:00          278:00
+        Oberflächen       0:00   240:00          240:00
+        Montage           3:00   400:00          397:00
+        School            0:00
+        Leave             0:00
+        Unclassified      0:00
+        Total            25:00
+
+      Skills not taught at all yet
+        Oberflächen
+
+      Missing weeks: none
+
+      Unexplained days
+        Thu 2026-10-08  no hours
+
+      Nearly identical weeks: none
+
+      Activities without hours
+        2026-W41 Thu  Zinken
+
+      Decisions not applied
+        line 8  no such entry counts
+
+      """
+  })
+}
