@@ -131,7 +131,13 @@ fn group(plan: Plan, all: [Line]) -> List<Day> {
 pub fn Day.settings(self) -> List<Setting> { @lines.flat_map(line => line.settings) }
 
 // The last side cell in each column that speaks of school or leave, in one day's rows so far.
-type Held { weekdays: List<Weekday> = [], form: Int = 0, sides: List<Side> = [] }
+// `latest` has the last in each column that isn't a ditto mark, on any day.
+type Held {
+  weekdays: List<Weekday> = [],
+  form: Int = 0,
+  sides: List<Side> = [],
+  latest: List<Side> = [],
+}
 
 fn Held.turn_to(edit self, take weekdays: List<Weekday>) {
   if weekdays.is_empty() or weekdays != @weekdays { @sides.clear() }
@@ -140,12 +146,35 @@ fn Held.turn_to(edit self, take weekdays: List<Weekday>) {
 
 // Returns the signs that hold for `row` from the rows above it.
 fn Held.pass(edit self, row: Setting) -> List<Sign> {
-  if row.form != @form { @sides.clear() }
+  if row.form != @form {
+    @sides.clear()
+    @latest.clear()
+  }
+
   @form = row.form
   @sides.retain(above => not row.sides.any(side => side.column == above.column))
   signs = Sign.all.filter(sign => @sides.any(side => side.signs.has(sign)))
   @sides.append(row.sides.filter(side => not side.signs.is_empty()))
   signs
+}
+
+// Returns the signs above the ditto marks in `sides`, and whether other text ends a column's talk
+// of school.
+fn Held.pass_dittos(edit self, sides: [Side]) -> (List<Sign>, Bool) {
+  var dittoed = List<Sign>(), ends_school = false
+  for side in sides {
+    above = @latest.filter(other => other.column == side.column).flat_map(other => other.signs)
+    if side.is_ditto {
+      dittoed.extend(above)
+      continue
+    }
+
+    if above.has(:school_mention) and not side.signs.has(:school_mention) { ends_school = true }
+    @latest.retain(other => other.column != side.column)
+    @latest.push(side)
+  }
+
+  (dittoed, ends_school)
 }
 
 // A side cell holds for the same day's next rows while they leave its column empty. It takes the
@@ -169,6 +198,9 @@ fn Held.pass_line(edit self, plan: Plan, edit line: Line, title: Str, week: Week
     }
 
     row.held = @pass(row)
+    (dittoed, ends_school) = @pass_dittos(row.sides)
+    row.dittoed = dittoed
+    if ends_school { row.is_in_workshop = true }
   }
 }
 

@@ -1,4 +1,5 @@
 // Reads ditto marks, which stand for the activity above them.
+import ./marks { Standing }
 import ./words
 
 const signs: [Str] = ["\"", "„", "“", "”", "\u{3003}"]
@@ -14,5 +15,20 @@ pub fn is_ditto(text: Str) -> Bool {
 
 pub fn can_be_repeated(activity: Str) -> Bool { words.is_word(activity) and not is_ditto(activity) }
 
-// What a ditto stands for.
-pub data Original { activity: Text }
+// What a ditto stands for. It may mean the marks beside those words too, which is a doubt for the
+// master to settle.
+pub data Original { activity: Text, may_be_school: Bool = false, may_be_leave: Bool = false }
+
+// Once the report names the workshop, a ditto only stands for the words.
+pub fn end_doubt(edit original: Original?) {
+  original = original.map(doubted => Original { activity: doubted.activity })
+}
+
+// Returns the standing of a ditto whose own rows come to `own`.
+pub fn Original.standing(self, own: Standing) -> Standing {
+  match own {
+    :unmarked if @may_be_school or @may_be_leave => :doubted(@may_be_school, @may_be_leave)
+    :doubted(school, leave) => :doubted(school or @may_be_school, leave or @may_be_leave)
+    else => own
+  }
+}

@@ -96,6 +96,72 @@ test "a ditto has the marks of its own row" {
     == ["Tue Zinken 7:00 {place}", "Wed Zinken 6:00 Joints"]
 }
 
+const with_topics = "Tag | Tätigkeit | Berufsschule | Stunden"
+
+// Monday's topic is school, in each way that a report can say so, and Tuesday is a ditto.
+test "a ditto of a topic of school is left for the master" {
+  (top, rows) = each(
+    (with_place, "Mo | Berufsschule | Zinken | 8\nDi | | \" | 7"),
+    (with_place, "Mo | Berufsschule | Zinken | 8\nDi | \" | \" | 7"),
+    (with_place, "Mo | Berufsschule | Mathe | 4\n | | Zinken | 4\nDi | | dito | 7"),
+    (with_place, "Mo | Berufsschule Nord | Zinken | 8\nDi | | dito | 7"),
+    (with_place, "Mo | Berufsschule | Zinken | 4\n | Berufsschule | \" | 4\nDi | | \" | 7"),
+    ("{with_place} | Nr.", "Mo | Berufsschule | Zinken | 8 | 1\nDi | | dito | 7 | 2"),
+    (plain, "Mo (Berufsschule) | Zinken | 8\nDi | s. o. | 7"),
+    (plain, "Mo | Berufsschule | \n | Mathe | 4\n | Zinken | 4\nDi | \" | 7"),
+    ("Berufsschule\n{plain}", "Mo | Zinken | 8\nSeite 2\n{plain}\nDi | siehe oben | 7"),
+    (with_topics, "Mo | | Zinken | 8\n\n{plain}\nDi | siehe oben | 7"),
+  )
+  expect read(rows, top).last() == "Tue Zinken 7:00 Joints or school"
+}
+
+test "it's taught once the report names the workshop" {
+  (top, rows) = each(
+    (with_place, "Mo | Berufsschule | Zinken | 8\nDi | Betrieb | \" | 7"),
+    (with_place, "Mo | Berufsschule | Zinken | 8\nDi | Halle | \" | 7"),
+    (with_place, "Mo | Berufsschule | Zinken | 4\n | – | \" | 4\nDi | \" | \" | 7"),
+    (with_place, "Mo (Berufsschule) | | Zinken | 8\nDi | Betrieb | \" | 7"),
+    (plain, "Mo (Berufsschule) | Zinken | 8\nDi (Betrieb) | \" | 7"),
+    ("Berufsschule\n{plain}", "Mo | Zinken | 8\nBetrieb >>\nDi | \" | 7"),
+    ("Berufsschule\n{plain}", "Mo | Zinken | 8\nBetrieb\n{plain}\nDi | \" | 7"),
+    (with_topics, "Mo | | Zinken | 8\nDi | \" | | 7"),
+  )
+  expect read(rows, top).last() == "Tue Zinken 7:00 Joints"
+}
+
+test "it's school if its words or its own marks are" {
+  (top, rows) = each(
+    (plain, "Mo | Berufsschule: Zinken | 8\nDi | \" | 7"),
+    (with_place, "Mo | Berufsschule | Zinken | 8\nDi | Berufsschule | \" | 7"),
+    ("Berufsschule\n{plain}", "Mo | Zinken | 8\nDi | \" | 7"),
+    (with_topics, "Mo | | Zinken | 8\nDi | | \" | 7"),
+  )
+  expect read(rows, top)[1].ends_with("Zinken 7:00 school")
+}
+
+test "a sign in a column of school is no activity unless it's a ditto" {
+  expect read("Mo | | Zinken | 5\n | | \" | 5", with_topics)[1] == "Mon Zinken 5:00 school"
+  expect read("Mo | | \" | 5\nDi | Lack | \" | 7", with_topics)
+    == ["Mon  5:00 school", "Tue Lack 7:00 Surfaces or school"]
+}
+
+test "a ditto is left for the master beside a ditto mark below school or leave" {
+  (side, place) = each(("Berufsschule", "school"), ("Urlaub", "leave"))
+  rows = "Mo | | Zinken | 8\nDi | {side} | | 8\nMi | {each("\"", "dito")} | \" | 4\n | | \" | 3"
+  expect read(rows, with_place)[2..]
+    == ["Wed Zinken 4:00 Joints or {place}", "Wed Zinken 3:00 Joints or {place}"]
+  expect read("Mo | | Zinken | 8\nDi | {side} | | 8\nMi | | \" | 7", with_place)[2]
+    == "Wed Zinken 7:00 Joints"
+}
+
+expect read("Mo | ab 12 Uhr krank | Zinken | 4\nDi | | \" | 7", with_place)[1]
+  == "Tue Zinken 7:00 Joints"
+
+test "a ditto mark in a side cell changes nothing for an activity that's written out" {
+  expect read("Mo | Berufsschule | Mathe | 8\nDi | \" | Zinken | 7", with_place)[1]
+    == "Tue Zinken 7:00 Joints"
+}
+
 test "a file with a ditto says the same as one that writes it out" {
   files = ["\"", "Zinken"].map(text => file_of(text, 41, "Mo | Zinken | 8\nDi | {text} | 8"))
   expect Book.of(files).spares.size == 1

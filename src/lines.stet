@@ -1,5 +1,6 @@
 // Turns a document's paragraphs and tables, whatever their layout, into one list of lines.
 import ./columns { Layout, Role }
+import ./ditto
 import ./document { Block, Cell, Row }
 import ./hours { Amount, Minutes }
 import ./labels
@@ -425,10 +426,18 @@ fn Reader.marked_line(self, layout: Layout, subjects: Subjects, row: Row) -> Lin
   // Words under a school heading are an activity, even if nothing else said that the column has
   // any.
   var activity = layout.cells(row, :activity), sides = List<Side>()
+  var is_in_workshop = not subjects.school.is_empty() and school.is_empty() and not work.is_empty()
   for (column, cell) in layout.side_cells(row) {
     if not subjects.school.has(column) {
-      sides.push(Side { column, signs: marks.signs_in(@plan, cell.text()) })
-    } else if words.is_word(cell.text()) and not is_title and not line.is_total() {
+      text = cell.text()
+      sides.push(Side {
+        column,
+        signs: marks.signs_in(@plan, text),
+        is_ditto: ditto.is_ditto(text),
+      })
+
+      if marks.is_workshop(text) { is_in_workshop = true }
+    } else if @is_topic(cell, activity) and not is_title and not line.is_total() {
       activity.push(cell)
     }
   }
@@ -454,9 +463,18 @@ fn Reader.marked_line(self, layout: Layout, subjects: Subjects, row: Row) -> Lin
       and not work.is_empty()
       and not marks.is_school(@plan, lines_of(work).join(" ")),
     sides,
+    is_in_workshop,
   })
 
   line
+}
+
+// A sign is enough if it's a ditto: it's the row's only activity, and there are words above it.
+fn Reader.is_topic(self, cell: Cell, activity: [Cell]) -> Bool {
+  words.is_word(cell.text())
+    or ditto.is_ditto(cell.text())
+      and not has_text(lines_of(activity))
+      and @lines.any(above => above.activity.any(text => ditto.can_be_repeated(text)))
 }
 
 fn has_text(lines: [Text]) -> Bool { lines.any(line => not words.is_dash(line)) }

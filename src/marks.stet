@@ -37,8 +37,10 @@ pub fn is_mark(plan: Plan, text: Str) -> Bool {
   signs_in(plan, text).any(sign => sign is :school_mark | :leave_mark)
 }
 
+pub fn is_workshop(text: Str) -> Bool { words.plain(text) == "betrieb" }
+
 // A cell with text that isn't its row's day, activity, hours or total.
-pub data Side { column: Int, signs: List<Sign> }
+pub data Side { column: Int, signs: List<Sign>, is_ditto: Bool = false }
 
 // What surrounds one row's activity. Rows with the same `form` have the same columns. `held` has
 // the signs that still hold from the day's earlier rows.
@@ -50,6 +52,10 @@ pub data Setting {
   is_split: Bool = false,         // It fills such a column, and has work in the workshop's too.
   sides: List<Side> = [],
   held: List<Sign> = [],
+
+  // These two only matter to a ditto.
+  dittoed: List<Sign> = [],      // The signs above the ditto marks in its side cells.
+  is_in_workshop: Bool = false,  // Its column or a side cell says so.
 }
 
 pub fn Setting.writes(self, sign: Sign) -> Bool { @sides.any(side => side.signs.has(sign)) }

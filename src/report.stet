@@ -253,6 +253,7 @@ fn Report.add_day(edit self, plan: Plan, day: Day, edit original: Original?) {
     @entries[at].minutes is none or is_entry_on(@entries[at], day, plan, @week)
   }
 
+  if marks.is_workshop(day.label.remark) { ditto.end_doubt(edit original) }
   before = @time()
   if day.label.has_day() or day.records_time() {
     tasks = work.of(plan, day, before, edit original)
@@ -334,7 +335,7 @@ fn Report.add_entry(edit self, plan: Plan, task: Task, weekdays: [Weekday], rema
     @notes.push(:unclear_hours(task.wording(), task.amounts))
   }
 
-  standing = classify.where_it_matters(plan, task.heading, activity, Standing.of(task.rows))
+  standing = classify.where_it_matters(plan, task.heading, activity, task.standing())
   @entries.push(Entry { days: weekdays, activity, minutes, heading: task.heading, standing })
 }
 

@@ -7,7 +7,6 @@ import ./labels { Label }
 import ./lines { Line }
 import ./marks { Setting, Sign, Standing }
 import ./plan { Plan }
-import ./words
 
 // An activity with the amounts that were written for it, which add up to its time. `heading` is
 // what stands above it with no hours of its own.
@@ -27,6 +26,11 @@ pub fn Task.wording(self) -> Str {
 // A task with no activity has the `remark` of its day's label for one.
 pub fn Task.wording_or(self, remark: Str) -> Str {
   if @wording().is_empty() { remark } else { @wording() }
+}
+
+pub fn Task.standing(self) -> Standing {
+  own = Standing.of(@rows)
+  if @repeats is some(original) { original.standing(own) } else { own }
 }
 
 pub spec fn Task.is_readable(self) -> Bool {
@@ -256,9 +260,7 @@ fn sharing_hours(tasks: [Task], rows: [Setting]) -> List<Task> {
   [Task { ..timed, activity: activities.join("; "), rows }]
 }
 
-fn Task.is_only_workshop(self) -> Bool {
-  @amounts.is_empty() and words.plain(@activity) == "betrieb"
-}
+fn Task.is_only_workshop(self) -> Bool { @amounts.is_empty() and marks.is_workshop(@activity) }
 
 // "Dienstag: dito" is a ditto, but a ditto mark in place of the day isn't.
 pub fn Task.is_ditto(self, label: Label) -> Bool {
@@ -266,12 +268,21 @@ pub fn Task.is_ditto(self, label: Label) -> Bool {
 }
 
 // A ditto is given the `original`, and any other task with words is the next original.
-fn Task.follow(edit self, label: Label, edit original: Original?) {
+fn Task.follow(edit self, plan: Plan, label: Label, edit original: Original?) {
+  if @rows.any(row => row.is_in_workshop) { ditto.end_doubt(edit original) }
   if @is_ditto(label) {
+    edit repeated = original else return
+    if @rows.any(row => row.dittoed.has(:school_mention)) { repeated.may_be_school = true }
+    if @rows.any(row => row.dittoed.has(:leave_mention)) { repeated.may_be_leave = true }
     @repeats = original
   } else if ditto.can_be_repeated(@wording_or(label.remark)) {
-    original = Original { activity: @wording_or(label.remark) }
+    original = Original { activity: @wording_or(label.remark), may_be_school: @may_be_school(plan) }
   }
+}
+
+fn Task.may_be_school(self, plan: Plan) -> Bool {
+  Standing.of(@rows) is :school | :split | :doubted(true, _)
+    or not @heading.is_empty() and marks.signs_in(plan, @heading).has(:school_mention)
 }
 
 // The day's remark and its lines with no hours head the tasks below them. A line "Betrieb" ends
@@ -300,11 +311,12 @@ fn under_headings(plan: Plan, label: Label, tasks: [Task], edit original: Origin
   for written in tasks {
     if heading != without_school and written.is_only_workshop() {
       heading = without_school
+      ditto.end_doubt(edit original)
       continue
     }
 
     var task = Task { ..written, heading }
-    task.follow(label, edit original)
+    task.follow(plan, label, edit original)
     headed.push(task)
     if task.has_number() { continue }
     heading.add(" {task.wording()}")
