@@ -4,6 +4,7 @@ import ./hours
 import ./report { Report }
 import ./review { Folder }
 import ./samples { blocks_of, file_of, review_with, sample_plan }
+import ./weeks { Weekday }
 
 test "a sign is a ditto with nothing around it but spaces or dashes" {
   sign = each("\"", "„", "“", "”", "\u{3003}")
@@ -173,4 +174,72 @@ test "copies are found by the repeated words" {
     file_of("42", 42, "Mo | Zinken | 8\nDi | dito | 8\nMi | wie oben | 8"),
   ]
   expect review_with("", Folder { files }).similar_weeks.map(one => one.percent) == [100]
+}
+
+const some_words: [Str] = ["Zinken", "Lack", "Zinken // Lack", "dito lackiert", "Urlaub", "gefegt"]
+const some_dittos: [Str] = ["\"", "-„-", "Dito", "dto.", "s.o.", "wie oben"]
+
+type Pick = Int where 0 <= it <= 5
+type Written = words(Pick) | ditto(Pick) | nothing
+type Gap = same_day | next_day | next_table
+
+data Step { gap: Gap, written: Written }
+
+// The hours are powers of two, so that no number is the sum of others.
+test "a report reads as if its dittos were written out" (steps: [Step; 10]) {
+  var marked = "Mo | | ", spelled = "Mo | | ", day = 0, above: Str? = none
+  for at, step in steps {
+    if step.gap is not :same_day { day = (day + 1) % 5 }
+    (cell, meant): (Str, Str) = match step.written {
+      :words(pick) => (some_words[pick], some_words[pick])
+      :ditto(pick) => (some_dittos[pick], above else some_dittos[pick])
+      :nothing => ("", "")
+    }
+
+    if step.written is :words(pick) { above = some_words[pick] }
+    start = match step.gap {
+      :same_day => "\n"
+      :next_day => "\n{Weekday.all[day].names[0]}"
+      :next_table => "\nSeite 2\n{plain}\n{Weekday.all[day].names[0]}"
+    }
+
+    marked.add("{start} | {cell} | {1 << at} min")
+    spelled.add("{start} | {meant} | {1 << at} min")
+  }
+
+  expect report_of(marked) == report_of(spelled)
+}
+
+table Place | text: Str {
+  blank     | ""
+  workshop  | "Halle"
+  school    | "Berufsschule"
+  same      | "-\"-"
+}
+
+// Each day has one row. Monday's has words, and all words match the first skill.
+test "a ditto is taught just if nothing says that it may be school" (week: [(Place, Bool); 5]) {
+  var rows = "", expected = List<Text>(), is_below_school = false, may_be_school = false
+  for at, (place, has_mark) in week {
+    day = Weekday.all[at]
+    is_repeated = has_mark and at > 0
+    rows.add("{day.names[0]} | {place.text} | {if is_repeated { "\"" } else { "Zinken" }} | 8\n")
+    may_be_school = match (is_repeated, place) {
+      (false, _) => place is :school
+      (true, :workshop) => false
+      (true, :same) => may_be_school or is_below_school
+      (true, :blank | :school) => may_be_school
+    }
+
+    if place is :workshop | :school { is_below_school = place is :school }
+    goes_to = match (place, may_be_school) {
+      (:school, _) => "school"
+      (_, true) => "Joints or school"
+      (_, false) => "Joints"
+    }
+
+    expected.push("{day.label} Zinken 8:00 {goes_to}")
+  }
+
+  expect read(rows, with_place) == expected
 }

@@ -22,6 +22,8 @@ ACTIVITIES = {
     "Werkstatt gefegt": "Unclassified",
 }
 
+DITTOS = ['"', "-„-", "dito", "s. o."]
+
 NAMESPACES = " ".join(
     f'xmlns:{name}="urn:oasis:names:tc:opendocument:xmlns:{name}:1.0"' for name in ["office", "style", "table", "text"]
 )
@@ -68,6 +70,9 @@ def write_book(name):
                 is_marked = is_block_school or place == "Berufsschule" or is_topic
                 row = ACTIVITIES[activity]
                 expected["School" if is_marked and row != "Leave" else row] += minutes
+            if not is_topic and rng.random() < 0.5:
+                rows.append(("", "", rng.choice(DITTOS), "", "0,5"))
+                expected["School" if is_marked and row != "Leave" else row] += 30
         for suffix in ["", " Kopie"] if week == 19 else [""]:
             with open(f"books/{name}/{week}{suffix}.fodt", "w", encoding="utf-8") as file:
                 file.write(document(FIRST_MONDAY + datetime.timedelta(weeks=week), title, rows))
