@@ -19,6 +19,14 @@ pub fn can_be_repeated(activity: Str) -> Bool { words.is_word(activity) and not 
 // master to settle.
 pub data Original { activity: Text, may_be_school: Bool = false, may_be_leave: Bool = false }
 
+pub spec fn words_of(original: Original?) -> Text? {
+  if original is some(found) { found.activity } else { none }
+}
+
+pub spec fn is_sound(original: Original?) -> Bool {
+  if original is some(found) { can_be_repeated(found.activity) } else { true }
+}
+
 // Once the report names the workshop, a ditto only stands for the words.
 pub fn end_doubt(edit original: Original?) {
   original = original.map(doubted => Original { activity: doubted.activity })

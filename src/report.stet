@@ -107,12 +107,11 @@ pub fn of(plan: Plan, blocks: [Block]) -> Report {
       and result.notes_are_fair()
   }
 
-  // Each entry that has time goes where the marks of its own rows send it.
+  // Each entry that has time has its own days and hours, and goes where the marks of its own rows
+  // send it. It has its own words too, unless it's a ditto. Then it has the nearest above it.
   claim if succeeds {
     if days.of(plan, all) returns found {
-      result.week == found.0 and every entry in result.entries {
-        entry.minutes is none or any day in found.1 { is_entry_on(entry, day, plan, result.week) }
-      }
+      result.week == found.0 and are_from(result.entries, found.1, plan, result.week)
     }
   }
 
@@ -202,10 +201,7 @@ fn Report.of_days(plan: Plan, week: Week, all: [Day]) -> Report {
     <= result.shown_time()
     <= days.in_lines(all, :written_time)
   claim result.notes_are_fair() and result.week == week
-  claim every entry in result.entries {
-    entry.minutes is none or any day in all { is_entry_on(entry, day, plan, week) }
-  }
-
+  claim are_from(result.entries, all, plan, week)
   claim result.taught_time(plan) <= days.in_lines(all, :unmarked_time)
   claim every day in all { result.quotes_unreadable_on(day) }
 
@@ -216,6 +212,8 @@ fn Report.of_days(plan: Plan, week: Week, all: [Day]) -> Report {
       <= days.in_lines(all[..at], :written_time)
     invariant report.taught_time(plan) <= days.in_lines(all[..at], :unmarked_time)
 
+    invariant report.week == week and are_from(report.entries, all, plan, week)
+    invariant ditto.words_of(original) == last_words(report.entries)
     invariant every done in all[..at] { report.quotes_unreadable_on(done) }
 
     report.add_day(plan, day, edit original)
@@ -239,7 +237,8 @@ spec fn Report.goes_on_from(self, before: Report) -> Bool {
 }
 
 fn Report.add_day(edit self, plan: Plan, day: Day, edit original: Original?) {
-  claim @goes_on_from(old self)
+  proved require ditto.words_of(original) == last_words(@entries)
+  claim @goes_on_from(old self) and ditto.words_of(original) == last_words(@entries)
 
   // The day adds its hours or else its totals, and never both.
   claim lines.sum_of(day.lines, :activity_time)
@@ -250,7 +249,8 @@ fn Report.add_day(edit self, plan: Plan, day: Day, edit original: Original?) {
   claim @shown_time() - (old self).shown_time() == work.time_on(day) or work.has_bare_number(day)
   claim @quotes_unreadable_on(day)
   claim every at in (old @entries).size..@entries.size {
-    @entries[at].minutes is none or is_entry_on(@entries[at], day, plan, @week)
+    @entries[at].minutes is none
+      or is_entry_on(@entries[at], last_words(@entries[..at]), day, plan, @week)
   }
 
   if marks.is_workshop(day.label.remark) { ditto.end_doubt(edit original) }
@@ -258,9 +258,17 @@ fn Report.add_day(edit self, plan: Plan, day: Day, edit original: Original?) {
   if day.label.has_day() or day.records_time() {
     tasks = work.of(plan, day, before, edit original)
     spec first = @entries.size
+    spec above = last_words(@entries)
     @add_entries(plan, day, tasks)
+    prove every at in first..=@entries.size {
+      last_words(@entries[..at]) == work.last_words(above, tasks[..at - first], day.label.remark)
+    } by {
+      same_last_words(@entries, first, tasks, day.label.remark, at - first)
+    }
+
     prove every at in first..@entries.size {
       is_entry_for(@entries[at], tasks[at - first], plan, day.label.days(@week))
+        and tasks[at - first].follows(day.label, last_words(@entries[..at]))
     }
   } else {
     prove every line in day.lines {
@@ -277,17 +285,45 @@ spec fn is_entry_for(entry: Entry, task: Task, plan: Plan, weekdays: [Weekday]) 
   is_clear =
     task.amounts.size > 0 and task.is_readable() and time <= 24 * 60 * max(weekdays.size, 1)
   entry.days == weekdays
-    and (entry.activity == task.activity or task.activity.size == 0)
+    and (entry.activity == task.wording() or task.wording().size == 0)
     and (if entry.minutes is some(minutes) { is_clear and minutes == time } else { not is_clear })
-    and (entry.standing is :unmarked or entry.standing == Standing.of(task.rows))
+    and (entry.standing is :unmarked or entry.standing == task.standing())
     and classify.verdict(plan, entry.heading, entry.activity, entry.standing)
-      == classify.verdict(plan, entry.heading, entry.activity, Standing.of(task.rows))
+      == classify.verdict(plan, entry.heading, entry.activity, task.standing())
 }
 
-spec fn is_entry_on(entry: Entry, day: Day, plan: Plan, week: Week) -> Bool {
+spec fn is_entry_on(entry: Entry, above: Text?, day: Day, plan: Plan, week: Week) -> Bool {
   any task: Task {
-    work.has_own_rows(task, day) and is_entry_for(entry, task, plan, day.label.days(week))
+    work.has_own_rows(task, day)
+      and is_entry_for(entry, task, plan, day.label.days(week))
+      and task.follows(day.label, above)
   }
+}
+
+spec fn are_from(entries: [Entry], all: [Day], plan: Plan, week: Week) -> Bool {
+  every at, entry in entries {
+    entry.minutes is none or any day in all {
+      is_entry_on(entry, last_words(entries[..at]), day, plan, week)
+    }
+  }
+}
+
+// The last activity that has words and isn't a ditto.
+spec fn last_words(entries: [Entry]) -> Text? {
+  claim if result is some(activity) { ditto.can_be_repeated(activity) }
+
+  last = entries.last() else return none
+  if ditto.can_be_repeated(last.activity) { return last.activity }
+  last_words(entries[..entries.size - 1])
+}
+
+proof fn same_last_words(entries: [Entry], first: Int, tasks: [Task], remark: Str, count: Int) {
+  require 0 <= first, 0 <= count <= tasks.size, entries.size == first + tasks.size
+  require every at, task in tasks { entries[first + at].activity == task.wording_or(remark) }
+  claim last_words(entries[..first + count])
+    == work.last_words(last_words(entries[..first]), tasks[..count], remark)
+
+  if count > 0 { same_last_words(entries, first, tasks, remark, count - 1) }
 }
 
 fn Report.add_entries(edit self, plan: Plan, day: Day, tasks: [Task]) {
@@ -295,6 +331,7 @@ fn Report.add_entries(edit self, plan: Plan, day: Day, tasks: [Task]) {
   claim @entries.size == (old @entries).size + tasks.size
   claim every at, task in tasks {
     is_entry_for(@entries[(old @entries).size + at], task, plan, day.label.days(@week))
+      and @entries[(old @entries).size + at].activity == task.wording_or(day.label.remark)
   }
 
   claim @shown_time() == (old self).shown_time() + work.time_of(tasks)
@@ -311,6 +348,8 @@ fn Report.add_entries(edit self, plan: Plan, day: Day, tasks: [Task]) {
     invariant @goes_on_from(old self) and @entries.size == (old @entries).size + at
     invariant every done in 0..at {
       is_entry_for(@entries[(old @entries).size + done], tasks[done], plan, weekdays)
+        and @entries[(old @entries).size + done].activity
+          == tasks[done].wording_or(day.label.remark)
     }
 
     invariant @shown_time() == (old self).shown_time() + work.time_of(tasks[..at])
@@ -325,6 +364,7 @@ fn Report.add_entry(edit self, plan: Plan, task: Task, weekdays: [Weekday], rema
   proved require weekdays.size <= 7
   claim @goes_on_from(old self) and @entries.size == (old @entries).size + 1
   claim is_entry_for(@entries[@entries.size - 1], task, plan, weekdays)
+  claim @entries[@entries.size - 1].activity == task.wording_or(remark)
   claim @shown_time() == (old self).shown_time() + hours.time_in(task.amounts)
   claim @taught_time(plan) <= (old self).taught_time(plan) + work.unmarked_time([task])
   claim @quotes_unreadable(task.amounts)

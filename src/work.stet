@@ -29,6 +29,17 @@ pub fn Task.wording_or(self, remark: Str) -> Str {
 }
 
 pub fn Task.standing(self) -> Standing {
+  // Only a ditto differs from its own rows, and only by a doubt. It never loses a mark of theirs.
+  claim result == Standing.of(@rows)
+    or @repeats is not none
+      and result is :doubted(_, _)
+      and Standing.of(@rows) is :unmarked | :doubted(_, _)
+
+  // One that may be school or leave never passes for plain work.
+  claim if @repeats is some(original) and (original.may_be_school or original.may_be_leave) {
+    result is not :unmarked
+  }
+
   own = Standing.of(@rows)
   if @repeats is some(original) { original.standing(own) } else { own }
 }
@@ -267,8 +278,49 @@ pub fn Task.is_ditto(self, label: Label) -> Bool {
   ditto.is_ditto(if @activity.is_empty() and label.has_day() { label.remark } else { @activity })
 }
 
+// A ditto repeats the words `above` it, and nothing else repeats any.
+pub spec fn Task.follows(self, label: Label, above: Text?) -> Bool {
+  ditto.words_of(@repeats) == if @is_ditto(label) { above } else { none }
+}
+
+// The last activity that a ditto could repeat. `before` is the last before these tasks.
+pub spec fn last_words(before: Text?, tasks: [Task], remark: Str) -> Text? {
+  last = tasks.last() else return before
+  if ditto.can_be_repeated(last.wording_or(remark)) { return last.wording_or(remark) }
+  last_words(before, tasks[..tasks.size - 1], remark)
+}
+
+pub spec fn follow_in_turn(before: Text?, tasks: [Task], label: Label) -> Bool {
+  every at, task in tasks {
+    task.follows(label, last_words(before, tasks[..at], label.remark))
+  }
+}
+
 // A ditto is given the `original`, and any other task with words is the next original.
 fn Task.follow(edit self, plan: Plan, label: Label, edit original: Original?) {
+  proved require ditto.is_sound(original) and @repeats is none
+  claim ditto.is_sound(original)
+  claim self == Task { ..old self, repeats: @repeats }
+  claim @follows(label, ditto.words_of(old original))
+  claim ditto.words_of(original)
+    == if ditto.can_be_repeated(@wording_or(label.remark)) {
+      @wording_or(label.remark)
+    } else {
+      ditto.words_of(old original)
+    }
+
+  // Words that are marked as school are remembered so, and a ditto of them isn't plain work unless
+  // its row names the workshop.
+  claim if not @is_ditto(label)
+      and ditto.can_be_repeated(@wording_or(label.remark))
+      and Standing.of(@rows) is :school {
+    original is some(topic) and topic.may_be_school
+  }
+
+  claim if @is_ditto(label) and old original is some(topic) and topic.may_be_school {
+    @standing() is not :unmarked or any row in @rows { row.is_in_workshop }
+  }
+
   if @rows.any(row => row.is_in_workshop) { ditto.end_doubt(edit original) }
   if @is_ditto(label) {
     edit repeated = original else return
@@ -289,8 +341,11 @@ fn Task.may_be_school(self, plan: Plan) -> Bool {
 // those lines that are school, and is then left out. Dittos are read here, since they can be such
 // lines too.
 fn under_headings(plan: Plan, label: Label, tasks: [Task], edit original: Original?) -> List<Task> {
+  proved require ditto.is_sound(original)
   claim time_of(result) == time_of(tasks) and readable_time(result) == readable_time(tasks)
   claim unmarked_time(result) == unmarked_time(tasks)
+  claim follow_in_turn(ditto.words_of(old original), result, label)
+  claim ditto.words_of(original) == last_words(ditto.words_of(old original), result, label.remark)
   claim every task in result {
     any written in tasks {
       task == Task { ..written, heading: task.heading, repeats: task.repeats }
@@ -309,13 +364,18 @@ fn under_headings(plan: Plan, label: Label, tasks: [Task], edit original: Origin
 
   var headed = List<Task>(), heading = label.remark, without_school = label.remark
   for written in tasks {
+    invariant ditto.is_sound(original)
+      and follow_in_turn(ditto.words_of(old original), headed, label)
+    invariant ditto.words_of(original)
+      == last_words(ditto.words_of(old original), headed, label.remark)
+
     if heading != without_school and written.is_only_workshop() {
       heading = without_school
       ditto.end_doubt(edit original)
       continue
     }
 
-    var task = Task { ..written, heading }
+    var task = Task { ..written, heading, repeats: none }
     task.follow(plan, label, edit original)
     headed.push(task)
     if task.has_number() { continue }
@@ -331,6 +391,8 @@ fn under_headings(plan: Plan, label: Label, tasks: [Task], edit original: Origin
 // `earlier_days` has the minutes that the week's days above this one came to, and `original`
 // what a ditto would stand for after them.
 pub fn of(plan: Plan, day: Day, earlier_days: Int, edit original: Original?) -> List<Task> {
+  proved require ditto.is_sound(original)
+
   // The tasks have all of the day's time, once. What's left out are sums of the rest, and stands
   // beside no activity.
   claim are_totals(time_on(day) - time_of(result), readable_time(result), earlier_days)
@@ -351,6 +413,11 @@ pub fn of(plan: Plan, day: Day, earlier_days: Int, edit original: Original?) -> 
   }
 
   claim unmarked_time(result) <= lines.sum_of(day.lines, :unmarked_time)
+
+  // Each ditto repeats the nearest words above it.
+  claim follow_in_turn(ditto.words_of(old original), result, day.label)
+  claim ditto.words_of(original)
+    == last_words(ditto.words_of(old original), result, day.label.remark)
 
   (written, rows) = tasks_of(day)
   var tasks =
