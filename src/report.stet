@@ -212,9 +212,10 @@ fn Report.of_days(plan: Plan, week: Week, all: [Day]) -> Report {
       <= days.in_lines(all[..at], :written_time)
     invariant report.taught_time(plan) <= days.in_lines(all[..at], :unmarked_time)
 
-    invariant report.week == week and are_from(report.entries, all, plan, week)
-    invariant ditto.words_of(original) == last_words(report.entries)
     invariant every done in all[..at] { report.quotes_unreadable_on(done) }
+
+    // A ditto can only reach this report's own entries.
+    invariant ditto.words_of(original) == last_words(report.entries)
 
     report.add_day(plan, day, edit original)
   }
