@@ -285,8 +285,9 @@ spec fn is_entry_for(entry: Entry, task: Task, plan: Plan, weekdays: [Weekday]) 
   time = hours.time_in(task.amounts)
   is_clear =
     task.amounts.size > 0 and task.is_readable() and time <= 24 * 60 * max(weekdays.size, 1)
+  meant = ditto.words_of(task.repeats) else task.activity
   entry.days == weekdays
-    and (entry.activity == task.wording() or task.wording().size == 0)
+    and (entry.activity == meant or meant.size == 0)
     and (if entry.minutes is some(minutes) { is_clear and minutes == time } else { not is_clear })
     and (entry.standing is :unmarked or entry.standing == task.standing())
     and classify.verdict(plan, entry.heading, entry.activity, entry.standing)
