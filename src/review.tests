@@ -5,7 +5,7 @@ import ./document { Documents }
 import ./lines
 import ./marks { Setting, Sign }
 import ./report
-import ./samples { blocks_of, fodt, xml_table }
+import ./samples { blocks_of, fodt, xml_field, xml_table }
 import ./sheet
 import ./weeks { Weekday }
 
@@ -1091,4 +1091,16 @@ test "a merged title holds for the next part in its own cell, and not in another
     == ["Mon 8 school", "Tue 6 school"]
   expect read_xml(xml_table(["Bericht|{first}", "Nachtrag|{second}"]))
     == ["Mon 8 school", "Tue 6 skill(0)"]
+}
+
+test "what's typed into a form field counts, and a prompt doesn't" {
+  rows: List<Text> = [
+    "{plain}|Lernort",
+    "Mo|Zinken|4|",
+    "|<text:p>{xml_field("Tür lackiert")}</text:p>|<text:p>{xml_field("4")}</text:p>|",
+    "Di|Zinken|8|<text:p>{xml_field("<text:span>Berufsschule</text:span>")}</text:p>",
+    "Mi|Montage|8|<text:p>{xml_field("Betrieb oder Berufsschule", is_prompt: true)}</text:p>",
+  ]
+  expect read_xml(xml_table(rows))
+    == ["Mon 4 skill(0)", "Mon 4 skill(1)", "Tue 8 school", "Wed 8 skill(2)"]
 }

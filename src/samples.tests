@@ -22,7 +22,8 @@ pub fn sample_plan() -> Plan {
 
 // Wraps XML in a flat OpenDocument file.
 pub fn fodt(body: Str, page: Str = "", styles: Str = "") -> Text {
-  var namespaces = ""
+  var namespaces =
+    " xmlns:loext='urn:org:documentfoundation:names:experimental:office:xmlns:loext:1.0'"
   for name in ["office", "style", "table", "text", "drawing"] {
     namespaces.add(" xmlns:{name}='urn:oasis:names:tc:opendocument:xmlns:{name}:1.0'")
   }
@@ -34,6 +35,12 @@ pub fn fodt(body: Str, page: Str = "", styles: Str = "") -> Text {
     <office:body><office:text>{body}</office:text></office:body>
     </office:document>
     """
+}
+
+// A form field, which is either filled in or still shows its prompt.
+pub fn xml_field(content: Str, is_prompt: Bool = false) -> Text {
+  attribute = if is_prompt { " loext:showing-place-holder='true'" } else { "" }
+  "<loext:content-control{attribute}>{content}</loext:content-control>"
 }
 
 // Each row has "|" between its cells. A cell that begins with "<" is XML already.
