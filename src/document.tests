@@ -1,5 +1,5 @@
 // These tests call the real Python.
-import ./samples { fodt }
+import ./samples { fodt, xml_field }
 
 fn sketch_cell(cell: Cell) -> Text {
   mark = if cell.is_continued { "^" } else { "" }
@@ -123,6 +123,16 @@ fn are_hiding(displays: [Display]) -> Bool {
 
 type Place = body | header | table_cell
 
+fn Place.sketch(self, content: Str, styles: Str) -> List<Text> {
+  (body, page): (Text, Text) = match self {
+    :body => ("{content}", "")
+    :header => ("", "<style:header>{content}</style:header>")
+    :table_cell => (grid(row("<table:table-cell>{content}</table:table-cell>")), "")
+  }
+
+  sketch(body, page, "<office:styles>{styles}</office:styles>")
+}
+
 test "a document reads as if just its hidden text had been deleted" (
   of_paragraph: [Display; 3],
   of_span: [Display; 3],
@@ -140,17 +150,7 @@ test "a document reads as if just its hidden text had been deleted" (
   inner = if are_hiding(of_paragraph[..] + of_span[..]) { "" } else { "bc" }
   line = if are_hiding(of_paragraph) { "{inner}" } else { "a{inner}d" }
   visible = if of_sections.has(:hidden) { "" } else { "<text:p>{line}</text:p>" }
-  found = [written, visible].map(xml => {
-    content = "{xml}<text:p>e</text:p>"
-    (body, page): (Text, Text) = match place {
-      :body => (content, "")
-      :header => ("", "<style:header>{content}</style:header>")
-      :table_cell => (grid(row("<table:table-cell>{content}</table:table-cell>")), "")
-    }
-
-    sketch(body, page, "<office:styles>{styles}</office:styles>")
-  })
-
+  found = [written, visible].map(xml => place.sketch("{xml}<text:p>e</text:p>", styles))
   expect found[0] == found[1]
 }
 
@@ -178,4 +178,43 @@ test "styles may share a name, go round in a circle, be missing or follow the de
     <office:automatic-styles>{automatic}</office:automatic-styles>
     """
   expect sketch(body.join(""), styles: styles).join(" ") == seen
+}
+
+table Piece | xml: Str {
+  word      | "Tür"
+  space     | " "
+  tab       | "<text:tab/>"
+  new_line  | "<text:line-break/>"
+  shown     | "<text:span text:style-name='S'>7</text:span>"
+  hidden    | "<text:span text:style-name='H'>x</text:span>"
+  comment   | "<office:annotation><text:p>y</text:p></office:annotation>"
+  choice    | "<loext:list-item loext:display-text='z' loext:value='z'/>"
+  text_box  | "<drawing:frame><drawing:text-box><text:p>b</text:p></drawing:text-box></drawing:frame>"
+}
+
+type Field = absent | filled | prompt
+
+fn Field.around(self, xml: Str) -> Text {
+  if self is :absent { xml } else { xml_field(xml, is_prompt: self is :prompt) }
+}
+
+// Each run of text may be in a field, and in a second one around that. So may the whole paragraph.
+test "a document reads as if its fields' text stood by itself, and their prompts were deleted" (
+  runs: [([Piece; 2], Field, Field); 3],
+  whole: Field,
+  display: Display,
+  place: Place,
+) {
+  var written = "", bare = ""
+  for (pieces, inner, outer) in runs {
+    xml = pieces.map(piece => piece.xml).join("")
+    written.add(outer.around(inner.around(xml)))
+    if inner is not :prompt and outer is not :prompt { bare.add(xml) }
+  }
+
+  styles =
+    style("P", "paragraph", display) + style("S", "text", :shown) + style("H", "text", :hidden)
+  start = "<text:p text:style-name='P'>"
+  expect place.sketch(whole.around("{start}{written}</text:p>"), styles)
+    == place.sketch(if whole is :prompt { "" } else { "{start}{bare}</text:p>" }, styles)
 }
