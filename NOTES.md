@@ -18,6 +18,7 @@
 11. Each decision is either applied or shown to me.
 12. A ditto keeps its own days and hours, and never reaches into another file.
 13. Only a ditto is ever given another entry's words.
+14. Text reads the same in a filled form field as outside one.
 
 ## Other rules
 - Working days are Monday to Friday. Public holidays aren't built in: list them as `closed`, or have them written as leave. Weekend work counts too.

@@ -8,8 +8,10 @@ STYLE = "{urn:oasis:names:tc:opendocument:xmlns:style:1.0}"
 TABLE = "{urn:oasis:names:tc:opendocument:xmlns:table:1.0}"
 TEXT = "{urn:oasis:names:tc:opendocument:xmlns:text:1.0}"
 SVG = "{urn:oasis:names:tc:opendocument:xmlns:svg-compatible:1.0}"
+LOEXT = "{urn:org:documentfoundation:names:experimental:office:xmlns:loext:1.0}"
 
 DISPLAY = TEXT + "display"
+FORM_FIELD = LOEXT + "content-control"
 PARAGRAPHS = {TEXT + "p", TEXT + "h"}
 ROW_GROUPS = {TABLE + "table-header-rows", TABLE + "table-rows", TABLE + "table-row-group"}
 LEFT_OUT = {
@@ -107,6 +109,11 @@ def is_hidden_section(element):
     return element.tag == TEXT + "section" and element.get(DISPLAY) == "none"
 
 
+def is_left_out(element):
+    is_prompt = element.tag == FORM_FIELD and element.get(LOEXT + "showing-place-holder") == "true"
+    return is_prompt or element.tag in LEFT_OUT
+
+
 def contents(element, styles):
     """Yields the lines of text and the table elements below an element, in order."""
     for child in element:
@@ -118,7 +125,7 @@ def contents(element, styles):
             yield from filter(None, (" ".join(line.split()) for line in "".join(pieces).split("\0")))
             for frame in frames:
                 yield from contents(frame, styles)
-        elif child.tag not in LEFT_OUT and not is_hidden_section(child):
+        elif not is_left_out(child) and not is_hidden_section(child):
             yield from contents(child, styles)
 
 
@@ -132,9 +139,9 @@ def add_inline(element, styles, display, pieces, frames):
             own_pieces.append("\0")
         elif child.tag in (TEXT + "s", TEXT + "tab"):
             own_pieces.append(" ")
-        elif child.tag in LEFT_OUT:
+        elif is_left_out(child):
             pass
-        elif child.tag.startswith(TEXT):
+        elif child.tag.startswith(TEXT) or child.tag == FORM_FIELD:
             add_inline(child, styles, styles.display(child, "text") or display, pieces, frames)
         else:
             own_frames.append(child)

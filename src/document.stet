@@ -15,7 +15,7 @@ pub data Unreadable { reason: Text }
 
 pub port Documents {
   // Returns the page headers, and then the body. A table inside another follows the outer one.
-  // Comments, footnotes, deleted text and text that's always hidden are left out.
+  // Comments, footnotes, deleted text, a field's prompt and text that's always hidden are left out.
   read(bytes: [u8]) readonly -> List<Block> fails Unreadable
 }
 
