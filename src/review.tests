@@ -1104,3 +1104,31 @@ test "what's typed into a form field counts, and a prompt doesn't" {
   expect read_xml(xml_table(rows))
     == ["Mon 4 skill(0)", "Mon 4 skill(1)", "Tue 8 school", "Wed 8 skill(2)"]
 }
+
+test "a school heading holds though the days have no heading" {
+  expect two_days("Mo | krank | 6\nDi | Zinken | 8", top: " | Berufsschule | Stunden")
+    == ["School 8:00", "Leave 6:00"]
+}
+
+const with_school_hours = "Tag | Tätigkeit | Stunden Betrieb | Stunden Schule"
+
+test "of two columns of hours, the school's is school, and a row with both is unclear" {
+  expect findings("""
+    {with_school_hours}
+    Mo | Zinken | 8 |
+    Di | Zinken | - | 8
+    Mi | Tür lackiert | 4 |
+    | Lackarten | | 3
+    Do | Urlaub | | 8
+    Fr | Montage | 4 | 4
+    """)
+    == [
+      "Verbindungen 8:00",
+      "Oberflächen 4:00",
+      "School 11:00",
+      "Leave 8:00",
+      "Fri 2026-10-09 no hours",
+      "2026-W41 Fri Montage",
+      `file the hours "4 | 4" for "Montage" are unclear, and aren't counted`,
+    ]
+}
