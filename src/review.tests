@@ -1132,3 +1132,52 @@ test "of two columns of hours, the school's is school, and a row with both is un
       `file the hours "4 | 4" for "Montage" are unclear, and aren't counted`,
     ]
 }
+
+// The columns after the day's, with a row of work and one of school. Each has "#" for its hours.
+table SchoolForm | headings: Str                                 | work: Str?   | school: Str {
+  only_school    | "Berufsschule|Stunden"                        | none         | "Zinken|#"
+  only_totals    | "Schule|Gesamtstunden"                        | none         | "Zinken|#"
+  short          | "Berufsschule|Std."                           | none         | "Zinken|#"
+  with_place     | "Ort|Berufsschule|Dauer"                      | none         | "Raum A|Zinken|#"
+  topics         | "Tätigkeit|Berufsschule|Stunden"              | "Zinken||#"  | "|Zinken|#"
+  two_hours      | "Tätigkeit|Stunden Betrieb|Stunden Schule"    | "Zinken|#|"  | "Zinken|-|#"
+  school_first   | "Tätigkeit|Std. (Berufsschule Nord)|Std."     | "Zinken|-|#" | "Zinken|#|"
+  three_hours    | "Tätigkeit|Std.|Std. Schule|Std. Montage"     | "Zinken|||#" | "Zinken||#|"
+  unit_last      | "Tätigkeit|Betrieb (Std.)|Schule (Std.)"      | "Zinken|#|"  | "Zinken||#"
+  compounds      | "Tätigkeit|Arbeitsstunden|Unterrichtsstunden" | "Zinken|#|"  | "Zinken||#"
+  own_topics     | "Tätigkeit|Stunden|Unterricht|Stunden Schule" | "Zinken|#||" | "||Zinken|#"
+}
+
+table Corner | text: Str {
+  day        | "Tag"
+  blank      | ""
+  unknown    | "Wann"
+}
+
+type Position = first | second_table | below_work
+
+test "an entry in a column of school never counts as taught, whatever heads the others" (
+  week: [Stint; 3],
+  form: SchoolForm,
+  corner: Corner,
+  position: Position,
+  is_day_last: Bool,
+) {
+  var rows: List<(Text, Text)> = [(corner.text, form.headings)], stints = List<Stint>()
+  for at, stint in week {
+    is_school = stint.is_school or form.work is none
+    cells = if is_school { form.school } else { form.work else panic("it has a row of work") }
+    rows.push((["Di", "Mi", "Do"][at], cells.replace("#", "{stint.hours}")))
+    stints.push(Stint { ..stint, is_school })
+  }
+
+  sketch = rows.map(((day, rest)) => if is_day_last { "{rest}|{day}" } else { "{day}|{rest}" })
+  above = match position {
+    :first => ""
+    :second_table => "{plain}\nMo | Zinken | 1\n\n"
+    :below_work => "Tag | Tätigkeit | Std.\nMo | Zinken | 1\n"
+  }
+
+  if position is not :first { stints.push(Stint { is_school: false, hours: 1 }) }
+  _ = expect_hours(above + sketch.join("\n"), stints)
+}
