@@ -19,6 +19,7 @@
 12. A ditto keeps its own days and hours, and never reaches into another file.
 13. Only a ditto is ever given another entry's words.
 14. Text reads the same in a filled form field as outside one.
+15. An entry in a school column never counts as taught, unless I decide so.
 
 ## Other rules
 - Working days are Monday to Friday. Public holidays aren't built in: list them as `closed`, or have them written as leave. Weekend work counts too.
@@ -38,6 +39,7 @@
 - A row that's only a school mark explains its day. One with no activity that's marked as both school and leave is leave. A dash is no activity, but one in a side column ends the mark above it.
 - A day with nothing written under a school title is still unexplained. Each line of a paragraph with line breaks counts as a paragraph, and a merged row names a day if it begins with one.
 - Words under a school column heading are an activity, whatever else the heading says. A row with text there and in the workshop's column, or merged over both, is left for the master even if a title or a side cell makes it school, unless the workshop's text is a school mark. The heading still holds where its table goes on without headings.
+- Hours in the school's column of hours mark their own row only. A row with hours in both columns has no mark. Hours that are merged over both are left for the master.
 - A school title holds for every part that continues its table with no text between them. A table with its own headings needs its own title. A table with no text at all isn't text between them. A table whose days run across has no part with only activities.
 - In a table with a heading for its days, a row that names a day is never a row of headings.
 - Two rows of headings both head a column, unless the lower writes one of the upper's out again. Then the upper only heads the columns that the lower leaves empty.

@@ -2,6 +2,7 @@
 import ./document { Cell, Row }
 import ./hours { Unit }
 import ./labels { Label }
+import ./marks
 import ./plan { Plan }
 import ./words
 
@@ -84,10 +85,27 @@ pub fn names_weekday(plan: Plan, cell: Cell) -> Bool {
   not Label.parse(plan, cell.text()).weekdays.is_empty()
 }
 
-// A row of headings names at least two of the columns that matter, and records no time itself.
+fn roles_in(row: Row) -> List<Role> { row.cells.map(cell => role_of(cell.text())) }
+
+fn count_that_matter(roles: [Role]) -> Int {
+  [Role.day, :activity, :hours, :total].count(role => roles.has(role))
+}
+
+// `roles` are those that the row's cells name by themselves.
+fn names_two(plan: Plan, row: Row, roles: [Role]) -> Bool {
+  match count_that_matter(roles) {
+    0 => false
+    1 => count_that_matter(roles_under(plan, row.cells.map(cell => cell.text()))) >= 2
+    else => true
+  }
+}
+
+// A row of headings names at least two of the columns that matter, and records no time itself. A
+// school mark is one of the two beside the hours, but not beside "Datum", where the school signs.
 pub fn is_heading(plan: Plan, row: Row) -> Bool {
-  roles = row.cells.map(cell => role_of(cell.text()))
-  [Role.day, :activity, :hours, :total].count(role => roles.has(role)) >= 2
+  roles = roles_in(row)
+  (names_two(plan, row, roles)
+      or roles.any(role => role is :hours | :total) and may_head_school(plan, row))
     and not row.cells.any(cell => is_hours(cell))
     and not row.cells.any(cell => if roles.has(:day) {
       is_day(plan, cell)
@@ -96,17 +114,47 @@ pub fn is_heading(plan: Plan, row: Row) -> Bool {
     })
 }
 
-// "Montag | Tätigkeit | Std." heads a day's table, but is an entry in one that has a column of
-// days.
-pub fn is_table_heading(plan: Plan, row: Row, has_days: Bool) -> Bool {
-  is_heading(plan, row) and not (has_days and row.cells.any(cell => is_day(plan, cell)))
+fn may_head_school(plan: Plan, row: Row) -> Bool {
+  row.cells.any(cell => marks.is_school(plan, cell.text()))
+    and not row.cells.any(cell => is_day(plan, cell) or may_be_hours(cell))
+    and not labels.is_total(row.text())
 }
 
-pub fn has_day_column(plan: Plan, rows: [Row]) -> Bool {
-  rows.any(row => row.cells.any(cell => role_of(cell.text()) == :day) and is_heading(plan, row))
+// Such a row only heads a table that's known to have days and hours.
+pub fn heads_days_and_school(plan: Plan, row: Row) -> Bool {
+  roles_in(row).has(:day) and may_head_school(plan, row)
 }
 
-pub fn mentions_hours(row: Row) -> Bool { row.cells.any(cell => role_of(cell.text()) == :hours) }
+// "Montag | Tätigkeit | Std." heads a day's table, but is an entry in one whose `top` has a column
+// of days.
+pub fn is_table_heading(plan: Plan, row: Row, top: Row?) -> Bool {
+  if not is_heading(plan, row) { return false }
+  headings = top else return true
+  not (roles_in(headings).has(:day) and row.cells.any(cell => is_day(plan, cell)))
+    and (names_two(plan, row, roles_in(row)) or not is_left_unfilled(row, headings))
+}
+
+// Returns true if the row's word for time is only the "Std." that some forms print in each row, or
+// the name of a total in another column.
+fn is_left_unfilled(row: Row, top: Row) -> Bool {
+  if row.cells.size != top.cells.size { return false }
+  for index, cell in row.cells {
+    above = top.cells[index]
+    if role_of(cell.text()) is :hours | :total and role_of(above.text()) is :hours | :total {
+      return words.plain(cell.text()) is "std" | "h" and cell.lines != above.lines
+    }
+  }
+
+  true
+}
+
+// Returns the table's first row of headings that has one for the days, or else its first.
+pub fn top_of(plan: Plan, rows: [Row]) -> Row? {
+  rows.first_where(row => roles_in(row).has(:day) and is_heading(plan, row))
+    else rows.first_where(row => is_heading(plan, row))
+}
+
+pub fn mentions_hours(row: Row) -> Bool { roles_in(row).has(:hours) }
 
 fn column_of(cell: Cell, role: Role) -> Column {
   Column { start: cell.column, end: Int(cell.column) + cell.width, role }
@@ -131,10 +179,16 @@ fn unit_named(heading: Str) -> Unit? {
   if names.any(word => word.contains("stunden")) { :hour } else { none }
 }
 
-// A row such as " | | (Minuten)" is too bare to be a row of headings, except just under one.
-pub fn adds_minutes(plan: Plan, heading: Row, row: Row) -> Bool {
+fn mentions_workshop(heading: Str) -> Bool { words.plain(heading).contains("betrieb") }
+
+// A row such as " | | (Minuten)" or " | | Betrieb | Schule" is too bare to be a row of headings,
+// except just under one.
+pub fn adds_headings(plan: Plan, heading: Row, row: Row) -> Bool {
   row.cells.size >= heading.cells.size
-    and row.cells.any(cell => words.plain(cell.text()).trim_prefix("in ") is "min" | "minuten")
+    and (row.cells.any(cell => words.plain(cell.text()).trim_prefix("in ") is "min" | "minuten")
+      or row.cells.size > heading.cells.size
+        and row.cells.any(cell => mentions_workshop(cell.text()))
+        and row.cells.any(cell => marks.speaks_of_school(plan, cell.text())))
     and not row.cells.any(cell => is_day(plan, cell) or may_be_hours(cell))
 }
 
@@ -183,21 +237,45 @@ fn Headings.main(self, all: [Headings]) -> Str {
 
 fn Headings.unit(self) -> Unit? { unit_named(@lower) else unit_named(@upper) }
 
+// Returns true for "Schule (Std.)" or "Betriebsstunden", which have a unit and one other word.
+fn has_unit_and_word(heading: Str) -> Bool {
+  unit_named(heading) is not none
+    and words.split(heading)
+        .count(word => word is not "in" | "h" | "std" | "stunden" | "min" | "minuten")
+      == 1
+}
+
+// "Schule (Std.)" heads hours if the workshop's have a column too.
+fn roles_under(plan: Plan, mains: [Text]) -> List<Role> {
+  roles = mains.map(text => role_of(text))
+  timed = mains.filter(
+    text => has_unit_and_word(text) or role_of(text) == :hours and not may_be_clock(text)
+  )
+
+  school = timed.filter(text => marks.speaks_of_school(plan, text))
+  workshop = timed.filter(text => {
+    not school.has(text) and (role_of(text) == :hours or mentions_workshop(text))
+  })
+
+  if school.is_empty() or workshop.is_empty() { return roles }
+  List.filled_by(mains.size, at => {
+    is_paired = school.has(mains[at]) or workshop.has(mains[at])
+    if is_paired and roles[at] is :activity | :unknown { Role.hours } else { roles[at] }
+  })
+}
+
 // Returns none if it's unclear which column has the activities or the hours. `upper` is a row of
 // headings just above `heading`.
 pub fn Layout.under(plan: Plan, heading: Row, rows: [Row], upper: Row? = none) -> Layout? {
   all = headings_of(heading, upper)
   mains: List<Text> = all.map(headings => "{headings.main(all)}")
+  roles = roles_under(plan, mains)
 
   // Beside a column of hours, "Zeit" has the times of day.
-  has_lengths = mains.any(text => role_of(text) == :hours and not may_be_clock(text))
+  has_lengths = roles.count(role => role == :hours)
+    > mains.count(text => role_of(text) == :hours and may_be_clock(text))
   var columns = List.filled_by(all.size, index => {
-    role = if has_lengths and may_be_clock(mains[index]) {
-      Role.other
-    } else {
-      role_of(mains[index])
-    }
-
+    role = if has_lengths and may_be_clock(mains[index]) { Role.other } else { roles[index] }
     headings = all[index]
     Column {
       ..column_of(heading.cells[index], role),
@@ -353,15 +431,17 @@ pub fn Layout.side_cells(self, row: Row) -> List<(Int, Cell)> {
 }
 
 // Returns the cells of `row` that are in one of the columns at `places`. An activity that's merged
-// over several columns is in each of them.
+// over several columns is in each of them, and so are hours in each column of hours.
 pub fn Layout.cells_in(self, row: Row, places: [Int]) -> List<Cell> {
   var found = List<Cell>()
   for index, cell in row.cells {
     own = @place_of(row, index) else continue
-    may_span = row.cells.size != @columns.size and @columns[own].role == :activity
-    if places.any(
-      place => place == own or may_span and covers(column_of(cell, :unknown), @columns[place])
-    ) {
+    if places.any(place => {
+      place == own
+        or row.cells.size != @columns.size
+          and (@columns[own].role, @columns[place].role) is (:activity, _) | (:hours, :hours)
+          and covers(column_of(cell, :unknown), @columns[place])
+    }) {
       found.push(cell)
     }
   }

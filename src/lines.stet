@@ -92,7 +92,7 @@ spec fn rows_among(all: [Line]) -> [Text] {
 spec fn texts_of(rows: [Row]) -> [Text] { rows.map(row => row.text()) }
 
 spec fn is_heading_in(plan: Plan, rows: [Row], row: Row) -> Bool {
-  columns.is_table_heading(plan, row, columns.has_day_column(plan, rows))
+  columns.is_table_heading(plan, row, columns.top_of(plan, rows))
 }
 
 pub fn of(plan: Plan, blocks: [Block]) -> List<Line> {
@@ -240,14 +240,14 @@ fn sections(plan: Plan, rows: [Row]) -> List<Section> {
   claim result.flat_map(section => section.rows)
     == rows.filter(row => not is_heading_in(plan, rows, row))
 
-  has_days = columns.has_day_column(plan, rows)
+  top = columns.top_of(plan, rows)
   var found: List<Section> = [Section { heading: none, rows: [] }]
   for at, row in rows {
     invariant found.size > 0
       and found.flat_map(section => section.rows)
         == rows[..at].filter(done => not is_heading_in(plan, rows, done))
 
-    if columns.is_table_heading(plan, row, has_days) {
+    if columns.is_table_heading(plan, row, top) {
       above = found[found.size - 1]
       found.push(Section {
         heading: row,
@@ -263,7 +263,7 @@ fn sections(plan: Plan, rows: [Row]) -> List<Section> {
 }
 
 fn Section.layout_under(self, plan: Plan, heading: Row) -> Layout? {
-  if @upper is none and @rows is [first, ..] and columns.adds_minutes(plan, heading, first) {
+  if @upper is none and @rows is [first, ..] and columns.adds_headings(plan, heading, first) {
     return Layout.under(plan, first, @rows[1..], upper: heading)
   }
 
@@ -280,6 +280,11 @@ fn Reader.add(edit self, section: Section, is_next_part: Bool) {
     return @add_rows(layout, rows)
   }
 
+  if under_school_heading(@plan, rows) is some(layout) {
+    @skip(rows[..1], may_hold_time: false)
+    return @add_rows(layout, rows[1..])
+  }
+
   if @layout is some(previous) and (is_next_part or previous.goes_on_in(@plan, rows)) {
     return @add_rows(previous, rows)
   }
@@ -289,6 +294,14 @@ fn Reader.add(edit self, section: Section, is_next_part: Bool) {
   layout = Layout.guess(@plan, rows[start..]) else return @skip(rows, may_hold_time: true)
   @skip(rows[..start], may_hold_time or layout.goes_on_in(@plan, rows[..start]))
   @add_rows(layout, rows[start..])
+}
+
+// Returns the layout of `rows` if they begin with headings such as "Tag | Berufsschule | Aufwand".
+fn under_school_heading(plan: Plan, rows: [Row]) -> Layout? {
+  first = try rows.first()
+  if not columns.heads_days_and_school(plan, first) or first_day(plan, rows) is none { return none }
+  layout = try Layout.under(plan, first, rows[1..])
+  if layout.has(:hours) { layout } else { none }
 }
 
 // The table at the top of a form has dates and numbers too, but they follow their captions.
@@ -354,18 +367,47 @@ fn Reader.skip(edit self, rows: [Row], may_hold_time: Bool) {
   }
 }
 
-// The columns whose heading is a school mark, and the activity columns whose heading isn't.
-data Subjects { school: List<Int>, workshop: List<Int> }
+// The columns whose heading is a school mark, and the activity columns whose heading isn't. The
+// columns of hours are divided too, if just some of their headings speak of school.
+data Subjects {
+  school: List<Int>,
+  workshop: List<Int>,
+  school_hours: List<Int>,
+  workshop_hours: List<Int>,
+}
 
 fn Subjects.of(plan: Plan, layout: Layout) -> Subjects {
-  var school = List<Int>()
+  var school = List<Int>(), school_hours = List<Int>(), workshop_hours = List<Int>()
+  timed = layout.with_role(:hours)
   for place, headings in layout.headings() {
-    if marks.is_school(plan, headings.lower) or marks.is_school(plan, headings.upper) {
-      school.push(place)
+    texts = [headings.lower, headings.upper]
+    if texts.any(text => marks.is_school(plan, text)) { school.push(place) }
+    if not timed.has(place) { continue }
+    if texts.any(text => marks.speaks_of_school(plan, text)) {
+      school_hours.push(place)
+    } else {
+      workshop_hours.push(place)
     }
   }
 
-  Subjects { school, workshop: layout.with_role(:activity).filter(place => not school.has(place)) }
+  if school_hours.is_empty() or workshop_hours.is_empty() {
+    school_hours.clear()
+    workshop_hours.clear()
+  }
+
+  school.retain(place => not school_hours.has(place))
+  workshop = layout.with_role(:activity).filter(place => not school.has(place))
+  Subjects { school, workshop, school_hours, workshop_hours }
+}
+
+// Returns true if the row's hours are one cell, in one of the columns at `places`. Its own hours
+// come before those that are merged down to it.
+fn has_hours_in(layout: Layout, row: Row, places: [Int]) -> Bool {
+  if places.is_empty() { return false }
+  filled = layout.cells(row, :hours).filter(cell => has_text(cell.lines))
+  own = filled.filter(cell => not cell.is_continued)
+  [cell] = (if own.is_empty() { filled } else { own }) else return false
+  cell.lines.any(line => Amount(line, :hour).is_number) and layout.cells_in(row, places).has(cell)
 }
 
 // The line has the row's numbers, whatever its marks, and the signs of all its side cells.
@@ -426,7 +468,11 @@ fn Reader.marked_line(self, layout: Layout, subjects: Subjects, row: Row) -> Lin
   // Words under a school heading are an activity, even if nothing else said that the column has
   // any.
   var activity = layout.cells(row, :activity), sides = List<Side>()
-  var is_in_workshop = not subjects.school.is_empty() and school.is_empty() and not work.is_empty()
+  has_school_hours = has_hours_in(layout, row, subjects.school_hours)
+  has_workshop_hours = has_hours_in(layout, row, subjects.workshop_hours)
+  is_at_school = has_school_hours or not school.is_empty()
+  var is_in_workshop = not is_at_school
+    and (has_workshop_hours or not subjects.school.is_empty() and not work.is_empty())
   for (column, cell) in layout.side_cells(row) {
     if not subjects.school.has(column) {
       text = cell.text()
@@ -457,11 +503,12 @@ fn Reader.marked_line(self, layout: Layout, subjects: Subjects, row: Row) -> Lin
     label: line.label,
     form: @form,
     has_activity: not is_title and names_work(lines_of(activity)),
-    is_under_school: @has_school_title or not school.is_empty(),
-    is_split: not is_title
-      and not school.is_empty()
-      and not work.is_empty()
-      and not marks.is_school(@plan, lines_of(work).join(" ")),
+    is_under_school: @has_school_title or is_at_school,
+    is_split: has_school_hours and has_workshop_hours
+      or not is_title
+        and not school.is_empty()
+        and not work.is_empty()
+        and not marks.is_school(@plan, lines_of(work).join(" ")),
     sides,
     is_in_workshop,
   })

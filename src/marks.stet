@@ -33,6 +33,8 @@ pub fn signs_in(plan: Plan, text: Str) -> List<Sign> {
 
 pub fn is_school(plan: Plan, text: Str) -> Bool { signs_in(plan, text).has(:school_mark) }
 
+pub fn speaks_of_school(plan: Plan, text: Str) -> Bool { signs_in(plan, text).has(:school_mention) }
+
 pub fn is_mark(plan: Plan, text: Str) -> Bool {
   signs_in(plan, text).any(sign => sign is :school_mark | :leave_mark)
 }
@@ -48,7 +50,7 @@ pub data Setting {
   label: Text = "",
   form: Int = 0,
   has_activity: Bool = false,
-  is_under_school: Bool = false,  // A school mark is its title, or heads a column that it fills.
+  is_under_school: Bool = false,  // A school mark is its title, or it fills a column of school.
   is_split: Bool = false,         // It fills such a column, and has work in the workshop's too.
   sides: List<Side> = [],
   held: List<Sign> = [],

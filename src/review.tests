@@ -1172,12 +1172,63 @@ test "an entry in a column of school never counts as taught, whatever heads the 
   }
 
   sketch = rows.map(((day, rest)) => if is_day_last { "{rest}|{day}" } else { "{day}|{rest}" })
-  above = match position {
+  above: Text = match position {
     :first => ""
     :second_table => "{plain}\nMo | Zinken | 1\n\n"
+    :below_work if is_day_last => "Tätigkeit | Std. | Tag\nZinken | 1 | Mo\n"
     :below_work => "Tag | Tätigkeit | Std.\nMo | Zinken | 1\n"
   }
 
   if position is not :first { stints.push(Stint { is_school: false, hours: 1 }) }
   _ = expect_hours(above + sketch.join("\n"), stints)
+}
+
+test "a school heading holds though the hours have no heading that's known" {
+  top = "{each("Tag", "Datum")} | Berufsschule | {each("", "Aufwand")}"
+  expect two_days("Mo | Zinken | 8\nDi | Lack | 6", top) == ["School 14:00"]
+}
+
+test "a school mark heads no column if its row may be an entry, a total or a signature's" {
+  expect two_days(
+    "Mo | Berufsschule | Std.\nDi | Zinken | 8 Std.",
+    top: " | Tätigkeit | Stunden",
+  )[0] == "Verbindungen 8:00"
+  expect two_days("Mo | | \n | Berufsschule | Std.\n | Lack | 6\nDi | Zinken | 8", top: plain)[..2]
+    == ["Verbindungen 8:00", "School 6:00"]
+  total = each("Summe | Berufsschule | ", "Berufsschule | Stunden | ", "Berufsschule | Summe | ")
+  expect two_days("Mo | Lack | 6\n{total}\nDi | Zinken | 8", top: plain)
+    == ["Verbindungen 8:00", "Oberflächen 6:00"]
+  expect two_days("Mo | | Lack | 6\n | Berufsschule | Summe | \nDi | | Zinken | 8")
+    == ["Verbindungen 8:00", "Oberflächen 6:00"]
+  signed = "Datum | Ausbilder | Berufsschule\n6.10.2026 | Holm | Meier"
+  expect review_of(["{plain}\nMo | Zinken | 8\n\n{signed}"]).unexplained_days.size == 4
+}
+
+test "two rows of headings can tell the school's hours from the workshop's" {
+  (upper, lower) = each(
+    ("Stunden >", "^Tag | ^Tätigkeit | Betrieb | Schule"),
+    ("Stunden >", " | | Betrieb | Schule"),
+    ("Dauer >", " | | Stunden Betrieb | Stunden Schule"),
+    ("Betrieb | Berufsschule", "^Tag | ^Tätigkeit | Std. | Std."),
+  )
+  expect two_days("Mo | Zinken | 8 | \nDi | Lack | | 6", "Tag | Tätigkeit | {upper}\n{lower}")
+    == ["Verbindungen 8:00", "School 6:00"]
+}
+
+test "hours aren't school for a phrase that's in all their headings" {
+  expect two_days("Mo-Di | Zinken | 8", top: "Tag | Tätigkeit | Stunden (Betrieb/Schule)")
+    == ["Verbindungen 8:00"]
+}
+
+test "a column of school's hours holds where its cells are merged, or its table is split" {
+  below = each(" | Lack | ^4 | 3", "\n | Lack | | 3", " | Lack | | 3\n | Zinken | | ^3")
+  expect two_days("Mo-Di | Zinken | 4 | \n{below}", with_school_hours)
+    == ["Verbindungen 4:00", "School 3:00"]
+  expect two_days("Mo-Di | Zinken | 8 >", with_school_hours)
+    == ["Unclassified 8:00", "8:00 2026-W41 Mon+Tue Zinken [Verbindungen or school]"]
+}
+
+test "a ditto is taught if its hours are in the workshop's column" {
+  expect two_days("Mo | Zinken | | 8\nDi | \" | 6 | ", with_school_hours)
+    == ["Verbindungen 6:00", "School 8:00"]
 }

@@ -334,7 +334,7 @@ fn Task.follow(edit self, plan: Plan, label: Label, edit original: Original?) {
 
 fn Task.may_be_school(self, plan: Plan) -> Bool {
   Standing.of(@rows) is :school | :split | :doubted(true, _)
-    or not @heading.is_empty() and marks.signs_in(plan, @heading).has(:school_mention)
+    or not @heading.is_empty() and marks.speaks_of_school(plan, @heading)
 }
 
 // The day's remark and its lines with no hours head the tasks below them. A line "Betrieb" ends
