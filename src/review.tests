@@ -1232,3 +1232,41 @@ test "a ditto is taught if its hours are in the workshop's column" {
   expect two_days("Mo | Zinken | | 8\nDi | \" | 6 | ", with_school_hours)
     == ["Verbindungen 6:00", "School 8:00"]
 }
+
+test "beside a column of school, \"Betrieb\" heads the workshop's activities" {
+  expect findings("""
+    Tag | Betrieb | {each("Unterricht", "Berufsschule")} | Stunden
+    Mo | Zinken | | 8
+    Di | | Lackarten und ihre Trocknung, Aufbau des Holzes | 8
+    Mi | Lack | | 7
+    Do | Zinken | Mathe | 8
+    Fr | Montage | | 6
+    """)
+    == [
+      "Verbindungen 8:00",
+      "Oberflächen 7:00",
+      "Montage 6:00",
+      "School 8:00",
+      "Unclassified 8:00",
+      "8:00 2026-W41 Thu Zinken; Mathe [Verbindungen or school]",
+    ]
+}
+
+test "the morning and the afternoon both have activities" {
+  expect findings("""
+    Tag | Vormittag | Nachmittag | Stunden
+    Mo | Zinken gestemmt | Tür lackiert | 8
+    Di | Zinken | | 8
+    Mi | | Lack | 4
+    Do | Montage | Montage | 8
+    Fr | Urlaub | | 6
+    """)
+    == [
+      "Verbindungen 8:00",
+      "Oberflächen 4:00",
+      "Montage 8:00",
+      "Leave 6:00",
+      "Unclassified 8:00",
+      "8:00 2026-W41 Mon Zinken gestemmt; Tür lackiert [Verbindungen or Oberflächen]",
+    ]
+}
