@@ -1270,3 +1270,53 @@ test "the morning and the afternoon both have activities" {
       "8:00 2026-W41 Mon Zinken gestemmt; Tür lackiert [Verbindungen or Oberflächen]",
     ]
 }
+
+// Two columns of activities, and the same with headings that say so.
+table Pair | short: [Str]                              | long: [Str] {
+  lessons  | ["Betrieb", "Unterricht"]                 | ["Tätigkeit", "Unterricht"]
+  school   | ["Berufsschule", "Betrieb:"]              | ["Berufsschule", "Tätigkeit"]
+  halves   | ["Vormittag", "Nachmittag"]               | ["Tätigkeit vormittags", "Tätigkeit nachmittags"]
+  adverbs  | ["vormittags", "Nachmittags (ab 13 Uhr)"] | ["Tätigkeit 1", "Tätigkeit 2"]
+}
+
+const some_texts: [Str] = ["", "–", "Zinken", "Tür lackiert // und geölt", "Mathe", "Urlaub"]
+const some_customers: [Str] = ["", "", "Holm", "Lackiererei am alten Bahnhof", "Berufsschule", "-"]
+
+type Shape = whole | split(DaysAbove) | across | day_tables
+
+fn Shape.sketch(self, rows: [List<Text>]) -> Text {
+  match self {
+    :whole => down(rows)
+    :split(above) => "{down(rows[..=above])}\n\n{down(rows[above + 1..])}"
+    :across => across(rows)
+    :day_tables =>
+      rows[1..].map(row => down([row[..1] + rows[0][1..], [""] + row[1..]])).join("\n\n")
+  }
+}
+
+test "no column of activities is dropped, however little it has" (
+  week: [(Pick, Pick, Pick, Hours); 5],
+  pair: Pair,
+  corner: Corner,
+  shape: Shape,
+) {
+  rows = List.filled_by(5, at => {
+    (customer, left, right, hours) = week[at]
+    cells: List<Text> = [
+      ["Mo", "Di", "Mi", "Do", "Fr"][at],
+      some_customers[customer],
+      some_texts[left],
+      some_texts[right],
+      "{hours}",
+    ]
+
+    cells
+  })
+
+  found = [pair.short, pair.long].map(texts => {
+    headings: List<Text> = [corner.text, "Kunde", texts[0], texts[1], "Stunden"]
+    findings(shape.sketch([headings] + rows))
+  })
+
+  expect found[0] == found[1]
+}
