@@ -13,6 +13,10 @@ pub type Role = day | activity | hours | total | other | unknown
 // What heads a column. `upper` is empty unless there are two rows of headings.
 pub data Headings { lower: Text = "", upper: Text = "" }
 
+pub fn Headings.any(self, test: fn(Str) -> Bool) -> Bool { test(@lower) or test(@upper) }
+
+pub fn Headings.is_school(self, plan: Plan) -> Bool { @any(text => marks.is_school(plan, text)) }
+
 // A column of times of day has no `unit`.
 data Column {
   start: Int,
@@ -60,6 +64,10 @@ const job_headings: [Str] = ["auftrag", "auftragsnr", "auftragsnummer", "kommiss
 
 fn names_job(heading: Str) -> Bool { job_headings.has(words.split(heading).first() else "") }
 
+fn names_half_day(heading: Str) -> Bool {
+  words.split(heading).first() is some("vormittag" | "vormittags" | "nachmittag" | "nachmittags")
+}
+
 // Such a column stays unknown, since it may describe the work, but it never has the hours.
 fn Column.holds_jobs(self) -> Bool {
   @role is :unknown and (names_job(@headings.lower) or names_job(@headings.upper))
@@ -93,11 +101,14 @@ fn count_that_matter(roles: [Role]) -> Int {
 
 // `roles` are those that the row's cells name by themselves.
 fn names_two(plan: Plan, row: Row, roles: [Role]) -> Bool {
-  match count_that_matter(roles) {
-    0 => false
-    1 => count_that_matter(roles_under(plan, row.cells.map(cell => cell.text()))) >= 2
-    else => true
-  }
+  count = count_that_matter(roles)
+  if count != 1 { return count > 1 }
+  texts = row.cells.map(cell => cell.text())
+  has_two_subjects = texts.count(text => names_half_day(text)) >= 2
+    or roles.has(:hours)
+      and texts.any(text => marks.is_workshop(text))
+      and texts.any(text => marks.is_school(plan, text))
+  has_two_subjects and not roles.has(:activity) or count_that_matter(roles_under(plan, texts)) > 1
 }
 
 // A row of headings names at least two of the columns that matter, and records no time itself. A
@@ -332,6 +343,8 @@ fn Layout.completed(take self, plan: Plan, rows: [Row]) -> Layout? {
     if days * 2 > filled[place].size or days >= 2 and not @has(:day) { @columns[place].role = :day }
   }
 
+  for place in @unnamed_work(plan, filled) { @columns[place].role = :activity }
+
   numeric = @with_role(:unknown).filter(place => {
     filled[place].count(cell => is_hours(cell)) * 2 > filled[place].size
   })
@@ -351,6 +364,24 @@ fn Layout.completed(take self, plan: Plan, rows: [Row]) -> Layout? {
   }
 
   self
+}
+
+// Returns the columns under Vormittag and Nachmittag, and under Betrieb if there's one of school.
+// Those headings say nothing if another names the workshop's activities, or if they head times.
+fn Layout.unnamed_work(self, plan: Plan, filled: [List<Cell>]) -> List<Int> {
+  (named, unknown) = (@with_role(:activity), @with_role(:unknown))
+  school = (named + unknown).filter(place => @columns[place].headings.is_school(plan))
+  if named.any(place => not school.has(place)) { return [] }
+  places = unknown.filter(place => {
+    @columns[place].headings.any(
+      text => names_half_day(text) or not school.is_empty() and marks.is_workshop(text)
+    )
+  })
+
+  cells = (places + school)
+    .flat_map(place => filled[place])
+    .filter(cell => not words.is_dash(cell.text()))
+  if cells.count(cell => may_be_hours(cell)) * 2 > cells.size { [] } else { places }
 }
 
 // Dragging a border in one row shifts its cells in the grid, so a row that has a cell for each

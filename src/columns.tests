@@ -70,3 +70,19 @@ test "a heading for jobs may head the activity, but not the hours" {
   expect roles(["Tag | Projekt | Gesamtstunden", "Mo | Tür lackiert | 8"]) == "day activity hours"
   expect roles(["Tag | Auftrag | Tätigkeit", "Mo | 12 | Zinken"]) == "day unknown activity"
 }
+
+test "Betrieb and the halves of a day only head activities if nothing else does" {
+  expect roles(["Tag | Betrieb | Tätigkeit | Berufsschule | Stunden"])
+    == "day unknown activity unknown hours"
+  expect roles(["Tag | Tätigkeit | Vormittag | Nachmittag | Stunden"])
+    == "day activity unknown unknown hours"
+  expect roles(["Tag | Betrieb | Arbeit | Stunden", "Mo | Holm | Zinken | 8"])
+    == "day unknown activity hours"
+}
+
+test "they don't if their columns have times" {
+  expect roles(["Tag | Arbeit | Vormittag | Nachmittag | Stunden", "Mo | Zinken | 7-12 | | 5"])
+    == "day activity unknown unknown hours"
+  expect roles(["Tag | Arbeit | Betrieb | Berufsschule | Stunden", "Mo | Zinken | | 8 | 8"])
+    == "day activity unknown unknown hours"
+}

@@ -380,10 +380,9 @@ fn Subjects.of(plan: Plan, layout: Layout) -> Subjects {
   var school = List<Int>(), school_hours = List<Int>(), workshop_hours = List<Int>()
   timed = layout.with_role(:hours)
   for place, headings in layout.headings() {
-    texts = [headings.lower, headings.upper]
-    if texts.any(text => marks.is_school(plan, text)) { school.push(place) }
+    if headings.is_school(plan) { school.push(place) }
     if not timed.has(place) { continue }
-    if texts.any(text => marks.speaks_of_school(plan, text)) {
+    if headings.any(text => marks.speaks_of_school(plan, text)) {
       school_hours.push(place)
     } else {
       workshop_hours.push(place)
