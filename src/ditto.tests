@@ -158,9 +158,23 @@ test "a ditto is left for the master beside a ditto mark below school or leave" 
 expect read("Mo | ab 12 Uhr krank | Zinken | 4\nDi | | \" | 7", with_place)[1]
   == "Tue Zinken 7:00 Joints"
 
-test "a ditto mark in a side cell changes nothing for an activity that's written out" {
-  expect read("Mo | Berufsschule | Mathe | 8\nDi | \" | Zinken | 7", with_place)[1]
-    == "Tue Zinken 7:00 Joints"
+test "a ditto mark in a side cell repeats the school or leave above it" {
+  rows = """
+    Mo | Berufsschule | Zinken | 8
+    Di | " | Lackarten | 4
+    | Betrieb | montiert | 4
+    Mi | " | Tür lackiert | 8
+    Do | Urlaub | | 8
+    Fr | dito | | 6
+    """
+  expect read(rows, "Tag | Ort | Tätigkeit | Stunden") == [
+    "Mon Zinken 8:00 school",
+    "Tue Lackarten 4:00 school",
+    "Tue montiert 4:00 Fitting",
+    "Wed Tür lackiert 8:00 Surfaces",
+    "Thu  8:00 leave",
+    "Fri  6:00 leave",
+  ]
 }
 
 test "a file with a ditto says the same as one that writes it out" {
