@@ -257,3 +257,45 @@ test "a ditto is taught just if nothing says that it may be school" (week: [(Pla
 
   expect read(rows, with_place) == expected
 }
+
+const some_sides: [Str] = ["Berufsschule", "Urlaub", "Berufsschule Nord", "Betrieb", "Halle", "–"]
+
+fn Written.cell(self, texts: [Str]) -> Str {
+  match self {
+    :words(pick) => texts[pick]
+    :ditto(pick) => some_dittos[pick]
+    :nothing => ""
+  }
+}
+
+data Sided { gap: Gap, sides: [Written; 2], activity: Written, has_hours: Bool }
+
+test "a report reads as if the ditto marks in its side cells were written out" (steps: [Sided; 7]) {
+  top = "Tag | Ort | Bemerkung | Tätigkeit | Stunden"
+  var marked = "Mo | | | Lack | 1", spelled = "Mo | | | Lack | 1", day = 0
+  var above: [Str?; 2] = [none, none]
+  for at, step in steps {
+    if step.gap is not :same_day { day = (day + 1) % 5 }
+    start = match step.gap {
+      :same_day => "\n"
+      :next_day => "\n{Weekday.all[day].names[0]}"
+      :next_table => "\nSeite 2\n{top}\n{Weekday.all[day].names[0]}"
+    }
+
+    marked.add(start)
+    spelled.add(start)
+    for column, side in step.sides {
+      cell = side.cell(some_sides)
+      if side is :words(_) { above[column] = cell }
+      marked.add(" | {cell}")
+      spelled.add(" | {if side is :ditto(_) { above[column] else "?" } else { cell }}")
+    }
+
+    rest =
+      " | {step.activity.cell(some_words)} | {if step.has_hours { "{1 << at} min" } else { "" }}"
+    marked.add(rest)
+    spelled.add(rest)
+  }
+
+  expect report_of(marked, top) == report_of(spelled, top)
+}
