@@ -1,8 +1,7 @@
 # Notes
 
 ## Open questions
-- Where do the hours of a ditto go that repeats a topic of school, but has no mark of its own, as `"` on Tuesday below "Montag (Berufsschule) | Zinken"? By its words it would count as taught, though it may well be a second day of school. Rule 5 comes first, so here it's left for the master, unless the report says that the apprentice is back in the workshop.
-- Should a ditto mark in a side cell repeat the "Berufsschule" above it? Here it only keeps a ditto in its row from going to a skill. Beside an activity that's written out it's any other text, since such a report has to read as before, so that row counts as taught.
+None.
 
 ## Rules that must always hold
 1. Every minute of a counted report goes to exactly one place: a skill, school, leave or the unclassified list.
@@ -53,7 +52,8 @@
 - Hours whose day is unclear still count, but explain no day.
 - A ditto stands for the whole activity of the nearest earlier entry in its file that has words and isn't a ditto, even one with no hours. Words need a letter, so an activity "4711" is passed over. "Dienstag: dito" with no activity is a ditto, but "so" isn't.
 - A ditto has its own row's marks, and one with no hours heads the lines below it as its words would. A file with dittos says the same as one that writes them out, unless one is left for the master as possible school or leave.
-- A ditto never goes to a skill if a mark, a side cell or a heading of the entry that it repeats speaks of school, or if a side cell of its own has a ditto mark below talk of school or leave. That holds for the dittos after it too, until the report names the workshop. A ditto mark in a side cell doesn't reach into a table with other headings.
+- A ditto that repeats a topic of school, but has no mark of its own, is left for the master, as `"` on Tuesday is below "Montag (Berufsschule) | Zinken". So it is whenever a mark, a side cell or a heading of the entry that it repeats speaks of school, and so are the dittos after it, until the report names the workshop.
+- A ditto mark in a side cell reads as the nearest other text above it in its column, unless that names a total. It doesn't reach into a table with other headings.
 - A note that quotes a whole row quotes its ditto as written. The entries of a table inside another come after all of the outer table's.
 - Two weeks are nearly identical if they share 80% of their words, leaving out numbers, school and leave. Each is shown with its closest earlier week. A copied entry is one of eight words or more that's word for word in another week. Lines whose day gives its hours once are one entry, which is only copied if all of it is. Weeks are never compared with another apprentice's.
 - The nearest style that says whether text is shown decides, so a span can be shown in a hidden paragraph, but not in a hidden section. A text box is hidden with the text that it's anchored in.

@@ -131,7 +131,7 @@ fn group(plan: Plan, all: [Line]) -> List<Day> {
 pub fn Day.settings(self) -> List<Setting> { @lines.flat_map(line => line.settings) }
 
 // The last side cell in each column that speaks of school or leave, in one day's rows so far.
-// `latest` has the last in each column that isn't a ditto mark, on any day.
+// `latest` has the last in each column, on any day.
 type Held {
   weekdays: List<Weekday> = [],
   form: Int = 0,
@@ -158,23 +158,17 @@ fn Held.pass(edit self, row: Setting) -> List<Sign> {
   signs
 }
 
-// Returns the signs above the ditto marks in `sides`, and whether other text ends a column's talk
-// of school.
-fn Held.pass_dittos(edit self, sides: [Side]) -> (List<Sign>, Bool) {
-  var dittoed = List<Sign>(), ends_school = false
+// Returns true if other text in `sides` ends a column's talk of school.
+fn Held.ends_school(edit self, sides: [Side]) -> Bool {
+  var is_ended = false
   for side in sides {
     above = @latest.filter(other => other.column == side.column).flat_map(other => other.signs)
-    if side.is_ditto {
-      dittoed.extend(above)
-      continue
-    }
-
-    if above.has(:school_mention) and not side.signs.has(:school_mention) { ends_school = true }
+    if above.has(:school_mention) and not side.signs.has(:school_mention) { is_ended = true }
     @latest.retain(other => other.column != side.column)
     @latest.push(side)
   }
 
-  (dittoed, ends_school)
+  is_ended
 }
 
 // A side cell holds for the same day's next rows while they leave its column empty. It takes the
@@ -198,9 +192,7 @@ fn Held.pass_line(edit self, plan: Plan, edit line: Line, title: Str, week: Week
     }
 
     row.held = @pass(row)
-    (dittoed, ends_school) = @pass_dittos(row.sides)
-    row.dittoed = dittoed
-    if ends_school { row.is_in_workshop = true }
+    if @ends_school(row.sides) { row.is_in_workshop = true }
   }
 }
 

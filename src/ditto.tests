@@ -103,7 +103,6 @@ const with_topics = "Tag | Tätigkeit | Berufsschule | Stunden"
 test "a ditto of a topic of school is left for the master" {
   (top, rows) = each(
     (with_place, "Mo | Berufsschule | Zinken | 8\nDi | | \" | 7"),
-    (with_place, "Mo | Berufsschule | Zinken | 8\nDi | \" | \" | 7"),
     (with_place, "Mo | Berufsschule | Mathe | 4\n | | Zinken | 4\nDi | | dito | 7"),
     (with_place, "Mo | Berufsschule Nord | Zinken | 8\nDi | | dito | 7"),
     (with_place, "Mo | Berufsschule | Zinken | 4\n | Berufsschule | \" | 4\nDi | | \" | 7"),
@@ -134,6 +133,7 @@ test "it's school if its words or its own marks are" {
   (top, rows) = each(
     (plain, "Mo | Berufsschule: Zinken | 8\nDi | \" | 7"),
     (with_place, "Mo | Berufsschule | Zinken | 8\nDi | Berufsschule | \" | 7"),
+    (with_place, "Mo | Berufsschule | Zinken | 8\nDi | \" | \" | 7"),
     ("Berufsschule\n{plain}", "Mo | Zinken | 8\nDi | \" | 7"),
     (with_topics, "Mo | | Zinken | 8\nDi | | \" | 7"),
   )
@@ -146,11 +146,10 @@ test "a sign in a column of school is no activity unless it's a ditto" {
     == ["Mon  5:00 school", "Tue Lack 7:00 Surfaces or school"]
 }
 
-test "a ditto is left for the master beside a ditto mark below school or leave" {
-  (side, place) = each(("Berufsschule", "school"), ("Urlaub", "leave"))
+test "a ditto has the mark that a ditto mark beside it repeats" {
+  (side, place) = each(("Berufsschule", "school"), ("Urlaub", "Joints or leave"))
   rows = "Mo | | Zinken | 8\nDi | {side} | | 8\nMi | {each("\"", "dito")} | \" | 4\n | | \" | 3"
-  expect read(rows, with_place)[2..]
-    == ["Wed Zinken 4:00 Joints or {place}", "Wed Zinken 3:00 Joints or {place}"]
+  expect read(rows, with_place)[2..] == ["Wed Zinken 4:00 {place}", "Wed Zinken 3:00 {place}"]
   expect read("Mo | | Zinken | 8\nDi | {side} | | 8\nMi | | \" | 7", with_place)[2]
     == "Wed Zinken 7:00 Joints"
 }
@@ -233,20 +232,20 @@ table Place | text: Str {
 
 // Each day has one row. Monday's has words, and all words match the first skill.
 test "a ditto is taught just if nothing says that it may be school" (week: [(Place, Bool); 5]) {
-  var rows = "", expected = List<Text>(), is_below_school = false, may_be_school = false
+  var rows = "", expected = List<Text>(), above = Place.blank, may_be_school = false
   for at, (place, has_mark) in week {
     day = Weekday.all[at]
     is_repeated = has_mark and at > 0
     rows.add("{day.names[0]} | {place.text} | {if is_repeated { "\"" } else { "Zinken" }} | 8\n")
-    may_be_school = match (is_repeated, place) {
-      (false, _) => place is :school
+    meant = if place is :same { above } else { place }
+    if meant is not :blank { above = meant }
+    may_be_school = match (is_repeated, meant) {
+      (false, _) => meant is :school
       (true, :workshop) => false
-      (true, :same) => may_be_school or is_below_school
-      (true, :blank | :school) => may_be_school
+      (true, _) => may_be_school
     }
 
-    if place is :workshop | :school { is_below_school = place is :school }
-    goes_to = match (place, may_be_school) {
+    goes_to = match (meant, may_be_school) {
       (:school, _) => "school"
       (_, true) => "Joints or school"
       (_, false) => "Joints"
@@ -256,6 +255,14 @@ test "a ditto is taught just if nothing says that it may be school" (week: [(Pla
   }
 
   expect read(rows, with_place) == expected
+}
+
+test "a ditto mark in a side cell passes over a total, and stays under its own headings" {
+  monday = "Mo | Berufsschule | Zinken | 8"
+  expect read("{monday}\n | Summe | | 8\nDi | \" | Lack | 7", with_place)[1]
+    == "Tue Lack 7:00 school"
+  expect read("{monday}\nTag | Kunde | Tätigkeit | Stunden\nDi | \" | Lack | 7", with_place)[1]
+    == "Tue Lack 7:00 Surfaces"
 }
 
 const some_sides: [Str] = ["Berufsschule", "Urlaub", "Berufsschule Nord", "Betrieb", "Halle", "–"]

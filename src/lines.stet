@@ -73,12 +73,14 @@ pub spec fn sum_without_totals(lines: [Line], measure: Measure) -> Int {
 // it.
 data Section { heading: Row?, rows: List<Row>, upper: Row? = none }
 
-// `form` goes up whenever the columns change.
+// `form` goes up whenever the columns change. Since then, `side_texts` has the last text in each
+// side column that a ditto mark can repeat.
 type Reader {
   plan: read Plan,
   lines: List<Line> = [],
   layout: Layout? = none,
   form: Int = 0,
+  side_texts: Map<Int, Text> = Map(),
   first_title: Text? = none,
   has_school_title: Bool = false,  // The last title in or just above this table is a school mark.
   is_open: Bool = false,           // The last thing read is a table that runs down in `layout`.
@@ -409,13 +411,15 @@ fn has_hours_in(layout: Layout, row: Row, places: [Int]) -> Bool {
   cell.lines.any(line => Amount(line, :hour).is_number) and layout.cells_in(row, places).has(cell)
 }
 
-// The line has the row's numbers, whatever its marks, and the signs of all its side cells.
+// The line has the row's numbers, whatever its marks, and the signs of all its side cells that are
+// written out.
 spec fn is_line_for(line: Line, row: Row, layout: Layout, subjects: Subjects, plan: Plan) -> Bool {
   line.hours == hours_worked(layout, row)
     and line.total == amounts(layout, row, :total)
     and line.settings.size == 1
     and every (column, cell) in layout.side_cells(row) {
       subjects.school.has(column)
+        or ditto.is_ditto(cell.text())
         or any side in line.settings[0].sides { side.signs == marks.signs_in(plan, cell.text()) }
     }
 }
@@ -435,16 +439,33 @@ fn Reader.add_rows(edit self, take layout: Layout, rows: [Row]) {
     )
   }
 
-  if @layout?.headings() != layout.headings() { @form += 1 }
+  if @layout?.headings() != layout.headings() {
+    @form += 1
+    @side_texts.clear()
+  }
+
   subjects = Subjects.of(@plan, layout)
   for row in rows {
     @follow_title(row)
     @lines.push(@marked_line(layout, subjects, row))
+    @follow_sides(layout, row)
   }
 
   @layout = layout
   @is_open = true
   @is_unbroken = true
+}
+
+fn Reader.follow_sides(edit self, layout: Layout, row: Row) {
+  for (column, cell) in layout.side_cells(row) {
+    text = cell.text()
+    if not ditto.is_ditto(text) and not labels.is_total(text) { @side_texts[column] = text }
+  }
+}
+
+fn Reader.side_text(self, column: Int, cell: Cell) -> Text {
+  text = cell.text()
+  if ditto.is_ditto(text) and @side_texts.get(column) is some(above) { above } else { text }
 }
 
 fn Reader.marked_line(self, layout: Layout, subjects: Subjects, row: Row) -> Line {
@@ -474,13 +495,8 @@ fn Reader.marked_line(self, layout: Layout, subjects: Subjects, row: Row) -> Lin
     and (has_workshop_hours or not subjects.school.is_empty() and not work.is_empty())
   for (column, cell) in layout.side_cells(row) {
     if not subjects.school.has(column) {
-      text = cell.text()
-      sides.push(Side {
-        column,
-        signs: marks.signs_in(@plan, text),
-        is_ditto: ditto.is_ditto(text),
-      })
-
+      text = @side_text(column, cell)
+      sides.push(Side { column, signs: marks.signs_in(@plan, text) })
       if marks.is_workshop(text) { is_in_workshop = true }
     } else if @is_topic(cell, activity) and not is_title and not line.is_total() {
       activity.push(cell)
@@ -489,8 +505,9 @@ fn Reader.marked_line(self, layout: Layout, subjects: Subjects, row: Row) -> Lin
 
   // Stating this here spares the prover a long search.
   prove every (column, cell) in layout.side_cells(row) {
-    subjects.school.has(column)
-      or any side in sides { side.signs == marks.signs_in(@plan, cell.text()) }
+    subjects.school.has(column) or any side in sides {
+      side.signs == marks.signs_in(@plan, @side_text(column, cell))
+    }
   }
 
   if not is_title {

@@ -42,7 +42,7 @@ pub fn is_mark(plan: Plan, text: Str) -> Bool {
 pub fn is_workshop(text: Str) -> Bool { words.plain(text) == "betrieb" }
 
 // A cell with text that isn't its row's day, activity, hours or total.
-pub data Side { column: Int, signs: List<Sign>, is_ditto: Bool = false }
+pub data Side { column: Int, signs: List<Sign> }
 
 // What surrounds one row's activity. Rows with the same `form` have the same columns. `held` has
 // the signs that still hold from the day's earlier rows.
@@ -55,8 +55,7 @@ pub data Setting {
   sides: List<Side> = [],
   held: List<Sign> = [],
 
-  // These two only matter to a ditto.
-  dittoed: List<Sign> = [],      // The signs above the ditto marks in its side cells.
+  // This only matters to a ditto.
   is_in_workshop: Bool = false,  // Its column or a side cell says so.
 }
 

@@ -323,9 +323,6 @@ fn Task.follow(edit self, plan: Plan, label: Label, edit original: Original?) {
 
   if @rows.any(row => row.is_in_workshop) { ditto.end_doubt(edit original) }
   if @is_ditto(label) {
-    edit repeated = original else return
-    if @rows.any(row => row.dittoed.has(:school_mention)) { repeated.may_be_school = true }
-    if @rows.any(row => row.dittoed.has(:leave_mention)) { repeated.may_be_leave = true }
     @repeats = original
   } else if ditto.can_be_repeated(@wording_or(label.remark)) {
     original = Original { activity: @wording_or(label.remark), may_be_school: @may_be_school(plan) }
