@@ -150,8 +150,22 @@ test "a ditto has the mark that a ditto mark beside it repeats" {
   (side, place) = each(("Berufsschule", "school"), ("Urlaub", "Joints or leave"))
   rows = "Mo | | Zinken | 8\nDi | {side} | | 8\nMi | {each("\"", "dito")} | \" | 4\n | | \" | 3"
   expect read(rows, with_place)[2..] == ["Wed Zinken 4:00 {place}", "Wed Zinken 3:00 {place}"]
-  expect read("Mo | | Zinken | 8\nDi | {side} | | 8\nMi | | \" | 7", with_place)[2]
-    == "Wed Zinken 7:00 Joints"
+}
+
+test "a ditto below a day of just school or leave is left for the master, until the workshop" {
+  (side, place) = each(("Berufsschule", "school"), ("Urlaub", "leave"))
+  rows = """
+    Mo | | Zinken | 8
+    Di | {side} | | {each("8", "")}
+    Mi | | " | 7
+    Do | | dito | 6
+    Fr | Werkstatt | " | 5
+    """
+  expect read(rows, with_place)[2..] == [
+    "Wed Zinken 7:00 Joints or {place}",
+    "Thu Zinken 6:00 Joints or {place}",
+    "Fri Zinken 5:00 Joints",
+  ]
 }
 
 expect read("Mo | ab 12 Uhr krank | Zinken | 4\nDi | | \" | 7", with_place)[1]
