@@ -320,3 +320,40 @@ test "a report reads as if the ditto marks in its side cells were written out" (
 
   expect report_of(marked, top) == report_of(spelled, top)
 }
+
+table Absence | text: Str      | place: Str {
+  school      | "Berufsschule" | "school"
+  leave       | "Urlaub"       | "leave"
+}
+
+type Stay =
+  | work
+  | repeated
+  | repeated_in_workshop
+  | repeated_away(Absence)
+  | away(Absence, has_hours: Bool)
+
+// The days after Monday's words have one row each, and all words match the first skill.
+test "no ditto is taught between a day away and the next sign of the workshop" (week: [Stay; 6]) {
+  var rows = "Mo | | Zinken | 8\n", doubts = List<Absence>(), expected = List<Text>()
+  for at, stay in week {
+    day = Weekday.all[at + 1]
+    cells: Text = match stay {
+      :work => " | Zinken | 8"
+      :repeated => " | \" | 1"
+      :repeated_in_workshop => "Halle | \" | 1"
+      :repeated_away(absence) => "{absence.text} | \" | 8"
+      :away(absence, has_hours) => "{absence.text} | | {if has_hours { "8" } else { "" }}"
+    }
+
+    rows.add("{day.names[0]} | {cells}\n")
+    if stay is :work | :repeated_in_workshop { doubts.clear() }
+    if stay is :away(absence, _) { doubts.push(absence) }
+    if stay is :repeated | :repeated_in_workshop {
+      places = Absence.all.filter(one => doubts.has(one)).map(one => " or {one.place}")
+      expected.push("{day.label} Zinken 1:00 Joints{places.join("")}")
+    }
+  }
+
+  expect read(rows, with_place).filter(entry => entry.contains(" 1:00 ")) == expected
+}
