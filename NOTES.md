@@ -53,6 +53,7 @@ None.
 - A ditto stands for the whole activity of the nearest earlier entry in its file that has words and isn't a ditto, even one with no hours. Words need a letter, so an activity "4711" is passed over. "Dienstag: dito" with no activity is a ditto, but "so" isn't.
 - A ditto has its own row's marks, and one with no hours heads the lines below it as its words would. A file with dittos says the same as one that writes them out, unless one is left for the master as possible school or leave.
 - A ditto that repeats a topic of school, but has no mark of its own, is left for the master, as `"` on Tuesday is below "Montag (Berufsschule) | Zinken". So it is whenever a mark, a side cell or a heading of the entry that it repeats speaks of school, and so are the dittos after it, until the report names the workshop.
+- So is a ditto that passes over an entry with no words that speaks of school or leave. Text that speaks of either never names the workshop, and other text in a column that spoke of leave only ends the doubt about leave.
 - A ditto mark in a side cell reads as the nearest other text above it in its column, unless that names a total. It doesn't reach into a table with other headings.
 - A note that quotes a whole row quotes its ditto as written. The entries of a table inside another come after all of the outer table's.
 - Two weeks are nearly identical if they share 80% of their words, leaving out numbers, school and leave. Each is shown with its closest earlier week. A copied entry is one of eight words or more that's word for word in another week. Lines whose day gives its hours once are one entry, which is only copied if all of it is. Weeks are never compared with another apprentice's.

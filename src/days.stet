@@ -131,12 +131,12 @@ fn group(plan: Plan, all: [Line]) -> List<Day> {
 pub fn Day.settings(self) -> List<Setting> { @lines.flat_map(line => line.settings) }
 
 // The last side cell in each column that speaks of school or leave, in one day's rows so far.
-// `latest` has the last in each column, on any day.
+// `talk` has each column's signs since its last other text, on any day.
 type Held {
   weekdays: List<Weekday> = [],
   form: Int = 0,
   sides: List<Side> = [],
-  latest: List<Side> = [],
+  talk: Map<Int, List<Sign>> = Map(),
 }
 
 fn Held.turn_to(edit self, take weekdays: List<Weekday>) {
@@ -148,7 +148,7 @@ fn Held.turn_to(edit self, take weekdays: List<Weekday>) {
 fn Held.pass(edit self, row: Setting) -> List<Sign> {
   if row.form != @form {
     @sides.clear()
-    @latest.clear()
+    @talk.clear()
   }
 
   @form = row.form
@@ -158,17 +158,16 @@ fn Held.pass(edit self, row: Setting) -> List<Sign> {
   signs
 }
 
-// Returns true if other text in `sides` ends a column's talk of school.
-fn Held.ends_school(edit self, sides: [Side]) -> Bool {
-  var is_ended = false
+// Returns the signs of each column whose talk of school or leave is ended by other text in `sides`.
+fn Held.end_talk(edit self, sides: [Side]) -> List<Sign> {
+  var ended = List<Sign>()
   for side in sides {
-    above = @latest.filter(other => other.column == side.column).flat_map(other => other.signs)
-    if above.has(:school_mention) and not side.signs.has(:school_mention) { is_ended = true }
-    @latest.retain(other => other.column != side.column)
-    @latest.push(side)
+    edit above = @talk.get_or_insert(side.column, [])
+    if side.signs.is_empty() { ended.append(replace(edit above, [])) }
+    for sign in side.signs { above.push_unique(sign) }
   }
 
-  is_ended
+  ended
 }
 
 // A side cell holds for the same day's next rows while they leave its column empty. It takes the
@@ -192,7 +191,9 @@ fn Held.pass_line(edit self, plan: Plan, edit line: Line, title: Str, week: Week
     }
 
     row.held = @pass(row)
-    if @ends_school(row.sides) { row.is_in_workshop = true }
+    ended = @end_talk(row.sides)
+    if ended.has(:school_mention) { row.is_in_workshop = true }
+    row.ends_leave = ended.has(:leave_mention)
   }
 }
 

@@ -1,5 +1,5 @@
 // Reads ditto marks, which stand for the activity above them.
-import ./marks { Standing }
+import ./marks { Setting, Sign, Standing }
 import ./words
 
 const signs: [Str] = ["\"", "„", "“", "”", "\u{3003}"]
@@ -30,6 +30,17 @@ pub spec fn is_sound(original: Original?) -> Bool {
 // Once the report names the workshop, a ditto only stands for the words.
 pub fn end_doubt(edit original: Original?) {
   original = original.map(doubted => Original { activity: doubted.activity })
+}
+
+pub fn end_doubt_in(edit original: Original?, row: Setting) {
+  if row.is_in_workshop { end_doubt(edit original) }
+  if row.ends_leave and edit original is some(doubted) { doubted.may_be_leave = false }
+}
+
+pub fn add_doubt(edit original: Original?, said: [Sign]) {
+  edit doubted = original else return
+  if said.has(:school_mention) { doubted.may_be_school = true }
+  if said.has(:leave_mention) { doubted.may_be_leave = true }
 }
 
 // Returns the standing of a ditto whose own rows come to `own`.

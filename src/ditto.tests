@@ -168,6 +168,35 @@ test "a ditto below a day of just school or leave is left for the master, until 
   ]
 }
 
+test "so it is below any other entry of school or leave that has no words" {
+  (tuesday, place) = each(
+    ("Di | Berufsschule Nord | | 8", "school"),
+    ("Di | Berufsschule | ? | 8", "school"),
+    ("Di | Urlaub | | ^8", "leave"),
+    ("Di | | Zinken | 4\n | Urlaub | | ", "leave"),
+    ("Di (Urlaub) | | – | 8", "leave"),
+    ("Berufsschule >>>\nDi | | | 8\nSeite 2\n{with_place}", "school"),
+  )
+  expect read("Mo | | Zinken | 8\n{tuesday}\nMi | | \" | 7", with_place).last()
+    == "Wed Zinken 7:00 Joints or {place}"
+}
+
+test "it's taught if words or the workshop come after the mark" {
+  tuesday = each(
+    "Di | Berufsschule | | \n | Betrieb | Lack | 4\n | | Zinken | 4",
+    "Di | Urlaub | | 4\n | Halle | | ",
+    "Di | Urlaub | | 8\nBetrieb >>>",
+    "Di | Urlaub beantragt | | ",
+  )
+  expect read("Mo | | Zinken | 8\n{tuesday}\nMi | | \" | 7", with_place).last()
+    == "Wed Zinken 7:00 Joints"
+}
+
+expect read(
+  "Mo | | Lack | 4 | ab 12 Uhr krank\nDi | Berufsschule | Zinken | 8 | \nMi | | \" | 7 | Eiche",
+  "{with_place} | Bemerkung",
+).last() == "Wed Zinken 7:00 Joints or school"
+
 expect read("Mo | ab 12 Uhr krank | Zinken | 4\nDi | | \" | 7", with_place)[1]
   == "Tue Zinken 7:00 Joints"
 

@@ -55,8 +55,9 @@ pub data Setting {
   sides: List<Side> = [],
   held: List<Sign> = [],
 
-  // This only matters to a ditto.
+  // These two only matter to a ditto.
   is_in_workshop: Bool = false,  // Its column or a side cell says so.
+  ends_leave: Bool = false,      // It has other text in a side column that spoke of leave.
 }
 
 pub fn Setting.writes(self, sign: Sign) -> Bool { @sides.any(side => side.signs.has(sign)) }

@@ -271,6 +271,8 @@ fn Report.add_day(edit self, plan: Plan, day: Day, edit original: Original?) {
       is_entry_for(@entries[at], tasks[at - first], plan, day.label.days(@week))
         and tasks[at - first].follows(day.label, last_words(@entries[..at]))
     }
+
+    work.doubt_after(plan, day, edit original)
   } else {
     prove every line in day.lines {
       hours.time_in(line.hours) == 0 and hours.time_in(line.total) == 0

@@ -321,7 +321,7 @@ fn Task.follow(edit self, plan: Plan, label: Label, edit original: Original?) {
     @standing() is not :unmarked or any row in @rows { row.is_in_workshop }
   }
 
-  if @rows.any(row => row.is_in_workshop) { ditto.end_doubt(edit original) }
+  for row in @rows { ditto.end_doubt_in(edit original, row) }
   if @is_ditto(label) {
     @repeats = original
   } else if ditto.can_be_repeated(@wording_or(label.remark)) {
@@ -383,6 +383,48 @@ fn under_headings(plan: Plan, label: Label, tasks: [Task], edit original: Origin
   }
 
   headed
+}
+
+// Returns the day's rows below the last that has words, each with what it says of school or leave.
+// A ditto's marks are only its own, and a mere mention takes hours to be an entry.
+fn rows_passed_over(day: Day) -> List<(Setting, List<Sign>)> {
+  var found = List<(Setting, List<Sign>)>()
+  for line in reverse day.lines {
+    if line.is_table_title { continue }
+    for row in reverse line.settings {
+      if row.has_activity and line.activity.any(text => ditto.can_be_repeated(text)) {
+        return found.reversed()
+      }
+
+      var signs = List<Sign>()
+      if not (row.has_activity and line.activity.any(text => ditto.is_ditto(text))) {
+        if line.has_number() or row.is_bare_mark() {
+          signs = row.sides.flat_map(side => side.signs)
+        }
+
+        if line.has_number() and row.is_under_school { signs.push(:school_mention) }
+      }
+
+      found.push((row, signs))
+    }
+  }
+
+  found.reversed()
+}
+
+// A later ditto passes over what has no words, but may mean another such day of school or leave.
+pub fn doubt_after(plan: Plan, day: Day, edit original: Original?) {
+  claim ditto.words_of(original) == ditto.words_of(old original)
+
+  for (row, signs) in rows_passed_over(day) {
+    ditto.end_doubt_in(edit original, row)
+    ditto.add_doubt(edit original, signs)
+  }
+
+  has_activity = day.lines.any(line => line.settings.any(row => row.has_activity))
+  if not has_activity {
+    ditto.add_doubt(edit original, marks.signs_in(plan, day.label.remark))
+  }
 }
 
 // `earlier_days` has the minutes that the week's days above this one came to, and `original`
