@@ -124,9 +124,16 @@ test "it's taught once the report names the workshop" {
     (plain, "Mo (Berufsschule) | Zinken | 8\nDi (Betrieb) | \" | 7"),
     ("Berufsschule\n{plain}", "Mo | Zinken | 8\nBetrieb >>\nDi | \" | 7"),
     ("Berufsschule\n{plain}", "Mo | Zinken | 8\nBetrieb\n{plain}\nDi | \" | 7"),
-    (with_topics, "Mo | | Zinken | 8\nDi | \" | | 7"),
+    (with_topics, "Mo (Berufsschule) | Zinken | | 8\nDi | \" | | 7"),
   )
   expect read(rows, top).last() == "Tue Zinken 7:00 Joints"
+}
+
+test "a ditto in the workshop's column passes over the school's topics" {
+  top = each(with_topics, "Tag | Betrieb | Berufsschule | Stunden")
+  expect read("Mo | Lack | | 8\nDi | | Zinken | 8\nMi | \" | | 7", top)[2]
+    == "Wed Lack 7:00 Surfaces"
+  expect read("Mo | | Zinken | 8\nDi | \" | | 7", top)[1] == "Tue \" 7:00 unmatched"
 }
 
 test "it's school if its words or its own marks are" {
