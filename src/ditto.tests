@@ -393,3 +393,30 @@ test "no ditto is taught between a day away and the next sign of the workshop" (
 
   expect read(rows, with_place).filter(entry => entry.contains(" 1:00 ")) == expected
 }
+
+type Filled = work | topic | both | work_ditto | topic_ditto | plain_ditto
+
+// Only the school's topics match the first skill. A plain ditto is in a table with no school
+// column.
+test "no ditto turns a topic in the school's column into something taught" (week: [Filled; 7]) {
+  var rows = "", expected = List<Text>(), nearest = "\"", nearest_work = "\""
+  for at, filled in week {
+    (day, work, topic) = (Weekday.all[at].names[0], "gefegt {at}", "Zinken {at}")
+    (cells, meant): (Text, Text) = match filled {
+      :work => ("{work} | ", work)
+      :topic => (" | {topic}", topic)
+      :both => ("{work} | {topic}", "{work}; {topic}")
+      :work_ditto => ("\" | ", nearest_work)
+      :topic_ditto => (" | \"", if nearest == "\"" { "" } else { nearest })
+      :plain_ditto => ("\"", nearest)
+    }
+
+    rows.add("\n{if filled is :plain_ditto { plain } else { with_topics }}\n{day} | {cells} | 8\n")
+    expected.push(meant)
+    if filled is :work | :topic | :both { nearest = meant }
+    if filled is :work | :both { nearest_work = meant }
+  }
+
+  expect not read(rows, top: "").any(entry => entry.ends_with("Joints"))
+  expect report_of(rows, top: "").entries.map(entry => entry.activity) == expected
+}
