@@ -51,6 +51,7 @@ None.
 - Whatever looks like a time, such as "acht" or "ca. 2-3 h", is noted even under no day, in the wrong column or in a table whose columns are unclear. Other words there, such as a signature, aren't. Nor is a job number, which is only digits, dashes and slashes under a heading for jobs.
 - Hours whose day is unclear still count, but explain no day.
 - A ditto stands for the whole activity of the nearest earlier entry in its file that has words and isn't a ditto, even one with no hours. Words need a letter, so an activity "4711" is passed over. "Dienstag: dito" with no activity is a ditto, but "so" isn't.
+- In the workshop's column, beside one of school, a ditto also passes over entries that are only in a column of school, even in an earlier table. It repeats all of a row that fills both, but is left for the master if the school's words match a skill.
 - A ditto has its own row's marks, and one with no hours heads the lines below it as its words would. A file with dittos says the same as one that writes them out, unless one is left for the master as possible school or leave.
 - A ditto that repeats a topic of school, but has no mark of its own, is left for the master, as `"` on Tuesday is below "Montag (Berufsschule) | Zinken". So it is whenever a mark, a side cell or a heading of the entry that it repeats speaks of school, and so are the dittos after it, until the report names the workshop.
 - So is a ditto that passes over an entry with no words that speaks of school or leave. Text that speaks of either never names the workshop, and other text in a column that spoke of leave only ends the doubt about leave.

@@ -136,6 +136,13 @@ test "a ditto in the workshop's column passes over the school's topics" {
   expect read("Mo | | Zinken | 8\nDi | \" | | 7", top)[1] == "Tue \" 7:00 unmatched"
 }
 
+test "a ditto of a row that fills both columns is taught unless the school's words match a skill" {
+  expect read("Mo | Zinken | Mathe | 8\nDi | \" | | 7", with_topics)[1]
+    == "Tue Zinken; Mathe 7:00 Joints"
+  expect read("Mo | gefegt | Zinken | 8\nDi | \" | | 7", with_topics)[1]
+    == "Tue gefegt; Zinken 7:00 Joints or school"
+}
+
 test "it's school if its words or its own marks are" {
   (top, rows) = each(
     (plain, "Mo | Berufsschule: Zinken | 8\nDi | \" | 7"),

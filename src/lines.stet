@@ -491,8 +491,8 @@ fn Reader.marked_line(self, layout: Layout, subjects: Subjects, row: Row) -> Lin
   has_school_hours = has_hours_in(layout, row, subjects.school_hours)
   has_workshop_hours = has_hours_in(layout, row, subjects.workshop_hours)
   is_at_school = has_school_hours or not school.is_empty()
-  var is_in_workshop = not is_at_school
-    and (has_workshop_hours or not subjects.school.is_empty() and not work.is_empty())
+  fills_workshop = not subjects.school.is_empty() and not work.is_empty()
+  var is_in_workshop = not is_at_school and (has_workshop_hours or fills_workshop)
   for (column, cell) in layout.side_cells(row) {
     if not subjects.school.has(column) {
       text = @side_text(column, cell)
@@ -526,6 +526,8 @@ fn Reader.marked_line(self, layout: Layout, subjects: Subjects, row: Row) -> Lin
         and not work.is_empty()
         and not marks.is_school(@plan, lines_of(work).join(" ")),
     sides,
+    topic: lines_of(school).join("; "),
+    fills_workshop: fills_workshop and not is_title,
     is_in_workshop,
   })
 

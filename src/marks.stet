@@ -55,7 +55,9 @@ pub data Setting {
   sides: List<Side> = [],
   held: List<Sign> = [],
 
-  // These two only matter to a ditto.
+  // These only matter to a ditto.
+  topic: Text = "",              // What it has in a column of school.
+  fills_workshop: Bool = false,  // It has text in the workshop's column, beside one of school.
   is_in_workshop: Bool = false,  // Its column or a side cell says so.
   ends_leave: Bool = false,      // It has other text in a side column that spoke of leave.
 }

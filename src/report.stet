@@ -1,9 +1,10 @@
 // One weekly report: its week, its entries, and whatever in it couldn't be understood.
 import ./classify
 import ./days { Day }
-import ./ditto { Original }
+import ./ditto { Originals, Source }
 import ./document { Block, Unreadable }
 import ./hours { Amount, Minutes }
+import ./labels { Label }
 import ./lines
 import ./marks { Standing }
 import ./plan { Plan }
@@ -107,11 +108,14 @@ pub fn of(plan: Plan, blocks: [Block]) -> Report {
       and result.notes_are_fair()
   }
 
-  // Each entry that has time has its own days and hours, and goes where the marks of its own rows
-  // send it. It has its own words too, unless it's a ditto. Then it has the nearest above it.
+  // Each entry has its own days and hours, and goes where the marks of its own rows send it. It has
+  // its own words too, unless it's a ditto. Then it has the nearest above it, which in the
+  // workshop's column are never a topic of school.
   claim if succeeds {
     if days.of(plan, all) returns found {
-      result.week == found.0 and are_from(result.entries, found.1, plan, result.week)
+      result.week == found.0 and any sources: List<Source> {
+        are_from(result.entries, sources, found.1, plan, result.week)
+      }
     }
   }
 
@@ -201,11 +205,12 @@ fn Report.of_days(plan: Plan, week: Week, all: [Day]) -> Report {
     <= result.shown_time()
     <= days.in_lines(all, :written_time)
   claim result.notes_are_fair() and result.week == week
-  claim are_from(result.entries, all, plan, week)
+  claim any sources: List<Source> { are_from(result.entries, sources, all, plan, week) }
   claim result.taught_time(plan) <= days.in_lines(all, :unmarked_time)
   claim every day in all { result.quotes_unreadable_on(day) }
 
-  var report = Report { week }, original: Original? = none
+  var report = Report { week }, originals = Originals {}
+  var sources: ProofOnly<List<Source>> = proof_only([])
   for at, day in all {
     invariant days.in_lines(all[..at], :activity_time)
       <= report.shown_time()
@@ -215,9 +220,10 @@ fn Report.of_days(plan: Plan, week: Week, all: [Day]) -> Report {
     invariant every done in all[..at] { report.quotes_unreadable_on(done) }
 
     // A ditto can only reach this report's own entries.
-    invariant ditto.words_of(original) == last_words(report.entries)
+    invariant report.has_above(originals, sources)
+    invariant are_from(report.entries, sources, all, plan, week)
 
-    report.add_day(plan, day, edit original)
+    report.add_day(plan, day, edit originals, edit sources)
   }
 
   report
@@ -237,9 +243,17 @@ spec fn Report.goes_on_from(self, before: Report) -> Bool {
     and (@notes_are_fair() or not before.notes_are_fair())
 }
 
-fn Report.add_day(edit self, plan: Plan, day: Day, edit original: Original?) {
-  proved require ditto.words_of(original) == last_words(@entries)
-  claim @goes_on_from(old self) and ditto.words_of(original) == last_words(@entries)
+// `sources` says where each entry's words came from.
+fn Report.add_day(
+  edit self,
+  plan: Plan,
+  day: Day,
+  edit originals: Originals,
+  edit sources: ProofOnly<List<Source>>,
+) {
+  proved require @has_above(originals, sources)
+  claim @goes_on_from(old self) and @has_above(originals, sources)
+  claim (old sources).is_prefix_of(sources)
 
   // The day adds its hours or else its totals, and never both.
   claim lines.sum_of(day.lines, :activity_time)
@@ -250,29 +264,37 @@ fn Report.add_day(edit self, plan: Plan, day: Day, edit original: Original?) {
   claim @shown_time() - (old self).shown_time() == work.time_on(day) or work.has_bare_number(day)
   claim @quotes_unreadable_on(day)
   claim every at in (old @entries).size..@entries.size {
-    @entries[at].minutes is none
-      or is_entry_on(@entries[at], last_words(@entries[..at]), day, plan, @week)
+    is_entry_on(
+      @entries[at],
+      sources[at],
+      last_words(@entries[..at], sources[..at]),
+      day,
+      plan,
+      @week,
+    )
   }
 
-  if marks.is_workshop(day.label.remark) { ditto.end_doubt(edit original) }
+  if marks.is_workshop(day.label.remark) { originals.end_doubt() }
   before = @time()
   if day.label.has_day() or day.records_time() {
-    tasks = work.of(plan, day, before, edit original)
+    tasks = work.of(plan, day, before, edit originals)
     spec first = @entries.size
-    spec above = last_words(@entries)
+    spec above = last_words(@entries, sources)
     @add_entries(plan, day, tasks)
+    sources = proof_only(sources + tasks.map(task => task.source(day.label)))
     prove every at in first..=@entries.size {
-      last_words(@entries[..at]) == work.last_words(above, tasks[..at - first], day.label.remark)
+      last_words(@entries[..at], sources[..at])
+        == work.last_words(above, tasks[..at - first], day.label)
     } by {
-      same_last_words(@entries, first, tasks, day.label.remark, at - first)
+      same_last_words(@entries, sources, first, tasks, day.label, at - first)
     }
 
     prove every at in first..@entries.size {
       is_entry_for(@entries[at], tasks[at - first], plan, day.label.days(@week))
-        and tasks[at - first].follows(day.label, last_words(@entries[..at]))
+        and tasks[at - first].follows(day.label, last_words(@entries[..at], sources[..at]))
     }
 
-    work.doubt_after(plan, day, edit original)
+    work.doubt_after(plan, day, edit originals)
   } else {
     prove every line in day.lines {
       hours.time_in(line.hours) == 0 and hours.time_in(line.total) == 0
@@ -296,38 +318,62 @@ spec fn is_entry_for(entry: Entry, task: Task, plan: Plan, weekdays: [Weekday]) 
       == classify.verdict(plan, entry.heading, entry.activity, task.standing())
 }
 
-spec fn is_entry_on(entry: Entry, above: Text?, day: Day, plan: Plan, week: Week) -> Bool {
+// An entry that has neither hours nor an activity may be for just a mark or a day's remark.
+spec fn is_entry_on(
+  entry: Entry,
+  source: Source,
+  above: ditto.Above,
+  day: Day,
+  plan: Plan,
+  week: Week,
+) -> Bool {
   any task: Task {
-    work.has_own_rows(task, day)
+    (task.amounts.size == 0 and task.activity.size == 0 or work.has_own_rows(task, day))
       and is_entry_for(entry, task, plan, day.label.days(week))
       and task.follows(day.label, above)
+      and task.source(day.label) == source
   }
 }
 
-spec fn are_from(entries: [Entry], all: [Day], plan: Plan, week: Week) -> Bool {
-  every at, entry in entries {
-    entry.minutes is none or any day in all {
-      is_entry_on(entry, last_words(entries[..at]), day, plan, week)
+spec fn are_from(entries: [Entry], sources: [Source], all: [Day], plan: Plan, week: Week) -> Bool {
+  sources.size == entries.size and every at, entry in entries {
+    any day in all {
+      is_entry_on(entry, sources[at], last_words(entries[..at], sources[..at]), day, plan, week)
     }
   }
 }
 
-// The last activity that has words and isn't a ditto.
-spec fn last_words(entries: [Entry]) -> Text? {
-  claim if result is some(activity) { ditto.can_be_repeated(activity) }
-
-  last = entries.last() else return none
-  if ditto.can_be_repeated(last.activity) { return last.activity }
-  last_words(entries[..entries.size - 1])
+// What a ditto could repeat after these entries.
+spec fn last_words(entries: [Entry], sources: [Source]) -> ditto.Above {
+  if entries.size == 0 or sources.size == 0 { return ditto.Above { nearest: none, work: none } }
+  last_words(entries[..entries.size - 1], sources[..sources.size - 1])
+    .after(entries[entries.size - 1].activity, sources[sources.size - 1])
 }
 
-proof fn same_last_words(entries: [Entry], first: Int, tasks: [Task], remark: Str, count: Int) {
-  require 0 <= first, 0 <= count <= tasks.size, entries.size == first + tasks.size
-  require every at, task in tasks { entries[first + at].activity == task.wording_or(remark) }
-  claim last_words(entries[..first + count])
-    == work.last_words(last_words(entries[..first]), tasks[..count], remark)
+spec fn Report.has_above(self, originals: Originals, sources: [Source]) -> Bool {
+  sources.size == @entries.size and originals.words() == last_words(@entries, sources)
+}
 
-  if count > 0 { same_last_words(entries, first, tasks, remark, count - 1) }
+proof fn same_last_words(
+  entries: [Entry],
+  sources: [Source],
+  first: Int,
+  tasks: [Task],
+  label: Label,
+  count: Int,
+) {
+  require 0 <= first, 0 <= count <= tasks.size, entries.size == sources.size == first + tasks.size
+  require every at, task in tasks {
+    entries[first + at].activity == task.wording_or(label.remark)
+      and sources[first + at] == task.source(label)
+  }
+
+  claim last_words(entries[..first + count], sources[..first + count])
+    == work.last_words(last_words(entries[..first], sources[..first]), tasks[..count], label)
+
+  if count > 0 {
+    same_last_words(entries, sources, first, tasks, label, count - 1)
+  }
 }
 
 fn Report.add_entries(edit self, plan: Plan, day: Day, tasks: [Task]) {

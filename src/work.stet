@@ -1,7 +1,7 @@
 // Pairs a day's activities with their hours.
 import ./classify
 import ./days { Day }
-import ./ditto { Original }
+import ./ditto { Above, Original, Originals, Source }
 import ./hours { Amount }
 import ./labels { Label }
 import ./lines { Line }
@@ -278,55 +278,76 @@ pub fn Task.is_ditto(self, label: Label) -> Bool {
   ditto.is_ditto(if @activity.is_empty() and label.has_day() { label.remark } else { @activity })
 }
 
-// A ditto repeats the words `above` it, and nothing else repeats any.
-pub spec fn Task.follows(self, label: Label, above: Text?) -> Bool {
-  ditto.words_of(@repeats) == if @is_ditto(label) { above } else { none }
+pub fn Task.fills_workshop(self) -> Bool { @rows.any(row => row.fills_workshop) }
+
+fn Task.is_topic(self) -> Bool {
+  @rows.any(row => row.has_activity)
+    and @rows.all(
+      row => not row.has_activity or not row.topic.is_empty() and not row.fills_workshop
+    )
 }
 
-// The last activity that a ditto could repeat. `before` is the last before these tasks.
-pub spec fn last_words(before: Text?, tasks: [Task], remark: Str) -> Text? {
+pub spec fn Task.source(self, label: Label) -> Source {
+  if @is_ditto(label) { :repeated } else if @is_topic() { :topic } else { :work }
+}
+
+// A ditto repeats the words `above` it, and nothing else repeats any. In the workshop's column, it
+// passes over the school's topics.
+pub spec fn Task.follows(self, label: Label, above: Above) -> Bool {
+  meant = if @fills_workshop() { above.work } else { above.nearest }
+  ditto.words_of(@repeats) == if @is_ditto(label) { meant } else { none }
+}
+
+// What a ditto could repeat after these tasks. `before` is what it could before them.
+pub spec fn last_words(before: Above, tasks: [Task], label: Label) -> Above {
   last = tasks.last() else return before
-  if ditto.can_be_repeated(last.wording_or(remark)) { return last.wording_or(remark) }
-  last_words(before, tasks[..tasks.size - 1], remark)
+  last_words(before, tasks[..tasks.size - 1], label)
+    .after(last.wording_or(label.remark), last.source(label))
 }
 
-pub spec fn follow_in_turn(before: Text?, tasks: [Task], label: Label) -> Bool {
-  every at, task in tasks {
-    task.follows(label, last_words(before, tasks[..at], label.remark))
-  }
+pub spec fn follow_in_turn(before: Above, tasks: [Task], label: Label) -> Bool {
+  every at, task in tasks { task.follows(label, last_words(before, tasks[..at], label)) }
 }
 
-// A ditto is given the `original`, and any other task with words is the next original.
-fn Task.follow(edit self, plan: Plan, label: Label, edit original: Original?) {
-  proved require ditto.is_sound(original) and @repeats is none
-  claim ditto.is_sound(original)
+// A ditto is given one of the `originals`, and any other task with words is the next original.
+fn Task.follow(edit self, plan: Plan, label: Label, edit originals: Originals) {
+  proved require @repeats is none
   claim self == Task { ..old self, repeats: @repeats }
-  claim @follows(label, ditto.words_of(old original))
-  claim ditto.words_of(original)
-    == if ditto.can_be_repeated(@wording_or(label.remark)) {
-      @wording_or(label.remark)
-    } else {
-      ditto.words_of(old original)
-    }
+  claim @follows(label, (old originals).words())
+  claim originals.words()
+    == (old originals).words().after(@wording_or(label.remark), @source(label))
 
   // Words that are marked as school are remembered so, and a ditto of them isn't plain work unless
   // its row names the workshop.
   claim if not @is_ditto(label)
       and ditto.can_be_repeated(@wording_or(label.remark))
       and Standing.of(@rows) is :school {
-    original is some(topic) and topic.may_be_school
+    originals.nearest(false) is some(topic) and topic.may_be_school
   }
 
-  claim if @is_ditto(label) and old original is some(topic) and topic.may_be_school {
+  claim if @is_ditto(label)
+      and (old originals).nearest(@fills_workshop()) is some(topic)
+      and topic.may_be_school {
     @standing() is not :unmarked or any row in @rows { row.is_in_workshop }
   }
 
-  for row in @rows { ditto.end_doubt_in(edit original, row) }
+  for row in @rows { originals.end_doubt_in(row) }
   if @is_ditto(label) {
-    @repeats = original
+    @repeats = originals.nearest(@fills_workshop())
   } else if ditto.can_be_repeated(@wording_or(label.remark)) {
-    original = Original { activity: @wording_or(label.remark), may_be_school: @may_be_school(plan) }
+    next = Original { activity: @wording_or(label.remark), may_be_school: @may_be_school(plan) }
+    if @is_topic() {
+      originals.topic = next
+    } else {
+      originals = Originals { work: Original { ..next, has_topic: @has_skill_in_topic(plan) } }
+    }
   }
+}
+
+fn Task.has_skill_in_topic(self, plan: Plan) -> Bool {
+  @rows.any(row => {
+    not row.topic.is_empty() and classify.verdict(plan, "", row.topic, :unmarked) is not :unmatched
+  }) and classify.verdict(plan, "", @activity, :unmarked) is :skill(_)
 }
 
 fn Task.may_be_school(self, plan: Plan) -> Bool {
@@ -337,12 +358,16 @@ fn Task.may_be_school(self, plan: Plan) -> Bool {
 // The day's remark and its lines with no hours head the tasks below them. A line "Betrieb" ends
 // those lines that are school, and is then left out. Dittos are read here, since they can be such
 // lines too.
-fn under_headings(plan: Plan, label: Label, tasks: [Task], edit original: Original?) -> List<Task> {
-  proved require ditto.is_sound(original)
+fn under_headings(
+  plan: Plan,
+  label: Label,
+  tasks: [Task],
+  edit originals: Originals,
+) -> List<Task> {
   claim time_of(result) == time_of(tasks) and readable_time(result) == readable_time(tasks)
   claim unmarked_time(result) == unmarked_time(tasks)
-  claim follow_in_turn(ditto.words_of(old original), result, label)
-  claim ditto.words_of(original) == last_words(ditto.words_of(old original), result, label.remark)
+  claim follow_in_turn((old originals).words(), result, label)
+  claim originals.words() == last_words((old originals).words(), result, label)
   claim every task in result {
     any written in tasks {
       task == Task { ..written, heading: task.heading, repeats: task.repeats }
@@ -361,19 +386,17 @@ fn under_headings(plan: Plan, label: Label, tasks: [Task], edit original: Origin
 
   var headed = List<Task>(), heading = label.remark, without_school = label.remark
   for written in tasks {
-    invariant ditto.is_sound(original)
-      and follow_in_turn(ditto.words_of(old original), headed, label)
-    invariant ditto.words_of(original)
-      == last_words(ditto.words_of(old original), headed, label.remark)
+    invariant follow_in_turn((old originals).words(), headed, label)
+    invariant originals.words() == last_words((old originals).words(), headed, label)
 
     if heading != without_school and written.is_only_workshop() {
       heading = without_school
-      ditto.end_doubt(edit original)
+      originals.end_doubt()
       continue
     }
 
     var task = Task { ..written, heading, repeats: none }
-    task.follow(plan, label, edit original)
+    task.follow(plan, label, edit originals)
     headed.push(task)
     if task.has_number() { continue }
     heading.add(" {task.wording()}")
@@ -413,25 +436,21 @@ fn rows_passed_over(day: Day) -> List<(Setting, List<Sign>)> {
 }
 
 // A later ditto passes over what has no words, but may mean another such day of school or leave.
-pub fn doubt_after(plan: Plan, day: Day, edit original: Original?) {
-  claim ditto.words_of(original) == ditto.words_of(old original)
+pub fn doubt_after(plan: Plan, day: Day, edit originals: Originals) {
+  claim originals.words() == (old originals).words()
 
   for (row, signs) in rows_passed_over(day) {
-    ditto.end_doubt_in(edit original, row)
-    ditto.add_doubt(edit original, signs)
+    originals.end_doubt_in(row)
+    originals.add_doubt(signs)
   }
 
   has_activity = day.lines.any(line => line.settings.any(row => row.has_activity))
-  if not has_activity {
-    ditto.add_doubt(edit original, marks.signs_in(plan, day.label.remark))
-  }
+  if not has_activity { originals.add_doubt(marks.signs_in(plan, day.label.remark)) }
 }
 
-// `earlier_days` has the minutes that the week's days above this one came to, and `original`
+// `earlier_days` has the minutes that the week's days above this one came to, and `originals`
 // what a ditto would stand for after them.
-pub fn of(plan: Plan, day: Day, earlier_days: Int, edit original: Original?) -> List<Task> {
-  proved require ditto.is_sound(original)
-
+pub fn of(plan: Plan, day: Day, earlier_days: Int, edit originals: Originals) -> List<Task> {
   // The tasks have all of the day's time, once. What's left out are sums of the rest, and stands
   // beside no activity.
   claim are_totals(time_on(day) - time_of(result), readable_time(result), earlier_days)
@@ -454,9 +473,8 @@ pub fn of(plan: Plan, day: Day, earlier_days: Int, edit original: Original?) -> 
   claim unmarked_time(result) <= lines.sum_of(day.lines, :unmarked_time)
 
   // Each ditto repeats the nearest words above it.
-  claim follow_in_turn(ditto.words_of(old original), result, day.label)
-  claim ditto.words_of(original)
-    == last_words(ditto.words_of(old original), result, day.label.remark)
+  claim follow_in_turn((old originals).words(), result, day.label)
+  claim originals.words() == last_words((old originals).words(), result, day.label)
 
   (written, rows) = tasks_of(day)
   var tasks =
@@ -475,5 +493,5 @@ pub fn of(plan: Plan, day: Day, earlier_days: Int, edit original: Original?) -> 
 
   prove time_of(tasks) == time_on(day) or has_bare_number(day)
 
-  under_headings(plan, day.label, tasks, edit original)
+  under_headings(plan, day.label, tasks, edit originals)
 }
