@@ -1320,3 +1320,21 @@ test "no column of activities is dropped, however little it has" (
 
   expect found[0] == found[1]
 }
+
+const four_days = "{plain}\nMo-Do | Zinken | 32"
+
+test "the rest of the form doesn't explain a day" {
+  sketch = each(
+    "Name | Anna\nBerufsschule | Freitag\n\n{four_days}",
+    "{four_days}\n\n9.10.2026 | Auszubildende | Ausbilder | Berufsschule",
+    "{four_days}\nFreitag nächster Woche habe ich Urlaub.",
+    "{four_days}\nFreitag war ich krank",
+  )
+  expect findings(sketch) == ["Verbindungen 32:00", "Fri 2026-10-09 nothing recorded"]
+}
+
+test "the date on which the master checked a row isn't its day" {
+  rows = ["5.10.", "6.10.", "7.10.", "8.10."].map(day => "{day} | Zinken | 8 | 9.10.")
+  expect findings("Datum | Tätigkeit | Stunden | Geprüft am\n{rows.join("\n")}")
+    == ["Verbindungen 32:00", "Fri 2026-10-09 nothing recorded"]
+}
