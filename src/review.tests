@@ -1338,3 +1338,94 @@ test "the date on which the master checked a row isn't its day" {
   expect findings("Datum | Tätigkeit | Stunden | Geprüft am\n{rows.join("\n")}")
     == ["Verbindungen 32:00", "Fri 2026-10-09 nothing recorded"]
 }
+
+type Scrap = day(Weekday) | date(Weekday) | mark(is_school: Bool) | words(Pick) | blank
+
+const some_remarks: [Str] = [
+  "Anna",
+  "war ich krank",
+  "Berufsschule Nord",
+  "\"",
+  "Urlaub 2027 geplant",
+  "Zinken",
+]
+
+fn Scrap.text(self) -> Text {
+  match self {
+    :day(day) => day.names[0]
+    :date(day) => "{5 + Int(day)}.10.2026"
+    :mark(is_school) => if is_school { "Berufsschule" } else { "Urlaub" }
+    :words(pick) => some_remarks[pick]
+    :blank => ""
+  }
+}
+
+// Returns true if the scraps are days, which include this one, and then marks.
+fn is_marked_day(scraps: [Scrap], day: Weekday) -> Bool {
+  written = scraps.filter(scrap => scrap is not :blank and scrap != :words(3))
+  first = written.find_where(scrap => scrap is :mark(_)) else return false
+  written[..first].all(scrap => scrap is :day(_) | :date(_))
+    and written[first..].all(scrap => scrap is :mark(_))
+    and written.any(scrap => scrap == :day(day) or scrap == :date(day))
+}
+
+type Scraps = List<[Scrap; 3]> where it.size <= 3
+
+test "outside the report's table, just a day and a mark explain that day, and nothing moves hours" (
+  above: Scraps,
+  below: Scraps,
+  is_table: Bool,
+) {
+  texts = [above, below].map(
+    rows => rows
+      .map(row => {
+        row.map(scrap => scrap.text()).join(if is_table { " | " } else { " " })
+      })
+      .join("\n")
+  )
+
+  work = "{with_place}\nmontag | | Zinken | 8\ndienstag | | | \nfreitag | | | "
+  review = review_of(["{texts[0]}\nWochenbericht\n{work}\n\n{texts[1]}"])
+  expect review.tally.skills == [8 * 60, 0, 0]
+  for day in Weekday.all[1..5] {
+    is_listed = review.unexplained_days.any(date => Weekday.of(date) == day)
+    expect is_listed or (above + below).any(row => is_marked_day(row, day))
+  }
+}
+
+table CheckHeading | upper: Str   | lower: Str {
+  plain            | "Geprüft am" | "^Geprüft am"
+  short            | "geprüft:"   | ""
+  above            | "Geprüft"    | "Datum"
+  below            | "Datum"      | "GEPRUEFT (Ausbilder)"
+}
+
+type CheckDay = Int where 5 <= it <= 19
+
+test "a column of the master's dates changes nothing" (
+  week: [(Hours?, CheckDay?); 5],
+  heading: CheckHeading,
+  place: SidePlace,
+  has_two_rows: Bool,
+  is_dated: Bool,
+) {
+  title = each("Tätigkeit", "Arbeit")
+  var rows: List<(Text, List<Text>)> = [(heading.upper, ["Datum", title, "Stunden"])]
+  if has_two_rows or heading is :below {
+    rows.push((heading.lower, ["^Datum", "^{title}", "^Stunden"]))
+  }
+
+  for at, (hours, checked) in week {
+    day = if is_dated { "{5 + at}.10." } else { "{Weekday.all[at].names[0]}" }
+    cells: List<Text> = if hours is some(number) {
+      [day, "Lack", "{number}"]
+    } else {
+      [day, "", ""]
+    }
+
+    rows.push((checked.map(number => "{number}.10.2026") else "", cells))
+  }
+
+  with_dates = rows.map(((date, cells)) => cells[..place] + [date] + cells[place..])
+  expect findings(down(with_dates)) == findings(down(rows.map(row => row.1)))
+}
