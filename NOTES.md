@@ -36,6 +36,7 @@ None.
 - A day that's named again just below in another way, as "Montag" and then "5.10.", is one day, if it has a number there and the same remark.
 - Lines under a school heading, such as "Montag (Berufsschule)" or a line "Berufsschule" with no hours, are school. A line "Betrieb" ends any such line that's school by its own words. "Urlaub" with no hours and then "Zinken 4" are one activity, which is leave.
 - A row that's only a school mark explains its day. One with no activity that's marked as both school and leave is leave. A dash is no activity, but one in a side column ends the mark above it.
+- A day in a paragraph, or in a table with no headings and no hours, has no entries if they'd explain it and it isn't just that day and a mark. A ditto below "Montag war ich krank" is still left for the master. Other words there, such as "Freitag: Zinken", are an activity without hours. Rows above a table's first headings are such a table, and so is one that continues such a table.
 - A day with nothing written under a school title is still unexplained. Each line of a paragraph with line breaks counts as a paragraph, and a merged row names a day if it begins with one.
 - Words under a school column heading are an activity, whatever else the heading says. A row with text there and in the workshop's column, or merged over both, is left for the master even if a title or a side cell makes it school, unless the workshop's text is a school mark. The heading still holds where its table goes on without headings.
 - Hours in the school's column of hours mark their own row only. A row with hours in both columns has no mark. Hours that are merged over both are left for the master.

@@ -27,7 +27,8 @@ data Column {
   holds_breaks: Bool = false,
 }
 
-pub type Layout { columns: List<Column> }
+// A loose one was found in rows that have no headings and no hours.
+pub type Layout { columns: List<Column>, pub readonly is_loose: Bool = false }
 
 const day_headings: [Str] = ["tag", "tage", "wochentag", "arbeitstag", "datum"]
 
@@ -83,6 +84,10 @@ pub fn may_be_hours(cell: Cell) -> Bool {
   claim if is_hours(cell) { result }
 
   is_hours(cell) or hours.looks_like_time(cell.text()) and not labels.has_real_date(cell.text())
+}
+
+pub fn have_no_hours(rows: [Row]) -> Bool {
+  not rows.any(row => row.cells.any(cell => may_be_hours(cell)))
 }
 
 pub fn is_day(plan: Plan, cell: Cell) -> Bool {
@@ -311,7 +316,8 @@ pub fn Layout.under(plan: Plan, heading: Row, rows: [Row], upper: Row? = none) -
 // Finds the columns of rows that have no heading.
 pub fn Layout.guess(plan: Plan, rows: [Row]) -> Layout? {
   fullest = try rows.max_by(row => (row.cells.any(cell => is_day(plan, cell)), row.cells.size))
-  Layout { columns: fullest.cells.map(cell => column_of(cell, :unknown)) }.completed(plan, rows)
+  columns = fullest.cells.map(cell => column_of(cell, :unknown))
+  Layout { columns, is_loose: have_no_hours(rows) }.completed(plan, rows)
 }
 
 pub fn Layout.has(self, role: Role) -> Bool { @columns.any(column => column.role == role) }

@@ -104,6 +104,19 @@ fn Day.share_last_hours(edit self, line: Line) {
   above.settings.extend(line.settings)
 }
 
+// A loose table may be the rest of the form, so its rows are never more of a day in the report.
+// They can still be the title of rows that name no day.
+fn Day.stands_apart_from(self, line: Line) -> Bool {
+  above = @lines.last() else return false
+  above.is_loose_row() != line.is_loose_row() and (line.is_loose_row() or not line.label.is_empty())
+}
+
+// Returns true if the day is only in loose lines, and none is just that day and a mark.
+pub fn Day.is_named_in_passing(self, plan: Plan) -> Bool {
+  @lines.all(line => line.is_loose)
+    and not @lines.any(line => not line.label.is_empty() and labels.is_marked_day(plan, line.text))
+}
+
 fn group(plan: Plan, all: [Line]) -> List<Day> {
   claim every measure: Measure { are_made_of(result, all, measure) }
 
@@ -118,7 +131,7 @@ fn group(plan: Plan, all: [Line]) -> List<Day> {
     } else if line.shares_hours and line.hours.is_empty() and not day.lines.is_empty() {
       day.share_last_hours(line)
       if is_new_label { day.add_title(plan, line.label) }
-    } else if is_new_label or not day.totals.is_empty() {
+    } else if is_new_label or not day.totals.is_empty() or day.stands_apart_from(line) {
       days.push(Day { ..Day.titled(plan, line.label), lines: [line] })
     } else {
       day.lines.push(line)
@@ -198,11 +211,14 @@ fn Held.pass_line(edit self, plan: Plan, edit line: Line, title: Str, week: Week
 }
 
 // "Montag" and then "5.10." below it are one day, or its total could count as more hours. A date
-// with no number beside it stays apart, since it may be a signature's.
+// with no number beside it stays apart, since it may be a signature's. So does a loose row
+// such as "Berufsschule | Montag", whose day follows a caption.
 fn Day.goes_on_in(self, next: Day, week: Week) -> Bool {
   weekdays = @label.days(week)
   @totals.is_empty()
     and next.records_time()
+    and not (@lines.all(line => line.is_loose)
+      and @lines.any(line => not line.text.starts_with(line.label)))
     and not weekdays.is_empty()
     and next.label.days(week) == weekdays
     and next.label.remark == @label.remark

@@ -60,6 +60,14 @@ fn weekday_at(plan: Plan, tokens: [Text]) -> Weekday? {
 
 pub fn Label.has_day(self) -> Bool { not (@weekdays.is_empty() and @dates.is_empty()) }
 
+// Returns true for "Freitag: Urlaub". A remark leaves out numbers, but they're words of a mark.
+pub fn is_marked_day(plan: Plan, text: Str) -> Bool {
+  label = Label.parse(plan, text)
+  label.has_day()
+    and marks.is_mark(plan, label.remark)
+    and words.plain(text).ends_with(label.remark)
+}
+
 pub fn Label.add(edit self, other: Label) {
   @weekdays.extend(other.weekdays)
   @dates.extend(other.dates)

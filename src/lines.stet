@@ -24,6 +24,7 @@ pub data Line {
   shares_total: Bool = false,   // So is its total.
   source: Source = :prose,
   is_table_title: Bool = false,
+  is_loose: Bool = false,        // It's a paragraph, or in a table with no headings and no hours.
   settings: List<Setting> = [],  // It has one for each of the report's rows that it's made of.
 }
 
@@ -35,6 +36,8 @@ pub fn Line.is_total(self) -> Bool {
     or labels.is_total(activity) and (@repeats_label or not labels.has_remark(@label))
     or @has_number() and not has_text(@activity) and labels.names_only_time(@label)
 }
+
+pub fn Line.is_loose_row(self) -> Bool { @is_loose and @source is not :prose }
 
 pub fn Line.has_number(self) -> Bool {
   @hours.any(amount => amount.is_number) or @total.any(amount => amount.is_number)
@@ -150,7 +153,7 @@ pub fn of(plan: Plan, blocks: [Block]) -> List<Line> {
 fn Reader.add_prose(edit self, text: Str) {
   claim rows_among(@lines) == rows_among(old @lines) and @plan == old @plan
 
-  @lines.push(Line { text, label: text })
+  @lines.push(Line { text, label: text, is_loose: true })
   @is_open = false
 }
 
@@ -292,9 +295,10 @@ fn Reader.add(edit self, section: Section, is_next_part: Bool) {
   }
 
   may_hold_time = @layout is not none or rows.any(row => columns.mentions_hours(row))
-  start = first_day(@plan, rows) else return @skip(rows, may_hold_time)
-  layout = Layout.guess(@plan, rows[start..]) else return @skip(rows, may_hold_time: true)
-  @skip(rows[..start], may_hold_time or layout.goes_on_in(@plan, rows[..start]))
+  start = first_day(@plan, rows) else return @skip(rows, may_hold_time, is_loose: true)
+  layout = Layout.guess(@plan, rows[start..])
+    else return @skip(rows, may_hold_time: true, is_loose: columns.have_no_hours(rows[start..]))
+  @skip(rows[..start], may_hold_time or layout.goes_on_in(@plan, rows[..start]), layout.is_loose)
   @add_rows(layout, rows[start..])
 }
 
@@ -343,7 +347,7 @@ fn Reader.follow_title(edit self, row: Row) {
   if is_table_title(@plan, row) { @has_school_title = marks.is_school(@plan, row.text()) }
 }
 
-fn Reader.skip(edit self, rows: [Row], may_hold_time: Bool) {
+fn Reader.skip(edit self, rows: [Row], may_hold_time: Bool, is_loose: Bool = false) {
   claim rows_among(@lines) == rows_among(old @lines) + texts_of(rows)
   claim every row in rows {
     if may_hold_time
@@ -365,6 +369,7 @@ fn Reader.skip(edit self, rows: [Row], may_hold_time: Bool) {
       text,
       label: text,
       source: if is_unclear { :unclear_row } else { :other_row },
+      is_loose,
     })
   }
 }
@@ -629,6 +634,7 @@ fn line_of(plan: Plan, layout: Layout, row: Row) -> Line {
     shares_hours: hours.any(cell => cell.is_continued),
     shares_total: layout.cells(row, :total).any(cell => cell.is_continued),
     is_table_title: is_table_title(plan, row),
+    is_loose: layout.is_loose,
     source: if layout.has_stray_hours(row) { :unclear_row } else { :report_row },
   }
 

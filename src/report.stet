@@ -276,7 +276,7 @@ fn Report.add_day(
 
   if marks.is_workshop(day.label.remark) { originals.end_doubt() }
   before = @time()
-  if day.label.has_day() or day.records_time() {
+  if day.records_time() or day.label.has_day() and not is_passed_over(plan, day, originals) {
     tasks = work.of(plan, day, before, edit originals)
     spec first = @entries.size
     spec above = last_words(@entries, sources)
@@ -293,15 +293,28 @@ fn Report.add_day(
       is_entry_for(@entries[at], tasks[at - first], plan, day.label.days(@week))
         and tasks[at - first].follows(day.label, last_words(@entries[..at], sources[..at]))
     }
-
-    work.doubt_after(plan, day, edit originals)
   } else {
     prove every line in day.lines {
       hours.time_in(line.hours) == 0 and hours.time_in(line.total) == 0
     }
   }
 
+  if day.records_time() or day.label.has_day() { work.doubt_after(plan, day, edit originals) }
   @check_totals(day, @time() - before)
+}
+
+// A day that's named in passing has no entries if one would explain it.
+fn is_passed_over(plan: Plan, day: Day, originals: Originals) -> Bool {
+  if not day.is_named_in_passing(plan) { return false }
+  var trial = copy originals
+  work.of(plan, day, 0, edit trial).any(task => {
+    classify.verdict(
+      plan,
+      task.heading,
+      task.wording_or(day.label.remark),
+      task.standing(),
+    ) is :school | :leave
+  })
 }
 
 // The entry has the task's time, and goes where the task's own rows send it.

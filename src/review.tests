@@ -1329,6 +1329,7 @@ test "the rest of the form doesn't explain a day" {
     "{four_days}\n\n9.10.2026 | Auszubildende | Ausbilder | Berufsschule",
     "{four_days}\nFreitag nächster Woche habe ich Urlaub.",
     "{four_days}\nFreitag war ich krank",
+    "{four_days}\n\nFreitag | Urlaub Anna\nSamstag | Samstag\nSonntag | Sonntag",
   )
   expect findings(sketch) == ["Verbindungen 32:00", "Fri 2026-10-09 nothing recorded"]
 }
@@ -1337,6 +1338,52 @@ test "the date on which the master checked a row isn't its day" {
   rows = ["5.10.", "6.10.", "7.10.", "8.10."].map(day => "{day} | Zinken | 8 | 9.10.")
   expect findings("Datum | Tätigkeit | Stunden | Geprüft am\n{rows.join("\n")}")
     == ["Verbindungen 32:00", "Fri 2026-10-09 nothing recorded"]
+}
+
+test "a day and then just a mark explain that day, wherever they stand" {
+  text = each(
+    "Freitag: Urlaub",
+    "Fr Berufsschule",
+    "Freitag, den 9.10.2026 – in der Schule",
+    "Freitag | krank",
+    "9.10. | Urlaub",
+    "Name | Anna\nFr | Urlaub",
+  )
+  expect findings(each("{text}\n\n{four_days}", "{four_days}\n\n{text}")) == ["Verbindungen 32:00"]
+}
+
+test "a report with no headings and no hours is still read" {
+  expect findings("Mo-Mi | Urlaub\nDo | Zinken\nFr | war krank")
+    == ["Thu 2026-10-08 no hours", "Fri 2026-10-09 nothing recorded", "2026-W41 Thu Zinken"]
+}
+
+test "other words still explain a day in a table that has headings or hours, or continues one" {
+  sketch = each(
+    "{four_days}\nSeite 2\nFr | war krank | ",
+    "{four_days}\n\nTag | Tätigkeit\nFr | war krank",
+    "{four_days}\n\nFreitag (war krank) | Tätigkeit | Stunden",
+    "Mo-Do | Zinken | 32\nFr | war krank | ",
+  )
+  expect findings(sketch) == ["Verbindungen 32:00"]
+}
+
+test "a day's title holds for its table, whatever else it says" {
+  title = each("Freitag war ich in der Berufsschule", "Freitag | Berufsschule Nord\n")
+  expect findings("{four_days}\n\n{title}\nTätigkeit | Stunden\nLack | 6")
+    == ["Verbindungen 32:00", "School 6:00"]
+}
+
+test "the form's day of school isn't part of the same day in the table beside it" {
+  form = "Berufsschule | Montag"
+  (row, found) =
+    each(("Zinken | 8", "Verbindungen 8:00"), (" | ", "Mon 2026-10-05 nothing recorded"))
+  expect two_days("Montag | {row}\nDi | krank | ", top: "{form}\n\n{plain}") == [found]
+  expect two_days("Di | krank | \nMontag | {row}\n\n{form}", top: plain) == [found]
+}
+
+test "a ditto below a remark of leave is left for the master" {
+  expect two_days("Mo | Zinken | 4\nMontag war ich dann krank\n{plain}\nDi | \" | 8", plain).last()
+    == "8:00 2026-W41 Tue Zinken [Verbindungen or leave]"
 }
 
 type Scrap = day(Weekday) | date(Weekday) | mark(is_school: Bool) | words(Pick) | blank
@@ -1387,9 +1434,13 @@ test "outside the report's table, just a day and a mark explain that day, and no
   work = "{with_place}\nmontag | | Zinken | 8\ndienstag | | | \nfreitag | | | "
   review = review_of(["{texts[0]}\nWochenbericht\n{work}\n\n{texts[1]}"])
   expect review.tally.skills == [8 * 60, 0, 0]
+
+  // A table whose days run across is read by its columns.
+  turned = [above, below].flat_map(rows => List.filled_by(3, at => rows.map(row => row[at])))
   for day in Weekday.all[1..5] {
-    is_listed = review.unexplained_days.any(date => Weekday.of(date) == day)
-    expect is_listed or (above + below).any(row => is_marked_day(row, day))
+    expect review.unexplained_days.any(date => Weekday.of(date) == day)
+      or (above + below).any(row => is_marked_day(row, day))
+      or is_table and turned.any(column => is_marked_day(column, day))
   }
 }
 
