@@ -6,9 +6,9 @@ import ./marks
 import ./plan { Plan }
 import ./words
 
-// `total` is the column in which the chambers' forms repeat each day's sum. Nothing has said yet
-// what an `unknown` column is.
-pub type Role = day | activity | hours | total | other | unknown
+// `total` is the column in which the chambers' forms repeat each day's sum. `checked` has the
+// master's own dates. Nothing has said yet what an `unknown` column is.
+pub type Role = day | activity | hours | total | checked | other | unknown
 
 // What heads a column. `upper` is empty unless there are two rows of headings.
 pub data Headings { lower: Text = "", upper: Text = "" }
@@ -64,6 +64,12 @@ fn role_of(heading: Str) -> Role {
 const job_headings: [Str] = ["auftrag", "auftragsnr", "auftragsnummer", "kommission", "projekt"]
 
 fn names_job(heading: Str) -> Bool { job_headings.has(words.split(heading).first() else "") }
+
+fn names_check(heading: Str) -> Bool { words.split(heading).first() is some("geprueft") }
+
+pub fn begins_with_check(row: Row) -> Bool {
+  row.cells is [first, ..] and names_check(first.text())
+}
 
 fn names_half_day(heading: Str) -> Bool {
   words.split(heading).first() is some("vormittag" | "vormittags" | "nachmittag" | "nachmittags")
@@ -132,13 +138,20 @@ pub fn is_heading(plan: Plan, row: Row) -> Bool {
 
 fn may_head_school(plan: Plan, row: Row) -> Bool {
   row.cells.any(cell => marks.is_school(plan, cell.text()))
-    and not row.cells.any(cell => is_day(plan, cell) or may_be_hours(cell))
+    and has_only_words(plan, row)
     and not labels.is_total(row.text())
 }
 
-// Such a row only heads a table that's known to have days and hours.
-pub fn heads_days_and_school(plan: Plan, row: Row) -> Bool {
-  roles_in(row).has(:day) and may_head_school(plan, row)
+fn has_only_words(plan: Plan, row: Row) -> Bool {
+  not row.cells.any(cell => is_day(plan, cell) or may_be_hours(cell))
+}
+
+// Returns true for "Tag | Berufsschule | Aufwand" or "Datum | Arbeit | Aufwand | Geprüft". Such a
+// row only heads a table that's known to have days and hours.
+pub fn may_be_top(plan: Plan, row: Row) -> Bool {
+  roles_in(row).has(:day)
+    and has_only_words(plan, row)
+    and row.cells.any(cell => marks.is_school(plan, cell.text()) or names_check(cell.text()))
 }
 
 // "Montag | Tätigkeit | Std." heads a day's table, but is an entry in one whose `top` has a column
@@ -205,7 +218,7 @@ pub fn adds_headings(plan: Plan, heading: Row, row: Row) -> Bool {
       or row.cells.size > heading.cells.size
         and row.cells.any(cell => mentions_workshop(cell.text()))
         and row.cells.any(cell => marks.speaks_of_school(plan, cell.text())))
-    and not row.cells.any(cell => is_day(plan, cell) or may_be_hours(cell))
+    and has_only_words(plan, row)
 }
 
 fn cell_above(upper: Row, lower: Row, index: Int) -> Cell? {
@@ -214,7 +227,8 @@ fn cell_above(upper: Row, lower: Row, index: Int) -> Cell? {
   upper.cells.first_where(cell => covers(column_of(cell, :unknown), column))
 }
 
-// A row that writes one of the upper headings out again starts afresh, wherever it has text.
+// A row that writes one of the upper headings out again starts afresh, wherever it has text. But
+// "Datum" under Geprüft is still the master's.
 fn headings_of(lower: Row, upper: Row?) -> List<Headings> {
   above = List.filled_by(lower.cells.size, index => {
     if upper is some(row) and cell_above(row, lower, index) is some(cell) {
@@ -230,10 +244,8 @@ fn headings_of(lower: Row, upper: Row?) -> List<Headings> {
 
   List.filled_by(lower.cells.size, index => {
     text = lower.cells[index].text()
-    Headings {
-      lower: text,
-      upper: if starts_afresh and not text.is_empty() { "" } else { above[index] },
-    }
+    is_replaced = starts_afresh and not text.is_empty() and not names_check(above[index])
+    Headings { lower: text, upper: if is_replaced { "" } else { above[index] } }
   })
 }
 
@@ -291,8 +303,13 @@ pub fn Layout.under(plan: Plan, heading: Row, rows: [Row], upper: Row? = none) -
   has_lengths = roles.count(role => role == :hours)
     > mains.count(text => role_of(text) == :hours and may_be_clock(text))
   var columns = List.filled_by(all.size, index => {
-    role = if has_lengths and may_be_clock(mains[index]) { Role.other } else { roles[index] }
     headings = all[index]
+    role = match roles[index] {
+      :day | :unknown if headings.any(names_check) => Role.checked
+      _ if has_lengths and may_be_clock(mains[index]) => Role.other
+      else => roles[index]
+    }
+
     Column {
       ..column_of(heading.cells[index], role),
       headings,
@@ -459,7 +476,7 @@ pub fn Layout.side_cells(self, row: Row) -> List<(Int, Cell)> {
   for index, cell in row.cells {
     if cell.lines.is_empty() { continue }
     place = @place_of(row, index) else @columns.size
-    if place == @columns.size or @columns[place].role is :other | :unknown {
+    if place == @columns.size or @columns[place].role is :checked | :other | :unknown {
       found.push((place, cell))
     }
   }

@@ -77,13 +77,14 @@ pub spec fn sum_without_totals(lines: [Line], measure: Measure) -> Int {
 data Section { heading: Row?, rows: List<Row>, upper: Row? = none }
 
 // `form` goes up whenever the columns change. Since then, `side_texts` has the last text in each
-// side column that a ditto mark can repeat.
+// side column that a ditto mark can repeat. `checks` has the cells under Geprüft so far.
 type Reader {
   plan: read Plan,
   lines: List<Line> = [],
   layout: Layout? = none,
   form: Int = 0,
   side_texts: Map<Int, Text> = Map(),
+  checks: Set<(u32, Text)> = Set(),
   first_title: Text? = none,
   has_school_title: Bool = false,  // The last title in or just above this table is a school mark.
   is_open: Bool = false,           // The last thing read is a table that runs down in `layout`.
@@ -129,7 +130,7 @@ pub fn of(plan: Plan, blocks: [Block]) -> List<Line> {
         reader.is_unbroken = false
       }
       :inside(row) => {
-        if not reader.is_between_parts(blocks, at) { reader.add_prose(label_in(plan, row)) }
+        if not reader.is_between_parts(blocks, at) { reader.add_prose(reader.label_in(row)) }
         if not repeats_place(blocks, at) { reader.is_unbroken = false }
       }
       :table(rows) => {
@@ -183,10 +184,12 @@ fn Reader.is_between_parts(self, blocks: [Block], at: Int) -> Bool {
   repeats_place(blocks, at) and blocks[at..] is [_, :table(rows), ..] and @is_next_part(rows)
 }
 
-// A table inside a row is for that row's day, and not for the outer table's last.
-fn label_in(plan: Plan, row: Row) -> Text {
-  if row.cells.first_where(cell => columns.is_day(plan, cell)) is some(day) { return day.text() }
-  lines_of(row.cells).last() else ""
+// A table inside a row is for that row's day, and not for the outer table's last or the master's
+// date.
+fn Reader.label_in(self, row: Row) -> Text {
+  cells = row.cells.filter(cell => not @checks.has((cell.column, cell.text())))
+  if cells.first_where(cell => columns.is_day(@plan, cell)) is some(day) { return day.text() }
+  lines_of(cells).last() else if cells.size < row.cells.size { "Geprüft" } else { "" }
 }
 
 fn is_school_title(plan: Plan, block: Block) -> Bool {
@@ -280,12 +283,20 @@ fn Reader.add(edit self, section: Section, is_next_part: Bool) {
 
   rows = section.rows
   if section.heading is some(heading) {
-    layout = section.layout_under(@plan, heading) else return @skip(rows, may_hold_time: true)
+    layout = section.layout_under(@plan, heading)
+      else return @skip(rows, may_hold_time: true, top: heading)
     @add_heading(layout, heading)
     return @add_rows(layout, rows)
   }
 
-  if under_school_heading(@plan, rows) is some(layout) {
+  if rows is [top, ..]
+      and columns.begins_with_check(top)
+      and columns.have_no_hours(rows)
+      and not is_next_part {
+    return @skip(rows, may_hold_time: false, is_loose: true, top)
+  }
+
+  if under_first_row(@plan, rows) is some(layout) {
     @skip(rows[..1], may_hold_time: false)
     return @add_rows(layout, rows[1..])
   }
@@ -303,9 +314,9 @@ fn Reader.add(edit self, section: Section, is_next_part: Bool) {
 }
 
 // Returns the layout of `rows` if they begin with headings such as "Tag | Berufsschule | Aufwand".
-fn under_school_heading(plan: Plan, rows: [Row]) -> Layout? {
+fn under_first_row(plan: Plan, rows: [Row]) -> Layout? {
   first = try rows.first()
-  if not columns.heads_days_and_school(plan, first) or first_day(plan, rows) is none { return none }
+  if not columns.may_be_top(plan, first) or first_day(plan, rows) is none { return none }
   layout = try Layout.under(plan, first, rows[1..])
   if layout.has(:hours) { layout } else { none }
 }
@@ -347,7 +358,14 @@ fn Reader.follow_title(edit self, row: Row) {
   if is_table_title(@plan, row) { @has_school_title = marks.is_school(@plan, row.text()) }
 }
 
-fn Reader.skip(edit self, rows: [Row], may_hold_time: Bool, is_loose: Bool = false) {
+// A row is for the day that it begins with, unless its `top` says that's the master's date.
+fn Reader.skip(
+  edit self,
+  rows: [Row],
+  may_hold_time: Bool,
+  is_loose: Bool = false,
+  top: Row? = none,
+) {
   claim rows_among(@lines) == rows_among(old @lines) + texts_of(rows)
   claim every row in rows {
     if may_hold_time
@@ -359,6 +377,7 @@ fn Reader.skip(edit self, rows: [Row], may_hold_time: Bool, is_loose: Bool = fal
 
   @is_open = false
   if not are_blank(rows) { @is_unbroken = false }
+  is_checked = top is some(first) and columns.begins_with_check(first)
   for row in rows {
     @follow_title(row)
     text = row.text()
@@ -367,7 +386,7 @@ fn Reader.skip(edit self, rows: [Row], may_hold_time: Bool, is_loose: Bool = fal
       and row.cells.any(cell => columns.may_be_hours(cell))
     @lines.push(Line {
       text,
-      label: text,
+      label: if is_checked { "Geprüft {text}" } else { text },
       source: if is_unclear { :unclear_row } else { :other_row },
       is_loose,
     })
@@ -462,6 +481,7 @@ fn Reader.add_rows(edit self, take layout: Layout, rows: [Row]) {
 }
 
 fn Reader.follow_sides(edit self, layout: Layout, row: Row) {
+  for cell in layout.cells(row, :checked) { @checks.add((cell.column, cell.text())) }
   for (column, cell) in layout.side_cells(row) {
     text = cell.text()
     if not ditto.is_ditto(text) and not labels.is_total(text) { @side_texts[column] = text }

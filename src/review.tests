@@ -1444,6 +1444,25 @@ test "outside the report's table, just a day and a mark explain that day, and no
   }
 }
 
+test "the master's date is no day where the columns are unclear, or have few known headings" {
+  signed = each("9.10.2026", "Freitag, 9.10.2026")
+  expect findings("{four_days}\n\nGeprüft am | von\n{signed} | Berufsschule")
+    == ["Verbindungen 32:00", "Fri 2026-10-09 nothing recorded"]
+  expect findings("Datum | Arbeit | Aufwand | Geprüft\nMo-Do | Zinken | 32 | {signed}")
+    == ["Verbindungen 32:00", "Fri 2026-10-09 nothing recorded"]
+  unclear = "Geprüft | Tag | Tätigkeit | A | B\n{signed} | | Urlaub | 1 | 2"
+  expect findings("{four_days}\n\n{unclear}")[1] == "Fri 2026-10-09 nothing recorded"
+}
+
+test "nor is it the day of a table inside its row" {
+  inner = xml_table(["Tätigkeit|Stunden", "Zinken|8"])
+  expect read_xml(xml_table(["Geprüft|Datum|Tätigkeit", "9.10.|5.10.|{inner}", "9.10.||{inner}"]))
+    == ["Mon 8 skill(0)", " 8 skill(0)"]
+}
+
+expect findings("{plain} | Geprüft\nMo-Do | Zinken | 32 | \nFr | Lack | | 8").last()
+  == `file "Fr Lack 8" isn't counted, as its columns are unclear`
+
 table CheckHeading | upper: Str   | lower: Str {
   plain            | "Geprüft am" | "^Geprüft am"
   short            | "geprüft:"   | ""
