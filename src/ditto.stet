@@ -51,6 +51,10 @@ pub spec fn Originals.words(self) -> Above {
   Above { nearest: words_of(@nearest(false)), work: words_of(@work) }
 }
 
+pub spec fn Originals.may_be_school(self, is_for_workshop: Bool) -> Bool {
+  @nearest(is_for_workshop) is some(original) and original.may_be_school
+}
+
 // Once the report names the workshop, a ditto only stands for the words.
 fn without_doubt(original: Original?) -> Original? {
   original.map(found => Original { ..found, may_be_school: found.has_topic, may_be_leave: false })

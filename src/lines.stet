@@ -499,6 +499,23 @@ fn Reader.marked_line(self, layout: Layout, subjects: Subjects, row: Row) -> Lin
   claim is_line_for(result, row, layout, subjects, @plan)
   claim if @has_school_title { result.settings[0].is_under_school }
 
+  // A row that has text in a column of school, or its hours in one, is never unmarked.
+  claim if has_hours_in(layout, row, subjects.school_hours)
+      or not result.is_table_title
+        and not is_label(@plan, layout, row)
+        and any cell in layout.cells_in(row, subjects.school) { has_text(cell.lines) } {
+    result.settings[0].is_under_school
+  }
+
+  // A ditto mark in a side cell has the signs of the text that it repeats.
+  claim every (column, cell) in layout.side_cells(row) {
+    if not subjects.school.has(column)
+        and ditto.is_ditto(cell.text())
+        and @side_texts.get(column) is some(above) {
+      any side in result.settings[0].sides { side.signs == marks.signs_in(@plan, above) }
+    }
+  }
+
   var line = line_of(@plan, layout, row)
   line.repeats_label = @lines.last_where(above => not above.label.is_empty())?.label == line.label
   is_title = line.is_table_title or is_label(@plan, layout, row)

@@ -322,16 +322,22 @@ fn Task.follow(edit self, plan: Plan, label: Label, edit originals: Originals) {
   claim if not @is_ditto(label)
       and ditto.can_be_repeated(@wording_or(label.remark))
       and Standing.of(@rows) is :school {
-    originals.nearest(false) is some(topic) and topic.may_be_school
+    originals.may_be_school(is_for_workshop: false)
   }
 
-  claim if @is_ditto(label)
-      and (old originals).nearest(@fills_workshop()) is some(topic)
-      and topic.may_be_school {
+  claim if @is_ditto(label) and (old originals).may_be_school(@fills_workshop()) {
     @standing() is not :unmarked or any row in @rows { row.is_in_workshop }
   }
 
-  for row in @rows { originals.end_doubt_in(row) }
+  for at, row in @rows {
+    invariant originals.words() == (old originals).words()
+    invariant (any done in @rows[..at] { done.is_in_workshop })
+      or originals.may_be_school(@fills_workshop())
+        == (old originals).may_be_school(@fills_workshop())
+
+    originals.end_doubt_in(row)
+  }
+
   if @is_ditto(label) {
     @repeats = originals.nearest(@fills_workshop())
   } else if ditto.can_be_repeated(@wording_or(label.remark)) {
