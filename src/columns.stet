@@ -154,33 +154,50 @@ pub fn may_be_top(plan: Plan, row: Row) -> Bool {
     and row.cells.any(cell => marks.is_school(plan, cell.text()) or names_check(cell.text()))
 }
 
-// "Montag | Tätigkeit | Std." heads a day's table, but is an entry in one whose `top` has a column
-// of days.
-pub fn is_table_heading(plan: Plan, row: Row, top: Row?) -> Bool {
-  if not is_heading(plan, row) { return false }
-  headings = top else return true
-  not (roles_in(headings).has(:day) and row.cells.any(cell => is_day(plan, cell)))
-    and (names_two(plan, row, roles_in(row)) or not is_left_unfilled(row, headings))
+// What a whole table says about which of its rows are headings.
+pub type Outline {
+  top: Row?,          // Its first row of headings that has one for the days, or else its first.
+  prints_unit: Bool,  // It has hours such as "8 Std.", so each row may come with that unit.
 }
 
-// Returns true if the row's word for time is only the "Std." that some forms print in each row, or
-// the name of a total in another column.
-fn is_left_unfilled(row: Row, top: Row) -> Bool {
+fn is_short_unit(text: Str) -> Bool { text.lower_ascii().trim_suffix(".") is "std" | "h" }
+
+fn has_hours_with_unit(row: Row) -> Bool {
+  row.cells.any(cell => {
+    cell.lines is [.., last]
+      and last.cut_last(' ').1 is some(unit)
+      and is_short_unit(unit)
+      and is_hours(cell)
+  })
+}
+
+pub fn Outline.of(plan: Plan, rows: [Row]) -> Outline {
+  printed = rows.find_where(row => has_hours_with_unit(row))
+  top = rows.first_where(row => roles_in(row).has(:day) and is_heading(plan, row))
+    else rows[..(printed else rows.size)].first_where(row => is_heading(plan, row))
+  Outline { top, prints_unit: printed is not none }
+}
+
+// "Montag | Tätigkeit | Std." heads a day's table, but is an entry in one that has a column of
+// days. Further down, a row of school may have the form's "Std.", or name a total that's left
+// empty.
+pub fn is_table_heading(plan: Plan, row: Row, outline: Outline) -> Bool {
+  if not is_heading(plan, row) { return false }
+  has_days = outline.top is some(top) and roles_in(top).has(:day)
+  if has_days and row.cells.any(cell => is_day(plan, cell)) { return false }
+  if names_two(plan, row, roles_in(row)) or outline.top == row { return true }
+  not (outline.prints_unit and row.cells.any(cell => is_short_unit(cell.text())))
+    and not (outline.top is some(top) and moves_hours(row, top))
+}
+
+fn moves_hours(row: Row, top: Row) -> Bool {
   if row.cells.size != top.cells.size { return false }
-  for index, cell in row.cells {
-    above = top.cells[index]
-    if role_of(cell.text()) is :hours | :total and role_of(above.text()) is :hours | :total {
-      return words.plain(cell.text()) is "std" | "h" and cell.lines != above.lines
-    }
+  above = roles_in(top)
+  for index, role in roles_in(row) {
+    if role is :hours | :total and above[index] is :hours | :total { return false }
   }
 
   true
-}
-
-// Returns the table's first row of headings that has one for the days, or else its first.
-pub fn top_of(plan: Plan, rows: [Row]) -> Row? {
-  rows.first_where(row => roles_in(row).has(:day) and is_heading(plan, row))
-    else rows.first_where(row => is_heading(plan, row))
 }
 
 pub fn mentions_hours(row: Row) -> Bool { roles_in(row).has(:hours) }

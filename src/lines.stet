@@ -1,5 +1,5 @@
 // Turns a document's paragraphs and tables, whatever their layout, into one list of lines.
-import ./columns { Layout, Role }
+import ./columns { Outline, Layout, Role }
 import ./ditto
 import ./document { Block, Cell, Row }
 import ./hours { Amount, Minutes }
@@ -98,7 +98,7 @@ spec fn rows_among(all: [Line]) -> [Text] {
 spec fn texts_of(rows: [Row]) -> [Text] { rows.map(row => row.text()) }
 
 spec fn is_heading_in(plan: Plan, rows: [Row], row: Row) -> Bool {
-  columns.is_table_heading(plan, row, columns.top_of(plan, rows))
+  columns.is_table_heading(plan, row, Outline.of(plan, rows))
 }
 
 pub fn of(plan: Plan, blocks: [Block]) -> List<Line> {
@@ -248,14 +248,14 @@ fn sections(plan: Plan, rows: [Row]) -> List<Section> {
   claim result.flat_map(section => section.rows)
     == rows.filter(row => not is_heading_in(plan, rows, row))
 
-  top = columns.top_of(plan, rows)
+  outline = Outline.of(plan, rows)
   var found: List<Section> = [Section { heading: none, rows: [] }]
   for at, row in rows {
     invariant found.size > 0
       and found.flat_map(section => section.rows)
         == rows[..at].filter(done => not is_heading_in(plan, rows, done))
 
-    if columns.is_table_heading(plan, row, top) {
+    if columns.is_table_heading(plan, row, outline) {
       above = found[found.size - 1]
       found.push(Section {
         heading: row,

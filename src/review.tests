@@ -1193,8 +1193,10 @@ test "a school mark heads no column if its row may be an entry, a total or a sig
     "Mo | Berufsschule | Std.\nDi | Zinken | 8 Std.",
     top: " | Tätigkeit | Stunden",
   )[0] == "Verbindungen 8:00"
-  expect two_days("Mo | | \n | Berufsschule | Std.\n | Lack | 6\nDi | Zinken | 8", top: plain)[..2]
-    == ["Verbindungen 8:00", "School 6:00"]
+  rows = "Mo | Zinken | 1 Std.\n | Berufsschule | Std.\n | Lack | 6 Std.\nDi | Zinken | 8 Std."
+  expect two_days(rows, top: each(plain, "Tag | Tätigkeit | Std.", ""))[..2]
+    == ["Verbindungen 9:00", "School 6:00"]
+  expect two_days("Mo-Di | Zinken | 8 Std.", top: " | Berufsschule | Std.") == ["School 8:00"]
   total = each("Summe | Berufsschule | ", "Berufsschule | Stunden | ", "Berufsschule | Summe | ")
   expect two_days("Mo | Lack | 6\n{total}\nDi | Zinken | 8", top: plain)
     == ["Verbindungen 8:00", "Oberflächen 6:00"]
