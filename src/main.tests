@@ -1,7 +1,7 @@
 // These tests run the real main, and the real Python, on a simulated machine.
 import file_details
 import server/scenarios { CommandResult, run_command, start_command, write_file }
-import ./samples { fodt, plan_text, xml_table }
+import ./samples { fodt, plan_text, xml_field, xml_table }
 
 // A report whose one row is for the whole week.
 fn report_for(week: Int, activity: Str) -> Text {
@@ -404,5 +404,108 @@ test "a decision can't name a ditto by its mark" with scenarios {
         line 8  no such entry counts
 
       """
+  })
+}
+
+// Returns the sheet's recorded hours, and then all from its unexplained days on.
+fn summary(sheet: Str) -> List<Text> {
+  sums = sheet.lines()[6..13].map(line => line.words().list()[..2].join(" "))
+  rest = sheet.cut_text("Missing weeks: none\n").1 else panic("no week is missing")
+  findings = rest.lines().filter(line => line.starts_with(" "))
+  sums.filter(sum => not sum.ends_with(" 0:00"))
+    + findings.map(line => line.words().list().join(" "))
+}
+
+fn paragraph(xml: Str) -> Text { "<text:p>{xml}</text:p>" }
+
+test "a form's fields are read in their place, and their prompts aren't" with scenarios {
+  prompts = ["Betrieb oder Berufsschule", "Tätigkeit oder Urlaub", "0:00"].map(
+    text => paragraph(xml_field(text, is_prompt: true))
+  )
+  rows: List<Text> = [
+    "Tag|Tätigkeit|Stunden|Lernort",
+    "Mo|Zinken|4|",
+    "|{paragraph(xml_field("Tür lackiert"))}|{paragraph(xml_field("4"))}|",
+    "Di|Zinken|8|{paragraph(xml_field("Berufsschule"))}",
+    "Mi|Tür {xml_field("lackiert")} und geölt|{paragraph(xml_field("7") + ",5")}|",
+    "Do|Montage|8|{prompts[0]}",
+    "Fr|{prompts[1]}|{prompts[2]}|",
+  ]
+  scenarios.run(main, autostart: false, () => {
+    write_file("plan", shop)
+    write_file("books/Anna/1.fodt", fodt(paragraph("KW {xml_field("41/2026")}") + xml_table(rows)))
+    expect summary(run_command("plan books --as-of 2026-10-12").stdout) == [
+      "Verbindungen 4:00",
+      "Oberflächen 11:30",
+      "Montage 8:00",
+      "School 8:00",
+      "Total 31:30",
+      "Fri 2026-10-09 nothing recorded",
+    ]
+  })
+}
+
+test "a week under a school heading is school, with no heading for its days" with scenarios {
+  week = xml_table([
+    "|Berufsschule|Stunden", "Mo|Zinken|8", "Di|Lackarten|8", "Mi|krank|8", "Do|Montageplanung|8",
+    "Fr|Mathe|6",
+  ])
+  scenarios.run(main, autostart: false, () => {
+    expect summary(printed_for([week])) == ["School 30:00", "Leave 8:00", "Total 38:00"]
+  })
+}
+
+test "dittos turn neither leave nor a topic of school into work" with scenarios {
+  first = xml_table([
+    "Tag|Ort|Tätigkeit|Stunden",
+    "Mo||Zinken|8",
+    "Di|Urlaub||8",
+    `Mi||"|8`,
+    `Do|Werkstatt|"|7`,
+    "Fr||Montage|6",
+  ])
+  second = xml_table([
+    "Tag|Betrieb|Berufsschule|Stunden",
+    "Mo|Tür lackiert und geölt||8",
+    "Di||Zinken|8",
+    `Mi|"||8`,
+    "Do||Mathe|8",
+    "Fr|dito||6",
+  ])
+  scenarios.run(main, autostart: false, () => {
+    expect summary(printed_for([first, second])) == [
+      "Verbindungen 15:00",
+      "Oberflächen 22:00",
+      "Montage 6:00",
+      "School 16:00",
+      "Leave 8:00",
+      "Unclassified 8:00",
+      "Total 75:00",
+      "8:00 2026-W41 Wed Zinken [Verbindungen or leave]",
+    ]
+  })
+}
+
+test "a day is unexplained though all the rest of the form names it" with scenarios {
+  parts = [
+    xml_table(["Name|Anna", "Berufsschule|Freitag"]),
+    xml_table([
+      "Datum|Tätigkeit|Stunden|Geprüft am",
+      "5.10.|Zinken|8|9.10.",
+      "6.10.|Tür lackiert|8|9.10.",
+      "7.10.|Montage|7|9.10.",
+    ]),
+    paragraph("Donnerstag: Urlaub"),
+    paragraph("Freitag nächster Woche habe ich Urlaub."),
+    xml_table(["9.10.2026|Auszubildende|Ausbilder|Berufsschule"]),
+  ]
+  scenarios.run(main, autostart: false, () => {
+    expect summary(printed_for([parts.join("")])) == [
+      "Verbindungen 8:00",
+      "Oberflächen 8:00",
+      "Montage 7:00",
+      "Total 23:00",
+      "Fri 2026-10-09 nothing recorded",
+    ]
   })
 }
