@@ -1,5 +1,8 @@
 # Reviews
 
+Each review describes the program at its commit. Since then, bugs 1, 7, 8, 9 and 10 have been fixed, within the
+limits that README.md gives. The others are open.
+
 ## 2027-01-07, at 222acd9
 
 I read all of the code and ran about 75 hand-written cases through the built program. They covered dittos

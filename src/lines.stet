@@ -480,6 +480,7 @@ fn Reader.add_rows(edit self, take layout: Layout, rows: [Row]) {
   @is_unbroken = true
 }
 
+// Keeps what a later ditto mark, or a table inside this row, has to know of its side cells.
 fn Reader.follow_sides(edit self, layout: Layout, row: Row) {
   for cell in layout.cells(row, :checked) { @checks.add((cell.column, cell.text())) }
   for (column, cell) in layout.side_cells(row) {

@@ -358,6 +358,9 @@ spec fn are_from(entries: [Entry], sources: [Source], all: [Day], plan: Plan, we
 
 // What a ditto could repeat after these entries.
 spec fn last_words(entries: [Entry], sources: [Source]) -> ditto.Above {
+  claim if result.nearest is some(activity) { ditto.can_be_repeated(activity) }
+  claim if result.work is some(activity) { ditto.can_be_repeated(activity) }
+
   if entries.size == 0 or sources.size == 0 { return ditto.Above { nearest: none, work: none } }
   last_words(entries[..entries.size - 1], sources[..sources.size - 1])
     .after(entries[entries.size - 1].activity, sources[sources.size - 1])
