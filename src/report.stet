@@ -217,6 +217,7 @@ fn Report.of_days(plan: Plan, week: Week, all: [Day]) -> Report {
       <= days.in_lines(all[..at], :written_time)
     invariant report.taught_time(plan) <= days.in_lines(all[..at], :unmarked_time)
 
+    // No later day takes a note away.
     invariant every done in all[..at] { report.quotes_unreadable_on(done) }
 
     // A ditto can only reach this report's own entries.

@@ -420,13 +420,12 @@ fn rows_passed_over(day: Day) -> List<(Setting, List<Sign>)> {
   var found = List<(Setting, List<Sign>)>()
   for line in reverse day.lines {
     if line.is_table_title { continue }
+    has_words = line.activity.any(text => ditto.can_be_repeated(text))
+    has_ditto = not has_words and line.activity.any(text => ditto.is_ditto(text))
     for row in reverse line.settings {
-      if row.has_activity and line.activity.any(text => ditto.can_be_repeated(text)) {
-        return found.reversed()
-      }
-
+      if row.has_activity and has_words { return found.reversed() }
       var signs = List<Sign>()
-      if not (row.has_activity and line.activity.any(text => ditto.is_ditto(text))) {
+      if not (row.has_activity and has_ditto) {
         if line.has_number() or row.is_bare_mark() {
           signs = row.sides.flat_map(side => side.signs)
         }
