@@ -509,3 +509,235 @@ test "a day is unexplained though all the rest of the form names it" with scenar
     ]
   })
 }
+
+test "closed days, a week that has just begun and one that hasn't" with scenarios {
+  files: List<(Text, Text)> = [
+    ("a", xml_table(["Datum|Tätigkeit|Stunden", "21.12.2026|Zinken|8", "22.12.2026|Zinken|8"])),
+    ("b", paragraph("Woche vom 4.1. bis 8.1.2027") + table_of(["Mo-Fr|Tür lackiert|40"])),
+    ("c", paragraph("KW 2/2027") + table_of(["Mo|Montage|8"])),
+    ("d", paragraph("KW 3/2027") + table_of(["Mo|Zinken|8"])),
+  ]
+  scenarios.run(main, autostart: false, () => {
+    write_file("plan", shop.replace("5.10.", "14.12.") + "\nclosed: 24.12.2026 to 1.1.2027")
+    for (name, body) in files { write_file("books/Anna/{name}.fodt", fodt(body)) }
+    expected = """
+      Anna
+      ====
+      Training from 2026-12-14 to 2029-07-31. 3 weeks counted as of 2027-01-13.
+
+      Hours
+        Skill         Recorded  Planned  Still to teach
+        Verbindungen     16:00   300:00          284:00
+        Oberflächen      40:00   240:00          200:00
+        Montage           8:00   400:00          392:00
+        School            0:00
+        Leave             0:00
+        Unclassified      0:00
+        Total            64:00
+
+      Skills not taught at all yet: none
+
+      Missing weeks
+        2026-W51  from 2026-12-14
+
+      Unexplained days
+        Wed 2026-12-23  nothing recorded
+
+      Nearly identical weeks: none
+
+      Files not counted
+        Anna/d.fodt  2027-W03 is outside the training so far
+
+      """
+    expect run_command("plan books --as-of 2027-01-13") == CommandResult { stdout: expected }
+  })
+}
+
+test "a copy is found though its days, its hours and its numbers differ" with scenarios {
+  long = "Zinken für die vier Schubkästen angerissen und sauber gesägt"
+  weeks = [
+    table_of(["Mo|{long}|8", "Di-Mi|3 Türen lackiert|16", "Do-Fr|Montage|16"]),
+    table_of(["Mo-Fr|Berufsschule|40"]),
+    table_of([
+      "Mo-Di|5 Türen lackiert|16",
+      "Mi|Berufsschule|8",
+      "Do|{long}|7",
+      "Fr|Küchenmontage Holm|9",
+    ]),
+  ]
+  scenarios.run(main, autostart: false, () => {
+    expect summary(printed_for(weeks)) == [
+      "Verbindungen 15:00",
+      "Oberflächen 32:00",
+      "Montage 25:00",
+      "School 48:00",
+      "Total 120:00",
+      "2026-W43 shares 88% of its words with 2026-W41",
+      "\"{long}\" in 2026-W41, 2026-W43",
+    ]
+  })
+}
+
+test "a twin in another layout counts once, and a file of two weeks isn't read" with scenarios {
+  twin = xml_table(["Std.|Tätigkeiten|Wochentag", "40:00|Zinken|Montag bis Freitag"])
+  scenarios.run(main, autostart: false, () => {
+    write_file("plan", "{shop}\napprentice Ben: 5.10.2026 to 31.7.2029")
+    write_file("books/Anna/a.fodt", report_for(41, "Zinken"))
+    write_file("books/Anna/b.fodt", fodt(paragraph("Woche ab 5.10.2026") + twin))
+    write_file("books/Anna/c.odt", "PK")
+    write_file("books/Anna/foto.jpg", "x")
+    write_file(
+      "books/Ben/a.fodt",
+      fodt(paragraph("KW 41/2026") + table_of(["12.10.2026|Montage|8"])),
+    )
+    result = run_command("plan books --as-of 2026-10-12")
+    expect result.exit_code == 1 and result.stderr.contains("Ben/a.fodt")
+    (anna, some(ben)) = result.stdout.cut_text("\n\nBen\n") else panic("there are two sheets")
+    expect summary(anna) == [
+      "Verbindungen 40:00",
+      "Total 40:00",
+      "Anna/b.fodt another file says the same for 2026-W41",
+      "Anna/c.odt it has to be saved as Flat XML (.fodt)",
+    ]
+    expect ben.contains("0 weeks counted") and ben.contains("\n  2026-W41  from 2026-10-05\n")
+    expect ben.ends_with("\n  Ben/a.fodt  it names both 2026-W41 and 2026-W42\n")
+  })
+}
+
+test "days across, compound words and hours in each notation" with scenarios {
+  week = xml_table([
+    "|Mo|Di|Mi|Do|Fr",
+    "Tätigkeit|Schwalbenschwanzzinken|Haustürlackierung|Montage im Krankenhaus|Erholungsurlaub|"
+      + "Grundschule: Hölzer sortiert",
+    "Stunden|7½ Std.|7:00–14:15|7 h 45 min|8|270 min",
+  ])
+  scenarios.run(main, autostart: false, () => {
+    expect summary(printed_for([week])) == [
+      "Verbindungen 7:30",
+      "Oberflächen 7:15",
+      "Montage 7:45",
+      "Leave 8:00",
+      "Unclassified 4:30",
+      "Total 35:00",
+      "4:30 2026-W41 Fri Grundschule: Hölzer sortiert",
+    ]
+  })
+}
+
+// Merges the first cell that has just `text` over two rows or columns.
+fn spanning(xml: Str, text: Str, direction: Str) -> Text {
+  (before, after) = xml.cut_text("<table:table-cell>{paragraph(text)}")
+  attribute = "table:number-{direction}-spanned='2'"
+  "{before}<table:table-cell {attribute}>{paragraph(text)}{after else panic("it has that cell")}"
+}
+
+test "a form with merged cells gets each kind of note" with scenarios {
+  var form = xml_table([
+    "Tag|Ausgeführte Arbeiten|Stunden|^",
+    "^|^|Einzel|Gesamt",
+    "Montag|Zinken|3|8",
+    "^|Tür lackiert|5|^",
+    "Dienstag|Montage|6|8",
+    "Mitwoch|Montage|7|7",
+    "Donnerstag|Zinken|7.30|",
+    "Freitag|Tür lackiert||6",
+  ]).replace("<table:table-cell>{paragraph("^")}</table:table-cell>", "<table:covered-table-cell/>")
+  for text in ["Tag", "Ausgeführte Arbeiten", "Montag", "8"] { form = spanning(form, text, "rows") }
+  week = spanning(form, "Stunden", "columns") + xml_table(["Nachtrag|2"])
+  scenarios.run(main, autostart: false, () => {
+    expect summary(printed_for([week])) == [
+      "Verbindungen 3:00",
+      "Oberflächen 11:00",
+      "Montage 13:00",
+      "Total 27:00",
+      "Wed 2026-10-07 nothing recorded",
+      "Thu 2026-10-08 no hours",
+      "2026-W41 Thu Zinken",
+      `Anna/41.fodt the total "8" at "Dienstag" isn't the sum of the hours above it`,
+      `Anna/41.fodt it's unclear which day "Mitwoch Montage 7 7" is for`,
+      `Anna/41.fodt the hours "7.30" for "Zinken" are unclear, and aren't counted`,
+      `Anna/41.fodt "Nachtrag 2" isn't counted, as its columns are unclear`,
+    ]
+  })
+}
+
+fn day_table(rows: [Str]) -> Text { xml_table(["Tätigkeit|Stunden"] + rows) }
+
+test "a table in each day's row has that day, and not the master's date" with scenarios {
+  week = xml_table([
+    "Geprüft am|Datum|Tätigkeit",
+    "9.10.|5.10.|{day_table(["Zinken|3", "Tür lackiert|5"])}",
+    "9.10.|6.10.|{paragraph("Berufsschule")}{day_table(["Lackarten|7"])}",
+    "9.10.|7.10.|{day_table(["Montage|8"])}",
+    "9.10.|8.10.|{day_table(["Zinken|6"])}",
+  ])
+  scenarios.run(main, autostart: false, () => {
+    expect summary(printed_for([week])) == [
+      "Verbindungen 9:00",
+      "Oberflächen 5:00",
+      "Montage 8:00",
+      "School 7:00",
+      "Total 29:00",
+      "Fri 2026-10-09 nothing recorded",
+    ]
+  })
+}
+
+test "columns of school and of its hours are school" with scenarios {
+  first = xml_table([
+    "Tag|Tätigkeit|Betrieb (Std.)|Schule (Std.)",
+    "Mo|Zinken||8",
+    `Di|"|7|`,
+    "Mi|Tür lackiert|4|-",
+    "|Lackarten|-|3",
+    "Do-Fr|Montage|14|",
+  ])
+  second = xml_table(["Tag|Berufsschule|Aufwand", "Mo|Holzarten|8", "Di|Zinken|7"])
+    + xml_table(["Mi|Lackaufbau|6"])
+    + table_of(["Do-Fr|Fenster lackiert|15"])
+  scenarios.run(main, autostart: false, () => {
+    expect summary(printed_for([first, second]))
+      == ["Verbindungen 7:00", "Oberflächen 19:00", "Montage 14:00", "School 32:00", "Total 72:00"]
+  })
+}
+
+test "a ditto that may be school is left for the master" with scenarios {
+  first = table_of([
+    "Montag (Berufsschule)|Zinken|8",
+    `Dienstag|"|7`,
+    "Mittwoch|dito|6",
+    `Donnerstag (Betrieb)|"|5`,
+    `Freitag|"|4`,
+  ])
+  second = xml_table([
+    "Tag|Betrieb|Berufsschule|Stunden",
+    "Mo|Montage|Mathe|8",
+    `Di|"||7`,
+    "Mi|gefegt|Lackarten|6",
+    `Do|"||3`,
+    "Fr|Tür lackiert||4",
+  ])
+  scenarios.run(main, autostart: false, () => {
+    expect summary(printed_for([first, second])) == [
+      "Verbindungen 9:00",
+      "Oberflächen 4:00",
+      "Montage 7:00",
+      "School 8:00",
+      "Unclassified 30:00",
+      "Total 58:00",
+      "13:00 2026-W41 Tue and 1 more Zinken [Verbindungen or school]",
+      "9:00 2026-W42 Wed and 1 more gefegt; Lackarten [Oberflächen or school]",
+      "8:00 2026-W42 Mon Montage; Mathe [Montage or school]",
+    ]
+  })
+}
+
+test "hours with no words below the master's own date are listed as Geprüft" with scenarios {
+  (above, name) = each(
+    (xml_table(["Geprüft|Datum|Tätigkeit", "9.10.||{day_table(["|8"])}"]), "Geprüft"),
+    (xml_table(["Geprüft|von", "9.10.|Holm"]) + day_table(["|8"]), "Geprüft 9.10. Holm"),
+  )
+  scenarios.run(main, autostart: false, () => {
+    expect summary(printed_for([above])).has("8:00 2026-W41 {name}")
+  })
+}
