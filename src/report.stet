@@ -1,7 +1,7 @@
 // One weekly report: its week, its entries, and whatever in it couldn't be understood.
 import ./classify
 import ./days { Day }
-import ./ditto { Originals, Source }
+import ./ditto { Memory, Source }
 import ./document { Block, Unreadable }
 import ./hours { Amount, Minutes }
 import ./labels { Label }
@@ -209,7 +209,7 @@ fn Report.of_days(plan: Plan, week: Week, all: [Day]) -> Report {
   claim result.taught_time(plan) <= days.in_lines(all, :unmarked_time)
   claim every day in all { result.quotes_unreadable_on(day) }
 
-  var report = Report { week }, originals = Originals {}
+  var report = Report { week }, memory = Memory()
   var sources: ProofOnly<List<Source>> = proof_only([])
   for at, day in all {
     invariant days.in_lines(all[..at], :activity_time)
@@ -221,10 +221,10 @@ fn Report.of_days(plan: Plan, week: Week, all: [Day]) -> Report {
     invariant every done in all[..at] { report.quotes_unreadable_on(done) }
 
     // A ditto can only reach this report's own entries.
-    invariant report.has_above(originals, sources)
+    invariant report.has_above(memory, sources)
     invariant are_from(report.entries, sources, all, plan, week)
 
-    report.add_day(plan, day, edit originals, edit sources)
+    report.add_day(plan, day, edit memory, edit sources)
   }
 
   report
@@ -249,11 +249,11 @@ fn Report.add_day(
   edit self,
   plan: Plan,
   day: Day,
-  edit originals: Originals,
+  edit memory: Memory,
   edit sources: ProofOnly<List<Source>>,
 ) {
-  proved require @has_above(originals, sources)
-  claim @goes_on_from(old self) and @has_above(originals, sources)
+  proved require @has_above(memory, sources)
+  claim @goes_on_from(old self) and @has_above(memory, sources)
   claim (old sources).is_prefix_of(sources)
 
   // The day adds its hours or else its totals, and never both.
@@ -275,24 +275,24 @@ fn Report.add_day(
     )
   }
 
-  if marks.is_workshop(day.label.remark) { originals.end_doubt() }
+  memory.begin_day(day)
   before = @time()
-  if day.records_time() or day.label.has_day() and not is_passed_over(plan, day, originals) {
-    tasks = work.of(plan, day, before, edit originals)
+  if day.records_time() or day.label.has_day() and not is_passed_over(plan, day, memory) {
+    tasks = work.of(plan, day, before, edit memory)
     spec first = @entries.size
     spec above = last_words(@entries, sources)
     @add_entries(plan, day, tasks)
-    sources = proof_only(sources + tasks.map(task => task.source(day.label)))
+    sources = proof_only(sources + tasks.map(task => ditto.source_of(task, day.label)))
     prove every at in first..=@entries.size {
       last_words(@entries[..at], sources[..at])
-        == work.last_words(above, tasks[..at - first], day.label)
+        == ditto.last_words(above, tasks[..at - first], day.label)
     } by {
       same_last_words(@entries, sources, first, tasks, day.label, at - first)
     }
 
     prove every at in first..@entries.size {
       is_entry_for(@entries[at], tasks[at - first], plan, day.label.days(@week))
-        and tasks[at - first].follows(day.label, last_words(@entries[..at], sources[..at]))
+        and ditto.follows(tasks[at - first], day.label, last_words(@entries[..at], sources[..at]))
     }
   } else {
     prove every line in day.lines {
@@ -300,14 +300,14 @@ fn Report.add_day(
     }
   }
 
-  if day.records_time() or day.label.has_day() { work.doubt_after(plan, day, edit originals) }
+  memory.end_day(plan, day)
   @check_totals(day, @time() - before)
 }
 
 // A day that's named in passing has no entries if one would explain it.
-fn is_passed_over(plan: Plan, day: Day, originals: Originals) -> Bool {
+fn is_passed_over(plan: Plan, day: Day, memory: Memory) -> Bool {
   if not day.is_named_in_passing(plan) { return false }
-  var trial = copy originals
+  var trial = copy memory
   work.of(plan, day, 0, edit trial).any(task => {
     classify.verdict(
       plan,
@@ -344,8 +344,8 @@ spec fn is_entry_on(
   any task: Task {
     (task.amounts.size == 0 and task.activity.size == 0 or work.has_own_rows(task, day))
       and is_entry_for(entry, task, plan, day.label.days(week))
-      and task.follows(day.label, above)
-      and task.source(day.label) == source
+      and ditto.follows(task, day.label, above)
+      and ditto.source_of(task, day.label) == source
   }
 }
 
@@ -367,8 +367,8 @@ spec fn last_words(entries: [Entry], sources: [Source]) -> ditto.Above {
     .after(entries[entries.size - 1].activity, sources[sources.size - 1])
 }
 
-spec fn Report.has_above(self, originals: Originals, sources: [Source]) -> Bool {
-  sources.size == @entries.size and originals.words() == last_words(@entries, sources)
+spec fn Report.has_above(self, memory: Memory, sources: [Source]) -> Bool {
+  sources.size == @entries.size and memory.words() == last_words(@entries, sources)
 }
 
 proof fn same_last_words(
@@ -382,11 +382,11 @@ proof fn same_last_words(
   require 0 <= first, 0 <= count <= tasks.size, entries.size == sources.size == first + tasks.size
   require every at, task in tasks {
     entries[first + at].activity == task.wording_or(label.remark)
-      and sources[first + at] == task.source(label)
+      and sources[first + at] == ditto.source_of(task, label)
   }
 
   claim last_words(entries[..first + count], sources[..first + count])
-    == work.last_words(last_words(entries[..first], sources[..first]), tasks[..count], label)
+    == ditto.last_words(last_words(entries[..first], sources[..first]), tasks[..count], label)
 
   if count > 0 {
     same_last_words(entries, sources, first, tasks, label, count - 1)

@@ -1,7 +1,7 @@
 // Pairs a day's activities with their hours.
 import ./classify
 import ./days { Day }
-import ./ditto { Above, Original, Originals, Source }
+import ./ditto { Memory, Original }
 import ./hours { Amount }
 import ./labels { Label }
 import ./lines { Line }
@@ -36,12 +36,12 @@ pub fn Task.standing(self) -> Standing {
       and Standing.of(@rows) is :unmarked | :doubted(_, _)
 
   // One that may be school or leave never passes for plain work.
-  claim if @repeats is some(original) and (original.may_be_school or original.may_be_leave) {
+  claim if @repeats is some(original) and (original.doubt.school or original.doubt.leave) {
     result is not :unmarked
   }
 
   own = Standing.of(@rows)
-  if @repeats is some(original) { original.standing(own) } else { own }
+  if @repeats is some(original) { original.doubt.standing(own) } else { own }
 }
 
 pub spec fn Task.is_readable(self) -> Bool {
@@ -273,107 +273,24 @@ fn sharing_hours(tasks: [Task], rows: [Setting]) -> List<Task> {
 
 fn Task.is_only_workshop(self) -> Bool { @amounts.is_empty() and marks.is_workshop(@activity) }
 
-// "Dienstag: dito" is a ditto, but a ditto mark in place of the day isn't.
-pub fn Task.is_ditto(self, label: Label) -> Bool {
-  ditto.is_ditto(if @activity.is_empty() and label.has_day() { label.remark } else { @activity })
-}
-
 pub fn Task.fills_workshop(self) -> Bool { @rows.any(row => row.fills_workshop) }
 
-fn Task.is_topic(self) -> Bool {
+// Returns true if its words are only in a column of school.
+pub fn Task.is_topic(self) -> Bool {
   @rows.any(row => row.has_activity)
     and @rows.all(
       row => not row.has_activity or not row.topic.is_empty() and not row.fills_workshop
     )
 }
 
-pub spec fn Task.source(self, label: Label) -> Source {
-  if @is_ditto(label) { :repeated } else if @is_topic() { :topic } else { :work }
-}
-
-// A ditto repeats the words `above` it, and nothing else repeats any. In the workshop's column, it
-// passes over the school's topics.
-pub spec fn Task.follows(self, label: Label, above: Above) -> Bool {
-  meant = if @fills_workshop() { above.work } else { above.nearest }
-  ditto.words_of(@repeats) == if @is_ditto(label) { meant } else { none }
-}
-
-// What a ditto could repeat after these tasks. `before` is what it could before them.
-pub spec fn last_words(before: Above, tasks: [Task], label: Label) -> Above {
-  last = tasks.last() else return before
-  last_words(before, tasks[..tasks.size - 1], label)
-    .after(last.wording_or(label.remark), last.source(label))
-}
-
-pub spec fn follow_in_turn(before: Above, tasks: [Task], label: Label) -> Bool {
-  every at, task in tasks { task.follows(label, last_words(before, tasks[..at], label)) }
-}
-
-// A ditto is given one of the `originals`, and any other task with words is the next original.
-fn Task.follow(edit self, plan: Plan, label: Label, edit originals: Originals) {
-  proved require @repeats is none
-  claim self == Task { ..old self, repeats: @repeats }
-  claim @follows(label, (old originals).words())
-  claim originals.words()
-    == (old originals).words().after(@wording_or(label.remark), @source(label))
-
-  // Words that are marked as school are remembered so, and a ditto of them isn't plain work unless
-  // its row names the workshop.
-  claim if not @is_ditto(label)
-      and ditto.can_be_repeated(@wording_or(label.remark))
-      and Standing.of(@rows) is :school {
-    originals.may_be_school(is_for_workshop: false)
-  }
-
-  claim if @is_ditto(label) and (old originals).may_be_school(@fills_workshop()) {
-    @standing() is not :unmarked or any row in @rows { row.is_in_workshop }
-  }
-
-  for at, row in @rows {
-    invariant originals.words() == (old originals).words()
-    invariant (any done in @rows[..at] { done.is_in_workshop })
-      or originals.may_be_school(@fills_workshop())
-        == (old originals).may_be_school(@fills_workshop())
-
-    originals.end_doubt_in(row)
-  }
-
-  if @is_ditto(label) {
-    @repeats = originals.nearest(@fills_workshop())
-  } else if ditto.can_be_repeated(@wording_or(label.remark)) {
-    next = Original { activity: @wording_or(label.remark), may_be_school: @may_be_school(plan) }
-    if @is_topic() {
-      originals.topic = next
-    } else {
-      originals = Originals { work: Original { ..next, has_topic: @has_skill_in_topic(plan) } }
-    }
-  }
-}
-
-fn Task.has_skill_in_topic(self, plan: Plan) -> Bool {
-  @rows.any(row => {
-    not row.topic.is_empty() and classify.verdict(plan, "", row.topic, :unmarked) is not :unmatched
-  }) and classify.verdict(plan, "", @activity, :unmarked) is :skill(_)
-}
-
-fn Task.may_be_school(self, plan: Plan) -> Bool {
-  Standing.of(@rows) is :school | :split | :doubted(true, _)
-    or not @heading.is_empty() and marks.speaks_of_school(plan, @heading)
-}
-
 // The day's remark and its lines with no hours head the tasks below them. A line "Betrieb" ends
 // those lines that are school, and is then left out. Dittos are read here, since they can be such
 // lines too.
-fn under_headings(
-  plan: Plan,
-  label: Label,
-  tasks: [Task],
-  edit originals: Originals,
-) -> List<Task> {
+fn under_headings(plan: Plan, label: Label, tasks: [Task], edit memory: Memory) -> List<Task> {
   claim time_of(result) == time_of(tasks) and readable_time(result) == readable_time(tasks)
   claim unmarked_time(result) == unmarked_time(tasks)
-  claim follow_in_turn((old originals).words(), result, label)
-  claim originals.words() == last_words((old originals).words(), result, label)
+  claim ditto.follow_in_turn((old memory).words(), result, label)
+  claim memory.words() == ditto.last_words((old memory).words(), result, label)
   claim every task in result {
     any written in tasks {
       task == Task { ..written, heading: task.heading, repeats: task.repeats }
@@ -392,17 +309,17 @@ fn under_headings(
 
   var headed = List<Task>(), heading = label.remark, without_school = label.remark
   for written in tasks {
-    invariant follow_in_turn((old originals).words(), headed, label)
-    invariant originals.words() == last_words((old originals).words(), headed, label)
+    invariant ditto.follow_in_turn((old memory).words(), headed, label)
+    invariant memory.words() == ditto.last_words((old memory).words(), headed, label)
 
     if heading != without_school and written.is_only_workshop() {
       heading = without_school
-      originals.end_doubt()
+      memory.name_workshop()
       continue
     }
 
     var task = Task { ..written, heading, repeats: none }
-    task.follow(plan, label, edit originals)
+    memory.follow(plan, label, edit task)
     headed.push(task)
     if task.has_number() { continue }
     heading.add(" {task.wording()}")
@@ -414,48 +331,9 @@ fn under_headings(
   headed
 }
 
-// Returns the day's rows below the last that has words, each with what it says of school or leave.
-// A ditto's marks are only its own, and a mere mention takes hours to be an entry.
-fn rows_passed_over(day: Day) -> List<(Setting, List<Sign>)> {
-  var found = List<(Setting, List<Sign>)>()
-  for line in reverse day.lines {
-    if line.is_table_title { continue }
-    has_words = line.activity.any(text => ditto.can_be_repeated(text))
-    has_ditto = not has_words and line.activity.any(text => ditto.is_ditto(text))
-    for row in reverse line.settings {
-      if row.has_activity and has_words { return found.reversed() }
-      var signs = List<Sign>()
-      if not (row.has_activity and has_ditto) {
-        if line.has_number() or row.is_bare_mark() {
-          signs = row.sides.flat_map(side => side.signs)
-        }
-
-        if line.has_number() and row.is_under_school { signs.push(:school_mention) }
-      }
-
-      found.push((row, signs))
-    }
-  }
-
-  found.reversed()
-}
-
-// A later ditto passes over what has no words, but may mean another such day of school or leave.
-pub fn doubt_after(plan: Plan, day: Day, edit originals: Originals) {
-  claim originals.words() == (old originals).words()
-
-  for (row, signs) in rows_passed_over(day) {
-    originals.end_doubt_in(row)
-    originals.add_doubt(signs)
-  }
-
-  has_activity = day.lines.any(line => line.settings.any(row => row.has_activity))
-  if not has_activity { originals.add_doubt(marks.signs_in(plan, day.label.remark)) }
-}
-
-// `earlier_days` has the minutes that the week's days above this one came to, and `originals`
+// `earlier_days` has the minutes that the week's days above this one came to, and `memory`
 // what a ditto would stand for after them.
-pub fn of(plan: Plan, day: Day, earlier_days: Int, edit originals: Originals) -> List<Task> {
+pub fn of(plan: Plan, day: Day, earlier_days: Int, edit memory: Memory) -> List<Task> {
   // The tasks have all of the day's time, once. What's left out are sums of the rest, and stands
   // beside no activity.
   claim are_totals(time_on(day) - time_of(result), readable_time(result), earlier_days)
@@ -478,8 +356,8 @@ pub fn of(plan: Plan, day: Day, earlier_days: Int, edit originals: Originals) ->
   claim unmarked_time(result) <= lines.sum_of(day.lines, :unmarked_time)
 
   // Each ditto repeats the nearest words above it.
-  claim follow_in_turn((old originals).words(), result, day.label)
-  claim originals.words() == last_words((old originals).words(), result, day.label)
+  claim ditto.follow_in_turn((old memory).words(), result, day.label)
+  claim memory.words() == ditto.last_words((old memory).words(), result, day.label)
 
   (written, rows) = tasks_of(day)
   var tasks =
@@ -498,5 +376,5 @@ pub fn of(plan: Plan, day: Day, earlier_days: Int, edit originals: Originals) ->
 
   prove time_of(tasks) == time_on(day) or has_bare_number(day)
 
-  under_headings(plan, day.label, tasks, edit originals)
+  under_headings(plan, day.label, tasks, edit memory)
 }
