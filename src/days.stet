@@ -144,13 +144,7 @@ fn group(plan: Plan, all: [Line]) -> List<Day> {
 pub fn Day.settings(self) -> List<Setting> { @lines.flat_map(line => line.settings) }
 
 // The last side cell in each column that speaks of school or leave, in one day's rows so far.
-// `talk` has each column's signs since its last other text, on any day.
-type Held {
-  weekdays: List<Weekday> = [],
-  form: Int = 0,
-  sides: List<Side> = [],
-  talk: Map<Int, List<Sign>> = Map(),
-}
+type Held { weekdays: List<Weekday> = [], form: Int = 0, sides: List<Side> = [] }
 
 fn Held.turn_to(edit self, take weekdays: List<Weekday>) {
   if weekdays.is_empty() or weekdays != @weekdays { @sides.clear() }
@@ -159,28 +153,12 @@ fn Held.turn_to(edit self, take weekdays: List<Weekday>) {
 
 // Returns the signs that hold for `row` from the rows above it.
 fn Held.pass(edit self, row: Setting) -> List<Sign> {
-  if row.form != @form {
-    @sides.clear()
-    @talk.clear()
-  }
-
+  if row.form != @form { @sides.clear() }
   @form = row.form
   @sides.retain(above => not row.sides.any(side => side.column == above.column))
   signs = Sign.all.filter(sign => @sides.any(side => side.signs.has(sign)))
   @sides.append(row.sides.filter(side => not side.signs.is_empty()))
   signs
-}
-
-// Returns the signs of each column whose talk of school or leave is ended by other text in `sides`.
-fn Held.end_talk(edit self, sides: [Side]) -> List<Sign> {
-  var ended = List<Sign>()
-  for side in sides {
-    edit above = @talk.get_or_insert(side.column, [])
-    if side.signs.is_empty() { ended.append(replace(edit above, [])) }
-    for sign in side.signs { above.push_unique(sign) }
-  }
-
-  ended
 }
 
 // A side cell holds for the same day's next rows while they leave its column empty. It takes the
@@ -204,9 +182,6 @@ fn Held.pass_line(edit self, plan: Plan, edit line: Line, title: Str, week: Week
     }
 
     row.held = @pass(row)
-    ended = @end_talk(row.sides)
-    if ended.has(:school_mention) { row.is_in_workshop = true }
-    row.ends_leave = ended.has(:leave_mention)
   }
 }
 

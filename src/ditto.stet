@@ -34,6 +34,16 @@ fn is_ditto_task(task: Task, label: Label) -> Bool {
   is_ditto(if task.activity.is_empty() and label.has_day() { label.remark } else { task.activity })
 }
 
+fn fills_workshop(task: Task) -> Bool { task.rows.any(row => row.filled.has_work) }
+
+// Returns true if the task's words are only in a column of school.
+fn is_topic(task: Task) -> Bool {
+  task.rows.any(row => row.has_activity)
+    and task.rows.all(
+      row => not row.has_activity or not row.filled.topic.is_empty() and not row.filled.has_work
+    )
+}
+
 // What a ditto may mean besides its words.
 pub data Doubt { school: Bool = false, leave: Bool = false }
 
@@ -60,7 +70,7 @@ fn Original.of(plan: Plan, task: Task, activity: Str) -> Original {
   Original {
     activity,
     doubt: Doubt { school: is_for_school },
-    lasting_doubt: Doubt { school: not task.is_topic() and topic_may_choose_skill(plan, task) },
+    lasting_doubt: Doubt { school: not is_topic(task) and topic_may_choose_skill(plan, task) },
   }
 }
 
@@ -68,7 +78,8 @@ fn Original.of(plan: Plan, task: Task, activity: Str) -> Original {
 // school's matches a skill, even a ditto in the workshop would count that topic as taught.
 fn topic_may_choose_skill(plan: Plan, task: Task) -> Bool {
   task.rows.any(row => {
-    not row.topic.is_empty() and classify.verdict(plan, "", row.topic, :unmarked) is not :unmatched
+    not row.filled.topic.is_empty()
+      and classify.verdict(plan, "", row.filled.topic, :unmarked) is not :unmatched
   }) and classify.verdict(plan, "", task.activity, :unmarked) is :skill(_)
 }
 
@@ -101,15 +112,22 @@ fn settle(edit original: Original?) {
   if edit original is some(found) { found.doubt = found.lasting_doubt }
 }
 
+// Any other text in a side column that spoke of school is as good as "Betrieb".
+fn names_workshop(row: Setting) -> Bool {
+  row.filled.is_only_workshop
+    or row.sides.any(side => side.is_workshop or side.ends.has(:school_mention))
+}
+
 fn Memory.see_row(edit self, row: Setting) {
   claim @words() == (old self).words()
 
   // The workshop's column says nothing of the topics that it passes over.
-  if row.is_in_workshop {
-    if row.fills_workshop { settle(edit @work) } else { @name_workshop() }
+  if names_workshop(row) {
+    if row.filled.has_work { settle(edit @work) } else { @name_workshop() }
   }
 
-  if row.ends_leave {
+  // Other text in a column that spoke of leave only says that the leave is over.
+  if row.sides.any(side => side.ends.has(:leave_mention)) {
     if edit @work is some(original) { original.doubt.leave = false }
     if edit @topic is some(original) { original.doubt.leave = false }
   }
@@ -130,23 +148,23 @@ pub fn Memory.follow(edit self, plan: Plan, label: Label, edit task: Task) {
     @may_be_school(is_for_workshop: false)
   }
 
-  claim if is_ditto_task(task, label) and (old self).may_be_school(task.fills_workshop()) {
-    task.standing() is not :unmarked or any row in task.rows { row.is_in_workshop }
+  claim if is_ditto_task(task, label) and (old self).may_be_school(fills_workshop(task)) {
+    task.standing() is not :unmarked or any row in task.rows { names_workshop(row) }
   }
 
   for at, row in task.rows {
     invariant @words() == (old self).words()
-    invariant (any done in task.rows[..at] { done.is_in_workshop })
-      or @may_be_school(task.fills_workshop()) == (old self).may_be_school(task.fills_workshop())
+    invariant (any done in task.rows[..at] { names_workshop(done) })
+      or @may_be_school(fills_workshop(task)) == (old self).may_be_school(fills_workshop(task))
 
     @see_row(row)
   }
 
   if is_ditto_task(task, label) {
-    task.repeats = @nearest(task.fills_workshop())
+    task.repeats = @nearest(fills_workshop(task))
   } else if can_be_repeated(task.wording_or(label.remark)) {
     original = Original.of(plan, task, task.wording_or(label.remark))
-    if task.is_topic() { @topic = original } else { self = Memory { work: original } }
+    if is_topic(task) { @topic = original } else { self = Memory { work: original } }
   }
 }
 
@@ -202,7 +220,7 @@ fn rows_after_last_words(day: Day) -> List<(Setting, List<Sign>)> {
 pub type Source = repeated | topic | work
 
 pub spec fn source_of(task: Task, label: Label) -> Source {
-  if is_ditto_task(task, label) { :repeated } else if task.is_topic() { :topic } else { :work }
+  if is_ditto_task(task, label) { :repeated } else if is_topic(task) { :topic } else { :work }
 }
 
 // The nearest words that aren't a ditto's, and the nearest of those that aren't a topic.
@@ -228,7 +246,7 @@ spec fn Memory.may_be_school(self, is_for_workshop: Bool) -> Bool {
 // A ditto repeats the words `above` it, and nothing else repeats any. In the workshop's column, it
 // passes over the school's topics.
 pub spec fn follows(task: Task, label: Label, above: Above) -> Bool {
-  meant = if task.fills_workshop() { above.work } else { above.nearest }
+  meant = if fills_workshop(task) { above.work } else { above.nearest }
   words_of(task.repeats) == if is_ditto_task(task, label) { meant } else { none }
 }
 

@@ -4,8 +4,9 @@ import ./ditto
 import ./document { Block, Cell, Row }
 import ./hours { Amount, Minutes }
 import ./labels
-import ./marks { Setting, Side }
+import ./marks { Filled, Setting }
 import ./plan { Plan }
+import ./sides { SideColumns }
 import ./words
 
 // An `unclear_row` may hold hours, but its table's columns weren't found. An `other_row` is in such
@@ -76,14 +77,12 @@ pub spec fn sum_without_totals(lines: [Line], measure: Measure) -> Int {
 // it.
 data Section { heading: Row?, rows: List<Row>, upper: Row? = none }
 
-// `form` goes up whenever the columns change. Since then, `side_texts` has the last text in each
-// side column that a ditto mark can repeat. `checks` has the cells under Geprüft so far.
+// `checks` has the cells under Geprüft so far.
 type Reader {
   plan: read Plan,
   lines: List<Line> = [],
   layout: Layout? = none,
-  form: Int = 0,
-  side_texts: Map<Int, Text> = Map(),
+  sides: SideColumns = SideColumns(),
   checks: Set<(u32, Text)> = Set(),
   first_title: Text? = none,
   has_school_title: Bool = false,  // The last title in or just above this table is a school mark.
@@ -463,16 +462,13 @@ fn Reader.add_rows(edit self, take layout: Layout, rows: [Row]) {
     )
   }
 
-  if @layout?.headings() != layout.headings() {
-    @form += 1
-    @side_texts.clear()
-  }
-
+  if @layout?.headings() != layout.headings() { @sides.begin_form() }
   subjects = Subjects.of(@plan, layout)
   for row in rows {
     @follow_title(row)
-    @lines.push(@marked_line(layout, subjects, row))
-    @follow_sides(layout, row)
+    line = @marked_line(layout, subjects, row)
+    @lines.push(line)
+    for cell in layout.cells(row, :checked) { @checks.add((cell.column, cell.text())) }
   }
 
   @layout = layout
@@ -480,21 +476,7 @@ fn Reader.add_rows(edit self, take layout: Layout, rows: [Row]) {
   @is_unbroken = true
 }
 
-// Keeps what a later ditto mark, or a table inside this row, has to know of its side cells.
-fn Reader.follow_sides(edit self, layout: Layout, row: Row) {
-  for cell in layout.cells(row, :checked) { @checks.add((cell.column, cell.text())) }
-  for (column, cell) in layout.side_cells(row) {
-    text = cell.text()
-    if not ditto.is_ditto(text) and not labels.is_total(text) { @side_texts[column] = text }
-  }
-}
-
-fn Reader.side_text(self, column: Int, cell: Cell) -> Text {
-  text = cell.text()
-  if ditto.is_ditto(text) and @side_texts.get(column) is some(above) { above } else { text }
-}
-
-fn Reader.marked_line(self, layout: Layout, subjects: Subjects, row: Row) -> Line {
+fn Reader.marked_line(edit self, layout: Layout, subjects: Subjects, row: Row) -> Line {
   claim result.text == row.text() and result.source is :report_row | :unclear_row
 
   claim is_line_for(result, row, layout, subjects, @plan)
@@ -512,7 +494,7 @@ fn Reader.marked_line(self, layout: Layout, subjects: Subjects, row: Row) -> Lin
   claim every (column, cell) in layout.side_cells(row) {
     if not subjects.school.has(column)
         and ditto.is_ditto(cell.text())
-        and @side_texts.get(column) is some(above) {
+        and (old @sides).text_above(column) is some(above) {
       any side in result.settings[0].sides { side.signs == marks.signs_in(@plan, above) }
     }
   }
@@ -530,26 +512,16 @@ fn Reader.marked_line(self, layout: Layout, subjects: Subjects, row: Row) -> Lin
 
   // Words under a school heading are an activity, even if nothing else said that the column has
   // any.
-  var activity = layout.cells(row, :activity), sides = List<Side>()
+  var activity = layout.cells(row, :activity), side_cells = List<(Int, Cell)>()
   has_school_hours = has_hours_in(layout, row, subjects.school_hours)
   has_workshop_hours = has_hours_in(layout, row, subjects.workshop_hours)
   is_at_school = has_school_hours or not school.is_empty()
   fills_workshop = not subjects.school.is_empty() and not work.is_empty()
-  var is_in_workshop = not is_at_school and (has_workshop_hours or fills_workshop)
   for (column, cell) in layout.side_cells(row) {
     if not subjects.school.has(column) {
-      text = @side_text(column, cell)
-      sides.push(Side { column, signs: marks.signs_in(@plan, text) })
-      if marks.is_workshop(text) { is_in_workshop = true }
+      side_cells.push((column, cell))
     } else if @is_topic(cell, activity) and not is_title and not line.is_total() {
       activity.push(cell)
-    }
-  }
-
-  // Stating this here spares the prover a long search.
-  prove every (column, cell) in layout.side_cells(row) {
-    subjects.school.has(column) or any side in sides {
-      side.signs == marks.signs_in(@plan, @side_text(column, cell))
     }
   }
 
@@ -558,9 +530,10 @@ fn Reader.marked_line(self, layout: Layout, subjects: Subjects, row: Row) -> Lin
       lines_of(own_cells(activity.sorted_by(cell => cell.column), layout.cells(row, :hours)))
   }
 
+  sides = @sides.read(@plan, side_cells, is_total: not side_cells.is_empty() and line.is_total())
   line.settings.push(Setting {
     label: line.label,
-    form: @form,
+    form: @sides.form,
     has_activity: not is_title and names_work(lines_of(activity)),
     is_under_school: @has_school_title or is_at_school,
     is_split: has_school_hours and has_workshop_hours
@@ -569,9 +542,11 @@ fn Reader.marked_line(self, layout: Layout, subjects: Subjects, row: Row) -> Lin
         and not work.is_empty()
         and not marks.is_school(@plan, lines_of(work).join(" ")),
     sides,
-    topic: lines_of(school).join("; "),
-    fills_workshop: fills_workshop and not is_title,
-    is_in_workshop,
+    filled: Filled {
+      topic: lines_of(school).join("; "),
+      has_work: fills_workshop and not is_title,
+      is_only_workshop: not is_at_school and (has_workshop_hours or fills_workshop),
+    },
   })
 
   line

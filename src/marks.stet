@@ -42,7 +42,19 @@ pub fn is_mark(plan: Plan, text: Str) -> Bool {
 pub fn is_workshop(text: Str) -> Bool { words.plain(text) == "betrieb" }
 
 // A cell with text that isn't its row's day, activity, hours or total.
-pub data Side { column: Int, signs: List<Sign> }
+pub data Side {
+  column: Int,
+  signs: List<Sign>,
+  is_workshop: Bool,  // It's just "Betrieb".
+  ends: List<Sign>,   // If it has no signs, those that its column had just above it, on any day.
+}
+
+// Which columns a row fills, where the school has some of its own.
+pub data Filled {
+  topic: Text = "",                // What it has in a column of school.
+  has_work: Bool = false,          // It has text in the workshop's column, beside one of school.
+  is_only_workshop: Bool = false,  // Its text or hours are in the workshop's, and none in school's.
+}
 
 // What surrounds one row's activity. Rows with the same `form` have the same columns. `held` has
 // the signs that still hold from the day's earlier rows.
@@ -54,12 +66,7 @@ pub data Setting {
   is_split: Bool = false,         // It fills such a column, and has work in the workshop's too.
   sides: List<Side> = [],
   held: List<Sign> = [],
-
-  // These only matter to a ditto.
-  topic: Text = "",              // What it has in a column of school.
-  fills_workshop: Bool = false,  // It has text in the workshop's column, beside one of school.
-  is_in_workshop: Bool = false,  // Its column or a side cell says so.
-  ends_leave: Bool = false,      // It has other text in a side column that spoke of leave.
+  filled: Filled = Filled {},
 }
 
 pub fn Setting.writes(self, sign: Sign) -> Bool { @sides.any(side => side.signs.has(sign)) }

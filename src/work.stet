@@ -273,16 +273,6 @@ fn sharing_hours(tasks: [Task], rows: [Setting]) -> List<Task> {
 
 fn Task.is_only_workshop(self) -> Bool { @amounts.is_empty() and marks.is_workshop(@activity) }
 
-pub fn Task.fills_workshop(self) -> Bool { @rows.any(row => row.fills_workshop) }
-
-// Returns true if its words are only in a column of school.
-pub fn Task.is_topic(self) -> Bool {
-  @rows.any(row => row.has_activity)
-    and @rows.all(
-      row => not row.has_activity or not row.topic.is_empty() and not row.fills_workshop
-    )
-}
-
 // The day's remark and its lines with no hours head the tasks below them. A line "Betrieb" ends
 // those lines that are school, and is then left out. Dittos are read here, since they can be such
 // lines too.
