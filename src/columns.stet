@@ -577,3 +577,35 @@ pub fn Layout.goes_on_in(self, plan: Plan, rows: [Row]) -> Bool {
       or not has_numbers and @cells(row, :day).any(cell => names_weekday(plan, cell))
   })
 }
+
+// The columns whose heading is a school mark, and the activity columns whose heading isn't. The
+// columns of hours are divided too, if just some of their headings speak of school.
+pub data Subjects {
+  school: List<Int>,
+  workshop: List<Int>,
+  school_hours: List<Int>,
+  workshop_hours: List<Int>,
+}
+
+pub fn Subjects.of(plan: Plan, layout: Layout) -> Subjects {
+  var school = List<Int>(), school_hours = List<Int>(), workshop_hours = List<Int>()
+  timed = layout.with_role(:hours)
+  for place, headings in layout.headings() {
+    if headings.is_school(plan) { school.push(place) }
+    if not timed.has(place) { continue }
+    if headings.any(text => marks.speaks_of_school(plan, text)) {
+      school_hours.push(place)
+    } else {
+      workshop_hours.push(place)
+    }
+  }
+
+  if school_hours.is_empty() or workshop_hours.is_empty() {
+    school_hours.clear()
+    workshop_hours.clear()
+  }
+
+  school.retain(place => not school_hours.has(place))
+  workshop = layout.with_role(:activity).filter(place => not school.has(place))
+  Subjects { school, workshop, school_hours, workshop_hours }
+}

@@ -22,3 +22,5 @@ pub port Documents {
 pub fn Cell.text(self) -> Text { @lines.join(" ") }
 
 pub fn Row.text(self) -> Text { @cells.flat_map(cell => cell.lines).join(" ") }
+
+pub fn lines_of(cells: [Cell]) -> List<Text> { cells.flat_map(cell => cell.lines) }

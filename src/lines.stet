@@ -1,11 +1,11 @@
 // Turns a document's paragraphs and tables, whatever their layout, into one list of lines.
-import ./columns { Outline, Layout, Role }
-import ./ditto
-import ./document { Block, Cell, Row }
-import ./hours { Amount, Minutes }
+import ./columns { Layout, Outline, Subjects }
+import ./document { Block, Cell, Row, lines_of }
+import ./hours { Amount }
 import ./labels
-import ./marks { Filled, Setting }
+import ./marks { Setting }
 import ./plan { Plan }
+import ./row_lines
 import ./sides { SideColumns }
 import ./words
 
@@ -35,7 +35,7 @@ pub fn Line.is_total(self) -> Bool {
   labels.is_total(@text)
     or labels.is_total("{@label} {activity}")
     or labels.is_total(activity) and (@repeats_label or not labels.has_remark(@label))
-    or @has_number() and not has_text(@activity) and labels.names_only_time(@label)
+    or @has_number() and not words.have_text(@activity) and labels.names_only_time(@label)
 }
 
 pub fn Line.is_loose_row(self) -> Bool { @is_loose and @source is not :prose }
@@ -348,13 +348,8 @@ fn Reader.add_heading(edit self, layout: Layout, heading: Row) {
   if @first_title is none { @first_title = title }
 }
 
-// A row that's merged across the table is the title of those below it, unless it names a day.
-fn is_table_title(plan: Plan, row: Row) -> Bool {
-  row.cells is [cell] and not cell.lines.is_empty() and not columns.is_day(plan, cell)
-}
-
 fn Reader.follow_title(edit self, row: Row) {
-  if is_table_title(@plan, row) { @has_school_title = marks.is_school(@plan, row.text()) }
+  if row_lines.is_table_title(@plan, row) { @has_school_title = marks.is_school(@plan, row.text()) }
 }
 
 // A row is for the day that it begins with, unless its `top` says that's the master's date.
@@ -392,68 +387,13 @@ fn Reader.skip(
   }
 }
 
-// The columns whose heading is a school mark, and the activity columns whose heading isn't. The
-// columns of hours are divided too, if just some of their headings speak of school.
-data Subjects {
-  school: List<Int>,
-  workshop: List<Int>,
-  school_hours: List<Int>,
-  workshop_hours: List<Int>,
-}
-
-fn Subjects.of(plan: Plan, layout: Layout) -> Subjects {
-  var school = List<Int>(), school_hours = List<Int>(), workshop_hours = List<Int>()
-  timed = layout.with_role(:hours)
-  for place, headings in layout.headings() {
-    if headings.is_school(plan) { school.push(place) }
-    if not timed.has(place) { continue }
-    if headings.any(text => marks.speaks_of_school(plan, text)) {
-      school_hours.push(place)
-    } else {
-      workshop_hours.push(place)
-    }
-  }
-
-  if school_hours.is_empty() or workshop_hours.is_empty() {
-    school_hours.clear()
-    workshop_hours.clear()
-  }
-
-  school.retain(place => not school_hours.has(place))
-  workshop = layout.with_role(:activity).filter(place => not school.has(place))
-  Subjects { school, workshop, school_hours, workshop_hours }
-}
-
-// Returns true if the row's hours are one cell, in one of the columns at `places`. Its own hours
-// come before those that are merged down to it.
-fn has_hours_in(layout: Layout, row: Row, places: [Int]) -> Bool {
-  if places.is_empty() { return false }
-  filled = layout.cells(row, :hours).filter(cell => has_text(cell.lines))
-  own = filled.filter(cell => not cell.is_continued)
-  [cell] = (if own.is_empty() { filled } else { own }) else return false
-  cell.lines.any(line => Amount(line, :hour).is_number) and layout.cells_in(row, places).has(cell)
-}
-
-// The line has the row's numbers, whatever its marks, and the signs of all its side cells that are
-// written out.
-spec fn is_line_for(line: Line, row: Row, layout: Layout, subjects: Subjects, plan: Plan) -> Bool {
-  line.hours == hours_worked(layout, row)
-    and line.total == amounts(layout, row, :total)
-    and line.settings.size == 1
-    and every (column, cell) in layout.side_cells(row) {
-      subjects.school.has(column)
-        or ditto.is_ditto(cell.text())
-        or any side in line.settings[0].sides { side.signs == marks.signs_in(plan, cell.text()) }
-    }
-}
-
 fn Reader.add_rows(edit self, take layout: Layout, rows: [Row]) {
   claim rows_among(@lines) == rows_among(old @lines) + texts_of(rows)
 
   // Each line is made from its own row, and the earlier ones stay as they were.
   claim (old @lines).is_prefix_of(@lines) and @lines.size == (old @lines).size + rows.size
   claim every at, row in rows {
-    is_line_for(
+    row_lines.is_line_for(
       @lines[(old @lines).size + at],
       row,
       old layout,
@@ -466,7 +406,7 @@ fn Reader.add_rows(edit self, take layout: Layout, rows: [Row]) {
   subjects = Subjects.of(@plan, layout)
   for row in rows {
     @follow_title(row)
-    line = @marked_line(layout, subjects, row)
+    line = row_lines.of(@plan, layout, subjects, row, @lines, @has_school_title, edit @sides)
     @lines.push(line)
     for cell in layout.cells(row, :checked) { @checks.add((cell.column, cell.text())) }
   }
@@ -474,186 +414,4 @@ fn Reader.add_rows(edit self, take layout: Layout, rows: [Row]) {
   @layout = layout
   @is_open = true
   @is_unbroken = true
-}
-
-fn Reader.marked_line(edit self, layout: Layout, subjects: Subjects, row: Row) -> Line {
-  claim result.text == row.text() and result.source is :report_row | :unclear_row
-
-  claim is_line_for(result, row, layout, subjects, @plan)
-  claim if @has_school_title { result.settings[0].is_under_school }
-
-  // A row that has text in a column of school, or its hours in one, is never unmarked.
-  claim if has_hours_in(layout, row, subjects.school_hours)
-      or not result.is_table_title
-        and not is_label(@plan, layout, row)
-        and any cell in layout.cells_in(row, subjects.school) { has_text(cell.lines) } {
-    result.settings[0].is_under_school
-  }
-
-  // A ditto mark in a side cell has the signs of the text that it repeats.
-  claim every (column, cell) in layout.side_cells(row) {
-    if not subjects.school.has(column)
-        and ditto.is_ditto(cell.text())
-        and (old @sides).text_above(column) is some(above) {
-      any side in result.settings[0].sides { side.signs == marks.signs_in(@plan, above) }
-    }
-  }
-
-  var line = line_of(@plan, layout, row)
-  line.repeats_label = @lines.last_where(above => not above.label.is_empty())?.label == line.label
-  is_title = line.is_table_title or is_label(@plan, layout, row)
-  work = layout.cells_in(row, subjects.workshop).filter(cell => has_text(cell.lines))
-  var school = layout.cells_in(row, subjects.school).filter(cell => has_text(cell.lines))
-
-  // A title isn't written under a school heading just because it reaches that column.
-  if is_title and not subjects.workshop.is_empty() {
-    school.retain(cell => not work.has(cell) and not columns.is_day(@plan, cell))
-  }
-
-  // Words under a school heading are an activity, even if nothing else said that the column has
-  // any.
-  var activity = layout.cells(row, :activity), side_cells = List<(Int, Cell)>()
-  has_school_hours = has_hours_in(layout, row, subjects.school_hours)
-  has_workshop_hours = has_hours_in(layout, row, subjects.workshop_hours)
-  is_at_school = has_school_hours or not school.is_empty()
-  fills_workshop = not subjects.school.is_empty() and not work.is_empty()
-  for (column, cell) in layout.side_cells(row) {
-    if not subjects.school.has(column) {
-      side_cells.push((column, cell))
-    } else if @is_topic(cell, activity) and not is_title and not line.is_total() {
-      activity.push(cell)
-    }
-  }
-
-  if not is_title {
-    line.activity =
-      lines_of(own_cells(activity.sorted_by(cell => cell.column), layout.cells(row, :hours)))
-  }
-
-  sides = @sides.read(@plan, side_cells, is_total: not side_cells.is_empty() and line.is_total())
-  line.settings.push(Setting {
-    label: line.label,
-    form: @sides.form,
-    has_activity: not is_title and names_work(lines_of(activity)),
-    is_under_school: @has_school_title or is_at_school,
-    is_split: has_school_hours and has_workshop_hours
-      or not is_title
-        and not school.is_empty()
-        and not work.is_empty()
-        and not marks.is_school(@plan, lines_of(work).join(" ")),
-    sides,
-    filled: Filled {
-      topic: lines_of(school).join("; "),
-      has_work: fills_workshop and not is_title,
-      is_only_workshop: not is_at_school and (has_workshop_hours or fills_workshop),
-    },
-  })
-
-  line
-}
-
-// A sign is enough if it's a ditto: it's the row's only activity, and there are words above it.
-fn Reader.is_topic(self, cell: Cell, activity: [Cell]) -> Bool {
-  words.is_word(cell.text())
-    or ditto.is_ditto(cell.text())
-      and not has_text(lines_of(activity))
-      and @lines.any(above => above.activity.any(text => ditto.can_be_repeated(text)))
-}
-
-fn has_text(lines: [Text]) -> Bool { lines.any(line => not words.is_dash(line)) }
-
-fn names_work(lines: [Text]) -> Bool {
-  has_text(lines) and not labels.names_only_time(lines.join(" "))
-}
-
-fn lines_of(cells: [Cell]) -> List<Text> { cells.flat_map(cell => cell.lines) }
-
-// A dash stands for no hours. If a cell was split in two, they may be hours and minutes or two
-// numbers of hours, so they're joined into something that can't be read.
-fn written_in(cells: [Cell]) -> List<Text> {
-  // Nothing is read again from a cell that's merged down, and nothing else but a dash is left out.
-  claim result.is_empty() == every cell in cells {
-    cell.is_continued or every line in cell.lines { words.is_dash(line) }
-  }
-
-  claim if cells is [cell] and not cell.is_continued {
-    result == cell.lines.filter(line => not words.is_dash(line))
-  }
-
-  own = cells.filter(cell => not cell.is_continued)
-  written = lines_of(own).filter(line => not words.is_dash(line))
-  if own.size > 1 and written.size > 1 { [written.join(" | ")] } else { written }
-}
-
-fn amounts(layout: Layout, row: Row, role: Role) -> List<Amount> {
-  claim result.map(amount => amount.text) == written_in(layout.cells(row, role))
-
-  written_in(layout.cells(row, role)).map(text => Amount(text, layout.unit(row, role)))
-}
-
-// A row that gives several breaks is as unclear as one whose break can't be read.
-fn hours_worked(layout: Layout, row: Row) -> List<Amount> {
-  // Only a row's one span changes, and only for a break of its own. It's then shorter by just that
-  // break, or else unclear.
-  spec gross = amounts(layout, row, :hours)
-  spec rest = if layout.breaks(row) is [(cell, unit)] {
-    hours.parse_break(cell, unit)
-  } else {
-    none
-  }
-
-  claim if gross is [span] and span.is_span() and not layout.breaks(row).is_empty() {
-    whole = span.minutes else 0
-    left = if rest is some(taken) and taken < whole { Minutes.of(whole - taken) } else { none }
-    result is [net] and net.text == span.text and net.is_number and net.minutes == left
-  } else {
-    result == gross
-  }
-
-  written = amounts(layout, row, :hours)
-  [only] = written else return written
-  match layout.breaks(row) {
-    [] => written
-    [(text, unit)] => [only.without_break(hours.parse_break(text, unit))]
-    else => [only.without_break(none)]
-  }
-}
-
-// An activity that's merged down along with its hours is only read in its first row.
-fn own_cells(activity: [Cell], hours: [Cell]) -> List<Cell> {
-  shares_hours = hours.any(cell => cell.is_continued)
-  activity.filter(cell => not (shares_hours and cell.is_continued))
-}
-
-// A cell that's merged over the day column is a day's title or a footer.
-fn is_label(plan: Plan, layout: Layout, row: Row) -> Bool {
-  if layout.has(:day) { return not layout.has_cell(row, :day) }
-  hours = layout.cells(row, :hours)
-  written_in(hours).is_empty()
-    and own_cells(layout.cells(row, :activity), hours).any(cell => columns.is_day(plan, cell))
-}
-
-fn line_of(plan: Plan, layout: Layout, row: Row) -> Line {
-  claim result.hours == hours_worked(layout, row) and result.total == amounts(layout, row, :total)
-  claim result.settings.is_empty()
-
-  hours = layout.cells(row, :hours)
-  line = Line {
-    text: row.text(),
-    label: lines_of(layout.cells(row, :day)).join(" "),
-    activity: lines_of(own_cells(layout.cells(row, :activity), hours)),
-    hours: hours_worked(layout, row),
-    total: amounts(layout, row, :total),
-    shares_hours: hours.any(cell => cell.is_continued),
-    shares_total: layout.cells(row, :total).any(cell => cell.is_continued),
-    is_table_title: is_table_title(plan, row),
-    is_loose: layout.is_loose,
-    source: if layout.has_stray_hours(row) { :unclear_row } else { :report_row },
-  }
-
-  if is_label(plan, layout, row) {
-    Line { ..line, label: line.activity.join(" "), activity: [] }
-  } else {
-    line
-  }
 }

@@ -51,6 +51,8 @@ pub fn has_digit(text: Str) -> Bool { text.bytes.any(byte => byte.is_digit()) }
 // A dash in a cell stands for nothing.
 pub fn is_dash(text: Str) -> Bool { fold(text).trim_chars("-") == "" }
 
+pub fn have_text(lines: [Text]) -> Bool { lines.any(line => not is_dash(line)) }
+
 // Returns the folded words and numbers of `text`, without its punctuation.
 pub fn split(text: Str) -> List<Text> {
   tokens(text).filter(token => is_word(token) or has_digit(token))
