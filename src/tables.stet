@@ -1,0 +1,149 @@
+// Tells what kind of table some rows are: the report's own, a further part of it, or the rest of
+// the form.
+import ./columns { Layout, Subjects }
+import ./document { Cell, Row }
+import ./plan { Plan }
+import ./sections { Section }
+
+pub type Kind =
+  | headed(Layout, heading: Row)
+  | headed_by_first_row(Layout)                   // That row is too bare to head any other table.
+  | continued(Layout)                             // It goes on in the last table's columns.
+  | unheaded(Layout, start: Int, top: OtherRows)  // Its days begin at `start`.
+  | unclear(OtherRows)                            // It has headings or days, but no clear columns.
+  | checks(OtherRows)                             // It's where the master signs.
+  | rest_of_form(OtherRows)
+
+// What's known of rows that aren't read by their columns.
+pub data OtherRows {
+  may_hold_time: Bool = false,  // A number in them may be hours, and so has to be noted.
+  is_loose: Bool = false,       // They're in a table with no headings and no hours.
+  are_checks: Bool = false,     // Their first column is under Geprüft.
+}
+
+// The first kind that fits is taken. `is_next_part` is about the section's whole table.
+pub fn kind_of(plan: Plan, section: Section, last: LastTable, is_next_part: Bool) -> Kind {
+  rows = section.rows
+  if section.heading is some(heading) {
+    if section.layout_under(plan, heading) is some(layout) { return :headed(layout, heading) }
+    are_checks = columns.begins_with_check(heading)
+    return :unclear(OtherRows { may_hold_time: true, are_checks })
+  }
+
+  if not is_next_part and is_for_checks(rows) {
+    return :checks(OtherRows { is_loose: true, are_checks: true })
+  }
+
+  if under_first_row(plan, rows) is some(layout) { return :headed_by_first_row(layout) }
+  if last.layout is some(layout) and (is_next_part or layout.goes_on_in(plan, rows)) {
+    return :continued(layout)
+  }
+
+  kind_by_contents(plan, rows, follows_report: last.layout is not none)
+}
+
+fn is_for_checks(rows: [Row]) -> Bool {
+  rows is [top, ..] and columns.begins_with_check(top) and columns.have_no_hours(rows)
+}
+
+fn kind_by_contents(plan: Plan, rows: [Row], follows_report: Bool) -> Kind {
+  may_hold_time = follows_report or rows.any(row => columns.mentions_hours(row))
+  start =
+    first_day(plan, rows) else return :rest_of_form(OtherRows { may_hold_time, is_loose: true })
+
+  layout = Layout.guess(plan, rows[start..]) else {
+    is_loose = columns.have_no_hours(rows[start..])
+    return :unclear(OtherRows { may_hold_time: true, is_loose })
+  }
+
+  top = OtherRows {
+    may_hold_time: may_hold_time or layout.goes_on_in(plan, rows[..start]),
+    is_loose: layout.is_loose,
+  }
+
+  :unheaded(layout, start, top)
+}
+
+// Returns the layout of `rows` if they begin with headings such as "Tag | Berufsschule | Aufwand".
+fn under_first_row(plan: Plan, rows: [Row]) -> Layout? {
+  first = try rows.first()
+  if not columns.may_be_top(plan, first) or first_day(plan, rows) is none { return none }
+  layout = try Layout.under(plan, first, rows[1..])
+  if layout.has(:hours) { layout } else { none }
+}
+
+// The table at the top of a form has dates and numbers too, but they follow their captions.
+fn first_day(plan: Plan, rows: [Row]) -> Int? {
+  if rows.count(row => begins_with_day(plan, row)) >= 2 {
+    return rows.find_where(row => begins_with_day(plan, row))
+  }
+
+  rows.find_where(
+    row => row.cells.size > 1 and row.cells.any(cell => columns.names_weekday(plan, cell))
+  )
+}
+
+fn begins_with_day(plan: Plan, row: Row) -> Bool {
+  row.cells is [first, _, ..] and columns.is_day(plan, first)
+}
+
+// What has come since a table's last rows, from least to most. There's `no_text` in a blank table,
+// and none between tables whose days run across.
+pub type Gap = nothing | no_text | text
+
+// The last table that was read by its columns, which a later one may continue.
+pub type LastTable { pub readonly layout: Layout?, gap: Gap }
+
+pub fn LastTable.new() -> LastTable { LastTable { layout: none, gap: :text } }
+
+pub fn LastTable.of(take layout: Layout) -> LastTable { LastTable { layout, gap: :nothing } }
+
+pub fn LastTable.follow_with(edit self, gap: Gap) {
+  if Int(gap) > Int(@gap) { @gap = gap }
+}
+
+// Rows that have only activities can't show by themselves which table they belong to.
+pub fn LastTable.has_as_next_part(self, plan: Plan, rows: [Row]) -> Bool {
+  layout = @layout else return false
+  if @gap is not :nothing { return false }
+  subjects = Subjects.of(plan, layout)
+  places = subjects.workshop + subjects.school
+  rows.all(row => layout.has_text_only_in(row, places))
+}
+
+// Returns true if `rows` are blank or continue the table, with no text between them.
+pub fn LastTable.runs_on_into(self, plan: Plan, rows: [Row]) -> Bool {
+  layout = @layout else return false
+  @gap is not :text
+    and (are_blank(rows) or layout.goes_on_in(plan, sections.of(plan, rows)[0].rows))
+}
+
+pub fn are_blank(rows: [Row]) -> Bool { rows.all(row => row.text().is_empty()) }
+
+// Turns a table that has the days across it, so that they run down. That takes a plain grid. One or
+// two days only count if the first column has the headings.
+pub fn upright(plan: Plan, rows: [Row]) -> List<Row> {
+  first = rows.first() else return []
+  is_grid = rows.all(
+    row => row.cells.size == first.cells.size and not row.cells.any(cell => cell.is_continued)
+  )
+  if not is_grid { return copy rows }
+  turned = List.filled_by(first.cells.size, across => Row {
+    cells: List.filled_by(rows.size, down => Cell {
+      ..rows[down].cells[across],
+      column: u32(down),
+      width: 1,
+    }),
+  })
+
+  has_days_across = rows.any(row => {
+    days = row.cells.count(cell => columns.names_weekday(plan, cell))
+    days >= 3
+      or days > 0
+        and row.cells[1..].all(cell => columns.names_weekday(plan, cell))
+        and columns.is_heading(plan, turned[0])
+        and columns.mentions_hours(turned[0])
+  })
+
+  if has_days_across { turned } else { copy rows }
+}
