@@ -22,7 +22,12 @@ pub fn Day.is_timed_by_totals(self) -> Bool {
   not @has_wider_total and @lines.all(line => line.hours.is_empty())
 }
 
-fn Day.titled(plan: Plan, title: Str) -> Day { Day { title, label: Label.parse(plan, title) } }
+// No day is read from the master's own date.
+fn Day.begun_by(plan: Plan, line: Line) -> Day {
+  title = line.title()
+  label = if line.is_check { Label { remark: title } } else { Label.parse(plan, title) }
+  Day { title, label, lines: [line] }
+}
 
 fn Day.add_title(edit self, plan: Plan, title: Str) {
   @title.add(", {title}")
@@ -108,31 +113,31 @@ fn Day.share_last_hours(edit self, line: Line) {
 // They can still be the title of rows that name no day.
 fn Day.stands_apart_from(self, line: Line) -> Bool {
   above = @lines.last() else return false
-  above.is_loose_row() != line.is_loose_row() and (line.is_loose_row() or not line.label.is_empty())
+  above.is_loose_row() != line.is_loose_row() and (line.is_loose_row() or line.has_title())
 }
 
 // Returns true if the day is only in loose lines, and none is just that day and a mark.
 pub fn Day.is_named_in_passing(self, plan: Plan) -> Bool {
   @lines.all(line => line.is_loose)
-    and not @lines.any(line => not line.label.is_empty() and labels.is_marked_day(plan, line.text))
+    and not @lines.any(line => line.has_title() and labels.is_marked_day(plan, line.text))
 }
 
 fn group(plan: Plan, all: [Line]) -> List<Day> {
   claim every measure: Measure { are_made_of(result, all, measure) }
 
-  var days: List<Day> = [Day.titled(plan, "")]
+  var days: List<Day> = [Day { title: "", label: Label {} }]
   for at, line in all {
     invariant every measure: Measure { are_made_of(days, all[..at], measure) }
 
     edit day = days[days.size - 1]
-    is_new_label = not line.label.is_empty() and line.label != day.title
+    is_new_label = line.has_title() and line.title() != day.title
     if line.is_total() {
       day.totals.push(line)
     } else if line.shares_hours and line.hours.is_empty() and not day.lines.is_empty() {
       day.share_last_hours(line)
       if is_new_label { day.add_title(plan, line.label) }
     } else if is_new_label or not day.totals.is_empty() or day.stands_apart_from(line) {
-      days.push(Day { ..Day.titled(plan, line.label), lines: [line] })
+      days.push(Day.begun_by(plan, line))
     } else {
       day.lines.push(line)
     }
@@ -193,7 +198,7 @@ fn Day.goes_on_in(self, next: Day, week: Week) -> Bool {
   @totals.is_empty()
     and next.records_time()
     and not (@lines.all(line => line.is_loose)
-      and @lines.any(line => not line.text.starts_with(line.label)))
+      and @lines.any(line => not line.text.starts_with(line.title())))
     and not weekdays.is_empty()
     and next.label.days(week) == weekdays
     and next.label.remark == @label.remark

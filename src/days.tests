@@ -1,9 +1,10 @@
+import ./reader
 import ./samples { blocks_of, sample_plan }
 
 fn days_in(top: Str, rows: Str) -> List<Day> {
   group(
     sample_plan(),
-    lines.of(sample_plan(), blocks_of("{top}\nTag | Tätigkeit | Stunden\n{rows}")),
+    reader.read(sample_plan(), blocks_of("{top}\nTag | Tätigkeit | Stunden\n{rows}")),
   )
 }
 

@@ -8,6 +8,7 @@ import ./labels { Label }
 import ./lines
 import ./marks { Standing }
 import ./plan { Plan }
+import ./reader
 import ./weeks { Week, Weekday }
 import ./work { Task }
 
@@ -93,7 +94,7 @@ spec fn Report.notes_are_fair(self) -> Bool {
 }
 
 pub fn of(plan: Plan, blocks: [Block]) -> Report {
-  spec all = lines.of(plan, blocks)
+  spec all = reader.read(plan, blocks)
 
   // It's only refused if it has no row of a report, or its week is unclear.
   claim if any line in all { line.source is :report_row } {
@@ -141,7 +142,7 @@ pub fn of(plan: Plan, blocks: [Block]) -> Report {
     }
   }
 
-  all_lines = lines.of(plan, blocks)
+  all_lines = reader.read(plan, blocks)
   if not all_lines.any(line => line.source is :report_row) {
     fail Unreadable { reason: "no table with day, activity and hours columns was found" }
   }

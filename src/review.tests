@@ -2,8 +2,8 @@
 import ./dates
 import ./days { Day }
 import ./document { Documents }
-import ./lines
 import ./marks { Setting, Sign }
+import ./reader
 import ./report
 import ./samples { blocks_of, fodt, xml_field, xml_table }
 import ./sheet
@@ -528,7 +528,7 @@ test "a mark never adds hours or loses any, unless it's new beside a bare number
   headings = "Tag | Lernort | Tätigkeit | Unterricht | Stunden"
   blocks =
     blocks_of("KW 41/2026\n{some_titles[title]}\n{headings}\nFr | | Lack | | 1\n{drawn.join("\n")}")
-  if days.of(shop_plan(), lines.of(shop_plan(), blocks)).1
+  if days.of(shop_plan(), reader.read(shop_plan(), blocks)).1
       .any(day => has_newly_marked_number(day)) {
     return
   }

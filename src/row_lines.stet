@@ -8,6 +8,7 @@ import ./lines { Line }
 import ./marks { Filled, Setting }
 import ./plan { Plan }
 import ./sides { SideColumns }
+import ./titles
 import ./words { have_text }
 
 // The line has the row's numbers, whatever its marks, and the signs of all its side cells that are
@@ -97,17 +98,12 @@ fn PlacedRow.of(plan: Plan, layout: Layout, subjects: Subjects, row: Row) -> Pla
     subjects,
     row,
     is_label: is_label(plan, layout, row),
-    is_table_title: is_table_title(plan, row),
+    is_table_title: titles.is_table_title(plan, row),
   }
 }
 
 // Returns true if it's the title of a day or of a table, and so no entry.
 fn PlacedRow.is_title(self) -> Bool { @is_label or @is_table_title }
-
-// A row that's merged across the table is the title of those below it, unless it names a day.
-pub fn is_table_title(plan: Plan, row: Row) -> Bool {
-  row.cells is [cell] and not cell.lines.is_empty() and not columns.is_day(plan, cell)
-}
 
 // A cell that's merged over the day column is a day's title or a footer.
 fn is_label(plan: Plan, layout: Layout, row: Row) -> Bool {
@@ -150,7 +146,7 @@ fn PlacedRow.line(self, activity: [Cell], above: [Line]) -> Line {
   label = if @is_label { texts.join(" ") } else { lines_of(@layout.cells(@row, :day)).join(" ") }
   Line {
     text: @row.text(),
-    repeats_label: above.last_where(line => not line.label.is_empty())?.label == label,
+    repeats_label: above.last_where(line => line.has_title())?.title() == label,
     label,
     activity: if @is_label { [] } else { texts },
     hours: hours_worked(@layout, @row),

@@ -1,14 +1,14 @@
 import ./samples { blocks_of, sample_plan }
 
-fn read(sketch: Str) -> List<Text> {
-  of(sample_plan(), blocks_of(sketch)).map(line => {
+fn lines_in(sketch: Str) -> List<Text> {
+  read(sample_plan(), blocks_of(sketch)).map(line => {
     mark = if line.source is :unclear_row { "skipped " } else { "" }
     "{mark}{line.label};{line.activity.join("/")};{line.hours.map(amount => amount.text).join("/")}"
   })
 }
 
 test "a form's top and bottom aren't taken for entries" {
-  expect read("""
+  expect lines_in("""
     Nr. | 12 | Woche vom | 5.10.2026
 
     Tag | Tätigkeit | Stunden
@@ -29,12 +29,12 @@ test "a form's top and bottom aren't taken for entries" {
 
 test "a table goes on after a page break, with or without its headings" {
   page_break = each("", "Stunden | Tätigkeit | Tag")
-  expect read("Stunden | Tätigkeit | Tag\n3 | Zinken | Mo\n{page_break}\n5 | Lack | ")
+  expect lines_in("Stunden | Tätigkeit | Tag\n3 | Zinken | Mo\n{page_break}\n5 | Lack | ")
     == ["Mo;Zinken;3", ";Lack;5"]
 }
 
 test "a day can be a title" {
-  expect read(
+  expect lines_in(
     each(
       "Montag\nTätigkeit | Stunden\nZinken | 8",
       "Montag >\nTätigkeit | Stunden\nZinken | 8",
@@ -44,28 +44,28 @@ test "a day can be a title" {
   ) == ["Montag;;", ";Zinken;8"]
 }
 
-expect read("Jahr | 2\nMo | Zinken | 8") == ["Jahr 2;;", "Mo;Zinken;8"]
-expect read("Tag | Tätigkeit | Stunden >\nMo | Zinken | 7 | 15") == ["Mo;Zinken;7 | 15"]
+expect lines_in("Jahr | 2\nMo | Zinken | 8") == ["Jahr 2;;", "Mo;Zinken;8"]
+expect lines_in("Tag | Tätigkeit | Stunden >\nMo | Zinken | 7 | 15") == ["Mo;Zinken;7 | 15"]
 
 test "numbers whose columns weren't found are marked" {
-  expect read("Mo | 1 | Zinken | 8") == ["skipped Mo 1 Zinken 8;;"]
-  expect read("Mo | Zinken | 8\n\nNachtrag | 2\nSumme | 10")
+  expect lines_in("Mo | 1 | Zinken | 8") == ["skipped Mo 1 Zinken 8;;"]
+  expect lines_in("Mo | Zinken | 8\n\nNachtrag | 2\nSumme | 10")
     == ["Mo;Zinken;8", "skipped Nachtrag 2;;", "Summe 10;;"]
 }
 
 test "hours above the first day aren't passed over" {
-  expect read("Mntag | Lack | 8\nDi | Zinken | 8") == ["skipped Mntag Lack 8;;", "Di;Zinken;8"]
-  expect read("Jahr | | 2\nMo | Zinken | 8") == ["skipped Jahr 2;;", "Mo;Zinken;8"]
-  expect read("Schule | Stunden\nMathe | 4\n\nMo | Zinken | 8")[1] == "skipped Mathe 4;;"
+  expect lines_in("Mntag | Lack | 8\nDi | Zinken | 8") == ["skipped Mntag Lack 8;;", "Di;Zinken;8"]
+  expect lines_in("Jahr | | 2\nMo | Zinken | 8") == ["skipped Jahr 2;;", "Mo;Zinken;8"]
+  expect lines_in("Schule | Stunden\nMathe | 4\n\nMo | Zinken | 8")[1] == "skipped Mathe 4;;"
 }
 
 test "the days can run across a table" {
-  expect read(" | Mo | Di | Mi\nTätigkeit | a | b | c\nStunden | 8 | 7 | 6")
+  expect lines_in(" | Mo | Di | Mi\nTätigkeit | a | b | c\nStunden | 8 | 7 | 6")
     == ["Mo;a;8", "Di;b;7", "Mi;c;6"]
 }
 
 test "if it has merged cells too, its hours are marked" {
-  expect read(" | Mo | Di | Mi\nTätigkeit | a > | c\nStunden | 8 | 7 | 6")
+  expect lines_in(" | Mo | Di | Mi\nTätigkeit | a > | c\nStunden | 8 | 7 | 6")
       .last()
       ?.starts_with("skipped")
     == true
@@ -73,14 +73,14 @@ test "if it has merged cells too, its hours are marked" {
 
 test "days that run across can go on in a second table" {
   first = " | Mo | Di | Mi\nTätigkeit | a | b | c\nStunden | 8 | 7 | 6"
-  expect read("{first}\n\n | Do | Fr\nTätigkeit | d | e\nStunden | 5 | 4")[3..]
+  expect lines_in("{first}\n\n | Do | Fr\nTätigkeit | d | e\nStunden | 5 | 4")[3..]
     == ["Do;d;5", "Fr;e;4"]
 }
 
 test "a table whose days run down isn't turned for the words in its first column" {
-  expect read("Tätigkeit | Tag | Stunden\nZinken | Mo | 8\nStunden | | 8")[0] == "Mo;Zinken;8"
+  expect lines_in("Tätigkeit | Tag | Stunden\nZinken | Mo | 8\nStunden | | 8")[0] == "Mo;Zinken;8"
 }
 
 test "a second table with its hours elsewhere isn't read by the first one's headings" {
-  expect read("Tag | Tätigkeit | Stunden\nMo | a | 8\n\nDi | 7 | b")[1] == "Di;b;7"
+  expect lines_in("Tag | Tätigkeit | Stunden\nMo | a | 8\n\nDi | 7 | b")[1] == "Di;b;7"
 }
