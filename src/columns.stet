@@ -4,6 +4,7 @@ import ./hours { Unit }
 import ./labels { Label }
 import ./marks
 import ./plan { Plan }
+import ./time_words
 import ./words
 
 // `total` is the column in which the chambers' forms repeat each day's sum. `checked` has the
@@ -32,11 +33,6 @@ pub type Layout { columns: List<Column>, pub readonly is_loose: Bool = false }
 
 const day_headings: [Str] = ["tag", "tage", "wochentag", "arbeitstag", "datum"]
 
-const hours_headings: [Str] = [
-  "stunden", "std", "h", "zeit", "dauer", "arbeitszeit", "arbeitsstunden", "stundenzahl",
-  "stundenanzahl", "zeitaufwand", "uhrzeit", "einzel", "einzelstunden", "min", "minuten",
-]
-
 // These hold numbers or prose, and so could be mistaken for the hours or the activity.
 const other_headings: [Str] = [
   "nr", "lfd", "pos", "lf", "lernfeld", "note", "pause", "beginn", "ende", "von", "bis",
@@ -52,7 +48,7 @@ fn role_of(heading: Str) -> Role {
   first = names.first() else return :unknown
   if labels.is_total(heading) or first == "ges" { return :total }
   if day_headings.has(first) { return :day }
-  if hours_headings.has(first) { return :hours }
+  if time_words.heads_hours(first) { return :hours }
   if other_headings.has(first) { return :other }
   if names.any(word => activity_stems.any(stem => word.contains(stem))) {
     :activity
@@ -160,13 +156,13 @@ pub type Outline {
   prints_unit: Bool,  // It has hours such as "8 Std.", so each row may come with that unit.
 }
 
-fn is_short_unit(text: Str) -> Bool { text.lower_ascii().trim_suffix(".") is "std" | "h" }
+fn is_printed_unit(text: Str) -> Bool { time_words.is_printed(text.lower_ascii().trim_suffix(".")) }
 
 fn has_hours_with_unit(row: Row) -> Bool {
   row.cells.any(cell => {
     cell.lines is [.., last]
       and last.cut_last(' ').1 is some(unit)
-      and is_short_unit(unit)
+      and is_printed_unit(unit)
       and is_hours(cell)
   })
 }
@@ -186,7 +182,7 @@ pub fn is_table_heading(plan: Plan, row: Row, outline: Outline) -> Bool {
   has_days = outline.top is some(top) and roles_in(top).has(:day)
   if has_days and row.cells.any(cell => is_day(plan, cell)) { return false }
   if names_two(plan, row, roles_in(row)) or outline.top == row { return true }
-  not (outline.prints_unit and row.cells.any(cell => is_short_unit(cell.text())))
+  not (outline.prints_unit and row.cells.any(cell => is_printed_unit(cell.text())))
     and not (outline.top is some(top) and moves_hours(row, top))
 }
 
@@ -207,7 +203,7 @@ fn column_of(cell: Cell, role: Role) -> Column {
 }
 
 fn may_be_clock(heading: Str) -> Bool {
-  words.split(heading).first() is some("zeit" | "arbeitszeit" | "uhrzeit")
+  words.split(heading).first() is some(word) and time_words.may_be_clock(word)
 }
 
 const clock_words: [Str] = ["uhr", "uhrzeit", "von", "ab", "bis", "ende", "arbeitsende", "endzeit"]
@@ -218,11 +214,16 @@ fn names_clock(heading: Str) -> Bool {
     .any(word => clock_words.has(word) or clock_stems.any(stem => word.contains(stem)))
 }
 
+// A compound such as "Gesamtstunden" only names the unit if no word does by itself.
 fn unit_named(heading: Str) -> Unit? {
   names = words.split(heading)
-  if names.any(word => word is "h" | "std" | "stunden") { return :hour }
-  if names.any(word => word is "min" | "minuten") { return :minute }
+  if names.any(word => time_words.unit_of(word) == :hour) { return :hour }
+  if names.any(word => time_words.unit_of(word) == :minute) { return :minute }
   if names.any(word => word.contains("stunden")) { :hour } else { none }
+}
+
+fn is_only_minutes(heading: Str) -> Bool {
+  time_words.unit_of(words.plain(heading).trim_prefix("in ")) == :minute
 }
 
 fn mentions_workshop(heading: Str) -> Bool { words.plain(heading).contains("betrieb") }
@@ -231,7 +232,7 @@ fn mentions_workshop(heading: Str) -> Bool { words.plain(heading).contains("betr
 // except just under one.
 pub fn adds_headings(plan: Plan, heading: Row, row: Row) -> Bool {
   row.cells.size >= heading.cells.size
-    and (row.cells.any(cell => words.plain(cell.text()).trim_prefix("in ") is "min" | "minuten")
+    and (row.cells.any(cell => is_only_minutes(cell.text()))
       or row.cells.size > heading.cells.size
         and row.cells.any(cell => mentions_workshop(cell.text()))
         and row.cells.any(cell => marks.speaks_of_school(plan, cell.text())))
@@ -285,9 +286,7 @@ fn Headings.unit(self) -> Unit? { unit_named(@lower) else unit_named(@upper) }
 // Returns true for "Schule (Std.)" or "Betriebsstunden", which have a unit and one other word.
 fn has_unit_and_word(heading: Str) -> Bool {
   unit_named(heading) is not none
-    and words.split(heading)
-        .count(word => word is not "in" | "h" | "std" | "stunden" | "min" | "minuten")
-      == 1
+    and words.split(heading).count(word => word != "in" and time_words.unit_of(word) is none) == 1
 }
 
 // "Schule (Std.)" heads hours if the workshop's have a column too.

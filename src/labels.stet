@@ -2,6 +2,7 @@
 import ./dates { Written }
 import ./marks
 import ./plan { Plan }
+import ./time_words
 import ./weeks { Week, Weekday }
 import ./words
 
@@ -106,10 +107,6 @@ pub fn Label.days(self, week: Week) -> List<Weekday> {
 
 const total_words: [Str] = ["gesamt", "ges", "insgesamt", "zusammen", "total", "uebertrag", "σ"]
 
-const time_words: [Str] = [
-  "stunden", "std", "h", "zeit", "dauer", "arbeitszeit", "arbeitsstunden", "stundenzahl",
-]
-
 const words_beside_total: [Str] = [
   "woche", "tag", "kw", "der", "aller", "pro", "in", "diese", "dieser",
 ]
@@ -121,11 +118,11 @@ fn is_total_word(word: Str) -> Bool {
   total_words.has(word)
     or word.ends_with("summe")
     or total_prefixes.any(
-      prefix => word.strip_prefix(prefix) is some(rest) and time_words.has(rest)
+      prefix => word.strip_prefix(prefix) is some(rest) and time_words.names_sum(rest)
     )
 }
 
-fn goes_with_total(word: Str) -> Bool { time_words.has(word) or words_beside_total.has(word) }
+fn goes_with_total(word: Str) -> Bool { time_words.names_sum(word) or words_beside_total.has(word) }
 
 fn words_in(text: Str) -> List<Text> { words.split(text).filter(word => words.is_word(word)) }
 
@@ -142,5 +139,5 @@ pub fn is_total(text: Str) -> Bool {
 // Returns true for "Stunden" or "Arbeitszeit diese Woche", which name neither a day nor any work.
 pub fn names_only_time(text: Str) -> Bool {
   names = words_in(text)
-  names.any(word => time_words.has(word)) and names.all(word => goes_with_total(word))
+  names.any(word => time_words.names_sum(word)) and names.all(word => goes_with_total(word))
 }
