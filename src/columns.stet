@@ -1,7 +1,10 @@
 // Finds a table's day, activity and hours columns, by their headings or else by what they hold.
+part row_cells
+
+import ./contents { have_no_hours, is_day, is_hours, may_be_hours, names_weekday, has_only_words }
 import ./document { Cell, Row }
 import ./hours { Unit }
-import ./labels { Label }
+import ./labels
 import ./marks
 import ./plan { Plan }
 import ./time_words
@@ -76,30 +79,6 @@ fn Column.holds_jobs(self) -> Bool {
   @role is :unknown and (names_job(@headings.lower) or names_job(@headings.upper))
 }
 
-// A line such as "7.5" could also be read as a date.
-pub fn is_hours(cell: Cell) -> Bool {
-  not cell.lines.is_empty() and cell.lines.all(line => hours.parse(line, :minute) is not none)
-}
-
-// Returns true for hours that can't be read too.
-pub fn may_be_hours(cell: Cell) -> Bool {
-  claim if is_hours(cell) { result }
-
-  is_hours(cell) or hours.looks_like_time(cell.text()) and not labels.has_real_date(cell.text())
-}
-
-pub fn have_no_hours(rows: [Row]) -> Bool {
-  not rows.any(row => row.cells.any(cell => may_be_hours(cell)))
-}
-
-pub fn is_day(plan: Plan, cell: Cell) -> Bool {
-  Label.parse(plan, cell.text()).has_day() and not may_be_hours(cell)
-}
-
-pub fn names_weekday(plan: Plan, cell: Cell) -> Bool {
-  not Label.parse(plan, cell.text()).weekdays.is_empty()
-}
-
 fn roles_in(row: Row) -> List<Role> { row.cells.map(cell => role_of(cell.text())) }
 
 fn count_that_matter(roles: [Role]) -> Int {
@@ -136,10 +115,6 @@ fn may_head_school(plan: Plan, row: Row) -> Bool {
   row.cells.any(cell => marks.is_school(plan, cell.text()))
     and has_only_words(plan, row)
     and not labels.is_total(row.text())
-}
-
-fn has_only_words(plan: Plan, row: Row) -> Bool {
-  not row.cells.any(cell => is_day(plan, cell) or may_be_hours(cell))
 }
 
 // Returns true for "Tag | Berufsschule | Aufwand" or "Datum | Arbeit | Aufwand | Geprüft". Such a
@@ -421,160 +396,6 @@ fn Layout.unnamed_work(self, plan: Plan, filled: [List<Cell>]) -> List<Int> {
     .flat_map(place => filled[place])
     .filter(cell => not words.is_dash(cell.text()))
   if cells.count(cell => may_be_hours(cell)) * 2 > cells.size { [] } else { places }
-}
-
-// Dragging a border in one row shifts its cells in the grid, so a row that has a cell for each
-// column is read in order. In any other, a cell belongs to the column that it covers most of, and
-// one that covers all of an activity column belongs to that.
-fn Layout.place_of(self, row: Row, index: Int) -> Int? {
-  if row.cells.size == @columns.size { return index }
-  cell = column_of(row.cells[index], :unknown)
-  place = try @columns.find_max_by(
-    column => (column.role == :activity and covers(cell, column), overlap(cell, column))
-  )
-
-  if overlap(cell, @columns[place]) > 0 { place } else { none }
-}
-
-fn covers(a: Column, b: Column) -> Bool { a.start <= b.start and b.end <= a.end }
-
-fn overlap(a: Column, b: Column) -> Int { min(a.end, b.end) - max(a.start, b.start) }
-
-// Returns the cells of `row` that have this role and aren't empty.
-pub fn Layout.cells(self, row: Row, role: Role) -> List<Cell> {
-  var found = List<Cell>()
-  for index, cell in row.cells {
-    if not cell.lines.is_empty()
-        and @place_of(row, index) is some(place)
-        and @columns[place].role == role {
-      found.push(cell)
-    }
-  }
-
-  found
-}
-
-// Returns the unit of the column in which `row` writes its own hours or total.
-pub fn Layout.unit(self, row: Row, role: Role) -> Unit? {
-  for index, cell in row.cells {
-    if not cell.is_continued
-        and @place_of(row, index) is some(place)
-        and @columns[place].role == role
-        and not cell.lines.all(line => words.is_dash(line)) {
-      return @columns[place].unit
-    }
-  }
-
-  :hour
-}
-
-fn names_break(heading: Str) -> Bool { words.split(heading).first() is some("pause") }
-
-// Returns the lines that `row` itself writes under Pause, each with the unit that its heading
-// names.
-pub fn Layout.breaks(self, row: Row) -> List<(Text, Unit?)> {
-  var found = List<(Text, Unit?)>()
-  for index, cell in row.cells {
-    place = @place_of(row, index) else continue
-    if cell.is_continued or not @columns[place].holds_breaks { continue }
-    for line in cell.lines {
-      if not words.is_dash(line) { found.push((line, @columns[place].headings.unit())) }
-    }
-  }
-
-  found
-}
-
-// Returns the cells of `row` that aren't empty and aren't its day, activity, hours or total, each
-// with its column. Those beyond the last column share one more.
-pub fn Layout.side_cells(self, row: Row) -> List<(Int, Cell)> {
-  var found = List<(Int, Cell)>()
-  for index, cell in row.cells {
-    if cell.lines.is_empty() { continue }
-    place = @place_of(row, index) else @columns.size
-    if place == @columns.size or @columns[place].role is :checked | :other | :unknown {
-      found.push((place, cell))
-    }
-  }
-
-  found
-}
-
-// Returns the cells of `row` that are in one of the columns at `places`. An activity that's merged
-// over several columns is in each of them, and so are hours in each column of hours.
-pub fn Layout.cells_in(self, row: Row, places: [Int]) -> List<Cell> {
-  var found = List<Cell>()
-  for index, cell in row.cells {
-    own = @place_of(row, index) else continue
-    if places.any(place => {
-      place == own
-        or row.cells.size != @columns.size
-          and (@columns[own].role, @columns[place].role) is (:activity, _) | (:hours, :hours)
-          and covers(column_of(cell, :unknown), @columns[place])
-    }) {
-      found.push(cell)
-    }
-  }
-
-  found
-}
-
-// Returns true if `row` has a cell for each column, and nothing outside the columns at `places`.
-pub fn Layout.has_text_only_in(self, row: Row, places: [Int]) -> Bool {
-  if row.cells.size != @columns.size { return false }
-  for place, cell in row.cells {
-    if not places.has(place) and not words.is_dash(cell.text()) { return false }
-  }
-
-  true
-}
-
-// Returns true even if the cell is empty.
-pub fn Layout.has_cell(self, row: Row, role: Role) -> Bool {
-  for index in 0..row.cells.size {
-    if @place_of(row, index) is some(place) and @columns[place].role == role { return true }
-  }
-
-  false
-}
-
-const job_number_chars = ascii_set("0123456789-/")
-
-// Returns the cells of `row` that may be hours. Under Auftrag, "7,5" may be, but "12" isn't.
-fn Layout.numbers(self, row: Row) -> List<Cell> {
-  var found = List<Cell>()
-  for index, cell in row.cells {
-    if not may_be_hours(cell) { continue }
-    is_job = @place_of(row, index) is some(place)
-      and @columns[place].holds_jobs()
-      and cell.lines.all(line => line.trim_chars(job_number_chars).is_empty())
-    if not is_job { found.push(cell) }
-  }
-
-  found
-}
-
-// Returns true if `row` has no hours where they belong, but a number that no heading accounts for.
-pub fn Layout.has_stray_hours(self, row: Row) -> Bool {
-  known = [Role.hours, :total, :other].flat_map(role => @cells(row, role))
-  @cells(row, :hours).all(cell => words.is_dash(cell.text()))
-    and @numbers(row).any(cell => not known.has(cell))
-}
-
-// Returns true if `rows` look like more of the same table, as after a page break. They have a
-// number where it belongs, or else no number at all and a weekday where that belongs.
-pub fn Layout.goes_on_in(self, plan: Plan, rows: [Row]) -> Bool {
-  has_numbers = rows.any(row => not @numbers(row).is_empty())
-  rows.any(row => {
-    if row.cells.size != @columns.size { return false }
-    own = @cells(row, :hours)
-    if not own.all(cell => words.is_dash(cell.text())) {
-      return own.any(cell => may_be_hours(cell))
-    }
-
-    @cells(row, :total).any(cell => may_be_hours(cell))
-      or not has_numbers and @cells(row, :day).any(cell => names_weekday(plan, cell))
-  })
 }
 
 // The columns whose heading is a school mark, and the activity columns whose heading isn't. The

@@ -1,6 +1,7 @@
 // Turns a document's paragraphs and tables, whatever their layout, into one list of lines.
 import ./checks { Checks }
 import ./columns { Layout, Subjects }
+import ./contents
 import ./document { Block, Row, lines_of }
 import ./labels
 import ./lines { Line }
@@ -86,7 +87,7 @@ fn Reader.add_prose(edit self, take line: Line, gap: Gap) {
 // date.
 fn Reader.line_for_place(self, row: Row) -> Line {
   cells = row.cells.filter(cell => not @checks.has(cell))
-  if cells.first_where(cell => columns.is_day(@plan, cell)) is some(day) {
+  if cells.first_where(cell => contents.is_day(@plan, cell)) is some(day) {
     return Line.paragraph(day.text())
   }
 
@@ -152,7 +153,7 @@ fn Reader.add_other_rows(edit self, rows: [Row], other: OtherRows) {
   claim every row in rows {
     if other.may_hold_time
         and not labels.is_total(row.text())
-        and any cell in row.cells { columns.may_be_hours(cell) } {
+        and any cell in row.cells { contents.may_be_hours(cell) } {
       any line in @lines { line.text == row.text() and line.source is :unclear_row }
     }
   }
@@ -163,7 +164,7 @@ fn Reader.add_other_rows(edit self, rows: [Row], other: OtherRows) {
     text = row.text()
     is_unclear = other.may_hold_time
       and not labels.is_total(text)
-      and row.cells.any(cell => columns.may_be_hours(cell))
+      and row.cells.any(cell => contents.may_be_hours(cell))
     @lines.push(Line {
       text,
       label: if other.are_checks { "" } else { text },

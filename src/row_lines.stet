@@ -1,5 +1,6 @@
 // Reads one row of a report's table as a line, once the table's columns are known.
 import ./columns { Layout, Role, Subjects }
+import ./contents
 import ./ditto
 import ./document { Cell, Row, lines_of }
 import ./hours { Amount, Minutes }
@@ -110,7 +111,7 @@ fn is_label(plan: Plan, layout: Layout, row: Row) -> Bool {
   if layout.has(:day) { return not layout.has_cell(row, :day) }
   hours = layout.cells(row, :hours)
   written_in(hours).is_empty()
-    and own_cells(layout.cells(row, :activity), hours).any(cell => columns.is_day(plan, cell))
+    and own_cells(layout.cells(row, :activity), hours).any(cell => contents.is_day(plan, cell))
 }
 
 // Words under a school heading are an activity too, even if nothing else said that the column has
@@ -174,7 +175,7 @@ fn PlacedRow.division(self, plan: Plan) -> Division {
 
   // A title isn't written under a school heading just because it reaches that column.
   if @is_title() and not @subjects.workshop.is_empty() {
-    topics.retain(cell => not work.has(cell) and not columns.is_day(plan, cell))
+    topics.retain(cell => not work.has(cell) and not contents.is_day(plan, cell))
   }
 
   has_school_hours = has_hours_in(@layout, @row, @subjects.school_hours)

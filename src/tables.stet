@@ -1,6 +1,7 @@
 // Tells what kind of table some rows are: the report's own, a further part of it, or the rest of
 // the form.
 import ./columns { Layout, Subjects }
+import ./contents
 import ./document { Cell, Row }
 import ./plan { Plan }
 import ./sections { Section }
@@ -43,16 +44,16 @@ pub fn kind_of(plan: Plan, section: Section, last: LastTable, is_next_part: Bool
 }
 
 fn is_for_checks(rows: [Row]) -> Bool {
-  rows is [top, ..] and columns.begins_with_check(top) and columns.have_no_hours(rows)
+  rows is [top, ..] and columns.begins_with_check(top) and contents.have_no_hours(rows)
 }
 
 fn kind_by_contents(plan: Plan, rows: [Row], follows_report: Bool) -> Kind {
   may_hold_time = follows_report or rows.any(row => columns.mentions_hours(row))
-  start =
-    first_day(plan, rows) else return :rest_of_form(OtherRows { may_hold_time, is_loose: true })
+  start = contents.first_day(plan, rows)
+    else return :rest_of_form(OtherRows { may_hold_time, is_loose: true })
 
   layout = Layout.guess(plan, rows[start..]) else {
-    is_loose = columns.have_no_hours(rows[start..])
+    is_loose = contents.have_no_hours(rows[start..])
     return :unclear(OtherRows { may_hold_time: true, is_loose })
   }
 
@@ -67,24 +68,9 @@ fn kind_by_contents(plan: Plan, rows: [Row], follows_report: Bool) -> Kind {
 // Returns the layout of `rows` if they begin with headings such as "Tag | Berufsschule | Aufwand".
 fn under_first_row(plan: Plan, rows: [Row]) -> Layout? {
   first = try rows.first()
-  if not columns.may_be_top(plan, first) or first_day(plan, rows) is none { return none }
+  if not columns.may_be_top(plan, first) or contents.first_day(plan, rows) is none { return none }
   layout = try Layout.under(plan, first, rows[1..])
   if layout.has(:hours) { layout } else { none }
-}
-
-// The table at the top of a form has dates and numbers too, but they follow their captions.
-fn first_day(plan: Plan, rows: [Row]) -> Int? {
-  if rows.count(row => begins_with_day(plan, row)) >= 2 {
-    return rows.find_where(row => begins_with_day(plan, row))
-  }
-
-  rows.find_where(
-    row => row.cells.size > 1 and row.cells.any(cell => columns.names_weekday(plan, cell))
-  )
-}
-
-fn begins_with_day(plan: Plan, row: Row) -> Bool {
-  row.cells is [first, _, ..] and columns.is_day(plan, first)
 }
 
 // What has come since a table's last rows, from least to most. There's `no_text` in a blank table,
@@ -137,10 +123,10 @@ pub fn upright(plan: Plan, rows: [Row]) -> List<Row> {
   })
 
   has_days_across = rows.any(row => {
-    days = row.cells.count(cell => columns.names_weekday(plan, cell))
+    days = row.cells.count(cell => contents.names_weekday(plan, cell))
     days >= 3
       or days > 0
-        and row.cells[1..].all(cell => columns.names_weekday(plan, cell))
+        and row.cells[1..].all(cell => contents.names_weekday(plan, cell))
         and columns.is_heading(plan, turned[0])
         and columns.mentions_hours(turned[0])
   })

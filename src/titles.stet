@@ -1,5 +1,6 @@
 // Follows the titles above and inside a report's tables, which can make the rows below them school.
 import ./columns { Layout }
+import ./contents
 import ./document { Block, Row, lines_of }
 import ./marks
 import ./plan { Plan }
@@ -33,7 +34,7 @@ pub fn Titles.follow(edit self, plan: Plan, row: Row) {
 
 // A row that's merged across the table is the title of those below it, unless it names a day.
 pub fn is_table_title(plan: Plan, row: Row) -> Bool {
-  row.cells is [cell] and not cell.lines.is_empty() and not columns.is_day(plan, cell)
+  row.cells is [cell] and not cell.lines.is_empty() and not contents.is_day(plan, cell)
 }
 
 // A row of headings can name its table's day, or title a table of another kind, such as
@@ -41,7 +42,7 @@ pub fn is_table_title(plan: Plan, row: Row) -> Bool {
 pub fn Titles.title_in_headings(edit self, plan: Plan, layout: Layout, headings: Row) -> Text? {
   text = lines_of(layout.cells(headings, :activity)).join(" ")
   if @first_headings is none { @first_headings = text }
-  if headings.cells.first_where(cell => columns.is_day(plan, cell)) is some(day) {
+  if headings.cells.first_where(cell => contents.is_day(plan, cell)) is some(day) {
     return day.text()
   }
 
