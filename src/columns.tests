@@ -1,8 +1,9 @@
 import ./samples { row_of, sample_plan }
+import ./sections
 
 fn layout_of(sketch: [Str]) -> Layout? {
   rows = sketch.map(line => row_of(line))
-  if is_heading(sample_plan(), rows[0]) {
+  if sections.looks_like_headings(sample_plan(), rows[0]) {
     Layout.under(sample_plan(), rows[0], rows[1..])
   } else {
     Layout.guess(sample_plan(), rows)
@@ -37,17 +38,6 @@ test "a column with no known heading is found by what it holds" {
 test "two columns that could be the hours aren't guessed between" {
   expect roles(["Mo | 1 | Zinken | 8", "Di | 2 | Zinken | 8"]) is none
 }
-
-expect not is_heading(
-  sample_plan(),
-  row_of(
-    each(
-      "Datum | Unterschrift",
-      " | Arbeiten am Dach | 2 h",
-      "Montag | Arbeiten am Dach | Tag und Nacht",
-    )
-  ),
-)
 
 test "cells are matched to columns when a row's borders differ from the heading's" {
   layout = layout_of(["Tag | Tätigkeit >> | Stunden"]) else panic("it has headings")

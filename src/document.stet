@@ -21,6 +21,9 @@ pub port Documents {
 
 pub fn Cell.text(self) -> Text { @lines.join(" ") }
 
+// Returns the first column of the grid that lies beyond the cell.
+pub fn Cell.end(self) -> Int { Int(@column) + @width }
+
 pub fn Row.text(self) -> Text { @cells.flat_map(cell => cell.lines).join(" ") }
 
 pub fn lines_of(cells: [Cell]) -> List<Text> { cells.flat_map(cell => cell.lines) }

@@ -46,8 +46,6 @@ pub fn Layout.unit(self, row: Row, role: Role) -> Unit? {
   :hour
 }
 
-fn names_break(heading: Str) -> Bool { words.split(heading).first() is some("pause") }
-
 // Returns the lines that `row` itself writes under Pause, each with the unit that its heading
 // names.
 pub fn Layout.breaks(self, row: Row) -> List<(Text, Unit?)> {

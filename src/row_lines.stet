@@ -1,8 +1,9 @@
 // Reads one row of a report's table as a line, once the table's columns are known.
-import ./columns { Layout, Role, Subjects }
+import ./columns { Layout, Subjects }
 import ./contents
 import ./ditto
 import ./document { Cell, Row, lines_of }
+import ./headings { Role }
 import ./hours { Amount, Minutes }
 import ./labels
 import ./lines { Line }

@@ -3,6 +3,7 @@
 import ./columns { Layout, Subjects }
 import ./contents
 import ./document { Cell, Row }
+import ./headings
 import ./plan { Plan }
 import ./sections { Section }
 
@@ -26,8 +27,8 @@ pub data OtherRows {
 pub fn kind_of(plan: Plan, section: Section, last: LastTable, is_next_part: Bool) -> Kind {
   rows = section.rows
   if section.heading is some(heading) {
-    if section.layout_under(plan, heading) is some(layout) { return :headed(layout, heading) }
-    are_checks = columns.begins_with_check(heading)
+    if section.layout(plan) is some(layout) { return :headed(layout, heading) }
+    are_checks = headings.begins_with_check(heading)
     return :unclear(OtherRows { may_hold_time: true, are_checks })
   }
 
@@ -35,7 +36,10 @@ pub fn kind_of(plan: Plan, section: Section, last: LastTable, is_next_part: Bool
     return :checks(OtherRows { is_loose: true, are_checks: true })
   }
 
-  if under_first_row(plan, rows) is some(layout) { return :headed_by_first_row(layout) }
+  if sections.layout_under_bare_first_row(plan, rows) is some(layout) {
+    return :headed_by_first_row(layout)
+  }
+
   if last.layout is some(layout) and (is_next_part or layout.goes_on_in(plan, rows)) {
     return :continued(layout)
   }
@@ -44,11 +48,11 @@ pub fn kind_of(plan: Plan, section: Section, last: LastTable, is_next_part: Bool
 }
 
 fn is_for_checks(rows: [Row]) -> Bool {
-  rows is [top, ..] and columns.begins_with_check(top) and contents.have_no_hours(rows)
+  rows is [top, ..] and headings.begins_with_check(top) and contents.have_no_hours(rows)
 }
 
 fn kind_by_contents(plan: Plan, rows: [Row], follows_report: Bool) -> Kind {
-  may_hold_time = follows_report or rows.any(row => columns.mentions_hours(row))
+  may_hold_time = follows_report or rows.any(row => headings.mentions_hours(row))
   start = contents.first_day(plan, rows)
     else return :rest_of_form(OtherRows { may_hold_time, is_loose: true })
 
@@ -63,14 +67,6 @@ fn kind_by_contents(plan: Plan, rows: [Row], follows_report: Bool) -> Kind {
   }
 
   :unheaded(layout, start, top)
-}
-
-// Returns the layout of `rows` if they begin with headings such as "Tag | Berufsschule | Aufwand".
-fn under_first_row(plan: Plan, rows: [Row]) -> Layout? {
-  first = try rows.first()
-  if not columns.may_be_top(plan, first) or contents.first_day(plan, rows) is none { return none }
-  layout = try Layout.under(plan, first, rows[1..])
-  if layout.has(:hours) { layout } else { none }
 }
 
 // What has come since a table's last rows, from least to most. There's `no_text` in a blank table,
@@ -127,8 +123,8 @@ pub fn upright(plan: Plan, rows: [Row]) -> List<Row> {
     days >= 3
       or days > 0
         and row.cells[1..].all(cell => contents.names_weekday(plan, cell))
-        and columns.is_heading(plan, turned[0])
-        and columns.mentions_hours(turned[0])
+        and sections.looks_like_headings(plan, turned[0])
+        and headings.mentions_hours(turned[0])
   })
 
   if has_days_across { turned } else { copy rows }
