@@ -2,7 +2,7 @@
 import ./document { Cell, Row }
 import ./hours { Unit }
 import ./labels
-import ./marks
+import ./marks { Sign }
 import ./plan { Plan }
 import ./time_words
 import ./words
@@ -11,12 +11,17 @@ import ./words
 // master's own dates. Nothing has said yet what an `unknown` column is.
 pub type Role = day | activity | hours | total | checked | other | unknown
 
-// What heads a column. `upper` is empty unless there are two rows of headings.
-pub data Headings { lower: Text = "", upper: Text = "" }
+// What heads a column. `upper` is empty unless there are two rows of headings. `signs` are what
+// either says of school or leave.
+pub data Headings { lower: Text = "", upper: Text = "", signs: List<Sign> = [] }
+
+fn Headings.of(plan: Plan, lower: Str, upper: Str) -> Headings {
+  signs =
+    [lower, upper].filter(text => not text.is_empty()).flat_map(text => marks.signs_in(plan, text))
+  Headings { lower, upper, signs }
+}
 
 pub fn Headings.any(self, test: fn(Str) -> Bool) -> Bool { test(@lower) or test(@upper) }
-
-pub fn Headings.is_school(self, plan: Plan) -> Bool { @any(text => marks.is_school(plan, text)) }
 
 const day_headings: [Str] = ["tag", "tage", "wochentag", "arbeitstag", "datum"]
 
@@ -100,7 +105,7 @@ pub fn has_unit_and_word(heading: Str) -> Bool {
 
 // A row that writes one of the upper headings out again starts afresh, wherever it has text. But
 // "Datum" under Geprüft is still the master's.
-pub fn of(lower: Row, upper: Row?) -> List<Headings> {
+pub fn of(plan: Plan, lower: Row, upper: Row?) -> List<Headings> {
   above = List.filled_by(lower.cells.size, index => {
     if upper is some(row) and cell_above(row, lower, index) is some(cell) {
       cell.text()
@@ -116,7 +121,7 @@ pub fn of(lower: Row, upper: Row?) -> List<Headings> {
   List.filled_by(lower.cells.size, index => {
     text = lower.cells[index].text()
     is_replaced = starts_afresh and not text.is_empty() and not names_check(above[index])
-    Headings { lower: text, upper: if is_replaced { "" } else { above[index] } }
+    Headings.of(plan, text, upper: if is_replaced { "" } else { above[index] })
   })
 }
 

@@ -1,6 +1,6 @@
 // Turns a document's paragraphs and tables, whatever their layout, into one list of lines.
 import ./checks { Checks }
-import ./columns { Layout, Subjects }
+import ./columns { Layout }
 import ./contents
 import ./document { Block, Row, lines_of }
 import ./labels
@@ -60,7 +60,7 @@ pub fn read(plan: Plan, blocks: [Block]) -> List<Line> {
       }
       :table(rows) => {
         running_down = tables.upright(plan, rows)
-        if not reader.last_table.has_as_next_part(plan, rows) {
+        if not reader.last_table.has_as_next_part(rows) {
           reader.titles.begin_table(plan, running_down, reader.last_table, blocks[..at])
         }
 
@@ -102,7 +102,7 @@ fn repeats_place(blocks: [Block], at: Int) -> Bool { at >= 2 and blocks[at - 2] 
 fn Reader.is_between_parts(self, blocks: [Block], at: Int) -> Bool {
   repeats_place(blocks, at)
     and blocks[at..] is [_, :table(rows), ..]
-    and @last_table.has_as_next_part(@plan, rows)
+    and @last_table.has_as_next_part(rows)
 }
 
 fn Reader.add_table(edit self, rows: [Row]) {
@@ -112,7 +112,7 @@ fn Reader.add_table(edit self, rows: [Row]) {
       + texts_of(rows.filter(row => not sections.is_heading_in(@plan, rows, row)))
   claim @plan == old @plan
 
-  is_next_part = @last_table.has_as_next_part(@plan, rows)
+  is_next_part = @last_table.has_as_next_part(rows)
   all = sections.of(@plan, rows)
   for at, section in all {
     invariant rows_among(@lines)
@@ -181,20 +181,13 @@ fn Reader.add_rows(edit self, take layout: Layout, rows: [Row]) {
   // Each line is made from its own row, and the earlier ones stay as they were.
   claim (old @lines).is_prefix_of(@lines) and @lines.size == (old @lines).size + rows.size
   claim every at, row in rows {
-    row_lines.is_line_for(
-      @lines[(old @lines).size + at],
-      row,
-      old layout,
-      Subjects.of(old @plan, old layout),
-      old @plan,
-    )
+    row_lines.is_line_for(@lines[(old @lines).size + at], row, old layout, old @plan)
   }
 
   if @last_table.layout?.headings() != layout.headings() { @sides.begin_form() }
-  subjects = Subjects.of(@plan, layout)
   for row in rows {
     @titles.follow(@plan, row)
-    line = row_lines.of(@plan, layout, subjects, row, @lines, @titles.is_school, edit @sides)
+    line = row_lines.of(@plan, layout, row, @lines, @titles.is_school, edit @sides)
     @lines.push(line)
     @checks.follow(layout, row)
   }

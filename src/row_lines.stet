@@ -1,5 +1,5 @@
 // Reads one row of a report's table as a line, once the table's columns are known.
-import ./columns { Layout, Subjects }
+import ./columns { Layout }
 import ./contents
 import ./ditto
 import ./document { Cell, Row, lines_of }
@@ -15,18 +15,12 @@ import ./words { have_text }
 
 // The line has the row's numbers, whatever its marks, and the signs of all its side cells that are
 // written out.
-pub spec fn is_line_for(
-  line: Line,
-  row: Row,
-  layout: Layout,
-  subjects: Subjects,
-  plan: Plan,
-) -> Bool {
+pub spec fn is_line_for(line: Line, row: Row, layout: Layout, plan: Plan) -> Bool {
   line.hours == hours_worked(layout, row)
     and line.total == amounts(layout, row, :total)
     and line.settings.size == 1
     and every (column, cell) in layout.side_cells(row) {
-      subjects.school.has(column)
+      layout.subjects.school.has(column)
         or ditto.is_ditto(cell.text())
         or any side in line.settings[0].sides { side.signs == marks.signs_in(plan, cell.text()) }
     }
@@ -36,38 +30,37 @@ pub spec fn is_line_for(
 pub fn of(
   plan: Plan,
   layout: Layout,
-  subjects: Subjects,
   row: Row,
   above: [Line],
   has_school_title: Bool,
   edit side_columns: SideColumns,
 ) -> Line {
   claim result.text == row.text() and result.source is :report_row | :unclear_row
-  claim is_line_for(result, row, layout, subjects, plan)
+  claim is_line_for(result, row, layout, plan)
   claim if has_school_title { result.settings[0].is_under_school }
 
   // A row that has text in a column of school, or its hours in one, is never unmarked.
-  claim if has_hours_in(layout, row, subjects.school_hours)
+  claim if has_hours_in(layout, row, layout.subjects.school_hours)
       or not result.is_table_title
         and not is_label(plan, layout, row)
-        and any cell in layout.cells_in(row, subjects.school) { have_text(cell.lines) } {
+        and any cell in layout.cells_in(row, layout.subjects.school) { have_text(cell.lines) } {
     result.settings[0].is_under_school
   }
 
   // A ditto mark in a side cell has the signs of the text that it repeats.
   claim every (column, cell) in layout.side_cells(row) {
-    if not subjects.school.has(column)
+    if not layout.subjects.school.has(column)
         and ditto.is_ditto(cell.text())
         and (old side_columns).text_above(column) is some(text) {
       any side in result.settings[0].sides { side.signs == marks.signs_in(plan, text) }
     }
   }
 
-  placed = PlacedRow.of(plan, layout, subjects, row)
+  placed = PlacedRow.of(plan, layout, row)
   activity = placed.activity_cells(above)
   var line = placed.line(activity, above)
   division = placed.division(plan)
-  cells = layout.side_cells(row).filter(((column, _)) => not subjects.school.has(column))
+  cells = layout.side_cells(row).filter(((column, _)) => not layout.subjects.school.has(column))
   line.settings.push(Setting {
     label: line.label,
     form: side_columns.form,
@@ -86,18 +79,11 @@ fn names_work(texts: [Text]) -> Bool {
 }
 
 // A row in its table.
-type PlacedRow {
-  layout: read Layout,
-  subjects: read Subjects,
-  row: read Row,
-  is_label: Bool,
-  is_table_title: Bool,
-}
+type PlacedRow { layout: read Layout, row: read Row, is_label: Bool, is_table_title: Bool }
 
-fn PlacedRow.of(plan: Plan, layout: Layout, subjects: Subjects, row: Row) -> PlacedRow {
+fn PlacedRow.of(plan: Plan, layout: Layout, row: Row) -> PlacedRow {
   PlacedRow {
     layout,
-    subjects,
     row,
     is_label: is_label(plan, layout, row),
     is_table_title: titles.is_table_title(plan, row),
@@ -119,10 +105,10 @@ fn is_label(plan: Plan, layout: Layout, row: Row) -> Bool {
 // any. But they don't turn a total into an entry.
 fn PlacedRow.activity_cells(self, above: [Line]) -> List<Cell> {
   named = @layout.cells(@row, :activity)
-  if @is_title() or @subjects.school.is_empty() { return named }
+  if @is_title() or @layout.subjects.school.is_empty() { return named }
   var all = copy named
   for (column, cell) in @layout.side_cells(@row) {
-    if @subjects.school.has(column) and is_topic(cell, all, above) { all.push(cell) }
+    if @layout.subjects.school.has(column) and is_topic(cell, all, above) { all.push(cell) }
   }
 
   if all.size == named.size or @line(named, above).is_total() { return named }
@@ -171,17 +157,17 @@ fn own_cells(activity: [Cell], hours: [Cell]) -> List<Cell> {
 data Division { is_at_school: Bool, is_split: Bool, filled: Filled }
 
 fn PlacedRow.division(self, plan: Plan) -> Division {
-  work = @cells_with_text(@subjects.workshop)
-  var topics = @cells_with_text(@subjects.school)
+  work = @cells_with_text(@layout.subjects.workshop)
+  var topics = @cells_with_text(@layout.subjects.school)
 
   // A title isn't written under a school heading just because it reaches that column.
-  if @is_title() and not @subjects.workshop.is_empty() {
+  if @is_title() and not @layout.subjects.workshop.is_empty() {
     topics.retain(cell => not work.has(cell) and not contents.is_day(plan, cell))
   }
 
-  has_school_hours = has_hours_in(@layout, @row, @subjects.school_hours)
-  has_workshop_hours = has_hours_in(@layout, @row, @subjects.workshop_hours)
-  has_work = not @subjects.school.is_empty() and not work.is_empty()
+  has_school_hours = has_hours_in(@layout, @row, @layout.subjects.school_hours)
+  has_workshop_hours = has_hours_in(@layout, @row, @layout.subjects.workshop_hours)
+  has_work = not @layout.subjects.school.is_empty() and not work.is_empty()
   is_at_school = has_school_hours or not topics.is_empty()
   has_both_texts = not @is_title()
     and has_work

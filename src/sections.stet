@@ -11,6 +11,7 @@ import ./headings { Role, roles_in }
 import ./labels
 import ./marks
 import ./plan { Plan }
+import ./subjects
 import ./time_words
 
 // Some rows of a table, and the row of headings that they're under. `upper` is another just above
@@ -78,7 +79,7 @@ fn names_two_columns(plan: Plan, row: Row, roles: [Role]) -> Bool {
       and texts.any(text => marks.is_workshop(text))
       and texts.any(text => marks.is_school(plan, text))
   has_two_activities and not roles.has(:activity)
-    or count_that_matter(columns.roles_under(plan, texts)) > 1
+    or count_that_matter(subjects.roles_side_by_side(plan, texts)) > 1
 }
 
 fn count_that_matter(roles: [Role]) -> Int {

@@ -1,6 +1,6 @@
 // Tells what kind of table some rows are: the report's own, a further part of it, or the rest of
 // the form.
-import ./columns { Layout, Subjects }
+import ./columns { Layout }
 import ./contents
 import ./document { Cell, Row }
 import ./headings
@@ -85,11 +85,10 @@ pub fn LastTable.follow_with(edit self, gap: Gap) {
 }
 
 // Rows that have only activities can't show by themselves which table they belong to.
-pub fn LastTable.has_as_next_part(self, plan: Plan, rows: [Row]) -> Bool {
+pub fn LastTable.has_as_next_part(self, rows: [Row]) -> Bool {
   layout = @layout else return false
   if @gap is not :nothing { return false }
-  subjects = Subjects.of(plan, layout)
-  places = subjects.workshop + subjects.school
+  places = layout.subjects.workshop + layout.subjects.school
   rows.all(row => layout.has_text_only_in(row, places))
 }
 
