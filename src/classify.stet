@@ -87,8 +87,8 @@ spec fn is_only_work(plan: Plan, activity: [u8]) -> Bool {
   matches(plan, activity, plan.school) == 0 and matches(plan, activity, plan.leave) == 0
 }
 
-spec fn is_neutral(plan: Plan, heading: Str) -> Bool {
-  heading.is_empty() or is_only_work(plan, words.plain(heading))
+spec fn is_neutral(plan: Plan, lead_in: Str) -> Bool {
+  lead_in.is_empty() or is_only_work(plan, words.plain(lead_in))
 }
 
 spec fn is_best_match(plan: Plan, activity: [u8], skill: Int) -> Bool {
@@ -119,17 +119,17 @@ fn gather(plan: Plan, activity: Str) -> Evidence {
   }
 }
 
-// `heading` is what the activity stands under, such as a line that only says "Berufsschule".
-pub fn verdict(plan: Plan, heading: Str, activity: Str, standing: Standing) -> Verdict {
+// `lead_in` is what the activity stands under, such as a line that only says "Berufsschule".
+pub fn verdict(plan: Plan, lead_in: Str, activity: Str, standing: Standing) -> Verdict {
   claim if result is :skill(skill) { skill < plan.skills.size }
 
   // A skill only gets an activity that has more of its phrases than of any other skill, and none of
-  // school or leave. It gets every such activity unless a mark or a heading speaks of either.
+  // school or leave. It gets every such activity unless a mark or a lead-in speaks of either.
   claim if result is :skill(skill) {
     is_best_match(plan, words.plain(activity), skill) and is_only_work(plan, words.plain(activity))
   }
 
-  claim if is_neutral(plan, heading)
+  claim if is_neutral(plan, lead_in)
       and standing is :unmarked
       and is_only_work(plan, words.plain(activity)) {
     every skill in 0..plan.skills.size {
@@ -138,7 +138,7 @@ pub fn verdict(plan: Plan, heading: Str, activity: Str, standing: Standing) -> V
   }
 
   // Any other such activity, as when it matches two skills equally, is left for the master.
-  claim if is_neutral(plan, heading)
+  claim if is_neutral(plan, lead_in)
       and standing is :unmarked
       and is_only_work(plan, words.plain(activity)) {
     result is :skill(_) | :unmatched | :undecided
@@ -151,10 +151,10 @@ pub fn verdict(plan: Plan, heading: Str, activity: Str, standing: Standing) -> V
     matches(plan, words.plain(activity), plan.leave) > 0
   }
 
-  // Nor as school, unless they or its heading do.
+  // Nor as school, unless they or its lead-in do.
   claim if result is :school and standing is not :school {
     matches(plan, words.plain(activity), plan.school) > 0
-      or matches(plan, words.plain(heading), plan.school) > 0
+      or matches(plan, words.plain(lead_in), plan.school) > 0
   }
 
   // Time that a report marks as school or leave never passes for something that was taught.
@@ -170,38 +170,38 @@ pub fn verdict(plan: Plan, heading: Str, activity: Str, standing: Standing) -> V
 
   // A row with both the workshop's words and the school's is left for the master.
   claim if standing is :split
-      and heading.is_empty()
+      and lead_in.is_empty()
       and decide(gather(plan, activity)) is not :leave {
     result is :undecided
   }
 
-  // A heading can keep an activity from a skill, but can't settle a tie or choose another skill.
+  // A lead-in can keep an activity from a skill, but can't settle a tie or choose another skill.
   claim if result is :skill(_) { result == decide(gather(plan, activity)) }
-  claim if heading.is_empty() and standing is :unmarked { result == decide(gather(plan, activity)) }
-  claim if result is :skill(_) and not heading.is_empty() {
-    gather(plan, heading).school is :absent and gather(plan, heading).leave is :absent
+  claim if lead_in.is_empty() and standing is :unmarked { result == decide(gather(plan, activity)) }
+  claim if result is :skill(_) and not lead_in.is_empty() {
+    gather(plan, lead_in).school is :absent and gather(plan, lead_in).leave is :absent
   }
 
   own = decide(gather(plan, activity))
   if own is :leave or standing is :leave { return :leave }
   if standing is :school { return :school }
   is_in_doubt = standing is :split or own is :skill(_) and standing is :doubted(_, _)
-  unheaded = if is_in_doubt { Verdict.undecided } else { own }
-  if heading.is_empty() { return unheaded }
-  above = gather(plan, heading)
+  without_lead_in = if is_in_doubt { Verdict.undecided } else { own }
+  if lead_in.is_empty() { return without_lead_in }
+  above = gather(plan, lead_in)
   if decide(above) is :school { return :school }
   if own is :skill(_) and (above.school != :absent or above.leave != :absent) { return :undecided }
-  unheaded
+  without_lead_in
 }
 
 // Drops a standing that changes nothing, so that it doesn't make two files for a week differ.
-pub fn where_it_matters(plan: Plan, heading: Str, activity: Str, standing: Standing) -> Standing {
-  claim verdict(plan, heading, activity, result) == verdict(plan, heading, activity, standing)
+pub fn where_it_matters(plan: Plan, lead_in: Str, activity: Str, standing: Standing) -> Standing {
+  claim verdict(plan, lead_in, activity, result) == verdict(plan, lead_in, activity, standing)
   claim result == standing or result is :unmarked
 
   if standing is :unmarked { return standing }
-  marked = verdict(plan, heading, activity, standing)
-  if marked is :undecided or marked != verdict(plan, heading, activity, :unmarked) {
+  marked = verdict(plan, lead_in, activity, standing)
+  if marked is :undecided or marked != verdict(plan, lead_in, activity, :unmarked) {
     standing
   } else {
     :unmarked
@@ -209,9 +209,9 @@ pub fn where_it_matters(plan: Plan, heading: Str, activity: Str, standing: Stand
 }
 
 // Names all that an undecided activity matched, for the master to choose from.
-pub fn candidates(plan: Plan, heading: Str, activity: Str, standing: Standing) -> List<Text> {
+pub fn candidates(plan: Plan, lead_in: Str, activity: Str, standing: Standing) -> List<Text> {
   own = gather(plan, activity)
-  above = gather(plan, heading)
+  above = gather(plan, lead_in)
   var names = List<Text>()
   for skill, score in own.scores {
     if score > 0 and score == own.scores.max() { names.push(plan.skills[skill].name) }

@@ -1,7 +1,7 @@
 import ./samples { sample_plan }
 
-fn judge(activity: Str, heading: Str = "") -> Verdict {
-  verdict(sample_plan(), heading, activity, :unmarked)
+fn judge(activity: Str, lead_in: Str = "") -> Verdict {
+  verdict(sample_plan(), lead_in, activity, :unmarked)
 }
 
 expect judge("Schwalbenschwanzzinken geübt") == :skill(0)
@@ -22,10 +22,10 @@ test "school and leave are never a skill" {
   expect judge("Krankenhaus: Türen montiert") == :skill(2)
 }
 
-test "a heading says where the lines under it were spent" {
-  expect judge(each("Zinken", "Mathe"), heading: "Berufsschule") == :school
-  expect judge("krank", heading: "Berufsschule") == :leave
-  expect judge("Zinken", heading: "Baustelle Lackner") == :skill(0)
-  expect judge("Zinken", heading: "Urlaub") == :undecided
+test "a lead-in says where the lines under it were spent" {
+  expect judge(each("Zinken", "Mathe"), lead_in: "Berufsschule") == :school
+  expect judge("krank", lead_in: "Berufsschule") == :leave
+  expect judge("Zinken", lead_in: "Baustelle Lackner") == :skill(0)
+  expect judge("Zinken", lead_in: "Urlaub") == :undecided
   expect candidates(sample_plan(), "Urlaub", "Zinken", :unmarked) == ["Joints", "leave"]
 }

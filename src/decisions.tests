@@ -116,7 +116,7 @@ test "each part needs a name, and hours as H:MM" {
   expect message_for("2026-W41", parts).starts_with("expected parts")
 }
 
-test "no text after \"decide\" or \"keep\" is passed over" (pieces: List<Piece>, is_keep: Bool) {
+test "no text after \"decide\" or \"keep\" is ignored" (pieces: List<Piece>, is_keep: Bool) {
   line = "{if is_keep { "keep" } else { "decide" }} {pieces.map(piece => piece.text).join("")}"
   found = plan.parse("{shop}\n{line}") catch mistake {
     expect mistake.line_number == 4

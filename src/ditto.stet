@@ -66,7 +66,7 @@ pub data Original { activity: Text, doubt: Doubt, lasting_doubt: Doubt }
 
 fn Original.of(plan: Plan, task: Task, activity: Str) -> Original {
   is_for_school = Standing.of(task.rows) is :school | :split | :doubted(true, _)
-    or not task.heading.is_empty() and marks.speaks_of_school(plan, task.heading)
+    or not task.lead_in.is_empty() and marks.speaks_of_school(plan, task.lead_in)
   Original {
     activity,
     doubt: Doubt { school: is_for_school },
@@ -217,16 +217,16 @@ fn rows_after_last_words(day: Day) -> List<(Setting, List<Sign>)> {
 // The rest is only for the claims, which say whose words a ditto is given.
 
 // Where an entry's words come from. A `topic` is only in a column of school.
-pub type Source = repeated | topic | work
+pub type WordSource = repeated | topic | work
 
-pub spec fn source_of(task: Task, label: Label) -> Source {
+pub spec fn source_of(task: Task, label: Label) -> WordSource {
   if is_ditto_task(task, label) { :repeated } else if is_topic(task) { :topic } else { :work }
 }
 
 // The nearest words that aren't a ditto's, and the nearest of those that aren't a topic.
 pub spec data Above { nearest: Text?, work: Text? }
 
-pub spec fn Above.after(self, activity: Text, source: Source) -> Above {
+pub spec fn Above.after(self, activity: Text, source: WordSource) -> Above {
   if source is :repeated or not can_be_repeated(activity) { return self }
   Above { nearest: activity, work: if source is :topic { @work } else { activity } }
 }

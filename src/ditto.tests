@@ -29,10 +29,10 @@ fn read(rows: Str, top: Str = plain) -> List<Text> {
   shop = sample_plan()
   report_of(rows, top).entries.map(entry => {
     time = entry.minutes.map(minutes => hours.show(minutes)) else "-"
-    place = match classify.verdict(shop, entry.heading, entry.activity, entry.standing) {
+    place = match classify.verdict(shop, entry.lead_in, entry.activity, entry.standing) {
       :skill(skill) => shop.skills[skill].name
       :undecided =>
-        classify.candidates(shop, entry.heading, entry.activity, entry.standing).join(" or ")
+        classify.candidates(shop, entry.lead_in, entry.activity, entry.standing).join(" or ")
       :school => "school"
       :leave => "leave"
       :unmatched => "unmatched"

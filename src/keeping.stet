@@ -42,7 +42,7 @@ pub spec fn is_kept(file: File, keeps: [Keep], folder: Folder) -> Bool {
 }
 
 // The master has kept another file for its week.
-pub spec fn is_passed_over(file: File, keeps: [Keep], folder: Folder) -> Bool {
+pub spec fn is_superseded(file: File, keeps: [Keep], folder: Folder) -> Bool {
   any other in folder.files {
     is_kept(other, keeps, folder) and other.report.week == file.report.week and other != file
   }
@@ -51,7 +51,7 @@ pub spec fn is_passed_over(file: File, keeps: [Keep], folder: Folder) -> Bool {
 // The master has kept it, or else has kept none for its week, and that week's files agree.
 pub spec fn is_undisputed(file: File, keeps: [Keep], folder: Folder) -> Bool {
   is_kept(file, keeps, folder)
-    or not is_passed_over(file, keeps, folder) and book.all_agree_with(folder.files, file)
+    or not is_superseded(file, keeps, folder) and book.all_agree_with(folder.files, file)
 }
 
 // Returns the files whose lines apply, and the lines that don't.
@@ -107,8 +107,8 @@ spec fn are_whole_weeks(in_time: [File], folder: Folder) -> Bool {
   }
 }
 
-// `passed_over` has the files for whose week the master has kept another.
-pub data Choice { book: Book, passed_over: List<File>, refusals: List<Refusal> }
+// `superseded` has the files for whose week the master has kept another.
+pub data Choice { book: Book, superseded: List<File>, refusals: List<Refusal> }
 
 // `in_time` has the folder's files for the weeks that can count.
 pub fn apply(keeps: [Keep], folder: Folder, in_time: [File]) -> Choice {
@@ -130,8 +130,8 @@ pub fn apply(keeps: [Keep], folder: Folder, in_time: [File]) -> Choice {
   claim every file in in_time {
     if is_kept(file, keeps, folder) {
       result.book.counted.has(file)
-    } else if is_passed_over(file, keeps, folder) {
-      result.passed_over.has(file)
+    } else if is_superseded(file, keeps, folder) {
+      result.superseded.has(file)
     } else if book.all_agree_with(folder.files, file) {
       result.book.counted.has(file) or result.book.spares.has(file)
     } else {
@@ -142,7 +142,7 @@ pub fn apply(keeps: [Keep], folder: Folder, in_time: [File]) -> Choice {
   claim result.book.counted.size
       + result.book.spares.size
       + result.book.disputed.size
-      + result.passed_over.size
+      + result.superseded.size
     == in_time.size
   claim every keep in keeps {
     line_number = keep.line_number
@@ -155,8 +155,8 @@ pub fn apply(keeps: [Keep], folder: Folder, in_time: [File]) -> Choice {
   }
 
   (kept, refusals) = choose(keeps, folder, in_time)
-  (eligible, passed_over) = split_by_rivals(in_time, kept)
-  prove every file in in_time { has_rival(file, kept) == is_passed_over(file, keeps, folder) }
+  (eligible, superseded) = split_by_rivals(in_time, kept)
+  prove every file in in_time { has_rival(file, kept) == is_superseded(file, keeps, folder) }
   prove every file in in_time {
     if is_kept(file, keeps, folder) {
       eligible.has(file)
@@ -174,7 +174,7 @@ pub fn apply(keeps: [Keep], folder: Folder, in_time: [File]) -> Choice {
     book.all_agree_with(eligible, file) == is_undisputed(file, keeps, folder)
   }
 
-  Choice { book: Book.of(eligible), passed_over, refusals }
+  Choice { book: Book.of(eligible), superseded, refusals }
 }
 
 // Returns the files that have no rival among `kept`, and those that have.

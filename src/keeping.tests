@@ -19,10 +19,10 @@ fn folder() -> Folder {
   }
 }
 
-test "a kept file counts for its week, and even its twin is passed over" {
+test "a kept file counts for its week, and even its twin is superseded" {
   review = review_with("keep {each("Anna: neu/für 41", "ANNA :NEU/Fu\u{308}r 41 ")}", folder())
   expect names(review.book.counted) == "neu/für 41 42" and review.tally.skills == [480, 480, 0]
-  expect names(review.passed_over) == "alt Kopie" and review.refusals.is_empty()
+  expect names(review.superseded) == "alt Kopie" and review.refusals.is_empty()
   expect review.book.spares.is_empty() and review.book.disputed.is_empty()
 }
 
@@ -40,7 +40,7 @@ test "a file that can't count isn't kept, and is no rival" {
 test "if several files of one week are kept, it's read as if none were" {
   review = review_with("keep Anna: Kopie\nkeep Anna: {each("alt", "neu/für 41")}", folder())
   expect reasons(review) == List.filled(2, "another file is kept for its week" + "")
-  expect review.book == review_with("", folder()).book and review.passed_over.is_empty()
+  expect review.book == review_with("", folder()).book and review.superseded.is_empty()
 }
 
 test "of files that differ only in case, just the exact spelling keeps one" {

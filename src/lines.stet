@@ -5,8 +5,8 @@ import ./marks { Setting }
 import ./words
 
 // An `unclear_row` may hold hours, but its table's columns weren't found. An `other_row` is in such
-// a table too, but doesn't seem to. `prose` is a paragraph or a heading.
-pub type Source = prose | report_row | unclear_row | other_row
+// a table too, but doesn't seem to. `prose` is a paragraph, or a title that's taken from a row.
+pub type LineKind = prose | report_row | unclear_row | other_row
 
 // `label` is the day column's text. A paragraph is all label, since it may be a day's title.
 pub data Line {
@@ -18,7 +18,7 @@ pub data Line {
   repeats_label: Bool = false,  // The last label above it is the same.
   shares_hours: Bool = false,   // Its hours cell is merged with the one above.
   shares_total: Bool = false,   // So is its total.
-  source: Source = :prose,
+  kind: LineKind = :prose,
   is_table_title: Bool = false,
   is_loose: Bool = false,        // It's a paragraph, or in a table with no headings and no hours.
   is_check: Bool = false,        // It's under Geprüft, so it names no day and has no `label`.
@@ -33,7 +33,7 @@ pub const check_name = "Geprüft"
 // Returns what a day is called if it begins with this line.
 pub fn Line.title(self) -> Text {
   if not @is_check { return @label }
-  if @source is :prose { @text } else { "{check_name} {@text}" }
+  if @kind is :prose { @text } else { "{check_name} {@text}" }
 }
 
 pub fn Line.has_title(self) -> Bool { @is_check or not @label.is_empty() }
@@ -47,7 +47,7 @@ pub fn Line.is_total(self) -> Bool {
     or @has_number() and not words.have_text(@activity) and labels.names_only_time(@label)
 }
 
-pub fn Line.is_loose_row(self) -> Bool { @is_loose and @source is not :prose }
+pub fn Line.is_loose_row(self) -> Bool { @is_loose and @kind is not :prose }
 
 pub fn Line.has_number(self) -> Bool {
   @hours.any(amount => amount.is_number) or @total.any(amount => amount.is_number)

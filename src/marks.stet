@@ -9,7 +9,7 @@ pub type Sign = school_mark | leave_mark | school_mention | leave_mention
 const fillers: [Str] = ["thema", "themen", "der", "des", "in"]
 
 pub fn signs_in(plan: Plan, text: Str) -> List<Sign> {
-  // No phrase of school or leave is passed over, and nothing is a mark without one.
+  // No phrase of school or leave is missed, and nothing is a mark without one.
   spec all = [plan.school, plan.leave] + plan.skills.map(skill => skill.phrases)
   claim result.has(:school_mention) == (phrases.count(words.plain(text), plan.school, all) > 0)
   claim result.has(:leave_mention) == (phrases.count(words.plain(text), plan.leave, all) > 0)

@@ -23,7 +23,7 @@ type Reader {
 }
 
 spec fn rows_among(all: [Line]) -> [Text] {
-  all.filter(line => line.source is not :prose).map(line => line.text)
+  all.filter(line => line.kind is not :prose).map(line => line.text)
 }
 
 spec fn texts_of(rows: [Row]) -> [Text] { rows.map(row => row.text()) }
@@ -76,7 +76,7 @@ pub fn read(plan: Plan, blocks: [Block]) -> List<Line> {
 }
 
 fn Reader.add_prose(edit self, take line: Line, gap: Gap) {
-  proved require line.source is :prose
+  proved require line.kind is :prose
   claim rows_among(@lines) == rows_among(old @lines) and @plan == old @plan
 
   @lines.push(line)
@@ -154,7 +154,7 @@ fn Reader.add_other_rows(edit self, rows: [Row], other: OtherRows) {
     if other.may_hold_time
         and not labels.is_total(row.text())
         and any cell in row.cells { contents.may_be_hours(cell) } {
-      any line in @lines { line.text == row.text() and line.source is :unclear_row }
+      any line in @lines { line.text == row.text() and line.kind is :unclear_row }
     }
   }
 
@@ -168,7 +168,7 @@ fn Reader.add_other_rows(edit self, rows: [Row], other: OtherRows) {
     @lines.push(Line {
       text,
       label: if other.are_checks { "" } else { text },
-      source: if is_unclear { :unclear_row } else { :other_row },
+      kind: if is_unclear { :unclear_row } else { :other_row },
       is_loose: other.is_loose,
       is_check: other.are_checks,
     })

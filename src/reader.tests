@@ -2,7 +2,7 @@ import ./samples { blocks_of, sample_plan }
 
 fn lines_in(sketch: Str) -> List<Text> {
   read(sample_plan(), blocks_of(sketch)).map(line => {
-    mark = if line.source is :unclear_row { "skipped " } else { "" }
+    mark = if line.kind is :unclear_row { "skipped " } else { "" }
     "{mark}{line.label};{line.activity.join("/")};{line.hours.map(amount => amount.text).join("/")}"
   })
 }
@@ -53,7 +53,7 @@ test "numbers whose columns weren't found are marked" {
     == ["Mo;Zinken;8", "skipped Nachtrag 2;;", "Summe 10;;"]
 }
 
-test "hours above the first day aren't passed over" {
+test "hours above the first day aren't dropped" {
   expect lines_in("Mntag | Lack | 8\nDi | Zinken | 8") == ["skipped Mntag Lack 8;;", "Di;Zinken;8"]
   expect lines_in("Jahr | | 2\nMo | Zinken | 8") == ["skipped Jahr 2;;", "Mo;Zinken;8"]
   expect lines_in("Schule | Stunden\nMathe | 4\n\nMo | Zinken | 8")[1] == "skipped Mathe 4;;"

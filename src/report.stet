@@ -1,7 +1,7 @@
 // One weekly report: its week, its entries, and whatever in it couldn't be understood.
 import ./classify
 import ./days { Day }
-import ./ditto { Memory, Source }
+import ./ditto { Memory, WordSource }
 import ./document { Block, Unreadable }
 import ./hours { Amount, Minutes }
 import ./labels { Label }
@@ -12,13 +12,13 @@ import ./reader
 import ./weeks { Week, Weekday }
 import ./work { Task }
 
-// `days` is empty if it's unclear which day is meant. `heading` is what stands above the activity
+// `days` is empty if it's unclear which day is meant. `lead_in` is what stands above the activity
 // with no hours of its own, such as "Berufsschule".
 pub data Entry {
   days: List<Weekday>,
   activity: Text,
   minutes: Minutes?,
-  heading: Text = "",
+  lead_in: Text = "",
   standing: Standing = :unmarked,
 }
 
@@ -64,7 +64,7 @@ spec fn Report.shown_time(self) -> Int {
 // The time that goes to a skill.
 spec fn Report.taught_time(self, plan: Plan) -> Int {
   @entries.sum(
-    entry => if classify.verdict(plan, entry.heading, entry.activity, entry.standing) is :skill(_) {
+    entry => if classify.verdict(plan, entry.lead_in, entry.activity, entry.standing) is :skill(_) {
       entry.minutes else 0
     } else {
       0
@@ -97,7 +97,7 @@ pub fn of(plan: Plan, blocks: [Block]) -> Report {
   spec all = reader.read(plan, blocks)
 
   // It's only refused if it has no row of a report, or its week is unclear.
-  claim if any line in all { line.source is :report_row } {
+  claim if any line in all { line.kind is :report_row } {
     if days.of(plan, all) returns _ { succeeds }
   }
 
@@ -114,7 +114,7 @@ pub fn of(plan: Plan, blocks: [Block]) -> Report {
   // workshop's column are never a topic of school.
   claim if succeeds {
     if days.of(plan, all) returns found {
-      result.week == found.0 and any sources: List<Source> {
+      result.week == found.0 and any sources: List<WordSource> {
         are_from(result.entries, sources, found.1, plan, result.week)
       }
     }
@@ -130,7 +130,7 @@ pub fn of(plan: Plan, blocks: [Block]) -> Report {
     every line in all {
       result.quotes_unreadable(line.hours)
         and result.quotes_unreadable(line.total)
-        and (line.source is not :unclear_row or result.notes.has(:unclear_row(line.text)))
+        and (line.kind is not :unclear_row or result.notes.has(:unclear_row(line.text)))
     }
   }
 
@@ -143,7 +143,7 @@ pub fn of(plan: Plan, blocks: [Block]) -> Report {
   }
 
   all_lines = reader.read(plan, blocks)
-  if not all_lines.any(line => line.source is :report_row) {
+  if not all_lines.any(line => line.kind is :report_row) {
     fail Unreadable { reason: "no table with day, activity and hours columns was found" }
   }
 
@@ -160,7 +160,7 @@ pub fn of(plan: Plan, blocks: [Block]) -> Report {
   }
 
   for line in all_lines {
-    if line.source is :unclear_row { report.notes.push(:unclear_row(line.text)) }
+    if line.kind is :unclear_row { report.notes.push(:unclear_row(line.text)) }
   }
 
   report.notes.append(long_days(report.entries))
@@ -206,12 +206,12 @@ fn Report.of_days(plan: Plan, week: Week, all: [Day]) -> Report {
     <= result.shown_time()
     <= days.in_lines(all, :written_time)
   claim result.notes_are_fair() and result.week == week
-  claim any sources: List<Source> { are_from(result.entries, sources, all, plan, week) }
+  claim any sources: List<WordSource> { are_from(result.entries, sources, all, plan, week) }
   claim result.taught_time(plan) <= days.in_lines(all, :unmarked_time)
   claim every day in all { result.quotes_unreadable_on(day) }
 
   var report = Report { week }, memory = Memory()
-  var sources: ProofOnly<List<Source>> = proof_only([])
+  var sources: ProofOnly<List<WordSource>> = proof_only([])
   for at, day in all {
     invariant days.in_lines(all[..at], :activity_time)
       <= report.shown_time()
@@ -251,7 +251,7 @@ fn Report.add_day(
   plan: Plan,
   day: Day,
   edit memory: Memory,
-  edit sources: ProofOnly<List<Source>>,
+  edit sources: ProofOnly<List<WordSource>>,
 ) {
   proved require @has_above(memory, sources)
   claim @goes_on_from(old self) and @has_above(memory, sources)
@@ -278,7 +278,7 @@ fn Report.add_day(
 
   memory.begin_day(day)
   before = @time()
-  if day.records_time() or day.label.has_day() and not is_passed_over(plan, day, memory) {
+  if day.records_time() or day.label.has_day() and not would_explain_in_passing(plan, day, memory) {
     tasks = work.of(plan, day, before, edit memory)
     spec first = @entries.size
     spec above = last_words(@entries, sources)
@@ -305,14 +305,16 @@ fn Report.add_day(
   @check_totals(day, @time() - before)
 }
 
-// A day that's named in passing has no entries if one would explain it.
-fn is_passed_over(plan: Plan, day: Day, memory: Memory) -> Bool {
+// "Freitag war ich krank" below the table mustn't explain Friday, so such a day gets no entries.
+// Only its tasks show whether it would, and making them changes what a later ditto repeats. Words
+// that become no entry mustn't be repeated, so they're tried on a copy of the `memory`.
+fn would_explain_in_passing(plan: Plan, day: Day, memory: Memory) -> Bool {
   if not day.is_named_in_passing(plan) { return false }
   var trial = copy memory
   work.of(plan, day, 0, edit trial).any(task => {
     classify.verdict(
       plan,
-      task.heading,
+      task.lead_in,
       task.wording_or(day.label.remark),
       task.standing(),
     ) is :school | :leave
@@ -329,14 +331,14 @@ spec fn is_entry_for(entry: Entry, task: Task, plan: Plan, weekdays: [Weekday]) 
     and (entry.activity == meant or meant.size == 0)
     and (if entry.minutes is some(minutes) { is_clear and minutes == time } else { not is_clear })
     and (entry.standing is :unmarked or entry.standing == task.standing())
-    and classify.verdict(plan, entry.heading, entry.activity, entry.standing)
-      == classify.verdict(plan, entry.heading, entry.activity, task.standing())
+    and classify.verdict(plan, entry.lead_in, entry.activity, entry.standing)
+      == classify.verdict(plan, entry.lead_in, entry.activity, task.standing())
 }
 
 // An entry that has neither hours nor an activity may be for just a mark or a day's remark.
 spec fn is_entry_on(
   entry: Entry,
-  source: Source,
+  source: WordSource,
   above: ditto.Above,
   day: Day,
   plan: Plan,
@@ -350,7 +352,13 @@ spec fn is_entry_on(
   }
 }
 
-spec fn are_from(entries: [Entry], sources: [Source], all: [Day], plan: Plan, week: Week) -> Bool {
+spec fn are_from(
+  entries: [Entry],
+  sources: [WordSource],
+  all: [Day],
+  plan: Plan,
+  week: Week,
+) -> Bool {
   sources.size == entries.size and every at, entry in entries {
     any day in all {
       is_entry_on(entry, sources[at], last_words(entries[..at], sources[..at]), day, plan, week)
@@ -359,7 +367,7 @@ spec fn are_from(entries: [Entry], sources: [Source], all: [Day], plan: Plan, we
 }
 
 // What a ditto could repeat after these entries.
-spec fn last_words(entries: [Entry], sources: [Source]) -> ditto.Above {
+spec fn last_words(entries: [Entry], sources: [WordSource]) -> ditto.Above {
   claim if result.nearest is some(activity) { ditto.can_be_repeated(activity) }
   claim if result.work is some(activity) { ditto.can_be_repeated(activity) }
 
@@ -368,13 +376,13 @@ spec fn last_words(entries: [Entry], sources: [Source]) -> ditto.Above {
     .after(entries[entries.size - 1].activity, sources[sources.size - 1])
 }
 
-spec fn Report.has_above(self, memory: Memory, sources: [Source]) -> Bool {
+spec fn Report.has_above(self, memory: Memory, sources: [WordSource]) -> Bool {
   sources.size == @entries.size and memory.words() == last_words(@entries, sources)
 }
 
 proof fn same_last_words(
   entries: [Entry],
-  sources: [Source],
+  sources: [WordSource],
   first: Int,
   tasks: [Task],
   label: Label,
@@ -443,8 +451,8 @@ fn Report.add_entry(edit self, plan: Plan, task: Task, weekdays: [Weekday], rema
     @notes.push(:unclear_hours(task.wording(), task.amounts))
   }
 
-  standing = classify.where_it_matters(plan, task.heading, activity, task.standing())
-  @entries.push(Entry { days: weekdays, activity, minutes, heading: task.heading, standing })
+  standing = classify.where_it_matters(plan, task.lead_in, activity, task.standing())
+  @entries.push(Entry { days: weekdays, activity, minutes, lead_in: task.lead_in, standing })
 }
 
 fn clear_minutes(task: Task, day_count: Int) -> Minutes? {

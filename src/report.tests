@@ -78,7 +78,7 @@ test "an entry keeps what stands above it" {
     "Mo | Lack | 4\n\nThemen der Berufsschule | Stunden\nZinken | 4",
   )
   entries = of(sample_plan(), blocks_of("KW 41/2026\nTag | Tätigkeit | Stunden\n{rows}")).entries
-  expect entries[entries.size - 1].heading.lower_ascii().contains("berufsschule")
+  expect entries[entries.size - 1].lead_in.lower_ascii().contains("berufsschule")
 }
 
 type Quarters = Int where 1 <= it <= 32

@@ -26,7 +26,7 @@ pub data Review {
   unexplained_days: List<Date>,
   similar_weeks: List<Likeness>,
   copied_entries: List<CopiedEntry>,
-  passed_over: List<File>,  // The master kept another file for their week.
+  superseded: List<File>,  // The master kept another file for their week.
   out_of_time: List<File>,
   unread: List<Unread>,
   refusals: List<Refusal>,
@@ -92,8 +92,8 @@ pub fn Review.of(plan: Plan, apprentice: Apprentice, folder: Folder, today: Date
       result.out_of_time.has(file)
     } else if keeping.is_kept(file, apprentice.keeps, folder) {
       result.book.counted.has(file)
-    } else if keeping.is_passed_over(file, apprentice.keeps, folder) {
-      result.passed_over.has(file)
+    } else if keeping.is_superseded(file, apprentice.keeps, folder) {
+      result.superseded.has(file)
     } else if not book.all_agree_with(folder.files, file) {
       result.book.disputed.has(file)
     } else {
@@ -107,7 +107,7 @@ pub fn Review.of(plan: Plan, apprentice: Apprentice, folder: Folder, today: Date
   claim result.book.counted.size
       + result.book.spares.size
       + result.book.disputed.size
-      + result.passed_over.size
+      + result.superseded.size
       + result.out_of_time.size
     == folder.files.size
   claim result.unread == folder.unread
@@ -131,7 +131,7 @@ pub fn Review.of(plan: Plan, apprentice: Apprentice, folder: Folder, today: Date
             and every entry in file.report.entries {
               not gaps.explains(
                 entry,
-                classify.verdict(plan, entry.heading, entry.activity, entry.standing),
+                classify.verdict(plan, entry.lead_in, entry.activity, entry.standing),
                 date,
               )
             }
@@ -146,7 +146,7 @@ pub fn Review.of(plan: Plan, apprentice: Apprentice, folder: Folder, today: Date
     == tally.entries_in(result.book)
   claim every booking in result.bookings {
     booking.verdict == classify.verdict(
-      plan, booking.entry.heading, booking.entry.activity, booking.entry.standing,
+      plan, booking.entry.lead_in, booking.entry.activity, booking.entry.standing,
     )
   }
 
@@ -234,7 +234,7 @@ pub fn Review.of(plan: Plan, apprentice: Apprentice, folder: Folder, today: Date
     unexplained_days: gaps.unexplained_days(record_book, bookings, outcome.applied, due),
     similar_weeks: copies.similar_weeks(bookings),
     copied_entries: copies.copied_entries(bookings),
-    passed_over: choice.passed_over,
+    superseded: choice.superseded,
     out_of_time,
     unread: folder.unread,
     refusals,

@@ -636,7 +636,7 @@ fn read_xml(body: Str, styles: Str = "") -> List<Text> {
     Documents.read(fodt("<text:p>KW 41/2026</text:p>{body}", styles: styles)),
   )
   found.entries.filter(entry => entry.minutes is not none).map(entry => {
-    verdict = classify.verdict(shop_plan(), entry.heading, entry.activity, entry.standing)
+    verdict = classify.verdict(shop_plan(), entry.lead_in, entry.activity, entry.standing)
     "{entry.days.map(day => day.label).join("+")} {entry.time() / 60} {verdict}"
   })
 }

@@ -35,7 +35,7 @@ pub fn of(
   has_school_title: Bool,
   edit side_columns: SideColumns,
 ) -> Line {
-  claim result.text == row.text() and result.source is :report_row | :unclear_row
+  claim result.text == row.text() and result.kind is :report_row | :unclear_row
   claim is_line_for(result, row, layout, plan)
   claim if has_school_title { result.settings[0].is_under_school }
 
@@ -143,7 +143,7 @@ fn PlacedRow.line(self, activity: [Cell], above: [Line]) -> Line {
     shares_total: @layout.cells(@row, :total).any(cell => cell.is_continued),
     is_table_title: @is_table_title,
     is_loose: @layout.is_loose,
-    source: if @layout.has_stray_hours(@row) { :unclear_row } else { :report_row },
+    kind: if @layout.has_stray_hours(@row) { :unclear_row } else { :report_row },
   }
 }
 

@@ -136,7 +136,7 @@ fn unclassified_rows(plan: Plan, review: Review, verdict: classify.Verdict) -> R
     entry = booking.entry
     if booking.verdict != verdict or entry.minutes is none { continue }
     choices = if verdict is :undecided {
-      classify.candidates(plan, entry.heading, entry.activity, entry.standing)
+      classify.candidates(plan, entry.lead_in, entry.activity, entry.standing)
     } else {
       []
     }
@@ -168,7 +168,7 @@ fn uncounted_rows(review: Review) -> Rows {
       file.name,
       "another file says the same for {file.report.week}",
     ])
-    + review.passed_over.map(file => [file.name, "you kept another file for {file.report.week}"])
+    + review.superseded.map(file => [file.name, "you kept another file for {file.report.week}"])
     + review.out_of_time.map(file => [
       file.name,
       "{file.report.week} is outside the training so far",

@@ -9,7 +9,7 @@ import ./review { Folder, Unread }
 // `folders` are in the order of the apprentices. `strays` may hold reports, but are nobody's.
 pub data Shelf { folders: List<Folder>, strays: List<Unread> = [] }
 
-// These are probably reports, so they're mentioned. Other files, such as photos, are passed over.
+// These are probably reports, so they're mentioned. Other files, such as photos, are ignored.
 const other_formats: [Str] = [".odt", ".doc", ".docx", ".rtf"]
 
 fn is_flat(name: Str) -> Bool { name.lower_ascii().ends_with(".fodt") }

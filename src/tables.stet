@@ -7,7 +7,7 @@ import ./headings
 import ./plan { Plan }
 import ./sections { Section }
 
-pub type Kind =
+pub type TableKind =
   | headed(Layout, heading: Row)
   | headed_by_first_row(Layout)                   // That row is too bare to head any other table.
   | continued(Layout)                             // It goes on in the last table's columns.
@@ -24,7 +24,7 @@ pub data OtherRows {
 }
 
 // The first kind that fits is taken. `is_next_part` is about the section's whole table.
-pub fn kind_of(plan: Plan, section: Section, last: LastTable, is_next_part: Bool) -> Kind {
+pub fn kind_of(plan: Plan, section: Section, last: LastTable, is_next_part: Bool) -> TableKind {
   rows = section.rows
   if section.heading is some(heading) {
     if section.layout(plan) is some(layout) { return :headed(layout, heading) }
@@ -51,7 +51,7 @@ fn is_for_checks(rows: [Row]) -> Bool {
   rows is [top, ..] and headings.begins_with_check(top) and contents.have_no_hours(rows)
 }
 
-fn kind_by_contents(plan: Plan, rows: [Row], follows_report: Bool) -> Kind {
+fn kind_by_contents(plan: Plan, rows: [Row], follows_report: Bool) -> TableKind {
   may_hold_time = follows_report or rows.any(row => headings.mentions_hours(row))
   start = contents.first_day(plan, rows)
     else return :rest_of_form(OtherRows { may_hold_time, is_loose: true })

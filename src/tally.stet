@@ -14,7 +14,7 @@ pub fn bookings(plan: Plan, book: Book) -> List<Booking> {
   claim time_of(result) == time_in(book)
   claim every booking in result {
     booking.verdict == classify.verdict(
-      plan, booking.entry.heading, booking.entry.activity, booking.entry.standing,
+      plan, booking.entry.lead_in, booking.entry.activity, booking.entry.standing,
     )
   }
 
@@ -37,7 +37,7 @@ pub fn bookings(plan: Plan, book: Book) -> List<Booking> {
   var all = List<Booking>()
   for file in book.counted {
     for entry in file.report.entries {
-      verdict = classify.verdict(plan, entry.heading, entry.activity, entry.standing)
+      verdict = classify.verdict(plan, entry.lead_in, entry.activity, entry.standing)
       all.push(Booking { week: file.report.week, entry, verdict })
     }
   }

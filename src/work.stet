@@ -8,13 +8,13 @@ import ./lines { Line }
 import ./marks { Setting, Sign, Standing }
 import ./plan { Plan }
 
-// An activity with the amounts that were written for it, which add up to its time. `heading` is
+// An activity with the amounts that were written for it, which add up to its time. `lead_in` is
 // what stands above it with no hours of its own.
 pub data Task {
   activity: Text,
   amounts: List<Amount>,
   rows: List<Setting> = [],
-  heading: Text = "",
+  lead_in: Text = "",
   repeats: Original? = none,  // What it stands for, if it's a ditto.
 }
 
@@ -273,23 +273,23 @@ fn sharing_hours(tasks: [Task], rows: [Setting]) -> List<Task> {
 
 fn Task.is_only_workshop(self) -> Bool { @amounts.is_empty() and marks.is_workshop(@activity) }
 
-// The day's remark and its lines with no hours head the tasks below them. A line "Betrieb" ends
+// The day's remark and its lines with no hours lead in the tasks below them. A line "Betrieb" ends
 // those lines that are school, and is then left out. Dittos are read here, since they can be such
 // lines too.
-fn under_headings(plan: Plan, label: Label, tasks: [Task], edit memory: Memory) -> List<Task> {
+fn with_lead_ins(plan: Plan, label: Label, tasks: [Task], edit memory: Memory) -> List<Task> {
   claim time_of(result) == time_of(tasks) and readable_time(result) == readable_time(tasks)
   claim unmarked_time(result) == unmarked_time(tasks)
   claim ditto.follow_in_turn((old memory).words(), result, label)
   claim memory.words() == ditto.last_words((old memory).words(), result, label)
   claim every task in result {
     any written in tasks {
-      task == Task { ..written, heading: task.heading, repeats: task.repeats }
+      task == Task { ..written, lead_in: task.lead_in, repeats: task.repeats }
     }
   }
 
   claim every written in tasks {
     written.is_only_workshop() or any task in result {
-      task == Task { ..written, heading: task.heading, repeats: task.repeats }
+      task == Task { ..written, lead_in: task.lead_in, repeats: task.repeats }
     }
   }
 
@@ -297,28 +297,28 @@ fn under_headings(plan: Plan, label: Label, tasks: [Task], edit memory: Memory) 
     every amount in task.amounts { has_amount(result, amount) }
   }
 
-  var headed = List<Task>(), heading = label.remark, without_school = label.remark
+  var led = List<Task>(), lead_in = label.remark, without_school = label.remark
   for written in tasks {
-    invariant ditto.follow_in_turn((old memory).words(), headed, label)
-    invariant memory.words() == ditto.last_words((old memory).words(), headed, label)
+    invariant ditto.follow_in_turn((old memory).words(), led, label)
+    invariant memory.words() == ditto.last_words((old memory).words(), led, label)
 
-    if heading != without_school and written.is_only_workshop() {
-      heading = without_school
+    if lead_in != without_school and written.is_only_workshop() {
+      lead_in = without_school
       memory.name_workshop()
       continue
     }
 
-    var task = Task { ..written, heading, repeats: none }
+    var task = Task { ..written, lead_in, repeats: none }
     memory.follow(plan, label, edit task)
-    headed.push(task)
+    led.push(task)
     if task.has_number() { continue }
-    heading.add(" {task.wording()}")
+    lead_in.add(" {task.wording()}")
     if classify.verdict(plan, "", task.wording(), :unmarked) is not :school {
       without_school.add(" {task.wording()}")
     }
   }
 
-  headed
+  led
 }
 
 // `earlier_days` has the minutes that the week's days above this one came to, and `memory`
@@ -366,5 +366,5 @@ pub fn of(plan: Plan, day: Day, earlier_days: Int, edit memory: Memory) -> List<
 
   prove time_of(tasks) == time_on(day) or has_bare_number(day)
 
-  under_headings(plan, day.label, tasks, edit memory)
+  with_lead_ins(plan, day.label, tasks, edit memory)
 }
