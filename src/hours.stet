@@ -90,6 +90,17 @@ pub spec fn time_in(amounts: [Amount]) -> Int {
   amounts.sum(amount => amount.minutes else 0)
 }
 
+// Returns none if there are no amounts, or one can't be read.
+pub fn sum_of(amounts: [Amount]) -> Int? {
+  claim (result is not none)
+    == (amounts.size > 0 and every amount in amounts { amount.minutes is not none })
+  claim if result is some(minutes) { minutes == time_in(amounts) }
+
+  var sum = 0
+  for amount in amounts { sum += try amount.minutes }
+  if amounts.is_empty() { none } else { sum }
+}
+
 // Without "Uhr" or minutes, "2-3" may be an estimate and not two times of day.
 fn between(start: Str, end: Str) -> Int? {
   if not (end.ends_with("uhr") or end.has(':') or end.has('.')) { return none }

@@ -478,19 +478,23 @@ fn Report.check_totals(edit self, day: Day, day_minutes: Int) {
   for at, total in stated {
     invariant every done in stated[..at] { @quotes_unreadable(done.amounts) }
 
-    if total.minutes() != day_minutes and total.minutes() != @time() {
-      @notes.push(:wrong_total(total.activity, total.amounts))
+    minutes = hours.sum_of(total.amounts)
+    if minutes != day_minutes and minutes != @time() {
+      @notes.push(:wrong_total(total.place, total.amounts))
     }
   }
 }
 
-spec fn are_among(amounts: [Amount], tasks: [Task]) -> Bool {
+// `place` is the text by which a note names it.
+data StatedTotal { place: Text, amounts: List<Amount> }
+
+spec fn are_among(amounts: [Amount], totals: [StatedTotal]) -> Bool {
   every amount in amounts {
-    any task in tasks { task.amounts.has(amount) }
+    any total in totals { total.amounts.has(amount) }
   }
 }
 
-fn stated_totals(day: Day) -> List<Task> {
+fn stated_totals(day: Day) -> List<StatedTotal> {
   claim every line in day.totals {
     are_among(line.hours, result) and are_among(line.total, result)
   }
@@ -499,12 +503,12 @@ fn stated_totals(day: Day) -> List<Task> {
     every line in day.lines { are_among(line.total, result) }
   }
 
-  apart = day.totals.flat_map(line => (line.hours + line.total).map(amount => Task {
-    activity: line.text,
+  apart = day.totals.flat_map(line => (line.hours + line.total).map(amount => StatedTotal {
+    place: line.text,
     amounts: [amount],
   }))
 
   beside = day.lines.flat_map(line => line.total)
   if beside.is_empty() or day.is_timed_by_totals() { return apart }
-  [Task { activity: day.title, amounts: beside }] + apart
+  [StatedTotal { place: day.title, amounts: beside }] + apart
 }

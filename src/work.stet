@@ -52,9 +52,7 @@ pub fn Task.minutes(self) -> Int? {
   claim (result is not none) == (@amounts.size > 0 and @is_readable())
   claim if result is some(minutes) { minutes == hours.time_in(@amounts) }
 
-  var sum = 0
-  for amount in @amounts { sum += try amount.minutes }
-  if @amounts.is_empty() { none } else { sum }
+  hours.sum_of(@amounts)
 }
 
 pub spec fn time_of(tasks: [Task]) -> Int { tasks.sum(task => hours.time_in(task.amounts)) }
