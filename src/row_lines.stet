@@ -7,7 +7,7 @@ import ./headings { Role }
 import ./hours { Amount, Minutes }
 import ./labels
 import ./lines { Line }
-import ./marks { Filled, Setting }
+import ./marks { Filled, Setting, Side }
 import ./plan { Plan }
 import ./sides { SideColumns }
 import ./titles
@@ -60,18 +60,34 @@ pub fn of(
   activity = placed.activity_cells(above)
   var line = placed.line(activity, above)
   division = placed.division(plan)
-  cells = layout.side_cells(row).filter(((column, _)) => not layout.subjects.school.has(column))
+  sides = sides_in(plan, layout, row, line, edit side_columns)
   line.settings.push(Setting {
     label: line.label,
     form: side_columns.form,
     has_activity: not placed.is_title() and names_work(lines_of(activity)),
     is_under_school: has_school_title or division.is_at_school,
     is_split: division.is_split,
-    sides: if cells.is_empty() { [] } else { side_columns.read(plan, cells, line.is_total()) },
+    sides,
     filled: division.filled,
   })
 
   line
+}
+
+// A cell in a column of school is a topic, and no side cell.
+fn sides_in(
+  plan: Plan,
+  layout: Layout,
+  row: Row,
+  line: Line,
+  edit side_columns: SideColumns,
+) -> List<Side> {
+  claim every (column, cell) in layout.side_cells(row) {
+    layout.subjects.school.has(column) or (old side_columns).is_read_as(plan, column, cell, result)
+  }
+
+  cells = layout.side_cells(row).filter(((column, _)) => not layout.subjects.school.has(column))
+  if cells.is_empty() { [] } else { side_columns.read(plan, cells, line.is_total()) }
 }
 
 fn names_work(texts: [Text]) -> Bool {

@@ -18,17 +18,27 @@ pub fn SideColumns.begin_form(edit self) { self = SideColumns { form: @form + 1 
 
 pub spec fn SideColumns.text_above(self, column: Int) -> Text? { @texts.get(column) }
 
+// One of `sides` has the signs of the cell's own text, or of the text that its ditto mark repeats.
+pub spec fn SideColumns.is_read_as(
+  self,
+  plan: Plan,
+  column: Int,
+  cell: Cell,
+  sides: [Side],
+) -> Bool {
+  if not ditto.is_ditto(cell.text()) {
+    any side in sides { side.signs == marks.signs_in(plan, cell.text()) }
+  } else if @text_above(column) is some(above) {
+    any side in sides { side.signs == marks.signs_in(plan, above) }
+  } else {
+    true
+  }
+}
+
 // `cells` are one row's, each with its column. A total is no entry, so it begins and ends no run of
 // signs.
 pub fn SideColumns.read(edit self, plan: Plan, cells: [(Int, Cell)], is_total: Bool) -> List<Side> {
-  // A cell has the signs of its own text, or else of the text that its ditto mark repeats.
-  claim every (column, cell) in cells {
-    if not ditto.is_ditto(cell.text()) {
-      any side in result { side.signs == marks.signs_in(plan, cell.text()) }
-    } else if (old self).text_above(column) is some(above) {
-      any side in result { side.signs == marks.signs_in(plan, above) }
-    }
-  }
+  claim every (column, cell) in cells { (old self).is_read_as(plan, column, cell, result) }
 
   var sides = List<Side>(), written = List<(Int, Text)>()
   for (column, cell) in cells {
