@@ -1,9 +1,8 @@
 import ./book { Book }
-import ./classify
-import ./hours
-import ./report { Report }
+import ./drawn { Pick }
+import ./readings { places_in, report_of }
 import ./review { Folder }
-import ./samples { blocks_of, file_of, review_with, sample_plan }
+import ./samples { file_of, plain, review_with, with_place, with_topics }
 import ./weeks { Weekday }
 
 test "a sign is a ditto with nothing around it but spaces or dashes" {
@@ -18,74 +17,51 @@ expect is_ditto(
 
 expect not is_ditto(each("", "-", "'", "so", "oben", "dito lackiert", "dito 2", "Kreditor"))
 
-const plain = "Tag | Tätigkeit | Stunden"
-
-fn report_of(rows: Str, top: Str = plain) -> Report {
-  report.of(sample_plan(), blocks_of("KW 41/2026\n{top}\n{rows}")) catch e { panic("{e.reason}") }
-}
-
-// Returns each entry's days, activity and hours, and where it goes.
-fn read(rows: Str, top: Str = plain) -> List<Text> {
-  shop = sample_plan()
-  report_of(rows, top).entries.map(entry => {
-    time = entry.minutes.map(minutes => hours.show(minutes)) else "-"
-    place = match classify.verdict(shop, entry.lead_in, entry.activity, entry.standing) {
-      :skill(skill) => shop.skills[skill].name
-      :undecided =>
-        classify.candidates(shop, entry.lead_in, entry.activity, entry.standing).join(" or ")
-      :school => "school"
-      :leave => "leave"
-      :unmatched => "unmatched"
-    }
-
-    "{entry.days.map(day => day.label).join("+")} {entry.activity} {time} {place}"
-  })
-}
-
 test "a ditto passes over entries with no words, but not those with no hours" {
-  expect read("Mo | Zinken | 8\nDi | {each("", "–", "4711", "?")} | 3\nMi | dito | 7").last()
+  expect places_in("Mo | Zinken | 8\nDi | {each("", "–", "4711", "?")} | 3\nMi | dito | 7").last()
     == "Wed Zinken 7:00 Joints"
-  expect read("Mo | Zinken | 8\n{each("Di | urlaub | ", "Di (Urlaub) | | ")}\nMi | dito | ").last()
+  expect places_in("Mo | Zinken | 8\n{each("Di | urlaub | ", "Di (Urlaub) | | ")}\nMi | dito | ")
+      .last()
     == "Wed urlaub - leave"
 }
 
 test "a ditto doesn't repeat a total, a paragraph or a line that only ends school" {
   between = each(" | Summe | 8", "Seite 2\n{plain}", "Nachmittag >>")
-  expect read("Mo | Zinken | 8\n{between}\nDi | dito | 7").last() == "Tue Zinken 7:00 Joints"
-  expect read("Mo | Berufsschule | \n | Zinken | 4\n | Betrieb | \n | dito | 3").last()
+  expect places_in("Mo | Zinken | 8\n{between}\nDi | dito | 7").last() == "Tue Zinken 7:00 Joints"
+  expect places_in("Mo | Berufsschule | \n | Zinken | 4\n | Betrieb | \n | dito | 3").last()
     == "Mon Zinken 3:00 Joints"
 }
 
 test "each line of a cell can be a ditto if it has its own hours" {
-  expect read("Mo | Zinken | 8\nDi | \" // Lack // \" | 1 // 2 // 3")[1..]
+  expect places_in("Mo | Zinken | 8\nDi | \" // Lack // \" | 1 // 2 // 3")[1..]
     == ["Tue Zinken 1:00 Joints", "Tue Lack 2:00 Surfaces", "Tue Lack 3:00 Surfaces"]
-  expect read("Mo | Zinken | 8\nDi | dito // Lack | 6").last() == "Tue dito; Lack 6:00 Surfaces"
+  expect places_in("Mo | Zinken | 8\nDi | dito // Lack | 6").last()
+    == "Tue dito; Lack 6:00 Surfaces"
 }
 
 test "where the days run across, a ditto repeats the day to its left" {
-  expect read("Tätigkeit | Zinken | \" | Lack\nStunden | 8 | 7 | 6", top: " | Mo | Di | Mi")[1]
+  expect places_in("Tätigkeit | Zinken | \" | Lack\nStunden | 8 | 7 | 6", top: " | Mo | Di | Mi")[1]
     == "Tue Zinken 7:00 Joints"
 }
 
 test "a ditto mark in place of the day or the hours repeats nothing" {
   mark = each("\"", "dito")
-  expect read("Mo | Zinken | 4\n{mark} | Lack | 3").last() == " Lack 3:00 Surfaces"
-  expect read("Mo | Zinken | 4\n{mark} | | 3\nDi | dto. | 2")[1..]
+  expect places_in("Mo | Zinken | 4\n{mark} | Lack | 3").last() == " Lack 3:00 Surfaces"
+  expect places_in("Mo | Zinken | 4\n{mark} | | 3\nDi | dto. | 2")[1..]
     == [" {mark} 3:00 unmatched", "Tue Zinken 2:00 Joints"]
-  expect read("Mo | Zinken | 4\nDi | Lack | {mark}").last() == "Tue Lack - Surfaces"
+  expect places_in("Mo | Zinken | 4\nDi | Lack | {mark}").last() == "Tue Lack - Surfaces"
 }
 
-expect read("Mo | Zinken | 4\nDienstag: dito | | 3").last() == "Tue Zinken 3:00 Joints"
+expect places_in("Mo | Zinken | 4\nDienstag: dito | | 3").last() == "Tue Zinken 3:00 Joints"
 
 expect report_of("Mo | Zinken | 4\nDi | \" | acht").notes.map(note => "{note}")
   == [`the hours "acht" for "Zinken" are unclear, and aren't counted`]
 
 test "a ditto with no hours heads the lines below it, as its words would" {
-  expect read("Mo | Berufsschule | 8\nDi | \" | \n | Zinken | 4\n | Betrieb | \n | Lack | 3")[1..]
-    == ["Tue Berufsschule - school", "Tue Zinken 4:00 school", "Tue Lack 3:00 Surfaces"]
+  expect places_in(
+    "Mo | Berufsschule | 8\nDi | \" | \n | Zinken | 4\n | Betrieb | \n | Lack | 3"
+  )[1..] == ["Tue Berufsschule - school", "Tue Zinken 4:00 school", "Tue Lack 3:00 Surfaces"]
 }
-
-const with_place = "Tag | Lernort | Tätigkeit | Stunden"
 
 test "a ditto has the marks of its own row" {
   (side, place) = each(
@@ -93,11 +69,9 @@ test "a ditto has the marks of its own row" {
     ("Berufsschule Nord", "Joints or school"),
     ("Urlaub", "Joints or leave"),
   )
-  expect read("Mo | | Zinken | 8\nDi | {side} | \" | 7\nMi | | \" | 6", with_place)[1..]
+  expect places_in("Mo | | Zinken | 8\nDi | {side} | \" | 7\nMi | | \" | 6", with_place)[1..]
     == ["Tue Zinken 7:00 {place}", "Wed Zinken 6:00 Joints"]
 }
-
-const with_topics = "Tag | Tätigkeit | Berufsschule | Stunden"
 
 // Monday's topic is school, in each way that a report can say so, and Tuesday is a ditto.
 test "a ditto of a topic of school is left for the master" {
@@ -112,7 +86,7 @@ test "a ditto of a topic of school is left for the master" {
     ("Berufsschule\n{plain}", "Mo | Zinken | 8\nSeite 2\n{plain}\nDi | siehe oben | 7"),
     (with_topics, "Mo | | Zinken | 8\n\n{plain}\nDi | siehe oben | 7"),
   )
-  expect read(rows, top).last() == "Tue Zinken 7:00 Joints or school"
+  expect places_in(rows, top).last() == "Tue Zinken 7:00 Joints or school"
 }
 
 test "it's taught once the report names the workshop" {
@@ -126,20 +100,20 @@ test "it's taught once the report names the workshop" {
     ("Berufsschule\n{plain}", "Mo | Zinken | 8\nBetrieb\n{plain}\nDi | \" | 7"),
     (with_topics, "Mo (Berufsschule) | Zinken | | 8\nDi | \" | | 7"),
   )
-  expect read(rows, top).last() == "Tue Zinken 7:00 Joints"
+  expect places_in(rows, top).last() == "Tue Zinken 7:00 Joints"
 }
 
 test "a ditto in the workshop's column passes over the school's topics" {
   top = each(with_topics, "Tag | Betrieb | Berufsschule | Stunden")
-  expect read("Mo | Lack | | 8\nDi | | Zinken | 8\nMi | \" | | 7", top)[2]
+  expect places_in("Mo | Lack | | 8\nDi | | Zinken | 8\nMi | \" | | 7", top)[2]
     == "Wed Lack 7:00 Surfaces"
-  expect read("Mo | | Zinken | 8\nDi | \" | | 7", top)[1] == "Tue \" 7:00 unmatched"
+  expect places_in("Mo | | Zinken | 8\nDi | \" | | 7", top)[1] == "Tue \" 7:00 unmatched"
 }
 
 test "a ditto of a row that fills both columns is taught unless the school's words match a skill" {
-  expect read("Mo | Zinken | Mathe | 8\nDi | \" | | 7", with_topics)[1]
+  expect places_in("Mo | Zinken | Mathe | 8\nDi | \" | | 7", with_topics)[1]
     == "Tue Zinken; Mathe 7:00 Joints"
-  expect read("Mo | gefegt | Zinken | 8\nDi | \" | | 7", with_topics)[1]
+  expect places_in("Mo | gefegt | Zinken | 8\nDi | \" | | 7", with_topics)[1]
     == "Tue gefegt; Zinken 7:00 Joints or school"
 }
 
@@ -151,19 +125,19 @@ test "it's school if its words or its own marks are" {
     ("Berufsschule\n{plain}", "Mo | Zinken | 8\nDi | \" | 7"),
     (with_topics, "Mo | | Zinken | 8\nDi | | \" | 7"),
   )
-  expect read(rows, top)[1].ends_with("Zinken 7:00 school")
+  expect places_in(rows, top)[1].ends_with("Zinken 7:00 school")
 }
 
 test "a sign in a column of school is no activity unless it's a ditto" {
-  expect read("Mo | | Zinken | 5\n | | \" | 5", with_topics)[1] == "Mon Zinken 5:00 school"
-  expect read("Mo | | \" | 5\nDi | Lack | \" | 7", with_topics)
+  expect places_in("Mo | | Zinken | 5\n | | \" | 5", with_topics)[1] == "Mon Zinken 5:00 school"
+  expect places_in("Mo | | \" | 5\nDi | Lack | \" | 7", with_topics)
     == ["Mon  5:00 school", "Tue Lack 7:00 Surfaces or school"]
 }
 
 test "a ditto has the mark that a ditto mark beside it repeats" {
   (side, place) = each(("Berufsschule", "school"), ("Urlaub", "Joints or leave"))
   rows = "Mo | | Zinken | 8\nDi | {side} | | 8\nMi | {each("\"", "dito")} | \" | 4\n | | \" | 3"
-  expect read(rows, with_place)[2..] == ["Wed Zinken 4:00 {place}", "Wed Zinken 3:00 {place}"]
+  expect places_in(rows, with_place)[2..] == ["Wed Zinken 4:00 {place}", "Wed Zinken 3:00 {place}"]
 }
 
 test "a ditto below a day of just school or leave is left for the master, until the workshop" {
@@ -175,7 +149,7 @@ test "a ditto below a day of just school or leave is left for the master, until 
     Do | | dito | 6
     Fr | Werkstatt | " | 5
     """
-  expect read(rows, with_place)[2..] == [
+  expect places_in(rows, with_place)[2..] == [
     "Wed Zinken 7:00 Joints or {place}",
     "Thu Zinken 6:00 Joints or {place}",
     "Fri Zinken 5:00 Joints",
@@ -191,7 +165,7 @@ test "so it is below any other entry of school or leave that has no words" {
     ("Di (Urlaub) | | – | 8", "leave"),
     ("Berufsschule >>>\nDi | | | 8\nSeite 2\n{with_place}", "school"),
   )
-  expect read("Mo | | Zinken | 8\n{tuesday}\nMi | | \" | 7", with_place).last()
+  expect places_in("Mo | | Zinken | 8\n{tuesday}\nMi | | \" | 7", with_place).last()
     == "Wed Zinken 7:00 Joints or {place}"
 }
 
@@ -202,16 +176,16 @@ test "it's taught if words or the workshop come after the mark" {
     "Di | Urlaub | | 8\nBetrieb >>>",
     "Di | Urlaub beantragt | | ",
   )
-  expect read("Mo | | Zinken | 8\n{tuesday}\nMi | | \" | 7", with_place).last()
+  expect places_in("Mo | | Zinken | 8\n{tuesday}\nMi | | \" | 7", with_place).last()
     == "Wed Zinken 7:00 Joints"
 }
 
-expect read(
+expect places_in(
   "Mo | | Lack | 4 | ab 12 Uhr krank\nDi | Berufsschule | Zinken | 8 | \nMi | | \" | 7 | Eiche",
   "{with_place} | Bemerkung",
 ).last() == "Wed Zinken 7:00 Joints or school"
 
-expect read("Mo | ab 12 Uhr krank | Zinken | 4\nDi | | \" | 7", with_place)[1]
+expect places_in("Mo | ab 12 Uhr krank | Zinken | 4\nDi | | \" | 7", with_place)[1]
   == "Tue Zinken 7:00 Joints"
 
 test "a ditto mark in a side cell repeats the school or leave above it" {
@@ -223,7 +197,7 @@ test "a ditto mark in a side cell repeats the school or leave above it" {
     Do | Urlaub | | 8
     Fr | dito | | 6
     """
-  expect read(rows, "Tag | Ort | Tätigkeit | Stunden") == [
+  expect places_in(rows, "Tag | Ort | Tätigkeit | Stunden") == [
     "Mon Zinken 8:00 school",
     "Tue Lackarten 4:00 school",
     "Tue montiert 4:00 Fitting",
@@ -249,7 +223,6 @@ test "copies are found by the repeated words" {
 const some_words: [Str] = ["Zinken", "Lack", "Zinken // Lack", "dito lackiert", "Urlaub", "gefegt"]
 const some_dittos: [Str] = ["\"", "-„-", "Dito", "dto.", "s.o.", "wie oben"]
 
-type Pick = Int where 0 <= it <= 5
 type Written = words(Pick) | ditto(Pick) | nothing
 type Gap = same_day | next_day | next_table
 
@@ -311,14 +284,14 @@ test "a ditto is taught just if nothing says that it may be school" (week: [(Pla
     expected.push("{day.label} Zinken 8:00 {goes_to}")
   }
 
-  expect read(rows, with_place) == expected
+  expect places_in(rows, with_place) == expected
 }
 
 test "a ditto mark in a side cell passes over a total, and stays under its own headings" {
   monday = "Mo | Berufsschule | Zinken | 8"
-  expect read("{monday}\n | Summe | | 8\nDi | \" | Lack | 7", with_place)[1]
+  expect places_in("{monday}\n | Summe | | 8\nDi | \" | Lack | 7", with_place)[1]
     == "Tue Lack 7:00 school"
-  expect read("{monday}\nTag | Kunde | Tätigkeit | Stunden\nDi | \" | Lack | 7", with_place)[1]
+  expect places_in("{monday}\nTag | Kunde | Tätigkeit | Stunden\nDi | \" | Lack | 7", with_place)[1]
     == "Tue Lack 7:00 Surfaces"
 }
 
@@ -398,7 +371,7 @@ test "no ditto is taught between a day away and the next sign of the workshop" (
     }
   }
 
-  expect read(rows, with_place).filter(entry => entry.contains(" 1:00 ")) == expected
+  expect places_in(rows, with_place).filter(entry => entry.contains(" 1:00 ")) == expected
 }
 
 type Filled = work | topic | both | work_ditto | topic_ditto | plain_ditto
@@ -424,6 +397,6 @@ test "no ditto turns a topic in the school's column into something taught" (week
     if filled is :work | :both { nearest_work = meant }
   }
 
-  expect not read(rows, top: "").any(entry => entry.ends_with("Joints"))
+  expect not places_in(rows, top: "").any(entry => entry.ends_with("Joints"))
   expect report_of(rows, top: "").entries.map(entry => entry.activity) == expected
 }

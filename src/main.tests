@@ -1,7 +1,8 @@
 // These tests run the real main, and the real Python, on a simulated machine.
 import file_details
 import server/scenarios { CommandResult, run_command, start_command, write_file }
-import ./samples { fodt, plan_text, xml_field, xml_table }
+import ./readings { summary }
+import ./samples { fodt, sample_plan_text, shop_plan_text, xml_field, xml_table }
 
 // A report whose one row is for the whole week.
 fn report_for(week: Int, activity: Str) -> Text {
@@ -12,7 +13,7 @@ fn report_for(week: Int, activity: Str) -> Text {
 
 fn with_books(scene: fn()) {
   scenarios.run(main, autostart: false, () => {
-    write_file("plan", "{plan_text}\napprentice Jörg: 12.10.2026 to 31.7.2029")
+    write_file("plan", "{sample_plan_text}\napprentice Jörg: 12.10.2026 to 31.7.2029")
     write_file("books/Anna/1.fodt", report_for(41, "Zinken"))
     write_file("books/Anna/Herbst/2.FODT", report_for(42, "Haustürlackierung"))
     scene()
@@ -131,7 +132,7 @@ test "--to-decide prints lines that apply once they're filled in" with scenarios
     expect run_command("{command} --to-decide --apprentice jörg").stdout == joerg
 
     answers = (anna + joerg).replace("?", "Fitting")
-    write_file("plan", "{answers}{plan_text}\napprentice Jörg: 12.10.2026 to 31.7.2029")
+    write_file("plan", "{answers}{sample_plan_text}\napprentice Jörg: 12.10.2026 to 31.7.2029")
     expect run_command("{command} --to-decide") == CommandResult {}
     expect run_command(command).stdout.count("Fitting          40:00") == 2
   })
@@ -157,7 +158,7 @@ test "a line that doesn't apply is only on its own sheet, and isn't a failure" w
         keep Anna: Herbst/neu.fodt
         decide Jörg, 2026-W41 Mon+Tue+Wed+Thu+Fri, "Zinken": school 40:00
         apprentice Jörg: 12.10.2026 to 31.7.2029
-        {plan_text}
+        {sample_plan_text}
         """,
     )
     result = run_command(command)
@@ -169,20 +170,11 @@ test "a line that doesn't apply is only on its own sheet, and isn't a failure" w
   })
 }
 
-const shop = """
-  apprentice Anna: 5.10.2026 to 31.7.2029
-  skill Verbindungen, 300 h: zinken
-  skill Oberflächen, 240 h: lack
-  skill Montage, 400 h: montage
-  school: berufsschule, unterricht, "schule"
-  leave: urlaub, "krank"
-  """
-
 fn table_of(rows: [Str]) -> Text { xml_table(["Tag|Tätigkeit|Stunden"] + rows) }
 
 // Returns what's printed for Anna's reports, from week 41 on, once they're all over.
 fn printed_for(bodies: [Text], decisions: Str = "", options: Str = "") -> Text {
-  write_file("plan", "{shop}\n{decisions}")
+  write_file("plan", "{shop_plan_text}\n{decisions}")
   for at, body in bodies {
     write_file("books/Anna/{41 + at}.fodt", fodt("<text:p>KW {41 + at}/2026</text:p>{body}"))
   }
@@ -407,15 +399,6 @@ test "a decision can't name a ditto by its mark" with scenarios {
   })
 }
 
-// Returns the sheet's recorded hours, and then all from its unexplained days on.
-fn summary(sheet: Str) -> List<Text> {
-  sums = sheet.lines()[6..13].map(line => line.words().list()[..2].join(" "))
-  rest = sheet.cut_text("Missing weeks: none\n").1 else panic("no week is missing")
-  findings = rest.lines().filter(line => line.starts_with(" "))
-  sums.filter(sum => not sum.ends_with(" 0:00"))
-    + findings.map(line => line.words().list().join(" "))
-}
-
 fn paragraph(xml: Str) -> Text { "<text:p>{xml}</text:p>" }
 
 test "a form's fields are read in their place, and their prompts aren't" with scenarios {
@@ -432,7 +415,7 @@ test "a form's fields are read in their place, and their prompts aren't" with sc
     "Fr|{prompts[1]}|{prompts[2]}|",
   ]
   scenarios.run(main, autostart: false, () => {
-    write_file("plan", shop)
+    write_file("plan", shop_plan_text)
     write_file("books/Anna/1.fodt", fodt(paragraph("KW {xml_field("41/2026")}") + xml_table(rows)))
     expect summary(run_command("plan books --as-of 2026-10-12").stdout) == [
       "Verbindungen 4:00",
@@ -518,7 +501,10 @@ test "closed days, a week that has just begun and one that hasn't" with scenario
     ("d", paragraph("KW 3/2027") + table_of(["Mo|Zinken|8"])),
   ]
   scenarios.run(main, autostart: false, () => {
-    write_file("plan", shop.replace("5.10.", "14.12.") + "\nclosed: 24.12.2026 to 1.1.2027")
+    write_file(
+      "plan",
+      shop_plan_text.replace("5.10.", "14.12.") + "\nclosed: 24.12.2026 to 1.1.2027",
+    )
     for (name, body) in files { write_file("books/Anna/{name}.fodt", fodt(body)) }
     expected = """
       Anna
@@ -581,7 +567,7 @@ test "a copy is found though its days, its hours and its numbers differ" with sc
 test "a twin in another layout counts once, and a file of two weeks isn't read" with scenarios {
   twin = xml_table(["Std.|Tätigkeiten|Wochentag", "40:00|Zinken|Montag bis Freitag"])
   scenarios.run(main, autostart: false, () => {
-    write_file("plan", "{shop}\napprentice Ben: 5.10.2026 to 31.7.2029")
+    write_file("plan", "{shop_plan_text}\napprentice Ben: 5.10.2026 to 31.7.2029")
     write_file("books/Anna/a.fodt", report_for(41, "Zinken"))
     write_file("books/Anna/b.fodt", fodt(paragraph("Woche ab 5.10.2026") + twin))
     write_file("books/Anna/c.odt", "PK")

@@ -1,26 +1,20 @@
-import ./samples { blocks_of, sample_plan }
-
-// Returns a line for each entry, and then the notes.
-fn read(rows: Str, headings: Str = "Tag | Tätigkeit | Stunden") -> List<Text> {
-  report = of(sample_plan(), blocks_of("KW 41/2026\n{headings}\n{rows}"))
-  report.entries.map(entry => {
-    time = entry.minutes.map(minutes => hours.show(minutes)) else "-"
-    "{entry.days.map(day => day.label).join("+")} {entry.activity} {time}"
-  }) + report.notes.map(note => "{note}")
-}
-
-const chamber_form = " | Ausgeführte Arbeiten | Einzelstunden | Gesamtstunden"
+import ./document { Unreadable }
+import ./drawn { DayStyle, Four, Hours, Order }
+import ./hours { Minutes }
+import ./readings { entries_in }
+import ./samples { blocks_of, chamber_form, sample_plan }
+import ./weeks { Weekday }
 
 expect of(sample_plan(), blocks_of("KW 41/2026\nName | Anna")) fails Unreadable { .. }
-expect read("Mo | | \nDi | | ").is_empty()
+expect entries_in("Mo | | \nDi | | ").is_empty()
 
 test "each activity gets the hours beside it" {
-  expect read(each("Mo | Zinken | 3\n | Lack | 4,5", "Mo | Zinken // Lack | 3 // 4,5"))
+  expect entries_in(each("Mo | Zinken | 3\n | Lack | 4,5", "Mo | Zinken // Lack | 3 // 4,5"))
     == ["Mon Zinken 3:00", "Mon Lack 4:30"]
 }
 
 test "hours that can't be paired with activities are for all of them" {
-  expect read(
+  expect entries_in(
     each(
       "Mo | Zinken // Lack | 8",
       "Mo | Zinken | \n | Lack | 8",
@@ -28,47 +22,47 @@ test "hours that can't be paired with activities are for all of them" {
       "Mo | Zinken | 8\n^Mo | Lack | ^8",
     )
   ) == ["Mon Zinken; Lack 8:00"]
-  expect read("Mo | Zinken | | \n | Lack | | 8", chamber_form) == ["Mon Zinken; Lack 8:00"]
+  expect entries_in("Mo | Zinken | | \n | Lack | | 8", chamber_form) == ["Mon Zinken; Lack 8:00"]
 }
 
 test "totals aren't counted again" {
-  expect read(
+  expect entries_in(
     each(
       "Mo | a | 3\n | b | 5\n | Tagessumme | 8\nDi | c | 8\nWochenstunden > | 16",
       "Mo | a | 3\n | b | 5\n | | 8\nDi | c | 8\n | | 16",
       "Mo | a | 3\n | b | 5\n | – | 8\nDi | c | 8\n | - | 16",
     )
   ) == ["Mon a 3:00", "Mon b 5:00", "Tue c 8:00"]
-  expect read(
+  expect entries_in(
     "Mo | a | 3 | 8\n^Mo | b | 5 | ^8\nDi | c | 8 | 8\n | Wochenstunden | | 16",
     chamber_form,
   ) == ["Mon a 3:00", "Mon b 5:00", "Tue c 8:00"]
-  expect read("Mo | a | 4\n | | 4") == ["Mon a 4:00", "Mon  4:00"]
+  expect entries_in("Mo | a | 4\n | | 4") == ["Mon a 4:00", "Mon  4:00"]
 }
 
 test "a total that doesn't add up is noted" {
-  expect read("Mo | a | 3\nSumme | | 8")
+  expect entries_in("Mo | a | 3\nSumme | | 8")
     == ["Mon a 3:00", `the total "8" at "Summe 8" isn't the sum of the hours above it`]
-  expect read("Mo | a | 3 | 8", chamber_form)
+  expect entries_in("Mo | a | 3 | 8", chamber_form)
     == ["Mon a 3:00", `the total "8" at "Mo" isn't the sum of the hours above it`]
 }
 
 test "unclear hours are noted" {
   written = each("acht", "7.30", "80")
-  expect read("Mo | a | {written}")
+  expect entries_in("Mo | a | {written}")
     == ["Mon a -", "the hours \"{written}\" for \"a\" are unclear, and aren't counted"]
 }
 
 test "hours on an unclear day still count" {
   day = each("Mitwoch", "Mi 8.10.")
-  expect read("{day} | a | 8") == [" a 8:00", "it's unclear which day \"{day} a 8\" is for"]
+  expect entries_in("{day} | a | 8") == [" a 8:00", "it's unclear which day \"{day} a 8\" is for"]
 }
 
-expect read("Mo-Mi | Urlaub | 25") == ["Mon+Tue+Wed Urlaub 25:00"]
-expect read(each("Mo (Urlaub) | | ", "Montag: Urlaub >>")) == ["Mon urlaub -"]
-expect read("Mo | a | 90", "Tag | Tätigkeit | Minuten") == ["Mon a 1:30"]
+expect entries_in("Mo-Mi | Urlaub | 25") == ["Mon+Tue+Wed Urlaub 25:00"]
+expect entries_in(each("Mo (Urlaub) | | ", "Montag: Urlaub >>")) == ["Mon urlaub -"]
+expect entries_in("Mo | a | 90", "Tag | Tätigkeit | Minuten") == ["Mon a 1:30"]
 
-expect read("Mo | a | 8\n\nNachtrag | 2")[1]
+expect entries_in("Mo | a | 8\n\nNachtrag | 2")[1]
   == `"Nachtrag 2" isn't counted, as its columns are unclear`
 
 test "an entry keeps what stands above it" {
@@ -82,8 +76,6 @@ test "an entry keeps what stands above it" {
 }
 
 type Quarters = Int where 1 <= it <= 32
-type Order = Int where 0 <= it <= 5
-
 data Work { day: Weekday, quarters: Quarters }
 
 test "every minute is found, whatever the layout" (
@@ -112,17 +104,18 @@ test "every minute is found, whatever the layout" (
   expect report.notes.all(note => note is :long_day(_, _)) or sum > 7 * 24 * 60
 }
 
-expect read("Nachtrag | a | ¾")[0] == " a 0:45"
+expect entries_in("Nachtrag | a | ¾")[0] == " a 0:45"
 
 test "a number in the wrong column is noted" {
-  expect read("Mo | a | 8\nDi | 7 | ").last() == `"Di 7" isn't counted, as its columns are unclear`
-  expect read("Mo | a | | 7", "Tag | Tätigkeit | Stunden | Baustelle") fails Unreadable { .. }
-  expect read("Mo | a | | 7\nDi | b | 8 | ", "Tag | Tätigkeit | Stunden | Baustelle").last()
+  expect entries_in("Mo | a | 8\nDi | 7 | ").last()
+    == `"Di 7" isn't counted, as its columns are unclear`
+  expect entries_in("Mo | a | | 7", "Tag | Tätigkeit | Stunden | Baustelle") fails Unreadable { .. }
+  expect entries_in("Mo | a | | 7\nDi | b | 8 | ", "Tag | Tätigkeit | Stunden | Baustelle").last()
     == `"Mo a 7" isn't counted, as its columns are unclear`
-  expect read("Mo | Urlaub | | 7", "Tag | Tätigkeit | Stunden | Nr.") == ["Mon Urlaub -"]
+  expect entries_in("Mo | Urlaub | | 7", "Tag | Tätigkeit | Stunden | Nr.") == ["Mon Urlaub -"]
 }
 
-expect read("Zinken | 20", "Tätigkeit | Stunden")
+expect entries_in("Zinken | 20", "Tätigkeit | Stunden")
   == [" Zinken 20:00", `it's unclear which day "Zinken 20" is for`]
 
 test "hours that can't be read are noted wherever they stand" {
@@ -135,14 +128,18 @@ test "hours that can't be read are noted wherever they stand" {
     " | Summe | 8\n | b | {written}",
     "Di | Aufräumarbeiten | Std. {written}",
   )
-  [entry, ..] = read("Mo | a | 8\n{row}") else panic("Monday is read")
+  [entry, ..] = entries_in("Mo | a | 8\n{row}") else panic("Monday is read")
   expect entry == "Mon a 8:00"
-  expect read("Mo | a | 8\n{row}").any(line => line.has('"') and line.contains(written.cut(' ').0))
+  expect entries_in("Mo | a | 8\n{row}")
+    .any(line => line.has('"') and line.contains(written.cut(' ').0))
 }
 
 test "a number in the wrong column is noted, even if it can't be read or follows a dash" {
   cells = each(" | 7.30", " | acht", "– | 7")
-  expect read("Mo | a | 8 | \nDi | Urlaub | {cells}", "Tag | Tätigkeit | Stunden | Baustelle")[1..]
+  expect entries_in(
+    "Mo | a | 8 | \nDi | Urlaub | {cells}",
+    "Tag | Tätigkeit | Stunden | Baustelle",
+  )[1..]
     == [
       "Tue Urlaub -",
       "\"Di Urlaub {cells.replace("| ", "").trim()}\" isn't counted, as its columns are unclear",
@@ -152,44 +149,44 @@ test "a number in the wrong column is noted, even if it can't be read or follows
 test "a signature and its date aren't taken for hours" {
   footer =
     each("Unterschrift | Anna | Holm", "\n12.10.2026 | Anna | 13.10.2026", "\nSeite 2 | 12.10.")
-  expect read("Mo | a | 8\n{footer}").filter(line => line.contains("counted")).is_empty()
+  expect entries_in("Mo | a | 8\n{footer}").filter(line => line.contains("counted")).is_empty()
 }
 
 test "each column counts in the unit that its own heading names" {
-  expect read("Mo | a | 8 | \nDi | b | – | 30", "Tag | Tätigkeit | Stunden | Minuten")
+  expect entries_in("Mo | a | 8 | \nDi | b | – | 30", "Tag | Tätigkeit | Stunden | Minuten")
     == ["Mon a 8:00", "Tue b 0:30"]
-  expect read("Mo | a | | 8\nDi | b | 90 | 1,5", "Tag | Tätigkeit | Minuten | Gesamtstunden")
+  expect entries_in("Mo | a | | 8\nDi | b | 90 | 1,5", "Tag | Tätigkeit | Minuten | Gesamtstunden")
     == ["Mon a 8:00", "Tue b 1:30"]
-  expect read("Mo | a | | 480\nDi | b | 90 | 90", "Tag | Tätigkeit | Minuten | Gesamt")
+  expect entries_in("Mo | a | | 480\nDi | b | 90 | 90", "Tag | Tätigkeit | Minuten | Gesamt")
     == ["Mon a 8:00", "Tue b 1:30"]
-  expect read(
+  expect entries_in(
     "Mo | a | 20",
     "Tag | Tätigkeit | {each("Aufwand in Minuten", "Einzelstunden (Min.)")}",
   ) == ["Mon a 0:20"]
 }
 
 test "a row that shares the hours above it keeps its own numbers" {
-  expect read("Mo | a | 4 | \n | b | ^4 | 30", "Tag | Tätigkeit | Stunden | Minuten")
+  expect entries_in("Mo | a | 4 | \n | b | ^4 | 30", "Tag | Tätigkeit | Stunden | Minuten")
     == ["Mon a 4:00", "Mon b 0:30"]
-  expect read("Mo | a | 4 | \n | b | ^4 | 4", chamber_form) == ["Mon a; b 4:00"]
+  expect entries_in("Mo | a | 4 | \n | b | ^4 | 4", chamber_form) == ["Mon a; b 4:00"]
   total = each("8", "7.30")
-  expect read("Mo | a | 4 | \n | b | ^4 | {total}", chamber_form)
+  expect entries_in("Mo | a | 4 | \n | b | ^4 | {total}", chamber_form)
     == ["Mon a; b 4:00", "the total \"{total}\" at \"Mo\" isn't the sum of the hours above it"]
 }
 
 test "a day that's named again in another way is still one day" {
-  expect read("Montag | a | 3 | \n | b | 5 | \n5.10. | | | 8", chamber_form)
+  expect entries_in("Montag | a | 3 | \n | b | 5 | \n5.10. | | | 8", chamber_form)
     == ["Mon a 3:00", "Mon b 5:00"]
-  expect read("Montag | | | 8\n5.10. | a | 3 | \n | b | 5 | ", chamber_form)
+  expect entries_in("Montag | | | 8\n5.10. | a | 3 | \n | b | 5 | ", chamber_form)
     == ["Mon a 3:00", "Mon b 5:00"]
-  expect read("Mo | c | 7\nDienstag | a | 3\n6.10. | b | 5\n | | 8")
+  expect entries_in("Mo | c | 7\nDienstag | a | 3\n6.10. | b | 5\n | | 8")
     == ["Mon c 7:00", "Tue a 3:00", "Tue b 5:00"]
-  expect read("Montag | Zinken | \n5.10. | Lack | 8") == ["Mon Zinken; Lack 8:00"]
+  expect entries_in("Montag | Zinken | \n5.10. | Lack | 8") == ["Mon Zinken; Lack 8:00"]
 }
 
 test "a signature's date or another remark doesn't go on with the day above" {
-  expect read("Fr | a | 8\n9.10.2026 | Anna | ") == ["Fri a 8:00", "Fri Anna -"]
-  expect read("Mo (Berufsschule) | a | \nMo (Betrieb) | b | 4") == ["Mon a -", "Mon b 4:00"]
+  expect entries_in("Fr | a | 8\n9.10.2026 | Anna | ") == ["Fri a 8:00", "Fri Anna -"]
+  expect entries_in("Mo (Berufsschule) | a | \nMo (Betrieb) | b | 4") == ["Mon a -", "Mon b 4:00"]
 }
 
 // What stands above a row of work, and how that row is labeled.
@@ -245,24 +242,13 @@ test "a total isn't work, whatever it's called and whatever stands beside it" {
     "Montag, 5. Oktober | a | 3\n | b | 5\n^Montag, 5. Oktober | Summe | 8",
     "Mo (Berufsschule) | a | 3\n | b | 5\n^Mo (Berufsschule) | Summe | 8",
   )
-  expect read(rows) == ["Mon a 3:00", "Mon b 5:00"]
+  expect entries_in(rows) == ["Mon a 3:00", "Mon b 5:00"]
 }
 
-expect read("Mo | | a | 8\n | Summe | | 8", "Tag | Ort | Tätigkeit | Stunden") == ["Mon a 8:00"]
+expect entries_in("Mo | | a | 8\n | Summe | | 8", "Tag | Ort | Tätigkeit | Stunden")
+  == ["Mon a 8:00"]
 
-type Hours = Int where 1 <= it <= 4
-type DayStyle = short | with_month | with_den | with_remark
 type TotalPlace = activity | beside_merged_day | day_column | merged_across | side_column
-
-fn DayStyle.label(self, day: Weekday) -> Text {
-  name = day.names[0]
-  match self {
-    :short => "{name[..2]}"
-    :with_month => "{name}, {5 + Int(day)}. Oktober"
-    :with_den => "{name}, den {5 + Int(day)}.10."
-    :with_remark => "{name} (Berufsschule)"
-  }
-}
 
 table Caption | text: Str {
   sum         | "Summe"
@@ -281,11 +267,11 @@ table Caption | text: Str {
 data Summed { style: DayStyle, hours: (Hours, Hours), total: (Caption, TotalPlace)? }
 
 test "rows of totals change nothing, however they're named and placed" (week: [Summed; 3]) {
-  var plain = "", summed = ""
+  var without = "", summed = ""
   for at, day in week {
     label = day.style.label(Weekday.all[at])
     rows = "{label} | | Zinken | {day.hours.0}\n | | Lack | {day.hours.1}\n"
-    plain.add(rows)
+    without.add(rows)
     summed.add(rows)
     (caption, place) = day.total else continue
     summed.add(match place {
@@ -300,22 +286,22 @@ test "rows of totals change nothing, however they're named and placed" (week: [S
   }
 
   headings = "Tag | Ort | Tätigkeit | Stunden"
-  expect read(summed, headings) == read(plain, headings)
+  expect entries_in(summed, headings) == entries_in(without, headings)
 }
 
 test "a number beside \"Stunden\" that's no sum is still the day's hours" {
-  expect read("Mo | Zinken | \n | Stunden | 8") == ["Mon Zinken; Stunden 8:00"]
+  expect entries_in("Mo | Zinken | \n | Stunden | 8") == ["Mon Zinken; Stunden 8:00"]
 }
 
 test "a total with no name is one even if the week's total or a signature follows it" {
-  expect read("Mo | a | 8\nDi | b | 3\n | c | 4\n | | 7\n | | 15")
+  expect entries_in("Mo | a | 8\nDi | b | 3\n | c | 4\n | | 7\n | | 15")
     == ["Mon a 8:00", "Tue b 3:00", "Tue c 4:00"]
-  expect read("Mo | a | 3\n | b | 4\n | | 7\n | Unterschrift | ")
+  expect entries_in("Mo | a | 3\n | b | 4\n | | 7\n | Unterschrift | ")
     == ["Mon a 3:00", "Mon b 4:00", "Mon Unterschrift -"]
 }
 
 test "the week's total doesn't give the last day's hours to just one of its activities" {
-  expect read("Mo | a | 8\nDi | Zinken | \n | Lack | 7\n | | 15")
+  expect entries_in("Mo | a | 8\nDi | Zinken | \n | Lack | 7\n | | 15")
     == ["Mon a 8:00", "Tue Zinken; Lack 7:00"]
 }
 
@@ -323,7 +309,7 @@ test "the week's total doesn't give the last day's hours to just one of its acti
 type Timing = apart(Hours, Hours, third: Hours?, is_summed: Bool) | once(Hours, is_first: Bool)
 
 test "totals with no name change nothing" (week: [Timing; 3], sums_week: Bool, is_signed: Bool) {
-  var plain = "", summed = "", week_sum = 0
+  var without = "", summed = "", week_sum = 0
   for at, timing in week {
     day = ["Mo", "Di", "Mi"][at]
     cells: List<Hours?> = match timing {
@@ -334,7 +320,7 @@ test "totals with no name change nothing" (week: [Timing; 3], sums_week: Bool, i
 
     rows = cells.map(cell => "{day} | Zinken | {cell.map(number => "{number}") else ""}\n").join("")
     day_sum = cells.sum(cell => Int(cell else 0))
-    plain.add(rows)
+    without.add(rows)
     summed.add(rows)
     if timing is :apart(_, _, _, true) { summed.add(" | | {day_sum}\n") }
     week_sum += day_sum
@@ -342,15 +328,15 @@ test "totals with no name change nothing" (week: [Timing; 3], sums_week: Bool, i
 
   if sums_week { summed.add(" | | {week_sum}\n") }
   footer = if is_signed { " | Unterschrift | " } else { "" }
-  expect read(summed + footer) == read(plain + footer)
+  expect entries_in(summed + footer) == entries_in(without + footer)
 }
 
 test "time that's merged over two days is for both" {
-  expect read("Mo | Zinken | | 16\nDi | Lack | | ^16", chamber_form)
+  expect entries_in("Mo | Zinken | | 16\nDi | Lack | | ^16", chamber_form)
     == ["Mon+Tue Zinken; Lack 16:00"]
 }
 
-expect read("Mo (Halle) | a | 16\nDi (Halle) | b | ^16") == ["Mon+Tue a; b 16:00"]
+expect entries_in("Mo (Halle) | a | 16\nDi (Halle) | b | ^16") == ["Mon+Tue a; b 16:00"]
 
 // Days in a row that give their time once.
 type Length = Int where 1 <= it <= 2
@@ -372,11 +358,11 @@ test "a merged number is for just the days that it covers" (runs: [Run; 3], styl
     first += run.length
   }
 
-  expect read(rows, chamber_form) == expected
+  expect entries_in(rows, chamber_form) == expected
 }
 
 test "a total that's merged over days with their own hours isn't the hours of the others" {
-  expect read(
+  expect entries_in(
     "Mo | Urlaub | | 16\nDi | a | | ^16\nMi | b | 8 | ^16\nDo | c | 8 | ^16",
     chamber_form,
   )
@@ -390,12 +376,12 @@ test "a total that's merged over days with their own hours isn't the hours of th
 }
 
 test "days without hours stay apart under the merged total of a day that has some" {
-  expect read("Mo | a | 8 | 8\nDi | Urlaub | | ^8\nMi | b | | ^8", chamber_form)
+  expect entries_in("Mo | a | 8 | 8\nDi | Urlaub | | ^8\nMi | b | | ^8", chamber_form)
     == ["Mon a 8:00", "Tue Urlaub -", "Wed b -"]
 }
 
 test "the time at which work began isn't its length" {
-  expect read("Mo | 7:00 | Zinken", "Tag | {each("Uhrzeit", "Arbeitsbeginn")} | Tätigkeit")
+  expect entries_in("Mo | 7:00 | Zinken", "Tag | {each("Uhrzeit", "Arbeitsbeginn")} | Tätigkeit")
     == ["Mon Zinken -", `the hours "7:00" for "Zinken" are unclear, and aren't counted`]
 }
 
@@ -417,29 +403,29 @@ test "under a heading for times of day, only a span or a length with its unit is
 ) {
   headings = "Tag | {heading.text} | Tätigkeit"
   moment = each("{start}", "{start}:30", "{start}.00", "{start}:30 h")
-  expect read("Mo | {moment} | a", headings)
+  expect entries_in("Mo | {moment} | a", headings)
     == ["Mon a -", "the hours \"{moment}\" for \"a\" are unclear, and aren't counted"]
   span = each("{start}:30 - {start + length}:30", "{start}-{start + length} Uhr", "{length} Std.")
-  expect read("Mo | {span} | a", headings) == ["Mon a {length}:00"]
+  expect entries_in("Mo | {span} | a", headings) == ["Mon a {length}:00"]
 }
 
 test "a unit holds in either of two rows of headings" {
-  expect read(
+  expect entries_in(
     "Mo | a | 20 | 20",
     "Tag | Tätigkeit | Minuten >\n^Tag | ^Tätigkeit | Einzel | Gesamt",
   ) == ["Mon a 0:20"]
-  expect read("Mo | a | 20", "Tag | Tätigkeit | Dauer\n | | (Minuten)") == ["Mon a 0:20"]
+  expect entries_in("Mo | a | 20", "Tag | Tätigkeit | Dauer\n | | (Minuten)") == ["Mon a 0:20"]
 }
 
 test "the upper of two rows of headings still names the activities' column" {
-  expect read(
+  expect entries_in(
     "Mo | Halle | a | 8 | 8",
     "Tag | Lernort | Tätigkeit | Stunden >\n | | | Einzel | Gesamt",
   ) == ["Mon a 8:00"]
 }
 
 test "a heading over several columns doesn't make each of them the activities'" {
-  expect read(
+  expect entries_in(
     "Mo | Lackner | a | 8",
     "Tag | Tätigkeit > | Stunden\n^Tag | Kunde | Beschreibung | ^Stunden",
   ) == ["Mon a 8:00"]
@@ -447,8 +433,6 @@ test "a heading over several columns doesn't make each of them the activities'" 
 
 const heading_like: [Str] = ["Schleifarbeiten", "Unterricht", "Aufgaben erledigt", "Tätigkeit"]
 const time_like: [Str] = ["Std.", "h", "Zeit vergessen", "Std. 3", "8 Std.", ""]
-
-type Four = Int where 0 <= it <= 3
 
 test "under a heading for days, each day's row is an entry, whatever its words" (
   week: [(Four, Order); 5],
@@ -515,26 +499,26 @@ const with_breaks = "Tag | Tätigkeit | Arbeitszeit | Pause"
 
 test "a bare break is in minutes from 5 up" {
   (rest, left) = each(("4,999", "4:00"), ("5", "8:55"), ("180", "6:00"), ("½", "8:30"))
-  expect read("Mo | a | 7-16 Uhr | {rest}", with_breaks) == ["Mon a {left}"]
+  expect entries_in("Mo | a | 7-16 Uhr | {rest}", with_breaks) == ["Mon a {left}"]
 }
 
 test "a span is unclear if its break is" {
-  expect read("Mo | a | 7:00–16:00 | {each("0,30", "-1", "9:00", "15 // 30")}", with_breaks)
+  expect entries_in("Mo | a | 7:00–16:00 | {each("0,30", "-1", "9:00", "15 // 30")}", with_breaks)
     == ["Mon a -", `the hours "7:00–16:00" for "a" are unclear, and aren't counted`]
 }
 
 test "a merged span loses one break, and two spans in a cell lose none" {
-  expect read("Mo | a | 7:00–16:00 | 1\n | b | ^7:00–16:00 | {each("^1", "1")}", with_breaks)
+  expect entries_in("Mo | a | 7:00–16:00 | 1\n | b | ^7:00–16:00 | {each("^1", "1")}", with_breaks)
     == ["Mon a; b 8:00"]
-  expect read("Mo | a | 7:00–12:00 // 13:00–16:00 | 1", with_breaks) == ["Mon a 8:00"]
+  expect entries_in("Mo | a | 7:00–12:00 // 13:00–16:00 | 1", with_breaks) == ["Mon a 8:00"]
 }
 
 test "either of two rows of headings can name the breaks" {
   rest = each("Arbeitszeit >\n^Tag | ^Tätigkeit | Uhrzeit | Pause", "Zeit | Pause\n | | | (Min.)")
-  expect read("Mo | a | 7:00–16:00 | 30", "Tag | Tätigkeit | {rest}") == ["Mon a 8:30"]
+  expect entries_in("Mo | a | 7:00–16:00 | 30", "Tag | Tätigkeit | {rest}") == ["Mon a 8:30"]
 }
 
-expect read("Mo | a | 7:00–16:00 | 1 | 8", "{with_breaks} | {each("Stunden", "Gesamt")}")
+expect entries_in("Mo | a | 7:00–16:00 | 1 | 8", "{with_breaks} | {each("Stunden", "Gesamt")}")
   == ["Mon a 8:00"]
 
 type Named = weekday | date | with_next | misspelled
@@ -600,32 +584,36 @@ test "a column of job numbers changes no entry and no note" (
     rows.push(("{job}", [["", "Di", "", "Mi"][at], "Lack", "{gap}{written}"]))
   }
 
-  var plain = rows.map(((_, cells)) => cells.join("|"))
+  var without = rows.map(((_, cells)) => cells.join("|"))
   var with_jobs = rows.map(((job, cells)) => (cells[..place] + [job] + cells[place..]).join("|"))
   if is_split {
-    plain.insert(5, "")
+    without.insert(5, "")
     with_jobs.insert(5, "")
   }
 
-  expect read(with_jobs[1..].join("\n"), with_jobs[0]) == read(plain[1..].join("\n"), plain[0])
+  expect entries_in(with_jobs[1..].join("\n"), with_jobs[0])
+    == entries_in(without[1..].join("\n"), without[0])
 }
 
 test "either of two rows of headings can name the jobs" {
   (upper, lower) = each(("Auftrag | Zeit", "Nummer | Gesamt"), ("Stunden >", "Auftrag | Gesamt"))
-  expect read("Mo | a | 12 | 8", "Tag | Tätigkeit | {upper}\n^Tag | ^Tätigkeit | {lower}")
+  expect entries_in("Mo | a | 12 | 8", "Tag | Tätigkeit | {upper}\n^Tag | ^Tätigkeit | {lower}")
     == ["Mon a 8:00"]
 }
 
 test "hours that slipped into a column of jobs are still noted" {
-  expect read("Mo | 12 | a | 8\nDi | 7,5 | b | ", "Tag | Auftrag | Tätigkeit | Stunden").last()
+  expect entries_in("Mo | 12 | a | 8\nDi | 7,5 | b | ", "Tag | Auftrag | Tätigkeit | Stunden")
+      .last()
     == `"Di 7,5 b" isn't counted, as its columns are unclear`
 }
 
 test "a number that repeats the day's only hours is their total from five hours up" {
-  expect read("Mo | a | 5\n | | 5\nDi | b | 8\n | | 8\n | | 13") == ["Mon a 5:00", "Tue b 8:00"]
-  expect read("Mo | a | 4:59\n | | 4:59") == ["Mon a 4:59", "Mon  4:59"]
-  expect read("Mo | a | 5\n | b | \n | | 5") == ["Mon a; b 5:00"]
-  expect read("Mo | a | 5\n | b | fünf\n | | 5")[..3] == ["Mon a 5:00", "Mon b -", "Mon  5:00"]
+  expect entries_in("Mo | a | 5\n | | 5\nDi | b | 8\n | | 8\n | | 13")
+    == ["Mon a 5:00", "Tue b 8:00"]
+  expect entries_in("Mo | a | 4:59\n | | 4:59") == ["Mon a 4:59", "Mon  4:59"]
+  expect entries_in("Mo | a | 5\n | b | \n | | 5") == ["Mon a; b 5:00"]
+  expect entries_in("Mo | a | 5\n | b | fünf\n | | 5")[..3]
+    == ["Mon a 5:00", "Mon b -", "Mon  5:00"]
 }
 
 test "a table of only activities is no further part if it stands apart or has another shape" {
@@ -637,12 +625,12 @@ test "a table of only activities is no further part if it stands apart or has an
     "\n | Lack | Holm",
     "\n | Lack | \nTag | Tätigkeit | Stunden",
   )
-  expect read("Fr | Zinken | 8\n{below}") == ["Fri Zinken 8:00"]
+  expect entries_in("Fr | Zinken | 8\n{below}") == ["Fri Zinken 8:00"]
 }
 
 test "nor is it a part of a table whose days run across" {
-  expect read("Tätigkeit | a | b\nStunden | 8 | 7\n\n | Lack | ", " | Mo | Di")
+  expect entries_in("Tätigkeit | a | b\nStunden | 8 | 7\n\n | Lack | ", " | Mo | Di")
     == ["Mon a 8:00", "Tue b 7:00"]
 }
 
-expect read("Fr | Zinken | 8\n\n | Lack | –") == ["Fri Zinken; Lack 8:00"]
+expect entries_in("Fr | Zinken | 8\n\n | Lack | –") == ["Fri Zinken; Lack 8:00"]

@@ -1,48 +1,16 @@
 // These tests follow hours, school and leave from a report's tables to the sheet.
-import ./dates
 import ./days { Day }
-import ./document { Documents }
+import ./drawn { Corner, DaysAbove, Hours, Pick, SchoolHeading, SidePlace, Stint, expect_hours }
 import ./marks { Setting, Sign }
+import ./plan { Plan }
 import ./reader
+import ./readings { findings, places_in_xml, review_of, two_days }
 import ./report
-import ./samples { blocks_of, fodt, xml_field, xml_table }
-import ./sheet
+import ./samples {
+  across, blocks_of, both_columns, down, four_days, plain, shop_plan, with_place, with_school_hours,
+  xml_field, xml_table,
+}
 import ./weeks { Weekday }
-
-const plan_text = """
-  apprentice Anna: 5.10.2026 to 31.7.2029
-  skill Verbindungen, 300 h: zinken
-  skill Oberflächen, 240 h: lack
-  skill Montage, 400 h: montage
-  school: berufsschule, unterricht, "schule"
-  leave: urlaub, "krank"
-  """
-
-fn shop_plan() -> Plan {
-  plan.parse(plan_text) catch _ { panic("the plan is valid") }
-}
-
-// Each sketch is a file for the same week, which is over.
-fn review_of(sketches: [Str]) -> Review {
-  shop = shop_plan()
-  files = sketches.map(sketch => {
-    blocks = blocks_of("Woche vom 05.10. bis 09.10.2026\n{sketch}")
-    File { name: "file", report: report.of(shop, blocks) catch e { panic("{e.reason}") } }
-  })
-
-  today = dates.parse("12.10.2026") else panic("that's a date")
-  Review.of(shop, shop.apprentices[0], Folder { files }, today)
-}
-
-// Returns the sheet's hours that aren't zero, and then the rows of its findings.
-fn findings(sketch: Str) -> List<Text> {
-  text = sheet.of(shop_plan(), review_of([sketch]))
-  recorded = text.cut_text("\n  Total").0.cut_text("Still to teach\n").1 else panic("it has hours")
-  rest = text.cut_text("Missing weeks").1 else panic("it has findings")
-  sums = recorded.lines().map(line => line.words().list()[..2].join(" "))
-  sums.filter(sum => not sum.ends_with(" 0:00"))
-    + rest.lines().filter(line => line.starts_with(" ")).map(line => line.words().list().join(" "))
-}
 
 test "a school mark in a side cell makes its row school" {
   expect findings("""
@@ -76,8 +44,6 @@ test "a leave mark explains a day, and other talk of school or leave is for the 
     ]
 }
 
-const with_place = "Tag | Lernort | Tätigkeit | Stunden"
-
 test "files that differ in which rows are school are files that differ" {
   rest = "Di-Fr | Betrieb | Türmontage | 32"
   book = review_of([
@@ -96,11 +62,6 @@ test "files that only say the same in other ways count once" {
   )
   book = review_of(["{with_place}\n{one}", "{with_place}\n{other}"]).book
   expect book.counted.size == 1 and book.spares.size == 1
-}
-
-// Returns the findings for rows about Monday and Tuesday.
-fn two_days(rows: Str, top: Str = with_place) -> List<Text> {
-  findings("{top}\n{rows}").filter(row => not ["Wed", "Thu", "Fri"].has(row.cut(' ').0))
 }
 
 test "a side cell holds for the rest of its day, however the day is written" {
@@ -175,22 +136,9 @@ test "a total stays a total beside a mark" {
   expect two_days("{rows}\n | Urlaub | | 8") == ["School 8:00", "Leave 8:00"]
 }
 
-type Hours = Int where 1 <= it <= 4
-
-// Every activity in the drawn reports matches the first skill, so only a mark keeps it from there.
-data Stint { is_school: Bool, hours: Hours }
-
-fn expect_hours(sketch: Str, stints: [Stint], leave: Int = 0) -> Review {
-  review = review_of([sketch])
-  school = stints.filter(stint => stint.is_school).sum(stint => stint.hours * 60)
-  taught = stints.filter(stint => not stint.is_school).sum(stint => stint.hours * 60)
-  expect review.tally == Tally { skills: [taught, 0, 0], school, leave }
-  review
-}
-
 // How a row says what the one above it said.
-type Ditto = written | merged | left_empty
-type Workday = leave(Hours?) | stints(Stint, more: List<(Stint, Ditto)>)
+type Repetition = written | merged | left_empty
+type Workday = leave(Hours?) | stints(Stint, more: List<(Stint, Repetition)>)
 
 table SideHeading | text: Str {
   place           | "Lernort"
@@ -198,8 +146,6 @@ table SideHeading | text: Str {
   remark          | "Bemerkung"
   blank           | ""
 }
-
-type SidePlace = Int where 0 <= it <= 3
 
 test "the workshop gets just its own hours, however a side column says where they were spent" (
   week: [Workday; 5],
@@ -219,9 +165,9 @@ test "the workshop gets just its own hours, however a side column says where the
       :stints(first, more) => {
         rows.push((if first.is_school { "Schule" } else { "" }, [day, "Zinken", "{first.hours}"]))
         stints.push(first)
-        for (stint, ditto) in more {
+        for (stint, repetition) in more {
           place = if stint.is_school { "Berufsschule" } else { "Betrieb" }
-          side = match (stint.is_school == stints[stints.size - 1].is_school, ditto) {
+          side = match (stint.is_school == stints[stints.size - 1].is_school, repetition) {
             (true, :merged) => "^{rows[rows.size - 1].0}"
             (true, :left_empty) => ""
             else => "{place}"
@@ -240,8 +186,6 @@ test "the workshop gets just its own hours, however a side column says where the
 
   expect expect_hours(sketch.join("\n"), stints, leave).unexplained_days.is_empty()
 }
-
-const plain = "Tag | Tätigkeit | Stunden"
 
 test "a title that's a school mark makes its table school" {
   rows =
@@ -358,11 +302,9 @@ test "the workshop gets just its own hours, however titles divide the week" (
   _ = expect_hours(rows.join("\n"), stints)
 }
 
-const with_topics = "Tag | Betriebliche Tätigkeiten | Themen des Berufsschulunterrichts | Stunden"
-
 test "a column of school can stand beside the workshop's" {
   expect findings("""
-    {with_topics}
+    Tag | Betriebliche Tätigkeiten | Themen des Berufsschulunterrichts | Stunden
     Montag | | Zinken | 8
     Dienstag | Zinken | | 8
     Mittwoch | Tür lackiert | | 8
@@ -384,11 +326,6 @@ test "a column of school can have a table of its own" {
     Freitag | Türmontage | 6
     """)
     == ["Verbindungen 7:00", "Oberflächen 8:00", "Montage 14:00", "School 8:00"]
-}
-
-// The first is known as the heading of an activity column, and the second isn't.
-fn both_columns() -> Text {
-  "Tag | Tätigkeit | {each("Themen der Schule", "Berufsschule")} | Stunden"
 }
 
 test "a row with text for both the workshop and school is left for the master" {
@@ -444,13 +381,6 @@ test "a column of school goes on after a page break, and under a second row of h
   ) == ["Verbindungen 8:00", "School 6:00"]
 }
 
-table SchoolHeading | text: Str {
-  topics            | "Themen des Berufsschulunterrichts"
-  lessons           | "Unterricht"
-  school            | "Berufsschule"
-  topic             | "Thema in der Schule"
-}
-
 type Arrangement = school_left | school_right | school_above | school_below
 
 test "the workshop gets just its own hours, wherever a column of school stands" (
@@ -490,7 +420,6 @@ const some_activities: [Str] = ["", "Zinken", "^Zinken", "Zinken // Lack", "kran
 const some_hours: [Str] = ["", "2", "4", "^4", "2 // 2", "acht"]
 const some_titles: [Str] = ["Berufsschule", "Betrieb", "Dienstag", "", "Urlaub", "Summe"]
 
-type Pick = Int where 0 <= it <= 5
 type AnyRow = title(Pick) | cells(day: Pick, side: Pick, work: Pick, school: Pick, hours: Pick)
 
 // Returns true if a number with no activity has its day's first side cell with some mark.
@@ -600,7 +529,6 @@ test "a column of school goes on after a page break, though no row there has its
 }
 
 type Given = as_hours | as_total | not_at_all
-type DaysAbove = Int where 1 <= it <= 4
 
 test "a table says the same wherever it's split" (week: [(Stint, Given); 5], above: DaysAbove) {
   headings: List<Text> = ["Tag", "Tätigkeit", "Berufsschule", "Einzelstunden", "Gesamtstunden"]
@@ -623,32 +551,16 @@ test "a table says the same wherever it's split" (week: [(Stint, Given); 5], abo
     == whole
 }
 
-fn down(rows: [List<Text>]) -> Text { rows.map(row => row.join("|")).join("\n") }
-
-fn across(rows: [List<Text>]) -> Text {
-  down(List.filled_by(rows[0].size, column => rows.map(row => row[column])))
-}
-
-// Returns each timed entry's days, hours and verdict. This calls the real Python.
-fn read_xml(body: Str, styles: Str = "") -> List<Text> {
-  found = report.of(
-    shop_plan(),
-    Documents.read(fodt("<text:p>KW 41/2026</text:p>{body}", styles: styles)),
-  )
-  found.entries.filter(entry => entry.minutes is not none).map(entry => {
-    verdict = classify.verdict(shop_plan(), entry.lead_in, entry.activity, entry.standing)
-    "{entry.days.map(day => day.label).join("+")} {entry.time() / 60} {verdict}"
-  })
-}
-
 test "a table inside a row is for that row's day" {
   inner = xml_table(["Tätigkeit|Stunden", "Zinken|8"])
-  expect read_xml(xml_table(["Montag|{inner}", "Dienstag|"])) == ["Mon 8 skill(0)"]
+  expect places_in_xml(xml_table(["Montag|{inner}", "Dienstag|"]))
+    == ["Mon Zinken 8:00 Verbindungen"]
 }
 
 test "a title in a cell holds for the table below it" {
   inner = xml_table([plain, "Mo|Zinken|8"])
-  expect read_xml(xml_table(["<text:p>Berufsschule</text:p>{inner}"])) == ["Mon 8 school"]
+  expect places_in_xml(xml_table(["<text:p>Berufsschule</text:p>{inner}"]))
+    == ["Mon Zinken 8:00 school"]
 }
 
 // Where a day's name stands, with its table of work in a cell of the week's table.
@@ -666,10 +578,11 @@ test "each table inside another keeps its own day and title" (week: [(Stint, Nes
       :same_cell => rows.push("|<text:p>{day.names[0]}</text:p>{title}{inner}")
     }
 
-    expected.push("{day.label} {stint.hours} {if stint.is_school { "school" } else { "skill(0)" }}")
+    place = if stint.is_school { "school" } else { "Verbindungen" }
+    expected.push("{day.label} Zinken {stint.hours}:00 {place}")
   }
 
-  expect read_xml(xml_table(rows)) == expected
+  expect places_in_xml(xml_table(rows)) == expected
 }
 
 test "a day whose hours are only the form's \"Std.\" isn't a row of headings" {
@@ -837,7 +750,8 @@ test "a day's further activities say the same, wherever their table is split" (
 
 test "a table can be split inside another's cell" {
   parts = xml_table([plain, "Fr|Zinken|8"]) + xml_table(["|Tür lackiert|"])
-  expect read_xml(xml_table(["<text:p>Bericht</text:p>{parts}"])) == ["Fri 8 undecided"]
+  expect places_in_xml(xml_table(["<text:p>Bericht</text:p>{parts}"]))
+    == ["Fri Zinken; Tür lackiert 8:00 Verbindungen or Oberflächen"]
 }
 
 test "hidden text adds no hours and no activity" {
@@ -860,7 +774,11 @@ test "hidden text adds no hours and no activity" {
     "Dienstag|<text:p>Tür lackiert</text:p>{hint}Zinken</text:p>|<text:p>8</text:p>{hint}2</text:p>",
     "Mittwoch|<text:p>Zinken</text:p>{section}|8",
   ]
-  expect read_xml(xml_table(rows), styles) == ["Mon 8 skill(0)", "Tue 8 skill(1)", "Wed 8 skill(0)"]
+  expect places_in_xml(xml_table(rows), styles) == [
+    "Mon Zinken 8:00 Verbindungen",
+    "Tue Tür lackiert 8:00 Oberflächen",
+    "Wed Zinken 8:00 Verbindungen",
+  ]
 }
 
 test "a line \"Betrieb\" ends a line of school" {
@@ -1087,10 +1005,10 @@ test "a title holds for the next part of a table whose days run across" {
 test "a merged title holds for the next part in its own cell, and not in another" {
   first = xml_table([plain, "Berufsschule", "Mo|Zinken|8"])
   second = xml_table(["Di|Zinken|6"])
-  expect read_xml(xml_table(["<text:p>Bericht</text:p>{first}{second}"]))
-    == ["Mon 8 school", "Tue 6 school"]
-  expect read_xml(xml_table(["Bericht|{first}", "Nachtrag|{second}"]))
-    == ["Mon 8 school", "Tue 6 skill(0)"]
+  expect places_in_xml(xml_table(["<text:p>Bericht</text:p>{first}{second}"]))
+    == ["Mon Zinken 8:00 school", "Tue Zinken 6:00 school"]
+  expect places_in_xml(xml_table(["Bericht|{first}", "Nachtrag|{second}"]))
+    == ["Mon Zinken 8:00 school", "Tue Zinken 6:00 Verbindungen"]
 }
 
 test "what's typed into a form field counts, and a prompt doesn't" {
@@ -1101,16 +1019,18 @@ test "what's typed into a form field counts, and a prompt doesn't" {
     "Di|Zinken|8|<text:p>{xml_field("<text:span>Berufsschule</text:span>")}</text:p>",
     "Mi|Montage|8|<text:p>{xml_field("Betrieb oder Berufsschule", is_prompt: true)}</text:p>",
   ]
-  expect read_xml(xml_table(rows))
-    == ["Mon 4 skill(0)", "Mon 4 skill(1)", "Tue 8 school", "Wed 8 skill(2)"]
+  expect places_in_xml(xml_table(rows)) == [
+    "Mon Zinken 4:00 Verbindungen",
+    "Mon Tür lackiert 4:00 Oberflächen",
+    "Tue Zinken 8:00 school",
+    "Wed Montage 8:00 Montage",
+  ]
 }
 
 test "a school heading holds though the days have no heading" {
   expect two_days("Mo | krank | 6\nDi | Zinken | 8", top: " | Berufsschule | Stunden")
     == ["School 8:00", "Leave 6:00"]
 }
-
-const with_school_hours = "Tag | Tätigkeit | Stunden Betrieb | Stunden Schule"
 
 test "of two columns of hours, the school's is school, and a row with both is unclear" {
   expect findings("""
@@ -1146,12 +1066,6 @@ table SchoolForm | headings: Str                                 | work: Str?   
   unit_last      | "Tätigkeit|Betrieb (Std.)|Schule (Std.)"      | "Zinken|#|"  | "Zinken||#"
   compounds      | "Tätigkeit|Arbeitsstunden|Unterrichtsstunden" | "Zinken|#|"  | "Zinken||#"
   own_topics     | "Tätigkeit|Stunden|Unterricht|Stunden Schule" | "Zinken|#||" | "||Zinken|#"
-}
-
-table Corner | text: Str {
-  day        | "Tag"
-  blank      | ""
-  unknown    | "Wann"
 }
 
 type Position = first | second_table | below_work
@@ -1323,8 +1237,6 @@ test "no column of activities is dropped, however little it has" (
   expect found[0] == found[1]
 }
 
-const four_days = "{plain}\nMo-Do | Zinken | 32"
-
 test "the rest of the form doesn't explain a day" {
   sketch = each(
     "Name | Anna\nBerufsschule | Freitag\n\n{four_days}",
@@ -1458,8 +1370,11 @@ test "the master's date is no day where the columns are unclear, or have few kno
 
 test "nor is it the day of a table inside its row" {
   inner = xml_table(["Tätigkeit|Stunden", "Zinken|8"])
-  expect read_xml(xml_table(["Geprüft|Datum|Tätigkeit", "9.10.|5.10.|{inner}", "9.10.||{inner}"]))
-    == ["Mon 8 skill(0)", " 8 skill(0)"]
+  expect places_in_xml(xml_table([
+    "Geprüft|Datum|Tätigkeit",
+    "9.10.|5.10.|{inner}",
+    "9.10.||{inner}",
+  ])) == ["Mon Zinken 8:00 Verbindungen", " Zinken 8:00 Verbindungen"]
 }
 
 expect findings("{plain} | Geprüft\nMo-Do | Zinken | 32 | \nFr | Lack | | 8").last()

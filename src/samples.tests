@@ -1,4 +1,4 @@
-// What several modules' tests share.
+// The plans and documents that tests are made of.
 import ./book { File }
 import ./dates
 import ./document { Block, Cell, Row }
@@ -6,7 +6,8 @@ import ./plan { Plan }
 import ./report
 import ./review { Folder, Review }
 
-pub const plan_text = """
+// A plan with closed days, and several phrases for a skill.
+pub const sample_plan_text = """
   apprentice Anna: 5.10.2026 to 31.7.2029
   closed: 24.12.2026 to 1.1.2027
   skill Joints, 10 h: zinken, gezinkt, zapfen
@@ -17,7 +18,42 @@ pub const plan_text = """
   """
 
 pub fn sample_plan() -> Plan {
-  plan.parse(plan_text) catch _ { panic("the sample plan is valid") }
+  plan.parse(sample_plan_text) catch _ { panic("the sample plan is valid") }
+}
+
+// The plan of the owner's own cases, which has several phrases for school.
+pub const shop_plan_text = """
+  apprentice Anna: 5.10.2026 to 31.7.2029
+  skill Verbindungen, 300 h: zinken
+  skill Oberflächen, 240 h: lack
+  skill Montage, 400 h: montage
+  school: berufsschule, unterricht, "schule"
+  leave: urlaub, "krank"
+  """
+
+pub fn shop_plan() -> Plan {
+  plan.parse(shop_plan_text) catch _ { panic("the plan is valid") }
+}
+
+// The headings of some usual forms.
+pub const plain = "Tag | Tätigkeit | Stunden"
+pub const with_place = "Tag | Lernort | Tätigkeit | Stunden"
+pub const with_school_hours = "Tag | Tätigkeit | Stunden Betrieb | Stunden Schule"
+pub const with_topics = "Tag | Tätigkeit | Berufsschule | Stunden"
+pub const chamber_form = " | Ausgeführte Arbeiten | Einzelstunden | Gesamtstunden"
+
+// A report that leaves Friday unexplained.
+pub const four_days = "{plain}\nMo-Do | Zinken | 32"
+
+// The first is known as the heading of an activity column, and the second isn't.
+pub fn both_columns() -> Text {
+  "Tag | Tätigkeit | {each("Themen der Schule", "Berufsschule")} | Stunden"
+}
+
+pub fn down(rows: [List<Text>]) -> Text { rows.map(row => row.join("|")).join("\n") }
+
+pub fn across(rows: [List<Text>]) -> Text {
+  down(List.filled_by(rows[0].size, column => rows.map(row => row[column])))
 }
 
 // Wraps XML in a flat OpenDocument file.
@@ -97,7 +133,7 @@ pub fn file_of(name: Str, week: Int, rows: Str) -> File {
 
 // The sample plan, with `decisions` from its eighth line on.
 pub fn plan_with(decisions: Str) -> Plan {
-  plan.parse("{plan_text}\n{decisions}") catch e { panic("{e.message}") }
+  plan.parse("{sample_plan_text}\n{decisions}") catch e { panic("{e.message}") }
 }
 
 // Anna's review when weeks 41 and 42 are over.
