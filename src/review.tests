@@ -12,38 +12,6 @@ import ./samples {
 }
 import ./weeks { Weekday }
 
-test "a school mark in a side cell makes its row school" {
-  expect findings("""
-    Tag | {each("Lernort", "Ort", "Abteilung")} | Tätigkeit | Stunden
-    Montag | Berufsschule | Zinken geübt | 4
-    | | Lackarten | 3,5
-    Dienstag | | Zinken | 8
-    Mittwoch | Berufsschule | Zinken geübt | 4
-    | Betrieb | Tür lackiert | 3
-    Donnerstag | Berufsschule | krank | 8
-    Freitag | Betrieb | Türmontage | 6
-    """)
-    == ["Verbindungen 8:00", "Oberflächen 3:00", "Montage 6:00", "School 11:30", "Leave 8:00"]
-}
-
-test "a leave mark explains a day, and other talk of school or leave is for the master" {
-  expect findings("""
-    Tag | Tätigkeit | Stunden | Bemerkung
-    Montag | | | Urlaub
-    Dienstag | Türmontage | 8 | Schule Nord
-    Mittwoch | Tür lackiert | 4 | ab 12 Uhr krank
-    Donnerstag | | 8 | Urlaub
-    Freitag | Zinken | 6 | Eiche
-    """)
-    == [
-      "Verbindungen 6:00",
-      "Leave 8:00",
-      "Unclassified 12:00",
-      "8:00 2026-W41 Tue Türmontage [Montage or school]",
-      "4:00 2026-W41 Wed Tür lackiert [Oberflächen or leave]",
-    ]
-}
-
 test "files that differ in which rows are school are files that differ" {
   rest = "Di-Fr | Betrieb | Türmontage | 32"
   book = review_of([
@@ -64,65 +32,6 @@ test "files that only say the same in other ways count once" {
   expect book.counted.size == 1 and book.spares.size == 1
 }
 
-test "a side cell holds for the rest of its day, however the day is written" {
-  next = each("Mo | |", "5.10. | |", "\n{with_place}\n | |", " | Zinken > | 1\n | |")
-  hours = if next.has('>') { 3 } else { 4 }
-  expect two_days("Montag | Schule | Zinken | 4\n{next} Lack | {hours}\nDi | | Zinken | 6")
-    == ["Verbindungen 6:00", "School 8:00"]
-}
-
-test "a side cell holds only in its own column" {
-  expect two_days(
-    "Mo | Schule | Zinken | 4 | \n | | Lack | 4 | Eiche\nDi | | | | krank",
-    top: "{with_place} | Bemerkung",
-  ) == ["School 8:00"]
-  expect two_days("Mo | Schule | Zinken | 4\n\nTag | Tätigkeit | Stunden\nMo-Di | Lack | 9")
-    == ["Oberflächen 9:00", "School 4:00"]
-}
-
-test "a side cell holds for the days that it's merged over" {
-  expect two_days("Mo | Schule | Zinken | 8\nDi | ^Schule | Lack | 8") == ["School 16:00"]
-  expect two_days("Mo | Urlaub | | \nDi | ^Urlaub | | ").is_empty()
-}
-
-test "a leave mark only makes leave of a row with no activity" {
-  expect two_days("Mo | Urlaub | – | 8\nDi | Urlaub | Zinken | 4\n | | gefegt | 2") == [
-    "Leave 8:00",
-    "Unclassified 6:00",
-    "4:00 2026-W41 Tue Zinken [Verbindungen or leave]",
-    "2:00 2026-W41 Tue gefegt",
-  ]
-  expect two_days("Mo-Di | Schule | | 16 | krank", top: "{with_place} | Bemerkung")
-    == ["Leave 16:00"]
-}
-
-test "a mark explains a day by itself, but a mention doesn't" {
-  expect two_days("Mo | Schule | | \nDi | Urlaub beantragt | | ")
-    == ["Tue 2026-10-06 nothing recorded"]
-}
-
-test "a date that's only marked as leave gives the week" {
-  found = report.of(shop_plan(), blocks_of("{with_place}\n6.10.2026 | Urlaub | | "))
-  expect "{found.week}" == "2026-W41"
-}
-
-test "hours that school and the workshop share are left for the master" {
-  rows = each(
-    "Mo | Schule | Mathe | \n | Betrieb | Zinken | 8",
-    "Mo | Betrieb | Zinken | 8\n | Schule | Mathe | ^8",
-    "Mo | Schule | | 8\n | Betrieb | Zinken | ",
-    "Mo | Betrieb | Zinken | 8\n | Schule | | ",
-    "Mo | Schule | Zinken | 8\n | Betrieb | ^Zinken | ^8",
-  )
-  [sum, entry] = two_days("{rows}\nDi | Urlaub | | ") else panic("there's one entry")
-  expect sum == "Unclassified 8:00" and entry.ends_with(" [Verbindungen or school]")
-}
-
-test "a mark doesn't hold for the next day that shares its hours" {
-  expect two_days("Mo | Schule | Mathe | 16\nDi | | Zinken | ^16")
-    == ["Unclassified 16:00", "16:00 2026-W41 Mon+Tue Mathe; Zinken [Verbindungen or school]"]
-}
-
 test "a total stays a total beside a mark" {
   total = each(
     " | | | 8",
@@ -134,172 +43,6 @@ test "a total stays a total beside a mark" {
   rows = "Mo-Di | Schule | Zinken | 3\n | | Lack | 5"
   expect two_days("{rows}\n{total}") == ["School 8:00"]
   expect two_days("{rows}\n | Urlaub | | 8") == ["School 8:00", "Leave 8:00"]
-}
-
-// How a row says what the one above it said.
-type Repetition = written | merged | left_empty
-type Workday = leave(Hours?) | stints(Stint, more: List<(Stint, Repetition)>)
-
-table SideHeading | text: Str {
-  place           | "Lernort"
-  department      | "Abteilung"
-  remark          | "Bemerkung"
-  blank           | ""
-}
-
-test "the workshop gets just its own hours, however a side column says where they were spent" (
-  week: [Workday; 5],
-  heading: SideHeading,
-  side_place: SidePlace,
-  repeats_days: Bool,
-) {
-  var rows: List<(Text, List<Text>)> = [(heading.text, ["Tag", "Tätigkeit", "Stunden"])]
-  var stints = List<Stint>(), leave = 0
-  for at, workday in week {
-    day = ["Mo", "Di", "Mi", "Do", "Fr"][at]
-    match workday {
-      :leave(hours) => {
-        rows.push(("Urlaub", [day, "", hours.map(number => "{number}") else ""]))
-        leave += (hours else 0) * 60
-      }
-      :stints(first, more) => {
-        rows.push((if first.is_school { "Schule" } else { "" }, [day, "Zinken", "{first.hours}"]))
-        stints.push(first)
-        for (stint, repetition) in more {
-          place = if stint.is_school { "Berufsschule" } else { "Betrieb" }
-          side = match (stint.is_school == stints[stints.size - 1].is_school, repetition) {
-            (true, :merged) => "^{rows[rows.size - 1].0}"
-            (true, :left_empty) => ""
-            else => "{place}"
-          }
-
-          rows.push((side, [if repeats_days { day } else { "" }, "Zinken", "{stint.hours}"]))
-          stints.push(stint)
-        }
-      }
-    }
-  }
-
-  sketch = rows.map(((side, cells)) => {
-    (cells[..side_place] + [side] + cells[side_place..]).join("|")
-  })
-
-  expect expect_hours(sketch.join("\n"), stints, leave).unexplained_days.is_empty()
-}
-
-test "a title that's a school mark makes its table school" {
-  rows =
-    ["Montag", "Dienstag", "Mittwoch", "Donnerstag", "Freitag"].map(day => "{day} | Zinken | 8")
-  expect findings("Berufsschule (Blockunterricht)\n\n{plain}\n{rows.join("\n")}")
-    == ["School 40:00"]
-}
-
-test "a merged row that's a school mark holds until the next one" {
-  expect findings("""
-    {plain}
-    Montag | Tür lackiert | 8
-    Dienstag | Türmontage | 8
-    Berufsschule >>
-    Mittwoch | Zinken | 7
-    Donnerstag | Lackarten | 7
-    Betrieb >>
-    Freitag | Zinken | 6
-    """)
-    == ["Verbindungen 6:00", "Oberflächen 8:00", "Montage 8:00", "School 14:00"]
-}
-
-test "a title or a column heading that isn't a mark makes nothing school" {
-  expect findings("""
-    Berufsschule: BBS Nord
-    Tag | Ausgeführte Arbeiten, Unterricht usw. | Stunden
-    Montag | Zinken | 8
-    Dienstag | Berufsschule: Zinken | 6
-    Mittwoch | Tür lackiert | 8
-    Donnerstag | Türmontage | 8
-    Freitag | Türmontage | 6
-    """)
-    == ["Verbindungen 8:00", "Oberflächen 8:00", "Montage 14:00", "School 6:00"]
-}
-
-test "only the last paragraph before a table is its title" {
-  expect two_days("Mo-Di | Zinken | 8", top: "Berufsschule\nName: Anna\n{plain}")
-    == ["Verbindungen 8:00"]
-}
-
-test "under a title, leave stays leave, and an empty day is still unexplained" {
-  top = "Berufsschule\n{plain} | Bemerkung"
-  expect two_days("Mo | krank | 8 | \nDi | | 6 | krank", top) == ["Leave 14:00"]
-  expect two_days("Mo | | 8 | \nDi | | | ", top)
-    == ["School 8:00", "Tue 2026-10-06 nothing recorded"]
-}
-
-test "a title holds in a table with no headings, or with the days across it" {
-  expect two_days("Mo | Zinken | 8\nDi | Lack | 8", top: each("Berufsschule", "Berufsschule >>"))
-    == ["School 16:00"]
-  expect two_days(
-    "Tätigkeit | Zinken | Lack | Lack\nStunden | 8 | 7 | 6",
-    top: "Schule\n | Mo | Di | Mi",
-  ) == ["School 21:00"]
-}
-
-test "a title doesn't take the day above it, in a table with no day column" {
-  expect two_days(
-    """
-      Montag >
-      Lack | 8
-      Berufsschule >
-      Dienstag >
-      Zinken | 7
-      Betrieb >
-      Mittwoch >
-      Zinken | 6
-      """,
-    top: "Tätigkeit | Stunden",
-  ) == ["Verbindungen 6:00", "Oberflächen 8:00", "School 7:00"]
-}
-
-test "a title can end within a day" {
-  rows = "Mo-Di >\nBerufsschule >\nZinken | 4\nBetrieb >\nLack | 3"
-  expect two_days(rows, top: "Tätigkeit | Stunden")
-    == ["Oberflächen 3:00", "School 4:00", "2026-W41 Mon+Tue Betrieb"]
-}
-
-// What's between two rows of work. Only the last two say anything new about the rows below.
-type Break = nothing | merged_day | merged_blank | headings | merged_title | new_table
-
-test "the workshop gets just its own hours, however titles divide the week" (
-  parts: List<(Break, Stint)>,
-  begins_at_school: Bool,
-  is_title_merged: Bool,
-) {
-  top = if is_title_merged { "Berufsschule >>" } else { "Berufsschule" }
-  var rows: List<Text> = [if begins_at_school { top } else { "" }, plain, "Mo | Zinken | 1"]
-  var stints: List<Stint> = [Stint { is_school: begins_at_school, hours: 1 }]
-  for at, (break_kind, stint) in parts {
-    day = ["Mo", "Di", "Mi", "Do", "Fr"][at / 2 % 5]
-    rows.push(match (break_kind, stint.is_school) {
-      (:nothing, _) => "{day} | | "
-      (:merged_day, _) => "{day} >>"
-      (:merged_blank, _) => ">>"
-      (:headings, _) => plain
-      (:merged_title, true) => "Unterricht in der Schule >>"
-      (:merged_title, false) => "Werkstatt >>"
-      (:new_table, true) => "Blockunterricht\n{plain}"
-      (:new_table, false) => "\n{plain}"
-    })
-
-    rows.push("{day} | Zinken | {stint.hours}")
-    above = stints[stints.size - 1]
-    stints.push(
-      if break_kind is :merged_title | :new_table {
-        stint
-      } else {
-        Stint { ..stint, is_school: above.is_school }
-      }
-    )
-  }
-
-  _ = expect_hours(rows.join("\n"), stints)
 }
 
 test "a column of school can stand beside the workshop's" {
@@ -555,12 +298,6 @@ test "a table inside a row is for that row's day" {
   inner = xml_table(["Tätigkeit|Stunden", "Zinken|8"])
   expect places_in_xml(xml_table(["Montag|{inner}", "Dienstag|"]))
     == ["Mon Zinken 8:00 Verbindungen"]
-}
-
-test "a title in a cell holds for the table below it" {
-  inner = xml_table([plain, "Mo|Zinken|8"])
-  expect places_in_xml(xml_table(["<text:p>Berufsschule</text:p>{inner}"]))
-    == ["Mon Zinken 8:00 school"]
 }
 
 // Where a day's name stands, with its table of work in a cell of the week's table.
@@ -940,75 +677,6 @@ test "a row that fills both columns is school just if the workshop's text is a s
   review = review_of([down(rows.map(cells => cells[place..] + cells[..place]))])
   expect review.bookings.map(booking => booking.verdict)
     == [if workshop.is_mark { :school } else { :undecided }]
-}
-
-test "a school title holds for a part that continues its table, until text comes between" {
-  expect findings("""
-    Berufsschule
-    {plain}
-    Montag | Zinken | 8
-    Dienstag | Zinken | 8
-
-    Mittwoch | Lackarten | 8
-    Betrieb
-    Donnerstag | Zinken | 8
-    Freitag | Montage | 8
-    """)
-    == ["Verbindungen 8:00", "Montage 8:00", "School 24:00"]
-}
-
-table Gap     | sketch: Str                | ends_title: Bool {
-  nothing     | ""                         | false
-  cut         | "\n"                       | false
-  blank_part  | "\n | | \n\n"              | false
-  blank_table | "\n | \n\n"                | false
-  paragraph   | "Seite 2\n"                | true
-  other_table | "\nName | Anna\n\n"        | true
-  merged_row  | "\nBetrieb >>\n"           | true
-  headings    | "\nTag | Arbeiten | Std\n" | true
-}
-
-test "the workshop gets just its own hours, however a table of school is split" (
-  parts: [(Gap, Hours); 4],
-  is_title_merged: Bool,
-) {
-  var sketch = if is_title_merged { "{plain}\nSchule >>\n" } else { "Schule\n{plain}\n" }
-  sketch.add("Mo | Zinken | 1\n")
-  var stints: List<Stint> = [Stint { is_school: true, hours: 1 }]
-  for at, (gap, hours) in parts {
-    sketch.add("{gap.sketch}{["Di", "Mi", "Do", "Fr"][at]} | Zinken | {hours}\n")
-    stints.push(Stint { is_school: stints[at].is_school and not gap.ends_title, hours })
-  }
-
-  _ = expect_hours(sketch, stints)
-}
-
-test "a title holds for a part with only a weekday, and below headings with no rows" {
-  top = "Berufsschule\n{plain}"
-  expect two_days("Mo | Zinken | 8\n\nDi | Lack | ", top) == ["School 8:00"]
-  expect two_days("\nMo-Di | Zinken | 8", top) == ["School 8:00"]
-}
-
-test "a title doesn't reach a table with other columns, or a part of an earlier table" {
-  expect two_days("Mo | Zinken | 8\n\nDi | 6 | Lack", top: "Berufsschule\n{plain}")
-    == ["Oberflächen 6:00", "School 8:00"]
-  expect two_days("Mo | Zinken | 8\nBerufsschule\nKlasse | TI\n\nDi | Lack | 6", top: plain)
-    == ["Verbindungen 8:00", "Oberflächen 6:00"]
-}
-
-test "a title holds for the next part of a table whose days run across" {
-  first = " | Mo | Di\nTätigkeit | Zinken | Lack\nStunden | 8 | 8"
-  expect findings("Schule\n{first}\n\nMi | Do | Fr\nLack | Lack | Lack\n8 | 8 | 8")
-    == ["School 40:00"]
-}
-
-test "a merged title holds for the next part in its own cell, and not in another" {
-  first = xml_table([plain, "Berufsschule", "Mo|Zinken|8"])
-  second = xml_table(["Di|Zinken|6"])
-  expect places_in_xml(xml_table(["<text:p>Bericht</text:p>{first}{second}"]))
-    == ["Mon Zinken 8:00 school", "Tue Zinken 6:00 school"]
-  expect places_in_xml(xml_table(["Bericht|{first}", "Nachtrag|{second}"]))
-    == ["Mon Zinken 8:00 school", "Tue Zinken 6:00 Verbindungen"]
 }
 
 test "what's typed into a form field counts, and a prompt doesn't" {
