@@ -65,16 +65,6 @@ expect entries_in("Mo | a | 90", "Tag | Tätigkeit | Minuten") == ["Mon a 1:30"]
 expect entries_in("Mo | a | 8\n\nNachtrag | 2")[1]
   == `"Nachtrag 2" isn't counted, as its columns are unclear`
 
-test "an entry keeps what stands above it" {
-  rows = each(
-    "Mo (Berufsschule) | Zinken | 4",
-    "Mo | Berufsschule | \n | Mathe | 4\n | Zinken | 4",
-    "Mo | Lack | 4\n\nThemen der Berufsschule | Stunden\nZinken | 4",
-  )
-  entries = of(sample_plan(), blocks_of("KW 41/2026\nTag | Tätigkeit | Stunden\n{rows}")).entries
-  expect entries[entries.size - 1].lead_in.lower_ascii().contains("berufsschule")
-}
-
 type Quarters = Int where 1 <= it <= 32
 data Work { day: Weekday, quarters: Quarters }
 

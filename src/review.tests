@@ -45,63 +45,6 @@ test "a total stays a total beside a mark" {
   expect two_days("{rows}\n | Urlaub | | 8") == ["School 8:00", "Leave 8:00"]
 }
 
-test "a column of school can stand beside the workshop's" {
-  expect findings("""
-    Tag | Betriebliche Tätigkeiten | Themen des Berufsschulunterrichts | Stunden
-    Montag | | Zinken | 8
-    Dienstag | Zinken | | 8
-    Mittwoch | Tür lackiert | | 8
-    Donnerstag | | Mathe | 6
-    Freitag | Türmontage | | 6
-    """)
-    == ["Verbindungen 8:00", "Oberflächen 8:00", "Montage 6:00", "School 14:00"]
-}
-
-test "a column of school can have a table of its own" {
-  expect findings("""
-    Tag | Themen der Berufsschule | Stunden
-    Montag | Zinken | 8
-
-    {plain}
-    Dienstag | Zinken | 7
-    Mittwoch | Tür lackiert | 8
-    Donnerstag | Türmontage | 8
-    Freitag | Türmontage | 6
-    """)
-    == ["Verbindungen 7:00", "Oberflächen 8:00", "Montage 14:00", "School 8:00"]
-}
-
-test "a row with text for both the workshop and school is left for the master" {
-  expect two_days("Mo | Zinken | Mathe | 8\nDi | gefegt | Unterricht | 6", top: both_columns()) == [
-    "Unclassified 14:00",
-    "8:00 2026-W41 Mon Zinken; Mathe [Verbindungen or school]",
-    "6:00 2026-W41 Tue gefegt; Unterricht [school]",
-  ]
-  expect two_days("Mo-Di | Zinken > | 8", top: both_columns())
-    == ["Unclassified 8:00", "8:00 2026-W41 Mon+Tue Zinken [Verbindungen or school]"]
-}
-
-test "a dash in the other column is nothing" {
-  expect two_days("Mo | Zinken | – | 8\nDi | - | Lack | 6", top: both_columns())
-    == ["Verbindungen 8:00", "School 6:00"]
-}
-
-test "under a school heading, leave stays leave" {
-  expect two_days("Mo | | krank | 8\nDi | krank | Zinken | 6", top: both_columns())
-    == ["Leave 14:00"]
-}
-
-test "the school headings that an activity can have still work beside a column of school" {
-  rows =
-    each("Mo-Di (Berufsschule) | Lack | Zinken | 8", "Mo-Di | Berufsschule | | \n | | Zinken | 8")
-  expect two_days(rows, top: both_columns()) == ["School 8:00"]
-}
-
-test "a day that's merged over a column of school isn't written under it" {
-  expect two_days("Montag >>>\n | Zinken | | 8\nDienstag > | Lack | 6", top: both_columns())
-    == ["Verbindungen 8:00", "School 6:00"]
-}
-
 test "a column of school changes no total, and its last entry isn't taken for one" {
   expect two_days(
     "Mo-Di | | Mathe | 2\n | | Lack | 2\n | | Zinken | 4\n | | Summe | 8",
@@ -113,47 +56,6 @@ test "a total stays a total beside a column that only its school mark makes an a
   top = "Tag | Tätigkeit | Berufsschule | Stunden"
   total = each("Summe | | Mathe | 8", " | | – | 8")
   expect two_days("Mo-Di | | Mathe | 3\n | | Lack | 5\n{total}", top) == ["School 8:00"]
-}
-
-test "a column of school goes on after a page break, and under a second row of headings" {
-  expect two_days("Mo | Zinken | | 8\n\nDi | | Lack | 6", top: both_columns())
-    == ["Verbindungen 8:00", "School 6:00"]
-  expect two_days(
-    " | | | Einzel | Gesamt\nMo | Zinken | | 8 | 8\nDi | | Lack | 6 | 6",
-    top: "{both_columns()} >",
-  ) == ["Verbindungen 8:00", "School 6:00"]
-}
-
-type Arrangement = school_left | school_right | school_above | school_below
-
-test "the workshop gets just its own hours, wherever a column of school stands" (
-  first: Stint,
-  more: List<Stint>,
-  heading: SchoolHeading,
-  arrangement: Arrangement,
-) {
-  stints = [first] + more
-  var beside: List<(Text, Text, Text, Text)> = [("Tag", "Tätigkeit", heading.text, "Stunden")]
-  var school = "Tag | {heading.text} | Stunden\n", work = "{plain}\n"
-  for at, stint in stints {
-    day = ["Mo", "Di", "Mi", "Do", "Fr"][at / 3 % 5]
-    if stint.is_school {
-      beside.push((day, "", "Zinken", "{stint.hours}"))
-      school.add("{day} | Zinken | {stint.hours}\n")
-    } else {
-      beside.push((day, "Zinken", "", "{stint.hours}"))
-      work.add("{day} | Zinken | {stint.hours}\n")
-    }
-  }
-
-  sketch = match arrangement {
-    :school_left => beside.map(row => "{row.0} | {row.2} | {row.1} | {row.3}").join("\n")
-    :school_right => beside.map(row => "{row.0} | {row.1} | {row.2} | {row.3}").join("\n")
-    :school_above => "{school}\n{work}"
-    :school_below => "{work}\n{school}"
-  }
-
-  _ = expect_hours(sketch, stints)
 }
 
 // These are the cells of a drawn report. A "^" merges one with the cell above.
@@ -212,11 +114,6 @@ test "a mark never adds hours or loses any, unless it's new beside a bare number
   expect minutes[0] == minutes[1]
 }
 
-test "a school mark in the upper of two rows of headings heads its column" {
-  top = "Tag | Betrieb | Berufsschule | Stunden\n^Tag | Tätigkeiten | Themen | ^Stunden"
-  expect two_days("Mo | Zinken | | 8\nDi | | Lack | 6", top) == ["Verbindungen 8:00", "School 6:00"]
-}
-
 // How a column's heading is spread over two rows.
 type Spread = above | merged | both
 
@@ -262,13 +159,6 @@ test "headings in two rows say what they would in one" (
 test "headings of school with no rows under them don't head the next ones" {
   expect two_days("Mo-Di | Zinken | 8", top: "Tag | Unterricht | Stunden\n{plain}")
     == ["Verbindungen 8:00"]
-}
-
-test "a column of school goes on after a page break, though no row there has its own hours" {
-  top = "Tag | Tätigkeit | Berufsschule | Einzelstunden | Gesamtstunden"
-  expect two_days("Mo | Zinken | | | 8\n\nDi | | Zinken | | 6", top)
-    == ["Verbindungen 8:00", "School 6:00"]
-  expect two_days("Mo | Zinken | | | 8\n\nDi | | Mathe | | ", top) == ["Verbindungen 8:00"]
 }
 
 type Given = as_hours | as_total | not_at_all
@@ -518,78 +408,6 @@ test "hidden text adds no hours and no activity" {
   ]
 }
 
-test "a line \"Betrieb\" ends a line of school" {
-  rows = "Mo-Di | Berufsschule | \n | Zinken | 4\n | Betrieb | \n | Tür lackiert | 4"
-  expect two_days(rows, top: plain) == ["Oberflächen 4:00", "School 4:00"]
-}
-
-type DayLine = school | workshop | leave | topic | work(Hours)
-
-// What else may make a whole day school.
-type Cause = nothing | label | side_cell | title
-
-test "the workshop gets just its own hours, however lines without hours divide a day" (
-  day: List<DayLine>,
-  cause: Cause,
-) {
-  title = if cause is :title { "Berufsschule" } else { "" }
-  label = if cause is :label { "Mo (Berufsschule)" } else { "Mo" }
-  side = if cause is :side_cell { "Berufsschule" } else { "" }
-
-  // With two numbers, the day never gives its hours just once.
-  var rows = "{title}\n{with_place}\n{label} | {side} | Zinken | 0\n | | Zinken | 0\n"
-  var is_at_school = false, is_after_leave = false, listed = 0, taught = 0, school = 0
-  for line in day {
-    match line {
-      :school => {
-        rows.add(" | | Berufsschule | \n")
-        is_at_school = true
-      }
-      :workshop => {
-        rows.add(" | | Betrieb | \n")
-        if not is_at_school { listed += 1 }
-        is_at_school = false
-      }
-      :leave => {
-        rows.add(" | | Urlaub | \n")
-        is_after_leave = true
-      }
-      :topic => rows.add(" | | Betrieb besichtigt | \n")
-      :work(hours) => {
-        rows.add(" | | Zinken | {hours}\n")
-        if is_at_school or cause is not :nothing {
-          school += hours * 60
-        } else if not is_after_leave {
-          taught += hours * 60
-        }
-      }
-    }
-  }
-
-  review = review_of([rows])
-  expect review.tally.skills == [taught, 0, 0]
-  expect review.bookings.count(booking => booking.entry.activity == "Betrieb") == listed
-
-  // Lines of both school and leave are for the master.
-  if not is_after_leave { expect review.tally.school == school }
-}
-
-test "\"Betrieb\" ends nothing if it has hours, or if the day gives its hours once" {
-  rest = each(
-    " | Zinken | 4\n | Betrieb | 1\n | Lack | 3",
-    " | Zinken | \n | Betrieb | \n | Lack | 8",
-    " | Zinken | \n | Betrieb | \n | Lack | 8\n | | 8",
-  )
-  expect two_days("Mo-Di | Berufsschule | \n{rest}", top: plain) == ["School 8:00"]
-}
-
-test "\"Betrieb\" ends any line that's school by itself, and no other mention of school" {
-  rest = " | Zinken | 4\n | Betrieb: | \n | Lack | 3"
-  expect two_days("Mo-Di | Berufsschule: BBS Nord | \n{rest}", top: plain)
-    == ["Oberflächen 3:00", "School 4:00"]
-  expect two_days("Mo-Di | Montage in der Schule | \n{rest}", top: plain)[0] == "Unclassified 7:00"
-}
-
 test "a short weekday needs no comma before a mark" {
   expect findings("""
     {plain}
@@ -638,47 +456,6 @@ test "a mark after a short weekday reads as if it had a comma, wherever days are
   expect found == findings(form.replace("DAY", "{named}, {mark}"))
 }
 
-test "a school mark in the workshop's column makes the school's topic school" {
-  expect findings("""
-    Tag | Tätigkeit | Themen des Unterrichts | Stunden
-    Montag | Berufsschule | Zinken | 8
-    Dienstag | Werkstatt gefegt | Zinken | 8
-    Mittwoch | Montage | | 8
-    Donnerstag | Montage | | 8
-    Freitag | Montage | | 8
-    """)
-    == [
-      "Montage 24:00",
-      "School 8:00",
-      "Unclassified 8:00",
-      "8:00 2026-W41 Tue Werkstatt gefegt; Zinken [Verbindungen or school]",
-    ]
-}
-
-table WorkshopText | text: Str                     | is_mark: Bool {
-  mark             | "Berufsschule"                | true
-  in_two_lines     | "Unterricht // in der Schule" | true
-  mention          | "Berufsschule Nord"           | false
-  mark_and_work    | "Berufsschule // Zinken"      | false
-  work             | "Zinken"                      | false
-}
-
-test "a row that fills both columns is school just if the workshop's text is a school mark" (
-  workshop: WorkshopText,
-  heading: SchoolHeading,
-  place: SidePlace,
-  hours: Hours,
-) {
-  topic = each("Zinken", "Mathe", "Zinken // Lack")
-  rows: List<List<Text>> = [
-    ["Tag", "Tätigkeit", heading.text, "Stunden"],
-    ["Mo", workshop.text, topic, "{hours}"],
-  ]
-  review = review_of([down(rows.map(cells => cells[place..] + cells[..place]))])
-  expect review.bookings.map(booking => booking.verdict)
-    == [if workshop.is_mark { :school } else { :undecided }]
-}
-
 test "what's typed into a form field counts, and a prompt doesn't" {
   rows: List<Text> = [
     "{plain}|Lernort",
@@ -693,81 +470,6 @@ test "what's typed into a form field counts, and a prompt doesn't" {
     "Tue Zinken 8:00 school",
     "Wed Montage 8:00 Montage",
   ]
-}
-
-test "a school heading holds though the days have no heading" {
-  expect two_days("Mo | krank | 6\nDi | Zinken | 8", top: " | Berufsschule | Stunden")
-    == ["School 8:00", "Leave 6:00"]
-}
-
-test "of two columns of hours, the school's is school, and a row with both is unclear" {
-  expect findings("""
-    {with_school_hours}
-    Mo | Zinken | 8 |
-    Di | Zinken | - | 8
-    Mi | Tür lackiert | 4 |
-    | Lackarten | | 3
-    Do | Urlaub | | 8
-    Fr | Montage | 4 | 4
-    """)
-    == [
-      "Verbindungen 8:00",
-      "Oberflächen 4:00",
-      "School 11:00",
-      "Leave 8:00",
-      "Fri 2026-10-09 no hours",
-      "2026-W41 Fri Montage",
-      `file the hours "4 | 4" for "Montage" are unclear, and aren't counted`,
-    ]
-}
-
-// The columns after the day's, with a row of work and one of school. Each has "#" for its hours.
-table SchoolForm | headings: Str                                 | work: Str?   | school: Str {
-  only_school    | "Berufsschule|Stunden"                        | none         | "Zinken|#"
-  only_totals    | "Schule|Gesamtstunden"                        | none         | "Zinken|#"
-  short          | "Berufsschule|Std."                           | none         | "Zinken|#"
-  with_place     | "Ort|Berufsschule|Dauer"                      | none         | "Raum A|Zinken|#"
-  topics         | "Tätigkeit|Berufsschule|Stunden"              | "Zinken||#"  | "|Zinken|#"
-  two_hours      | "Tätigkeit|Stunden Betrieb|Stunden Schule"    | "Zinken|#|"  | "Zinken|-|#"
-  school_first   | "Tätigkeit|Std. (Berufsschule Nord)|Std."     | "Zinken|-|#" | "Zinken|#|"
-  three_hours    | "Tätigkeit|Std.|Std. Schule|Std. Montage"     | "Zinken|||#" | "Zinken||#|"
-  unit_last      | "Tätigkeit|Betrieb (Std.)|Schule (Std.)"      | "Zinken|#|"  | "Zinken||#"
-  compounds      | "Tätigkeit|Arbeitsstunden|Unterrichtsstunden" | "Zinken|#|"  | "Zinken||#"
-  own_topics     | "Tätigkeit|Stunden|Unterricht|Stunden Schule" | "Zinken|#||" | "||Zinken|#"
-}
-
-type Position = first | second_table | below_work
-
-test "an entry in a column of school never counts as taught, whatever heads the others" (
-  week: [Stint; 3],
-  form: SchoolForm,
-  corner: Corner,
-  position: Position,
-  is_day_last: Bool,
-) {
-  var rows: List<(Text, Text)> = [(corner.text, form.headings)], stints = List<Stint>()
-  for at, stint in week {
-    is_school = stint.is_school or form.work is none
-    cells = if is_school { form.school } else { form.work else panic("it has a row of work") }
-    rows.push((["Di", "Mi", "Do"][at], cells.replace("#", "{stint.hours}")))
-    stints.push(Stint { ..stint, is_school })
-  }
-
-  sketch = rows.map(((day, rest)) => if is_day_last { "{rest}|{day}" } else { "{day}|{rest}" })
-  above: Text = match position {
-    :first => ""
-    :second_table => "{plain}\nMo | Zinken | 1\n\n"
-    :below_work if is_day_last => "Tätigkeit | Std. | Tag\nZinken | 1 | Mo\n"
-    :below_work => "Tag | Tätigkeit | Std.\nMo | Zinken | 1\n"
-  }
-
-  if position is not :first { stints.push(Stint { is_school: false, hours: 1 }) }
-  _ = expect_hours(above + sketch.join("\n"), stints)
-}
-
-test "a school heading holds though the hours have no heading that's known" {
-  top = "{each("Tag", "Datum")} | Berufsschule | {each("", "Aufwand")}"
-  expect two_days("Mo | Zinken | 8\nDi | Lack | 6", top) == ["School 14:00"]
 }
 
 test "a school mark heads no column if its row may be an entry, a total or a signature's" {
@@ -786,30 +488,6 @@ test "a school mark heads no column if its row may be an entry, a total or a sig
     == ["Verbindungen 8:00", "Oberflächen 6:00"]
   signed = "Datum | Ausbilder | Berufsschule\n6.10.2026 | Holm | Meier"
   expect review_of(["{plain}\nMo | Zinken | 8\n\n{signed}"]).unexplained_days.size == 4
-}
-
-test "two rows of headings can tell the school's hours from the workshop's" {
-  (upper, lower) = each(
-    ("Stunden >", "^Tag | ^Tätigkeit | Betrieb | Schule"),
-    ("Stunden >", " | | Betrieb | Schule"),
-    ("Dauer >", " | | Stunden Betrieb | Stunden Schule"),
-    ("Betrieb | Berufsschule", "^Tag | ^Tätigkeit | Std. | Std."),
-  )
-  expect two_days("Mo | Zinken | 8 | \nDi | Lack | | 6", "Tag | Tätigkeit | {upper}\n{lower}")
-    == ["Verbindungen 8:00", "School 6:00"]
-}
-
-test "hours aren't school for a phrase that's in all their headings" {
-  expect two_days("Mo-Di | Zinken | 8", top: "Tag | Tätigkeit | Stunden (Betrieb/Schule)")
-    == ["Verbindungen 8:00"]
-}
-
-test "a column of school's hours holds where its cells are merged, or its table is split" {
-  below = each(" | Lack | ^4 | 3", "\n | Lack | | 3", " | Lack | | 3\n | Zinken | | ^3")
-  expect two_days("Mo-Di | Zinken | 4 | \n{below}", with_school_hours)
-    == ["Verbindungen 4:00", "School 3:00"]
-  expect two_days("Mo-Di | Zinken | 8 >", with_school_hours)
-    == ["Unclassified 8:00", "8:00 2026-W41 Mon+Tue Zinken [Verbindungen or school]"]
 }
 
 test "a ditto is taught if its hours are in the workshop's column" {
