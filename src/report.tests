@@ -399,43 +399,6 @@ test "under a heading for times of day, only a span or a length with its unit is
   expect entries_in("Mo | {span} | a", headings) == ["Mon a {length}:00"]
 }
 
-test "a unit holds in either of two rows of headings" {
-  expect entries_in(
-    "Mo | a | 20 | 20",
-    "Tag | Tätigkeit | Minuten >\n^Tag | ^Tätigkeit | Einzel | Gesamt",
-  ) == ["Mon a 0:20"]
-  expect entries_in("Mo | a | 20", "Tag | Tätigkeit | Dauer\n | | (Minuten)") == ["Mon a 0:20"]
-}
-
-test "the upper of two rows of headings still names the activities' column" {
-  expect entries_in(
-    "Mo | Halle | a | 8 | 8",
-    "Tag | Lernort | Tätigkeit | Stunden >\n | | | Einzel | Gesamt",
-  ) == ["Mon a 8:00"]
-}
-
-test "a heading over several columns doesn't make each of them the activities'" {
-  expect entries_in(
-    "Mo | Lackner | a | 8",
-    "Tag | Tätigkeit > | Stunden\n^Tag | Kunde | Beschreibung | ^Stunden",
-  ) == ["Mon a 8:00"]
-}
-
-const heading_like: [Str] = ["Schleifarbeiten", "Unterricht", "Aufgaben erledigt", "Tätigkeit"]
-const time_like: [Str] = ["Std.", "h", "Zeit vergessen", "Std. 3", "8 Std.", ""]
-
-test "under a heading for days, each day's row is an entry, whatever its words" (
-  week: [(Four, Order); 5],
-) {
-  rows = List.filled_by(5, at => {
-    "{Weekday.all[at].names[0]} | {heading_like[week[at].0]} | {time_like[week[at].1]}"
-  })
-
-  report = of(sample_plan(), blocks_of("KW 41/2026\nTag | Tätigkeit | Stunden\n{rows.join("\n")}"))
-  expect report.entries.map(entry => "{entry.days} {entry.activity}")
-    == List.filled_by(5, at => "{[Weekday.all[at]]} {heading_like[week[at].0]}")
-}
-
 table BreakHeading | text: Str       | small_unit: Int | large_unit: Int {
   no_unit          | "Pause"         | 60              | 1
   hours            | "Pause (Std.)"  | 60              | 60

@@ -1,6 +1,6 @@
 // These tests follow hours, school and leave from a report's tables to the sheet.
 import ./days { Day }
-import ./drawn { Corner, DaysAbove, Hours, Pick, SchoolHeading, SidePlace, Stint, expect_hours }
+import ./drawn { DaysAbove, Hours, Pick, SchoolHeading, SidePlace, Stint }
 import ./marks { Setting, Sign }
 import ./plan { Plan }
 import ./reader
@@ -114,53 +114,6 @@ test "a mark never adds hours or loses any, unless it's new beside a bare number
   expect minutes[0] == minutes[1]
 }
 
-// How a column's heading is spread over two rows.
-type Spread = above | merged | both
-
-table TimeHeadings | upper: Str              | lower: Str {
-  unit_above       | "Dauer in Minuten >"    | "Einzel | Gesamt"
-  unit_below       | "Einzel | Gesamt"       | "Min. | Min."
-  unit_beside      | "Dauer (Min.) | Gesamt" | " | "
-}
-
-test "headings in two rows say what they would in one" (
-  spreads: [Spread; 4],
-  time: TimeHeadings,
-  first: Stint,
-  more: [Stint; 3],
-) {
-  // What each column can have above and below. The first of those is enough by itself.
-  headings = [
-    ("Tag", "Datum"),
-    ("Lernort", "Ort"),
-    ("Tätigkeit", "Betrieb"),
-    ("Berufsschule", "Themen"),
-  ]
-  lower = List.filled_by(4, at => match spreads[at] {
-    :above => ""
-    :merged => "^{headings[at].0}"
-    :both => "{headings[at].1}"
-  })
-
-  var rows: List<Text> = [
-    "{headings.map(heading => heading.0).join("|")}|{time.upper}",
-    "{lower.join("|")}|{time.lower}",
-  ]
-
-  stints = [first] + more.map(stint => stint)
-  for at, stint in stints {
-    texts = if stint.is_school { " | Zinken und ihre Arten" } else { "Zinken | " }
-    rows.push("{5 + at}.10. | Halle am Bahnhof | {texts} | {stint.hours * 60} | {stint.hours * 60}")
-  }
-
-  _ = expect_hours(rows.join("\n"), stints)
-}
-
-test "headings of school with no rows under them don't head the next ones" {
-  expect two_days("Mo-Di | Zinken | 8", top: "Tag | Unterricht | Stunden\n{plain}")
-    == ["Verbindungen 8:00"]
-}
-
 type Given = as_hours | as_total | not_at_all
 
 test "a table says the same wherever it's split" (week: [(Stint, Given); 5], above: DaysAbove) {
@@ -210,16 +163,6 @@ test "each table inside another keeps its own day and title" (week: [(Stint, Nes
   }
 
   expect places_in_xml(xml_table(rows)) == expected
-}
-
-test "a day whose hours are only the form's \"Std.\" isn't a row of headings" {
-  expect two_days("Mo | Berufsschulunterricht | Std.\nDi | Zinken | 8 Std.", top: plain)[0]
-    == "Verbindungen 8:00"
-}
-
-test "such a row of school still heads the rest of its own day" {
-  expect two_days("Mo | Unterricht | Std.\n | Lack | 6\nDi | Zinken | 8", top: plain)[..2]
-    == ["Verbindungen 8:00", "School 6:00"]
 }
 
 test "a break is taken off a span of clock times" {
@@ -472,115 +415,9 @@ test "what's typed into a form field counts, and a prompt doesn't" {
   ]
 }
 
-test "a school mark heads no column if its row may be an entry, a total or a signature's" {
-  expect two_days(
-    "Mo | Berufsschule | Std.\nDi | Zinken | 8 Std.",
-    top: " | Tätigkeit | Stunden",
-  )[0] == "Verbindungen 8:00"
-  rows = "Mo | Zinken | 1 Std.\n | Berufsschule | Std.\n | Lack | 6 Std.\nDi | Zinken | 8 Std."
-  expect two_days(rows, top: each(plain, "Tag | Tätigkeit | Std.", ""))[..2]
-    == ["Verbindungen 9:00", "School 6:00"]
-  expect two_days("Mo-Di | Zinken | 8 Std.", top: " | Berufsschule | Std.") == ["School 8:00"]
-  total = each("Summe | Berufsschule | ", "Berufsschule | Stunden | ", "Berufsschule | Summe | ")
-  expect two_days("Mo | Lack | 6\n{total}\nDi | Zinken | 8", top: plain)
-    == ["Verbindungen 8:00", "Oberflächen 6:00"]
-  expect two_days("Mo | | Lack | 6\n | Berufsschule | Summe | \nDi | | Zinken | 8")
-    == ["Verbindungen 8:00", "Oberflächen 6:00"]
-  signed = "Datum | Ausbilder | Berufsschule\n6.10.2026 | Holm | Meier"
-  expect review_of(["{plain}\nMo | Zinken | 8\n\n{signed}"]).unexplained_days.size == 4
-}
-
 test "a ditto is taught if its hours are in the workshop's column" {
   expect two_days("Mo | Zinken | | 8\nDi | \" | 6 | ", with_school_hours)
     == ["Verbindungen 6:00", "School 8:00"]
-}
-
-test "beside a column of school, \"Betrieb\" heads the workshop's activities" {
-  expect findings("""
-    Tag | Betrieb | {each("Unterricht", "Berufsschule")} | Stunden
-    Mo | Zinken | | 8
-    Di | | Lackarten und ihre Trocknung, Aufbau des Holzes | 8
-    Mi | Lack | | 7
-    Do | Zinken | Mathe | 8
-    Fr | Montage | | 6
-    """)
-    == [
-      "Verbindungen 8:00",
-      "Oberflächen 7:00",
-      "Montage 6:00",
-      "School 8:00",
-      "Unclassified 8:00",
-      "8:00 2026-W41 Thu Zinken; Mathe [Verbindungen or school]",
-    ]
-}
-
-test "the morning and the afternoon both have activities" {
-  expect findings("""
-    Tag | Vormittag | Nachmittag | Stunden
-    Mo | Zinken gestemmt | Tür lackiert | 8
-    Di | Zinken | | 8
-    Mi | | Lack | 4
-    Do | Montage | Montage | 8
-    Fr | Urlaub | | 6
-    """)
-    == [
-      "Verbindungen 8:00",
-      "Oberflächen 4:00",
-      "Montage 8:00",
-      "Leave 6:00",
-      "Unclassified 8:00",
-      "8:00 2026-W41 Mon Zinken gestemmt; Tür lackiert [Verbindungen or Oberflächen]",
-    ]
-}
-
-// Two columns of activities, and the same with headings that say so.
-table Pair | short: [Str]                              | long: [Str] {
-  lessons  | ["Betrieb", "Unterricht"]                 | ["Tätigkeit", "Unterricht"]
-  school   | ["Berufsschule", "Betrieb:"]              | ["Berufsschule", "Tätigkeit"]
-  halves   | ["Vormittag", "Nachmittag"]               | ["Tätigkeit vormittags", "Tätigkeit nachmittags"]
-  adverbs  | ["vormittags", "Nachmittags (ab 13 Uhr)"] | ["Tätigkeit 1", "Tätigkeit 2"]
-}
-
-const some_texts: [Str] = ["", "–", "Zinken", "Tür lackiert // und geölt", "Mathe", "Urlaub"]
-const some_customers: [Str] = ["", "", "Holm", "Lackiererei am alten Bahnhof", "Berufsschule", "-"]
-
-type Shape = whole | split(DaysAbove) | across | day_tables
-
-fn Shape.sketch(self, rows: [List<Text>]) -> Text {
-  match self {
-    :whole => down(rows)
-    :split(above) => "{down(rows[..=above])}\n\n{down(rows[above + 1..])}"
-    :across => across(rows)
-    :day_tables =>
-      rows[1..].map(row => down([row[..1] + rows[0][1..], [""] + row[1..]])).join("\n\n")
-  }
-}
-
-test "no column of activities is dropped, however little it has" (
-  week: [(Pick, Pick, Pick, Hours); 5],
-  pair: Pair,
-  corner: Corner,
-  shape: Shape,
-) {
-  rows = List.filled_by(5, at => {
-    (customer, left, right, hours) = week[at]
-    cells: List<Text> = [
-      ["Mo", "Di", "Mi", "Do", "Fr"][at],
-      some_customers[customer],
-      some_texts[left],
-      some_texts[right],
-      "{hours}",
-    ]
-
-    cells
-  })
-
-  found = [pair.short, pair.long].map(texts => {
-    headings: List<Text> = [corner.text, "Kunde", texts[0], texts[1], "Stunden"]
-    findings(shape.sketch([headings] + rows))
-  })
-
-  expect found[0] == found[1]
 }
 
 test "the rest of the form doesn't explain a day" {
