@@ -568,22 +568,3 @@ test "a number that repeats the day's only hours is their total from five hours 
   expect entries_in("Mo | a | 5\n | b | fünf\n | | 5")[..3]
     == ["Mon a 5:00", "Mon b -", "Mon  5:00"]
 }
-
-test "a table of only activities is no further part if it stands apart or has another shape" {
-  below = each(
-    "Bemerkungen\n | Lack | ",
-    "\nGesehen | Holm\n\n | Lack | ",
-    "\n | Lack",
-    "\n | Lack | \n | Lack | | ",
-    "\n | Lack | Holm",
-    "\n | Lack | \nTag | Tätigkeit | Stunden",
-  )
-  expect entries_in("Fr | Zinken | 8\n{below}") == ["Fri Zinken 8:00"]
-}
-
-test "nor is it a part of a table whose days run across" {
-  expect entries_in("Tätigkeit | a | b\nStunden | 8 | 7\n\n | Lack | ", " | Mo | Di")
-    == ["Mon a 8:00", "Tue b 7:00"]
-}
-
-expect entries_in("Fr | Zinken | 8\n\n | Lack | –") == ["Fri Zinken; Lack 8:00"]

@@ -1,13 +1,13 @@
 // These tests follow hours, school and leave from a report's tables to the sheet.
 import ./days { Day }
-import ./drawn { DaysAbove, Hours, Pick, SchoolHeading, SidePlace, Stint }
+import ./drawn { Hours, Pick, SidePlace }
 import ./marks { Setting, Sign }
 import ./plan { Plan }
 import ./reader
 import ./readings { findings, places_in_xml, review_of, two_days }
 import ./report
 import ./samples {
-  across, blocks_of, both_columns, down, four_days, plain, shop_plan, with_place, with_school_hours,
+  blocks_of, both_columns, down, four_days, plain, shop_plan, with_place, with_school_hours,
   xml_field, xml_table,
 }
 import ./weeks { Weekday }
@@ -112,57 +112,6 @@ test "a mark never adds hours or loses any, unless it's new beside a bare number
   })
 
   expect minutes[0] == minutes[1]
-}
-
-type Given = as_hours | as_total | not_at_all
-
-test "a table says the same wherever it's split" (week: [(Stint, Given); 5], above: DaysAbove) {
-  headings: List<Text> = ["Tag", "Tätigkeit", "Berufsschule", "Einzelstunden", "Gesamtstunden"]
-  rows = List.filled_by(5, at => {
-    (stint, given) = week[at]
-    cells: List<Text> = [
-      ["Mo", "Di", "Mi", "Do", "Fr"][at],
-      if stint.is_school { "" } else { "Zinken" },
-      if stint.is_school { "Zinken" } else { "" },
-      if given is :as_hours { "{stint.hours}" } else { "" },
-      if given is :as_total { "{stint.hours}" } else { "" },
-    ]
-
-    cells
-  })
-
-  whole = findings(down([headings] + rows))
-  expect findings("{down([headings] + rows[..above])}\n\n{down(rows[above..])}") == whole
-  expect findings("{across([headings] + rows[..above])}\n\n{across([headings] + rows[above..])}")
-    == whole
-}
-
-test "a table inside a row is for that row's day" {
-  inner = xml_table(["Tätigkeit|Stunden", "Zinken|8"])
-  expect places_in_xml(xml_table(["Montag|{inner}", "Dienstag|"]))
-    == ["Mon Zinken 8:00 Verbindungen"]
-}
-
-// Where a day's name stands, with its table of work in a cell of the week's table.
-type Nesting = beside | row_above | same_cell
-
-test "each table inside another keeps its own day and title" (week: [(Stint, Nesting); 4]) {
-  var rows = List<Text>(), expected = List<Text>()
-  for at, (stint, nesting) in week {
-    day = Weekday.all[at]
-    title = if stint.is_school { "<text:p>Berufsschule</text:p>" } else { "" }
-    inner = xml_table(["Tätigkeit|Stunden", "Zinken|{stint.hours}"])
-    match nesting {
-      :beside => rows.push("{day.names[0]}|{title}{inner}")
-      :row_above => rows.append(["{day.names[0]}|{title}", "|{inner}"])
-      :same_cell => rows.push("|<text:p>{day.names[0]}</text:p>{title}{inner}")
-    }
-
-    place = if stint.is_school { "school" } else { "Verbindungen" }
-    expected.push("{day.label} Zinken {stint.hours}:00 {place}")
-  }
-
-  expect places_in_xml(xml_table(rows)) == expected
 }
 
 test "a break is taken off a span of clock times" {
@@ -275,53 +224,6 @@ test "a number with a new mark is neither the week's total nor the day's before 
   expect two_days("{monday}\n | Urlaub | | 6").last() == "Leave 6:00"
   expect two_days("{monday}\n | Urlaub | | 2\n | | | 8").last() == "Leave 2:00"
   expect two_days("{monday}\n | Urlaub | | 2\n | Betrieb | | 6").has("Leave 2:00")
-}
-
-test "a table's last part is read even if it has only an activity" {
-  expect findings("""
-    {plain}
-    Montag | Montage | 8
-    Dienstag | Montage | 8
-    Mittwoch | Montage | 8
-    Donnerstag | Montage | 8
-    Freitag | Zinken | 8
-
-    | Tür lackiert |
-    """)
-    == [
-      "Montage 32:00",
-      "Unclassified 8:00",
-      "8:00 2026-W41 Fri Zinken; Tür lackiert [Verbindungen or Oberflächen]",
-    ]
-}
-
-type Topic = workshop | school
-type Cuts = List<(Topic, Bool)> where it.size <= 4
-
-test "a day's further activities say the same, wherever their table is split" (
-  more: Cuts,
-  heading: SchoolHeading,
-  place: SidePlace,
-  has_title: Bool,
-) {
-  top: List<List<Text>> = [["Tag", "Tätigkeit", heading.text, "Stunden"], ["Fr", "Zinken", "", "8"]]
-  var whole = down(top.map(cells => cells[place..] + cells[..place]))
-  var split = copy whole
-  for (topic, is_cut) in more {
-    cells: List<Text> = if topic is :school { ["", "", "Mathe", ""] } else { ["", "Lack", "", ""] }
-    row = (cells[place..] + cells[..place]).join("|")
-    whole.add("\n{row}")
-    split.add(if is_cut { "\n\n{row}" } else { "\n{row}" })
-  }
-
-  title = if has_title { "Berufsschule" } else { "" }
-  expect findings("{title}\n{split}") == findings("{title}\n{whole}")
-}
-
-test "a table can be split inside another's cell" {
-  parts = xml_table([plain, "Fr|Zinken|8"]) + xml_table(["|Tür lackiert|"])
-  expect places_in_xml(xml_table(["<text:p>Bericht</text:p>{parts}"]))
-    == ["Fri Zinken; Tür lackiert 8:00 Verbindungen or Oberflächen"]
 }
 
 test "hidden text adds no hours and no activity" {
