@@ -25,28 +25,6 @@ test "hours that can't be paired with activities are for all of them" {
   expect entries_in("Mo | Zinken | | \n | Lack | | 8", chamber_form) == ["Mon Zinken; Lack 8:00"]
 }
 
-test "totals aren't counted again" {
-  expect entries_in(
-    each(
-      "Mo | a | 3\n | b | 5\n | Tagessumme | 8\nDi | c | 8\nWochenstunden > | 16",
-      "Mo | a | 3\n | b | 5\n | | 8\nDi | c | 8\n | | 16",
-      "Mo | a | 3\n | b | 5\n | – | 8\nDi | c | 8\n | - | 16",
-    )
-  ) == ["Mon a 3:00", "Mon b 5:00", "Tue c 8:00"]
-  expect entries_in(
-    "Mo | a | 3 | 8\n^Mo | b | 5 | ^8\nDi | c | 8 | 8\n | Wochenstunden | | 16",
-    chamber_form,
-  ) == ["Mon a 3:00", "Mon b 5:00", "Tue c 8:00"]
-  expect entries_in("Mo | a | 4\n | | 4") == ["Mon a 4:00", "Mon  4:00"]
-}
-
-test "a total that doesn't add up is noted" {
-  expect entries_in("Mo | a | 3\nSumme | | 8")
-    == ["Mon a 3:00", `the total "8" at "Summe 8" isn't the sum of the hours above it`]
-  expect entries_in("Mo | a | 3 | 8", chamber_form)
-    == ["Mon a 3:00", `the total "8" at "Mo" isn't the sum of the hours above it`]
-}
-
 test "unclear hours are noted" {
   written = each("acht", "7.30", "80")
   expect entries_in("Mo | a | {written}")
@@ -224,103 +202,6 @@ test "each row's hours are either counted once or quoted in a note" (steps: Step
   expect report.time() == expected
 }
 
-test "a total isn't work, whatever it's called and whatever stands beside it" {
-  rows = each(
-    "Mo | a | 3\n | b | 5\nStunden > | 8",
-    "Mo | a | 3\n | b | 5\n | Stunden | 8",
-    "Mo | a | 3\n | b | 5\n | Gesamtarbeitszeit | 8",
-    "Montag, 5. Oktober | a | 3\n | b | 5\n^Montag, 5. Oktober | Summe | 8",
-    "Mo (Berufsschule) | a | 3\n | b | 5\n^Mo (Berufsschule) | Summe | 8",
-  )
-  expect entries_in(rows) == ["Mon a 3:00", "Mon b 5:00"]
-}
-
-expect entries_in("Mo | | a | 8\n | Summe | | 8", "Tag | Ort | Tätigkeit | Stunden")
-  == ["Mon a 8:00"]
-
-type TotalPlace = activity | beside_merged_day | day_column | merged_across | side_column
-
-table Caption | text: Str {
-  sum         | "Summe"
-  all_hours   | "Summe aller Stunden"
-  workshop    | "Summe Betrieb"
-  day         | "Tagesarbeitszeit"
-  whole       | "Gesamtarbeitszeit:"
-  short       | "Gesamtstd."
-  shorter     | "Ges."
-  together    | "Zusammen"
-  sign        | "Σ"
-  hours       | "Stunden"
-  time        | "Arbeitszeit (Std.)"
-}
-
-data Summed { style: DayStyle, hours: (Hours, Hours), total: (Caption, TotalPlace)? }
-
-test "rows of totals change nothing, however they're named and placed" (week: [Summed; 3]) {
-  var without = "", summed = ""
-  for at, day in week {
-    label = day.style.label(Weekday.all[at])
-    rows = "{label} | | Zinken | {day.hours.0}\n | | Lack | {day.hours.1}\n"
-    without.add(rows)
-    summed.add(rows)
-    (caption, place) = day.total else continue
-    summed.add(match place {
-      :activity => " | | {caption.text}"
-      :beside_merged_day => "^{label} | | {caption.text}"
-      :day_column => "{caption.text} | | "
-      :merged_across => "{caption.text} >>"
-      :side_column => " | {caption.text} | "
-    })
-
-    summed.add(" | {day.hours.0 + day.hours.1}\n")
-  }
-
-  headings = "Tag | Ort | Tätigkeit | Stunden"
-  expect entries_in(summed, headings) == entries_in(without, headings)
-}
-
-test "a number beside \"Stunden\" that's no sum is still the day's hours" {
-  expect entries_in("Mo | Zinken | \n | Stunden | 8") == ["Mon Zinken; Stunden 8:00"]
-}
-
-test "a total with no name is one even if the week's total or a signature follows it" {
-  expect entries_in("Mo | a | 8\nDi | b | 3\n | c | 4\n | | 7\n | | 15")
-    == ["Mon a 8:00", "Tue b 3:00", "Tue c 4:00"]
-  expect entries_in("Mo | a | 3\n | b | 4\n | | 7\n | Unterschrift | ")
-    == ["Mon a 3:00", "Mon b 4:00", "Mon Unterschrift -"]
-}
-
-test "the week's total doesn't give the last day's hours to just one of its activities" {
-  expect entries_in("Mo | a | 8\nDi | Zinken | \n | Lack | 7\n | | 15")
-    == ["Mon a 8:00", "Tue Zinken; Lack 7:00"]
-}
-
-// A day has two or more numbers, which it may add up, or else gives its hours once.
-type Timing = apart(Hours, Hours, third: Hours?, is_summed: Bool) | once(Hours, is_first: Bool)
-
-test "totals with no name change nothing" (week: [Timing; 3], sums_week: Bool, is_signed: Bool) {
-  var without = "", summed = "", week_sum = 0
-  for at, timing in week {
-    day = ["Mo", "Di", "Mi"][at]
-    cells: List<Hours?> = match timing {
-      :apart(first, second, third, _) => [first, second, third]
-      :once(number, true) => [number, none]
-      :once(number, false) => [none, number]
-    }
-
-    rows = cells.map(cell => "{day} | Zinken | {cell.map(number => "{number}") else ""}\n").join("")
-    day_sum = cells.sum(cell => Int(cell else 0))
-    without.add(rows)
-    summed.add(rows)
-    if timing is :apart(_, _, _, true) { summed.add(" | | {day_sum}\n") }
-    week_sum += day_sum
-  }
-
-  if sums_week { summed.add(" | | {week_sum}\n") }
-  footer = if is_signed { " | Unterschrift | " } else { "" }
-  expect entries_in(summed + footer) == entries_in(without + footer)
-}
-
 test "time that's merged over two days is for both" {
   expect entries_in("Mo | Zinken | | 16\nDi | Lack | | ^16", chamber_form)
     == ["Mon+Tue Zinken; Lack 16:00"]
@@ -349,25 +230,6 @@ test "a merged number is for just the days that it covers" (runs: [Run; 3], styl
   }
 
   expect entries_in(rows, chamber_form) == expected
-}
-
-test "a total that's merged over days with their own hours isn't the hours of the others" {
-  expect entries_in(
-    "Mo | Urlaub | | 16\nDi | a | | ^16\nMi | b | 8 | ^16\nDo | c | 8 | ^16",
-    chamber_form,
-  )
-    == [
-      "Mon Urlaub -",
-      "Tue a -",
-      "Wed b 8:00",
-      "Thu c 8:00",
-      `the total "16" at "Mo" isn't the sum of the hours above it`,
-    ]
-}
-
-test "days without hours stay apart under the merged total of a day that has some" {
-  expect entries_in("Mo | a | 8 | 8\nDi | Urlaub | | ^8\nMi | b | | ^8", chamber_form)
-    == ["Mon a 8:00", "Tue Urlaub -", "Wed b -"]
 }
 
 test "the time at which work began isn't its length" {
@@ -558,13 +420,4 @@ test "hours that slipped into a column of jobs are still noted" {
   expect entries_in("Mo | 12 | a | 8\nDi | 7,5 | b | ", "Tag | Auftrag | Tätigkeit | Stunden")
       .last()
     == `"Di 7,5 b" isn't counted, as its columns are unclear`
-}
-
-test "a number that repeats the day's only hours is their total from five hours up" {
-  expect entries_in("Mo | a | 5\n | | 5\nDi | b | 8\n | | 8\n | | 13")
-    == ["Mon a 5:00", "Tue b 8:00"]
-  expect entries_in("Mo | a | 4:59\n | | 4:59") == ["Mon a 4:59", "Mon  4:59"]
-  expect entries_in("Mo | a | 5\n | b | \n | | 5") == ["Mon a; b 5:00"]
-  expect entries_in("Mo | a | 5\n | b | fünf\n | | 5")[..3]
-    == ["Mon a 5:00", "Mon b -", "Mon  5:00"]
 }

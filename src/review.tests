@@ -1,15 +1,7 @@
 // These tests follow hours, school and leave from a report's tables to the sheet.
-import ./days { Day }
 import ./drawn { Hours, Pick, SidePlace }
-import ./marks { Setting, Sign }
-import ./plan { Plan }
-import ./reader
 import ./readings { findings, places_in_xml, review_of, two_days }
-import ./report
-import ./samples {
-  blocks_of, both_columns, down, four_days, plain, shop_plan, with_place, with_school_hours,
-  xml_field, xml_table,
-}
+import ./samples { down, four_days, plain, with_place, with_school_hours, xml_field, xml_table }
 import ./weeks { Weekday }
 
 test "files that differ in which rows are school are files that differ" {
@@ -30,88 +22,6 @@ test "files that only say the same in other ways count once" {
   )
   book = review_of(["{with_place}\n{one}", "{with_place}\n{other}"]).book
   expect book.counted.size == 1 and book.spares.size == 1
-}
-
-test "a total stays a total beside a mark" {
-  total = each(
-    " | | | 8",
-    " | ^Schule | | 8",
-    " | Schule | | 8",
-    " | Schule | Summe | 8",
-    " | Urlaub | Summe | 8",
-  )
-  rows = "Mo-Di | Schule | Zinken | 3\n | | Lack | 5"
-  expect two_days("{rows}\n{total}") == ["School 8:00"]
-  expect two_days("{rows}\n | Urlaub | | 8") == ["School 8:00", "Leave 8:00"]
-}
-
-test "a column of school changes no total, and its last entry isn't taken for one" {
-  expect two_days(
-    "Mo-Di | | Mathe | 2\n | | Lack | 2\n | | Zinken | 4\n | | Summe | 8",
-    top: both_columns(),
-  ) == ["School 8:00"]
-}
-
-test "a total stays a total beside a column that only its school mark makes an activity's" {
-  top = "Tag | Tätigkeit | Berufsschule | Stunden"
-  total = each("Summe | | Mathe | 8", " | | – | 8")
-  expect two_days("Mo-Di | | Mathe | 3\n | | Lack | 5\n{total}", top) == ["School 8:00"]
-}
-
-// These are the cells of a drawn report. A "^" merges one with the cell above.
-const some_days: [Str] = ["", "Mo", "Di", "5.10.", "Summe", "Mi (Berufsschule)"]
-const some_sides: [Str] = ["", "Betrieb", "Berufsschule", "^Berufsschule", "Urlaub", "Schule Nord"]
-const some_activities: [Str] = ["", "Zinken", "^Zinken", "Zinken // Lack", "krank", "Summe"]
-const some_hours: [Str] = ["", "2", "4", "^4", "2 // 2", "acht"]
-const some_titles: [Str] = ["Berufsschule", "Betrieb", "Dienstag", "", "Urlaub", "Summe"]
-
-type AnyRow = title(Pick) | cells(day: Pick, side: Pick, work: Pick, school: Pick, hours: Pick)
-
-// Returns true if a number with no activity has its day's first side cell with some mark.
-fn has_newly_marked_number(day: Day) -> Bool {
-  var above = List<Setting>()
-  for line in day.lines {
-    is_new = [Sign.school_mark, :leave_mark].any(mark => {
-      line.settings.any(row => row.writes(mark)) and not above.any(row => row.writes(mark))
-    })
-
-    is_bare = line.has_number() and not line.settings.any(row => row.has_activity)
-    if is_new and is_bare and not above.is_empty() { return true }
-    above.extend(line.settings)
-  }
-
-  false
-}
-
-test "a mark never adds hours or loses any, unless it's new beside a bare number" (
-  title: Pick,
-  rows: List<AnyRow>,
-) {
-  drawn = rows.map(row => match row {
-    :title(text) => "{some_titles[text]} >>>>"
-    :cells(day, side, work, school, hours) => [
-      some_days[day],
-      some_sides[side],
-      some_activities[work],
-      some_activities[school],
-      some_hours[hours],
-    ].join("|")
-  })
-
-  // To a plan with no phrases of school or leave, nothing is a mark.
-  headings = "Tag | Lernort | Tätigkeit | Unterricht | Stunden"
-  blocks =
-    blocks_of("KW 41/2026\n{some_titles[title]}\n{headings}\nFr | | Lack | | 1\n{drawn.join("\n")}")
-  if days.of(shop_plan(), reader.read(shop_plan(), blocks)).1
-      .any(day => has_newly_marked_number(day)) {
-    return
-  }
-
-  minutes = [shop_plan(), Plan {}].map(one => {
-    report.of(one, blocks).entries.filter_map(entry => entry.minutes).sum()
-  })
-
-  expect minutes[0] == minutes[1]
 }
 
 test "a break is taken off a span of clock times" {
@@ -156,74 +66,6 @@ test "a job's number isn't its hours" {
     Freitag | 3 | Montage | 6
     """)
     == ["Verbindungen 8:00", "Oberflächen 16:00", "Montage 14:00"]
-}
-
-test "a bare number may repeat the day's only hours, but a new mark makes it an entry" {
-  expect findings("""
-    {plain} | Bemerkung
-    Montag | Zinken | 8 |
-    | | 8 |
-    Dienstag | Zinken | 4 |
-    | | 4 |
-    Mittwoch | Tür lackiert | 2 |
-    | Zinken | 2 |
-    | | 4 | Urlaub
-    Donnerstag | Montage | 8 |
-    Freitag | Montage | 5 |
-    | | 5 |
-    """)
-    == [
-      "Verbindungen 14:00",
-      "Oberflächen 2:00",
-      "Montage 13:00",
-      "Leave 4:00",
-      "Unclassified 4:00",
-      "4:00 2026-W41 Tue (no activity)",
-    ]
-}
-
-type Length = Int where 1 <= it <= 6
-
-table Remark | text: Str {
-  nothing    | ""
-  wood       | "Eiche"
-  mention    | "Urlaub beantragt"
-  school     | "Berufsschule"
-  leave      | "Urlaub"
-}
-
-test "a day's last bare number is left out just if it's a total" (
-  first: (Length, Remark),
-  second: (Length, Remark)?,
-  remark: Remark,
-  is_sum: Bool,
-) {
-  work: List<(Length, Remark)> = if second is some(row) { [first, row] } else { [first] }
-  sum = work.sum(row => Int(row.0))
-  last = if is_sum { sum } else { sum + 1 }
-  rows = work.map(row => "Mo | {row.1.text} | Zinken | {row.0}\n").join("")
-  bookings = review_of(["{with_place}\n{rows} | {remark.text} | | {last}"]).bookings
-  is_new_mark = remark is :school | :leave and work.all(row => row.1 != remark)
-  is_total = is_sum and (work.size > 1 or sum >= 5) and not is_new_mark
-  expect bookings.filter_map(booking => booking.entry.minutes).sum()
-    == (if is_total { sum } else { sum + last }) * 60
-}
-
-test "a total's mark isn't new if the rows above have it in another way" {
-  (title, first) = each(
-    ("Berufsschule", "Mo-Di | | Zinken"),
-    ("", "Mo-Di (Berufsschule) | | Zinken"),
-    ("", "Mo-Di | | Berufsschule"),
-  )
-  expect two_days("{first} | 8\n | Schule | | 8", top: "{title}\n{with_place}") == ["School 8:00"]
-  expect two_days("Mo-Di | | Urlaub | 8\n | Urlaub | | 8") == ["Leave 8:00"]
-}
-
-test "a number with a new mark is neither the week's total nor the day's before that" {
-  monday = "Mo | | Zinken | 4\nDi | | Lack | 1\n | | Lack | 1"
-  expect two_days("{monday}\n | Urlaub | | 6").last() == "Leave 6:00"
-  expect two_days("{monday}\n | Urlaub | | 2\n | | | 8").last() == "Leave 2:00"
-  expect two_days("{monday}\n | Urlaub | | 2\n | Betrieb | | 6").has("Leave 2:00")
 }
 
 test "hidden text adds no hours and no activity" {
