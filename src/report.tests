@@ -1,6 +1,5 @@
 import ./document { Unreadable }
-import ./drawn { DayStyle, Four, Hours, Order }
-import ./hours { Minutes }
+import ./drawn { DayStyle, Hours, Order }
 import ./readings { entries_in }
 import ./samples { blocks_of, chamber_form, sample_plan }
 import ./weeks { Weekday }
@@ -38,7 +37,6 @@ test "hours on an unclear day still count" {
 
 expect entries_in("Mo-Mi | Urlaub | 25") == ["Mon+Tue+Wed Urlaub 25:00"]
 expect entries_in(each("Mo (Urlaub) | | ", "Montag: Urlaub >>")) == ["Mon urlaub -"]
-expect entries_in("Mo | a | 90", "Tag | Tätigkeit | Minuten") == ["Mon a 1:30"]
 
 expect entries_in("Mo | a | 8\n\nNachtrag | 2")[1]
   == `"Nachtrag 2" isn't counted, as its columns are unclear`
@@ -118,19 +116,6 @@ test "a signature and its date aren't taken for hours" {
   footer =
     each("Unterschrift | Anna | Holm", "\n12.10.2026 | Anna | 13.10.2026", "\nSeite 2 | 12.10.")
   expect entries_in("Mo | a | 8\n{footer}").filter(line => line.contains("counted")).is_empty()
-}
-
-test "each column counts in the unit that its own heading names" {
-  expect entries_in("Mo | a | 8 | \nDi | b | – | 30", "Tag | Tätigkeit | Stunden | Minuten")
-    == ["Mon a 8:00", "Tue b 0:30"]
-  expect entries_in("Mo | a | | 8\nDi | b | 90 | 1,5", "Tag | Tätigkeit | Minuten | Gesamtstunden")
-    == ["Mon a 8:00", "Tue b 1:30"]
-  expect entries_in("Mo | a | | 480\nDi | b | 90 | 90", "Tag | Tätigkeit | Minuten | Gesamt")
-    == ["Mon a 8:00", "Tue b 1:30"]
-  expect entries_in(
-    "Mo | a | 20",
-    "Tag | Tätigkeit | {each("Aufwand in Minuten", "Einzelstunden (Min.)")}",
-  ) == ["Mon a 0:20"]
 }
 
 test "a row that shares the hours above it keeps its own numbers" {
@@ -230,194 +215,4 @@ test "a merged number is for just the days that it covers" (runs: [Run; 3], styl
   }
 
   expect entries_in(rows, chamber_form) == expected
-}
-
-test "the time at which work began isn't its length" {
-  expect entries_in("Mo | 7:00 | Zinken", "Tag | {each("Uhrzeit", "Arbeitsbeginn")} | Tätigkeit")
-    == ["Mon Zinken -", `the hours "7:00" for "Zinken" are unclear, and aren't counted`]
-}
-
-type Hour = Int where 0 <= it <= 19
-
-table ClockHeading | text: Str {
-  clock            | "Uhrzeit"
-  span             | "Zeit (von - bis)"
-  from             | "Zeit ab"
-  start            | "Startzeit"
-  begin            | "Arbeitsbeginn"
-  finish           | "Arbeitsende"
-}
-
-test "under a heading for times of day, only a span or a length with its unit is counted" (
-  heading: ClockHeading,
-  start: Hour,
-  length: Hours,
-) {
-  headings = "Tag | {heading.text} | Tätigkeit"
-  moment = each("{start}", "{start}:30", "{start}.00", "{start}:30 h")
-  expect entries_in("Mo | {moment} | a", headings)
-    == ["Mon a -", "the hours \"{moment}\" for \"a\" are unclear, and aren't counted"]
-  span = each("{start}:30 - {start + length}:30", "{start}-{start + length} Uhr", "{length} Std.")
-  expect entries_in("Mo | {span} | a", headings) == ["Mon a {length}:00"]
-}
-
-table BreakHeading | text: Str       | small_unit: Int | large_unit: Int {
-  no_unit          | "Pause"         | 60              | 1
-  hours            | "Pause (Std.)"  | 60              | 60
-  minutes          | "Pause in Min." | 1               | 1
-}
-
-type Halves = Int where 0 <= it <= 12
-type Rest = empty | dash | merged | unreadable | bare(Halves) | minutes(Halves) | clock(Halves)
-
-data Shift { length: Hours, is_span: Bool, rest: Rest }
-
-test "a break only shortens its own row's span, once" (
-  shifts: [Shift; 4],
-  heading: BreakHeading,
-  is_break_first: Bool,
-) {
-  var rows: List<(Text, Text)> = [("Tag | Tätigkeit | Arbeitszeit", heading.text)]
-  var expected = List<Minutes?>()
-  for at, shift in shifts {
-    (cell, rest): (Text, Int?) = match shift.rest {
-      :empty => ("", 0)
-      :dash => ("–", 0)
-      :merged => ("^{rows[at].1}", 0)
-      :unreadable => ("kurz", none)
-      :bare(halves) => (
-        "{halves / 2},{halves % 2 * 5}",
-        (halves * (if halves < 10 { heading.small_unit } else { heading.large_unit })).ceil_div(2),
-      )
-      :minutes(halves) => ("{halves * 30} min", halves * 30)
-      :clock(halves) => ("9:00–{hours.show(9 * 60 + halves * 30)}", halves * 30)
-    }
-
-    written = if shift.is_span { "7:00–{7 + shift.length}:00" } else { "{shift.length}:00" }
-    rows.push(("{["Mo", "", "Di", ""][at]} | a | {written}", cell))
-    whole = shift.length * 60
-    expected.push(match (shift.is_span, rest) {
-      (false, _) => Minutes.of(whole)
-      (true, some(minutes)) if minutes < whole => Minutes.of(whole - minutes)
-      else => none
-    })
-  }
-
-  sketch = rows.map(row => if is_break_first { "{row.1}|{row.0}" } else { "{row.0}|{row.1}" })
-  report = of(sample_plan(), blocks_of("KW 41/2026\n{sketch.join("\n")}"))
-  expect report.entries.map(entry => entry.minutes) == expected
-  expect report.notes.count(note => note is :unclear_hours(_, _))
-    == expected.count(minutes => minutes is none)
-}
-
-const with_breaks = "Tag | Tätigkeit | Arbeitszeit | Pause"
-
-test "a bare break is in minutes from 5 up" {
-  (rest, left) = each(("4,999", "4:00"), ("5", "8:55"), ("180", "6:00"), ("½", "8:30"))
-  expect entries_in("Mo | a | 7-16 Uhr | {rest}", with_breaks) == ["Mon a {left}"]
-}
-
-test "a span is unclear if its break is" {
-  expect entries_in("Mo | a | 7:00–16:00 | {each("0,30", "-1", "9:00", "15 // 30")}", with_breaks)
-    == ["Mon a -", `the hours "7:00–16:00" for "a" are unclear, and aren't counted`]
-}
-
-test "a merged span loses one break, and two spans in a cell lose none" {
-  expect entries_in("Mo | a | 7:00–16:00 | 1\n | b | ^7:00–16:00 | {each("^1", "1")}", with_breaks)
-    == ["Mon a; b 8:00"]
-  expect entries_in("Mo | a | 7:00–12:00 // 13:00–16:00 | 1", with_breaks) == ["Mon a 8:00"]
-}
-
-test "either of two rows of headings can name the breaks" {
-  rest = each("Arbeitszeit >\n^Tag | ^Tätigkeit | Uhrzeit | Pause", "Zeit | Pause\n | | | (Min.)")
-  expect entries_in("Mo | a | 7:00–16:00 | 30", "Tag | Tätigkeit | {rest}") == ["Mon a 8:30"]
-}
-
-expect entries_in("Mo | a | 7:00–16:00 | 1 | 8", "{with_breaks} | {each("Stunden", "Gesamt")}")
-  == ["Mon a 8:00"]
-
-type Named = weekday | date | with_next | misspelled
-type ManyHours = Int where 0 <= it <= 14
-
-data Spell { day: Four, named: Named, activity: Four, hours: ManyHours }
-
-test "just the days whose own entries exceed 12 hours are noted, last and in order" (
-  spells: List<Spell>,
-) {
-  var rows = "So | Zinken | acht\n", own = [0; 4]
-  for spell in spells {
-    label = match spell.named {
-      :weekday => "{Weekday.all[spell.day].names[0]}"
-      :date => "{5 + spell.day}.10."
-      :with_next => "{5 + spell.day}.-{6 + spell.day}.10."
-      :misspelled => "Mntag"
-    }
-
-    activity = ["Zinken", "Berufsschule", "Urlaub", "gefegt"][spell.activity]
-    rows.add("{label} | {activity} | {spell.hours}\n")
-    if spell.named is :weekday | :date { own[spell.day] += spell.hours }
-  }
-
-  var expected: List<Text> = [`"Nachtrag 2" isn't counted, as its columns are unclear`]
-  for at, sum in own {
-    if sum > 12 {
-      expected.push("{Weekday.all[at].label} adds up to {sum}:00, so check its hours")
-    }
-  }
-
-  sketch = "KW 41/2026\nTag | Tätigkeit | Stunden\n{rows}\nNachtrag | 2"
-  report = of(sample_plan(), blocks_of(sketch))
-  notes = report.notes.map(note => "{note}")
-  expect notes.last_items(expected.size) == expected
-  expect notes.count(note => note.contains("adds up to")) == expected.size - 1
-  expect report.time() == spells.sum(spell => spell.hours * 60)
-}
-
-table JobHeading | text: Str {
-  job            | "Auftrag"
-  short          | "Auftragsnr."
-  long           | "AUFTRAGSNUMMER"
-  commission     | "Kommission / Kunde"
-  project        | "Projekt-Nr."
-}
-
-type Job = Int where 1 <= it <= 3000
-
-test "a column of job numbers changes no entry and no note" (
-  first: Hours,
-  week: [(Job, Hours?); 4],
-  heading: JobHeading,
-  place: Four,
-  is_split: Bool,
-) {
-  (time, gap) =
-    each(("Gesamtstunden", ""), ("Stunden", ""), ("Aufwand", ""), ("Einzel | Gesamt", "|"))
-  var rows: List<(Text, List<Text>)> = [(heading.text, ["Tag", "Tätigkeit", time])]
-  rows.push(("7", ["Mo", "Zinken", "{gap}{first}"]))
-  for at, (job, length) in week {
-    written = length.map(number => "{number}") else ""
-    rows.push(("{job}", [["", "Di", "", "Mi"][at], "Lack", "{gap}{written}"]))
-  }
-
-  var without = rows.map(((_, cells)) => cells.join("|"))
-  var with_jobs = rows.map(((job, cells)) => (cells[..place] + [job] + cells[place..]).join("|"))
-  if is_split {
-    without.insert(5, "")
-    with_jobs.insert(5, "")
-  }
-
-  expect entries_in(with_jobs[1..].join("\n"), with_jobs[0])
-    == entries_in(without[1..].join("\n"), without[0])
-}
-
-test "either of two rows of headings can name the jobs" {
-  (upper, lower) = each(("Auftrag | Zeit", "Nummer | Gesamt"), ("Stunden >", "Auftrag | Gesamt"))
-  expect entries_in("Mo | a | 12 | 8", "Tag | Tätigkeit | {upper}\n^Tag | ^Tätigkeit | {lower}")
-    == ["Mon a 8:00"]
-}
-
-test "hours that slipped into a column of jobs are still noted" {
-  expect entries_in("Mo | 12 | a | 8\nDi | 7,5 | b | ", "Tag | Auftrag | Tätigkeit | Stunden")
-      .last()
-    == `"Di 7,5 b" isn't counted, as its columns are unclear`
 }

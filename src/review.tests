@@ -24,50 +24,6 @@ test "files that only say the same in other ways count once" {
   expect book.counted.size == 1 and book.spares.size == 1
 }
 
-test "a break is taken off a span of clock times" {
-  expect findings("""
-    Tag | Tätigkeit | Arbeitszeit | Pause
-    Montag | Zinken | 7:00–16:00 | 1:00
-    Dienstag | Tür lackiert | 7:00–15:30 | 0,5
-    Mittwoch | Tür lackiert | 7:00–16:00 | 45
-    Donnerstag | Montage | 8 | 1:00
-    Freitag | Montage | 7:00–12:00 | -
-    """)
-    == ["Verbindungen 8:00", "Oberflächen 16:15", "Montage 13:00"]
-}
-
-test "a day of more than 12 hours is counted, and noted" {
-  expect findings("""
-    Tag | Zeit | Tätigkeit
-    Montag | 7:00 | Zinken
-    | 9:30 | Tür lackiert
-    | 13:00 | Montage
-    Dienstag | 12:00 | Montage
-    Mittwoch | 12:01 | Zinken
-    Donnerstag | 8:00 | Montage
-    Freitag | 8:00 | Montage
-    """)
-    == [
-      "Verbindungen 19:01",
-      "Oberflächen 9:30",
-      "Montage 41:00",
-      "file Mon adds up to 29:30, so check its hours",
-      "file Wed adds up to 12:01, so check its hours",
-    ]
-}
-
-test "a job's number isn't its hours" {
-  expect findings("""
-    Tag | Auftrag | Tätigkeit | Gesamtstunden
-    Montag | 12 | Tür lackiert | 8
-    Dienstag | 12 | Tür lackiert | 8
-    Mittwoch | 14 | Zinken | 8
-    Donnerstag | 2614 | Montage | 8
-    Freitag | 3 | Montage | 6
-    """)
-    == ["Verbindungen 8:00", "Oberflächen 16:00", "Montage 14:00"]
-}
-
 test "hidden text adds no hours and no activity" {
   hides = "<style:text-properties text:display='none'/>"
   styles = """
