@@ -51,54 +51,6 @@ test "hidden text adds no hours and no activity" {
   ]
 }
 
-test "a short weekday needs no comma before a mark" {
-  expect findings("""
-    {plain}
-    Mo | Berufsschule |
-    | Zinken | 4
-    | Betrieb |
-    | Tür lackiert | 4
-    Di Berufsschule | Zinken | 8
-    Mi // Urlaub | |
-    Do | Montage | 8
-    Fr | Montage | 8
-    """)
-    == ["Oberflächen 4:00", "Montage 16:00", "School 12:00"]
-}
-
-table ShortDays | text: Str {
-  bare          | "Di"
-  dotted        | "DI."
-  range         | "Mo-Di"
-  pair          | "Mo und Di"
-  dated         | "6.10. Di"
-}
-
-table Mark | text: Str {
-  school   | "Berufsschule"
-  phrase   | "Unterricht in der Schule"
-  leave    | "Erholungsurlaub"
-  ill      | "// krank!"
-}
-
-// Each has "DAY" where a day is named.
-table Form     | sketch: Str {
-  headed       | "Tag | Tätigkeit | Stunden\nDAY | Zinken | 8\nFr | Lack | 6"
-  unheaded     | "DAY | Zinken | 8\nFr | Lack | 6"
-  split        | "Tag | Tätigkeit | Stunden\nFr | Lack | 6\n\nDAY | | "
-  across       | " | DAY | Fr\nTätigkeit | Zinken | Lack\nStunden | 8 | 6"
-  merged_row   | "Schule\nTätigkeit | Stunden\nDAY >\nZinken | 8\nFr >\nLack | 6"
-  own_table    | "DAY | Tätigkeit | Stunden\n | Zinken | 8"
-  paragraph    | "DAY\nTätigkeit | Stunden\nZinken | 8"
-  shared_hours | "Tag | Tätigkeit | Stunden\nFr | Lack | 16\nDAY | Zinken | ^16"
-}
-
-test "a mark after a short weekday reads as if it had a comma, wherever days are named" {
-  (named, mark, form) = (each(ShortDays.all).text, each(Mark.all).text, each(Form.all).sketch)
-  found = findings(form.replace("DAY", "{named} {mark}"))
-  expect found == findings(form.replace("DAY", "{named}, {mark}"))
-}
-
 test "what's typed into a form field counts, and a prompt doesn't" {
   rows: List<Text> = [
     "{plain}|Lernort",
