@@ -1,8 +1,8 @@
 import ./book { Book }
 import ./drawn { Pick }
-import ./readings { places_in, report_of }
+import ./readings { places_in, report_of, two_days }
 import ./review { Folder }
-import ./samples { file_of, plain, review_with, with_place, with_topics }
+import ./samples { file_of, plain, review_with, with_place, with_school_hours, with_topics }
 import ./weeks { Weekday }
 
 test "a sign is a ditto with nothing around it but spaces or dashes" {
@@ -399,4 +399,14 @@ test "no ditto turns a topic in the school's column into something taught" (week
 
   expect not places_in(rows, top: "").any(entry => entry.ends_with("Joints"))
   expect report_of(rows, top: "").entries.map(entry => entry.activity) == expected
+}
+
+test "a ditto is taught if its hours are in the workshop's column" {
+  expect two_days("Mo | Zinken | | 8\nDi | \" | 6 | ", with_school_hours)
+    == ["Verbindungen 6:00", "School 8:00"]
+}
+
+test "a ditto below a remark of leave is left for the master" {
+  expect two_days("Mo | Zinken | 4\nMontag war ich dann krank\n{plain}\nDi | \" | 8", plain).last()
+    == "8:00 2026-W41 Tue Zinken [Verbindungen or leave]"
 }

@@ -1,5 +1,6 @@
 // These tests call the real Python.
-import ./samples { fodt, xml_field }
+import ./readings { places_in_xml }
+import ./samples { fodt, plain, xml_field, xml_table }
 
 fn sketch_cell(cell: Cell) -> Text {
   mark = if cell.is_continued { "^" } else { "" }
@@ -217,4 +218,47 @@ test "a document reads as if its fields' text stood by itself, and their prompts
   start = "<text:p text:style-name='P'>"
   expect place.sketch(whole.around("{start}{written}</text:p>"), styles)
     == place.sketch(if whole is :prompt { "" } else { "{start}{bare}</text:p>" }, styles)
+}
+
+test "hidden text adds no hours and no activity" {
+  hides = "<style:text-properties text:display='none'/>"
+  styles = """
+    <office:styles>
+    <style:style style:name='Hinweis' style:family='paragraph'>{hides}</style:style>
+    </office:styles><office:automatic-styles>
+    <style:style style:name='T1' style:family='text'>{hides}</style:style>
+    <style:style style:name='P1' style:family='paragraph' style:parent-style-name='Hinweis'/>
+    </office:automatic-styles>
+    """
+  (span, end) = ("<text:p><text:span text:style-name='T1'>", "</text:span></text:p>")
+  hint = "<text:p text:style-name='P1'>"
+  section = "<text:section text:display='none'><text:p>Tür lackiert</text:p></text:section>"
+  rows: List<Text> = [
+    plain,
+    "Montag|Zinken|8",
+    "|{span}Montage{end}|{span}3{end}",
+    "Dienstag|<text:p>Tür lackiert</text:p>{hint}Zinken</text:p>|<text:p>8</text:p>{hint}2</text:p>",
+    "Mittwoch|<text:p>Zinken</text:p>{section}|8",
+  ]
+  expect places_in_xml(xml_table(rows), styles) == [
+    "Mon Zinken 8:00 Verbindungen",
+    "Tue Tür lackiert 8:00 Oberflächen",
+    "Wed Zinken 8:00 Verbindungen",
+  ]
+}
+
+test "what's typed into a form field counts, and a prompt doesn't" {
+  rows: List<Text> = [
+    "{plain}|Lernort",
+    "Mo|Zinken|4|",
+    "|<text:p>{xml_field("Tür lackiert")}</text:p>|<text:p>{xml_field("4")}</text:p>|",
+    "Di|Zinken|8|<text:p>{xml_field("<text:span>Berufsschule</text:span>")}</text:p>",
+    "Mi|Montage|8|<text:p>{xml_field("Betrieb oder Berufsschule", is_prompt: true)}</text:p>",
+  ]
+  expect places_in_xml(xml_table(rows)) == [
+    "Mon Zinken 4:00 Verbindungen",
+    "Mon Tür lackiert 4:00 Oberflächen",
+    "Tue Zinken 8:00 school",
+    "Wed Montage 8:00 Montage",
+  ]
 }

@@ -4,6 +4,10 @@ import server/scenarios { CommandResult, run_command, start_command, write_file 
 import ./readings { summary }
 import ./samples { fodt, sample_plan_text, shop_plan_text, xml_field, xml_table }
 
+fn paragraph(xml: Str) -> Text { "<text:p>{xml}</text:p>" }
+
+fn table_of(rows: [Str]) -> Text { xml_table(["Tag|Tätigkeit|Stunden"] + rows) }
+
 // A report whose one row is for the whole week.
 fn report_for(week: Int, activity: Str) -> Text {
   fodt(
@@ -21,6 +25,20 @@ fn with_books(scene: fn()) {
 }
 
 const command = "plan books --as-of 2026-10-19"
+
+// Returns what's printed for Anna's reports, from week 41 on, once they're all over.
+fn printed_for(bodies: [Text], decisions: Str = "", options: Str = "") -> Text {
+  write_file("plan", "{shop_plan_text}\n{decisions}")
+  for at, body in bodies {
+    write_file("books/Anna/{41 + at}.fodt", fodt("<text:p>KW {41 + at}/2026</text:p>{body}"))
+  }
+
+  result = run_command("plan books --as-of 2026-10-{5 + 7 * bodies.size}{options}")
+  expect result.exit_code == 0 and result.stderr == ""
+  result.stdout
+}
+
+// The command line and the folders
 
 test "each apprentice gets a sheet, even one who has handed in nothing" with scenarios {
   with_books(() => {
@@ -41,17 +59,6 @@ test "one apprentice can be chosen, however the folder spells the name" with sce
       and result.stdout.starts_with("Jörg\n")
       and not result.stdout.contains("Anna")
     expect result.stdout.contains("1 week counted")
-  })
-}
-
-test "a second file for a week never adds hours" with scenarios {
-  with_books(() => {
-    before = run_command(command).stdout.cut_text("Skills not").0 + ""
-    write_file("books/Anna/Kopie.fodt", report_for(41, "Zinken"))
-    expect run_command(command).stdout.starts_with(before)
-    write_file("books/Anna/neu.fodt", report_for(41, "Zapfen"))
-    sheet = run_command(command).stdout
-    expect sheet.contains("Total            40:00") and sheet.count("files that differ") == 3
   })
 }
 
@@ -121,6 +128,118 @@ test "a reader that goes away ends the tool with 141" with scenarios {
   })
 }
 
+// Weeks and their files
+
+test "a second file for a week never adds hours" with scenarios {
+  with_books(() => {
+    before = run_command(command).stdout.cut_text("Skills not").0 + ""
+    write_file("books/Anna/Kopie.fodt", report_for(41, "Zinken"))
+    expect run_command(command).stdout.starts_with(before)
+    write_file("books/Anna/neu.fodt", report_for(41, "Zapfen"))
+    sheet = run_command(command).stdout
+    expect sheet.contains("Total            40:00") and sheet.count("files that differ") == 3
+  })
+}
+
+test "a twin in another layout counts once, and a file of two weeks isn't read" with scenarios {
+  twin = xml_table(["Std.|Tätigkeiten|Wochentag", "40:00|Zinken|Montag bis Freitag"])
+  scenarios.run(main, autostart: false, () => {
+    write_file("plan", "{shop_plan_text}\napprentice Ben: 5.10.2026 to 31.7.2029")
+    write_file("books/Anna/a.fodt", report_for(41, "Zinken"))
+    write_file("books/Anna/b.fodt", fodt(paragraph("Woche ab 5.10.2026") + twin))
+    write_file("books/Anna/c.odt", "PK")
+    write_file("books/Anna/foto.jpg", "x")
+    write_file(
+      "books/Ben/a.fodt",
+      fodt(paragraph("KW 41/2026") + table_of(["12.10.2026|Montage|8"])),
+    )
+    result = run_command("plan books --as-of 2026-10-12")
+    expect result.exit_code == 1 and result.stderr.contains("Ben/a.fodt")
+    (anna, some(ben)) = result.stdout.cut_text("\n\nBen\n") else panic("there are two sheets")
+    expect summary(anna) == [
+      "Verbindungen 40:00",
+      "Total 40:00",
+      "Anna/b.fodt another file says the same for 2026-W41",
+      "Anna/c.odt it has to be saved as Flat XML (.fodt)",
+    ]
+    expect ben.contains("0 weeks counted") and ben.contains("\n  2026-W41  from 2026-10-05\n")
+    expect ben.ends_with("\n  Ben/a.fodt  it names both 2026-W41 and 2026-W42\n")
+  })
+}
+
+test "closed days, a week that has just begun and one that hasn't" with scenarios {
+  files: List<(Text, Text)> = [
+    ("a", xml_table(["Datum|Tätigkeit|Stunden", "21.12.2026|Zinken|8", "22.12.2026|Zinken|8"])),
+    ("b", paragraph("Woche vom 4.1. bis 8.1.2027") + table_of(["Mo-Fr|Tür lackiert|40"])),
+    ("c", paragraph("KW 2/2027") + table_of(["Mo|Montage|8"])),
+    ("d", paragraph("KW 3/2027") + table_of(["Mo|Zinken|8"])),
+  ]
+  scenarios.run(main, autostart: false, () => {
+    write_file(
+      "plan",
+      shop_plan_text.replace("5.10.", "14.12.") + "\nclosed: 24.12.2026 to 1.1.2027",
+    )
+    for (name, body) in files { write_file("books/Anna/{name}.fodt", fodt(body)) }
+    expected = """
+      Anna
+      ====
+      Training from 2026-12-14 to 2029-07-31. 3 weeks counted as of 2027-01-13.
+
+      Hours
+        Skill         Recorded  Planned  Still to teach
+        Verbindungen     16:00   300:00          284:00
+        Oberflächen      40:00   240:00          200:00
+        Montage           8:00   400:00          392:00
+        School            0:00
+        Leave             0:00
+        Unclassified      0:00
+        Total            64:00
+
+      Skills not taught at all yet: none
+
+      Missing weeks
+        2026-W51  from 2026-12-14
+
+      Unexplained days
+        Wed 2026-12-23  nothing recorded
+
+      Nearly identical weeks: none
+
+      Files not counted
+        Anna/d.fodt  2027-W03 is outside the training so far
+
+      """
+    expect run_command("plan books --as-of 2027-01-13") == CommandResult { stdout: expected }
+  })
+}
+
+test "a copy is found though its days, its hours and its numbers differ" with scenarios {
+  long = "Zinken für die vier Schubkästen angerissen und sauber gesägt"
+  weeks = [
+    table_of(["Mo|{long}|8", "Di-Mi|3 Türen lackiert|16", "Do-Fr|Montage|16"]),
+    table_of(["Mo-Fr|Berufsschule|40"]),
+    table_of([
+      "Mo-Di|5 Türen lackiert|16",
+      "Mi|Berufsschule|8",
+      "Do|{long}|7",
+      "Fr|Küchenmontage Holm|9",
+    ]),
+  ]
+  scenarios.run(main, autostart: false, () => {
+    expect summary(printed_for(weeks)) == [
+      "Verbindungen 15:00",
+      "Oberflächen 32:00",
+      "Montage 25:00",
+      "School 48:00",
+      "Total 120:00",
+      "2026-W43 shares 88% of its words with 2026-W41",
+      "\"{long}\" in 2026-W41, 2026-W43",
+    ]
+  })
+}
+
+// Decisions
+
 test "--to-decide prints lines that apply once they're filled in" with scenarios {
   with_books(() => {
     expect run_command("{command} --to-decide") == CommandResult {}
@@ -170,19 +289,179 @@ test "a line that doesn't apply is only on its own sheet, and isn't a failure" w
   })
 }
 
-fn table_of(rows: [Str]) -> Text { xml_table(["Tag|Tätigkeit|Stunden"] + rows) }
+// Layouts
 
-// Returns what's printed for Anna's reports, from week 41 on, once they're all over.
-fn printed_for(bodies: [Text], decisions: Str = "", options: Str = "") -> Text {
-  write_file("plan", "{shop_plan_text}\n{decisions}")
-  for at, body in bodies {
-    write_file("books/Anna/{41 + at}.fodt", fodt("<text:p>KW {41 + at}/2026</text:p>{body}"))
-  }
-
-  result = run_command("plan books --as-of 2026-10-{5 + 7 * bodies.size}{options}")
-  expect result.exit_code == 0 and result.stderr == ""
-  result.stdout
+test "days across, compound words and hours in each notation" with scenarios {
+  week = xml_table([
+    "|Mo|Di|Mi|Do|Fr",
+    "Tätigkeit|Schwalbenschwanzzinken|Haustürlackierung|Montage im Krankenhaus|Erholungsurlaub|"
+      + "Grundschule: Hölzer sortiert",
+    "Stunden|7½ Std.|7:00–14:15|7 h 45 min|8|270 min",
+  ])
+  scenarios.run(main, autostart: false, () => {
+    expect summary(printed_for([week])) == [
+      "Verbindungen 7:30",
+      "Oberflächen 7:15",
+      "Montage 7:45",
+      "Leave 8:00",
+      "Unclassified 4:30",
+      "Total 35:00",
+      "4:30 2026-W41 Fri Grundschule: Hölzer sortiert",
+    ]
+  })
 }
+
+// Merges the first cell that has just `text` over two rows or columns.
+fn spanning(xml: Str, text: Str, direction: Str) -> Text {
+  (before, after) = xml.cut_text("<table:table-cell>{paragraph(text)}")
+  attribute = "table:number-{direction}-spanned='2'"
+  "{before}<table:table-cell {attribute}>{paragraph(text)}{after else panic("it has that cell")}"
+}
+
+test "a form with merged cells gets each kind of note" with scenarios {
+  var form = xml_table([
+    "Tag|Ausgeführte Arbeiten|Stunden|^",
+    "^|^|Einzel|Gesamt",
+    "Montag|Zinken|3|8",
+    "^|Tür lackiert|5|^",
+    "Dienstag|Montage|6|8",
+    "Mitwoch|Montage|7|7",
+    "Donnerstag|Zinken|7.30|",
+    "Freitag|Tür lackiert||6",
+  ]).replace("<table:table-cell>{paragraph("^")}</table:table-cell>", "<table:covered-table-cell/>")
+  for text in ["Tag", "Ausgeführte Arbeiten", "Montag", "8"] { form = spanning(form, text, "rows") }
+  week = spanning(form, "Stunden", "columns") + xml_table(["Nachtrag|2"])
+  scenarios.run(main, autostart: false, () => {
+    expect summary(printed_for([week])) == [
+      "Verbindungen 3:00",
+      "Oberflächen 11:00",
+      "Montage 13:00",
+      "Total 27:00",
+      "Wed 2026-10-07 nothing recorded",
+      "Thu 2026-10-08 no hours",
+      "2026-W41 Thu Zinken",
+      `Anna/41.fodt the total "8" at "Dienstag" isn't the sum of the hours above it`,
+      `Anna/41.fodt it's unclear which day "Mitwoch Montage 7 7" is for`,
+      `Anna/41.fodt the hours "7.30" for "Zinken" are unclear, and aren't counted`,
+      `Anna/41.fodt "Nachtrag 2" isn't counted, as its columns are unclear`,
+    ]
+  })
+}
+
+test "a form's fields are read in their place, and their prompts aren't" with scenarios {
+  prompts = ["Betrieb oder Berufsschule", "Tätigkeit oder Urlaub", "0:00"].map(
+    text => paragraph(xml_field(text, is_prompt: true))
+  )
+  rows: List<Text> = [
+    "Tag|Tätigkeit|Stunden|Lernort",
+    "Mo|Zinken|4|",
+    "|{paragraph(xml_field("Tür lackiert"))}|{paragraph(xml_field("4"))}|",
+    "Di|Zinken|8|{paragraph(xml_field("Berufsschule"))}",
+    "Mi|Tür {xml_field("lackiert")} und geölt|{paragraph(xml_field("7") + ",5")}|",
+    "Do|Montage|8|{prompts[0]}",
+    "Fr|{prompts[1]}|{prompts[2]}|",
+  ]
+  scenarios.run(main, autostart: false, () => {
+    write_file("plan", shop_plan_text)
+    write_file("books/Anna/1.fodt", fodt(paragraph("KW {xml_field("41/2026")}") + xml_table(rows)))
+    expect summary(run_command("plan books --as-of 2026-10-12").stdout) == [
+      "Verbindungen 4:00",
+      "Oberflächen 11:30",
+      "Montage 8:00",
+      "School 8:00",
+      "Total 31:30",
+      "Fri 2026-10-09 nothing recorded",
+    ]
+  })
+}
+
+fn day_table(rows: [Str]) -> Text { xml_table(["Tätigkeit|Stunden"] + rows) }
+
+test "a table in each day's row has that day, and not the master's date" with scenarios {
+  week = xml_table([
+    "Geprüft am|Datum|Tätigkeit",
+    "9.10.|5.10.|{day_table(["Zinken|3", "Tür lackiert|5"])}",
+    "9.10.|6.10.|{paragraph("Berufsschule")}{day_table(["Lackarten|7"])}",
+    "9.10.|7.10.|{day_table(["Montage|8"])}",
+    "9.10.|8.10.|{day_table(["Zinken|6"])}",
+  ])
+  scenarios.run(main, autostart: false, () => {
+    expect summary(printed_for([week])) == [
+      "Verbindungen 9:00",
+      "Oberflächen 5:00",
+      "Montage 8:00",
+      "School 7:00",
+      "Total 29:00",
+      "Fri 2026-10-09 nothing recorded",
+    ]
+  })
+}
+
+test "hours with no words below the master's own date are listed as Geprüft" with scenarios {
+  (above, name) = each(
+    (xml_table(["Geprüft|Datum|Tätigkeit", "9.10.||{day_table(["|8"])}"]), "Geprüft"),
+    (xml_table(["Geprüft|von", "9.10.|Holm"]) + day_table(["|8"]), "Geprüft 9.10. Holm"),
+  )
+  scenarios.run(main, autostart: false, () => {
+    expect summary(printed_for([above])).has("8:00 2026-W41 {name}")
+  })
+}
+
+test "a day is unexplained though all the rest of the form names it" with scenarios {
+  parts = [
+    xml_table(["Name|Anna", "Berufsschule|Freitag"]),
+    xml_table([
+      "Datum|Tätigkeit|Stunden|Geprüft am",
+      "5.10.|Zinken|8|9.10.",
+      "6.10.|Tür lackiert|8|9.10.",
+      "7.10.|Montage|7|9.10.",
+    ]),
+    paragraph("Donnerstag: Urlaub"),
+    paragraph("Freitag nächster Woche habe ich Urlaub."),
+    xml_table(["9.10.2026|Auszubildende|Ausbilder|Berufsschule"]),
+  ]
+  scenarios.run(main, autostart: false, () => {
+    expect summary(printed_for([parts.join("")])) == [
+      "Verbindungen 8:00",
+      "Oberflächen 8:00",
+      "Montage 7:00",
+      "Total 23:00",
+      "Fri 2026-10-09 nothing recorded",
+    ]
+  })
+}
+
+// School
+
+test "a week under a school heading is school, with no heading for its days" with scenarios {
+  week = xml_table([
+    "|Berufsschule|Stunden", "Mo|Zinken|8", "Di|Lackarten|8", "Mi|krank|8", "Do|Montageplanung|8",
+    "Fr|Mathe|6",
+  ])
+  scenarios.run(main, autostart: false, () => {
+    expect summary(printed_for([week])) == ["School 30:00", "Leave 8:00", "Total 38:00"]
+  })
+}
+
+test "columns of school and of its hours are school" with scenarios {
+  first = xml_table([
+    "Tag|Tätigkeit|Betrieb (Std.)|Schule (Std.)",
+    "Mo|Zinken||8",
+    `Di|"|7|`,
+    "Mi|Tür lackiert|4|-",
+    "|Lackarten|-|3",
+    "Do-Fr|Montage|14|",
+  ])
+  second = xml_table(["Tag|Berufsschule|Aufwand", "Mo|Holzarten|8", "Di|Zinken|7"])
+    + xml_table(["Mi|Lackaufbau|6"])
+    + table_of(["Do-Fr|Fenster lackiert|15"])
+  scenarios.run(main, autostart: false, () => {
+    expect summary(printed_for([first, second]))
+      == ["Verbindungen 7:00", "Oberflächen 19:00", "Montage 14:00", "School 32:00", "Total 72:00"]
+  })
+}
+
+// Dittos
 
 test "a ditto's hours go where the words above it do, and explain its day" with scenarios {
   week = table_of([
@@ -399,45 +678,6 @@ test "a decision can't name a ditto by its mark" with scenarios {
   })
 }
 
-fn paragraph(xml: Str) -> Text { "<text:p>{xml}</text:p>" }
-
-test "a form's fields are read in their place, and their prompts aren't" with scenarios {
-  prompts = ["Betrieb oder Berufsschule", "Tätigkeit oder Urlaub", "0:00"].map(
-    text => paragraph(xml_field(text, is_prompt: true))
-  )
-  rows: List<Text> = [
-    "Tag|Tätigkeit|Stunden|Lernort",
-    "Mo|Zinken|4|",
-    "|{paragraph(xml_field("Tür lackiert"))}|{paragraph(xml_field("4"))}|",
-    "Di|Zinken|8|{paragraph(xml_field("Berufsschule"))}",
-    "Mi|Tür {xml_field("lackiert")} und geölt|{paragraph(xml_field("7") + ",5")}|",
-    "Do|Montage|8|{prompts[0]}",
-    "Fr|{prompts[1]}|{prompts[2]}|",
-  ]
-  scenarios.run(main, autostart: false, () => {
-    write_file("plan", shop_plan_text)
-    write_file("books/Anna/1.fodt", fodt(paragraph("KW {xml_field("41/2026")}") + xml_table(rows)))
-    expect summary(run_command("plan books --as-of 2026-10-12").stdout) == [
-      "Verbindungen 4:00",
-      "Oberflächen 11:30",
-      "Montage 8:00",
-      "School 8:00",
-      "Total 31:30",
-      "Fri 2026-10-09 nothing recorded",
-    ]
-  })
-}
-
-test "a week under a school heading is school, with no heading for its days" with scenarios {
-  week = xml_table([
-    "|Berufsschule|Stunden", "Mo|Zinken|8", "Di|Lackarten|8", "Mi|krank|8", "Do|Montageplanung|8",
-    "Fr|Mathe|6",
-  ])
-  scenarios.run(main, autostart: false, () => {
-    expect summary(printed_for([week])) == ["School 30:00", "Leave 8:00", "Total 38:00"]
-  })
-}
-
 test "dittos turn neither leave nor a topic of school into work" with scenarios {
   first = xml_table([
     "Tag|Ort|Tätigkeit|Stunden",
@@ -469,224 +709,6 @@ test "dittos turn neither leave nor a topic of school into work" with scenarios 
   })
 }
 
-test "a day is unexplained though all the rest of the form names it" with scenarios {
-  parts = [
-    xml_table(["Name|Anna", "Berufsschule|Freitag"]),
-    xml_table([
-      "Datum|Tätigkeit|Stunden|Geprüft am",
-      "5.10.|Zinken|8|9.10.",
-      "6.10.|Tür lackiert|8|9.10.",
-      "7.10.|Montage|7|9.10.",
-    ]),
-    paragraph("Donnerstag: Urlaub"),
-    paragraph("Freitag nächster Woche habe ich Urlaub."),
-    xml_table(["9.10.2026|Auszubildende|Ausbilder|Berufsschule"]),
-  ]
-  scenarios.run(main, autostart: false, () => {
-    expect summary(printed_for([parts.join("")])) == [
-      "Verbindungen 8:00",
-      "Oberflächen 8:00",
-      "Montage 7:00",
-      "Total 23:00",
-      "Fri 2026-10-09 nothing recorded",
-    ]
-  })
-}
-
-test "closed days, a week that has just begun and one that hasn't" with scenarios {
-  files: List<(Text, Text)> = [
-    ("a", xml_table(["Datum|Tätigkeit|Stunden", "21.12.2026|Zinken|8", "22.12.2026|Zinken|8"])),
-    ("b", paragraph("Woche vom 4.1. bis 8.1.2027") + table_of(["Mo-Fr|Tür lackiert|40"])),
-    ("c", paragraph("KW 2/2027") + table_of(["Mo|Montage|8"])),
-    ("d", paragraph("KW 3/2027") + table_of(["Mo|Zinken|8"])),
-  ]
-  scenarios.run(main, autostart: false, () => {
-    write_file(
-      "plan",
-      shop_plan_text.replace("5.10.", "14.12.") + "\nclosed: 24.12.2026 to 1.1.2027",
-    )
-    for (name, body) in files { write_file("books/Anna/{name}.fodt", fodt(body)) }
-    expected = """
-      Anna
-      ====
-      Training from 2026-12-14 to 2029-07-31. 3 weeks counted as of 2027-01-13.
-
-      Hours
-        Skill         Recorded  Planned  Still to teach
-        Verbindungen     16:00   300:00          284:00
-        Oberflächen      40:00   240:00          200:00
-        Montage           8:00   400:00          392:00
-        School            0:00
-        Leave             0:00
-        Unclassified      0:00
-        Total            64:00
-
-      Skills not taught at all yet: none
-
-      Missing weeks
-        2026-W51  from 2026-12-14
-
-      Unexplained days
-        Wed 2026-12-23  nothing recorded
-
-      Nearly identical weeks: none
-
-      Files not counted
-        Anna/d.fodt  2027-W03 is outside the training so far
-
-      """
-    expect run_command("plan books --as-of 2027-01-13") == CommandResult { stdout: expected }
-  })
-}
-
-test "a copy is found though its days, its hours and its numbers differ" with scenarios {
-  long = "Zinken für die vier Schubkästen angerissen und sauber gesägt"
-  weeks = [
-    table_of(["Mo|{long}|8", "Di-Mi|3 Türen lackiert|16", "Do-Fr|Montage|16"]),
-    table_of(["Mo-Fr|Berufsschule|40"]),
-    table_of([
-      "Mo-Di|5 Türen lackiert|16",
-      "Mi|Berufsschule|8",
-      "Do|{long}|7",
-      "Fr|Küchenmontage Holm|9",
-    ]),
-  ]
-  scenarios.run(main, autostart: false, () => {
-    expect summary(printed_for(weeks)) == [
-      "Verbindungen 15:00",
-      "Oberflächen 32:00",
-      "Montage 25:00",
-      "School 48:00",
-      "Total 120:00",
-      "2026-W43 shares 88% of its words with 2026-W41",
-      "\"{long}\" in 2026-W41, 2026-W43",
-    ]
-  })
-}
-
-test "a twin in another layout counts once, and a file of two weeks isn't read" with scenarios {
-  twin = xml_table(["Std.|Tätigkeiten|Wochentag", "40:00|Zinken|Montag bis Freitag"])
-  scenarios.run(main, autostart: false, () => {
-    write_file("plan", "{shop_plan_text}\napprentice Ben: 5.10.2026 to 31.7.2029")
-    write_file("books/Anna/a.fodt", report_for(41, "Zinken"))
-    write_file("books/Anna/b.fodt", fodt(paragraph("Woche ab 5.10.2026") + twin))
-    write_file("books/Anna/c.odt", "PK")
-    write_file("books/Anna/foto.jpg", "x")
-    write_file(
-      "books/Ben/a.fodt",
-      fodt(paragraph("KW 41/2026") + table_of(["12.10.2026|Montage|8"])),
-    )
-    result = run_command("plan books --as-of 2026-10-12")
-    expect result.exit_code == 1 and result.stderr.contains("Ben/a.fodt")
-    (anna, some(ben)) = result.stdout.cut_text("\n\nBen\n") else panic("there are two sheets")
-    expect summary(anna) == [
-      "Verbindungen 40:00",
-      "Total 40:00",
-      "Anna/b.fodt another file says the same for 2026-W41",
-      "Anna/c.odt it has to be saved as Flat XML (.fodt)",
-    ]
-    expect ben.contains("0 weeks counted") and ben.contains("\n  2026-W41  from 2026-10-05\n")
-    expect ben.ends_with("\n  Ben/a.fodt  it names both 2026-W41 and 2026-W42\n")
-  })
-}
-
-test "days across, compound words and hours in each notation" with scenarios {
-  week = xml_table([
-    "|Mo|Di|Mi|Do|Fr",
-    "Tätigkeit|Schwalbenschwanzzinken|Haustürlackierung|Montage im Krankenhaus|Erholungsurlaub|"
-      + "Grundschule: Hölzer sortiert",
-    "Stunden|7½ Std.|7:00–14:15|7 h 45 min|8|270 min",
-  ])
-  scenarios.run(main, autostart: false, () => {
-    expect summary(printed_for([week])) == [
-      "Verbindungen 7:30",
-      "Oberflächen 7:15",
-      "Montage 7:45",
-      "Leave 8:00",
-      "Unclassified 4:30",
-      "Total 35:00",
-      "4:30 2026-W41 Fri Grundschule: Hölzer sortiert",
-    ]
-  })
-}
-
-// Merges the first cell that has just `text` over two rows or columns.
-fn spanning(xml: Str, text: Str, direction: Str) -> Text {
-  (before, after) = xml.cut_text("<table:table-cell>{paragraph(text)}")
-  attribute = "table:number-{direction}-spanned='2'"
-  "{before}<table:table-cell {attribute}>{paragraph(text)}{after else panic("it has that cell")}"
-}
-
-test "a form with merged cells gets each kind of note" with scenarios {
-  var form = xml_table([
-    "Tag|Ausgeführte Arbeiten|Stunden|^",
-    "^|^|Einzel|Gesamt",
-    "Montag|Zinken|3|8",
-    "^|Tür lackiert|5|^",
-    "Dienstag|Montage|6|8",
-    "Mitwoch|Montage|7|7",
-    "Donnerstag|Zinken|7.30|",
-    "Freitag|Tür lackiert||6",
-  ]).replace("<table:table-cell>{paragraph("^")}</table:table-cell>", "<table:covered-table-cell/>")
-  for text in ["Tag", "Ausgeführte Arbeiten", "Montag", "8"] { form = spanning(form, text, "rows") }
-  week = spanning(form, "Stunden", "columns") + xml_table(["Nachtrag|2"])
-  scenarios.run(main, autostart: false, () => {
-    expect summary(printed_for([week])) == [
-      "Verbindungen 3:00",
-      "Oberflächen 11:00",
-      "Montage 13:00",
-      "Total 27:00",
-      "Wed 2026-10-07 nothing recorded",
-      "Thu 2026-10-08 no hours",
-      "2026-W41 Thu Zinken",
-      `Anna/41.fodt the total "8" at "Dienstag" isn't the sum of the hours above it`,
-      `Anna/41.fodt it's unclear which day "Mitwoch Montage 7 7" is for`,
-      `Anna/41.fodt the hours "7.30" for "Zinken" are unclear, and aren't counted`,
-      `Anna/41.fodt "Nachtrag 2" isn't counted, as its columns are unclear`,
-    ]
-  })
-}
-
-fn day_table(rows: [Str]) -> Text { xml_table(["Tätigkeit|Stunden"] + rows) }
-
-test "a table in each day's row has that day, and not the master's date" with scenarios {
-  week = xml_table([
-    "Geprüft am|Datum|Tätigkeit",
-    "9.10.|5.10.|{day_table(["Zinken|3", "Tür lackiert|5"])}",
-    "9.10.|6.10.|{paragraph("Berufsschule")}{day_table(["Lackarten|7"])}",
-    "9.10.|7.10.|{day_table(["Montage|8"])}",
-    "9.10.|8.10.|{day_table(["Zinken|6"])}",
-  ])
-  scenarios.run(main, autostart: false, () => {
-    expect summary(printed_for([week])) == [
-      "Verbindungen 9:00",
-      "Oberflächen 5:00",
-      "Montage 8:00",
-      "School 7:00",
-      "Total 29:00",
-      "Fri 2026-10-09 nothing recorded",
-    ]
-  })
-}
-
-test "columns of school and of its hours are school" with scenarios {
-  first = xml_table([
-    "Tag|Tätigkeit|Betrieb (Std.)|Schule (Std.)",
-    "Mo|Zinken||8",
-    `Di|"|7|`,
-    "Mi|Tür lackiert|4|-",
-    "|Lackarten|-|3",
-    "Do-Fr|Montage|14|",
-  ])
-  second = xml_table(["Tag|Berufsschule|Aufwand", "Mo|Holzarten|8", "Di|Zinken|7"])
-    + xml_table(["Mi|Lackaufbau|6"])
-    + table_of(["Do-Fr|Fenster lackiert|15"])
-  scenarios.run(main, autostart: false, () => {
-    expect summary(printed_for([first, second]))
-      == ["Verbindungen 7:00", "Oberflächen 19:00", "Montage 14:00", "School 32:00", "Total 72:00"]
-  })
-}
-
 test "a ditto that may be school is left for the master" with scenarios {
   first = table_of([
     "Montag (Berufsschule)|Zinken|8",
@@ -715,15 +737,5 @@ test "a ditto that may be school is left for the master" with scenarios {
       "9:00 2026-W42 Wed and 1 more gefegt; Lackarten [Oberflächen or school]",
       "8:00 2026-W42 Mon Montage; Mathe [Montage or school]",
     ]
-  })
-}
-
-test "hours with no words below the master's own date are listed as Geprüft" with scenarios {
-  (above, name) = each(
-    (xml_table(["Geprüft|Datum|Tätigkeit", "9.10.||{day_table(["|8"])}"]), "Geprüft"),
-    (xml_table(["Geprüft|von", "9.10.|Holm"]) + day_table(["|8"]), "Geprüft 9.10. Holm"),
-  )
-  scenarios.run(main, autostart: false, () => {
-    expect summary(printed_for([above])).has("8:00 2026-W41 {name}")
   })
 }
