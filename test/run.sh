@@ -26,6 +26,16 @@ expect_exit 0 "$PROGRAM" plan.txt books --as-of 2026-11-02
 diff "$example/sheet.txt" out
 diff -r "$example/books" books
 
+# This is the decision that README.md walks through.
+entry='decide Anna Berger, 2026-W41 Thu, "Zapfen lackiert"'
+expect_exit 0 "$PROGRAM" plan.txt books --as-of 2026-11-02 --to-decide
+expect_text out "$entry: ? 8:00"
+echo "$entry: Holzverbindungen 5:00 + Oberflächen 3:00" >> plan.txt
+expect_exit 0 "$PROGRAM" plan.txt books --as-of 2026-11-02
+expect_text out 'Holzverbindungen     21:00'
+expect_text out 'Oberflächen          10:30'
+expect_text out 'Unclassified          2:30'
+
 # Reading a pipe would never end, and a link could lead anywhere.
 mkfifo "books/Anna Berger/pipe.fodt"
 ln -s ../../plan.txt "books/Anna Berger/link.fodt"
