@@ -35,7 +35,7 @@ These are the ones that neither SPEC.md nor README.md gives.
 - Two rows of headings both head a column, unless the lower writes one of the upper's out again. Then the upper only heads the columns that the lower leaves empty.
 - A table whose days run across has no further part with only activities.
 - A table inside another is for the day that its row names, or the row above if its own has no text. Its entries come after all of the outer table's.
-- Hours with no activity and no day, just below a row that's under Geprüft, are listed as "Geprüft".
+- Hours with no activity and no day, just below a row that's under Geprüft, are listed as "Geprüft", followed by that row's text unless their table is inside it.
 - A day that's named again just below in another way, as "Montag" and then "5.10.", is one day, if it has a number there and the same remark.
 - Hours whose day is unclear still count, but explain no day. So a weekly form that has no days leaves them all unexplained.
 - Rows above a table's first headings are the rest of the form, and so is a table that continues one with no headings and no hours. Words for a day there that aren't school or leave, such as "Freitag: Zinken", are an activity without hours.
